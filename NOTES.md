@@ -1,0 +1,20 @@
+# Notes
+
+## Open questions
+SPEC.md is a short brief, so these were decided here. The owner may want them otherwise.
+
+- **Which wildcard wins when several match?** One that names the left tag, then one that names the right tag, then one that names neither. Two handlers for the same entry are refused, so order never matters.
+- **Who pays for a nested handler?** Each cycle is charged to one tag pair: that of the innermost checked instruction. A second figure includes the nested work.
+- **What is a field store's destination?** The register that holds the value. If the store goes to a handler, the handler's result replaces it, like the value of an assignment expression.
+- **How wide is a word?** It has a 4-bit tag and a 32-bit payload, so small integers are signed 32-bit numbers.
+- **What does a dispatch cost?** Three cycles beyond the instruction's own, unless the caller says otherwise. That is a guess at refilling a short pipeline.
+- **How large is the machine?** The brief gives no limits, but a runaway program mustn't fill the host's memory. So nesting and memory have generous limits that the caller can change. Cycles are unlimited unless the caller sets a limit.
+
+## Rules that always hold
+1. An addition finishes directly, in one cycle, only for two small integers whose sum fits, and then it's the true sum.
+2. A small-integer overflow always reaches its handler with both original operands intact.
+3. An exact tag-pair entry wins over a wildcard entry, and a missing handler faults.
+4. A handler's result goes to the interrupted instruction's destination, even when handlers nest. The interrupted code resumes after that instruction, with its other registers as they were.
+5. A field access never touches anything but the field that it names.
+6. Every cycle is counted once, so the costs add up to the total.
+7. No bytes crash the host. They're refused, or they run, or they fault.

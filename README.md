@@ -1,0 +1,3 @@
+# tagged
+
+An emulator for an invented processor that checks type tags in hardware. SPEC.md describes it.
