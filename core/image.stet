@@ -89,6 +89,12 @@ fn decode_routine(bytes: [u8], section: Section, start: Size) -> List<Instructio
   routine
 }
 
+pub fn write_header(pattern: Pattern, count: u32, edit bytes: List<u8>) {
+  Pattern { operation, left, right } = pattern
+  bytes.extend([u8(Int(operation)), left else wildcard, right else wildcard, 0])
+  bytes.put_le32(count)
+}
+
 fn decode_pattern(header: [u8]) -> Pattern? {
   require header.size == header_size
 
