@@ -1,0 +1,91 @@
+// Counts cycles, and charges each one to a tag pair or to the program itself.
+import ./instruction { Operation }
+import ./table { Pair, PairIndex, pair_count }
+import ./word { record_tag, small_tag }
+
+// What the checked instructions with one operation and pair of tags cost.
+pub data Cost {
+  pair: Pair,
+  direct: Int,      // How many finished in one cycle.
+  dispatched: Int,  // How many went to a handler.
+
+  // Their own cycles, their dispatches, and their handlers' unchecked instructions. A checked
+  // instruction inside a handler is charged to its own pair.
+  cycles: Int,
+
+  // The sum of their times from start to finish, with all that was nested inside them.
+  inclusive_cycles: Int,
+}
+
+type Tally { dispatched: Int = 0, cycles: Int = 0, inclusive_cycles: Int = 0 }
+
+// A handler that's in progress.
+type Visit { pair: PairIndex, started_at: Int, caller_unchecked: Int }
+
+pub type Meter {
+  pub readonly cycles: Int = 0,
+
+  // The cycles of the running frame's unchecked instructions. A handler's are charged as it ends.
+  pub readonly unchecked: Int = 0,
+
+  // An operation only ever finishes directly with one pair of tags, so it needs just one count.
+  direct: [Int; 8] = [0; 8],
+  tallies: List<Tally> = List.filled(pair_count, Tally {}),
+  visits: List<Visit> = [],
+} where tallies.size == pair_count
+
+pub fn Meter.new() -> Meter { Meter {} }
+
+pub fn Meter.count_unchecked(edit self) {
+  @cycles += 1
+  @unchecked += 1
+}
+
+pub fn Meter.count_direct(edit self, operation: Operation) {
+  @cycles += 1
+  @direct[Int(operation)] += 1
+}
+
+// Starts a handler. The cycles are those of the instruction and of its dispatch.
+pub fn Meter.enter(edit self, pair: Pair, cycles: Int) {
+  @visits.push(Visit { pair: pair.index(), started_at: @cycles, caller_unchecked: @unchecked })
+  @tallies[pair.index()].dispatched += 1
+  @tallies[pair.index()].cycles += cycles
+  @cycles += cycles
+  @unchecked = 0
+}
+
+// Ends the innermost handler.
+pub fn Meter.leave(edit self) {
+  visit = @visits.pop() else panic("no handler is in progress")
+  @tallies[visit.pair].cycles += @unchecked
+  @tallies[visit.pair].inclusive_cycles += @cycles - visit.started_at
+  @unchecked = visit.caller_unchecked
+}
+
+// Ends any handlers that a fault cut short, and returns the cost of each pair that has one.
+pub fn Meter.finish(edit self) -> List<Cost> {
+  while not @visits.is_empty() { @leave() }
+
+  var costs = List<Cost>()
+  for index, tally in @tallies {
+    pair = Pair.at(index)
+    direct = if pair == direct_pair(pair.operation) { @direct[Int(pair.operation)] } else { 0 }
+    if direct == 0 and tally == Tally {} { continue }
+
+    costs.push(Cost {
+      pair,
+      direct,
+      dispatched: tally.dispatched,
+      cycles: direct + tally.cycles,
+      inclusive_cycles: direct + tally.inclusive_cycles,
+    })
+  }
+
+  costs
+}
+
+fn direct_pair(operation: Operation) -> Pair {
+  left = if operation is :get_field | :set_field { record_tag } else { small_tag }
+  Pair { operation, left, right: small_tag }
+}

@@ -1,0 +1,33 @@
+const small_add = Pair { operation: :add, left: 0, right: 0 }
+const mixed_add = Pair { operation: :add, left: 2, right: 0 }
+const field_read = Pair { operation: :get_field, left: 1, right: 0 }
+
+test "direct and dispatched instructions with the same tags share a row" {
+  var meter = Meter.new()
+  meter.count_direct(:add)
+  meter.enter(small_add, 4)
+  meter.count_unchecked()
+  meter.leave()
+  expect meter.finish()
+    == [Cost { pair: small_add, direct: 1, dispatched: 1, cycles: 6, inclusive_cycles: 6 }]
+}
+
+test "nested work is charged to its own pair, and included in the outer one's time" {
+  var meter = Meter.new()
+  meter.count_unchecked()
+  meter.enter(mixed_add, 4)
+  meter.count_unchecked()
+  meter.count_direct(:get_field)
+  meter.enter(small_add, 4)
+  meter.count_unchecked()
+
+  // It comes to the same whether the handlers end, or are cut short.
+  for _ in 0..each(0..=2) { meter.leave() }
+  expect meter.finish() == [
+    Cost { pair: small_add, direct: 0, dispatched: 1, cycles: 5, inclusive_cycles: 5 },
+    Cost { pair: mixed_add, direct: 0, dispatched: 1, cycles: 5, inclusive_cycles: 11 },
+    Cost { pair: field_read, direct: 1, dispatched: 0, cycles: 1, inclusive_cycles: 1 },
+  ]
+
+  expect meter.cycles == 12 and meter.unchecked == 1
+}
