@@ -1,11 +1,100 @@
-// An emulator for an invented processor that checks type tags in hardware.
+// An emulator for an invented processor that checks type tags in hardware. Common cases finish in
+// one cycle, and the rest go to handlers that supply the result. README.md describes the machine.
 
 pub module
 
+import ./core/assembler
+import ./core/execute
+import ./core/image { Image }
+import ./core/instruction { register_count }
+import ./core/machine { Machine }
+import ./core/meter
+import ./core/records { Records }
+import ./core/table
 import ./core/word
 
 pub type Tag = word.Tag
 pub type Word = word.Word
+pub type Operation = instruction.Operation
+pub type Pair = table.Pair
+pub type Cost = meter.Cost
+pub type Options = machine.Options
+pub type WordCount = execute.WordCount
+pub type Cause = execute.Cause
+pub type Location = image.Location
+pub type LoadError = image.LoadError
+pub type Section = image.Section
+pub type Problem = image.Problem
+pub type Assembly = assembler.Assembly
+pub type SyntaxError = assembler.SyntaxError
 
-pub const small_tag: word.Tag = word.small_tag
-pub const record_tag: word.Tag = word.record_tag
+pub const small_tag: Tag = word.small_tag
+pub const record_tag: Tag = word.record_tag
+
+// Turns assembly text into the bytes that Processor.load takes.
+pub fn assemble(source: Str) -> Assembly fails SyntaxError { assembler.assemble(source) }
+
+// A program and its handlers, checked and ready to run any number of times.
+pub type Processor { image: Image }
+
+pub fn Processor.load(program: [u8], handlers: [u8]) -> Processor fails LoadError {
+  Processor { image: Image.new(program, handlers) }
+}
+
+// Runs the program from its first instruction, with the arguments in r0, r1 and so on. Each run
+// starts with no records.
+pub fn Processor.run(self, arguments: [Word] = [], options: Options = Options {}) -> Report
+    fails Fault {
+  require arguments.size <= register_count
+
+  var registers = [Word.small(0); register_count]
+  registers[..arguments.size].copy_from(arguments)
+
+  var run = Machine.new(registers, options)
+  ending = run.run(@image)
+  costs = run.meter.finish()
+  report = Report {
+    results: take run.memory.results,
+    cycles: run.meter.cycles,
+    unchecked_cycles: run.meter.unchecked,
+    costs,
+    records: take run.memory.records,
+  }
+
+  cause = ending else return report
+  fail Fault { cause, backtrace: run.frames.stack.map(frame => @image.location(frame.at)), report }
+}
+
+pub type Report {
+  // The words that were given to `output`, in order.
+  pub readonly results: List<Word>,
+
+  // The total, which is unchecked_cycles plus the cycles of each cost.
+  pub readonly cycles: Int,
+
+  // What the program spent, outside any handler, on instructions that check no tags.
+  pub readonly unchecked_cycles: Int,
+
+  // One for each pair that ran, in order of operation, left tag and right tag.
+  pub readonly costs: List<Cost>,
+  records: Records,
+}
+
+// Returns the fields of the record that a word's payload names, as they were when the run ended.
+// The tag is ignored, so that this also opens a record that a handler has retagged.
+pub fn Report.fields(self, record: Word) -> List<Word>? { @records.record(record.payload) }
+
+pub data Fault {
+  cause: Cause,
+
+  // Each instruction that was waiting for a handler, outermost first, and then the one that
+  // faulted.
+  backtrace: List<Location>,
+
+  // All that happened before the fault.
+  report: Report,
+} where backtrace.size >= 1
+
+Fault is Shown {
+  fn text(self) -> Text { "{@backtrace[@backtrace.size - 1]}: {@cause}" }
+}

@@ -24,6 +24,22 @@ pub type Cause =
   | division_by_zero
   | bad_record_size(Word)
   | out_of_memory
+  | out_of_cycles
+  | too_deep
+
+Cause is Shown {
+  fn text(self) -> Text {
+    match self {
+      :missing_handler(pair) => "there's no handler for {pair}"
+      :aborted(word) => "the code aborted with {word}"
+      :division_by_zero => "raw_divide was given a divisor of 0"
+      :bad_record_size(word) => "a record can't have {word} fields"
+      :out_of_memory => "records and results would take more than max_words"
+      :out_of_cycles => "the run would take more than max_cycles"
+      :too_deep => "handlers would nest deeper than max_depth"
+    }
+  }
+}
 
 // What the machine has to do after an instruction.
 pub type Outcome =

@@ -37,8 +37,23 @@ LoadError is Shown {
   }
 }
 
+// An instruction's place. Handlers are counted from 0 in the order of their bytes, and the
+// instructions of each from 0. The handler is none for the program itself.
+pub data Location { handler: Int?, instruction: Int }
+
+Location is Shown {
+  fn text(self) -> Text {
+    routine = if @handler is some(number) { "handler {number}" } else { "the program" }
+    "instruction {@instruction} of {routine}"
+  }
+}
+
 // The code has the program, and then each handler.
-pub type Image { pub readonly code: List<Instruction>, pub readonly table: HandlerTable }
+pub type Image {
+  pub readonly code: List<Instruction>,
+  pub readonly table: HandlerTable,
+  handler_starts: List<Size>,
+}
 
 pub fn Image.new(program: [u8], handlers: [u8]) -> Image fails LoadError {
   var code = decode_routine(program, :program, 0), entries = Map<Pattern, Size>()
@@ -57,7 +72,13 @@ pub fn Image.new(program: [u8], handlers: [u8]) -> Image fails LoadError {
     offset = end
   }
 
-  Image { code, table: HandlerTable.new(entries) }
+  Image { code, table: HandlerTable.new(entries), handler_starts: entries.values() }
+}
+
+pub fn Image.location(self, at: Size) -> Location {
+  started = @handler_starts.partition_point(start => start <= at)
+  if started == 0 { return Location { handler: none, instruction: at } }
+  Location { handler: started - 1, instruction: at - @handler_starts[started - 1] }
 }
 
 // Decodes the program or one handler, which is all of the bytes from start on.

@@ -8,13 +8,19 @@ must not panic
 // An operation, and the tags of its two operands.
 pub data Pair { operation: Operation, left: Tag, right: Tag }
 
+Pair is Shown {
+  fn text(self) -> Text { "{@operation.name} {@left} {@right}" }
+}
+
 pub const pair_count = 8 * tag_count * tag_count
 
 pub type PairIndex = Int where 0 <= it < pair_count
 
-pub fn Pair.index(self) -> PairIndex { (Int(@operation) * tag_count + @left) * tag_count + @right }
+internal fn Pair.index(self) -> PairIndex {
+  (Int(@operation) * tag_count + @left) * tag_count + @right
+}
 
-pub fn Pair.at(index: PairIndex) -> Pair {
+internal fn Pair.at(index: PairIndex) -> Pair {
   claim result.index() == index
 
   Pair {
