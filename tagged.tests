@@ -58,3 +58,129 @@ test "a handler supplies the result, and its cycles are charged to the pair" {
   expect report.results == [Word { tag: 7, payload: 1 }]
   expect report.costs == [Cost { pair, direct: 0, dispatched: 1, cycles: 13, inclusive_cycles: 13 }]
 }
+
+test "an overflow's handler gets both operands, whichever register is the destination" {
+  destination = each("r0", "r1", "r2")
+  (operation, left, right) = each(
+    ("add", i32.max_value(), i32(1)),
+    ("add", i32(-1), i32.min_value()),
+    ("subtract", i32(0), i32.min_value()),
+    ("multiply", i32(65_536), i32(32_768)),
+    ("divide", i32.min_value(), i32(-1)),
+  )
+
+  operands = [Word.small(left), Word.small(right)]
+  report = load("""
+      {operation} {destination}, r0, r1
+      halt
+    handler {operation} 0 0
+      output r0
+      output r1
+      resume r0
+    """)
+    .run(operands)
+
+  expect report.results == operands
+}
+
+test "an exact entry wins over the wildcards on either side of it" {
+  processor = load("""
+      add r0, r0, r1
+      output r0
+      halt
+    handler add * *
+      constant r0, 40
+      resume r0
+    handler add * 3
+      constant r0, 30
+      resume r0
+    handler add 2 3
+      constant r0, 10
+      resume r0
+    handler add 2 *
+      constant r0, 20
+      resume r0
+    """)
+
+  (left, right, answer) = each((2, 3, 10), (2, 0, 20), (0, 3, 30), (3, 2, 40))
+  report = processor.run([Word { tag: u8(left), payload: 0 }, Word { tag: u8(right), payload: 0 }])
+  expect report.results == [Word.small(i32(answer))]
+}
+
+// Adding 2:n and 1 gives 1 + … + n, by way of n + 1 nested handlers. Each needs its own n
+// afterward.
+const triangle = """
+    constant r6, 1
+    add r5, r0, r6
+    output r5
+    output r0
+    halt
+  handler add 2 0
+    retag r7, r0, 0
+    jump_unless r7, done
+    subtract r0, r7, r1
+    retag r0, r0, 2
+    add r3, r0, r1
+    raw_add r7, r7, r3
+  done:
+    resume r7
+  """
+
+test "each of many nested handlers answers its own instruction" {
+  count = Word { tag: 2, payload: 10_000 }
+  expect load(triangle).run([count]).results == [Word.small(50_005_000), count]
+}
+
+test "handlers nest up to max_depth, and a fault lists those in progress" {
+  count = Word { tag: 2, payload: 2 }
+  expect load(triangle).run([count], Options { max_depth: 3 }).results[0] == Word.small(3)
+
+  fault = fault_of(triangle, [count], Options { max_depth: 2 })
+  inner = Location { handler: 0, instruction: 4 }
+  expect fault.cause == :too_deep
+  expect fault.backtrace == [Location { handler: none, instruction: 1 }, inner, inner]
+}
+
+test "a run may take just max_cycles, and never takes more" {
+  count = Word { tag: 2, payload: 2 }
+  needed = load(triangle).run([count]).cycles
+  expect load(triangle).run([count], Options { max_cycles: needed }).cycles == needed
+
+  max_cycles = each(0..needed)
+  fault = fault_of(triangle, [count], Options { max_cycles })
+  expect fault.cause == :out_of_cycles and max_cycles - 4 < fault.report.cycles <= max_cycles
+}
+
+test "a field access that fails its check goes to a handler" {
+  report = load("""
+      constant r1, 1
+      new_record r2, r1
+      get_field r3, r2, r1  ; This is past the end.
+      output r3
+      constant r4, 5:55
+      set_field r4, r1, r2  ; This isn't a record.
+      output r4
+      halt
+    handler get_field 1 0
+      constant r0, 15:0
+      resume r0
+    handler set_field 0 1
+      output r2
+      resume r0
+    """)
+    .run()
+
+  expect report.results
+    == [Word { tag: 15, payload: 0 }, Word { tag: 5, payload: 55 }, Word.small(1)]
+}
+
+test "a handler can abort the run" {
+  source = "less r0, r0, r1\nhalt\nhandler add * *\nresume r0\nhandler less * *\nabort r0"
+  fault = fault_of(source, [Word { tag: 4, payload: -9 }])
+  expect "{fault}" == "instruction 0 of handler 1: the code aborted with 4:-9"
+}
+
+test "no run sees the records of the one before" {
+  processor = load("new_record r0, r0\noutput r0\nhalt")
+  expect processor.run().results == processor.run().results
+}
