@@ -84,6 +84,12 @@ pub type Report {
 // The tag is ignored, so that this also opens a record that a handler has retagged.
 pub fn Report.fields(self, record: Word) -> List<Word>? { @records.record(record.payload) }
 
+// Estimates how many more cycles the run would take if software made each check, at this cost.
+// It supposes that calling a slow path would cost the same as a dispatch.
+pub fn Report.cycles_saved(self, software_check_cycles: u16) -> Int {
+  @costs.sum(cost => cost.direct + cost.dispatched) * software_check_cycles
+}
+
 pub data Fault {
   cause: Cause,
 

@@ -184,3 +184,9 @@ test "no run sees the records of the one before" {
   processor = load("new_record r0, r0\noutput r0\nhalt")
   expect processor.run().results == processor.run().results
 }
+
+test "the saving counts each check, whether it passed or failed" {
+  // There are three dispatched additions, and two direct subtractions.
+  report = load(triangle).run([Word { tag: 2, payload: 2 }])
+  expect report.cycles_saved(3) == 15
+}
