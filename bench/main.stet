@@ -1,0 +1,87 @@
+// Times the emulator on each kind of work, and runs it up to its default limits.
+import tagged { Fault, Options, Processor, Word }
+
+const wide_sum: Str = embed "../demo/sum.asm"
+
+// Each of these loops r0 times.
+const arithmetic = """
+    constant r1, 1
+  next:
+    multiply r2, r0, r1
+    add r3, r2, r1
+    less r4, r2, r3
+    subtract r0, r0, r4
+    jump_if r0, next
+    halt
+  """
+
+const fields = """
+    constant r1, 1
+    constant r2, 2
+    new_record r2, r2
+  next:
+    get_field r3, r2, r1
+    add r3, r3, r1
+    set_field r3, r2, r1
+    subtract r0, r0, r1
+    jump_if r0, next
+    halt
+  """
+
+const dispatches = """
+    constant r1, 1
+    constant r2, 9:0
+  next:
+    add r3, r2, r1
+    subtract r0, r0, r1
+    jump_if r0, next
+    halt
+  handler add * *
+    resume r0
+  """
+
+const endless_nesting = "divide r0, r0, r1\nhalt\nhandler divide * *\ndivide r0, r0, r1\nresume r0"
+
+// Handlers that never run, for nearly every exact entry. They shouldn't slow a dispatch down.
+fn other_handlers() -> Text {
+  var source = ""
+  for operation in tagged.Operation.all {
+    for left in 0..16 {
+      for right in 0..16 {
+        if left != 9 {
+          source.add("\nhandler {operation.name} {left} {right}\nabort r0")
+        }
+      }
+    }
+  }
+
+  source
+}
+
+fn time(name: Str, source: Str, count: i32) {
+  assembly = tagged.assemble(source)
+  processor = Processor.load(assembly.program, assembly.handlers)
+  options = Options { dispatch_cycles: 0 }  // So that each cycle is one instruction.
+
+  start = Clock.monotonic()
+  (cycles, ending) = (
+    processor.run([Word.small(count)], options).cycles,
+    "halted",
+  ) catch Fault(fault) {
+    (fault.report.cycles, "{fault.cause}")
+  }
+
+  elapsed = Clock.monotonic() - start
+  each = (elapsed.float_seconds() * 1e9 / F64(cycles)).to_fixed(2)
+  Console.print("{name}: {cycles.with_commas()} instructions at {each} ns, {ending}")
+}
+
+fn main() {
+  time("arithmetic", arithmetic, 200_000_000)
+  time("fields", fields, 100_000_000)
+  time("dispatch among 1 handler", dispatches, 50_000_000)
+  time("dispatch among 1,921 handlers", dispatches + other_handlers(), 50_000_000)
+  time("wide sum", wide_sum, 10_000_000)
+  time("deepest nesting", endless_nesting, 1)
+  time("most memory", wide_sum, i32.max_value())
+}
