@@ -78,7 +78,7 @@ fn Machine.dispatch(
 type Stop = trap(Operation) | resume | halt | fault(Cause)
 
 // The hot loop. It leaves the frame at the instruction that stopped it, which it doesn't count.
-fn run_frame(
+inline fn run_frame(
   code: [Instruction],
   edit frame: Frame,
   edit memory: Memory,
