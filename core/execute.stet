@@ -56,6 +56,30 @@ pub inline fn execute(
   edit registers: Registers,
   edit memory: Memory,
 ) -> Outcome {
+  spec x = (old registers)[instruction.b]
+  spec y = (old registers)[instruction.c]
+
+  // An addition is direct just when its operands and their sum are all small integers.
+  claim if instruction.opcode is :add {
+    if x.tag == 0 and y.tag == 0 and -(1 << 31) <= x.payload + y.payload < 1 << 31 {
+      result == :direct(:add)
+        and registers[instruction.a].tag == 0
+        and registers[instruction.a].payload == x.payload + y.payload
+    } else {
+      result == :trap(:add)
+    }
+  }
+
+  // An instruction that traps or faults hasn't touched its operands, or anything else.
+  claim if result is :trap(_) | :fault(_) {
+    registers == old registers and identical(memory, old memory)
+  }
+
+  claim if result is :trap(operation) { Int(operation) == Int(instruction.opcode) }
+  claim every other in 0..register_count {
+    other == instruction.a or registers[other] == (old registers)[other]
+  }
+
   Instruction { opcode, a, b, c, immediate } = instruction
   left = registers[b]
   right = registers[c]

@@ -61,6 +61,25 @@ fn Machine.dispatch(
   operation: Operation,
   instruction: Instruction,
 ) -> Cause? {
+  spec x = (old @frames).running().registers[instruction.b]
+  spec y = (old @frames).running().registers[instruction.c]
+  spec entry = image.table.select(Pair { operation, left: x.tag, right: y.tag })
+
+  // Only a missing handler or a limit keeps the chosen handler from starting, with both operands.
+  claim (result is some(:missing_handler(_))) == (entry is none)
+  claim (result is none)
+    == (entry is not none
+      and (old @frames).depth() < @options.max_depth
+      and old @meter.cycles + 1 + @options.dispatch_cycles <= @options.max_cycles)
+
+  claim if result is none {
+    @frames.running().at == entry
+      and @frames.running().registers[0] == x
+      and @frames.running().registers[1] == y
+  } else {
+    identical(self, old self)
+  }
+
   registers = @frames.running().registers
   pair = Pair { operation, left: registers[instruction.b].tag, right: registers[instruction.c].tag }
   start = image.table.select(pair) else return :missing_handler(pair)
