@@ -47,6 +47,9 @@ pub fn Processor.run(self, arguments: [Word] = [], options: Options = Options {}
     fails Fault {
   require arguments.size <= register_count
 
+  claim terminates
+  claim if succeeds { result.cycles <= options.max_cycles }
+
   var registers = [Word.small(0); register_count]
   registers[..arguments.size].copy_from(arguments)
 
@@ -79,6 +82,7 @@ pub type Report {
   pub readonly costs: List<Cost>,
   records: Records,
 }
+  claim @cycles == @unchecked_cycles + @costs.sum(cost => cost.cycles)
 
 // Returns the fields of the record that a word's payload names, as they were when the run ended.
 // The tag is ignored, so that this also opens a record that a handler has retagged.

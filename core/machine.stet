@@ -32,7 +32,15 @@ pub fn Machine.new(registers: Registers, options: Options) -> Machine {
 
 // Returns none if the program halts. An instruction that faults changes nothing and takes no cycle.
 pub fn Machine.run(edit self, image: Image) -> Cause? {
+  require @meter.cycles <= @options.max_cycles
+
+  claim terminates
+  claim @meter.cycles <= old @options.max_cycles
+
   loop {
+    invariant @options == old @options and @meter.cycles <= @options.max_cycles
+    decreases @options.max_cycles - @meter.cycles
+
     stop =
       run_frame(image.code, edit @frames.running(), edit @memory, edit @meter, @options.max_cycles)
     instruction = image.code[@frames.running().at]
@@ -105,6 +113,8 @@ inline fn run_frame(
   max_cycles: Int,
 ) -> Stop {
   while meter.cycles < max_cycles {
+    decreases max_cycles - meter.cycles
+
     instruction = code[frame.at]
     match execute(instruction, edit frame.registers, edit memory) {
       :next => {

@@ -17,7 +17,7 @@ pub data Cost {
   inclusive_cycles: Int,
 }
 
-type Tally { dispatched: Int = 0, cycles: Int = 0, inclusive_cycles: Int = 0 }
+type Tally { direct: Int = 0, dispatched: Int = 0, cycles: Int = 0, inclusive_cycles: Int = 0 }
 
 // A handler that's in progress.
 type Visit { pair: PairIndex, started_at: Int, caller_unchecked: Int }
@@ -33,6 +33,12 @@ pub type Meter {
   tallies: List<Tally> = List.filled(pair_count, Tally {}),
   visits: List<Visit> = [],
 } where tallies.size == pair_count
+  // No cycle is lost, or charged twice.
+  claim @cycles
+    == @unchecked
+      + @visits.sum(visit => visit.caller_unchecked)
+      + @direct.sum()
+      + @tallies.sum(tally => tally.cycles)
 
 pub fn Meter.new() -> Meter { Meter {} }
 
@@ -65,24 +71,37 @@ pub fn Meter.leave(edit self) {
 
 // Ends any handlers that a fault cut short, and returns the cost of each pair that has one.
 pub fn Meter.finish(edit self) -> List<Cost> {
+  claim @cycles == old @cycles
+  claim @cycles == @unchecked + result.sum(cost => cost.cycles)
+
   while not @visits.is_empty() { @leave() }
+  for number, operation in Operation.all {
+    invariant @visits.is_empty() and every done in 0..number { @direct[done] == 0 }
+
+    @tally_direct(operation)
+  }
+
+  prove @direct.sum() == 0
 
   var costs = List<Cost>()
   for index, tally in @tallies {
-    pair = Pair.at(index)
-    direct = if pair == direct_pair(pair.operation) { @direct[Int(pair.operation)] } else { 0 }
-    if direct == 0 and tally == Tally {} { continue }
+    invariant costs.sum(cost => cost.cycles) == @tallies[..index].sum(each => each.cycles)
 
-    costs.push(Cost {
-      pair,
-      direct,
-      dispatched: tally.dispatched,
-      cycles: direct + tally.cycles,
-      inclusive_cycles: direct + tally.inclusive_cycles,
-    })
+    if tally == Tally {} { continue }
+    Tally { direct, dispatched, cycles, inclusive_cycles } = tally
+    costs.push(Cost { pair: Pair.at(index), direct, dispatched, cycles, inclusive_cycles })
   }
 
   costs
+}
+
+// Moves an operation's direct count to its pair's tally.
+fn Meter.tally_direct(edit self, operation: Operation) {
+  count = replace(edit @direct[Int(operation)], 0)
+  edit tally = @tallies[direct_pair(operation).index()]
+  tally.direct += count
+  tally.cycles += count
+  tally.inclusive_cycles += count
 }
 
 fn direct_pair(operation: Operation) -> Pair {
