@@ -90,7 +90,7 @@ pub fn Report.fields(self, record: Word) -> List<Word>? { @records.record(record
 
 // Estimates how many more cycles the run would take if software made each check, at this cost.
 // It supposes that calling a slow path would cost the same as a dispatch.
-pub fn Report.cycles_saved(self, software_check_cycles: u16) -> Int {
+pub fn Report.cycles_saved(self, software_check_cycles: u8) -> Int {
   @costs.sum(cost => cost.direct + cost.dispatched) * software_check_cycles
 }
 

@@ -14,7 +14,7 @@ pub data Options {
   max_cycles: Int = Int.max_value(),
 
   // These two keep runaway code from filling the host's memory. A handler in progress takes about
-  // 170 bytes, and a word 8.
+  // 120 bytes, and a word 5.
   max_depth: Size = 1 << 20,
   max_words: WordCount = 1 << 27,
 } where max_cycles >= 0

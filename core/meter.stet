@@ -1,6 +1,6 @@
 // Counts cycles, and charges each one to a tag pair or to the program itself.
 import ./instruction { Operation }
-import ./table { Pair, PairIndex, pair_count }
+import ./table { Pair, pair_count }
 import ./word { record_tag, small_tag }
 
 // What the checked instructions with one operation and pair of tags cost.
@@ -13,14 +13,20 @@ pub data Cost {
   // instruction inside a handler is charged to its own pair.
   cycles: Int,
 
-  // The sum of their times from start to finish, with all that was nested inside them.
+  // The cycles during which any of them was in progress, with all that was nested inside them.
   inclusive_cycles: Int,
 }
 
-type Tally { direct: Int = 0, dispatched: Int = 0, cycles: Int = 0, inclusive_cycles: Int = 0 }
+type Tally {
+  direct: Int = 0,
+  dispatched: Int = 0,
+  cycles: Int = 0,
+  inclusive_cycles: Int = 0,
+  in_progress: Int = 0,
+}
 
 // A handler that's in progress.
-type Visit { pair: PairIndex, started_at: Int, caller_unchecked: Int }
+type Visit { pair: Pair, started_at: Int, caller_unchecked: Int }
 
 pub type Meter {
   pub readonly cycles: Int = 0,
@@ -54,19 +60,32 @@ pub fn Meter.count_direct(edit self, operation: Operation) {
 
 // Starts a handler. The cycles are those of the instruction and of its dispatch.
 pub fn Meter.enter(edit self, pair: Pair, cycles: Int) {
-  @visits.push(Visit { pair: pair.index(), started_at: @cycles, caller_unchecked: @unchecked })
-  @tallies[pair.index()].dispatched += 1
-  @tallies[pair.index()].cycles += cycles
+  @visits.push(Visit { pair, started_at: @clock(pair), caller_unchecked: @unchecked })
+  edit tally = @tallies[pair.index()]
+  tally.dispatched += 1
+  tally.in_progress += 1
+  tally.cycles += cycles
   @cycles += cycles
   @unchecked = 0
 }
 
 // Ends the innermost handler.
 pub fn Meter.leave(edit self) {
-  visit = @visits.pop() else panic("no handler is in progress")
-  @tallies[visit.pair].cycles += @unchecked
-  @tallies[visit.pair].inclusive_cycles += @cycles - visit.started_at
-  @unchecked = visit.caller_unchecked
+  visit = @visits.last() else panic("no handler is in progress")
+  elapsed = @clock(visit.pair) - visit.started_at
+  _ = @visits.pop()
+
+  edit tally = @tallies[visit.pair.index()]
+  tally.cycles += replace(edit @unchecked, visit.caller_unchecked)
+  tally.in_progress -= 1
+
+  // An outer handler for the same pair will include this one's time in its own.
+  if tally.in_progress == 0 { tally.inclusive_cycles += elapsed }
+}
+
+// The cycles so far, without those of the pair's own direct instructions, which are added later.
+fn Meter.clock(self, pair: Pair) -> Int {
+  if pair == direct_pair(pair.operation) { @cycles - @direct[Int(pair.operation)] } else { @cycles }
 }
 
 // Ends any handlers that a fault cut short, and returns the cost of each pair that has one.
@@ -88,7 +107,7 @@ pub fn Meter.finish(edit self) -> List<Cost> {
     invariant costs.sum(cost => cost.cycles) == @tallies[..index].sum(each => each.cycles)
 
     if tally == Tally {} { continue }
-    Tally { direct, dispatched, cycles, inclusive_cycles } = tally
+    Tally { direct, dispatched, cycles, inclusive_cycles, .. } = tally
     costs.push(Cost { pair: Pair.at(index), direct, dispatched, cycles, inclusive_cycles })
   }
 

@@ -31,3 +31,21 @@ test "nested work is charged to its own pair, and included in the outer one's ti
 
   expect meter.cycles == 12 and meter.unchecked == 1
 }
+
+test "a pair that's nested in itself has each cycle included once" {
+  var meter = Meter.new()
+  meter.count_direct(:add)
+  meter.enter(small_add, 4)
+  meter.count_direct(:add)
+  meter.enter(small_add, 4)
+  meter.count_unchecked()
+  expect meter.finish()
+    == [Cost { pair: small_add, direct: 2, dispatched: 2, cycles: 11, inclusive_cycles: 11 }]
+}
+
+test "a long run inside deeply nested handlers doesn't overflow" {
+  var meter = Meter.new()
+  for _ in 0..1000 { meter.enter(mixed_add, 1) }
+  meter.enter(mixed_add, 1 << 60)
+  expect meter.finish()[0].inclusive_cycles == (1 << 60) + 1000
+}

@@ -14,7 +14,7 @@ Pair is Shown {
 
 pub const pair_count = 8 * tag_count * tag_count
 
-pub type PairIndex = Int where 0 <= it < pair_count
+internal type PairIndex = Int where 0 <= it < pair_count
 
 internal fn Pair.index(self) -> PairIndex {
   (Int(@operation) * tag_count + @left) * tag_count + @right

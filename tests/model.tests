@@ -173,11 +173,11 @@ fn Model.need_words(self, count: Int) {
   if used + count > @options.max_words { fail Cause.out_of_memory }
 }
 
-// Charges one cycle to the innermost pending instruction, and adds it to the time of them all.
+// Charges one cycle to the innermost pending instruction, and includes it for each pending pair.
 fn Model.tick(edit self) {
   @seen.cycles += 1
   if @pending.last() is some(pair) { @cost(pair).cycles += 1 } else { @seen.unchecked_cycles += 1 }
-  for pair in copy @pending { @cost(pair).inclusive_cycles += 1 }
+  for pair in Set.of(@pending) { @cost(pair).inclusive_cycles += 1 }
 }
 
 fn Model.cost(edit self, pair: Pair) -> edit Cost {
