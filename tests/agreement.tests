@@ -1,6 +1,6 @@
 // Runs generated programs on the package and on the plain model, and compares all that they report.
 import random { Rng }
-import tagged { Fault, Options, Processor, Report, Word }
+import tagged { Fault, LoadError, Options, Processor, Report, Word }
 import ./model { Observed }
 
 // With few tags and registers, instructions often meet each other's values.
@@ -77,21 +77,16 @@ fn observe(report: Report) -> Observed {
   }
 }
 
-// Runs one generated program both ways, and returns what they agreed on.
-fn compare(seed: u64) -> Observed {
-  var rng = random.new(seed)
+type Trial { program: List<u8>, handlers: List<u8>, arguments: List<Word>, options: Options }
 
+fn any_trial(edit rng: Rng) -> Trial {
   // It begins with `new_record r3, r2` and `new_record r15, r2`, so that there are fields to use.
   program = eight_bytes([25, 3, 2, 0], 0)
     + eight_bytes([25, 15, 2, 0], 0)
     + any_routine(edit rng, rng.below(20), true)
 
   handlers = any_handlers(edit rng)
-  arguments = List.filled_by(2, _ => Word {
-    tag: pick(edit rng, tags),
-    payload: pick(edit rng, payloads),
-  }) + [Word.small(2)]
-
+  arguments = [any_word(edit rng), any_word(edit rng), Word.small(2)]
   options = Options {
     dispatch_cycles: u16(rng.below(4)),
     max_cycles: 20 + rng.below(300),
@@ -99,6 +94,16 @@ fn compare(seed: u64) -> Observed {
     max_words: 6 + rng.below(40),
   }
 
+  Trial { program, handlers, arguments, options }
+}
+
+fn any_word(edit rng: Rng) -> Word {
+  Word { tag: pick(edit rng, tags), payload: pick(edit rng, payloads) }
+}
+
+// Runs a program both ways, and returns what they agreed on.
+fn compare(trial: Trial) -> Observed fails LoadError {
+  Trial { program, handlers, arguments, options } = trial
   actual = observe(Processor.load(program, handlers).run(arguments, options)) catch Fault(fault) {
     Observed { ..observe(fault.report), fault: fault.cause, backtrace: fault.backtrace }
   }
@@ -108,12 +113,26 @@ fn compare(seed: u64) -> Observed {
   actual
 }
 
-test "the package agrees with the model" (seed: u64) { _ = compare(seed) }
+test "the package agrees with the model" (seed: u64) {
+  var rng = random.new(seed)
+  _ = compare(any_trial(edit rng))
+}
+
+test "damaged bytes are refused, or else run as the model does" (seed: u64, byte: u8) {
+  var rng = random.new(seed), trial = any_trial(edit rng)
+  for _ in 0..=rng.below(3) {
+    edit bytes = if rng.below(2) == 0 { trial.program } else { trial.handlers }
+    if not bytes.is_empty() { bytes[rng.below(bytes.size)] = byte }
+  }
+
+  _ = compare(trial) catch _ { return }
+}
 
 test "the generated programs reach every ending, and both paths of every operation" {
   set_time_limit(120s)
 
-  runs = List.filled_by(500, seed => compare(u64(seed)))
+  var rng = random.new(1)
+  runs = List.filled_by(500, _ => compare(any_trial(edit rng)))
   expect runs.count(run => run.fault is none) >= 100
   expect runs.any(run => run.fault is some(:missing_handler(_)) and run.backtrace.size > 2)
   expect runs.any(run => run.fault is some(:aborted(_)))
