@@ -1,7 +1,11 @@
-import arrays
-
 // Register n holds n, with the tag n.
-const numbered: Registers = arrays.filled_by(n => Word { tag: u8(n), payload: i32(n) })
+const numbered = numbered_registers()
+
+fn numbered_registers() -> Registers {
+  var registers = [Word.small(0); register_count]
+  for n, edit word in registers { word = Word { tag: u8(n), payload: i32(n) } }
+  registers
+}
 
 test "a handler gets the operands, and nothing else of its caller's" {
   var frames = Frames.new(numbered)
