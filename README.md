@@ -1,3 +1,92 @@
 # tagged
 
-An emulator for an invented processor that checks type tags in hardware. SPEC.md describes it.
+An emulator for an invented processor that checks type tags in hardware, for measuring how much that could save a scripting engine. Arithmetic on small integers and access to a record's fields finish in one cycle. Any other case goes through a table to a handler, which supplies the result. You give it program and handler bytes, and get back tagged results and the cost of each tag pair.
+
+Add it with `stet add DIR local/tagged`, where DIR is this folder.
+
+```stet
+import local/tagged { Processor, Word }
+
+const source = """
+    add r2, r0, r1
+    output r2
+    halt
+  handler add 0 0          ; Two small integers only get here by overflowing.
+    raw_add r0, r0, r1
+    retag r0, r0, 2        ; Say that tag 2 is an unsigned number.
+    resume r0
+  """
+
+fn main() {
+  assembly = tagged.assemble(source)
+  processor = Processor.load(assembly.program, assembly.handlers)
+  report = processor.run([Word.small(2_147_483_647), Word.small(1)])
+  Console.print("{report.results[0]}")  // 2:-2147483648
+  for cost in report.costs { Console.print("{cost.pair}: {cost.cycles} cycles") }  // add 0 0: 7 cycles
+}
+```
+
+demo/ is a fuller example, whose handlers promote an overflowing sum to 64 bits. Build it with `stet build demo/main.stet -o tmp/demo`, and run `tmp/demo`.
+
+| Call | What it does |
+|-|-|
+| `assemble(source)` | Turns text into program and handler bytes, or fails with a `SyntaxError`. |
+| `Processor.load(program, handlers)` | Checks the bytes, or fails with a `LoadError`. |
+| `processor.run(arguments, options)` | Runs with up to 16 arguments in r0, r1 and so on. It returns a `Report`, or fails with a `Fault`, which has the cause, a backtrace and the report so far. |
+| `report.results`, `report.fields(word)` | The words that were output, and the fields of a record. |
+| `report.cycles`, `report.costs` | The total, and a `Cost` for each operation and tag pair that ran. |
+| `report.cycles_saved(n)` | How many more cycles the run would take if each check cost n in software. |
+
+| Option | Default | |
+|-|-|-|
+| `dispatch_cycles` | 3 | What it costs to reach a handler, beyond the instruction's own cycle. |
+| `max_cycles` | No limit | Set it for code that might never halt. |
+| `max_depth` | 2^20 | How deeply handlers may nest. |
+| `max_words` | 2^27 | Memory. A result takes a word, and a record one more than it has fields. Nothing is freed during a run. |
+
+## The machine
+A word has a tag from 0 to 15, and a signed 32-bit payload. Tag 0 is a small integer, tag 1 is a record whose payload is its number, and the rest are yours. There are 16 registers, which start as the small integer 0.
+
+Below, a, b and c are registers. The first eight instructions check the tags of b and c.
+
+| Opcode | Instruction | Meaning |
+|-|-|-|
+| 0–3 | `add`, `subtract`, `multiply`, `divide` `a, b, c` | Direct if b, c and the exact result are all small integers. So 7 / 2 goes to a handler. |
+| 4–5 | `less`, `equal` `a, b, c` | Direct for two small integers, and gives 1 or 0. |
+| 6 | `get_field a, b, c` | a = b[c]. Direct if b is a record, and c is a small integer from 0 to its last field. |
+| 7 | `set_field a, b, c` | b[c] = a, with the same check. |
+| 8–12 | `raw_add`, `raw_subtract`, `raw_multiply`, `raw_multiply_high`, `raw_divide` `a, b, c` | Raw instructions ignore tags, wrap, and give a small integer. Division rounds toward 0, and faults if c is 0. |
+| 13–17 | `raw_and`, `raw_or`, `raw_xor`, `raw_shift_left`, `raw_shift_right` `a, b, c` | Shifts use the low five bits of c, and a right shift keeps the sign. |
+| 18–20 | `raw_less`, `raw_below`, `raw_equal` `a, b, c` | Give 1 or 0. `raw_below` is unsigned. |
+| 21 | `constant a, word` | The word is a small integer such as `-5`, or a tag and a payload such as `2:7`. |
+| 22–23 | `move`, `tag_of` `a, b` | Copies b, or gives its tag as a small integer. |
+| 24 | `retag a, b, tag` | Gives b's payload with another tag. |
+| 25 | `new_record a, b` | Makes a record of b zeros. It faults unless b is a small integer of 0 or more. |
+| 26 | `output a` | Adds a to the results. |
+| 27–29 | `jump label`, `jump_if a, label`, `jump_unless a, label` | Only the small integer 0 is false. |
+| 30 | `halt` | Ends the program. |
+| 31 | `abort a` | Faults, with a as the reason. |
+| 32 | `resume a` | Ends a handler, with a as its result. |
+
+In assembly text, a `label:` has a line to itself, and `;` starts a comment. The program comes first. A line such as `handler add 2 *` starts a handler, where `*` matches any tag.
+
+**Handlers.** When a check fails, one table lookup finds the handler for the operation and the tags of b and c. It prefers an exact entry, then `left *`, then `* right`, then `* *`, and faults if there's none. The handler gets fresh registers, with b in r0, c in r1 and, for `set_field`, a in r2. Its result goes to a, even for `set_field`, and the interrupted code goes on from its next instruction. A handler may use checked instructions itself, so handlers nest.
+
+**Costs.** Each instruction takes one cycle, and a dispatch adds `dispatch_cycles`. A `Cost` counts the pair's `direct` and `dispatched` instructions. Its `cycles` are theirs, with those of their dispatches and their handlers' unchecked instructions, so all the costs and `report.unchecked_cycles` add up to the total. Its `inclusive_cycles` also cover the checked instructions that were nested inside.
+
+**Bytes.** An instruction is eight bytes: the opcode, a, b, c, and a little-endian signed immediate of 32 bits. `constant` has its tag in b and its payload in the immediate, and `retag` has its tag in c. A jump's immediate counts instructions from the jump itself. A program is just its instructions. Each handler starts with eight bytes: the opcode, the left and right tags (255 for any), a zero, and a little-endian count of its instructions. The handler bytes are any number of those, joined.
+
+## What's proved
+- An addition finishes directly exactly when both operands and their sum are small integers, and it gives the true sum. Otherwise it asks for a handler. The rules for the other arithmetic and the comparisons are proved too, but that each of those opcodes uses its rule is only tested.
+- An instruction that asks for a handler has changed nothing. Its dispatch starts the table's handler with both original operands, unless there's none or a limit is reached.
+- The table gives the most specific entry that matches, and a dispatch faults for a missing handler exactly when it gives none.
+- However handlers nest, a handler's result goes to the interrupted instruction's destination, and that code resumes after it with its other registers as they were (proved.stet).
+- Reading a field gives what was last stored there, or 0. A store or a new record changes no other field, and an index outside a record reaches nothing. That `get_field` and `set_field` pass the right registers is only tested.
+- A report's costs and unchecked cycles add up to its total, and a run that halts has kept to `max_cycles`.
+- No bytes can make the loader panic, and no text the assembler.
+
+## What's only tested
+The loop that joins those steps, the unchecked instructions, what bytes decode to, and how many cycles each pair is charged. Generated and damaged programs are run on both the package and a plain model (tests/), which have to agree on all that they report. That a loaded program can't make `run` panic is only tested too: jumps are checked as it loads, and each fetch is checked again as it runs.
+
+## Speed
+On one core, bench/ measured about 2 ns for a direct instruction, and 17 ns for a dispatch and its return, whether there's one handler or 1,921. Filling the default memory takes 3 seconds and 600 MB.
