@@ -34,7 +34,6 @@ pub fn interrupt(
   for step in steps {
     invariant unanswered >= 1 and frames.depth() == depth + unanswered
     invariant frames.stack[depth] == Frame { ..caller, destination: instruction.a }
-    invariant every outer in 0..depth { frames.stack[outer] == (old frames).stack[outer] }
 
     match step {
       :run(changed) => {

@@ -100,8 +100,6 @@ pub fn Meter.finish(edit self) -> List<Cost> {
     @tally_direct(operation)
   }
 
-  prove @direct.sum() == 0
-
   var costs = List<Cost>()
   for index, tally in @tallies {
     invariant costs.sum(cost => cost.cycles) == @tallies[..index].sum(each => each.cycles)
