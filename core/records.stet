@@ -1,79 +1,142 @@
 // The records that a program has made. A record's word has its number as the payload, and not an
 // address, so a word that's forged with retag can't reach across the edge of a record.
-import ./word { Word, record_tag, small_tag }
+import hint
+import ./packed { Packed, is_small, pack, payload_of, tag_of, unpack, with_tag }
+import ./word { Tag, Word, record_tag }
 
 must not panic
 
-// Record n has the fields from bounds[n] up to bounds[n + 1].
-pub type Records { fields: List<Word>, bounds: List<u32> }
-  claim @bounds.size >= 1 and @bounds[@bounds.size - 1] == @fields.size
-  claim every j in 0..@bounds.size {
+// A number of records or of fields.
+type Count = Int where 0 <= it < 1 << 31
+
+pub type Records {
+  payloads: List<i32> = [],
+
+  // This only reaches as far as other tags than 0 have been stored, so numbers take four bytes.
+  tags: List<Tag> = [],
+
+  // Each of the first `listed` records has the fields from bounds[n] up to bounds[n + 1].
+  listed: Count = 0,
+  bounds: List<u32> = [0],
+
+  // The newest records that are all of one size are a batch, and are found by multiplying.
+  batch_start: Count = 0,
+  batch_count: Count = 0,
+  batch_size: Count = 0,
+} where bounds.size == listed + 1
+  tested claim @bounds[@listed] == @batch_start
+  tested claim @payloads.size == @batch_start + @batch_count * @batch_size
+  tested claim every position in @payloads.size..@tags.size { @tags[position] == 0 }
+  tested claim every j in 0..@bounds.size {
     every i in 0..j { @bounds[i] <= @bounds[j] }
   }
 
-pub fn Records.new() -> Records { Records { fields: [], bounds: [0] } }
+pub fn Records.new() -> Records { Records {} }
 
 // A record takes a word for each field, and one for itself.
-pub fn Records.words_used(self) -> Int { @fields.size + @bounds.size - 1 }
+pub fn Records.words_used(self) -> Int { @payloads.size + @listed + @batch_count }
 
 // Makes a record whose fields are all the small integer 0.
-pub fn Records.allocate(edit self, size: Size) -> Word {
+pub inline fn Records.allocate(edit self, size: Size) -> Word {
   require @words_used() + size < i32.max_value()
 
   // The record is a new one, with just the fields that were asked for.
-  claim every index: Word {
+  tested claim every index: Word {
     (old self).get(result, index) is none
       and @get(result, index)
         == if index.tag == 0 and 0 <= index.payload < size { Word.small(0) } else { none }
   }
 
-  claim every other: Word {
+  tested claim every other: Word {
     every index: Word {
       other == result or @get(other, index) == (old self).get(other, index)
     }
   }
 
-  number = @bounds.size - 1
-  @fields.grow_by(size, Word.small(0))
-  @bounds.push(u32(@fields.size))
+  number = @listed + @batch_count
+  if size != @batch_size {
+    hint.cold_path()
+    list_batch(edit @bounds, @batch_start, @batch_count, @batch_size)
+    (@listed, @batch_start, @batch_count, @batch_size) = (number, @payloads.size, 0, size)
+  }
+
+  @batch_count += 1
+  @payloads.grow_by(size, 0)
   Word { tag: record_tag, payload: i32(number) }
+}
+
+fn list_batch(edit bounds: List<u32>, start: Count, count: Count, size: Count) {
+  claim bounds.size == old bounds.size + count
+
+  for done in 0..count { bounds.push(u32(start + (done + 1) * size)) }
 }
 
 // Returns none if the access has to go to a handler.
 pub fn Records.get(self, record: Word, index: Word) -> Word? {
-  claim if result is not none { record.tag == 1 and index.tag == 0 }
+  tested claim if result is not none { record.tag == 1 and index.tag == 0 }
 
-  @fields[try @locate(record, index)]
+  unpack(@read(try @locate(pack(record), pack(index))))
 }
 
 // Returns false if the access has to go to a handler.
 pub fn Records.set(edit self, record: Word, index: Word, value: Word) -> Bool {
-  claim result == ((old self).get(record, index) is not none)
-  claim if result { @get(record, index) == value } else { identical(self, old self) }
-  claim every other: Word {
+  tested claim result == ((old self).get(record, index) is not none)
+  tested claim if result { @get(record, index) == value } else { identical(self, old self) }
+  tested claim every other: Word {
     every at: Word {
       (other == record and at == index) or @get(other, at) == (old self).get(other, at)
     }
   }
 
-  position = @locate(record, index) else return false
-  @fields[position] = value
+  position = @locate(pack(record), pack(index)) else return false
+  @write(position, pack(value))
   true
 }
 
 // Returns a copy of the fields of the record with this number.
 pub fn Records.record(self, number: i32) -> List<Word>? {
-  (start, end) = try @extent(number)
-  copy @fields[start..end]
+  extent = try @extent(with_tag(record_tag, number))
+  List.filled_by(extent.size, index => unpack(@read(extent.start + index)))
 }
 
-fn Records.locate(self, record: Word, index: Word) -> Int? {
-  if record.tag != record_tag or index.tag != small_tag { return none }
-  (start, end) = try @extent(record.payload)
-  if 0 <= index.payload < end - start { start + index.payload } else { none }
+// The positions of one record's fields.
+pub data Extent { start: Position, size: Size }
+
+pub type Position = Int where 0 <= it <= 1 << 62
+
+// Returns none unless the word has the record tag, and names a record.
+pub inline fn Records.extent(self, record: Packed) -> Extent? {
+  number = record - with_tag(record_tag, 0)
+  if 0 <= number < @listed {
+    return Extent { start: @bounds[number], size: @bounds[number + 1] - @bounds[number] }
+  }
+
+  place = number - @listed
+  if not (0 <= place < @batch_count) { return none }
+  Extent { start: @batch_start + place * @batch_size, size: @batch_size }
 }
 
-fn Records.extent(self, number: i32) -> (Int, Int)? {
-  if not (0 <= number < @bounds.size - 1) { return none }
-  (Int(@bounds[number]), Int(@bounds[Int(number) + 1]))
+// Returns none unless the index is a small integer that names one of the fields.
+pub inline fn Extent.locate(self, index: Packed) -> Int? {
+  if 0 <= index < @size { @start + index } else { none }
+}
+
+pub inline fn Records.locate(self, record: Packed, index: Packed) -> Int? {
+  (try @extent(record)).locate(index)
+}
+
+pub inline fn Records.read(self, position: Int) -> Packed {
+  payload = @payloads[position]
+  if position < @tags.size { with_tag(@tags[position], payload) } else { payload }
+}
+
+pub inline fn Records.write(edit self, position: Int, value: Packed) {
+  @payloads[position] = payload_of(value)
+  if position >= @tags.size {
+    if is_small(value) { return }
+    hint.cold_path()
+    @tags.grow_to(position + 64, 0)
+  }
+
+  @tags[position] = tag_of(value)
 }

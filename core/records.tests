@@ -36,3 +36,20 @@ test "empty records are still told apart" {
   expect records.allocate(0) != first
   expect records.record(first.payload) == []
 }
+
+test "records keep their fields as batches of one size come and go" (sizes: List<u8>, value: Word) {
+  var records = Records.new(), expected = List<List<Word>>()
+  for turn, size in sizes.first_items(40) {
+    _ = records.allocate(size % 3 * 40)
+    expected.push(List.filled(size % 3 * 40, Word.small(0)))
+
+    record = Word { tag: record_tag, payload: i32(size % (turn + 1)) }
+    stored = if turn % 3 == 0 { value } else { Word.small(value.payload) }
+    fits = turn < expected[record.payload].size
+    expect records.set(record, Word.small(i32(turn)), stored) == fits
+    if fits { expected[record.payload][turn] = stored }
+  }
+
+  for number, fields in expected { expect records.record(i32(number)) == fields }
+  expect records.record(i32(expected.size)) is none
+}
