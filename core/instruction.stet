@@ -65,6 +65,9 @@ pub data Instruction {
   immediate: i32 = 0,
 }
 
+// Returns none if the instruction checks no tags.
+pub fn Instruction.operation(self) -> Operation? { Operation.all.get(Int(@opcode)) }
+
 pub fn Instruction.is_jump(self) -> Bool { @opcode is :jump | :jump_if | :jump_unless }
 
 // Whether the instruction after this one may be the next to run.
