@@ -52,7 +52,7 @@ Location is Shown {
 pub type Image {
   pub readonly code: List<Instruction>,
   pub readonly table: HandlerTable,
-  handler_starts: List<Size>,
+  pub readonly handler_starts: List<Size>,
 }
 
 pub fn Image.new(program: [u8], handlers: [u8]) -> Image fails LoadError {

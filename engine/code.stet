@@ -1,0 +1,133 @@
+// Translates a loaded image into the ops that the engine runs.
+//
+// The engine doesn't count cycles one by one. Wherever it lands, it pays for a whole stretch, up to
+// the next instruction that can't continue. A jump that's taken pays the difference between the
+// stretch that it lands in and what's left of its own.
+import ../core/image { Image }
+import ../core/instruction { Instruction, Opcode, Operation, register_count }
+import ../core/packed { Packed, with_tag }
+import ./flow { Facts, RegisterSet, only }
+import ./slots { Constants, Slot, Slots, handler_base, program_base, zero_slot }
+
+pub data Op {
+  step: Opcode,
+  a: Slot = 0,               // The destination.
+  b: Slot = 0,               // The first operand, which for a jump, say, is the instruction's a.
+  c: Slot = 0,               // The second operand, or for retag the tag.
+  stored: Slot = zero_slot,  // A field store's value.
+  operation: Operation = :add,
+}
+
+// Some cycles, and how many of those aren't a checked instruction's own.
+pub data Charge { cycles: Int = 0, unchecked: Int = 0 }
+
+// The op that a jump or a dispatch leads to, and what it pays to go there.
+pub data Link { to: Size = 0, charge: Charge = Charge {} }
+
+// What's seldom needed of an op.
+pub data Site {
+  at: Size,               // Its instruction in the image.
+  kept: RegisterSet = 0,  // The registers that have to survive its handler.
+  literal: Packed = 0,    // A constant's value.
+}
+
+pub data Code {
+  ops: List<Op>,
+  links: List<Link>,
+  sites: List<Site>,
+  slots: Slots,
+
+  // For each of the image's instructions, the link that starts running there.
+  entries: List<Link>,
+} where links.size == ops.size and sites.size == ops.size
+
+pub fn Code.new(image: Image) -> Code {
+  var builder = Builder {}
+  for end in image.handler_starts + [image.code.size] {
+    builder.add_routine(image.code[builder.entries.size..end])
+  }
+
+  Builder { ops, links, sites, entries, constants } = take builder
+  Code { ops, links, sites, slots: constants.slots(), entries }
+}
+
+type Builder {
+  ops: List<Op> = [],
+  links: List<Link> = [],
+  sites: List<Site> = [],
+  entries: List<Link> = [],
+  constants: Constants = Constants.new(),
+}
+
+fn Builder.add_routine(edit self, routine: [Instruction]) {
+  (start, first_op) = (@entries.size, @ops.size)
+  (base, inputs) = if start == 0 { (program_base, register_count) } else { (handler_base, 3) }
+  (facts, read_first) = flow.analyze(routine, base, inputs, edit @constants)
+
+  // A dispatch only writes r0 to r2, so a handler clears any others that need it.
+  for register in inputs..register_count {
+    if read_first & only(u8(register)) == 0 { continue }
+    @add(Op { step: :move, a: base + u8(register), b: zero_slot }, Site { at: start })
+  }
+
+  for index, charge in stretches(routine) {
+    @entries.push(Link { to: @ops.size, charge })
+    known = facts[index] else continue
+    instruction = routine[index]
+    site = Site {
+      at: start + index,
+      kept: known.live_after & ~only(instruction.a),
+      literal: with_tag(instruction.b, instruction.immediate),
+    }
+
+    @add(translate(instruction, base, known), site)
+  }
+
+  for site in @sites[first_op..] {
+    @links.push(link_from(site.at, routine[site.at - start], @entries))
+  }
+
+  // A dispatch starts with the clearing, which a jump to the first instruction had to skip.
+  @entries[start].to = first_op
+}
+
+fn Builder.add(edit self, op: Op, site: Site) {
+  @ops.push(op)
+  @sites.push(site)
+}
+
+// Returns what it costs to run from each instruction to the end of its stretch.
+fn stretches(routine: [Instruction]) -> List<Charge> {
+  var charges = List.filled(routine.size, Charge {})
+  for at, instruction in reverse routine {
+    if instruction.can_continue() { charges[at] = charges[at + 1] }
+    charges[at].cycles += 1
+    charges[at].unchecked += Int(instruction.operation() is none)
+  }
+
+  charges
+}
+
+fn translate(instruction: Instruction, base: Slot, facts: Facts) -> Op {
+  Instruction { opcode, a, b, c, .. } = instruction
+  Op {
+    step: opcode,
+    a: base + a,
+    b: facts.origins[if opcode.operands is :a | :a_offset { a } else { b }],
+    c: if opcode is :retag { c } else { facts.origins[c] },
+    stored: if opcode is :set_field { facts.origins[a] } else { zero_slot },
+    operation: instruction.operation() else :add,
+  }
+}
+
+fn link_from(at: Size, instruction: Instruction, entries: [Link]) -> Link {
+  if not instruction.is_jump() { return Link {} }
+
+  var link = entries[at + instruction.immediate]
+  if instruction.can_continue() {
+    link.charge.cycles -= entries[at + 1].charge.cycles
+    link.charge.unchecked -= entries[at + 1].charge.unchecked
+  }
+
+  link
+}
