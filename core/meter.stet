@@ -1,6 +1,6 @@
 // Counts cycles, and charges each one to a tag pair or to the program itself.
 import ./instruction { Operation }
-import ./table { Pair, pair_count }
+import ./table { Pair, index_of, pair_at, pair_count }
 import ./word { record_tag, small_tag }
 
 // What the checked instructions with one operation and pair of tags cost.
@@ -61,7 +61,7 @@ pub fn Meter.count_direct(edit self, operation: Operation) {
 // Starts a handler. The cycles are those of the instruction and of its dispatch.
 pub fn Meter.enter(edit self, pair: Pair, cycles: Int) {
   @visits.push(Visit { pair, started_at: @clock(pair), caller_unchecked: @unchecked })
-  edit tally = @tallies[pair.index()]
+  edit tally = @tallies[index_of(pair)]
   tally.dispatched += 1
   tally.in_progress += 1
   tally.cycles += cycles
@@ -75,7 +75,7 @@ pub fn Meter.leave(edit self) {
   elapsed = @clock(visit.pair) - visit.started_at
   _ = @visits.pop()
 
-  edit tally = @tallies[visit.pair.index()]
+  edit tally = @tallies[index_of(visit.pair)]
   tally.cycles += replace(edit @unchecked, visit.caller_unchecked)
   tally.in_progress -= 1
 
@@ -106,7 +106,7 @@ pub fn Meter.finish(edit self) -> List<Cost> {
 
     if tally == Tally {} { continue }
     Tally { direct, dispatched, cycles, inclusive_cycles, .. } = tally
-    costs.push(Cost { pair: Pair.at(index), direct, dispatched, cycles, inclusive_cycles })
+    costs.push(Cost { pair: pair_at(index), direct, dispatched, cycles, inclusive_cycles })
   }
 
   costs
@@ -115,13 +115,14 @@ pub fn Meter.finish(edit self) -> List<Cost> {
 // Moves an operation's direct count to its pair's tally.
 fn Meter.tally_direct(edit self, operation: Operation) {
   count = replace(edit @direct[Int(operation)], 0)
-  edit tally = @tallies[direct_pair(operation).index()]
+  edit tally = @tallies[index_of(direct_pair(operation))]
   tally.direct += count
   tally.cycles += count
   tally.inclusive_cycles += count
 }
 
-fn direct_pair(operation: Operation) -> Pair {
+// The only pair with which an operation can finish directly.
+pub fn direct_pair(operation: Operation) -> Pair {
   left = if operation is :get_field | :set_field { record_tag } else { small_tag }
   Pair { operation, left, right: small_tag }
 }

@@ -14,14 +14,14 @@ Pair is Shown {
 
 pub const pair_count = 8 * tag_count * tag_count
 
-internal type PairIndex = Int where 0 <= it < pair_count
+pub type PairIndex = Int where 0 <= it < pair_count
 
-internal fn Pair.index(self) -> PairIndex {
-  (Int(@operation) * tag_count + @left) * tag_count + @right
+pub fn index_of(pair: Pair) -> PairIndex {
+  (Int(pair.operation) * tag_count + pair.left) * tag_count + pair.right
 }
 
-internal fn Pair.at(index: PairIndex) -> Pair {
-  claim result.index() == index
+pub fn pair_at(index: PairIndex) -> Pair {
+  claim index_of(result) == index
 
   Pair {
     operation: Operation.all[index / (tag_count * tag_count)],
@@ -39,11 +39,11 @@ pub type HandlerTable { starts: List<Size?> } where starts.size == pair_count
 pub fn HandlerTable.new(entries: Map<Pattern, Size>) -> HandlerTable {
   claim every pair: Pair { result.select(pair) == best_entry(entries, pair) }
 
-  HandlerTable { starts: List.filled_by(pair_count, index => best_entry(entries, Pair.at(index))) }
+  HandlerTable { starts: List.filled_by(pair_count, index => best_entry(entries, pair_at(index))) }
 }
 
 // Returns where the pair's handler starts, if it has one.
-pub fn HandlerTable.select(self, pair: Pair) -> Size? { @starts[pair.index()] }
+pub fn HandlerTable.select(self, pair: Pair) -> Size? { @starts[index_of(pair)] }
 
 fn best_entry(entries: Map<Pattern, Size>, pair: Pair) -> Size? {
   // A handler is missing exactly when no entry matches.

@@ -23,4 +23,4 @@ test "a pair that no entry matches has no handler" {
   expect table.select(Pair { operation: :subtract, left: 2, right: 3 }) is none
 }
 
-test "each pair has an index of its own" (pair: Pair) { expect Pair.at(pair.index()) == pair }
+test "each pair has an index of its own" (pair: Pair) { expect pair_at(index_of(pair)) == pair }

@@ -1,0 +1,117 @@
+// The engine's account of a run's cycles. It only has a tally for each pair that goes to a handler,
+// so a short run doesn't pay for the other two thousand.
+import ../core/instruction { Operation }
+import ../core/meter { Cost, direct_pair }
+import ../core/table { Pair, PairIndex, index_of, pair_at, pair_count }
+import ./code { Link }
+
+// An operation's number, or else `no_operation`, whose count stays 0.
+type Counter = u8 where it <= no_operation
+
+const no_operation = 8
+
+pub data Tally {
+  handler: Link,        // Its charge includes the dispatch.
+  own_direct: Counter,  // What counts this pair's direct instructions.
+  dispatched: Int = 0,
+  cycles: Int = 0,
+  inclusive_cycles: Int = 0,
+}
+
+// A handler that's in progress.
+pub type Visit { tally: Int = 0, caller_unchecked: Int = 0, inclusive_base: Int = 0 }
+
+pub fn Visit.new() -> Visit { Visit {} }
+
+pub type Ledger {
+  direct: [Int; no_operation + 1] = [0; no_operation + 1],
+  pub readonly tallies: List<Tally> = [],
+
+  // For each pair, one more than the number of its tally, or else 0.
+  tally_of: [u16; pair_count] = [0; pair_count],
+
+  // A bit for each pair that has a cost.
+  seen: [u64; pair_count / 64] = [0; pair_count / 64],
+}
+
+pub inline fn Ledger.new() -> Ledger { Ledger {} }
+
+pub inline fn Ledger.count_direct(edit self, operation: Operation) { @direct[Int(operation)] += 1 }
+
+pub inline fn Ledger.find(self, pair: PairIndex) -> Int? {
+  number = Int(@tally_of[pair]) - 1
+  if 0 <= number < @tallies.size { number } else { none }
+}
+
+// Gives a pair its tally, and returns its number.
+pub inline fn Ledger.open(edit self, index: PairIndex, handler: Link) -> Int {
+  pair = pair_at(index)
+  own_direct = if pair == direct_pair(pair.operation) { Int(pair.operation) } else { no_operation }
+  if @tallies.is_empty() { @tallies.reserve(16) }
+  @tallies.push(Tally { handler, own_direct: u8(own_direct) })
+  @tally_of[index] = u16(@tallies.size)
+  @mark_seen(index)
+  @tallies.size - 1
+}
+
+inline fn Ledger.mark_seen(edit self, pair: PairIndex) { @seen[pair / 64] |= u64(1) << (pair % 64) }
+
+// Starts a handler. `fuel` falls by one with each cycle, and has paid for the instruction's own.
+pub inline fn Ledger.enter(edit self, number: Int, fuel: Int, caller_unchecked: Int) -> Visit {
+  edit tally = @tallies[number]
+  tally.dispatched += 1
+
+  // The pair's direct instructions are left out, since `finish` adds them all.
+  inclusive_base = tally.inclusive_cycles + fuel + @direct[tally.own_direct] + 1
+  Visit { tally: number, caller_unchecked, inclusive_base }
+}
+
+// Ends a handler, and returns its caller's count of unchecked cycles.
+pub inline fn Ledger.leave(edit self, visit: Visit, fuel: Int, unchecked: Int) -> Int {
+  edit tally = @tallies[visit.tally]
+  tally.cycles += unchecked
+
+  // This overwrites what any nested visit to the pair added, so each cycle is included once.
+  tally.inclusive_cycles = visit.inclusive_base - fuel - @direct[tally.own_direct]
+  visit.caller_unchecked
+}
+
+// Returns the cost of each pair that has one, in order.
+pub fn Ledger.finish(edit self) -> List<Cost> {
+  var count = @tallies.size
+  for operation in Operation.all {
+    if @direct[Int(operation)] == 0 { continue }
+    @mark_seen(index_of(direct_pair(operation)))
+    count += 1
+  }
+
+  var costs = List<Cost>()
+  costs.reserve(count)
+  for group, bits in @seen {
+    var rest = bits
+    while rest != 0 {
+      costs.push(@cost(group * 64 + rest.trailing_zeros()))
+      rest &= rest - 1
+    }
+  }
+
+  costs
+}
+
+inline fn Ledger.cost(self, index: PairIndex) -> Cost {
+  pair = pair_at(index)
+  tally = if @find(index) is some(number) {
+    @tallies[number]
+  } else {
+    Tally { handler: Link {}, own_direct: u8(Int(pair.operation)) }
+  }
+
+  direct = @direct[tally.own_direct]
+  Cost {
+    pair,
+    direct,
+    dispatched: tally.dispatched,
+    cycles: direct + tally.dispatched + tally.cycles,
+    inclusive_cycles: direct + tally.inclusive_cycles,
+  }
+}
