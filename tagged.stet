@@ -12,6 +12,8 @@ import ./core/meter
 import ./core/records { Records }
 import ./core/table
 import ./core/word
+import ./engine/code { Code }
+import ./engine/engine { Run }
 
 pub type Tag = word.Tag
 pub type Word = word.Word
@@ -35,10 +37,11 @@ pub const record_tag: Tag = word.record_tag
 pub fn assemble(source: Str) -> Assembly fails SyntaxError { assembler.assemble(source) }
 
 // A program and its handlers, checked and ready to run any number of times.
-pub type Processor { image: Image }
+pub type Processor { image: Image, code: Code }
 
 pub fn Processor.load(program: [u8], handlers: [u8]) -> Processor fails LoadError {
-  Processor { image: Image.new(program, handlers) }
+  loaded = Image.new(program, handlers)
+  Processor { code: Code.new(loaded), image: loaded }
 }
 
 // Runs the program from its first instruction, with the arguments in r0, r1 and so on. Each run
@@ -47,7 +50,27 @@ pub fn Processor.run(self, arguments: [Word] = [], options: Options = Options {}
     fails Fault {
   require arguments.size <= register_count
 
+  tested claim same as Processor.plain_run
+
+  Run { cause, backtrace, cycles, unchecked_cycles, costs, results, records } =
+    engine.run(@image, @code, arguments, options)
+  report = Report { results, cycles, unchecked_cycles, costs, records }
+  fail Fault {
+    cause: cause else return report,
+    backtrace: backtrace.map(at => @image.location(at)),
+    report,
+  }
+}
+
+// The same, on the plain machine. It's what `run` is checked against, and no program includes it.
+fn Processor.plain_run(self, arguments: [Word], options: Options) -> Report fails Fault {
+  require arguments.size <= register_count
+
   claim terminates
+  claim if succeeds {
+    result.cycles == result.unchecked_cycles + result.costs.sum(it => it.cycles)
+  }
+
   claim if succeeds { result.cycles <= options.max_cycles }
 
   var registers = [Word.small(0); register_count]
@@ -82,7 +105,7 @@ pub type Report {
   pub readonly costs: List<Cost>,
   records: Records,
 }
-  claim @cycles == @unchecked_cycles + @costs.sum(cost => cost.cycles)
+  tested claim @cycles == @unchecked_cycles + @costs.sum(cost => cost.cycles)
 
 // Returns the fields of the record that a word's payload names, as they were when the run ended.
 // The tag is ignored, so that this also opens a record that a handler has retagged.

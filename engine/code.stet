@@ -15,6 +15,7 @@ pub data Op {
   b: Slot = 0,               // The first operand, which for a jump, say, is the instruction's a.
   c: Slot = 0,               // The second operand, or for retag the tag.
   stored: Slot = zero_slot,  // A field store's value.
+  is_checked: Bool = false,
   operation: Operation = :add,
 }
 
@@ -50,6 +51,9 @@ pub fn Code.new(image: Image) -> Code {
   Builder { ops, links, sites, entries, constants } = take builder
   Code { ops, links, sites, slots: constants.slots(), entries }
 }
+
+// What's left of an op's stretch, after the op itself.
+pub fn Code.charge_after(self, op: Size) -> Charge { @entries[@sites[op].at + 1].charge }
 
 type Builder {
   ops: List<Op> = [],
@@ -116,6 +120,7 @@ fn translate(instruction: Instruction, base: Slot, facts: Facts) -> Op {
     b: facts.origins[if opcode.operands is :a | :a_offset { a } else { b }],
     c: if opcode is :retag { c } else { facts.origins[c] },
     stored: if opcode is :set_field { facts.origins[a] } else { zero_slot },
+    is_checked: instruction.operation() is not none,
     operation: instruction.operation() else :add,
   }
 }

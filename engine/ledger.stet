@@ -90,7 +90,9 @@ pub fn Ledger.finish(edit self) -> List<Cost> {
   for group, bits in @seen {
     var rest = bits
     while rest != 0 {
-      costs.push(@cost(group * 64 + rest.trailing_zeros()))
+      // A tally is empty if its first dispatch faulted.
+      cost = @cost(group * 64 + rest.trailing_zeros())
+      if cost.cycles > 0 { costs.push(cost) }
       rest &= rest - 1
     }
   }

@@ -1,0 +1,127 @@
+// Runs translated code. It has to report just what core/machine.stet would.
+import hint
+import ../core/execute { Cause }
+import ../core/image { Image }
+import ../core/instruction { register_count }
+import ../core/machine { Options }
+import ../core/meter { Cost }
+import ../core/packed { is_small, pack, unpack }
+import ../core/records { Records }
+import ../core/word { Word }
+import ./code { Code }
+import ./cursor { Cursor }
+import ./slots { program_base }
+import ./state { State }
+
+pub data Run {
+  cause: Cause?,          // This is none if the program halted.
+  backtrace: List<Size>,  // After a fault, the instructions in progress, outermost first.
+  cycles: Int,
+  unchecked_cycles: Int,
+  costs: List<Cost>,
+  results: List<Word>,
+  records: Records,
+}
+
+pub fn run(image: Image, code: Code, arguments: [Word], options: Options) -> Run {
+  require arguments.size <= register_count
+
+  var state = State {
+    table: image.table,
+    code,
+    options,
+    slots: code.slots,
+    free_words: options.max_words,
+  }
+
+  for register, argument in arguments { state.slots[program_base + register] = pack(argument) }
+
+  charge = code.entries[0].charge
+  var cursor = Cursor {
+    code,
+    fuel: options.max_cycles - charge.cycles,
+    unchecked: charge.unchecked,
+  }
+
+  if cursor.fuel >= 0 { cursor = sprint(cursor, edit state) }
+  cause = walk(image, edit cursor, edit state)
+  Run {
+    cause,
+    backtrace: if cause is none { [] } else { unwind(edit cursor, edit state) },
+    cycles: options.max_cycles - cursor.fuel,
+    unchecked_cycles: cursor.unchecked,
+    costs: state.ledger.finish(),
+    results: take state.results,
+    records: take state.records,
+  }
+}
+
+// The hot loop. It stops before a halt or a fault, or when it can't pay for a stretch.
+fn sprint(take start: Cursor, edit state: State) -> Cursor {
+  hint.no_inline()
+
+  var cursor = start
+  loop {
+    if cursor.perform(cursor.op().step, edit state) { continue }
+    if not (cursor.fuel >= 0 and cursor.op().is_checked and cursor.dispatch(edit state, 0)) {
+      return cursor
+    }
+  }
+}
+
+// Finishes a run one op at a time, so that it can stop at exactly the right cycle.
+fn walk(image: Image, edit cursor: Cursor, edit state: State) -> Cause? {
+  var paid_by_callers = state.paid_by_callers()
+  loop {
+    at = state.code.sites[cursor.next].at
+    cycles_left = cursor.fuel + paid_by_callers + state.code.entries[at].charge.cycles
+    if cycles_left <= 0 { return :out_of_cycles }
+
+    opcode = image.code[at].opcode
+    if opcode is :resume {
+      paid_by_callers -= state.code.charge_after(state.frame.caller).cycles
+    }
+
+    if cursor.perform(cursor.op().step, edit state) { continue }
+
+    operand = state.slots[cursor.op().b]
+    match opcode {
+      :jump | :jump_if | :jump_unless => {}
+      :halt => return none
+      :abort => return :aborted(unpack(operand))
+      :raw_divide => return :division_by_zero
+      :new_record if not is_small(operand) or operand < 0 =>
+        return :bad_record_size(unpack(operand))
+      :new_record | :output => return :out_of_memory
+      else => {
+        pair = cursor.pair(state)
+        if image.table.select(pair) is none { return :missing_handler(pair) }
+        if state.depth >= state.options.max_depth { return :too_deep }
+        if cycles_left <= state.options.dispatch_cycles { return :out_of_cycles }
+        paid_by_callers += state.code.charge_after(cursor.next).cycles
+        _ = cursor.dispatch(edit state, Int.min_value())
+      }
+    }
+  }
+}
+
+// After a fault, ends each handler, and takes back the cycles that were paid for and never ran.
+// Returns the backtrace.
+fn unwind(edit cursor: Cursor, edit state: State) -> List<Size> {
+  // The cycles may have run out before this op, among instructions that needn't run.
+  var at = state.code.sites[cursor.next].at
+  at += min(0, cursor.fuel + state.paid_by_callers() + state.code.entries[at].charge.cycles)
+
+  var backtrace: List<Size> = [at], unspent = state.code.entries[at].charge
+  loop {
+    cursor.fuel += unspent.cycles
+    cursor.unchecked -= unspent.unchecked
+    if state.depth == 0 { break }
+    cursor.leave(edit state)
+    backtrace.push(state.code.sites[cursor.next].at)
+    unspent = state.code.charge_after(cursor.next)
+  }
+
+  backtrace.reverse()
+  backtrace
+}
