@@ -9,15 +9,15 @@ const tag_shift = 33
 
 pub type Packed = Int where -(1 << 31) <= it < ((tag_count - 1) << tag_shift) + (1 << 31)
 
-pub inline fn with_tag(tag: Tag, payload: i32) -> Packed { (Int(tag) << tag_shift) + payload }
+pub fn with_tag(tag: Tag, payload: i32) -> Packed { (Int(tag) << tag_shift) + payload }
 
-pub inline fn tag_of(word: Packed) -> Tag { u8(((word >> 32) + 1) >> 1) }
+pub fn tag_of(word: Packed) -> Tag { u8(((word >> 32) + 1) >> 1) }
 
-pub inline fn payload_of(word: Packed) -> i32 { i32.wrap(word) }
+pub fn payload_of(word: Packed) -> i32 { i32.wrap(word) }
 
-pub inline fn is_small(number: Int) -> Bool { Int(i32.wrap(number)) == number }
+pub fn is_small(number: Int) -> Bool { Int(i32.wrap(number)) == number }
 
-pub inline fn are_small(left: Packed, right: Packed) -> Bool { left + right < 1 << 32 }
+pub fn are_small(left: Packed, right: Packed) -> Bool { left + right < 1 << 32 }
 
 pub fn pack(word: Word) -> Packed { with_tag(word.tag, word.payload) }
 

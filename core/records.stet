@@ -20,10 +20,12 @@ pub type Records {
   bounds: List<u32> = [0],
 
   // The newest records that are all of one size are a batch, and are found by multiplying.
+  batch_first: Packed = with_tag(record_tag, 0),
   batch_start: Count = 0,
   batch_count: Count = 0,
   batch_size: Count = 0,
 } where bounds.size == listed + 1
+  tested claim @batch_first == with_tag(record_tag, i32(@listed))
   tested claim @bounds[@listed] == @batch_start
   tested claim @payloads.size == @batch_start + @batch_count * @batch_size
   tested claim every position in @payloads.size..@tags.size { @tags[position] == 0 }
@@ -58,6 +60,7 @@ pub inline fn Records.allocate(edit self, size: Size) -> Word {
     hint.cold_path()
     list_batch(edit @bounds, @batch_start, @batch_count, @batch_size)
     (@listed, @batch_start, @batch_count, @batch_size) = (number, @payloads.size, 0, size)
+    @batch_first = with_tag(record_tag, i32(number))
   }
 
   @batch_count += 1
@@ -100,38 +103,37 @@ pub fn Records.record(self, number: i32) -> List<Word>? {
 }
 
 // The positions of one record's fields.
-pub data Extent { start: Position, size: Size }
-
-pub type Position = Int where 0 <= it <= 1 << 62
+type Extent { start: Int, size: Int }
 
 // Returns none unless the word has the record tag, and names a record.
-pub inline fn Records.extent(self, record: Packed) -> Extent? {
-  number = record - with_tag(record_tag, 0)
-  if 0 <= number < @listed {
-    return Extent { start: @bounds[number], size: @bounds[number + 1] - @bounds[number] }
+inline fn Records.extent(self, record: Packed) -> Extent? {
+  place = record - @batch_first
+  if is_index(place, @batch_count) {
+    return Extent { start: @batch_start + place * @batch_size, size: @batch_size }
   }
 
-  place = number - @listed
-  if not (0 <= place < @batch_count) { return none }
-  Extent { start: @batch_start + place * @batch_size, size: @batch_size }
+  number = place + @listed
+  if not is_index(number, @listed) { return none }
+  Extent { start: @bounds[number], size: @bounds[number + 1] - @bounds[number] }
 }
 
-// Returns none unless the index is a small integer that names one of the fields.
-pub inline fn Extent.locate(self, index: Packed) -> Int? {
-  if 0 <= index < @size { @start + index } else { none }
-}
-
+// Returns a field's position, or none if the access has to go to a handler.
 pub inline fn Records.locate(self, record: Packed, index: Packed) -> Int? {
-  (try @extent(record)).locate(index)
+  extent = try @extent(record)
+  if is_index(index, extent.size) { extent.start + index } else { none }
 }
+
+// Whether 0 <= number < size, in one comparison. No word with a tag passes.
+inline fn is_index(number: Int, size: Int) -> Bool { u64.wrap(number) < u64.wrap(size) }
 
 pub inline fn Records.read(self, position: Int) -> Packed {
-  payload = @payloads[position]
+  payload = @payloads.get(position) else panic("a position comes from locate")
   if position < @tags.size { with_tag(@tags[position], payload) } else { payload }
 }
 
 pub inline fn Records.write(edit self, position: Int, value: Packed) {
-  @payloads[position] = payload_of(value)
+  edit payload = @payloads.get(position) else panic("a position comes from locate")
+  payload = payload_of(value)
   if position >= @tags.size {
     if is_small(value) { return }
     hint.cold_path()

@@ -6,17 +6,20 @@
 import ../core/image { Image }
 import ../core/instruction { Instruction, Opcode, Operation, register_count }
 import ../core/packed { Packed, with_tag }
+import ./cursor { Kind, longest_kind }
+import ./fusion
 import ./flow { Facts, RegisterSet, only }
 import ./slots { Constants, Slot, Slots, handler_base, program_base, zero_slot }
 
+// An op takes eight bytes, so that the host can scale its number in an address.
 pub data Op {
-  step: Opcode,
+  kind: Kind = :halt,  // What the hot loop does here, which may cover the next few ops too.
+  opcode: Opcode,
   a: Slot = 0,               // The destination.
   b: Slot = 0,               // The first operand, which for a jump, say, is the instruction's a.
   c: Slot = 0,               // The second operand, or for retag the tag.
   stored: Slot = zero_slot,  // A field store's value.
-  is_checked: Bool = false,
-  operation: Operation = :add,
+  swap: u8 = 0,              // If b and c have been exchanged, their exclusive or.
 }
 
 // Some cycles, and how many of those aren't a checked instruction's own.
@@ -28,7 +31,7 @@ pub data Link { to: Size = 0, charge: Charge = Charge {} }
 // What's seldom needed of an op.
 pub data Site {
   at: Size,               // Its instruction in the image.
-  kept: RegisterSet = 0,  // The registers that have to survive its handler.
+  kept: RegisterSet = 0,  // The registers that it leaves alone, and that are read later.
   literal: Packed = 0,    // A constant's value.
 }
 
@@ -46,6 +49,14 @@ pub fn Code.new(image: Image) -> Code {
   var builder = Builder {}
   for end in image.handler_starts + [image.code.size] {
     builder.add_routine(image.code[builder.entries.size..end])
+  }
+
+  fusion.choose_kinds(edit builder.ops, builder.links, builder.sites)
+
+  // These never run. With them, one check of bounds covers all the ops of a kind.
+  for _ in 1..longest_kind {
+    builder.add(Op { opcode: :halt }, Site { at: 0 })
+    builder.links.push(Link {})
   }
 
   Builder { ops, links, sites, entries, constants } = take builder
@@ -71,7 +82,7 @@ fn Builder.add_routine(edit self, routine: [Instruction]) {
   // A dispatch only writes r0 to r2, so a handler clears any others that need it.
   for register in inputs..register_count {
     if read_first & only(u8(register)) == 0 { continue }
-    @add(Op { step: :move, a: base + u8(register), b: zero_slot }, Site { at: start })
+    @add(Op { opcode: :move, a: base + u8(register), b: zero_slot }, Site { at: start })
   }
 
   for index, charge in stretches(routine) {
@@ -80,7 +91,7 @@ fn Builder.add_routine(edit self, routine: [Instruction]) {
     instruction = routine[index]
     site = Site {
       at: start + index,
-      kept: known.live_after & ~only(instruction.a),
+      kept: known.live_after & ~flow.registers_written(instruction),
       literal: with_tag(instruction.b, instruction.immediate),
     }
 
@@ -115,13 +126,11 @@ fn stretches(routine: [Instruction]) -> List<Charge> {
 fn translate(instruction: Instruction, base: Slot, facts: Facts) -> Op {
   Instruction { opcode, a, b, c, .. } = instruction
   Op {
-    step: opcode,
+    opcode,
     a: base + a,
     b: facts.origins[if opcode.operands is :a | :a_offset { a } else { b }],
     c: if opcode is :retag { c } else { facts.origins[c] },
     stored: if opcode is :set_field { facts.origins[a] } else { zero_slot },
-    is_checked: instruction.operation() is not none,
-    operation: instruction.operation() else :add,
   }
 }
 

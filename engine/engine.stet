@@ -1,17 +1,21 @@
 // Runs translated code. It has to report just what core/machine.stet would.
 import hint
 import ../core/execute { Cause }
-import ../core/image { Image }
 import ../core/instruction { register_count }
 import ../core/machine { Options }
 import ../core/meter { Cost }
 import ../core/packed { is_small, pack, unpack }
 import ../core/records { Records }
+import ../core/table { HandlerTable }
 import ../core/word { Word }
 import ./code { Code }
-import ./cursor { Cursor }
+import ./counts { Counts }
+import ./cursor { Cursor, longest_kind }
 import ./slots { program_base }
 import ./state { State }
+
+// About how many cycles the hot loop runs before it pauses, to hand its counts to the ledger.
+const sprint_cycles = 1 << 20
 
 pub data Run {
   cause: Cause?,          // This is none if the program halted.
@@ -23,16 +27,10 @@ pub data Run {
   records: Records,
 }
 
-pub fn run(image: Image, code: Code, arguments: [Word], options: Options) -> Run {
+pub fn run(table: HandlerTable, code: Code, arguments: [Word], options: Options) -> Run {
   require arguments.size <= register_count
 
-  var state = State {
-    table: image.table,
-    code,
-    options,
-    slots: code.slots,
-    free_words: options.max_words,
-  }
+  var state = State { table, code, options, slots: code.slots, free_words: options.max_words }
 
   for register, argument in arguments { state.slots[program_base + register] = pack(argument) }
 
@@ -43,8 +41,13 @@ pub fn run(image: Image, code: Code, arguments: [Word], options: Options) -> Run
     unchecked: charge.unchecked,
   }
 
-  if cursor.fuel >= 0 { cursor = sprint(cursor, edit state) }
-  cause = walk(image, edit cursor, edit state)
+  while cursor.fuel >= 0 {
+    state.pause_below = max(0, cursor.fuel - sprint_cycles)
+    cursor = sprint(cursor, edit state)
+    if cursor.fuel >= state.pause_below { break }
+  }
+
+  cause = walk(edit cursor, edit state)
   Run {
     cause,
     backtrace: if cause is none { [] } else { unwind(edit cursor, edit state) },
@@ -56,50 +59,58 @@ pub fn run(image: Image, code: Code, arguments: [Word], options: Options) -> Run
   }
 }
 
-// The hot loop. It stops before a halt or a fault, or when it can't pay for a stretch.
+// The hot loop. It stops before a halt or a fault, or when it has to pause.
 fn sprint(take start: Cursor, edit state: State) -> Cursor {
   hint.no_inline()
 
-  var cursor = start
+  var cursor = start, counts = Counts {}
+  op_count = cursor.code.ops.size - (longest_kind - 1)
   loop {
-    if cursor.perform(cursor.op().step, edit state) { continue }
-    if not (cursor.fuel >= 0 and cursor.op().is_checked and cursor.dispatch(edit state, 0)) {
-      return cursor
-    }
+    if cursor.next >= op_count { panic("loaded code can't run past its end") }
+    if cursor.perform_kind(edit counts, edit state) { continue }
+    if cursor.fuel < state.pause_below or not cursor.dispatch(counts, edit state, 0) { break }
+    if cursor.fuel < state.pause_below { break }
   }
+
+  state.ledger.add_direct(counts)
+  cursor
 }
 
 // Finishes a run one op at a time, so that it can stop at exactly the right cycle.
-fn walk(image: Image, edit cursor: Cursor, edit state: State) -> Cause? {
+fn walk(edit cursor: Cursor, edit state: State) -> Cause? {
   var paid_by_callers = state.paid_by_callers()
   loop {
     at = state.code.sites[cursor.next].at
     cycles_left = cursor.fuel + paid_by_callers + state.code.entries[at].charge.cycles
     if cycles_left <= 0 { return :out_of_cycles }
 
-    opcode = image.code[at].opcode
+    opcode = cursor.op().opcode
+    if opcode is :halt { return none }
     if opcode is :resume {
       paid_by_callers -= state.code.charge_after(state.frame.caller).cycles
     }
 
-    if cursor.perform(cursor.op().step, edit state) { continue }
+    var counts = Counts {}
+    if cursor.perform_one(edit counts, edit state) {
+      state.ledger.add_direct(counts)
+      continue
+    }
 
     operand = state.slots[cursor.op().b]
     match opcode {
       :jump | :jump_if | :jump_unless => {}
-      :halt => return none
       :abort => return :aborted(unpack(operand))
       :raw_divide => return :division_by_zero
       :new_record if not is_small(operand) or operand < 0 =>
         return :bad_record_size(unpack(operand))
       :new_record | :output => return :out_of_memory
       else => {
-        pair = cursor.pair(state)
-        if image.table.select(pair) is none { return :missing_handler(pair) }
+        pair = cursor.pair(state) else panic("any other op that fails is a checked one")
+        if state.table.select(pair) is none { return :missing_handler(pair) }
         if state.depth >= state.options.max_depth { return :too_deep }
         if cycles_left <= state.options.dispatch_cycles { return :out_of_cycles }
         paid_by_callers += state.code.charge_after(cursor.next).cycles
-        _ = cursor.dispatch(edit state, Int.min_value())
+        _ = cursor.dispatch(Counts {}, edit state, Int.min_value())
       }
     }
   }
@@ -117,7 +128,7 @@ fn unwind(edit cursor: Cursor, edit state: State) -> List<Size> {
     cursor.fuel += unspent.cycles
     cursor.unchecked -= unspent.unchecked
     if state.depth == 0 { break }
-    cursor.leave(edit state)
+    cursor.leave(Counts {}, edit state)
     backtrace.push(state.code.sites[cursor.next].at)
     unspent = state.code.charge_after(cursor.next)
   }

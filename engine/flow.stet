@@ -1,7 +1,7 @@
 // Follows the values in one routine, which is the program or a handler. An operand that's known to
 // be a constant or a copy is read from its origin, and an instruction whose result is then never
 // read needn't run. No caller can tell, since a report doesn't show registers.
-import ../core/instruction { Instruction, Register, register_count }
+import ../core/instruction { Instruction, Opcode, Register, register_count }
 import ../core/packed { with_tag }
 import ./slots { Constants, Slot, zero_slot }
 
@@ -41,8 +41,7 @@ pub fn analyze(
     each_successor(instruction, at, next => { live |= live_before[next] })
     if has_effect(instruction) or live & only(instruction.a) != 0 {
       facts[at] = Facts { origins: known, live_after: live }
-      if may_write(instruction) { live &= ~only(instruction.a) }
-      live |= registers_read(instruction, known)
+      live = (live & ~registers_written(instruction)) | registers_read(instruction, known)
     }
 
     if replace(edit live_before[at], live) != live { pending.extend(predecessors[at]) }
@@ -79,7 +78,7 @@ fn find_origins(
 }
 
 fn follow(instruction: Instruction, base: Slot, edit origins: Origins, edit constants: Constants) {
-  if not may_write(instruction) { return }
+  if not may_write(instruction.opcode) { return }
 
   Instruction { opcode, a, b, immediate, .. } = instruction
   origin = match opcode {
@@ -102,15 +101,17 @@ inline fn each_successor(instruction: Instruction, at: Size, visit: fn(Size)) {
 }
 
 // Whether it may change register a. A field store does, if it goes to a handler.
-fn may_write(instruction: Instruction) -> Bool {
-  instruction.opcode.operands is :a_b | :a_b_c | :a_b_tag | :a_word
-}
+pub fn may_write(opcode: Opcode) -> Bool { opcode.operands is :a_b | :a_b_c | :a_b_tag | :a_word }
 
 // Whether it may do more than change register a, as by faulting or going to a handler.
 fn has_effect(instruction: Instruction) -> Bool {
-  not may_write(instruction)
+  not may_write(instruction.opcode)
     or instruction.operation() is not none
     or instruction.opcode is :raw_divide | :new_record
+}
+
+pub fn registers_written(instruction: Instruction) -> RegisterSet {
+  if may_write(instruction.opcode) { only(instruction.a) } else { 0 }
 }
 
 fn registers_read(instruction: Instruction, origins: Origins) -> RegisterSet {

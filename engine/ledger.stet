@@ -4,15 +4,11 @@ import ../core/instruction { Operation }
 import ../core/meter { Cost, direct_pair }
 import ../core/table { Pair, PairIndex, index_of, pair_at, pair_count }
 import ./code { Link }
-
-// An operation's number, or else `no_operation`, whose count stays 0.
-type Counter = u8 where it <= no_operation
-
-const no_operation = 8
+import ./counts { Counts }
 
 pub data Tally {
-  handler: Link,        // Its charge includes the dispatch.
-  own_direct: Counter,  // What counts this pair's direct instructions.
+  handler: Link,          // Its charge includes the dispatch.
+  direct_as: Operation?,  // Its operation, if this pair can also finish directly.
   dispatched: Int = 0,
   cycles: Int = 0,
   inclusive_cycles: Int = 0,
@@ -24,7 +20,7 @@ pub type Visit { tally: Int = 0, caller_unchecked: Int = 0, inclusive_base: Int 
 pub fn Visit.new() -> Visit { Visit {} }
 
 pub type Ledger {
-  direct: [Int; no_operation + 1] = [0; no_operation + 1],
+  direct: [Int; 8] = [0; 8],
   pub readonly tallies: List<Tally> = [],
 
   // For each pair, one more than the number of its tally, or else 0.
@@ -36,7 +32,9 @@ pub type Ledger {
 
 pub inline fn Ledger.new() -> Ledger { Ledger {} }
 
-pub inline fn Ledger.count_direct(edit self, operation: Operation) { @direct[Int(operation)] += 1 }
+pub inline fn Ledger.add_direct(edit self, counts: Counts) {
+  for number, operation in Operation.all { @direct[number] += counts.of(operation) }
+}
 
 pub inline fn Ledger.find(self, pair: PairIndex) -> Int? {
   number = Int(@tally_of[pair]) - 1
@@ -46,9 +44,9 @@ pub inline fn Ledger.find(self, pair: PairIndex) -> Int? {
 // Gives a pair its tally, and returns its number.
 pub inline fn Ledger.open(edit self, index: PairIndex, handler: Link) -> Int {
   pair = pair_at(index)
-  own_direct = if pair == direct_pair(pair.operation) { Int(pair.operation) } else { no_operation }
+  direct_as = if pair == direct_pair(pair.operation) { some(pair.operation) } else { none }
   if @tallies.is_empty() { @tallies.reserve(16) }
-  @tallies.push(Tally { handler, own_direct: u8(own_direct) })
+  @tallies.push(Tally { handler, direct_as })
   @tally_of[index] = u16(@tallies.size)
   @mark_seen(index)
   @tallies.size - 1
@@ -57,23 +55,40 @@ pub inline fn Ledger.open(edit self, index: PairIndex, handler: Link) -> Int {
 inline fn Ledger.mark_seen(edit self, pair: PairIndex) { @seen[pair / 64] |= u64(1) << (pair % 64) }
 
 // Starts a handler. `fuel` falls by one with each cycle, and has paid for the instruction's own.
-pub inline fn Ledger.enter(edit self, number: Int, fuel: Int, caller_unchecked: Int) -> Visit {
+pub inline fn Ledger.enter(
+  edit self,
+  number: Int,
+  fuel: Int,
+  caller_unchecked: Int,
+  counts: Counts,
+) -> Visit {
+  clock = @clock(number, fuel, counts)
   edit tally = @tallies[number]
   tally.dispatched += 1
-
-  // The pair's direct instructions are left out, since `finish` adds them all.
-  inclusive_base = tally.inclusive_cycles + fuel + @direct[tally.own_direct] + 1
-  Visit { tally: number, caller_unchecked, inclusive_base }
+  Visit { tally: number, caller_unchecked, inclusive_base: tally.inclusive_cycles + clock + 1 }
 }
 
 // Ends a handler, and returns its caller's count of unchecked cycles.
-pub inline fn Ledger.leave(edit self, visit: Visit, fuel: Int, unchecked: Int) -> Int {
+pub inline fn Ledger.leave(
+  edit self,
+  visit: Visit,
+  fuel: Int,
+  unchecked: Int,
+  counts: Counts,
+) -> Int {
+  clock = @clock(visit.tally, fuel, counts)
   edit tally = @tallies[visit.tally]
   tally.cycles += unchecked
 
   // This overwrites what any nested visit to the pair added, so each cycle is included once.
-  tally.inclusive_cycles = visit.inclusive_base - fuel - @direct[tally.own_direct]
+  tally.inclusive_cycles = visit.inclusive_base - clock
   visit.caller_unchecked
+}
+
+// This falls with each cycle, except those of the pair's direct instructions, which `finish` adds.
+inline fn Ledger.clock(self, tally: Int, fuel: Int, counts: Counts) -> Int {
+  operation = @tallies[tally].direct_as else return fuel
+  fuel + @direct[Int(operation)] + counts.of(operation)
 }
 
 // Returns the cost of each pair that has one, in order.
@@ -105,10 +120,10 @@ inline fn Ledger.cost(self, index: PairIndex) -> Cost {
   tally = if @find(index) is some(number) {
     @tallies[number]
   } else {
-    Tally { handler: Link {}, own_direct: u8(Int(pair.operation)) }
+    Tally { handler: Link {}, direct_as: pair.operation }
   }
 
-  direct = @direct[tally.own_direct]
+  direct = if tally.direct_as is none { 0 } else { @direct[Int(pair.operation)] }
   Cost {
     pair,
     direct,

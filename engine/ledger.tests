@@ -4,10 +4,10 @@ const field_read = Pair { operation: :get_field, left: 1, right: 0 }
 
 test "costs come in order of their pairs, and nested work is included in the outer one" {
   var ledger = Ledger.new()
-  outer = ledger.enter(ledger.open(index_of(last_pair), Link {}), 99, 7)
-  ledger.count_direct(:get_field)
-  inner = ledger.enter(ledger.open(index_of(small_add), Link {}), 94, 3)
-  expect ledger.leave(inner, 90, 4) == 3 and ledger.leave(outer, 89, 4) == 7
+  outer = ledger.enter(ledger.open(index_of(last_pair), Link {}), 99, 7, Counts {})
+  ledger.add_direct(Counts { get_field: 1.0 })
+  inner = ledger.enter(ledger.open(index_of(small_add), Link {}), 94, 3, Counts {})
+  expect ledger.leave(inner, 90, 4, Counts {}) == 3 and ledger.leave(outer, 89, 4, Counts {}) == 7
   expect ledger.finish() == [
     Cost { pair: small_add, direct: 0, dispatched: 1, cycles: 5, inclusive_cycles: 5 },
     Cost { pair: field_read, direct: 1, dispatched: 0, cycles: 1, inclusive_cycles: 1 },
@@ -19,11 +19,11 @@ test "a pair that's nested in itself has each cycle included once, however much 
   fuel = each(Int.max_value(), 11, 0)
   var ledger = Ledger.new()
   tally = ledger.open(index_of(small_add), Link {})
-  ledger.count_direct(:add)
-  outer = ledger.enter(tally, fuel - 2, 0)
-  ledger.count_direct(:add)
-  inner = ledger.enter(tally, fuel - 7, 3)
-  _ = ledger.leave(outer, fuel - 11, ledger.leave(inner, fuel - 11, 4))
+  ledger.add_direct(Counts { add: 1.0 })
+  outer = ledger.enter(tally, fuel - 2, 0, Counts {})
+  ledger.add_direct(Counts { add: 1.0 })
+  inner = ledger.enter(tally, fuel - 7, 3, Counts {})
+  _ = ledger.leave(outer, fuel - 11, ledger.leave(inner, fuel - 11, 4, Counts {}), Counts {})
   expect ledger.finish()
     == [Cost { pair: small_add, direct: 2, dispatched: 2, cycles: 11, inclusive_cycles: 11 }]
 }

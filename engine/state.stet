@@ -16,6 +16,7 @@ pub data State {
   code: read Code,
   options: Options,
   slots: Slots,
+  pause_below: Int = 0,  // The hot loop pauses when there's less fuel than this.
   ledger: Ledger = Ledger.new(),
 
   records: Records = Records.new(),

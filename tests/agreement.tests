@@ -8,7 +8,7 @@ const tags: List<u8> = [0, 0, 0, 0, 1, 1, 2, 15]
 const registers: List<u8> = [0, 1, 2, 3, 15]
 const payloads: List<i32> = [0, 0, 0, 1, 1, 2, 3, -1, 33, 65_536, 2_147_483_647, -2_147_483_648]
 
-fn pick<T: Copy>(edit rng: Rng, choices: [T]) -> T { choices[rng.below(choices.size)] }
+pub fn pick<T: Copy>(edit rng: Rng, choices: [T]) -> T { choices[rng.below(choices.size)] }
 
 fn eight_bytes(first: [u8; 4], number: i32) -> List<u8> {
   concat([first, u32.wrap(number).le_bytes()])
@@ -77,7 +77,7 @@ fn observe(report: Report) -> Observed {
   }
 }
 
-type Trial { program: List<u8>, handlers: List<u8>, arguments: List<Word>, options: Options }
+pub data Trial { program: List<u8>, handlers: List<u8>, arguments: List<Word>, options: Options }
 
 fn any_trial(edit rng: Rng) -> Trial {
   // It begins with `new_record r3, r2` and `new_record r15, r2`, so that there are fields to use.
@@ -97,12 +97,12 @@ fn any_trial(edit rng: Rng) -> Trial {
   Trial { program, handlers, arguments, options }
 }
 
-fn any_word(edit rng: Rng) -> Word {
+pub fn any_word(edit rng: Rng) -> Word {
   Word { tag: pick(edit rng, tags), payload: pick(edit rng, payloads) }
 }
 
 // Runs a program both ways, and returns what they agreed on.
-fn compare(trial: Trial) -> Observed fails LoadError {
+pub fn compare(trial: Trial) -> Observed fails LoadError {
   Trial { program, handlers, arguments, options } = trial
   actual = observe(Processor.load(program, handlers).run(arguments, options)) catch Fault(fault) {
     Observed { ..observe(fault.report), fault: fault.cause, backtrace: fault.backtrace }

@@ -1,0 +1,81 @@
+// Chooses each op's kind. A kind can run several ops in one turn of the hot loop, and can take an
+// operand straight from the latest result. The ops that it covers stay in place with kinds of their
+// own, so a jump or a handler's return can land among them.
+import ../core/instruction { Opcode, register_count }
+import ./code { Link, Op, Site }
+import ./cursor { Kind }
+import ./flow { may_write, only }
+
+const kinds: Map<Text, Kind> = Map.of(Kind.all, kind => ("{kind.name}", kind))
+
+// Roughly how many of the host's instructions these take.
+const turn_cost = 8
+const step_cost = 5
+const load_cost = 3
+
+// One step or several, named as in make_kinds.py, and how many ops that covers.
+type Series { name: Text, size: Size, cost: Int = step_cost + load_cost }
+
+// Working backward, this gives each op the kind that makes the rest of the code cheapest.
+pub fn choose_kinds(edit ops: [Op], links: [Link], sites: [Site]) {
+  can_chain = find_chains(edit ops, links)
+  steps = List.filled_by(ops.size, at => first_steps(ops[at..], sites[at..], can_chain[at]))
+
+  var cost_from = List.filled(ops.size, Int.max_value()) + [0]
+  for at in reverse 0..ops.size {
+    var pending = copy steps[at]
+    while pending.pop() is some(series) {
+      kind = kinds.get(series.name) else continue
+      end = at + series.size
+      cost = turn_cost + series.cost + cost_from[end]
+      if cost < cost_from[at] { (ops[at].kind, cost_from[at]) = (kind, cost) }
+      if end < ops.size { pending.append(steps[end].map(step => series.then(step))) }
+    }
+  }
+}
+
+fn Series.then(self, step: Series) -> Series {
+  Series { name: "{@name}_then_{step.name}", size: @size + step.size, cost: @cost + step.cost }
+}
+
+// Returns whether each op's first operand is always the latest result. Operands are exchanged where
+// that makes it so.
+fn find_chains(edit ops: [Op], links: [Link]) -> List<Bool> {
+  var is_target = List.filled(ops.size, false), can_chain = List.filled(ops.size, false)
+  for link in links { is_target[link.to] = true }
+  for at in 1..ops.size {
+    if is_target[at] or not may_write(ops[at - 1].opcode) { continue }
+    latest = ops[at - 1].a
+    edit op = ops[at]
+    if op.c == latest and commutes(op.opcode) { (op.b, op.c, op.swap) = (op.c, op.b, op.b ^ op.c) }
+    can_chain[at] = op.b == latest
+  }
+
+  can_chain
+}
+
+fn commutes(opcode: Opcode) -> Bool {
+  opcode is :add | :multiply | :equal | :raw_add | :raw_multiply | :raw_multiply_high
+    or opcode is :raw_and | :raw_or | :raw_xor | :raw_equal
+}
+
+// The steps that these ops could start with.
+fn first_steps(ops: [Op], sites: [Site], can_chain: Bool) -> List<Series> {
+  var steps: List<Series> = [Series { name: ops[0].opcode.name, size: 1 }]
+  if is_comparing_jump(ops, sites) {
+    steps.push(Series { name: "{ops[1].opcode.name}_{ops[0].opcode.name}", size: 2 })
+  }
+
+  if not can_chain { return steps }
+  steps
+    + steps.map(step => Series { name: "chained_{step.name}", size: step.size, cost: step_cost })
+}
+
+// Whether the ops start with a comparison that only a jump reads.
+fn is_comparing_jump(ops: [Op], sites: [Site]) -> Bool {
+  [comparison, jump, ..] = ops else return false
+  comparison.opcode is :less | :equal
+    and jump.opcode is :jump_if | :jump_unless
+    and jump.b == comparison.a
+    and sites[1].kept & only(comparison.a % register_count) == 0
+}

@@ -1,0 +1,30 @@
+import ../core/assembler { assemble }
+import ../core/image { Image }
+import ./code { Code }
+
+fn kinds_of(source: Str) -> List<Kind> {
+  assembly = assemble(source)
+  Code.new(Image.new(assembly.program, assembly.handlers)).ops.map(op => op.kind)
+}
+
+test "every opcode has a kind, and so do the first steps of every kind" {
+  expect Opcode.all.all(opcode => kinds.has(opcode.name))
+  for kind in Kind.all {
+    steps = kind.name.split_text("_then_").list()
+    for count in 1..steps.size { expect kinds.has(steps[..count].join("_then_")) }
+  }
+}
+
+test "the end of a counted loop is one turn, and a handler can return into the middle of it" {
+  expect kinds_of("top:\nadd r0, r0, r1\nless r3, r0, r2\njump_if r3, top\nhalt")[..3]
+    == [:add_then_chained_jump_if_less, :chained_jump_if_less, :chained_jump_if]
+}
+
+test "a comparison's result is kept if something else reads it" {
+  expect kinds_of("top:\nless r3, r0, r2\njump_if r3, top\noutput r3\nhalt")[0] == :less
+}
+
+test "an op that a jump lands on doesn't rely on the latest result" {
+  expect kinds_of("tag_of r0, r1\ntop:\noutput r0\ntag_of r2, r3\njump_if r2, top\nhalt")[1]
+    == :output
+}
