@@ -10,7 +10,7 @@ must not panic
 type Count = Int where 0 <= it < 1 << 31
 
 pub type Records {
-  payloads: List<i32> = [],
+  payloads: List<i32> = [],  // This ends with some zeros, for the next few records.
 
   // This only reaches as far as other tags than 0 have been stored, so numbers take four bytes.
   tags: List<Tag> = [],
@@ -24,11 +24,14 @@ pub type Records {
   batch_start: Count = 0,
   batch_count: Count = 0,
   batch_size: Count = 0,
+  batch_room: Size = 0,  // How many it can have before the payloads have to grow.
 } where bounds.size == listed + 1
   tested claim @batch_first == with_tag(record_tag, i32(@listed))
   tested claim @bounds[@listed] == @batch_start
-  tested claim @payloads.size == @batch_start + @batch_count * @batch_size
-  tested claim every position in @payloads.size..@tags.size { @tags[position] == 0 }
+  tested claim @batch_count <= @batch_room
+  tested claim @batch_start + @batch_room * @batch_size <= @payloads.size
+  tested claim every position in @field_count()..@payloads.size { @payloads[position] == 0 }
+  tested claim every position in @field_count()..@tags.size { @tags[position] == 0 }
   tested claim every j in 0..@bounds.size {
     every i in 0..j { @bounds[i] <= @bounds[j] }
   }
@@ -36,10 +39,12 @@ pub type Records {
 pub fn Records.new() -> Records { Records {} }
 
 // A record takes a word for each field, and one for itself.
-pub fn Records.words_used(self) -> Int { @payloads.size + @listed + @batch_count }
+pub fn Records.words_used(self) -> Int { @field_count() + @listed + @batch_count }
+
+fn Records.field_count(self) -> Int { @batch_start + @batch_count * @batch_size }
 
 // Makes a record whose fields are all the small integer 0.
-pub inline fn Records.allocate(edit self, size: Size) -> Word {
+pub fn Records.allocate(edit self, size: Size) -> Word {
   require @words_used() + size < i32.max_value()
 
   // The record is a new one, with just the fields that were asked for.
@@ -55,23 +60,31 @@ pub inline fn Records.allocate(edit self, size: Size) -> Word {
     }
   }
 
-  number = @listed + @batch_count
-  if size != @batch_size {
+  unpack(@add_record(size))
+}
+
+pub inline fn Records.add_record(edit self, size: Count) -> Packed {
+  if size != @batch_size or @batch_count >= @batch_room {
     hint.cold_path()
-    list_batch(edit @bounds, @batch_start, @batch_count, @batch_size)
-    (@listed, @batch_start, @batch_count, @batch_size) = (number, @payloads.size, 0, size)
-    @batch_first = with_tag(record_tag, i32(number))
+    @make_room(size)
   }
 
   @batch_count += 1
-  @payloads.grow_by(size, 0)
-  Word { tag: record_tag, payload: i32(number) }
+  @batch_first + @batch_count - 1
 }
 
-fn list_batch(edit bounds: List<u32>, start: Count, count: Count, size: Count) {
-  claim bounds.size == old bounds.size + count
+fn Records.make_room(edit self, size: Count) {
+  if size != @batch_size {
+    for done in 0..@batch_count { @bounds.push(u32(@batch_start + (done + 1) * @batch_size)) }
+    @batch_start += @batch_count * @batch_size
+    @batch_first += @batch_count
+    @listed += @batch_count
+    (@batch_count, @batch_size) = (0, size)
+  }
 
-  for done in 0..count { bounds.push(u32(start + (done + 1) * size)) }
+  // The spare room doubles with the batch, up to some 16 KB.
+  @batch_room = @batch_count + 1 + min(@batch_count, 4096 >> size.bit_width())
+  @payloads.grow_to(@batch_start + @batch_room * size, 0)
 }
 
 // Returns none if the access has to go to a handler.

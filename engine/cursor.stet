@@ -63,7 +63,7 @@ pub inline fn Cursor.dispatch(
   (left, right) = @operands(state)
   inputs = [left, right, state.slots[@op().stored]]
   for register, input in inputs { state.slots[handler_base + register] = input }
-  (@next, @fuel, @unchecked) = (handler.to, fuel, handler.charge.unchecked)
+  (@next, @last, @fuel, @unchecked) = (handler.to, left, fuel, handler.charge.unchecked)
   true
 }
 

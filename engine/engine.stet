@@ -64,10 +64,9 @@ fn sprint(take start: Cursor, edit state: State) -> Cursor {
   hint.no_inline()
 
   var cursor = start, counts = Counts {}
-  op_count = cursor.code.ops.size - (longest_kind - 1)
+  unpadded = cursor.code.ops[..cursor.code.ops.size - (longest_kind - 1)]
   loop {
-    if cursor.next >= op_count { panic("loaded code can't run past its end") }
-    if cursor.perform_kind(edit counts, edit state) { continue }
+    if cursor.perform_kind(unpadded[cursor.next].kind, edit counts, edit state) { continue }
     if cursor.fuel < state.pause_below or not cursor.dispatch(counts, edit state, 0) { break }
     if cursor.fuel < state.pause_below { break }
   }

@@ -465,10 +465,15 @@ pub type Kind =
   | raw_and_then_set_field
 
 // Runs all the ops that the next one's kind covers, as far as the first step that returns false.
-pub inline fn Cursor.perform_kind(edit self, edit counts: Counts, edit state: State) -> Bool {
+pub inline fn Cursor.perform_kind(
+  edit self,
+  kind: Kind,
+  edit counts: Counts,
+  edit state: State,
+) -> Bool {
   require @next + longest_kind <= @code.ops.size
 
-  match @op().kind {
+  match kind {
     :add => @add(@left(state), edit counts, edit state)
     :subtract => @subtract(@left(state), edit counts, edit state)
     :multiply => @multiply(@left(state), edit counts, edit state)

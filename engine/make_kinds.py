@@ -82,10 +82,15 @@ pub type Kind =
 {lines(f"  | {'_then_'.join(steps)}" for steps in KINDS)}
 
 // Runs all the ops that the next one's kind covers, as far as the first step that returns false.
-pub inline fn Cursor.perform_kind(edit self, edit counts: Counts, edit state: State) -> Bool {{
+pub inline fn Cursor.perform_kind(
+  edit self,
+  kind: Kind,
+  edit counts: Counts,
+  edit state: State,
+) -> Bool {{
   require @next + longest_kind <= @code.ops.size
 
-  match @op().kind {{
+  match kind {{
 {lines(arm(steps) for steps in KINDS)}
   }}
 }}

@@ -175,7 +175,7 @@ inline fn Cursor.retag(edit self, left: Packed, edit state: State) -> Bool {
 inline fn Cursor.new_record(edit self, size: Packed, edit state: State) -> Bool {
   if not (0 <= size < state.free_words) { return false }
   state.free_words -= size + 1
-  @finish(pack(state.records.allocate(size)), edit state)
+  @finish(state.records.add_record(size), edit state)
 }
 
 inline fn Cursor.output(edit self, value: Packed, edit state: State) -> Bool {
