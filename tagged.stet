@@ -53,7 +53,7 @@ pub fn Processor.run(self, arguments: [Word] = [], options: Options = Options {}
   tested claim same as Processor.plain_run
 
   Run { cause, backtrace, cycles, unchecked_cycles, costs, results, records } =
-    engine.run(@image.table, @code, arguments, options)
+    engine.run(@code, arguments, options)
   report = Report { results, cycles, unchecked_cycles, costs, records }
   fail Fault {
     cause: cause else return report,

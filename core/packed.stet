@@ -11,7 +11,7 @@ pub type Packed = Int where -(1 << 31) <= it < ((tag_count - 1) << tag_shift) + 
 
 pub fn with_tag(tag: Tag, payload: i32) -> Packed { (Int(tag) << tag_shift) + payload }
 
-pub fn tag_of(word: Packed) -> Tag { u8(((word >> 32) + 1) >> 1) }
+pub fn tag_of(word: Packed) -> Tag { u8((word + (1 << 31)) >> tag_shift) }
 
 pub fn payload_of(word: Packed) -> i32 { i32.wrap(word) }
 

@@ -6,21 +6,26 @@
 import ../core/image { Image }
 import ../core/instruction { Instruction, Opcode, Operation, register_count }
 import ../core/packed { Packed, with_tag }
+import ../core/meter { direct_pair }
+import ../core/table { pair_at, pair_count }
 import ./cursor { Kind, longest_kind }
 import ./fusion
 import ./flow { Facts, RegisterSet, only }
-import ./slots { Constants, Slot, Slots, handler_base, program_base, zero_slot }
+import ./slots { Constants, Slot, Slots, handler_base, leaf_base, program_base, zero_slot }
 
 // An op takes eight bytes, so that the host can scale its number in an address.
 pub data Op {
   kind: Kind = :halt,  // What the hot loop does here, which may cover the next few ops too.
   opcode: Opcode,
-  a: Slot = 0,               // The destination.
-  b: Slot = 0,               // The first operand, which for a jump, say, is the instruction's a.
-  c: Slot = 0,               // The second operand, or for retag the tag.
+  a: Slot = 0,  // The destination. Even if it's unused, it's one of the routine's registers.
+  b: Slot = 0,  // The first operand, which for a jump, say, is the instruction's a.
+  c: Slot = 0,  // The second operand, or for retag the tag.
   stored: Slot = zero_slot,  // A field store's value.
-  swap: u8 = 0,              // If b and c have been exchanged, their exclusive or.
+  swap: u8 = 0,  // If b and c have been exchanged, their exclusive or.
 }
+
+pub fn Op.is_in_program(self) -> Bool { @a < leaf_base }
+pub fn Op.is_in_leaf(self) -> Bool { leaf_base <= @a < handler_base }
 
 // Some cycles, and how many of those aren't a checked instruction's own.
 pub data Charge { cycles: Int = 0, unchecked: Int = 0 }
@@ -35,6 +40,17 @@ pub data Site {
   literal: Packed = 0,    // A constant's value.
 }
 
+// Where a pair's failed checks go.
+pub data Route {
+  link: Link,
+
+  // A leaf is a handler that runs straight through with no checks, so its cost is known.
+  is_leaf: Bool,
+
+  // The pair's operation, if the pair can also finish directly.
+  direct_as: Operation?,
+}
+
 pub data Code {
   ops: List<Op>,
   links: List<Link>,
@@ -43,6 +59,10 @@ pub data Code {
 
   // For each of the image's instructions, the link that starts running there.
   entries: List<Link>,
+
+  // For each pair, the number of its route, or else one that's out of range.
+  route_of: [u16; pair_count],
+  routes: List<Route>,
 } where links.size == ops.size and sites.size == ops.size
 
 pub fn Code.new(image: Image) -> Code {
@@ -60,7 +80,20 @@ pub fn Code.new(image: Image) -> Code {
   }
 
   Builder { ops, links, sites, entries, constants } = take builder
-  Code { ops, links, sites, slots: constants.slots(), entries }
+  var route_of = [u16.max_value(); pair_count], numbers = Map<Route, u16>()
+  for index, edit number in route_of {
+    pair = pair_at(index)
+    link = entries[image.table.select(pair) else continue]
+    route = Route {
+      link,
+      is_leaf: ops[link.to].is_in_leaf(),
+      direct_as: if pair == direct_pair(pair.operation) { pair.operation } else { none },
+    }
+
+    number = numbers.get_or_insert(route, u16(numbers.size))
+  }
+
+  Code { ops, links, sites, slots: constants.slots(), entries, route_of, routes: numbers.keys() }
 }
 
 // What's left of an op's stretch, after the op itself.
@@ -76,7 +109,8 @@ type Builder {
 
 fn Builder.add_routine(edit self, routine: [Instruction]) {
   (start, first_op) = (@entries.size, @ops.size)
-  (base, inputs) = if start == 0 { (program_base, register_count) } else { (handler_base, 3) }
+  base = if start == 0 { program_base } else if is_leaf(routine) { leaf_base } else { handler_base }
+  inputs = if start == 0 { register_count } else { 3 }
   (facts, read_first) = flow.analyze(routine, base, inputs, edit @constants)
 
   // A dispatch only writes r0 to r2, so a handler clears any others that need it.
@@ -109,6 +143,10 @@ fn Builder.add_routine(edit self, routine: [Instruction]) {
 fn Builder.add(edit self, op: Op, site: Site) {
   @ops.push(op)
   @sites.push(site)
+}
+
+fn is_leaf(handler: [Instruction]) -> Bool {
+  handler.all(instruction => instruction.opcode is :resume or not flow.has_effect(instruction))
 }
 
 // Returns what it costs to run from each instruction to the end of its stretch.

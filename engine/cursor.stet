@@ -9,7 +9,7 @@ import ../core/packed { Packed, are_small, is_small, pack, payload_of, tag_of, u
 import ../core/table { Pair, index_of }
 import ./code { Code, Op }
 import ./counts { Counts }
-import ./slots { handler_base }
+import ./slots { Slot, handler_base, leaf_base }
 import ./state { Frame, State }
 
 // The most ops that one kind covers.
@@ -40,36 +40,62 @@ pub inline fn Cursor.pair(self, state: State) -> Pair? {
   Pair { operation, left: tag_of(left), right: tag_of(right) }
 }
 
-// Starts the handler for an op that couldn't finish. Returns false if there's none, if handlers are
-// at their deepest, or if that would leave less fuel than `least_fuel`.
-pub inline fn Cursor.dispatch(
-  edit self,
-  counts: Counts,
-  edit state: State,
-  least_fuel: Int,
-) -> Bool {
+// Starts the handler for an op that couldn't finish, or gets ready for the op to try again. Returns
+// false if there's none, if handlers are at their deepest, or if the fuel doesn't cover a stretch.
+pub inline fn Cursor.dispatch(edit self, counts: Counts, edit state: State) -> Bool {
   pair = index_of(@pair(state) else return false)
   tally = state.ledger.find(pair) else {
     hint.cold_path()
-    state.open_tally(pair) else return false
+    is_open = state.options.max_depth > 0 and state.open_tally(pair) is not none
+    @last = @left(state)
+    return is_open
   }
 
-  handler = state.ledger.tallies[tally].handler
-  fuel = @fuel - handler.charge.cycles
-  if fuel < least_fuel or state.depth >= state.options.max_depth { return false }
+  is_nested = not @op().is_in_program()
+  if is_nested and @depth(state) >= state.options.max_depth { return false }
 
-  visit = state.ledger.enter(tally, @fuel, @unchecked, counts)
-  state.push_frame(Frame { caller: @next, visit })
-  (left, right) = @operands(state)
-  inputs = [left, right, state.slots[@op().stored]]
-  for register, input in inputs { state.slots[handler_base + register] = input }
-  (@next, @last, @fuel, @unchecked) = (handler.to, left, fuel, handler.charge.unchecked)
+  route = state.ledger.tallies[tally].route
+  if @fuel < route.link.charge.cycles { return false }
+  if not route.is_leaf {
+    @enter(tally, handler_base, counts, edit state)
+    return @fuel >= state.pause_below
+  }
+
+  // Nothing can interrupt a leaf that's been paid for, so it needs no frame.
+  @pass_operands(leaf_base, edit state)
+  state.leaf_caller = @next
+  @next = route.link.to
+  @fuel -= route.link.charge.cycles
+  state.ledger.count_leaf(tally)
   true
+}
+
+// How many handlers are in progress.
+pub inline fn Cursor.depth(self, state: State) -> Int {
+  if @op().is_in_program() { 0 } else { state.outer_frames.size + 1 }
+}
+
+// Starts a handler, with its registers at `base`.
+pub inline fn Cursor.enter(edit self, tally: Int, base: Slot, counts: Counts, edit state: State) {
+  if not @op().is_in_program() { state.suspend_handler(@next) }
+  @pass_operands(base, edit state)
+  state.frame = Frame { caller: @next, visit: state.ledger.enter(tally, @fuel, @unchecked, counts) }
+
+  link = state.ledger.tallies[tally].route.link
+  (@next, @fuel, @unchecked) = (link.to, @fuel - link.charge.cycles, link.charge.unchecked)
+}
+
+inline fn Cursor.pass_operands(edit self, base: Slot, edit state: State) {
+  (left, right) = @operands(state)
+  state.slots[base + 2] = state.slots[@op().stored]
+  state.slots[base + 1] = right
+  state.slots[base] = left
+  @last = left
 }
 
 // Ends the running handler, and goes back to the op that it interrupted.
 pub inline fn Cursor.leave(edit self, counts: Counts, edit state: State) {
   @unchecked = state.ledger.leave(state.frame.visit, @fuel, @unchecked, counts)
   @next = state.frame.caller
-  state.pop_frame()
+  if not @op().is_in_program() { state.restore_handler() }
 }

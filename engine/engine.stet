@@ -6,12 +6,12 @@ import ../core/machine { Options }
 import ../core/meter { Cost }
 import ../core/packed { is_small, pack, unpack }
 import ../core/records { Records }
-import ../core/table { HandlerTable }
+import ../core/table { index_of }
 import ../core/word { Word }
 import ./code { Code }
 import ./counts { Counts }
 import ./cursor { Cursor, longest_kind }
-import ./slots { program_base }
+import ./slots { handler_base, leaf_base, program_base }
 import ./state { State }
 
 // About how many cycles the hot loop runs before it pauses, to hand its counts to the ledger.
@@ -27,10 +27,10 @@ pub data Run {
   records: Records,
 }
 
-pub fn run(table: HandlerTable, code: Code, arguments: [Word], options: Options) -> Run {
+pub fn run(code: Code, arguments: [Word], options: Options) -> Run {
   require arguments.size <= register_count
 
-  var state = State { table, code, options, slots: code.slots, free_words: options.max_words }
+  var state = State { code, options, slots: code.slots, free_words: options.max_words }
 
   for register, argument in arguments { state.slots[program_base + register] = pack(argument) }
 
@@ -67,8 +67,7 @@ fn sprint(take start: Cursor, edit state: State) -> Cursor {
   unpadded = cursor.code.ops[..cursor.code.ops.size - (longest_kind - 1)]
   loop {
     if cursor.perform_kind(unpadded[cursor.next].kind, edit counts, edit state) { continue }
-    if cursor.fuel < state.pause_below or not cursor.dispatch(counts, edit state, 0) { break }
-    if cursor.fuel < state.pause_below { break }
+    if cursor.fuel < state.pause_below or not cursor.dispatch(counts, edit state) { break }
   }
 
   state.ledger.add_direct(counts)
@@ -77,16 +76,16 @@ fn sprint(take start: Cursor, edit state: State) -> Cursor {
 
 // Finishes a run one op at a time, so that it can stop at exactly the right cycle.
 fn walk(edit cursor: Cursor, edit state: State) -> Cause? {
-  var paid_by_callers = state.paid_by_callers()
+  var prepaid = paid_by_callers(cursor, state)
   loop {
     at = state.code.sites[cursor.next].at
-    cycles_left = cursor.fuel + paid_by_callers + state.code.entries[at].charge.cycles
+    cycles_left = cursor.fuel + prepaid + state.code.entries[at].charge.cycles
     if cycles_left <= 0 { return :out_of_cycles }
 
     opcode = cursor.op().opcode
     if opcode is :halt { return none }
     if opcode is :resume {
-      paid_by_callers -= state.code.charge_after(state.frame.caller).cycles
+      prepaid -= state.code.charge_after(state.frame.caller).cycles
     }
 
     var counts = Counts {}
@@ -105,11 +104,16 @@ fn walk(edit cursor: Cursor, edit state: State) -> Cause? {
       :new_record | :output => return :out_of_memory
       else => {
         pair = cursor.pair(state) else panic("any other op that fails is a checked one")
-        if state.table.select(pair) is none { return :missing_handler(pair) }
-        if state.depth >= state.options.max_depth { return :too_deep }
+        tally = state.ledger.find(index_of(pair))
+          else state.open_tally(index_of(pair))
+          else return :missing_handler(pair)
+        if cursor.depth(state) >= state.options.max_depth { return :too_deep }
         if cycles_left <= state.options.dispatch_cycles { return :out_of_cycles }
-        paid_by_callers += state.code.charge_after(cursor.next).cycles
-        _ = cursor.dispatch(Counts {}, edit state, Int.min_value())
+        prepaid += state.code.charge_after(cursor.next).cycles
+
+        // Even a leaf gets a frame here, since the cycles may run out inside it.
+        base = if state.ledger.tallies[tally].route.is_leaf { leaf_base } else { handler_base }
+        cursor.enter(tally, base, Counts {}, edit state)
       }
     }
   }
@@ -120,13 +124,13 @@ fn walk(edit cursor: Cursor, edit state: State) -> Cause? {
 fn unwind(edit cursor: Cursor, edit state: State) -> List<Size> {
   // The cycles may have run out before this op, among instructions that needn't run.
   var at = state.code.sites[cursor.next].at
-  at += min(0, cursor.fuel + state.paid_by_callers() + state.code.entries[at].charge.cycles)
+  at += min(0, cursor.fuel + paid_by_callers(cursor, state) + state.code.entries[at].charge.cycles)
 
   var backtrace: List<Size> = [at], unspent = state.code.entries[at].charge
   loop {
     cursor.fuel += unspent.cycles
     cursor.unchecked -= unspent.unchecked
-    if state.depth == 0 { break }
+    if cursor.depth(state) == 0 { break }
     cursor.leave(Counts {}, edit state)
     backtrace.push(state.code.sites[cursor.next].at)
     unspent = state.code.charge_after(cursor.next)
@@ -134,4 +138,11 @@ fn unwind(edit cursor: Cursor, edit state: State) -> List<Size> {
 
   backtrace.reverse()
   backtrace
+}
+
+// The cycles that interrupted routines have paid for, and not yet run.
+fn paid_by_callers(cursor: Cursor, state: State) -> Int {
+  if cursor.depth(state) == 0 { return 0 }
+  state.outer_frames.sum(frame => state.code.charge_after(frame.caller).cycles)
+    + state.code.charge_after(state.frame.caller).cycles
 }

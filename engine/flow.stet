@@ -104,7 +104,7 @@ inline fn each_successor(instruction: Instruction, at: Size, visit: fn(Size)) {
 pub fn may_write(opcode: Opcode) -> Bool { opcode.operands is :a_b | :a_b_c | :a_b_tag | :a_word }
 
 // Whether it may do more than change register a, as by faulting or going to a handler.
-fn has_effect(instruction: Instruction) -> Bool {
+pub fn has_effect(instruction: Instruction) -> Bool {
   not may_write(instruction.opcode)
     or instruction.operation() is not none
     or instruction.opcode is :raw_divide | :new_record

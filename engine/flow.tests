@@ -37,5 +37,5 @@ test "an unread result is still computed if that may trap or fault" {
 
 test "constants are written as usual once the slots are full" {
   source = List.filled_by(300, n => "constant r2, {n}\noutput r2\n").join("") + "halt"
-  expect needed(source).count(it => not it) == 224
+  expect needed(source).count(it => not it) == 256 - Int(zero_slot)
 }

@@ -61,7 +61,10 @@ fn commutes(opcode: Opcode) -> Bool {
 
 // The steps that these ops could start with.
 fn first_steps(ops: [Op], sites: [Site], can_chain: Bool) -> List<Series> {
-  var steps: List<Series> = [Series { name: ops[0].opcode.name, size: 1 }]
+  is_leaf_end = ops[0].opcode is :resume and ops[0].is_in_leaf()
+  var steps: List<Series> = [
+    Series { name: if is_leaf_end { "end_leaf" } else { ops[0].opcode.name }, size: 1 },
+  ]
   if is_comparing_jump(ops, sites) {
     steps.push(Series { name: "{ops[1].opcode.name}_{ops[0].opcode.name}", size: 2 })
   }

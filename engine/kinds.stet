@@ -69,10 +69,28 @@ pub type Kind =
   | jump_unless_less
   | jump_if_equal
   | jump_unless_equal
+  | end_leaf
   | chained_jump_if_less
   | chained_jump_unless_less
   | chained_jump_if_equal
   | chained_jump_unless_equal
+  | chained_end_leaf
+  | raw_add_then_chained_end_leaf
+  | raw_subtract_then_chained_end_leaf
+  | raw_multiply_then_chained_end_leaf
+  | raw_and_then_chained_end_leaf
+  | raw_xor_then_chained_end_leaf
+  | raw_less_then_chained_end_leaf
+  | raw_equal_then_chained_end_leaf
+  | retag_then_chained_end_leaf
+  | chained_raw_add_then_chained_end_leaf
+  | chained_raw_subtract_then_chained_end_leaf
+  | chained_raw_multiply_then_chained_end_leaf
+  | chained_raw_and_then_chained_end_leaf
+  | chained_raw_xor_then_chained_end_leaf
+  | chained_raw_less_then_chained_end_leaf
+  | chained_raw_equal_then_chained_end_leaf
+  | chained_retag_then_chained_end_leaf
   | add_then_add
   | add_then_subtract
   | add_then_multiply
@@ -540,10 +558,44 @@ pub inline fn Cursor.perform_kind(
     :jump_unless_less => @jump_if_less(@left(state), false, edit counts, state)
     :jump_if_equal => @jump_if_equal(@left(state), true, edit counts, state)
     :jump_unless_equal => @jump_if_equal(@left(state), false, edit counts, state)
+    :end_leaf => @end_leaf(@left(state), edit state)
     :chained_jump_if_less => @jump_if_less(@last, true, edit counts, state)
     :chained_jump_unless_less => @jump_if_less(@last, false, edit counts, state)
     :chained_jump_if_equal => @jump_if_equal(@last, true, edit counts, state)
     :chained_jump_unless_equal => @jump_if_equal(@last, false, edit counts, state)
+    :chained_end_leaf => @end_leaf(@last, edit state)
+    :raw_add_then_chained_end_leaf =>
+      @raw_add(@left(state), edit state) and @end_leaf(@last, edit state)
+    :raw_subtract_then_chained_end_leaf =>
+      @raw_subtract(@left(state), edit state) and @end_leaf(@last, edit state)
+    :raw_multiply_then_chained_end_leaf =>
+      @raw_multiply(@left(state), edit state) and @end_leaf(@last, edit state)
+    :raw_and_then_chained_end_leaf =>
+      @raw_and(@left(state), edit state) and @end_leaf(@last, edit state)
+    :raw_xor_then_chained_end_leaf =>
+      @raw_xor(@left(state), edit state) and @end_leaf(@last, edit state)
+    :raw_less_then_chained_end_leaf =>
+      @raw_less(@left(state), edit state) and @end_leaf(@last, edit state)
+    :raw_equal_then_chained_end_leaf =>
+      @raw_equal(@left(state), edit state) and @end_leaf(@last, edit state)
+    :retag_then_chained_end_leaf =>
+      @retag(@left(state), edit state) and @end_leaf(@last, edit state)
+    :chained_raw_add_then_chained_end_leaf =>
+      @raw_add(@last, edit state) and @end_leaf(@last, edit state)
+    :chained_raw_subtract_then_chained_end_leaf =>
+      @raw_subtract(@last, edit state) and @end_leaf(@last, edit state)
+    :chained_raw_multiply_then_chained_end_leaf =>
+      @raw_multiply(@last, edit state) and @end_leaf(@last, edit state)
+    :chained_raw_and_then_chained_end_leaf =>
+      @raw_and(@last, edit state) and @end_leaf(@last, edit state)
+    :chained_raw_xor_then_chained_end_leaf =>
+      @raw_xor(@last, edit state) and @end_leaf(@last, edit state)
+    :chained_raw_less_then_chained_end_leaf =>
+      @raw_less(@last, edit state) and @end_leaf(@last, edit state)
+    :chained_raw_equal_then_chained_end_leaf =>
+      @raw_equal(@last, edit state) and @end_leaf(@last, edit state)
+    :chained_retag_then_chained_end_leaf =>
+      @retag(@last, edit state) and @end_leaf(@last, edit state)
     :add_then_add =>
       @add(@left(state), edit counts, edit state) and @add(@left(state), edit counts, edit state)
     :add_then_subtract => @add(@left(state), edit counts, edit state)

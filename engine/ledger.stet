@@ -3,12 +3,12 @@
 import ../core/instruction { Operation }
 import ../core/meter { Cost, direct_pair }
 import ../core/table { Pair, PairIndex, index_of, pair_at, pair_count }
-import ./code { Link }
+import ./code { Route }
 import ./counts { Counts }
 
 pub data Tally {
-  handler: Link,          // Its charge includes the dispatch.
-  direct_as: Operation?,  // Its operation, if this pair can also finish directly.
+  route: Route,        // Its charge includes the dispatch.
+  leaf_runs: Int = 0,  // These all cost the same, and aren't in the figures below.
   dispatched: Int = 0,
   cycles: Int = 0,
   inclusive_cycles: Int = 0,
@@ -42,17 +42,17 @@ pub inline fn Ledger.find(self, pair: PairIndex) -> Int? {
 }
 
 // Gives a pair its tally, and returns its number.
-pub inline fn Ledger.open(edit self, index: PairIndex, handler: Link) -> Int {
-  pair = pair_at(index)
-  direct_as = if pair == direct_pair(pair.operation) { some(pair.operation) } else { none }
+pub inline fn Ledger.open(edit self, index: PairIndex, route: Route) -> Int {
   if @tallies.is_empty() { @tallies.reserve(16) }
-  @tallies.push(Tally { handler, direct_as })
+  @tallies.push(Tally { route })
   @tally_of[index] = u16(@tallies.size)
   @mark_seen(index)
   @tallies.size - 1
 }
 
 inline fn Ledger.mark_seen(edit self, pair: PairIndex) { @seen[pair / 64] |= u64(1) << (pair % 64) }
+
+pub inline fn Ledger.count_leaf(edit self, tally: Int) { @tallies[tally].leaf_runs += 1 }
 
 // Starts a handler. `fuel` falls by one with each cycle, and has paid for the instruction's own.
 pub inline fn Ledger.enter(
@@ -87,7 +87,7 @@ pub inline fn Ledger.leave(
 
 // This falls with each cycle, except those of the pair's direct instructions, which `finish` adds.
 inline fn Ledger.clock(self, tally: Int, fuel: Int, counts: Counts) -> Int {
-  operation = @tallies[tally].direct_as else return fuel
+  operation = @tallies[tally].route.direct_as else return fuel
   fuel + @direct[Int(operation)] + counts.of(operation)
 }
 
@@ -117,18 +117,18 @@ pub fn Ledger.finish(edit self) -> List<Cost> {
 
 inline fn Ledger.cost(self, index: PairIndex) -> Cost {
   pair = pair_at(index)
-  tally = if @find(index) is some(number) {
-    @tallies[number]
-  } else {
-    Tally { handler: Link {}, direct_as: pair.operation }
-  }
+  var direct = @direct[Int(pair.operation)]
+  number = @find(index)
+    else return Cost { pair, direct, dispatched: 0, cycles: direct, inclusive_cycles: direct }
 
-  direct = if tally.direct_as is none { 0 } else { @direct[Int(pair.operation)] }
+  tally = @tallies[number]
+  if tally.route.direct_as is none { direct = 0 }
+  flat_cycles = direct + tally.leaf_runs * (1 + tally.route.link.charge.cycles)
   Cost {
     pair,
     direct,
-    dispatched: tally.dispatched,
-    cycles: direct + tally.dispatched + tally.cycles,
-    inclusive_cycles: direct + tally.inclusive_cycles,
+    dispatched: tally.leaf_runs + tally.dispatched,
+    cycles: flat_cycles + tally.dispatched + tally.cycles,
+    inclusive_cycles: flat_cycles + tally.inclusive_cycles,
   }
 }

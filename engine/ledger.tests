@@ -1,12 +1,16 @@
+import ./code { Charge, Link }
+
 const small_add = Pair { operation: :add, left: 0, right: 0 }
 const last_pair = Pair { operation: :set_field, left: 15, right: 15 }
 const field_read = Pair { operation: :get_field, left: 1, right: 0 }
+const add_route = Route { link: Link {}, is_leaf: false, direct_as: :add }
+const other_route = Route { ..add_route, direct_as: none }
 
 test "costs come in order of their pairs, and nested work is included in the outer one" {
   var ledger = Ledger.new()
-  outer = ledger.enter(ledger.open(index_of(last_pair), Link {}), 99, 7, Counts {})
+  outer = ledger.enter(ledger.open(index_of(last_pair), other_route), 99, 7, Counts {})
   ledger.add_direct(Counts { get_field: 1.0 })
-  inner = ledger.enter(ledger.open(index_of(small_add), Link {}), 94, 3, Counts {})
+  inner = ledger.enter(ledger.open(index_of(small_add), add_route), 94, 3, Counts {})
   expect ledger.leave(inner, 90, 4, Counts {}) == 3 and ledger.leave(outer, 89, 4, Counts {}) == 7
   expect ledger.finish() == [
     Cost { pair: small_add, direct: 0, dispatched: 1, cycles: 5, inclusive_cycles: 5 },
@@ -18,7 +22,7 @@ test "costs come in order of their pairs, and nested work is included in the out
 test "a pair that's nested in itself has each cycle included once, however much fuel there is" {
   fuel = each(Int.max_value(), 11, 0)
   var ledger = Ledger.new()
-  tally = ledger.open(index_of(small_add), Link {})
+  tally = ledger.open(index_of(small_add), add_route)
   ledger.add_direct(Counts { add: 1.0 })
   outer = ledger.enter(tally, fuel - 2, 0, Counts {})
   ledger.add_direct(Counts { add: 1.0 })
@@ -26,4 +30,13 @@ test "a pair that's nested in itself has each cycle included once, however much 
   _ = ledger.leave(outer, fuel - 11, ledger.leave(inner, fuel - 11, 4, Counts {}), Counts {})
   expect ledger.finish()
     == [Cost { pair: small_add, direct: 2, dispatched: 2, cycles: 11, inclusive_cycles: 11 }]
+}
+
+test "each run of a leaf costs its instruction and its route's charge" {
+  var ledger = Ledger.new()
+  link = Link { charge: Charge { cycles: 5, unchecked: 5 } }
+  tally = ledger.open(index_of(last_pair), Route { link, is_leaf: true, direct_as: none })
+  for _ in 0..3 { ledger.count_leaf(tally) }
+  expect ledger.finish()
+    == [Cost { pair: last_pair, direct: 0, dispatched: 3, cycles: 18, inclusive_cycles: 18 }]
 }

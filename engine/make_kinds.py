@@ -17,6 +17,7 @@ COMPARING_JUMPS = "jump_if_less jump_unless_less jump_if_equal jump_unless_equal
 # Each kind adds to the time that a caller's build takes, and those with fields add the most. So
 # only the commonest steps are paired.
 ARITHMETIC = "add subtract multiply raw_add raw_multiply raw_and raw_xor raw_shift_right".split()
+LEAF_ENDINGS = "raw_add raw_subtract raw_multiply raw_and raw_xor raw_less raw_equal retag".split()
 FIELDS = ["get_field", "set_field"]
 
 
@@ -29,7 +30,8 @@ def either(steps):
 
 
 KINDS = [
-    *product(OPCODES + chained(CHECKED + UNCHECKED) + either(COMPARING_JUMPS)),
+    *product(OPCODES + chained(CHECKED + UNCHECKED) + either(COMPARING_JUMPS + ["end_leaf"])),
+    *product(either(LEAF_ENDINGS), ["chained_end_leaf"]),
     *product(either(ARITHMETIC), either(ARITHMETIC)),
     *product(either(ARITHMETIC) + FIELDS, ["jump"] + either(["jump_if", "jump_unless"])),
     *product(["add", "subtract", "get_field"], either(COMPARING_JUMPS)),

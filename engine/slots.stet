@@ -1,5 +1,5 @@
-// The engine keeps every operand in one array of slots: the program's registers, the running
-// handler's, and then the code's constants. So no step needs a second form for a constant operand.
+// The engine keeps every operand in one array of slots: three sets of registers, and then the
+// code's constants. So no step needs a second form for a constant operand.
 import ../core/instruction { register_count }
 import ../core/packed { Packed }
 
@@ -8,12 +8,13 @@ pub const slot_count = 256
 pub type Slot = u8
 pub type Slots = [Packed; slot_count]
 
-// The slots of the program's r0 and of a handler's.
+// The slots of the program's r0, of a leaf's, and of any other handler's.
 pub const program_base: Slot = 0
-pub const handler_base: Slot = register_count
+pub const leaf_base: Slot = register_count
+pub const handler_base: Slot = 2 * register_count
 
 // The first constant is the small integer 0.
-pub const zero_slot: Slot = 2 * register_count
+pub const zero_slot: Slot = 3 * register_count
 
 pub type Constants { slot_of: Map<Packed, Slot> }
 

@@ -2,7 +2,7 @@
 import ../core/machine { Options }
 import ../core/packed { Packed }
 import ../core/records { Records }
-import ../core/table { HandlerTable, PairIndex, pair_at }
+import ../core/table { PairIndex }
 import ../core/word { Word }
 import ./code { Code }
 import ./ledger { Ledger, Visit }
@@ -12,7 +12,6 @@ import ./slots { Slots, handler_base }
 pub data Frame { caller: Size = 0, visit: Visit = Visit.new() }
 
 pub data State {
-  table: read HandlerTable,
   code: read Code,
   options: Options,
   slots: Slots,
@@ -24,39 +23,31 @@ pub data State {
   free_words: Size,
 
   // The innermost frame is kept apart, so that a dispatch from the program touches no list.
-  depth: Size = 0,
   frame: Frame = Frame {},
   outer_frames: List<Frame> = [],
   saved: List<Packed> = [],
+  leaf_caller: Size = 0,
 }
 
 // Opens the tally for a pair's first dispatch, or returns none if it has no handler.
 pub fn State.open_tally(edit self, pair: PairIndex) -> Int? {
-  var handler = copy @code.entries[try @table.select(pair_at(pair))]
-  handler.charge.cycles += @options.dispatch_cycles
-  handler.charge.unchecked += @options.dispatch_cycles
-  @ledger.open(pair, handler)
+  var route = copy (try @code.routes.get(@code.route_of[pair]))
+  route.link.charge.cycles += @options.dispatch_cycles
+  route.link.charge.unchecked += @options.dispatch_cycles
+  @ledger.open(pair, route)
 }
 
 // Handlers all use the same slots, so one that's interrupted saves the registers it still needs.
-pub inline fn State.push_frame(edit self, frame: Frame) {
-  if @depth > 0 {
-    @outer_frames.push(@frame)
-    var kept = @code.sites[frame.caller].kept
-    while kept != 0 {
-      @saved.push(@slots[handler_base + kept.trailing_zeros()])
-      kept &= kept - 1
-    }
+pub inline fn State.suspend_handler(edit self, op: Size) {
+  @outer_frames.push(@frame)
+  var kept = @code.sites[op].kept
+  while kept != 0 {
+    @saved.push(@slots[handler_base + kept.trailing_zeros()])
+    kept &= kept - 1
   }
-
-  @frame = frame
-  @depth += 1
 }
 
-pub inline fn State.pop_frame(edit self) {
-  @depth -= 1
-  if @depth == 0 { return }
-
+pub inline fn State.restore_handler(edit self) {
   var kept = @code.sites[@frame.caller].kept
   while kept != 0 {
     register = kept.bit_width() - 1
@@ -65,11 +56,4 @@ pub inline fn State.pop_frame(edit self) {
   }
 
   @frame = @outer_frames.pop() else panic("each outer handler has a frame")
-}
-
-// The cycles that interrupted routines have paid for, and not yet run.
-pub fn State.paid_by_callers(self) -> Int {
-  if @depth == 0 { return 0 }
-  @outer_frames.sum(frame => @code.charge_after(frame.caller).cycles)
-    + @code.charge_after(@frame.caller).cycles
 }

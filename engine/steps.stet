@@ -190,6 +190,11 @@ inline fn Cursor.resume(edit self, answer: Packed, counts: Counts, edit state: S
   @finish(answer, edit state)
 }
 
+inline fn Cursor.end_leaf(edit self, answer: Packed, edit state: State) -> Bool {
+  @next = state.leaf_caller
+  @finish(answer, edit state)
+}
+
 inline fn Cursor.jump_if(edit self, is_taken: Bool, state: State) -> Bool {
   if not is_taken { return @advance() }
 

@@ -7,28 +7,53 @@ import ../engine/code { Code }
 import ../engine/cursor { Kind }
 import ./agreement { Trial, any_word, compare, pick }
 
-// Its handlers show their operands, and don't answer as the instruction itself could.
 fn program_for(kind: Kind) -> Text {
-  // The first jump is never taken, but it keeps moves and constants from being left out.
-  var source = "jump_if r12, away\nconstant r15, 3\nnew_record r14, r15\nnew_record r14, r15\n"
-  var latest = "r15"
-  if kind.name.starts_with("chained_") { source.add("less r15, r14, r13\n") }
-
-  for number, step in kind.name.split_text("_then_").list() {
-    (own, b, c) = ("r{3 * number}", "r{3 * number + 1}", "r{3 * number + 2}")
-    first = if step.starts_with("chained_") { latest } else { b }
-    source.add(lines_for(step.trim_prefix("chained_"), own, first, c) + "\n")
-    latest = own
-  }
-
-  source.add("output r1\naway:\n")
-  for register in 0..12 { source.add("output r{register}\n") }
-  source.add("abort r0\nhandler less 1 *\nresume r1\n")
+  // The handlers show their operands, and don't answer as the instruction itself could.
+  var handlers = "handler less 1 *\nresume r1\n"
   for operation in tagged.Operation.all {
-    source.add("handler {operation.name} * *\noutput r0\noutput r2\nresume r1\n")
+    handlers.add("handler {operation.name} * *\noutput r0\noutput r2\nresume r1\n")
   }
 
-  source
+  if kind.name.ends_with("resume") or kind.name.ends_with("end_leaf") {
+    return """
+      retag r1, r1, 9
+      set_field r0, r1, r2
+      abort r0
+      {handlers}
+      handler set_field 9 *
+      {if kind.name.ends_with("resume") { "output r2" } else { "" }}
+      {lines_for_kind(kind, "raw_or r15, r0, r0")}
+      """
+  }
+
+  // The first jump is never taken, but it keeps moves and constants from being left out.
+  """
+    jump_if r12, away
+    constant r15, 3
+    new_record r14, r15
+    new_record r14, r15
+    {lines_for_kind(kind, "less r15, r14, r13")}
+    output r1
+    away:
+    {List.filled_by(12, register => "output r{register}\n").join("")}
+    abort r0
+    {handlers}
+    """
+}
+
+// If the kind is chained, the lead comes first, and puts the latest result in r15.
+fn lines_for_kind(kind: Kind, lead: Str) -> Text {
+  var lines: Text = if kind.name.starts_with("chained_") { lead } else { "" }, latest = "r15"
+  for number, step in kind.name.split_text("_then_").list() {
+    (a, b, c) = ("r{3 * number}", "r{3 * number + 1}", "r{3 * number + 2}")
+    first = if step.starts_with("chained_") { latest } else { b }
+    lines.add(
+      "\n" + lines_for(step.trim_prefix("chained_").replace("end_leaf", "resume"), a, first, c)
+    )
+    latest = a
+  }
+
+  lines
 }
 
 fn lines_for(step: Str, a: Str, b: Str, c: Str) -> Text {
@@ -58,9 +83,8 @@ fn any_operand(edit rng: Rng) -> Word {
 test "each kind is chosen for its steps, and runs them as the model does" {
   set_time_limit(120s)
 
-  // Only handlers resume, so other tests cover that.
   var rng = random.new(1)
-  for kind in Kind.all.filter(kind => not kind.name.contains("resume")) {
+  for kind in Kind.all {
     tagged.Assembly { program, handlers } = tagged.assemble(program_for(kind))
     expect Code.new(Image.new(program, handlers)).ops.map(op => op.kind).has(kind)
     for _ in 0..10 {
