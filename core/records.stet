@@ -9,6 +9,10 @@ must not panic
 // A number of records or of fields.
 type Count = Int where 0 <= it < 1 << 31
 
+const record_zero = with_tag(record_tag, 0)
+
+type RecordWord = Int where record_zero <= it < record_zero + (1 << 31)
+
 pub type Records {
   payloads: List<i32> = [],  // This ends with some zeros, for the next few records.
 
@@ -20,11 +24,11 @@ pub type Records {
   bounds: List<u32> = [0],
 
   // The newest records that are all of one size are a batch, and are found by multiplying.
-  batch_first: Packed = with_tag(record_tag, 0),
+  batch_first: RecordWord = record_zero,
   batch_start: Count = 0,
   batch_count: Count = 0,
   batch_size: Count = 0,
-  batch_room: Size = 0,  // How many it can have before the payloads have to grow.
+  batch_room: Count = 0,  // How many it can have before the payloads have to grow.
 } where bounds.size == listed + 1
   tested claim @batch_first == with_tag(record_tag, i32(@listed))
   tested claim @bounds[@listed] == @batch_start
@@ -83,7 +87,8 @@ fn Records.make_room(edit self, size: Count) {
   }
 
   // The spare room doubles with the batch, up to some 16 KB.
-  @batch_room = @batch_count + 1 + min(@batch_count, 4096 >> size.bit_width())
+  spare = min(@batch_count, 4096 >> size.bit_width())
+  @batch_room = Count.of(@batch_count + 1 + spare) else (@batch_count + 1)
   @payloads.grow_to(@batch_start + @batch_room * size, 0)
 }
 
@@ -116,10 +121,10 @@ pub fn Records.record(self, number: i32) -> List<Word>? {
 }
 
 // The positions of one record's fields.
-type Extent { start: Int, size: Int }
+pub type Extent { start: Int, size: Int }
 
 // Returns none unless the word has the record tag, and names a record.
-inline fn Records.extent(self, record: Packed) -> Extent? {
+pub inline fn Records.extent(self, record: Packed) -> Extent? {
   place = record - @batch_first
   if is_index(place, @batch_count) {
     return Extent { start: @batch_start + place * @batch_size, size: @batch_size }
@@ -132,8 +137,11 @@ inline fn Records.extent(self, record: Packed) -> Extent? {
 
 // Returns a field's position, or none if the access has to go to a handler.
 pub inline fn Records.locate(self, record: Packed, index: Packed) -> Int? {
-  extent = try @extent(record)
-  if is_index(index, extent.size) { extent.start + index } else { none }
+  (try @extent(record)).locate(index)
+}
+
+pub inline fn Extent.locate(self, index: Packed) -> Int? {
+  if is_index(index, @size) { @start + index } else { none }
 }
 
 // Whether 0 <= number < size, in one comparison. No word with a tag passes.

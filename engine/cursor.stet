@@ -6,6 +6,7 @@ part kinds, steps
 import hint
 import ../core/instruction { Operation }
 import ../core/packed { Packed, are_small, is_small, pack, payload_of, tag_of, unpack, with_tag }
+import ../core/records { Extent }
 import ../core/table { Pair, index_of }
 import ./code { Code, Op }
 import ./counts { Counts }

@@ -60,7 +60,7 @@ pub fn run(code: Code, arguments: [Word], options: Options) -> Run {
 }
 
 // The hot loop. It stops before a halt or a fault, or when it has to pause.
-fn sprint(take start: Cursor, edit state: State) -> Cursor {
+simd fn sprint(take start: Cursor, edit state: State) -> Cursor {
   hint.no_inline()
 
   var cursor = start, counts = Counts {}

@@ -69,9 +69,22 @@ fn first_steps(ops: [Op], sites: [Site], can_chain: Bool) -> List<Series> {
     steps.push(Series { name: "{ops[1].opcode.name}_{ops[0].opcode.name}", size: 2 })
   }
 
+  if is_on_one_record(ops) {
+    steps.push(Series { name: "{ops[0].opcode.name}_twice", size: 2 })
+  }
+
   if not can_chain { return steps }
   steps
     + steps.map(step => Series { name: "chained_{step.name}", size: step.size, cost: step_cost })
+}
+
+// Whether the ops start with two reads of one record, or two writes.
+fn is_on_one_record(ops: [Op]) -> Bool {
+  [first, second, ..] = ops else return false
+  first.opcode is :get_field | :set_field
+    and second.opcode == first.opcode
+    and second.b == first.b
+    and first.a != first.b
 }
 
 // Whether the ops start with a comparison that only a jump reads.

@@ -69,11 +69,15 @@ pub type Kind =
   | jump_unless_less
   | jump_if_equal
   | jump_unless_equal
+  | get_field_twice
+  | set_field_twice
   | end_leaf
   | chained_jump_if_less
   | chained_jump_unless_less
   | chained_jump_if_equal
   | chained_jump_unless_equal
+  | chained_get_field_twice
+  | chained_set_field_twice
   | chained_end_leaf
   | raw_add_then_chained_end_leaf
   | raw_subtract_then_chained_end_leaf
@@ -481,6 +485,34 @@ pub type Kind =
   | subtract_then_set_field
   | raw_and_then_get_field
   | raw_and_then_set_field
+  | retag_then_chained_get_field
+  | retag_then_chained_get_field_twice
+  | retag_then_chained_resume
+  | chained_retag_then_chained_get_field
+  | chained_retag_then_chained_get_field_twice
+  | chained_retag_then_chained_resume
+  | new_record_then_chained_set_field
+  | new_record_then_chained_set_field_twice
+  | raw_less_then_chained_jump_if
+  | raw_less_then_chained_jump_unless
+  | raw_below_then_chained_jump_if
+  | raw_below_then_chained_jump_unless
+  | raw_equal_then_chained_jump_if
+  | raw_equal_then_chained_jump_unless
+  | chained_raw_less_then_chained_jump_if
+  | chained_raw_less_then_chained_jump_unless
+  | chained_raw_below_then_chained_jump_if
+  | chained_raw_below_then_chained_jump_unless
+  | chained_raw_equal_then_chained_jump_if
+  | chained_raw_equal_then_chained_jump_unless
+  | move_then_move
+  | move_then_add
+  | move_then_subtract
+  | move_then_jump
+  | raw_multiply_then_raw_multiply_high
+  | chained_raw_multiply_then_raw_multiply_high
+  | raw_add_then_chained_raw_below
+  | chained_raw_add_then_chained_raw_below
 
 // Runs all the ops that the next one's kind covers, as far as the first step that returns false.
 pub inline fn Cursor.perform_kind(
@@ -558,11 +590,15 @@ pub inline fn Cursor.perform_kind(
     :jump_unless_less => @jump_if_less(@left(state), false, edit counts, state)
     :jump_if_equal => @jump_if_equal(@left(state), true, edit counts, state)
     :jump_unless_equal => @jump_if_equal(@left(state), false, edit counts, state)
+    :get_field_twice => @get_field_twice(@left(state), edit counts, edit state)
+    :set_field_twice => @set_field_twice(@left(state), edit counts, edit state)
     :end_leaf => @end_leaf(@left(state), edit state)
     :chained_jump_if_less => @jump_if_less(@last, true, edit counts, state)
     :chained_jump_unless_less => @jump_if_less(@last, false, edit counts, state)
     :chained_jump_if_equal => @jump_if_equal(@last, true, edit counts, state)
     :chained_jump_unless_equal => @jump_if_equal(@last, false, edit counts, state)
+    :chained_get_field_twice => @get_field_twice(@last, edit counts, edit state)
+    :chained_set_field_twice => @set_field_twice(@last, edit counts, edit state)
     :chained_end_leaf => @end_leaf(@last, edit state)
     :raw_add_then_chained_end_leaf =>
       @raw_add(@left(state), edit state) and @end_leaf(@last, edit state)
@@ -1366,6 +1402,60 @@ pub inline fn Cursor.perform_kind(
       @raw_and(@left(state), edit state) and @get_field(@left(state), edit counts, edit state)
     :raw_and_then_set_field =>
       @raw_and(@left(state), edit state) and @set_field(@left(state), edit counts, edit state)
+    :retag_then_chained_get_field =>
+      @retag(@left(state), edit state) and @get_field(@last, edit counts, edit state)
+    :retag_then_chained_get_field_twice =>
+      @retag(@left(state), edit state) and @get_field_twice(@last, edit counts, edit state)
+    :retag_then_chained_resume =>
+      @retag(@left(state), edit state) and @resume(@last, counts, edit state)
+    :chained_retag_then_chained_get_field =>
+      @retag(@last, edit state) and @get_field(@last, edit counts, edit state)
+    :chained_retag_then_chained_get_field_twice =>
+      @retag(@last, edit state) and @get_field_twice(@last, edit counts, edit state)
+    :chained_retag_then_chained_resume =>
+      @retag(@last, edit state) and @resume(@last, counts, edit state)
+    :new_record_then_chained_set_field =>
+      @new_record(@left(state), edit state) and @set_field(@last, edit counts, edit state)
+    :new_record_then_chained_set_field_twice =>
+      @new_record(@left(state), edit state) and @set_field_twice(@last, edit counts, edit state)
+    :raw_less_then_chained_jump_if =>
+      @raw_less(@left(state), edit state) and @jump_if(@last != 0, state)
+    :raw_less_then_chained_jump_unless =>
+      @raw_less(@left(state), edit state) and @jump_if(@last == 0, state)
+    :raw_below_then_chained_jump_if =>
+      @raw_below(@left(state), edit state) and @jump_if(@last != 0, state)
+    :raw_below_then_chained_jump_unless =>
+      @raw_below(@left(state), edit state) and @jump_if(@last == 0, state)
+    :raw_equal_then_chained_jump_if =>
+      @raw_equal(@left(state), edit state) and @jump_if(@last != 0, state)
+    :raw_equal_then_chained_jump_unless =>
+      @raw_equal(@left(state), edit state) and @jump_if(@last == 0, state)
+    :chained_raw_less_then_chained_jump_if =>
+      @raw_less(@last, edit state) and @jump_if(@last != 0, state)
+    :chained_raw_less_then_chained_jump_unless =>
+      @raw_less(@last, edit state) and @jump_if(@last == 0, state)
+    :chained_raw_below_then_chained_jump_if =>
+      @raw_below(@last, edit state) and @jump_if(@last != 0, state)
+    :chained_raw_below_then_chained_jump_unless =>
+      @raw_below(@last, edit state) and @jump_if(@last == 0, state)
+    :chained_raw_equal_then_chained_jump_if =>
+      @raw_equal(@last, edit state) and @jump_if(@last != 0, state)
+    :chained_raw_equal_then_chained_jump_unless =>
+      @raw_equal(@last, edit state) and @jump_if(@last == 0, state)
+    :move_then_move => @move(@left(state), edit state) and @move(@left(state), edit state)
+    :move_then_add =>
+      @move(@left(state), edit state) and @add(@left(state), edit counts, edit state)
+    :move_then_subtract =>
+      @move(@left(state), edit state) and @subtract(@left(state), edit counts, edit state)
+    :move_then_jump => @move(@left(state), edit state) and @jump_if(true, state)
+    :raw_multiply_then_raw_multiply_high =>
+      @raw_multiply(@left(state), edit state) and @raw_multiply_high(@left(state), edit state)
+    :chained_raw_multiply_then_raw_multiply_high =>
+      @raw_multiply(@last, edit state) and @raw_multiply_high(@left(state), edit state)
+    :raw_add_then_chained_raw_below =>
+      @raw_add(@left(state), edit state) and @raw_below(@last, edit state)
+    :chained_raw_add_then_chained_raw_below =>
+      @raw_add(@last, edit state) and @raw_below(@last, edit state)
   }
 }
 

@@ -18,7 +18,9 @@ COMPARING_JUMPS = "jump_if_less jump_unless_less jump_if_equal jump_unless_equal
 # only the commonest steps are paired.
 ARITHMETIC = "add subtract multiply raw_add raw_multiply raw_and raw_xor raw_shift_right".split()
 LEAF_ENDINGS = "raw_add raw_subtract raw_multiply raw_and raw_xor raw_less raw_equal retag".split()
+RAW_COMPARISONS = ["raw_less", "raw_below", "raw_equal"]
 FIELDS = ["get_field", "set_field"]
+TWICE = ["get_field_twice", "set_field_twice"]
 
 
 def chained(steps):
@@ -30,7 +32,7 @@ def either(steps):
 
 
 KINDS = [
-    *product(OPCODES + chained(CHECKED + UNCHECKED) + either(COMPARING_JUMPS + ["end_leaf"])),
+    *product(OPCODES + chained(CHECKED + UNCHECKED) + either(COMPARING_JUMPS + TWICE + ["end_leaf"])),
     *product(either(LEAF_ENDINGS), ["chained_end_leaf"]),
     *product(either(ARITHMETIC), either(ARITHMETIC)),
     *product(either(ARITHMETIC) + FIELDS, ["jump"] + either(["jump_if", "jump_unless"])),
@@ -38,6 +40,12 @@ KINDS = [
     *product(["get_field"], chained(ARITHMETIC)),
     *product(FIELDS, FIELDS + ["add"]),
     *product(["add", "subtract", "raw_and"], FIELDS),
+    *product(either(["retag"]), chained(["get_field", "get_field_twice", "resume"])),
+    *product(["new_record"], chained(["set_field", "set_field_twice"])),
+    *product(either(RAW_COMPARISONS), chained(["jump_if", "jump_unless"])),
+    *product(["move"], ["move", "add", "subtract", "jump"]),
+    *product(either(["raw_multiply"]), ["raw_multiply_high"]),
+    *product(either(["raw_add"]), ["chained_raw_below"]),
 ]
 
 
@@ -58,7 +66,7 @@ def call(step):
         return f"@jump_if_{comparison}({operand}, {wanted}, edit counts, state)"
     if name == "resume":
         return f"@resume({operand}, counts, edit state)"
-    if name in CHECKED:
+    if name in CHECKED + TWICE:
         return f"@{name}({operand}, edit counts, edit state)"
     return f"@{name}({operand}, edit state)"
 

@@ -1,4 +1,5 @@
 // The part of a run that's kept in memory. The rest is in a Cursor.
+import ../core/execute { WordCount }
 import ../core/machine { Options }
 import ../core/packed { Packed }
 import ../core/records { Records }
@@ -20,7 +21,7 @@ pub data State {
 
   records: Records = Records.new(),
   results: List<Word> = [],
-  free_words: Size,
+  free_words: WordCount,
 
   // The innermost frame is kept apart, so that a dispatch from the program touches no list.
   frame: Frame = Frame {},

@@ -53,7 +53,9 @@ inline fn Cursor.multiply(edit self, left: Packed, edit counts: Counts, edit sta
 inline fn Cursor.divide(edit self, left: Packed, edit counts: Counts, edit state: State) -> Bool {
   right = @right(state)
   if not are_small(left, right) or right == 0 { return false }
-  quotient = left / right
+
+  // A shift rounds differently, but that only affects a quotient that isn't exact.
+  quotient = if right & (right - 1) == 0 { left >> right.trailing_zeros() } else { left / right }
   quotient * right == left and @finish_if_small(:divide, quotient, edit counts, edit state)
 }
 
@@ -84,19 +86,53 @@ inline fn Cursor.get_field(
   edit counts: Counts,
   edit state: State,
 ) -> Bool {
-  position = state.records.locate(record, @right(state)) else return false
-  counts.count(:get_field)
-  @finish(state.records.read(position), edit state)
+  @get_from(state.records.extent(record) else return false, edit counts, edit state)
 }
 
-// This writes the value's register too, as a handler would, since the value may be from its origin.
 inline fn Cursor.set_field(
   edit self,
   record: Packed,
   edit counts: Counts,
   edit state: State,
 ) -> Bool {
-  position = state.records.locate(record, @right(state)) else return false
+  @set_in(state.records.extent(record) else return false, edit counts, edit state)
+}
+
+// These run two ops on one record, and only look it up once.
+inline fn Cursor.get_field_twice(
+  edit self,
+  record: Packed,
+  edit counts: Counts,
+  edit state: State,
+) -> Bool {
+  extent = state.records.extent(record) else return false
+  @get_from(extent, edit counts, edit state) and @get_from(extent, edit counts, edit state)
+}
+
+inline fn Cursor.set_field_twice(
+  edit self,
+  record: Packed,
+  edit counts: Counts,
+  edit state: State,
+) -> Bool {
+  extent = state.records.extent(record) else return false
+  @set_in(extent, edit counts, edit state) and @set_in(extent, edit counts, edit state)
+}
+
+inline fn Cursor.get_from(
+  edit self,
+  extent: Extent,
+  edit counts: Counts,
+  edit state: State,
+) -> Bool {
+  position = extent.locate(@right(state)) else return false
+  counts.count(:get_field)
+  @finish(state.records.read(position), edit state)
+}
+
+// This writes the value's register too, as a handler would, since the value may be from its origin.
+inline fn Cursor.set_in(edit self, extent: Extent, edit counts: Counts, edit state: State) -> Bool {
+  position = extent.locate(@right(state)) else return false
   value = state.slots[@op().stored]
   state.records.write(position, value)
   counts.count(:set_field)

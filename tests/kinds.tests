@@ -57,6 +57,10 @@ fn lines_for_kind(kind: Kind, lead: Str) -> Text {
 }
 
 fn lines_for(step: Str, a: Str, b: Str, c: Str) -> Text {
+  if step.strip_suffix("_twice") is some(once) {
+    return "{once} {a}, {b}, {c}\n{once} r10, {b}, r11"
+  }
+
   opcode = Opcode.from_name(step) else {
     (jump, comparison) = step.cut_last('_')
     return "{comparison else ""} r12, {b}, {c}\n{jump} r12, away"
