@@ -40,6 +40,18 @@ const dispatches = """
     resume r0
   """
 
+const uneven_records = """
+    constant r1, 1
+    constant r2, 3
+  next:
+    raw_and r3, r0, r2
+    new_record r3, r3
+    output r3
+    subtract r0, r0, r1
+    jump_if r0, next
+    halt
+  """
+
 const endless_nesting = "divide r0, r0, r1\nhalt\nhandler divide * *\ndivide r0, r0, r1\nresume r0"
 
 // Handlers that never run, for nearly every exact entry. They shouldn't slow a dispatch down.
@@ -76,12 +88,38 @@ fn time(name: Str, source: Str, count: i32) {
   Console.print("{name}: {cycles.with_commas()} instructions at {each} ns, {ending}")
 }
 
+// Times loading, and runs that are mostly starting and finishing.
+fn time_briefly(name: Str, source: Str, max_cycles: Int, loads: Int) {
+  assembly = tagged.assemble(source)
+  var start = Clock.monotonic(), processor = Processor.load(assembly.program, assembly.handlers)
+  for _ in 1..loads {
+    processor = Processor.load(assembly.program, assembly.handlers)
+  }
+
+  loading = (Clock.monotonic() - start) / loads
+
+  var cycles = 0
+  start = Clock.monotonic()
+  for _ in 0..100_000 {
+    cycles += processor.run([], Options { max_cycles }).cycles catch Fault(fault) {
+      fault.report.cycles
+    }
+  }
+
+  each = (Clock.monotonic() - start).micros() / 100
+  Console.print("{name}: loads in {loading}, and runs {cycles / 100_000} cycles in {each} ns")
+}
+
 fn main() {
+  time_briefly("one instruction", "halt", 100, 1000)
+  time_briefly("2,000 instructions", "add r0, r0, r1\n".repeat(2000) + "halt", 200, 100)
+  time_briefly("a million instructions", "add r0, r0, r1\n".repeat(1_000_000) + "halt", 2000, 1)
   time("arithmetic", arithmetic, 200_000_000)
   time("fields", fields, 100_000_000)
   time("dispatch among 1 handler", dispatches, 50_000_000)
   time("dispatch among 1,921 handlers", dispatches + other_handlers(), 50_000_000)
   time("wide sum", wide_sum, 10_000_000)
+  time("uneven records", uneven_records, 10_000_000)
   time("deepest nesting", endless_nesting, 1)
   time("most memory", wide_sum, i32.max_value())
 }

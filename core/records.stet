@@ -87,9 +87,10 @@ fn Records.make_room(edit self, size: Count) {
   }
 
   // The spare room doubles with the batch, up to some 16 KB.
-  spare = min(@batch_count, 4096 >> size.bit_width())
+  spare = min(@batch_count + 3, 4096 >> size.bit_width())
   @batch_room = Count.of(@batch_count + 1 + spare) else (@batch_count + 1)
-  @payloads.grow_to(@batch_start + @batch_room * size, 0)
+  needed = @batch_start + @batch_room * size
+  if needed > @payloads.size { @payloads.grow_to(needed + 32, 0) }
 }
 
 // Returns none if the access has to go to a handler.

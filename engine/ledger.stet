@@ -26,8 +26,9 @@ pub type Ledger {
   // For each pair, one more than the number of its tally, or else 0.
   tally_of: [u16; pair_count] = [0; pair_count],
 
-  // A bit for each pair that has a cost.
+  // A bit for each pair that has a cost, and one for each group of 64 that has any.
   seen: [u64; pair_count / 64] = [0; pair_count / 64],
+  seen_groups: u64 = 0,
 }
 
 pub inline fn Ledger.new() -> Ledger { Ledger {} }
@@ -50,7 +51,10 @@ pub inline fn Ledger.open(edit self, index: PairIndex, route: Route) -> Int {
   @tallies.size - 1
 }
 
-inline fn Ledger.mark_seen(edit self, pair: PairIndex) { @seen[pair / 64] |= u64(1) << (pair % 64) }
+inline fn Ledger.mark_seen(edit self, pair: PairIndex) {
+  @seen[pair / 64] |= u64(1) << (pair % 64)
+  @seen_groups |= u64(1) << (pair / 64)
+}
 
 pub inline fn Ledger.count_leaf(edit self, tally: Int) { @tallies[tally].leaf_runs += 1 }
 
@@ -93,26 +97,27 @@ inline fn Ledger.clock(self, tally: Int, fuel: Int, counts: Counts) -> Int {
 
 // Returns the cost of each pair that has one, in order.
 pub fn Ledger.finish(edit self) -> List<Cost> {
-  var count = @tallies.size
-  for operation in Operation.all {
-    if @direct[Int(operation)] == 0 { continue }
-    @mark_seen(index_of(direct_pair(operation)))
-    count += 1
+  for number, operation in Operation.all {
+    if @direct[number] > 0 { @mark_seen(index_of(direct_pair(operation))) }
   }
 
   var costs = List<Cost>()
-  costs.reserve(count)
-  for group, bits in @seen {
-    var rest = bits
-    while rest != 0 {
-      // A tally is empty if its first dispatch faulted.
-      cost = @cost(group * 64 + rest.trailing_zeros())
-      if cost.cycles > 0 { costs.push(cost) }
-      rest &= rest - 1
-    }
-  }
+  costs.reserve(@tallies.size + @direct.count(count => count > 0))
+  each_bit(@seen_groups, group => each_bit(@seen[group], bit => {
+    // A tally is empty if its first dispatch faulted.
+    cost = @cost(group * 64 + bit)
+    if cost.cycles > 0 { costs.push(cost) }
+  }))
 
   costs
+}
+
+inline fn each_bit(bits: u64, visit: fn(Int)) {
+  var rest = bits
+  while rest != 0 {
+    visit(rest.trailing_zeros())
+    rest &= rest - 1
+  }
 }
 
 inline fn Ledger.cost(self, index: PairIndex) -> Cost {
