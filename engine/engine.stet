@@ -47,7 +47,9 @@ pub fn run(code: Code, arguments: [Word], options: Options) -> Run {
     if cursor.fuel >= state.pause_below { break }
   }
 
-  cause = walk(edit cursor, edit state)
+  var counts = Counts {}
+  cause = walk(edit cursor, edit counts, edit state)
+  state.ledger.add_direct(counts)
   Run {
     cause,
     backtrace: if cause is none { [] } else { unwind(edit cursor, edit state) },
@@ -75,7 +77,7 @@ simd fn sprint(take start: Cursor, edit state: State) -> Cursor {
 }
 
 // Finishes a run one op at a time, so that it can stop at exactly the right cycle.
-fn walk(edit cursor: Cursor, edit state: State) -> Cause? {
+fn walk(edit cursor: Cursor, edit counts: Counts, edit state: State) -> Cause? {
   var prepaid = paid_by_callers(cursor, state)
   loop {
     at = state.code.sites[cursor.next].at
@@ -88,11 +90,7 @@ fn walk(edit cursor: Cursor, edit state: State) -> Cause? {
       prepaid -= state.code.charge_after(state.frame.caller).cycles
     }
 
-    var counts = Counts {}
-    if cursor.perform_one(edit counts, edit state) {
-      state.ledger.add_direct(counts)
-      continue
-    }
+    if cursor.perform_one(edit counts, edit state) { continue }
 
     operand = state.slots[cursor.op().b]
     match opcode {
@@ -113,7 +111,7 @@ fn walk(edit cursor: Cursor, edit state: State) -> Cause? {
 
         // Even a leaf gets a frame here, since the cycles may run out inside it.
         base = if state.ledger.tallies[tally].route.is_leaf { leaf_base } else { handler_base }
-        cursor.enter(tally, base, Counts {}, edit state)
+        cursor.enter(tally, base, counts, edit state)
       }
     }
   }

@@ -6,15 +6,35 @@ import ./code { Link, Op, Site }
 import ./cursor { Kind }
 import ./flow { may_write, only }
 
-const kinds: Map<Text, Kind> = Map.of(Kind.all, kind => ("{kind.name}", kind))
+// These go by the names that make_kinds.py gives. A single step is a kind too.
+const by_opcode: List<Kind> = Opcode.all.map(opcode => named(opcode.name))
+const chained_forms: List<Kind?> = Kind.all.map(kind => Kind.from_name("chained_{kind.name}"))
+const extensions: Map<(Kind, Kind), Kind> = find_extensions()
+
+fn named(name: Str) -> Kind {
+  Kind.from_name(name) else panic("make_kinds.py lacks {name}")
+}
+
+// Maps a kind and one more step to the kind that does both.
+fn find_extensions() -> Map<(Kind, Kind), Kind> {
+  var found = Map<(Kind, Kind), Kind>()
+  for kind in Kind.all {
+    var steps = kind.name.split_text("_then_").list()
+    if steps.pop() is some(last) and not steps.is_empty() {
+      found[(named(steps.join("_then_")), named(last))] = kind
+    }
+  }
+
+  found
+}
 
 // Roughly how many of the host's instructions these take.
 const turn_cost = 8
 const step_cost = 5
 const load_cost = 3
 
-// One step or several, named as in make_kinds.py, and how many ops that covers.
-type Series { name: Text, size: Size, cost: Int = step_cost + load_cost }
+// One step or several, and how many ops that covers.
+type Series { kind: Kind, size: Size, cost: Int = step_cost + load_cost }
 
 // Working backward, this gives each op the kind that makes the rest of the code cheapest.
 pub fn choose_kinds(edit ops: [Op], links: [Link], sites: [Site]) {
@@ -22,20 +42,23 @@ pub fn choose_kinds(edit ops: [Op], links: [Link], sites: [Site]) {
   steps = List.filled_by(ops.size, at => first_steps(ops[at..], sites[at..], can_chain[at]))
 
   var cost_from = List.filled(ops.size, Int.max_value()) + [0]
+  var pending = List<Series>()
   for at in reverse 0..ops.size {
-    var pending = copy steps[at]
+    pending.extend(steps[at])
     while pending.pop() is some(series) {
-      kind = kinds.get(series.name) else continue
       end = at + series.size
       cost = turn_cost + series.cost + cost_from[end]
-      if cost < cost_from[at] { (ops[at].kind, cost_from[at]) = (kind, cost) }
-      if end < ops.size { pending.append(steps[end].map(step => series.then(step))) }
+      if cost < cost_from[at] { (ops[at].kind, cost_from[at]) = (series.kind, cost) }
+      if end < ops.size {
+        pending.append(steps[end].filter_map(step => series.then(step)))
+      }
     }
   }
 }
 
-fn Series.then(self, step: Series) -> Series {
-  Series { name: "{@name}_then_{step.name}", size: @size + step.size, cost: @cost + step.cost }
+fn Series.then(self, step: Series) -> Series? {
+  kind = try extensions.get((@kind, step.kind))
+  Series { kind, size: @size + step.size, cost: @cost + step.cost }
 }
 
 // Returns whether each op's first operand is always the latest result. Operands are exchanged where
@@ -61,21 +84,28 @@ fn commutes(opcode: Opcode) -> Bool {
 
 // The steps that these ops could start with.
 fn first_steps(ops: [Op], sites: [Site], can_chain: Bool) -> List<Series> {
-  is_leaf_end = ops[0].opcode is :resume and ops[0].is_in_leaf()
-  var steps: List<Series> = [
-    Series { name: if is_leaf_end { "end_leaf" } else { ops[0].opcode.name }, size: 1 },
-  ]
+  opcode = ops[0].opcode
+  single = if opcode is :resume and ops[0].is_in_leaf() {
+    Kind.end_leaf
+  } else {
+    by_opcode[Int(opcode)]
+  }
+
+  var steps: List<Series> = [Series { kind: single, size: 1 }]
   if is_comparing_jump(ops, sites) {
-    steps.push(Series { name: "{ops[1].opcode.name}_{ops[0].opcode.name}", size: 2 })
+    steps.push(Series { kind: named("{ops[1].opcode.name}_{opcode.name}"), size: 2 })
   }
 
   if is_on_one_record(ops) {
-    steps.push(Series { name: "{ops[0].opcode.name}_twice", size: 2 })
+    steps.push(Series { kind: named("{opcode.name}_twice"), size: 2 })
   }
 
-  if not can_chain { return steps }
+  if can_chain { steps += steps.filter_map(step => step.chained()) }
   steps
-    + steps.map(step => Series { name: "chained_{step.name}", size: step.size, cost: step_cost })
+}
+
+fn Series.chained(self) -> Series? {
+  Series { kind: try chained_forms[Int(@kind)], size: @size, cost: @cost - load_cost }
 }
 
 // Whether the ops start with two reads of one record, or two writes.

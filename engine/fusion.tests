@@ -8,10 +8,12 @@ fn kinds_of(source: Str) -> List<Kind> {
 }
 
 test "every opcode has a kind, and so do the first steps of every kind" {
-  expect Opcode.all.all(opcode => kinds.has(opcode.name))
+  expect Opcode.all.all(opcode => by_opcode[Int(opcode)].name == opcode.name)
   for kind in Kind.all {
     steps = kind.name.split_text("_then_").list()
-    for count in 1..steps.size { expect kinds.has(steps[..count].join("_then_")) }
+    for count in 1..steps.size {
+      expect Kind.from_name(steps[..count].join("_then_")) is not none
+    }
   }
 }
 
