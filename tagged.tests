@@ -190,3 +190,30 @@ test "the saving counts each check, whether it passed or failed" {
   report = load(triangle).run([Word { tag: 2, payload: 2 }])
   expect report.cycles_saved(3) == 15
 }
+
+test "a run's costs are exact across the engine's pauses, even inside a handler for a direct pair" {
+  processor = load("""
+      add r0, r0, r1
+      halt
+    handler add 0 0
+      constant r2, -1
+      constant r3, 2:0
+    next:
+      less r4, r3, r1
+      equal r4, r3, r1
+      add r1, r1, r2
+      jump_if r1, next
+      resume r0
+    handler less * *
+      resume r0
+    handler equal * *
+      add r0, r1, r1
+      resume r0
+    """)
+
+  // The engine pauses about every million cycles, which is every eight turns of this loop.
+  options = Options { dispatch_cycles: u16.max_value() }
+  report = processor.run([largest, Word.small(100)], options)
+  expect report.cycles > 13_000_000 and report.costs[0].direct == 200
+  expect report == processor.plain_run([largest, Word.small(100)], options)
+}
