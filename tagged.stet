@@ -51,6 +51,7 @@ pub fn Processor.run(self, arguments: [Word] = [], options: Options = Options {}
   require arguments.size <= register_count
 
   tested claim same as Processor.plain_run
+  tested claim if succeeds { result.cycles <= options.max_cycles }
 
   Run { cause, backtrace, cycles, unchecked_cycles, costs, results, records } =
     engine.run(@code, arguments, options)

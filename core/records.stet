@@ -30,13 +30,13 @@ pub type Records {
   batch_size: Count = 0,
   batch_room: Count = 0,  // How many it can have before the payloads have to grow.
 } where bounds.size == listed + 1
-  tested claim @batch_first == with_tag(record_tag, i32(@listed))
-  tested claim @bounds[@listed] == @batch_start
-  tested claim @batch_count <= @batch_room
-  tested claim @batch_start + @batch_room * @batch_size <= @payloads.size
-  tested claim every position in @field_count()..@payloads.size { @payloads[position] == 0 }
-  tested claim every position in @field_count()..@tags.size { @tags[position] == 0 }
-  tested claim every j in 0..@bounds.size {
+  claim @batch_first == with_tag(record_tag, i32(@listed))
+  claim @bounds[@listed] == @batch_start
+  claim @batch_count <= @batch_room
+  claim @batch_start + @batch_room * @batch_size <= @payloads.size
+  claim every position in @field_count()..@payloads.size { @payloads[position] == 0 }
+  claim every position in @field_count()..@tags.size { @tags[position] == 0 }
+  claim every j in 0..@bounds.size {
     every i in 0..j { @bounds[i] <= @bounds[j] }
   }
 
@@ -45,20 +45,20 @@ pub fn Records.new() -> Records { Records {} }
 // A record takes a word for each field, and one for itself.
 pub fn Records.words_used(self) -> Int { @field_count() + @listed + @batch_count }
 
-fn Records.field_count(self) -> Int { @batch_start + @batch_count * @batch_size }
+pub fn Records.field_count(self) -> Int { @batch_start + @batch_count * @batch_size }
 
 // Makes a record whose fields are all the small integer 0.
 pub fn Records.allocate(edit self, size: Size) -> Word {
   require @words_used() + size < i32.max_value()
 
   // The record is a new one, with just the fields that were asked for.
-  tested claim every index: Word {
+  claim every index: Word {
     (old self).get(result, index) is none
       and @get(result, index)
         == if index.tag == 0 and 0 <= index.payload < size { Word.small(0) } else { none }
   }
 
-  tested claim every other: Word {
+  claim every other: Word {
     every index: Word {
       other == result or @get(other, index) == (old self).get(other, index)
     }
@@ -68,7 +68,9 @@ pub fn Records.allocate(edit self, size: Size) -> Word {
 }
 
 pub inline fn Records.add_record(edit self, size: Count) -> Packed {
-  if size != @batch_size or @batch_count >= @batch_room {
+  require @has_room(size) or @words_used() + size < i32.max_value()
+
+  if not @has_room(size) {
     hint.cold_path()
     @make_room(size)
   }
@@ -77,7 +79,13 @@ pub inline fn Records.add_record(edit self, size: Count) -> Packed {
   @batch_first + @batch_count - 1
 }
 
+pub fn Records.has_room(self, size: Int) -> Bool {
+  size == @batch_size and @batch_count < @batch_room
+}
+
 fn Records.make_room(edit self, size: Count) {
+  require @words_used() + size < i32.max_value()
+
   if size != @batch_size {
     for done in 0..@batch_count { @bounds.push(u32(@batch_start + (done + 1) * @batch_size)) }
     @batch_start += @batch_count * @batch_size
@@ -95,16 +103,16 @@ fn Records.make_room(edit self, size: Count) {
 
 // Returns none if the access has to go to a handler.
 pub fn Records.get(self, record: Word, index: Word) -> Word? {
-  tested claim if result is not none { record.tag == 1 and index.tag == 0 }
+  claim if result is not none { record.tag == 1 and index.tag == 0 }
 
   unpack(@read(try @locate(pack(record), pack(index))))
 }
 
 // Returns false if the access has to go to a handler.
 pub fn Records.set(edit self, record: Word, index: Word, value: Word) -> Bool {
-  tested claim result == ((old self).get(record, index) is not none)
-  tested claim if result { @get(record, index) == value } else { identical(self, old self) }
-  tested claim every other: Word {
+  claim result == ((old self).get(record, index) is not none)
+  claim if result { @get(record, index) == value } else { identical(self, old self) }
+  claim every other: Word {
     every at: Word {
       (other == record and at == index) or @get(other, at) == (old self).get(other, at)
     }
@@ -122,13 +130,15 @@ pub fn Records.record(self, number: i32) -> List<Word>? {
 }
 
 // The positions of one record's fields.
-pub type Extent { start: Int, size: Int }
+pub type Extent { start: Position, size: u32 }
+
+type Position = Int where 0 <= it <= 1 << 62
 
 // Returns none unless the word has the record tag, and names a record.
 pub inline fn Records.extent(self, record: Packed) -> Extent? {
   place = record - @batch_first
   if is_index(place, @batch_count) {
-    return Extent { start: @batch_start + place * @batch_size, size: @batch_size }
+    return Extent { start: @batch_start + place * @batch_size, size: u32(@batch_size) }
   }
 
   number = place + @listed
@@ -149,11 +159,15 @@ pub inline fn Extent.locate(self, index: Packed) -> Int? {
 inline fn is_index(number: Int, size: Int) -> Bool { u64.wrap(number) < u64.wrap(size) }
 
 pub inline fn Records.read(self, position: Int) -> Packed {
+  proved require 0 <= position < @field_count()
+
   payload = @payloads.get(position) else panic("a position comes from locate")
   if position < @tags.size { with_tag(@tags[position], payload) } else { payload }
 }
 
 pub inline fn Records.write(edit self, position: Int, value: Packed) {
+  proved require 0 <= position < @field_count()
+
   edit payload = @payloads.get(position) else panic("a position comes from locate")
   payload = payload_of(value)
   if position >= @tags.size {
