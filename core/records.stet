@@ -1,6 +1,5 @@
 // The records that a program has made. A record's word has its number as the payload, and not an
 // address, so a word that's forged with retag can't reach across the edge of a record.
-import hint
 import ./packed { Packed, is_small, pack, payload_of, tag_of, unpack, with_tag }
 import ./word { Tag, Word, record_tag }
 
@@ -70,10 +69,7 @@ pub fn Records.allocate(edit self, size: Size) -> Word {
 pub inline fn Records.add_record(edit self, size: Count) -> Packed {
   require @has_room(size) or @words_used() + size < i32.max_value()
 
-  if not @has_room(size) {
-    hint.cold_path()
-    @make_room(size)
-  }
+  if not @has_room(size) { @make_room(size) }
 
   @batch_count += 1
   @batch_first + @batch_count - 1
@@ -172,7 +168,6 @@ pub inline fn Records.write(edit self, position: Int, value: Packed) {
   payload = payload_of(value)
   if position >= @tags.size {
     if is_small(value) { return }
-    hint.cold_path()
     @tags.grow_to(position + 64, 0)
   }
 

@@ -3,7 +3,6 @@
 
 part kinds, steps
 
-import hint
 import ../core/instruction { Operation }
 import ../core/packed { Packed, are_small, is_small, pack, payload_of, tag_of, unpack, with_tag }
 import ../core/records { Extent }
@@ -46,7 +45,6 @@ pub inline fn Cursor.pair(self, state: State) -> Pair? {
 pub inline fn Cursor.dispatch(edit self, counts: Counts, edit state: State) -> Bool {
   pair = index_of(@pair(state) else return false)
   tally = state.ledger.find(pair) else {
-    hint.cold_path()
     is_open = state.options.max_depth > 0 and state.open_tally(pair) is not none
     @last = @left(state)
     return is_open

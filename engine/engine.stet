@@ -1,5 +1,4 @@
 // Runs translated code. It has to report just what core/machine.stet would.
-import hint
 import ../core/execute { Cause }
 import ../core/instruction { register_count }
 import ../core/machine { Options }
@@ -63,8 +62,6 @@ pub fn run(code: Code, arguments: [Word], options: Options) -> Run {
 
 // The hot loop. It stops before a halt or a fault, or when it has to pause.
 simd fn sprint(take start: Cursor, edit state: State) -> Cursor {
-  hint.no_inline()
-
   var cursor = start, counts = Counts {}
   unpadded = cursor.code.ops[..cursor.code.ops.size - (longest_kind - 1)]
   loop {

@@ -238,9 +238,7 @@ inline fn Cursor.jump_if(edit self, is_taken: Bool, state: State) -> Bool {
   @unchecked = @unchecked.checked_add(link.charge.unchecked) else panic("x")
   @fuel = @fuel.checked_sub(link.charge.cycles) else panic("x")
   @next = link.to
-  if @fuel >= state.pause_below { return true }
-  hint.cold_path()
-  false
+  @fuel >= state.pause_below
 }
 
 // These two run a comparison and then a jump, when nothing else reads the comparison's result.
