@@ -19,6 +19,7 @@ SPEC.md is a short brief, so these were decided here. The owner may want them ot
 5. A field access never touches anything but the field that it names.
 6. Every cycle is counted once, so the costs add up to the total.
 7. No bytes crash the host. They're refused, or they run, or they fault.
+8. The engine reports just what the plain machine would, down to the cycle and the place of a fault.
 
 ## Other rules
 - An instruction that faults changes nothing and takes no cycle. Handlers that it cuts short are still charged for what they did.

@@ -76,17 +76,47 @@ In assembly text, a `label:` has a line to itself, and `;` starts a comment. The
 
 **Bytes.** An instruction is eight bytes: the opcode, a, b, c, and a little-endian signed immediate of 32 bits. `constant` has its tag in b and its payload in the immediate, and `retag` has its tag in c. A jump's immediate counts instructions from the jump itself. A program is just its instructions. Each handler starts with eight bytes: the opcode, the left and right tags (255 for any), a zero, and a little-endian count of its instructions. The handler bytes are any number of those, joined.
 
+## How it runs
+core/ has the loader and a plain machine, which runs one instruction at a time. `run` uses a faster one, in engine/, which has to report just what the plain machine would.
+
+| File in engine/ | Its job |
+|-|-|
+| flow, slots | Find the constants, copies and unread results, which needn't run. |
+| code | Translate the rest into ops, whose cycles are paid a stretch at a time. |
+| fusion, kinds | Join neighboring ops. make_kinds.py writes kinds.stet. |
+| engine | Run the hot loop, and then step to the exact halt or fault. |
+| cursor, steps, state | Do each op, and enter and leave handlers. |
+| ledger, counts | Charge the cycles to tag pairs. |
+
 ## What's proved
+Of the code that `run` uses:
+- The handler table gives the most specific entry that matches, and none exactly when no entry does.
+- Reading a field gives what was last stored there, or 0. A store or a new record changes no other field, and an index outside a record reaches nothing.
+- The one comparison that checks an addition passes exactly when both operands and their sum are small integers.
+- No bytes can cause a panic as they're checked and decoded, and no text as it's assembled.
+
+Of the plain machine:
 - An addition finishes directly exactly when both operands and their sum are small integers, and it gives the true sum. Otherwise it asks for a handler. The rules for the other arithmetic and the comparisons are proved too, but that each of those opcodes uses its rule is only tested.
-- An instruction that asks for a handler has changed nothing. Its dispatch starts the table's handler with both original operands, unless there's none or a limit is reached.
-- The table gives the most specific entry that matches, and a dispatch faults for a missing handler exactly when it gives none.
+- An instruction that asks for a handler has changed nothing. Its dispatch starts the table's handler with both original operands, unless there's none or a limit is reached. It faults for a missing handler exactly when the table gives none.
 - However handlers nest, a handler's result goes to the interrupted instruction's destination, and that code resumes after it with its other registers as they were (proved.stet).
-- Reading a field gives what was last stored there, or 0. A store or a new record changes no other field, and an index outside a record reaches nothing. That `get_field` and `set_field` pass the right registers is only tested.
-- A report's costs and unchecked cycles add up to its total, and a run that halts has kept to `max_cycles`.
-- No bytes can make the loader panic, and no text the assembler.
+- A run that halts has kept to `max_cycles`, and its costs and unchecked cycles add up to its total.
 
 ## What's only tested
-The loop that joins those steps, the unchecked instructions, what bytes decode to, and how many cycles each pair is charged. Generated and damaged programs are run on both the package and a plain model (tests/), which have to agree on all that they report. That a loaded program can't make `run` panic is only tested too: jumps are checked as it loads, and each fetch is checked again as it runs.
+**That `run` agrees with the plain machine,** and so that it keeps the rules in the second list. So are the plain machine's loop, the unchecked instructions, which registers a field access uses, what bytes decode to, and how many cycles each pair is charged. Generated and damaged programs, and one for each kind of op, are run on the engine, the plain machine and a separate model (tests/), which have to agree on all that they report. That no bytes can make the translation in `load` panic, or make `run` panic, is only tested too.
 
 ## Speed
-On one core, bench/ measured about 2 ns for a direct instruction, and 17 ns for a dispatch and its return, whether there's one handler or 1,921. Filling the default memory takes 3 seconds and 600 MB.
+bench/suite is a scripting engine's benchmark suite, with 40 handlers. These are its median times on one core of a shared machine. It peaks at 80 MB, which is the fields of its ten million boxes.
+
+| Part | Million cycles | Plain machine | Engine |
+|-|-|-|-|
+| Branches on small integers | 289 | 0.92 s | 0.44 s |
+| A sieve and a sort | 302 | 1.40 s | 0.65 s |
+| Walks of a list | 307 | 1.31 s | 0.73 s |
+| A hash that overflows | 375 | 1.43 s | 0.59 s |
+| A boxed sum | 300 | 1.31 s | 0.49 s |
+| A mixed loop | 309 | 1.65 s | 0.69 s |
+| A million short runs | 282 | 7.91 s | 0.81 s |
+
+bench/main.stet times other cases. The shortest run takes 0.14 µs, and a dispatch takes as long among 1,921 handlers as with one. Filling the default memory with boxes takes under 2 seconds and 360 MB.
+
+The engine has its costs. Loading takes 40 µs, and 0.3 to 0.5 µs more for each instruction. Once `max_cycles` falls within the straight code ahead, a run steps at about 8 ns an instruction. A caller's first `stet build` takes about 40 seconds.

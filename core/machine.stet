@@ -1,4 +1,5 @@
-// Runs a loaded image, and dispatches to its handlers.
+// The plain machine, which engine/ has to agree with. It runs a loaded image, and dispatches to its
+// handlers.
 import ./execute { Cause, Memory, Outcome, Registers, WordCount, execute }
 import ./frames { Frame, Frames }
 import ./image { Image }
@@ -13,8 +14,8 @@ pub data Options {
   // Set this for code that might never halt.
   max_cycles: Int = Int.max_value(),
 
-  // These two keep runaway code from filling the host's memory. A handler in progress takes about
-  // 120 bytes, and a word 5.
+  // These two keep runaway code from filling the host's memory. A handler in progress takes 32 to
+  // 152 bytes, and a word up to 5.
   max_depth: Size = 1 << 20,
   max_words: WordCount = 1 << 27,
 } where max_cycles >= 0

@@ -5,12 +5,12 @@
 // stretch that it lands in and what's left of its own.
 import ../core/image { Image }
 import ../core/instruction { Instruction, Opcode, Operation, register_count }
-import ../core/packed { Packed, with_tag }
 import ../core/meter { direct_pair }
+import ../core/packed { Packed, with_tag }
 import ../core/table { pair_at, pair_count }
 import ./cursor { Kind, longest_kind }
-import ./fusion
 import ./flow { Facts, RegisterSet, only }
+import ./fusion
 import ./slots { Constants, Slot, Slots, handler_base, leaf_base, program_base, zero_slot }
 
 // An op takes eight bytes, so that the host can scale its number in an address.
