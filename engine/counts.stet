@@ -1,45 +1,52 @@
 // How many instructions of each operation have finished directly, since the ledger last took them.
 //
-// These are floats, so that they stay in the host's vector registers, and one instruction counts.
-// They're exact up to 2^53, and the ledger takes them after every million cycles or so. An array
-// would be kept in memory.
+// Each count is the first of two lanes, so that it stays in one of the host's vector registers, and
+// one instruction adds to it. One array of all eight would be kept in memory.
 import ../core/instruction { Operation }
 
+type Lanes = [Int; 2]
+
+inline fn increment(edit lanes: Lanes) {
+  for lane in 0..2 { lanes[lane] +%= 1 }
+}
+
 pub data Counts {
-  add: F64 = 0.0,
-  subtract: F64 = 0.0,
-  multiply: F64 = 0.0,
-  divide: F64 = 0.0,
-  less: F64 = 0.0,
-  equal: F64 = 0.0,
-  get_field: F64 = 0.0,
-  set_field: F64 = 0.0,
+  add: Lanes = [0; 2],
+  subtract: Lanes = [0; 2],
+  multiply: Lanes = [0; 2],
+  divide: Lanes = [0; 2],
+  less: Lanes = [0; 2],
+  equal: Lanes = [0; 2],
+  get_field: Lanes = [0; 2],
+  set_field: Lanes = [0; 2],
 }
 
 pub inline fn Counts.count(edit self, operation: Operation) {
+  claim every other: Operation {
+    @of(other) == (old self).of(other) +% Int(other == operation)
+  }
+
   match operation {
-    :add => @add += 1.0
-    :subtract => @subtract += 1.0
-    :multiply => @multiply += 1.0
-    :divide => @divide += 1.0
-    :less => @less += 1.0
-    :equal => @equal += 1.0
-    :get_field => @get_field += 1.0
-    :set_field => @set_field += 1.0
+    :add => increment(edit @add)
+    :subtract => increment(edit @subtract)
+    :multiply => increment(edit @multiply)
+    :divide => increment(edit @divide)
+    :less => increment(edit @less)
+    :equal => increment(edit @equal)
+    :get_field => increment(edit @get_field)
+    :set_field => increment(edit @set_field)
   }
 }
 
 pub inline fn Counts.of(self, operation: Operation) -> Int {
-  count = match operation {
-    :add => @add
-    :subtract => @subtract
-    :multiply => @multiply
-    :divide => @divide
-    :less => @less
-    :equal => @equal
-    :get_field => @get_field
-    :set_field => @set_field
+  match operation {
+    :add => @add[0]
+    :subtract => @subtract[0]
+    :multiply => @multiply[0]
+    :divide => @divide[0]
+    :less => @less[0]
+    :equal => @equal[0]
+    :get_field => @get_field[0]
+    :set_field => @set_field[0]
   }
-
-  count.to_int(0, (1 << 53) - 1) else panic("the ledger takes counts while they're exact")
 }

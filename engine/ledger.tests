@@ -6,10 +6,16 @@ const field_read = Pair { operation: :get_field, left: 1, right: 0 }
 const add_route = Route { link: Link {}, is_leaf: false, direct_as: :add }
 const other_route = Route { ..add_route, direct_as: none }
 
+fn one(operation: Operation) -> Counts {
+  var counts = Counts {}
+  counts.count(operation)
+  counts
+}
+
 test "costs come in order of their pairs, and nested work is included in the outer one" {
   var ledger = Ledger.new()
   outer = ledger.enter(ledger.open(index_of(last_pair), other_route), 99, 7, Counts {})
-  ledger.add_direct(Counts { get_field: 1.0 })
+  ledger.add_direct(one(:get_field))
   inner = ledger.enter(ledger.open(index_of(small_add), add_route), 94, 3, Counts {})
   expect ledger.leave(inner, 90, 4, Counts {}) == 3 and ledger.leave(outer, 89, 4, Counts {}) == 7
   expect ledger.finish() == [
@@ -23,9 +29,9 @@ test "a pair that's nested in itself has each cycle included once, however much 
   fuel = each(Int.max_value(), 11, 0)
   var ledger = Ledger.new()
   tally = ledger.open(index_of(small_add), add_route)
-  ledger.add_direct(Counts { add: 1.0 })
+  ledger.add_direct(one(:add))
   outer = ledger.enter(tally, fuel - 2, 0, Counts {})
-  ledger.add_direct(Counts { add: 1.0 })
+  ledger.add_direct(one(:add))
   inner = ledger.enter(tally, fuel - 7, 3, Counts {})
   _ = ledger.leave(outer, fuel - 11, ledger.leave(inner, fuel - 11, 4, Counts {}), Counts {})
   expect ledger.finish()
