@@ -1,5 +1,6 @@
 // The arithmetic that the hardware finishes by itself. Each function returns none for a case that
 // has to go to a handler.
+import ./instruction { Operation }
 import ./word { Word, small_tag }
 
 must not panic
@@ -59,4 +60,21 @@ spec fn is_direct_answer(answer: Word?, left: Word, right: Word, exact: Int) -> 
   } else {
     answer is none
   }
+}
+
+// The rule for any arithmetic or comparison: its direct answer, or none if it goes to a handler.
+pub spec fn direct_answer(operation: Operation, left: Word, right: Word) -> Word? {
+  (x, y) = (Int(left.payload), Int(right.payload))
+  exact = match operation {
+    :add => x + y
+    :subtract => x - y
+    :multiply => x * y
+    :divide if y != 0 and x % y == 0 => x / y
+    :less => Int(x < y)
+    :equal => Int(x == y)
+    else => return none
+  }
+
+  if left.tag != 0 or right.tag != 0 or not (-(1 << 31) <= exact < 1 << 31) { return none }
+  Word { tag: 0, payload: i32(exact) }
 }

@@ -70,6 +70,21 @@ pub inline fn execute(
     }
   }
 
+  // Each of the other checked opcodes keeps to its own rule too.
+  claim if instruction.operation() is some(operation) {
+    answer = match operation {
+      :get_field => (old memory).records.get(x, y)
+      :set_field => (old memory).records.get(x, y).map(_ => (old registers)[instruction.a])
+      else => arithmetic.direct_answer(operation, x, y)
+    }
+
+    if answer is some(word) {
+      result == :direct(operation) and registers[instruction.a] == word
+    } else {
+      result == :trap(operation)
+    }
+  }
+
   // An instruction that traps or faults hasn't touched its operands, or anything else.
   claim if result is :trap(_) | :fault(_) {
     registers == old registers and identical(memory, old memory)

@@ -31,6 +31,14 @@ pub fn Frames.enter(edit self, instruction: Instruction, start: Size) {
   claim @depth() == depth + 1 and @running().at == start
   claim @running().registers[0] == caller.registers[instruction.b]
   claim @running().registers[1] == caller.registers[instruction.c]
+  claim @running().registers[2]
+    == if instruction.opcode is :set_field {
+      caller.registers[instruction.a]
+    } else {
+      Word.small(0)
+    }
+
+  claim every register in 3..register_count { @running().registers[register] == Word.small(0) }
   claim @stack[depth] == Frame { ..caller, destination: instruction.a }
   claim every outer in 0..depth { @stack[outer] == old @stack[outer] }
 
