@@ -7,8 +7,8 @@
 //   bytes 1-2    the tags of the left and right operands, or 255 for any tag
 //   byte 3       ignored
 //   bytes 4-7    the number of instructions, lowest byte first
-import ./instruction { Instruction, Operation, decode, instruction_size }
-import ./table { HandlerTable, Pattern }
+import ./instruction { Instruction, Operation, decode, instruction_size, spells }
+import ./table { HandlerTable, Pair, Pattern }
 import ./word { Tag }
 
 must not panic
@@ -54,11 +54,121 @@ pub type Image {
   pub readonly table: HandlerTable,
   pub readonly handler_starts: List<Size>,
 }
+  claim every number in 0..=@handler_starts.size {
+    (start, end) = extent(@handler_starts, @code.size, number)
+    is_routine(@code, start, end, number == 0)
+  }
+
+  claim every pair: Pair {
+    if @table.select(pair) is some(start) { @handler_starts.has(start) }
+  }
+
+// Where a routine starts and ends in the code. The program is routine 0, and handler n is n + 1.
+pub spec fn extent(handler_starts: [Size], size: Int, number: Int) -> (Int, Int) {
+  (
+    Int(handler_starts.get(number - 1) else 0),
+    if handler_starts.get(number) is some(end) { end } else { size },
+  )
+}
+
+// Control can't leave this part of the code, except by an ending that suits it.
+pub spec fn is_routine(code: [Instruction], start: Int, end: Int, is_program: Bool) -> Bool {
+  0 <= start < end <= code.size and not code[end - 1].can_continue() and every at in start..end {
+    (not code[at].is_jump() or start <= at + code[at].immediate < end)
+      and code[at].opcode != if is_program { :resume } else { :halt }
+  }
+}
+
+// Where a handler's header is in the bytes. It follows the earlier handlers and their headers.
+spec fn header_offset(starts: [Size], number: Int) -> Int {
+  require 0 <= number < starts.size
+
+  8 * (starts[number] - starts[0] + number)
+}
+
+// Whether the bytes at this offset are a header and then these instructions.
+spec fn is_handler_at(bytes: [u8], offset: Int, code: [Instruction], start: Int, end: Int) -> Bool {
+  0 <= start <= end <= code.size
+    and 0 <= offset <= bytes.size - 8 * (1 + end - start)
+    and little_endian(bytes[offset + 4..offset + 8]) == end - start
+    and every at in start..end { spells(bytes, offset + 8 * (1 + at - start), code[at]) }
+}
+
+// How well the header at this offset suits a pair, from 3 for an exact entry down to 0 for two
+// wildcards. It's -1 if the header isn't for that pair at all.
+spec fn rank(bytes: [u8], offset: Int, pair: Pair) -> Int {
+  if not (0 <= offset <= bytes.size - 8) or bytes[offset] != Int(pair.operation) { return -1 }
+  (left, right) = (bytes[offset + 1], bytes[offset + 2])
+  if left == pair.left and right == pair.right { return 3 }
+  if left == pair.left and right == 255 { return 2 }
+  if left == 255 and right == pair.right { return 1 }
+  if left == 255 and right == 255 { 0 } else { -1 }
+}
+
+spec fn suits_best(bytes: [u8], starts: [Size], number: Int, pair: Pair) -> Bool {
+  require 0 <= number < starts.size
+
+  best = rank(bytes, header_offset(starts, number), pair)
+  best >= 0
+    and every other in 0..starts.size { rank(bytes, header_offset(starts, other), pair) <= best }
+}
 
 pub fn Image.new(program: [u8], handlers: [u8]) -> Image fails LoadError {
+  // The code is just what the bytes spell, with nothing left over.
+  claim if succeeds {
+    (starts, size) = (result.handler_starts, extent(result.handler_starts, result.code.size, 0).1)
+    program.size == 8 * size
+      and (every at in 0..size { spells(program, 8 * at, result.code[at]) })
+      and handlers.size == 8 * (result.code.size - size + starts.size)
+      and every number in 0..starts.size {
+        (start, end) = extent(starts, result.code.size, number + 1)
+        is_handler_at(handlers, header_offset(starts, number), result.code, start, end)
+      }
+  }
+
+  // A pair has no handler exactly when no header is for it.
+  claim if succeeds {
+    every pair: Pair {
+      (result.table.select(pair) is none) == every number in 0..result.handler_starts.size {
+        rank(handlers, header_offset(result.handler_starts, number), pair) < 0
+      }
+    }
+  }
+
+  // Otherwise it has the handler whose header suits it best.
+  claim if succeeds {
+    starts = result.handler_starts
+    every pair: Pair {
+      every number in 0..starts.size {
+        if suits_best(handlers, starts, number, pair) {
+          result.table.select(pair) == starts[number]
+        }
+      }
+    }
+  }
+
   var code = decode_routine(program, :program, 0), entries = Map<Pattern, Size>()
   var offset: Size = 0
   while offset < handlers.size {
+    spec starts = entries.entry_list().map(entry => entry.value)
+    spec size = extent(starts, code.size, 0).1
+
+    invariant every number in 0..=starts.size {
+      (start, end) = extent(starts, code.size, number)
+      is_routine(code, start, end, number == 0)
+    }
+
+    invariant program.size == 8 * size and every at in 0..size { spells(program, 8 * at, code[at]) }
+    invariant offset == 8 * (code.size - size + starts.size) and offset <= handlers.size
+    invariant every number in 0..starts.size {
+      (start, end) = extent(starts, code.size, number + 1)
+      is_handler_at(handlers, header_offset(starts, number), code, start, end)
+    }
+
+    invariant every number, entry in entries.entry_list() {
+      names(handlers, header_offset(starts, number), entry.key)
+    }
+
     header = handlers.slice(offset, offset + header_size) else refuse(:handlers, offset, :truncated)
     pattern = decode_pattern(header) else refuse(:handlers, offset, :bad_header)
     if entries.has(pattern) { refuse(:handlers, offset, :duplicate_handler) }
@@ -85,12 +195,25 @@ pub fn Image.location(self, at: Size) -> Location {
 fn decode_routine(bytes: [u8], section: Section, start: Size) -> List<Instruction> {
   require start <= bytes.size
 
+  claim if succeeds {
+    is_routine(result, 0, result.size, section is :program)
+      and start + 8 * result.size == bytes.size
+      and every at in 0..result.size { spells(bytes, start + 8 * at, result[at]) }
+  }
+
   count = (bytes.size - start) / instruction_size
   end = start + count * instruction_size
   if end < bytes.size { refuse(section, end, :truncated) }
 
   var routine = List<Instruction>()
   for index in 0..count {
+    invariant routine.size == index
+    invariant every at in 0..index {
+      spells(bytes, start + 8 * at, routine[at])
+        and (not routine[at].is_jump() or 0 <= at + routine[at].immediate < count)
+        and routine[at].opcode != if section is :program { :resume } else { :halt }
+    }
+
     offset = start + index * instruction_size
     instruction = decode(bytes[offset..offset + instruction_size])
       else refuse(section, offset, :bad_instruction)
@@ -116,8 +239,17 @@ pub fn write_header(pattern: Pattern, count: u32, edit bytes: List<u8>) {
   bytes.put_le32(count)
 }
 
+spec fn names(bytes: [u8], offset: Int, pattern: Pattern) -> Bool {
+  0 <= offset <= bytes.size - 8
+    and bytes[offset] == Int(pattern.operation)
+    and bytes[offset + 1] == (if pattern.left is some(tag) { Int(tag) } else { 255 })
+    and bytes[offset + 2] == (if pattern.right is some(tag) { Int(tag) } else { 255 })
+}
+
 fn decode_pattern(header: [u8]) -> Pattern? {
   require header.size == header_size
+
+  claim if result is some(pattern) { names(header, 0, pattern) }
 
   Pattern {
     operation: try Operation.all.get(header[0]),

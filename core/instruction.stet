@@ -78,12 +78,23 @@ pub fn Instruction.write(self, edit bytes: List<u8>) {
   bytes.put_le32(u32.wrap(@immediate))
 }
 
+// Whether the eight bytes at this offset are the instruction.
+pub spec fn spells(bytes: [u8], offset: Int, instruction: Instruction) -> Bool {
+  0 <= offset <= bytes.size - 8
+    and bytes[offset] == Int(instruction.opcode)
+    and bytes[offset + 1] == instruction.a
+    and bytes[offset + 2] == instruction.b
+    and bytes[offset + 3] == instruction.c
+    and little_endian(bytes[offset + 4..offset + 8]) == u32.wrap(instruction.immediate)
+}
+
 // Returns none if the opcode is unknown, or a field is out of range.
 pub fn decode(bytes: [u8]) -> Instruction? {
   require bytes.size == instruction_size
 
   claim (result is not none)
     == (bytes[0] <= 32 and bytes[1] <= 15 and bytes[2] <= 15 and bytes[3] <= 15)
+  claim if result is some(instruction) { spells(bytes, 0, instruction) }
 
   Instruction {
     opcode: try Opcode.all.get(bytes[0]),
