@@ -119,6 +119,27 @@ pub fn Records.set(edit self, record: Word, index: Word, value: Word) -> Bool {
   true
 }
 
+// These two are `set` and `allocate` for a proof, which can't edit.
+pub fn Records.with_field(self, record: Word, index: Word, value: Word) -> Records {
+  claim never panics
+  claim terminates
+
+  var changed = self
+  _ = changed.set(record, index, value)
+  changed
+}
+
+pub fn Records.with_record(self, size: Size) -> (Records, Word) {
+  require @words_used() + size < i32.max_value()
+
+  claim never panics
+  claim terminates
+
+  var changed = self
+  record = changed.allocate(size)
+  (changed, record)
+}
+
 // Returns a copy of the fields of the record with this number.
 pub fn Records.record(self, number: i32) -> List<Word>? {
   extent = try @extent(with_tag(record_tag, number))
