@@ -9,8 +9,9 @@ import ./core/image { Image }
 import ./core/instruction { register_count }
 import ./core/machine { Machine }
 import ./core/meter
+import ./core/model { Ending, Model }
 import ./core/records { Records }
-import ./core/table
+import ./core/table { pair_count }
 import ./core/word
 import ./engine/code { Code }
 import ./engine/engine { Run }
@@ -67,7 +68,11 @@ pub fn Processor.run(self, arguments: [Word] = [], options: Options = Options {}
 fn Processor.plain_run(self, arguments: [Word], options: Options) -> Report fails Fault {
   require arguments.size <= register_count
 
+  spec ending = Model.new(@image, arguments, options).ending()
+
   claim terminates
+  claim if succeeds { ending.cause is none and result.describes(ending.last) }
+  claim if fails fault { fault.describes(ending, @image) }
   claim if succeeds {
     result.cycles == result.unchecked_cycles + result.costs.sum(it => it.cycles)
   }
@@ -78,7 +83,8 @@ fn Processor.plain_run(self, arguments: [Word], options: Options) -> Report fail
   registers[..arguments.size].copy_from(arguments)
 
   var run = Machine.new(registers, options)
-  ending = run.run(@image)
+  prove run.model(@image) == Model.new(@image, arguments, options)
+  cause = run.run(@image)
   costs = run.meter.finish()
   report = Report {
     results: take run.memory.results,
@@ -88,8 +94,11 @@ fn Processor.plain_run(self, arguments: [Word], options: Options) -> Report fail
     records: take run.memory.records,
   }
 
-  cause = ending else return report
-  fail Fault { cause, backtrace: run.frames.stack.map(frame => @image.location(frame.at)), report }
+  fail Fault {
+    cause: cause else return report,
+    backtrace: run.frames.stack.map(frame => @image.location(frame.at)),
+    report,
+  }
 }
 
 pub type Report {
@@ -107,6 +116,14 @@ pub type Report {
   records: Records,
 }
   tested claim @cycles == @unchecked_cycles + @costs.sum(cost => cost.cycles)
+
+spec fn Report.describes(self, last: Model) -> Bool {
+  @results == last.results
+    and identical(@records, last.records)
+    and @cycles == last.account.cycles()
+    and @unchecked_cycles == last.account.charged(none)
+    and @costs == last.account.costs(pair_count)
+}
 
 // Returns the fields of the record that a word's payload names, as they were when the run ended.
 // The tag is ignored, so that this also opens a record that a handler has retagged.
@@ -128,6 +145,16 @@ pub data Fault {
   // All that happened before the fault.
   report: Report,
 } where backtrace.size >= 1
+
+spec fn Fault.describes(self, ending: Ending, image: Image) -> Bool {
+  routines = ending.last.waiting + [ending.last.running]
+  ending.cause == @cause
+    and @report.describes(ending.last)
+    and @backtrace.size == routines.size
+    and every depth, routine in routines {
+      0 <= routine.at <= 1 << 56 and @backtrace[depth] == image.location(routine.at)
+    }
+}
 
 Fault is Shown {
   fn text(self) -> Text { "{@backtrace[@backtrace.size - 1]}: {@cause}" }

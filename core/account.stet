@@ -22,11 +22,7 @@ pub spec type Account {
   direct_checks: List<Pair> = [],
   failed_checks: List<Pair> = [],
 }
-  claim every pair: Pair {
-    @direct(pair) + @dispatched(pair) <= @charged(pair)
-      and (@dispatched(pair) > 0 or not @pairs().has(pair))
-      and (@charged(pair) > 0 or @included(pair) == 0)
-  }
+  claim @direct_checks.size + @failed_checks.size <= @cycles()
 
 pub spec fn Account.new() -> Account {
   claim result.cycles() == 0 and result.pairs() == [] and result.charged(none) == 0
@@ -88,6 +84,15 @@ pub spec fn Account.enter(self, pair: Pair, dispatch_cycles: Int) -> Account {
 pub spec fn Account.leave(self) -> Account {
   pairs = @pairs()[..max(0, @pairs().size - 1)]
   Account { ..self, past: @past + [@current], current: Spell { pairs, cycles: 0 } }
+}
+
+pub spec fn Account.has_figures_of(self, other: Account) -> Bool {
+  @cycles() == other.cycles() and @charged(none) == other.charged(none) and every pair: Pair {
+    @direct(pair) == other.direct(pair)
+      and @dispatched(pair) == other.dispatched(pair)
+      and @charged(pair) == other.charged(pair)
+      and @included(pair) == other.included(pair)
+  }
 }
 
 pub spec fn Account.cost(self, pair: Pair) -> Cost {

@@ -2,7 +2,7 @@
 import ./arithmetic
 import ./instruction { Instruction, Operation, Register, register_count }
 import ./records { Records }
-import ./table { Pair }
+import ./table { Pair, direct_pair }
 import ./word { Word, small_tag }
 
 must not panic
@@ -83,6 +83,10 @@ pub inline fn execute(
     } else {
       result == :trap(operation)
     }
+  }
+
+  claim if result is :direct(operation) {
+    direct_pair(operation) == Pair { operation, left: x.tag, right: y.tag }
   }
 
   // An instruction that traps or faults hasn't touched its operands, or anything else.

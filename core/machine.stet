@@ -5,6 +5,7 @@ import ./frames { Frame, Frames }
 import ./image { Image }
 import ./instruction { Instruction, Operation }
 import ./meter { Meter }
+import ./model { Ending, Model, Routine, Setup }
 import ./table { Pair }
 
 pub data Options {
@@ -22,6 +23,42 @@ pub data Options {
 
 pub data Machine { options: Options, frames: Frames, memory: Memory, meter: Meter }
 
+// The model of a machine whose parts are these.
+spec fn model_of(
+  setup: Setup,
+  waiting: [Routine],
+  frame: Frame,
+  memory: Memory,
+  meter: Meter,
+) -> Model {
+  Model {
+    setup,
+    running: routine_of(frame),
+    waiting,
+    records: memory.records,
+    results: memory.results,
+    account: meter.account,
+  }
+}
+
+pub spec fn routine_of(frame: Frame) -> Routine {
+  Routine { registers: frame.registers, at: frame.at }
+}
+
+pub spec fn Machine.model(self, image: Image) -> Model {
+  setup = Setup { code: image.code, table: image.table, options: @options }
+  waiting = @frames.stack[..@frames.depth()].map(frame => routine_of(frame))
+  model_of(setup, waiting, @frames.running(), @memory, @meter)
+}
+
+// Whether the parts that the model leaves out agree with those that it has.
+spec fn Machine.is_consistent(self, image: Image) -> Bool {
+  @memory.max_words == @options.max_words and every outer in 0..@frames.depth() {
+    frame = @frames.stack[outer]
+    frame.at < image.code.size and frame.destination == image.code[frame.at].a
+  }
+}
+
 pub fn Machine.new(registers: Registers, options: Options) -> Machine {
   Machine {
     options,
@@ -35,24 +72,41 @@ pub fn Machine.new(registers: Registers, options: Options) -> Machine {
 pub fn Machine.run(edit self, image: Image) -> Cause? {
   require @meter.cycles <= @options.max_cycles
 
+  proved require @is_consistent(image)
   claim terminates
+  claim (old self).model(image).ending() == Ending { last: @model(image), cause: result }
   claim @meter.cycles <= old @options.max_cycles
 
   loop {
     invariant @options == old @options and @meter.cycles <= @options.max_cycles
+    invariant @is_consistent(image) and @model(image).ending() == (old self).model(image).ending()
     decreases @options.max_cycles - @meter.cycles
 
-    stop =
-      run_frame(image.code, edit @frames.running(), edit @memory, edit @meter, @options.max_cycles)
+    spec before = @model(image)
+    stop = run_frame(
+      image.code,
+      edit @frames.running(),
+      edit @memory,
+      edit @meter,
+      @options.max_cycles,
+      proof_only(before),
+    )
     instruction = image.code[@frames.running().at]
+    spec stopped = @model(image)
+    prove stopped == model_of(before.setup, before.waiting, @frames.running(), @memory, @meter)
+    proof unfold stopped.ending()
     match stop {
-      :trap(operation) => if @dispatch(image, operation, instruction) is some(cause) {
-        return cause
+      :trap(operation) => {
+        if @dispatch(image, operation, instruction) is some(cause) { return cause }
+        prove stopped.step() == :next(@model(image))
       }
       :resume => {
         @meter.count_unchecked()
         @meter.leave()
         @frames.resume(@frames.running().registers[instruction.a])
+        prove @model(image).running == stopped.resume().running
+        prove @model(image).waiting == stopped.resume().waiting
+        prove stopped.step() == :next(@model(image))
       }
       :halt => {
         @meter.count_unchecked()
@@ -73,6 +127,7 @@ fn Machine.dispatch(
   spec x = (old @frames).running().registers[instruction.b]
   spec y = (old @frames).running().registers[instruction.c]
   spec entry = image.table.select(Pair { operation, left: x.tag, right: y.tag })
+  spec before = (old self).model(image)
 
   // Only a missing handler or a limit keeps the chosen handler from starting, with both operands.
   claim (result is some(:missing_handler(_))) == (entry is none)
@@ -89,6 +144,20 @@ fn Machine.dispatch(
     identical(self, old self)
   }
 
+  claim @options == old @options
+  claim if result is none {
+    @meter.cycles == old @meter.cycles + 1 + @options.dispatch_cycles
+  }
+
+  // That's the model's step.
+  claim if (old self).is_consistent(image)
+      and before.cycles_left() > 0
+      and is_stop(before, :trap(operation))
+      and instruction == before.instruction() {
+    @is_consistent(image)
+      and before.step() == if result is some(cause) { :fault(cause) } else { :next(@model(image)) }
+  }
+
   registers = @frames.running().registers
   pair = Pair { operation, left: registers[instruction.b].tag, right: registers[instruction.c].tag }
   start = image.table.select(pair) else return :missing_handler(pair)
@@ -99,11 +168,28 @@ fn Machine.dispatch(
 
   @meter.enter(pair, cycles)
   @frames.enter(instruction, start)
+  prove @model(image).waiting == before.waiting + [before.running]
+  prove if is_stop(before, :trap(operation)) and instruction == before.instruction() {
+    @model(image).running == before.enter(operation, start).running
+  }
+
   none
 }
 
 // The outcomes that reach beyond one frame.
 type Stop = trap(Operation) | resume | halt | fault(Cause)
+
+spec fn is_stop(model: Model, stop: Stop) -> Bool {
+  instruction = model.instruction()
+  match stop {
+    :fault(cause) => model.step() == :fault(cause)
+    _ if model.cycles_left() <= 0 => false
+    :trap(operation) =>
+      instruction.operation() == operation and model.direct_answer(operation) is none
+    :resume => instruction.opcode is :resume
+    :halt => instruction.opcode is :halt
+  }
+}
 
 // The hot loop. It leaves the frame at the instruction that stopped it, which it doesn't count.
 inline fn run_frame(
@@ -112,10 +198,27 @@ inline fn run_frame(
   edit memory: Memory,
   edit meter: Meter,
   max_cycles: Int,
+  start: ProofOnly<Model>,
 ) -> Stop {
+  proved require start == model_of(start.setup, start.waiting, frame, memory, meter)
+  proved require start.setup.code == code and start.setup.options.max_cycles == max_cycles
+  proved require start.setup.options.max_words == memory.max_words
+
+  claim model_of(start.setup, start.waiting, frame, memory, meter).ending() == start.ending()
+  claim is_stop(model_of(start.setup, start.waiting, frame, memory, meter), result)
+  claim memory.max_words == old memory.max_words
+  claim old meter.cycles <= meter.cycles <= max(old meter.cycles, max_cycles)
+  claim result is :fault(_) or meter.cycles < max_cycles
+
   while meter.cycles < max_cycles {
+    invariant memory.max_words == old memory.max_words
+    invariant old meter.cycles <= meter.cycles <= max(old meter.cycles, max_cycles)
+    invariant model_of(start.setup, start.waiting, frame, memory, meter).ending() == start.ending()
     decreases max_cycles - meter.cycles
 
+    spec before = model_of(start.setup, start.waiting, frame, memory, meter)
+    proof unfold before.ending()
+    proof unfold before.step()
     instruction = code[frame.at]
     match execute(instruction, edit frame.registers, edit memory) {
       :next => {
@@ -135,6 +238,8 @@ inline fn run_frame(
       :halt => return :halt
       :fault(cause) => return :fault(cause)
     }
+
+    prove before.step() == :next(model_of(start.setup, start.waiting, frame, memory, meter))
   }
 
   :fault(:out_of_cycles)

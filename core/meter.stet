@@ -1,7 +1,7 @@
 // Counts cycles, and charges each one to a tag pair or to the program itself.
+import ./account { Account, is_bounded }
 import ./instruction { Operation }
-import ./table { Pair, index_of, pair_at, pair_count }
-import ./word { record_tag, small_tag }
+import ./table { Pair, direct_pair, index_of, pair_at, pair_count }
 
 // What the checked instructions with one operation and pair of tags cost.
 pub data Cost {
@@ -38,6 +38,7 @@ pub type Meter {
   direct: [Int; 8] = [0; 8],
   tallies: List<Tally> = List.filled(pair_count, Tally {}),
   visits: List<Visit> = [],
+  pub readonly account: ProofOnly<Account> = proof_only(Account.new()),
 } where tallies.size == pair_count
   // No cycle is lost, or charged twice.
   claim @cycles
@@ -46,21 +47,75 @@ pub type Meter {
       + @direct.sum()
       + @tallies.sum(tally => tally.cycles)
 
-pub fn Meter.new() -> Meter { Meter {} }
+  // Each figure is the one that the run's history gives.
+  claim @cycles == @account.cycles() and @visits.map(visit => visit.pair) == @account.pairs()
+  claim @account.charged(none) == unposted(@visits, @unchecked, none)
+  claim every pair: Pair {
+    (tally, direct) = (@tallies[index_of(pair)], direct_count(@direct, pair))
+    elapsed = if first_start(@visits, pair) is some(start) { @cycles - direct - start } else { 0 }
+    @account.direct(pair) == tally.direct + direct
+      and @account.dispatched(pair) == tally.dispatched
+      and @account.charged(pair) == tally.cycles + direct + unposted(@visits, @unchecked, pair)
+      and @account.included(pair) == tally.inclusive_cycles + direct + elapsed
+      and @account.pairs().count_of(pair) == tally.in_progress
+  }
+
+  // A pair that has no cycles has no other figure either.
+  claim every pair: Pair {
+    @account.direct(pair) + @account.dispatched(pair) <= @account.charged(pair)
+      and (@account.dispatched(pair) > 0 or not @account.pairs().has(pair))
+      and (@account.charged(pair) > 0 or @account.included(pair) == 0)
+  }
+
+pub spec fn direct_count(counts: [Int; 8], pair: Pair) -> Int {
+  if pair == direct_pair(pair.operation) { counts[Int(pair.operation)] } else { 0 }
+}
+
+// The unchecked cycles that a pair's handlers in progress have spent, or else the program.
+spec fn unposted(visits: [Visit], running: Int, pair: Pair?) -> Int {
+  visit = visits.last() else return if pair is none { running } else { 0 }
+  own = if pair == visit.pair { running } else { 0 }
+  own + unposted(visits[..visits.size - 1], visit.caller_unchecked, pair)
+}
+
+// When the outermost of a pair's handlers in progress started.
+spec fn first_start(visits: [Visit], pair: Pair) -> Int? {
+  claim (result is none) == (visits.map(visit => visit.pair).count_of(pair) == 0)
+
+  visit = visits.last() else return none
+  if first_start(visits[..visits.size - 1], pair) is some(start) { return start }
+  if visit.pair == pair { visit.started_at } else { none }
+}
+
+pub fn Meter.new() -> Meter {
+  claim result.account == Account.new()
+
+  Meter {}
+}
 
 pub fn Meter.count_unchecked(edit self) {
+  claim @account == (old @account).spend(1)
+
+  @account = proof_only(@account.spend(1))
   @cycles += 1
   @unchecked += 1
 }
 
 pub fn Meter.count_direct(edit self, operation: Operation) {
+  claim @account == (old @account).pass(direct_pair(operation))
+
+  @account = proof_only(@account.pass(direct_pair(operation)))
   @cycles += 1
   @direct[Int(operation)] += 1
 }
 
 // Starts a handler. The cycles are those of the instruction and of its dispatch.
 pub fn Meter.enter(edit self, pair: Pair, cycles: Int) {
+  proved require cycles >= 1
+  claim @account == (old @account).enter(pair, cycles - 1)
+
   @visits.push(Visit { pair, started_at: @clock(pair), caller_unchecked: @unchecked })
+  @account = proof_only(@account.enter(pair, cycles - 1))
   edit tally = @tallies[index_of(pair)]
   tally.dispatched += 1
   tally.in_progress += 1
@@ -71,8 +126,11 @@ pub fn Meter.enter(edit self, pair: Pair, cycles: Int) {
 
 // Ends the innermost handler.
 pub fn Meter.leave(edit self) {
+  claim @account == (old @account).leave()
+
   visit = @visits.last() else panic("no handler is in progress")
   elapsed = @clock(visit.pair) - visit.started_at
+  @account = proof_only(@account.leave())
   _ = @visits.pop()
 
   edit tally = @tallies[index_of(visit.pair)]
@@ -92,9 +150,16 @@ fn Meter.clock(self, pair: Pair) -> Int {
 pub fn Meter.finish(edit self) -> List<Cost> {
   claim @cycles == old @cycles
   claim @cycles == @unchecked + result.sum(cost => cost.cycles)
+  claim result == (old @account).costs(pair_count) and @unchecked == (old @account).charged(none)
 
-  while not @visits.is_empty() { @leave() }
+  while not @visits.is_empty() {
+    invariant @account.has_figures_of(old @account)
+
+    @leave()
+  }
+
   for number, operation in Operation.all {
+    invariant @account.has_figures_of(old @account)
     invariant @visits.is_empty() and every done in 0..number { @direct[done] == 0 }
 
     @tally_direct(operation)
@@ -103,7 +168,9 @@ pub fn Meter.finish(edit self) -> List<Cost> {
   var costs = List<Cost>()
   for index, tally in @tallies {
     invariant costs.sum(cost => cost.cycles) == @tallies[..index].sum(each => each.cycles)
+    invariant costs == (old @account).costs(index)
 
+    proof is_bounded(@account, pair_at(index))
     if tally == Tally {} { continue }
     Tally { direct, dispatched, cycles, inclusive_cycles, .. } = tally
     costs.push(Cost { pair: pair_at(index), direct, dispatched, cycles, inclusive_cycles })
@@ -114,15 +181,11 @@ pub fn Meter.finish(edit self) -> List<Cost> {
 
 // Moves an operation's direct count to its pair's tally.
 fn Meter.tally_direct(edit self, operation: Operation) {
+  proved require @visits.is_empty()
+
   count = replace(edit @direct[Int(operation)], 0)
   edit tally = @tallies[index_of(direct_pair(operation))]
   tally.direct += count
   tally.cycles += count
   tally.inclusive_cycles += count
-}
-
-// The only pair with which an operation can finish directly.
-pub fn direct_pair(operation: Operation) -> Pair {
-  left = if operation is :get_field | :set_field { record_tag } else { small_tag }
-  Pair { operation, left, right: small_tag }
 }

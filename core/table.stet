@@ -1,7 +1,7 @@
 // The table that chooses a handler. Wildcards are resolved when it's built, so choosing takes one
 // lookup however many handlers there are.
 import ./instruction { Operation }
-import ./word { Tag, tag_count }
+import ./word { Tag, record_tag, small_tag, tag_count }
 
 must not panic
 
@@ -28,6 +28,12 @@ pub fn pair_at(index: PairIndex) -> Pair {
     left: u8(index / tag_count % tag_count),
     right: u8(index % tag_count),
   }
+}
+
+// The only pair with which an operation can finish directly.
+pub fn direct_pair(operation: Operation) -> Pair {
+  left = if operation is :get_field | :set_field { record_tag } else { small_tag }
+  Pair { operation, left, right: small_tag }
 }
 
 // The pairs that a handler is for. A tag that's none is a wildcard.

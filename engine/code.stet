@@ -5,9 +5,8 @@
 // stretch that it lands in and what's left of its own.
 import ../core/image { Image }
 import ../core/instruction { Instruction, Opcode, Operation, register_count }
-import ../core/meter { direct_pair }
 import ../core/packed { Packed, with_tag }
-import ../core/table { pair_at, pair_count }
+import ../core/table { direct_pair, pair_at, pair_count }
 import ./cursor { Kind, longest_kind }
 import ./flow { Facts, RegisterSet, only }
 import ./fusion

@@ -1,8 +1,8 @@
 // The engine's account of a run's cycles. It only has a tally for each pair that goes to a handler,
 // so a short run doesn't pay for the other two thousand.
 import ../core/instruction { Operation }
-import ../core/meter { Cost, direct_pair }
-import ../core/table { Pair, PairIndex, index_of, pair_at, pair_count }
+import ../core/meter { Cost }
+import ../core/table { Pair, PairIndex, direct_pair, index_of, pair_at, pair_count }
 import ./code { Route }
 import ./counts { Counts }
 
