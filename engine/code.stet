@@ -4,13 +4,14 @@
 // the next instruction that can't continue. A jump that's taken pays the difference between the
 // stretch that it lands in and what's left of its own.
 import ../core/image { Image }
-import ../core/instruction { Instruction, Opcode, Operation, register_count }
+import ../core/instruction { Instruction, Opcode, Operation }
 import ../core/packed { Packed, with_tag }
-import ../core/table { direct_pair, pair_at, pair_count }
+import ../core/table { HandlerTable, direct_pair, pair_at, pair_count }
 import ./cursor { Kind, longest_kind }
-import ./flow { Facts, RegisterSet, only }
+import ./flow { Flow, RegisterSet, analyze, handler_inputs, only }
 import ./fusion
-import ./slots { Constants, Slot, Slots, handler_base, leaf_base, program_base, zero_slot }
+import ./layout
+import ./slots { Slot, Slots, handler_base, leaf_base, zero_slot }
 
 // An op takes eight bytes, so that the host can scale its number in an address.
 pub data Op {
@@ -37,6 +38,9 @@ pub data Site {
   at: Size,               // Its instruction in the image.
   kept: RegisterSet = 0,  // The registers that it leaves alone, and that are read later.
   literal: Packed = 0,    // A constant's value.
+
+  // If the op clears one of a handler's registers, that one and those that are cleared after it.
+  uncleared: RegisterSet = 0,
 }
 
 // Where a pair's failed checks go.
@@ -65,93 +69,70 @@ pub data Code {
 } where links.size == ops.size and sites.size == ops.size
 
 pub fn Code.new(image: Image) -> Code {
-  var builder = Builder {}
-  for end in image.handler_starts + [image.code.size] {
-    builder.add_routine(image.code[builder.entries.size..end])
-  }
-
-  fusion.choose_kinds(edit builder.ops, builder.links, builder.sites)
+  flow = analyze(image.code, layout.places_of(image))
+  Plan { sites, entries, first_ops } = plan(flow)
+  var ops = sites.map(site => translate(flow, site))
+  links = sites.map(site => link_from(site, flow.code[site.at], entries))
+  (route_of, routes) = find_routes(image.table, flow, entries, first_ops)
+  fusion.choose_kinds(edit ops, links + routes.map(route => route.link), sites)
 
   // These never run. With them, one check of bounds covers all the ops of a kind.
-  for _ in 1..longest_kind {
-    builder.add(Op { opcode: :halt }, Site { at: 0 })
-    builder.links.push(Link {})
+  padding = longest_kind - 1
+  Code {
+    ops: ops + List.filled(padding, Op { opcode: :halt }),
+    links: links + List.filled(padding, Link {}),
+    sites: sites + List.filled(padding, Site { at: 0 }),
+    slots: flow.constants.slots(),
+    entries,
+    route_of,
+    routes,
   }
-
-  Builder { ops, links, sites, entries, constants } = take builder
-  var route_of = [u16.max_value(); pair_count], numbers = Map<Route, u16>()
-  for index, edit number in route_of {
-    pair = pair_at(index)
-    link = entries[image.table.select(pair) else continue]
-    route = Route {
-      link,
-      is_leaf: ops[link.to].is_in_leaf(),
-      direct_as: if pair == direct_pair(pair.operation) { pair.operation } else { none },
-    }
-
-    number = numbers.get_or_insert(route, u16(numbers.size))
-  }
-
-  Code { ops, links, sites, slots: constants.slots(), entries, route_of, routes: numbers.keys() }
 }
 
 // What's left of an op's stretch, after the op itself.
 pub fn Code.charge_after(self, op: Size) -> Charge { @entries[@sites[op].at + 1].charge }
 
-type Builder {
-  ops: List<Op> = [],
-  links: List<Link> = [],
-  sites: List<Site> = [],
-  entries: List<Link> = [],
-  constants: Constants = Constants.new(),
-}
+// Which ops there are. A dispatch starts at a first op, and so with the clearing, which a jump to
+// the same instruction has to skip.
+type Plan { sites: List<Site>, entries: List<Link>, first_ops: List<Size> }
 
-fn Builder.add_routine(edit self, routine: [Instruction]) {
-  (start, first_op) = (@entries.size, @ops.size)
-  base = if start == 0 { program_base } else if is_leaf(routine) { leaf_base } else { handler_base }
-  inputs = if start == 0 { register_count } else { 3 }
-  (facts, read_first) = flow.analyze(routine, base, inputs, edit @constants)
+fn plan(flow: Flow) -> Plan {
+  proved require flow.has_shape()
 
-  // A dispatch only writes r0 to r2, so a handler clears any others that need it.
-  for register in inputs..register_count {
-    if read_first & only(u8(register)) == 0 { continue }
-    @add(Op { opcode: :move, a: base + u8(register), b: zero_slot }, Site { at: start })
+  var sites = List<Site>(), entries = List<Link>(), first_ops = List<Size>()
+  for at, charge in stretches(flow.code) {
+    first_ops.push(sites.size)
+    add_clearing(edit sites, at, uncleared_at(flow, at))
+    entries.push(Link { to: sites.size, charge })
+    if flow.runs(at) { sites.push(site_of(flow, at)) }
   }
 
-  for index, charge in stretches(routine) {
-    @entries.push(Link { to: @ops.size, charge })
-    known = facts[index] else continue
-    instruction = routine[index]
-    site = Site {
-      at: start + index,
-      kept: known.live_after & ~flow.registers_written(instruction),
-      literal: with_tag(instruction.b, instruction.immediate),
-    }
-
-    @add(translate(instruction, base, known), site)
-  }
-
-  for site in @sites[first_op..] {
-    @links.push(link_from(site.at, routine[site.at - start], @entries))
-  }
-
-  // A dispatch starts with the clearing, which a jump to the first instruction had to skip.
-  @entries[start].to = first_op
+  Plan { sites, entries, first_ops }
 }
 
-fn Builder.add(edit self, op: Op, site: Site) {
-  @ops.push(op)
-  @sites.push(site)
+// A dispatch only writes r0 to r2, so a handler clears any others that need it.
+fn uncleared_at(flow: Flow, at: Size) -> RegisterSet {
+  if flow.places[at].starts_handler { flow.live[at] & ~(only(handler_inputs) - 1) } else { 0 }
 }
 
-fn is_leaf(handler: [Instruction]) -> Bool {
-  handler.all(instruction => instruction.opcode is :resume or not flow.has_effect(instruction))
+fn add_clearing(edit sites: List<Site>, at: Size, registers: RegisterSet) {
+  var uncleared = registers
+  while uncleared != 0 {
+    sites.push(Site { at, uncleared })
+    uncleared &= uncleared - 1
+  }
+}
+
+fn site_of(flow: Flow, at: Size) -> Site {
+  proved require flow.has_shape() and at < flow.code.size
+
+  Site { at, kept: flow.kept(at), literal: with_tag(flow.code[at].b, flow.code[at].immediate) }
 }
 
 // Returns what it costs to run from each instruction to the end of its stretch.
-fn stretches(routine: [Instruction]) -> List<Charge> {
-  var charges = List.filled(routine.size, Charge {})
-  for at, instruction in reverse routine {
+fn stretches(code: [Instruction]) -> List<Charge> {
+  var charges = List.filled(code.size, Charge {})
+  for at, instruction in reverse code {
     if instruction.can_continue() { charges[at] = charges[at + 1] }
     charges[at].cycles += 1
     charges[at].unchecked += Int(instruction.operation() is none)
@@ -160,25 +141,53 @@ fn stretches(routine: [Instruction]) -> List<Charge> {
   charges
 }
 
-fn translate(instruction: Instruction, base: Slot, facts: Facts) -> Op {
-  Instruction { opcode, a, b, c, .. } = instruction
+fn translate(flow: Flow, site: Site) -> Op {
+  base = flow.places[site.at].base
+  if site.uncleared != 0 {
+    return Op { opcode: :move, a: base + u8(site.uncleared.trailing_zeros()), b: zero_slot }
+  }
+
+  origins = flow.origins[site.at] else panic("an instruction that runs can be reached")
+  Instruction { opcode, a, b, c, .. } = flow.code[site.at]
   Op {
     opcode,
     a: base + a,
-    b: facts.origins[if opcode.operands is :a | :a_offset { a } else { b }],
-    c: if opcode is :retag { c } else { facts.origins[c] },
-    stored: if opcode is :set_field { facts.origins[a] } else { zero_slot },
+    b: origins[if opcode.operands is :a | :a_offset { a } else { b }],
+    c: if opcode is :retag { c } else { origins[c] },
+    stored: if opcode is :set_field { origins[a] } else { zero_slot },
   }
 }
 
-fn link_from(at: Size, instruction: Instruction, entries: [Link]) -> Link {
-  if not instruction.is_jump() { return Link {} }
+fn link_from(site: Site, instruction: Instruction, entries: [Link]) -> Link {
+  if site.uncleared != 0 or not instruction.is_jump() { return Link {} }
 
-  var link = entries[at + instruction.immediate]
+  var link = entries[site.at + instruction.immediate]
   if instruction.can_continue() {
-    link.charge.cycles -= entries[at + 1].charge.cycles
-    link.charge.unchecked -= entries[at + 1].charge.unchecked
+    link.charge.cycles -= entries[site.at + 1].charge.cycles
+    link.charge.unchecked -= entries[site.at + 1].charge.unchecked
   }
 
   link
+}
+
+fn find_routes(
+  table: HandlerTable,
+  flow: Flow,
+  entries: [Link],
+  first_ops: [Size],
+) -> ([u16; pair_count], List<Route>) {
+  var route_of = [u16.max_value(); pair_count], numbers = Map<Route, u16>()
+  for index in 0..pair_count {
+    pair = pair_at(index)
+    start = table.select(pair) else continue
+    route = Route {
+      link: Link { to: first_ops[start], charge: entries[start].charge },
+      is_leaf: flow.places[start].base == leaf_base,
+      direct_as: if pair == direct_pair(pair.operation) { pair.operation } else { none },
+    }
+
+    route_of[index] = numbers.get_or_insert(route, u16(numbers.size))
+  }
+
+  (route_of, numbers.keys())
 }

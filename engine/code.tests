@@ -29,6 +29,6 @@ test "a jump pays for what it repeats, and gets back what it skips" {
 
 test "a handler's registers are cleared as it starts, and not when it jumps to its start" {
   code = code_of("halt\nhandler add * *\ntop:\nraw_add r5, r5, r0\njump_if r5, top\nresume r5")
-  expect code.entries[1].to == 1 and code.links[3].to == 2
+  expect code.routes[0].link.to == 1 and code.links[3].to == 2
   expect code.ops[1].a == handler_base + 5 and code.ops[1].b == zero_slot
 }

@@ -1,83 +1,260 @@
-// Follows the values in one routine, which is the program or a handler. An operand that's known to
-// be a constant or a copy is read from its origin, and an instruction whose result is then never
-// read needn't run. No caller can tell, since a report doesn't show registers.
+// Follows the values in the program and its handlers. An operand that's known to be a constant or a
+// copy is read from its origin, and an instruction whose result is then never read needn't run. No
+// caller can tell, since a report doesn't show registers.
 import ../core/instruction { Instruction, Opcode, Register, register_count }
 import ../core/packed { with_tag }
-import ./slots { Constants, Slot, zero_slot }
+import ./layout { Place, is_layout, is_placed }
+import ./slots { Base, Constants, Slot, program_base, zero_slot }
 
 // One bit for each register.
 pub type RegisterSet = u16
 
+pub spec fn has(set: RegisterSet, register: Register) -> Bool { set & only(register) != 0 }
+
 // For each register, a slot that has its value.
-type Origins = [Slot; register_count]
+pub type Origins = [Slot; register_count]
 
-// What's known at an instruction that has to run.
-pub data Facts { origins: Origins, live_after: RegisterSet }
+// A handler is given r0 to r2, and its other registers start as 0.
+pub const handler_inputs = 3
 
-// The routine's registers start at the slot `base`, and all but the first `inputs` start as 0.
-// Returns each instruction's facts, or none if it needn't run, and the registers that are read
-// before they're written.
-pub fn analyze(
-  routine: [Instruction],
-  base: Slot,
-  inputs: Size,
-  edit constants: Constants,
-) -> (List<Facts?>, RegisterSet) {
-  origins = find_origins(routine, base, inputs, edit constants)
+// What's known just before each instruction.
+pub data Flow {
+  code: List<Instruction>,
+  places: List<Place>,
+  constants: Constants,
+  origins: List<Origins?>,  // These are none if it can't be reached.
+  live: List<RegisterSet>,  // The registers that are read before they're next written.
+}
 
-  var predecessors = List.filled(routine.size, List<Size>())
-  for at, instruction in routine {
+pub spec fn Flow.has_shape(self) -> Bool {
+  is_layout(@code, @places) and @origins.size == @code.size and @live.size == @code.size
+}
+
+pub spec fn Flow.is_sound(self) -> Bool {
+  @has_shape() and every at in 0..@code.size {
+    starts_rightly(@places, @origins, at)
+      and passes_on(@code, @places, @constants, @origins, at)
+      and @live[at] == @needs(at)
+  }
+}
+
+pub fn analyze(code: [Instruction], places: [Place]) -> Flow {
+  proved require is_layout(code, places)
+  claim never panics
+  claim result.is_sound() and result.code == code and result.places == places
+
+  var constants = Constants.new()
+  origins = find_origins(code, places, edit constants)
+  var flow = Flow { code, places, constants, origins, live: List.filled(code.size, 0) }
+  flow.find_live()
+  flow
+}
+
+fn Flow.find_live(edit self) {
+  proved require @has_shape()
+  claim identical(self, Flow { ..old self, live: @live }) and @has_shape()
+  claim every at in 0..@code.size { @live[at] == @needs(at) }
+
+  predecessors = find_predecessors(@code)
+  var pending = List<Size>.filled_by(@code.size, at => at)
+  while pending.pop() is some(at) {
+    invariant @has_shape() and every other in pending { other < @code.size }
+    invariant every at in 0..@code.size { pending.has(at) or @live[at] == @needs(at) }
+
+    needed = @needs(at)
+    if replace(edit @live[at], needed) != needed { pending.extend(predecessors[at]) }
+  }
+}
+
+fn find_predecessors(code: [Instruction]) -> List<List<Size>> {
+  proved require every at in 0..code.size { stays_within(code[at], at, code.size) }
+  claim result.size == code.size and lists_predecessors(result, code, code.size)
+
+  var predecessors = List.filled(code.size, List<Size>())
+  for at, instruction in code {
+    invariant predecessors.size == code.size and lists_predecessors(predecessors, code, at)
+
     each_successor(instruction, at, next => predecessors[next].push(at))
   }
 
-  var facts = List<Facts?>.filled(routine.size, none)
-  var live_before = List<RegisterSet>.filled(routine.size, 0)
-  var pending = List<Size>.filled_by(routine.size, at => at)
-  while pending.pop() is some(at) {
-    instruction = routine[at]
-    known = origins[at] else continue
+  predecessors
+}
 
-    var live: RegisterSet = 0
-    each_successor(instruction, at, next => { live |= live_before[next] })
-    if has_effect(instruction) or live & only(instruction.a) != 0 {
-      facts[at] = Facts { origins: known, live_after: live }
-      live = (live & ~registers_written(instruction)) | registers_read(instruction, known)
-    }
+spec fn stays_within(instruction: Instruction, at: Int, size: Int) -> Bool {
+  (not instruction.is_jump() or 0 <= at + instruction.immediate < size)
+    and (not instruction.can_continue() or at + 1 < size)
+}
 
-    if replace(edit live_before[at], live) != live { pending.extend(predecessors[at]) }
+pub spec fn leads_to(instruction: Instruction, at: Int, next: Int) -> Bool {
+  instruction.is_jump() and next == at + instruction.immediate
+    or instruction.can_continue() and next == at + 1
+}
+
+spec fn lists_predecessors(lists: [List<Size>], code: [Instruction], count: Int) -> Bool {
+  require count <= code.size
+
+  every next, list in lists {
+    (every at in list { at < count })
+      and every at in 0..count { not leads_to(code[at], at, next) or list.has(at) }
   }
+}
 
-  (facts, live_before[0])
+pub fn Flow.live_after(self, at: Size) -> RegisterSet {
+  proved require @has_shape() and at < @code.size
+
+  instruction = @code[at]
+  jumping = if instruction.is_jump() { @live[at + instruction.immediate] } else { 0 }
+  jumping | if instruction.can_continue() { @live[at + 1] } else { 0 }
+}
+
+// Whether an instruction has to run.
+pub fn Flow.runs(self, at: Size) -> Bool {
+  proved require @has_shape() and at < @code.size
+
+  @origins[at] is not none and (has_effect(@code[at]) or @live_after(at) & only(@code[at].a) != 0)
+}
+
+// The registers that an instruction leaves alone, and that are read later.
+pub fn Flow.kept(self, at: Size) -> RegisterSet {
+  proved require @has_shape() and at < @code.size
+
+  @live_after(at) & ~registers_written(@code[at])
+}
+
+// The registers that have to be live before an instruction, given those that are after it.
+pub fn Flow.needs(self, at: Size) -> RegisterSet {
+  proved require @has_shape() and at < @code.size
+
+  known = @origins[at] else return 0
+  @kept(at) | if @runs(at) { registers_read(@code[at], known) } else { 0 }
 }
 
 // Returns the origins before each instruction, or none if it can't be reached.
-fn find_origins(
-  routine: [Instruction],
-  base: Slot,
-  inputs: Size,
-  edit constants: Constants,
-) -> List<Origins?> {
-  var at_start = [zero_slot; register_count]
-  for register in 0..inputs { at_start[register] = base + u8(register) }
+fn find_origins(code: [Instruction], places: [Place], edit constants: Constants) -> List<Origins?> {
+  proved require is_layout(code, places)
+  claim result.size == code.size
+  claim every at in 0..code.size {
+    starts_rightly(places, result, at) and passes_on(code, places, constants, result, at)
+  }
 
-  var origins = List<Origins?>.filled(routine.size, none)
-  var pending: List<(Size, Origins)> = [(0, at_start)]
-  while pending.pop() is some((at, arriving)) {
-    var merged = origins[at] else arriving
-    for register, edit origin in merged {
-      if origin != arriving[register] { origin = base + u8(register) }
+  var origins = List<Origins?>.filled(code.size, none), pending = List<Size>()
+  for at, place in reverse places {
+    invariant origins.size == code.size and every other in pending { other < code.size }
+    invariant every done in at..code.size { starts_rightly(places, origins, done) }
+    invariant every other in 0..code.size { origins[other] is none or pending.has(other) }
+
+    if at > 0 and not place.starts_handler { continue }
+    origins[at] = origins_at_start(place.base)
+    pending.push(at)
+  }
+
+  while pending.pop() is some(at) {
+    invariant origins.size == code.size and every other in pending { other < code.size }
+    invariant every at in 0..code.size { starts_rightly(places, origins, at) }
+    invariant every at in 0..code.size {
+      pending.has(at) or passes_on(code, places, constants, origins, at)
     }
 
-    if origins[at] == merged { continue }
-    origins[at] = merged
-    follow(routine[at], base, edit merged, edit constants)
-    each_successor(routine[at], at, next => pending.push((next, merged)))
+    base = places[at].base
+    var leaving = copy origins[at] else continue
+    follow(code[at], base, edit leaving, edit constants)
+    each_successor(code[at], at, next => {
+      if merge(edit origins[next], leaving, base) { pending.push(next) }
+    })
   }
 
   origins
 }
 
-fn follow(instruction: Instruction, base: Slot, edit origins: Origins, edit constants: Constants) {
+pub fn origins_at_start(base: Base) -> Origins {
+  claim every register in 0..register_count {
+    result[register]
+      == if base == program_base or register < handler_inputs { base + register } else { zero_slot }
+  }
+
+  var origins = [zero_slot; register_count]
+  inputs = if base == program_base { register_count } else { handler_inputs }
+  for register in 0..inputs { origins[register] = base + u8(register) }
+  origins
+}
+
+// Keeps just what's true of another way to arrive too. Returns whether that changed anything.
+fn merge(edit known: Origins?, arriving: Origins, base: Base) -> Bool {
+  claim known is some(merged)
+    and follows_from(merged, arriving, base)
+    and (old known is none or follows_from(merged, old known else merged, base))
+  claim result or known == old known
+
+  var merged = known else arriving
+  for register, edit origin in merged {
+    if origin != arriving[register] { origin = base + u8(register) }
+  }
+
+  replace(edit known, merged) != merged
+}
+
+// It's always safe to forget an origin, and read the register itself.
+pub spec fn follows_from(weaker: Origins, stronger: Origins, base: Base) -> Bool {
+  every register in 0..register_count {
+    weaker[register] == stronger[register] or weaker[register] == base + register
+  }
+}
+
+pub spec fn starts_rightly(places: [Place], origins: [Origins?], at: Int) -> Bool {
+  require 0 <= at < places.size, origins.size == places.size
+
+  if at > 0 and not places[at].starts_handler { return true }
+  origins[at] is some(known)
+    and follows_from(known, origins_at_start(places[at].base), places[at].base)
+}
+
+// Whether all that's known after an instruction follows from what was known before it.
+pub spec fn passes_on(
+  code: [Instruction],
+  places: [Place],
+  constants: Constants,
+  origins: [Origins?],
+  at: Int,
+) -> Bool {
+  require 0 <= at < code.size, places.size == code.size, origins.size == code.size
+
+  before = origins[at] else return true
+  every next in 0..code.size {
+    if leads_to(code[at], at, next) {
+      origins[next] is some(after)
+        and may_become(before, after, code[at], places[at].base, constants)
+    }
+  }
+}
+
+pub spec fn may_become(
+  before: Origins,
+  after: Origins,
+  instruction: Instruction,
+  base: Base,
+  constants: Constants,
+) -> Bool {
+  Instruction { opcode, a, b, immediate, .. } = instruction
+  every register in 0..register_count {
+    origin = after[register]
+    if origin == base + register {
+      true
+    } else if not may_write(opcode) {
+      origin == before[register]
+    } else if register != a {
+      origin == before[register] and origin != base + a
+    } else if opcode is :constant {
+      constants.holds(origin, with_tag(b, immediate))
+    } else {
+      opcode is :move and origin == before[b]
+    }
+  }
+}
+
+fn follow(instruction: Instruction, base: Base, edit origins: Origins, edit constants: Constants) {
+  claim may_become(old origins, origins, instruction, base, constants)
+    and constants.extends(old constants)
+
   if not may_write(instruction.opcode) { return }
 
   Instruction { opcode, a, b, immediate, .. } = instruction

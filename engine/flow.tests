@@ -1,20 +1,27 @@
 import ../core/assembler { assemble }
 import ../core/image { Image }
-import ./slots { program_base }
+import ./layout
 
-// Analyzes a program that has inputs in r0 and r1.
-fn facts_of(source: Str) -> List<Facts?> {
-  var constants = Constants.new()
-  analyze(Image.new(assemble(source).program, []).code, program_base, 2, edit constants).0
+fn flow_of(source: Str) -> Flow {
+  assembly = assemble(source)
+  image = Image.new(assembly.program, assembly.handlers)
+  analyze(image.code, layout.places_of(image))
 }
 
-fn needed(source: Str) -> List<Bool> { facts_of(source).map(facts => facts is not none) }
+fn needed(source: Str) -> List<Bool> {
+  flow = flow_of(source)
+  List.filled_by(flow.code.size, at => flow.runs(at))
+}
 
 test "constants and copies are read from their origins" {
   source = "constant r2, 7\nmove r3, r0\nadd r4, r3, r2\nhalt"
   expect needed(source) == [false, false, true, true]
-  expect facts_of(source)[2] is some(facts)
-    and facts.origins[..5] == [0, 1, zero_slot + 1, 0, zero_slot]
+  expect flow_of(source).origins[2] is some(origins) and origins[..5] == [0, 1, zero_slot + 1, 0, 4]
+}
+
+test "a handler's registers start as the constant 0, apart from its inputs" {
+  expect flow_of("halt\nhandler add * *\nabort r0").origins[1] is some(origins)
+    and origins[..5] == [32, 33, 34, zero_slot, zero_slot]
 }
 
 test "a copy is made if its original changes first" {
@@ -26,8 +33,9 @@ test "a constant is written if another value can reach the same place" {
 }
 
 test "a field store's handler may replace its value" {
-  expect facts_of("constant r2, 7\nset_field r2, r0, r1\noutput r2\nhalt")[2] is some(facts)
-    and facts.origins[2] == 2
+  expect flow_of("constant r2, 7\nset_field r2, r0, r1\noutput r2\nhalt").origins[2]
+      is some(origins)
+    and origins[2] == 2
 }
 
 test "an unread result is still computed if that may trap or fault" {
