@@ -68,25 +68,24 @@ pub data Code {
   routes: List<Route>,
 } where links.size == ops.size and sites.size == ops.size
 
+pub const padding = longest_kind - 1
+
 pub fn Code.new(image: Image) -> Code {
   flow = analyze(image.code, layout.places_of(image))
-  Plan { sites, entries, first_ops } = plan(flow)
-  var ops = sites.map(site => translate(flow, site))
-  links = sites.map(site => link_from(site, flow.code[site.at], entries))
-  (route_of, routes) = find_routes(image.table, flow, entries, first_ops)
-  fusion.choose_kinds(edit ops, links + routes.map(route => route.link), sites)
+  var planned = plan(flow)
+  var ops = planned.sites.map(site => translate(flow, site))
+  var links = planned.sites.map(site => link_from(site, flow.code[site.at], planned.entries))
+  (route_of, routes) = find_routes(image.table, flow, planned.entries, planned.first_ops)
 
   // These never run. With them, one check of bounds covers all the ops of a kind.
-  padding = longest_kind - 1
-  Code {
-    ops: ops + List.filled(padding, Op { opcode: :halt }),
-    links: links + List.filled(padding, Link {}),
-    sites: sites + List.filled(padding, Site { at: 0 }),
-    slots: flow.constants.slots(),
-    entries,
-    route_of,
-    routes,
-  }
+  ops.grow_by(padding, Op { opcode: :halt })
+  links.grow_by(padding, Link {})
+  planned.sites.grow_by(padding, Site { at: 0 })
+
+  Plan { sites, entries, .. } = take planned
+  can_chain = fusion.find_chains(edit ops, links + routes.map(route => route.link))
+  fusion.choose_kinds(edit ops, sites, can_chain)
+  Code { ops, links, sites, slots: flow.constants.slots(), entries, route_of, routes }
 }
 
 // What's left of an op's stretch, after the op itself.

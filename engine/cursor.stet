@@ -3,7 +3,7 @@
 
 part kinds, steps
 
-import ../core/instruction { Operation }
+import ../core/instruction { Opcode, Operation }
 import ../core/packed { Packed, are_small, is_small, pack, payload_of, tag_of, unpack, with_tag }
 import ../core/records { Extent }
 import ../core/table { Pair, index_of }
@@ -14,6 +14,14 @@ import ./state { Frame, State }
 
 // The most ops that one kind covers.
 pub const longest_kind = 4
+
+// What a step does besides its opcode's usual work.
+pub type Form =
+  | single
+  | leaf_end        // It's the `resume` of a handler that has no frame.
+  | twice           // It also runs the next op, which has the same opcode and record.
+  | before_jump_if  // It also runs the jump that alone reads its result.
+  | before_jump_unless
 
 pub data Cursor {
   code: read Code,

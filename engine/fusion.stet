@@ -3,125 +3,180 @@
 // own, so a jump or a handler's return can land among them.
 import ../core/instruction { Opcode, register_count }
 import ./code { Link, Op, Site }
-import ./cursor { Kind }
+import ./cursor { Kind, Step }
 import ./flow { may_write, only }
 
-// These go by the names that make_kinds.py gives. A single step is a kind too.
-const by_opcode: List<Kind> = Opcode.all.map(opcode => named(opcode.name))
-const chained_forms: List<Kind?> = Kind.all.map(kind => Kind.from_name("chained_{kind.name}"))
-const extensions: Map<(Kind, Kind), Kind> = find_extensions()
+const steps_by_opcode: List<List<Step>> =
+  Opcode.all.map(opcode => Step.all.filter(step => step.opcode == opcode))
 
-fn named(name: Str) -> Kind {
-  Kind.from_name(name) else panic("make_kinds.py lacks {name}")
-}
+type KindsBySteps = Map<(Step, Step?), Kind>
+  where every steps, kind in it { steps == (kind.first, kind.second) }
 
-// Maps a kind and one more step to the kind that does both.
-fn find_extensions() -> Map<(Kind, Kind), Kind> {
-  var found = Map<(Kind, Kind), Kind>()
-  for kind in Kind.all {
-    var steps = kind.name.split_text("_then_").list()
-    if steps.pop() is some(last) and not steps.is_empty() {
-      found[(named(steps.join("_then_")), named(last))] = kind
-    }
-  }
-
-  found
-}
+const kinds: KindsBySteps = Map.of(Kind.all, kind => ((kind.first, kind.second), kind))
 
 // Roughly how many of the host's instructions these take.
 const turn_cost = 8
 const step_cost = 5
 const load_cost = 3
 
-// One step or several, and how many ops that covers.
-type Series { kind: Kind, size: Size, cost: Int = step_cost + load_cost }
+fn cost_of(step: Step) -> u8 {
+  step_cost + if step.is_chained { 0 } else { load_cost }
+}
+
+// How many ops a step covers.
+pub fn size_of(step: Step) -> Size {
+  if step.form is :single | :leaf_end { 1 } else { 2 }
+}
 
 // Working backward, this gives each op the kind that makes the rest of the code cheapest.
-pub fn choose_kinds(edit ops: [Op], links: [Link], sites: [Site]) {
-  can_chain = find_chains(edit ops, links)
-  steps = List.filled_by(ops.size, at => first_steps(ops[at..], sites[at..], can_chain[at]))
+pub fn choose_kinds(edit ops: [Op], sites: [Site], can_chain: [Bool]) {
+  proved require sites.size == ops.size and can_chain.size == ops.size
+  claim never panics
+  claim every at, op in ops { op == Op { ..(old ops)[at], kind: op.kind } }
+  claim every at, op in ops { fits(op.kind, ops, sites, can_chain, at) }
 
-  var cost_from = List.filled(ops.size, Int.max_value()) + [0]
-  var pending = List<Series>()
+  var cost_from = List.filled(ops.size + 1, 0)
   for at in reverse 0..ops.size {
-    pending.extend(steps[at])
-    while pending.pop() is some(series) {
-      end = at + series.size
-      cost = turn_cost + series.cost + cost_from[end]
-      if cost < cost_from[at] { (ops[at].kind, cost_from[at]) = (series.kind, cost) }
-      if end < ops.size {
-        pending.append(steps[end].filter_map(step => series.then(step)))
-      }
-    }
+    invariant cost_from.size == ops.size + 1
+    invariant every other, cost in cost_from { 0 <= cost <= 32 * (ops.size - other) }
+    invariant every other, op in ops { op == Op { ..(old ops)[other], kind: op.kind } }
+    invariant every done in at..ops.size { fits(ops[done].kind, old ops, sites, can_chain, done) }
+
+    (ops[at].kind, cost_from[at]) = cheapest_kind(ops, sites, can_chain, at, cost_from)
   }
 }
 
-fn Series.then(self, step: Series) -> Series? {
-  kind = try extensions.get((@kind, step.kind))
-  Series { kind, size: @size + step.size, cost: @cost + step.cost }
+// Returns the best kind for one op, and what the code then costs from there on.
+fn cheapest_kind(
+  ops: [Op],
+  sites: [Site],
+  can_chain: [Bool],
+  at: Size,
+  cost_from: [Int],
+) -> (Kind, Int) {
+  proved require at < ops.size and sites.size == ops.size and can_chain.size == ops.size
+  proved require cost_from.size == ops.size + 1
+  proved require every other, cost in cost_from { 0 <= cost <= 32 * (ops.size - other) }
+  claim never panics
+  claim fits(result.0, ops, sites, can_chain, at) and 0 <= result.1 <= 32 * (ops.size - at)
+
+  var best = plain_kind(ops[at]), least = 32 * (ops.size - at)
+  for first in reverse steps_for(ops[at].opcode) {
+    invariant fits(best, ops, sites, can_chain, at) and 0 <= least <= 32 * (ops.size - at)
+
+    if not can_run(first, ops, sites, can_chain, at) { continue }
+    (middle, cost) = (at + size_of(first), turn_cost + Int(cost_of(first)))
+    if cost + cost_from[middle] < least and kind_of(first, none) is some(kind) {
+      (best, least) = (kind, cost + cost_from[middle])
+    }
+
+    for second in reverse steps_for((ops.get(middle) else continue).opcode) {
+      invariant fits(best, ops, sites, can_chain, at) and 0 <= least <= 32 * (ops.size - at)
+
+      if not can_run(second, ops, sites, can_chain, middle) { continue }
+      total = cost + cost_of(second) + cost_from[middle + size_of(second)]
+      if total < least and kind_of(first, second) is some(kind) { (best, least) = (kind, total) }
+    }
+  }
+
+  (best, least)
+}
+
+fn steps_for(opcode: Opcode) -> [Step] { steps_by_opcode[Int(opcode)] }
+
+fn kind_of(first: Step, second: Step?) -> Kind? {
+  claim never panics
+  claim if result is some(kind) { kind.first == first and kind.second == second }
+
+  kinds.get((first, second))
+}
+
+// The kind that runs just this op.
+fn plain_kind(op: Op) -> Kind {
+  claim never panics
+  claim result.first.opcode == op.opcode and not result.first.is_chained and result.second is none
+  claim result.first.form
+    == if op.opcode is :resume and op.is_in_leaf() { :leaf_end } else { :single }
+
+  if op.opcode is :resume and op.is_in_leaf() { :end_leaf } else { Kind.all[Int(op.opcode)] }
+}
+
+pub spec fn fits(kind: Kind, ops: [Op], sites: [Site], can_chain: [Bool], at: Size) -> Bool {
+  require at < ops.size <= 1 << 48, sites.size == ops.size, can_chain.size == ops.size
+
+  can_run(kind.first, ops, sites, can_chain, at)
+    and if kind.second is some(second) {
+      can_run(second, ops, sites, can_chain, at + size_of(kind.first))
+    } else {
+      true
+    }
+}
+
+// Whether a step does what the ops from here on would do.
+pub fn can_run(step: Step, ops: [Op], sites: [Site], can_chain: [Bool], at: Size) -> Bool {
+  require sites.size == ops.size, can_chain.size == ops.size
+
+  if size_of(step) > ops.size - at { return false }
+  op = ops[at]
+  if op.opcode != step.opcode or step.is_chained and not can_chain[at] { return false }
+  match step.form {
+    :single => not (op.opcode is :resume and op.is_in_leaf())
+    :leaf_end => op.is_in_leaf()
+    :twice => ops[at + 1].opcode == op.opcode and ops[at + 1].b == op.b and op.a != op.b
+    :before_jump_if =>
+      ops[at + 1].opcode is :jump_if and alone_reads(ops[at + 1], sites[at + 1], op)
+    :before_jump_unless =>
+      ops[at + 1].opcode is :jump_unless and alone_reads(ops[at + 1], sites[at + 1], op)
+  }
+}
+
+// Whether a jump tests a comparison's result, which nothing reads afterward.
+pub fn alone_reads(jump: Op, site: Site, comparison: Op) -> Bool {
+  jump.b == comparison.a and site.kept & only(comparison.a % register_count) == 0
 }
 
 // Returns whether each op's first operand is always the latest result. Operands are exchanged where
 // that makes it so.
-fn find_chains(edit ops: [Op], links: [Link]) -> List<Bool> {
+pub fn find_chains(edit ops: [Op], links: [Link]) -> List<Bool> {
+  proved require every link in links { link.to < ops.size }
+  claim never panics
+  claim result.size == ops.size and every link in links { not result[link.to] }
+  claim every at, op in ops {
+    op == (old ops)[at] or commutes(op.opcode) and op == exchanged((old ops)[at])
+  }
+
+  claim every at, is_chained in result { not is_chained or reads_latest(ops, at) }
+
   var is_target = List.filled(ops.size, false), can_chain = List.filled(ops.size, false)
   for link in links { is_target[link.to] = true }
   for at in 1..ops.size {
+    invariant can_chain.size == ops.size
+      and every later in at..ops.size { ops[later] == (old ops)[later] }
+    invariant every other, op in ops {
+      op == (old ops)[other] or commutes(op.opcode) and op == exchanged((old ops)[other])
+    }
+
+    invariant every other, is_chained in can_chain {
+      not is_chained or other < at and not is_target[other] and reads_latest(ops, other)
+    }
+
     if is_target[at] or not may_write(ops[at - 1].opcode) { continue }
     latest = ops[at - 1].a
     edit op = ops[at]
-    if op.c == latest and commutes(op.opcode) { (op.b, op.c, op.swap) = (op.c, op.b, op.b ^ op.c) }
+    if op.c == latest and commutes(op.opcode) { op = exchanged(op) }
     can_chain[at] = op.b == latest
   }
 
   can_chain
 }
 
-fn commutes(opcode: Opcode) -> Bool {
+pub spec fn reads_latest(ops: [Op], at: Int) -> Bool {
+  0 < at < ops.size and may_write(ops[at - 1].opcode) and ops[at].b == ops[at - 1].a
+}
+
+pub fn exchanged(op: Op) -> Op { Op { ..op, b: op.c, c: op.b, swap: op.b ^ op.c } }
+
+pub fn commutes(opcode: Opcode) -> Bool {
   opcode is :add | :multiply | :equal | :raw_add | :raw_multiply | :raw_multiply_high
     or opcode is :raw_and | :raw_or | :raw_xor | :raw_equal
-}
-
-// The steps that these ops could start with.
-fn first_steps(ops: [Op], sites: [Site], can_chain: Bool) -> List<Series> {
-  opcode = ops[0].opcode
-  single = if opcode is :resume and ops[0].is_in_leaf() {
-    Kind.end_leaf
-  } else {
-    by_opcode[Int(opcode)]
-  }
-
-  var steps: List<Series> = [Series { kind: single, size: 1 }]
-  if is_comparing_jump(ops, sites) {
-    steps.push(Series { kind: named("{ops[1].opcode.name}_{opcode.name}"), size: 2 })
-  }
-
-  if is_on_one_record(ops) {
-    steps.push(Series { kind: named("{opcode.name}_twice"), size: 2 })
-  }
-
-  if can_chain { steps += steps.filter_map(step => step.chained()) }
-  steps
-}
-
-fn Series.chained(self) -> Series? {
-  Series { kind: try chained_forms[Int(@kind)], size: @size, cost: @cost - load_cost }
-}
-
-// Whether the ops start with two reads of one record, or two writes.
-fn is_on_one_record(ops: [Op]) -> Bool {
-  [first, second, ..] = ops else return false
-  first.opcode is :get_field | :set_field
-    and second.opcode == first.opcode
-    and second.b == first.b
-    and first.a != first.b
-}
-
-// Whether the ops start with a comparison that only a jump reads.
-fn is_comparing_jump(ops: [Op], sites: [Site]) -> Bool {
-  [comparison, jump, ..] = ops else return false
-  comparison.opcode is :less | :equal
-    and jump.opcode is :jump_if | :jump_unless
-    and jump.b == comparison.a
-    and sites[1].kept & only(comparison.a % register_count) == 0
 }

@@ -8,13 +8,8 @@ fn kinds_of(source: Str) -> List<Kind> {
 }
 
 test "every opcode has a kind, and so do the first steps of every kind" {
-  expect Opcode.all.all(opcode => by_opcode[Int(opcode)].name == opcode.name)
-  for kind in Kind.all {
-    steps = kind.name.split_text("_then_").list()
-    for count in 1..steps.size {
-      expect Kind.from_name(steps[..count].join("_then_")) is not none
-    }
-  }
+  expect Opcode.all.all(opcode => plain_kind(Op { opcode }).name == opcode.name)
+  expect Kind.all.all(kind => kind_of(kind.first, none) is not none)
 }
 
 test "the end of a counted loop is one turn, and a handler can return into the middle of it" {

@@ -2,517 +2,597 @@
 
 part of cursor
 
-pub type Kind =
-  | add
-  | subtract
-  | multiply
-  | divide
-  | less
-  | equal
-  | get_field
-  | set_field
-  | raw_add
-  | raw_subtract
-  | raw_multiply
-  | raw_multiply_high
-  | raw_divide
-  | raw_and
-  | raw_or
-  | raw_xor
-  | raw_shift_left
-  | raw_shift_right
-  | raw_less
-  | raw_below
-  | raw_equal
-  | move
-  | tag_of
-  | retag
-  | new_record
-  | output
-  | jump_if
-  | jump_unless
-  | resume
-  | constant
-  | jump
-  | halt
-  | abort
-  | chained_add
-  | chained_subtract
-  | chained_multiply
-  | chained_divide
-  | chained_less
-  | chained_equal
-  | chained_get_field
-  | chained_set_field
-  | chained_raw_add
-  | chained_raw_subtract
-  | chained_raw_multiply
-  | chained_raw_multiply_high
-  | chained_raw_divide
-  | chained_raw_and
-  | chained_raw_or
-  | chained_raw_xor
-  | chained_raw_shift_left
-  | chained_raw_shift_right
-  | chained_raw_less
-  | chained_raw_below
-  | chained_raw_equal
-  | chained_move
-  | chained_tag_of
-  | chained_retag
-  | chained_new_record
-  | chained_output
-  | chained_jump_if
-  | chained_jump_unless
-  | chained_resume
-  | jump_if_less
-  | jump_unless_less
-  | jump_if_equal
-  | jump_unless_equal
-  | get_field_twice
-  | set_field_twice
-  | end_leaf
-  | chained_jump_if_less
-  | chained_jump_unless_less
-  | chained_jump_if_equal
-  | chained_jump_unless_equal
-  | chained_get_field_twice
-  | chained_set_field_twice
-  | chained_end_leaf
-  | raw_add_then_chained_end_leaf
-  | raw_subtract_then_chained_end_leaf
-  | raw_multiply_then_chained_end_leaf
-  | raw_and_then_chained_end_leaf
-  | raw_xor_then_chained_end_leaf
-  | raw_less_then_chained_end_leaf
-  | raw_equal_then_chained_end_leaf
-  | retag_then_chained_end_leaf
-  | chained_raw_add_then_chained_end_leaf
-  | chained_raw_subtract_then_chained_end_leaf
-  | chained_raw_multiply_then_chained_end_leaf
-  | chained_raw_and_then_chained_end_leaf
-  | chained_raw_xor_then_chained_end_leaf
-  | chained_raw_less_then_chained_end_leaf
-  | chained_raw_equal_then_chained_end_leaf
-  | chained_retag_then_chained_end_leaf
-  | add_then_add
-  | add_then_subtract
-  | add_then_multiply
-  | add_then_raw_add
-  | add_then_raw_multiply
-  | add_then_raw_and
-  | add_then_raw_xor
-  | add_then_raw_shift_right
-  | add_then_chained_add
-  | add_then_chained_subtract
-  | add_then_chained_multiply
-  | add_then_chained_raw_add
-  | add_then_chained_raw_multiply
-  | add_then_chained_raw_and
-  | add_then_chained_raw_xor
-  | add_then_chained_raw_shift_right
-  | subtract_then_add
-  | subtract_then_subtract
-  | subtract_then_multiply
-  | subtract_then_raw_add
-  | subtract_then_raw_multiply
-  | subtract_then_raw_and
-  | subtract_then_raw_xor
-  | subtract_then_raw_shift_right
-  | subtract_then_chained_add
-  | subtract_then_chained_subtract
-  | subtract_then_chained_multiply
-  | subtract_then_chained_raw_add
-  | subtract_then_chained_raw_multiply
-  | subtract_then_chained_raw_and
-  | subtract_then_chained_raw_xor
-  | subtract_then_chained_raw_shift_right
-  | multiply_then_add
-  | multiply_then_subtract
-  | multiply_then_multiply
-  | multiply_then_raw_add
-  | multiply_then_raw_multiply
-  | multiply_then_raw_and
-  | multiply_then_raw_xor
-  | multiply_then_raw_shift_right
-  | multiply_then_chained_add
-  | multiply_then_chained_subtract
-  | multiply_then_chained_multiply
-  | multiply_then_chained_raw_add
-  | multiply_then_chained_raw_multiply
-  | multiply_then_chained_raw_and
-  | multiply_then_chained_raw_xor
-  | multiply_then_chained_raw_shift_right
-  | raw_add_then_add
-  | raw_add_then_subtract
-  | raw_add_then_multiply
-  | raw_add_then_raw_add
-  | raw_add_then_raw_multiply
-  | raw_add_then_raw_and
-  | raw_add_then_raw_xor
-  | raw_add_then_raw_shift_right
-  | raw_add_then_chained_add
-  | raw_add_then_chained_subtract
-  | raw_add_then_chained_multiply
-  | raw_add_then_chained_raw_add
-  | raw_add_then_chained_raw_multiply
-  | raw_add_then_chained_raw_and
-  | raw_add_then_chained_raw_xor
-  | raw_add_then_chained_raw_shift_right
-  | raw_multiply_then_add
-  | raw_multiply_then_subtract
-  | raw_multiply_then_multiply
-  | raw_multiply_then_raw_add
-  | raw_multiply_then_raw_multiply
-  | raw_multiply_then_raw_and
-  | raw_multiply_then_raw_xor
-  | raw_multiply_then_raw_shift_right
-  | raw_multiply_then_chained_add
-  | raw_multiply_then_chained_subtract
-  | raw_multiply_then_chained_multiply
-  | raw_multiply_then_chained_raw_add
-  | raw_multiply_then_chained_raw_multiply
-  | raw_multiply_then_chained_raw_and
-  | raw_multiply_then_chained_raw_xor
-  | raw_multiply_then_chained_raw_shift_right
-  | raw_and_then_add
-  | raw_and_then_subtract
-  | raw_and_then_multiply
-  | raw_and_then_raw_add
-  | raw_and_then_raw_multiply
-  | raw_and_then_raw_and
-  | raw_and_then_raw_xor
-  | raw_and_then_raw_shift_right
-  | raw_and_then_chained_add
-  | raw_and_then_chained_subtract
-  | raw_and_then_chained_multiply
-  | raw_and_then_chained_raw_add
-  | raw_and_then_chained_raw_multiply
-  | raw_and_then_chained_raw_and
-  | raw_and_then_chained_raw_xor
-  | raw_and_then_chained_raw_shift_right
-  | raw_xor_then_add
-  | raw_xor_then_subtract
-  | raw_xor_then_multiply
-  | raw_xor_then_raw_add
-  | raw_xor_then_raw_multiply
-  | raw_xor_then_raw_and
-  | raw_xor_then_raw_xor
-  | raw_xor_then_raw_shift_right
-  | raw_xor_then_chained_add
-  | raw_xor_then_chained_subtract
-  | raw_xor_then_chained_multiply
-  | raw_xor_then_chained_raw_add
-  | raw_xor_then_chained_raw_multiply
-  | raw_xor_then_chained_raw_and
-  | raw_xor_then_chained_raw_xor
-  | raw_xor_then_chained_raw_shift_right
-  | raw_shift_right_then_add
-  | raw_shift_right_then_subtract
-  | raw_shift_right_then_multiply
-  | raw_shift_right_then_raw_add
-  | raw_shift_right_then_raw_multiply
-  | raw_shift_right_then_raw_and
-  | raw_shift_right_then_raw_xor
-  | raw_shift_right_then_raw_shift_right
-  | raw_shift_right_then_chained_add
-  | raw_shift_right_then_chained_subtract
-  | raw_shift_right_then_chained_multiply
-  | raw_shift_right_then_chained_raw_add
-  | raw_shift_right_then_chained_raw_multiply
-  | raw_shift_right_then_chained_raw_and
-  | raw_shift_right_then_chained_raw_xor
-  | raw_shift_right_then_chained_raw_shift_right
-  | chained_add_then_add
-  | chained_add_then_subtract
-  | chained_add_then_multiply
-  | chained_add_then_raw_add
-  | chained_add_then_raw_multiply
-  | chained_add_then_raw_and
-  | chained_add_then_raw_xor
-  | chained_add_then_raw_shift_right
-  | chained_add_then_chained_add
-  | chained_add_then_chained_subtract
-  | chained_add_then_chained_multiply
-  | chained_add_then_chained_raw_add
-  | chained_add_then_chained_raw_multiply
-  | chained_add_then_chained_raw_and
-  | chained_add_then_chained_raw_xor
-  | chained_add_then_chained_raw_shift_right
-  | chained_subtract_then_add
-  | chained_subtract_then_subtract
-  | chained_subtract_then_multiply
-  | chained_subtract_then_raw_add
-  | chained_subtract_then_raw_multiply
-  | chained_subtract_then_raw_and
-  | chained_subtract_then_raw_xor
-  | chained_subtract_then_raw_shift_right
-  | chained_subtract_then_chained_add
-  | chained_subtract_then_chained_subtract
-  | chained_subtract_then_chained_multiply
-  | chained_subtract_then_chained_raw_add
-  | chained_subtract_then_chained_raw_multiply
-  | chained_subtract_then_chained_raw_and
-  | chained_subtract_then_chained_raw_xor
-  | chained_subtract_then_chained_raw_shift_right
-  | chained_multiply_then_add
-  | chained_multiply_then_subtract
-  | chained_multiply_then_multiply
-  | chained_multiply_then_raw_add
-  | chained_multiply_then_raw_multiply
-  | chained_multiply_then_raw_and
-  | chained_multiply_then_raw_xor
-  | chained_multiply_then_raw_shift_right
-  | chained_multiply_then_chained_add
-  | chained_multiply_then_chained_subtract
-  | chained_multiply_then_chained_multiply
-  | chained_multiply_then_chained_raw_add
-  | chained_multiply_then_chained_raw_multiply
-  | chained_multiply_then_chained_raw_and
-  | chained_multiply_then_chained_raw_xor
-  | chained_multiply_then_chained_raw_shift_right
-  | chained_raw_add_then_add
-  | chained_raw_add_then_subtract
-  | chained_raw_add_then_multiply
-  | chained_raw_add_then_raw_add
-  | chained_raw_add_then_raw_multiply
-  | chained_raw_add_then_raw_and
-  | chained_raw_add_then_raw_xor
-  | chained_raw_add_then_raw_shift_right
-  | chained_raw_add_then_chained_add
-  | chained_raw_add_then_chained_subtract
-  | chained_raw_add_then_chained_multiply
-  | chained_raw_add_then_chained_raw_add
-  | chained_raw_add_then_chained_raw_multiply
-  | chained_raw_add_then_chained_raw_and
-  | chained_raw_add_then_chained_raw_xor
-  | chained_raw_add_then_chained_raw_shift_right
-  | chained_raw_multiply_then_add
-  | chained_raw_multiply_then_subtract
-  | chained_raw_multiply_then_multiply
-  | chained_raw_multiply_then_raw_add
-  | chained_raw_multiply_then_raw_multiply
-  | chained_raw_multiply_then_raw_and
-  | chained_raw_multiply_then_raw_xor
-  | chained_raw_multiply_then_raw_shift_right
-  | chained_raw_multiply_then_chained_add
-  | chained_raw_multiply_then_chained_subtract
-  | chained_raw_multiply_then_chained_multiply
-  | chained_raw_multiply_then_chained_raw_add
-  | chained_raw_multiply_then_chained_raw_multiply
-  | chained_raw_multiply_then_chained_raw_and
-  | chained_raw_multiply_then_chained_raw_xor
-  | chained_raw_multiply_then_chained_raw_shift_right
-  | chained_raw_and_then_add
-  | chained_raw_and_then_subtract
-  | chained_raw_and_then_multiply
-  | chained_raw_and_then_raw_add
-  | chained_raw_and_then_raw_multiply
-  | chained_raw_and_then_raw_and
-  | chained_raw_and_then_raw_xor
-  | chained_raw_and_then_raw_shift_right
-  | chained_raw_and_then_chained_add
-  | chained_raw_and_then_chained_subtract
-  | chained_raw_and_then_chained_multiply
-  | chained_raw_and_then_chained_raw_add
-  | chained_raw_and_then_chained_raw_multiply
-  | chained_raw_and_then_chained_raw_and
-  | chained_raw_and_then_chained_raw_xor
-  | chained_raw_and_then_chained_raw_shift_right
-  | chained_raw_xor_then_add
-  | chained_raw_xor_then_subtract
-  | chained_raw_xor_then_multiply
-  | chained_raw_xor_then_raw_add
-  | chained_raw_xor_then_raw_multiply
-  | chained_raw_xor_then_raw_and
-  | chained_raw_xor_then_raw_xor
-  | chained_raw_xor_then_raw_shift_right
-  | chained_raw_xor_then_chained_add
-  | chained_raw_xor_then_chained_subtract
-  | chained_raw_xor_then_chained_multiply
-  | chained_raw_xor_then_chained_raw_add
-  | chained_raw_xor_then_chained_raw_multiply
-  | chained_raw_xor_then_chained_raw_and
-  | chained_raw_xor_then_chained_raw_xor
-  | chained_raw_xor_then_chained_raw_shift_right
-  | chained_raw_shift_right_then_add
-  | chained_raw_shift_right_then_subtract
-  | chained_raw_shift_right_then_multiply
-  | chained_raw_shift_right_then_raw_add
-  | chained_raw_shift_right_then_raw_multiply
-  | chained_raw_shift_right_then_raw_and
-  | chained_raw_shift_right_then_raw_xor
-  | chained_raw_shift_right_then_raw_shift_right
-  | chained_raw_shift_right_then_chained_add
-  | chained_raw_shift_right_then_chained_subtract
-  | chained_raw_shift_right_then_chained_multiply
-  | chained_raw_shift_right_then_chained_raw_add
-  | chained_raw_shift_right_then_chained_raw_multiply
-  | chained_raw_shift_right_then_chained_raw_and
-  | chained_raw_shift_right_then_chained_raw_xor
-  | chained_raw_shift_right_then_chained_raw_shift_right
-  | add_then_jump
-  | add_then_jump_if
-  | add_then_jump_unless
-  | add_then_chained_jump_if
-  | add_then_chained_jump_unless
-  | subtract_then_jump
-  | subtract_then_jump_if
-  | subtract_then_jump_unless
-  | subtract_then_chained_jump_if
-  | subtract_then_chained_jump_unless
-  | multiply_then_jump
-  | multiply_then_jump_if
-  | multiply_then_jump_unless
-  | multiply_then_chained_jump_if
-  | multiply_then_chained_jump_unless
-  | raw_add_then_jump
-  | raw_add_then_jump_if
-  | raw_add_then_jump_unless
-  | raw_add_then_chained_jump_if
-  | raw_add_then_chained_jump_unless
-  | raw_multiply_then_jump
-  | raw_multiply_then_jump_if
-  | raw_multiply_then_jump_unless
-  | raw_multiply_then_chained_jump_if
-  | raw_multiply_then_chained_jump_unless
-  | raw_and_then_jump
-  | raw_and_then_jump_if
-  | raw_and_then_jump_unless
-  | raw_and_then_chained_jump_if
-  | raw_and_then_chained_jump_unless
-  | raw_xor_then_jump
-  | raw_xor_then_jump_if
-  | raw_xor_then_jump_unless
-  | raw_xor_then_chained_jump_if
-  | raw_xor_then_chained_jump_unless
-  | raw_shift_right_then_jump
-  | raw_shift_right_then_jump_if
-  | raw_shift_right_then_jump_unless
-  | raw_shift_right_then_chained_jump_if
-  | raw_shift_right_then_chained_jump_unless
-  | chained_add_then_jump
-  | chained_add_then_jump_if
-  | chained_add_then_jump_unless
-  | chained_add_then_chained_jump_if
-  | chained_add_then_chained_jump_unless
-  | chained_subtract_then_jump
-  | chained_subtract_then_jump_if
-  | chained_subtract_then_jump_unless
-  | chained_subtract_then_chained_jump_if
-  | chained_subtract_then_chained_jump_unless
-  | chained_multiply_then_jump
-  | chained_multiply_then_jump_if
-  | chained_multiply_then_jump_unless
-  | chained_multiply_then_chained_jump_if
-  | chained_multiply_then_chained_jump_unless
-  | chained_raw_add_then_jump
-  | chained_raw_add_then_jump_if
-  | chained_raw_add_then_jump_unless
-  | chained_raw_add_then_chained_jump_if
-  | chained_raw_add_then_chained_jump_unless
-  | chained_raw_multiply_then_jump
-  | chained_raw_multiply_then_jump_if
-  | chained_raw_multiply_then_jump_unless
-  | chained_raw_multiply_then_chained_jump_if
-  | chained_raw_multiply_then_chained_jump_unless
-  | chained_raw_and_then_jump
-  | chained_raw_and_then_jump_if
-  | chained_raw_and_then_jump_unless
-  | chained_raw_and_then_chained_jump_if
-  | chained_raw_and_then_chained_jump_unless
-  | chained_raw_xor_then_jump
-  | chained_raw_xor_then_jump_if
-  | chained_raw_xor_then_jump_unless
-  | chained_raw_xor_then_chained_jump_if
-  | chained_raw_xor_then_chained_jump_unless
-  | chained_raw_shift_right_then_jump
-  | chained_raw_shift_right_then_jump_if
-  | chained_raw_shift_right_then_jump_unless
-  | chained_raw_shift_right_then_chained_jump_if
-  | chained_raw_shift_right_then_chained_jump_unless
-  | get_field_then_jump
-  | get_field_then_jump_if
-  | get_field_then_jump_unless
-  | get_field_then_chained_jump_if
-  | get_field_then_chained_jump_unless
-  | set_field_then_jump
-  | set_field_then_jump_if
-  | set_field_then_jump_unless
-  | set_field_then_chained_jump_if
-  | set_field_then_chained_jump_unless
-  | add_then_jump_if_less
-  | add_then_jump_unless_less
-  | add_then_jump_if_equal
-  | add_then_jump_unless_equal
-  | add_then_chained_jump_if_less
-  | add_then_chained_jump_unless_less
-  | add_then_chained_jump_if_equal
-  | add_then_chained_jump_unless_equal
-  | subtract_then_jump_if_less
-  | subtract_then_jump_unless_less
-  | subtract_then_jump_if_equal
-  | subtract_then_jump_unless_equal
-  | subtract_then_chained_jump_if_less
-  | subtract_then_chained_jump_unless_less
-  | subtract_then_chained_jump_if_equal
-  | subtract_then_chained_jump_unless_equal
-  | get_field_then_jump_if_less
-  | get_field_then_jump_unless_less
-  | get_field_then_jump_if_equal
-  | get_field_then_jump_unless_equal
-  | get_field_then_chained_jump_if_less
-  | get_field_then_chained_jump_unless_less
-  | get_field_then_chained_jump_if_equal
-  | get_field_then_chained_jump_unless_equal
-  | get_field_then_chained_add
-  | get_field_then_chained_subtract
-  | get_field_then_chained_multiply
-  | get_field_then_chained_raw_add
-  | get_field_then_chained_raw_multiply
-  | get_field_then_chained_raw_and
-  | get_field_then_chained_raw_xor
-  | get_field_then_chained_raw_shift_right
-  | get_field_then_get_field
-  | get_field_then_set_field
-  | get_field_then_add
-  | set_field_then_get_field
-  | set_field_then_set_field
-  | set_field_then_add
-  | add_then_get_field
-  | add_then_set_field
-  | subtract_then_get_field
-  | subtract_then_set_field
-  | raw_and_then_get_field
-  | raw_and_then_set_field
-  | retag_then_chained_get_field
-  | retag_then_chained_get_field_twice
-  | retag_then_chained_resume
-  | chained_retag_then_chained_get_field
-  | chained_retag_then_chained_get_field_twice
-  | chained_retag_then_chained_resume
-  | new_record_then_chained_set_field
-  | new_record_then_chained_set_field_twice
-  | raw_less_then_chained_jump_if
-  | raw_less_then_chained_jump_unless
-  | raw_below_then_chained_jump_if
-  | raw_below_then_chained_jump_unless
-  | raw_equal_then_chained_jump_if
-  | raw_equal_then_chained_jump_unless
-  | chained_raw_less_then_chained_jump_if
-  | chained_raw_less_then_chained_jump_unless
-  | chained_raw_below_then_chained_jump_if
-  | chained_raw_below_then_chained_jump_unless
-  | chained_raw_equal_then_chained_jump_if
-  | chained_raw_equal_then_chained_jump_unless
-  | move_then_move
-  | move_then_add
-  | move_then_subtract
-  | move_then_jump
-  | raw_multiply_then_raw_multiply_high
-  | chained_raw_multiply_then_raw_multiply_high
-  | raw_add_then_chained_raw_below
-  | chained_raw_add_then_chained_raw_below
+pub table Step              | opcode: Opcode     | form: Form          | is_chained: Bool {
+  add                       | :add               | :single             | false
+  subtract                  | :subtract          | :single             | false
+  multiply                  | :multiply          | :single             | false
+  divide                    | :divide            | :single             | false
+  less                      | :less              | :single             | false
+  equal                     | :equal             | :single             | false
+  get_field                 | :get_field         | :single             | false
+  set_field                 | :set_field         | :single             | false
+  raw_add                   | :raw_add           | :single             | false
+  raw_subtract              | :raw_subtract      | :single             | false
+  raw_multiply              | :raw_multiply      | :single             | false
+  raw_multiply_high         | :raw_multiply_high | :single             | false
+  raw_divide                | :raw_divide        | :single             | false
+  raw_and                   | :raw_and           | :single             | false
+  raw_or                    | :raw_or            | :single             | false
+  raw_xor                   | :raw_xor           | :single             | false
+  raw_shift_left            | :raw_shift_left    | :single             | false
+  raw_shift_right           | :raw_shift_right   | :single             | false
+  raw_less                  | :raw_less          | :single             | false
+  raw_below                 | :raw_below         | :single             | false
+  raw_equal                 | :raw_equal         | :single             | false
+  constant                  | :constant          | :single             | false
+  move                      | :move              | :single             | false
+  tag_of                    | :tag_of            | :single             | false
+  retag                     | :retag             | :single             | false
+  new_record                | :new_record        | :single             | false
+  output                    | :output            | :single             | false
+  jump                      | :jump              | :single             | false
+  jump_if                   | :jump_if           | :single             | false
+  jump_unless               | :jump_unless       | :single             | false
+  halt                      | :halt              | :single             | false
+  abort                     | :abort             | :single             | false
+  resume                    | :resume            | :single             | false
+  chained_add               | :add               | :single             | true
+  chained_subtract          | :subtract          | :single             | true
+  chained_multiply          | :multiply          | :single             | true
+  chained_divide            | :divide            | :single             | true
+  chained_less              | :less              | :single             | true
+  chained_equal             | :equal             | :single             | true
+  chained_get_field         | :get_field         | :single             | true
+  chained_set_field         | :set_field         | :single             | true
+  chained_raw_add           | :raw_add           | :single             | true
+  chained_raw_subtract      | :raw_subtract      | :single             | true
+  chained_raw_multiply      | :raw_multiply      | :single             | true
+  chained_raw_multiply_high | :raw_multiply_high | :single             | true
+  chained_raw_divide        | :raw_divide        | :single             | true
+  chained_raw_and           | :raw_and           | :single             | true
+  chained_raw_or            | :raw_or            | :single             | true
+  chained_raw_xor           | :raw_xor           | :single             | true
+  chained_raw_shift_left    | :raw_shift_left    | :single             | true
+  chained_raw_shift_right   | :raw_shift_right   | :single             | true
+  chained_raw_less          | :raw_less          | :single             | true
+  chained_raw_below         | :raw_below         | :single             | true
+  chained_raw_equal         | :raw_equal         | :single             | true
+  chained_move              | :move              | :single             | true
+  chained_tag_of            | :tag_of            | :single             | true
+  chained_retag             | :retag             | :single             | true
+  chained_new_record        | :new_record        | :single             | true
+  chained_output            | :output            | :single             | true
+  chained_jump_if           | :jump_if           | :single             | true
+  chained_jump_unless       | :jump_unless       | :single             | true
+  chained_resume            | :resume            | :single             | true
+  jump_if_less              | :less              | :before_jump_if     | false
+  jump_unless_less          | :less              | :before_jump_unless | false
+  jump_if_equal             | :equal             | :before_jump_if     | false
+  jump_unless_equal         | :equal             | :before_jump_unless | false
+  get_field_twice           | :get_field         | :twice              | false
+  set_field_twice           | :set_field         | :twice              | false
+  end_leaf                  | :resume            | :leaf_end           | false
+  chained_jump_if_less      | :less              | :before_jump_if     | true
+  chained_jump_unless_less  | :less              | :before_jump_unless | true
+  chained_jump_if_equal     | :equal             | :before_jump_if     | true
+  chained_jump_unless_equal | :equal             | :before_jump_unless | true
+  chained_get_field_twice   | :get_field         | :twice              | true
+  chained_set_field_twice   | :set_field         | :twice              | true
+  chained_end_leaf          | :resume            | :leaf_end           | true
+}
+
+pub table Kind                                | first: Step                       | second: Step? {
+  add                                         | :add                              | none
+  subtract                                    | :subtract                         | none
+  multiply                                    | :multiply                         | none
+  divide                                      | :divide                           | none
+  less                                        | :less                             | none
+  equal                                       | :equal                            | none
+  get_field                                   | :get_field                        | none
+  set_field                                   | :set_field                        | none
+  raw_add                                     | :raw_add                          | none
+  raw_subtract                                | :raw_subtract                     | none
+  raw_multiply                                | :raw_multiply                     | none
+  raw_multiply_high                           | :raw_multiply_high                | none
+  raw_divide                                  | :raw_divide                       | none
+  raw_and                                     | :raw_and                          | none
+  raw_or                                      | :raw_or                           | none
+  raw_xor                                     | :raw_xor                          | none
+  raw_shift_left                              | :raw_shift_left                   | none
+  raw_shift_right                             | :raw_shift_right                  | none
+  raw_less                                    | :raw_less                         | none
+  raw_below                                   | :raw_below                        | none
+  raw_equal                                   | :raw_equal                        | none
+  constant                                    | :constant                         | none
+  move                                        | :move                             | none
+  tag_of                                      | :tag_of                           | none
+  retag                                       | :retag                            | none
+  new_record                                  | :new_record                       | none
+  output                                      | :output                           | none
+  jump                                        | :jump                             | none
+  jump_if                                     | :jump_if                          | none
+  jump_unless                                 | :jump_unless                      | none
+  halt                                        | :halt                             | none
+  abort                                       | :abort                            | none
+  resume                                      | :resume                           | none
+  chained_add                                 | :chained_add                      | none
+  chained_subtract                            | :chained_subtract                 | none
+  chained_multiply                            | :chained_multiply                 | none
+  chained_divide                              | :chained_divide                   | none
+  chained_less                                | :chained_less                     | none
+  chained_equal                               | :chained_equal                    | none
+  chained_get_field                           | :chained_get_field                | none
+  chained_set_field                           | :chained_set_field                | none
+  chained_raw_add                             | :chained_raw_add                  | none
+  chained_raw_subtract                        | :chained_raw_subtract             | none
+  chained_raw_multiply                        | :chained_raw_multiply             | none
+  chained_raw_multiply_high                   | :chained_raw_multiply_high        | none
+  chained_raw_divide                          | :chained_raw_divide               | none
+  chained_raw_and                             | :chained_raw_and                  | none
+  chained_raw_or                              | :chained_raw_or                   | none
+  chained_raw_xor                             | :chained_raw_xor                  | none
+  chained_raw_shift_left                      | :chained_raw_shift_left           | none
+  chained_raw_shift_right                     | :chained_raw_shift_right          | none
+  chained_raw_less                            | :chained_raw_less                 | none
+  chained_raw_below                           | :chained_raw_below                | none
+  chained_raw_equal                           | :chained_raw_equal                | none
+  chained_move                                | :chained_move                     | none
+  chained_tag_of                              | :chained_tag_of                   | none
+  chained_retag                               | :chained_retag                    | none
+  chained_new_record                          | :chained_new_record               | none
+  chained_output                              | :chained_output                   | none
+  chained_jump_if                             | :chained_jump_if                  | none
+  chained_jump_unless                         | :chained_jump_unless              | none
+  chained_resume                              | :chained_resume                   | none
+  jump_if_less                                | :jump_if_less                     | none
+  jump_unless_less                            | :jump_unless_less                 | none
+  jump_if_equal                               | :jump_if_equal                    | none
+  jump_unless_equal                           | :jump_unless_equal                | none
+  get_field_twice                             | :get_field_twice                  | none
+  set_field_twice                             | :set_field_twice                  | none
+  end_leaf                                    | :end_leaf                         | none
+  chained_jump_if_less                        | :chained_jump_if_less             | none
+  chained_jump_unless_less                    | :chained_jump_unless_less         | none
+  chained_jump_if_equal                       | :chained_jump_if_equal            | none
+  chained_jump_unless_equal                   | :chained_jump_unless_equal        | none
+  chained_get_field_twice                     | :chained_get_field_twice          | none
+  chained_set_field_twice                     | :chained_set_field_twice          | none
+  chained_end_leaf                            | :chained_end_leaf                 | none
+  raw_add_then_chained_end_leaf               | :raw_add                          | :chained_end_leaf
+  raw_subtract_then_chained_end_leaf          | :raw_subtract                     | :chained_end_leaf
+  raw_multiply_then_chained_end_leaf          | :raw_multiply                     | :chained_end_leaf
+  raw_and_then_chained_end_leaf               | :raw_and                          | :chained_end_leaf
+  raw_xor_then_chained_end_leaf               | :raw_xor                          | :chained_end_leaf
+  raw_less_then_chained_end_leaf              | :raw_less                         | :chained_end_leaf
+  raw_equal_then_chained_end_leaf             | :raw_equal                        | :chained_end_leaf
+  retag_then_chained_end_leaf                 | :retag                            | :chained_end_leaf
+  chained_raw_add_then_chained_end_leaf       | :chained_raw_add                  | :chained_end_leaf
+  chained_raw_subtract_then_chained_end_leaf  | :chained_raw_subtract             | :chained_end_leaf
+  chained_raw_multiply_then_chained_end_leaf  | :chained_raw_multiply             | :chained_end_leaf
+  chained_raw_and_then_chained_end_leaf       | :chained_raw_and                  | :chained_end_leaf
+  chained_raw_xor_then_chained_end_leaf       | :chained_raw_xor                  | :chained_end_leaf
+  chained_raw_less_then_chained_end_leaf      | :chained_raw_less                 | :chained_end_leaf
+  chained_raw_equal_then_chained_end_leaf     | :chained_raw_equal                | :chained_end_leaf
+  chained_retag_then_chained_end_leaf         | :chained_retag                    | :chained_end_leaf
+  add_then_add                                | :add                              | :add
+  add_then_subtract                           | :add                              | :subtract
+  add_then_multiply                           | :add                              | :multiply
+  add_then_raw_add                            | :add                              | :raw_add
+  add_then_raw_multiply                       | :add                              | :raw_multiply
+  add_then_raw_and                            | :add                              | :raw_and
+  add_then_raw_xor                            | :add                              | :raw_xor
+  add_then_raw_shift_right                    | :add                              | :raw_shift_right
+  add_then_chained_add                        | :add                              | :chained_add
+  add_then_chained_subtract                   | :add                              | :chained_subtract
+  add_then_chained_multiply                   | :add                              | :chained_multiply
+  add_then_chained_raw_add                    | :add                              | :chained_raw_add
+  add_then_chained_raw_multiply               | :add                              | :chained_raw_multiply
+  add_then_chained_raw_and                    | :add                              | :chained_raw_and
+  add_then_chained_raw_xor                    | :add                              | :chained_raw_xor
+  add_then_chained_raw_shift_right            | :add                              | :chained_raw_shift_right
+  subtract_then_add                           | :subtract                         | :add
+  subtract_then_subtract                      | :subtract                         | :subtract
+  subtract_then_multiply                      | :subtract                         | :multiply
+  subtract_then_raw_add                       | :subtract                         | :raw_add
+  subtract_then_raw_multiply                  | :subtract                         | :raw_multiply
+  subtract_then_raw_and                       | :subtract                         | :raw_and
+  subtract_then_raw_xor                       | :subtract                         | :raw_xor
+  subtract_then_raw_shift_right               | :subtract                         | :raw_shift_right
+  subtract_then_chained_add                   | :subtract                         | :chained_add
+  subtract_then_chained_subtract              | :subtract                         | :chained_subtract
+  subtract_then_chained_multiply              | :subtract                         | :chained_multiply
+  subtract_then_chained_raw_add               | :subtract                         | :chained_raw_add
+  subtract_then_chained_raw_multiply          | :subtract                         | :chained_raw_multiply
+  subtract_then_chained_raw_and               | :subtract                         | :chained_raw_and
+  subtract_then_chained_raw_xor               | :subtract                         | :chained_raw_xor
+  subtract_then_chained_raw_shift_right       | :subtract                         | :chained_raw_shift_right
+  multiply_then_add                           | :multiply                         | :add
+  multiply_then_subtract                      | :multiply                         | :subtract
+  multiply_then_multiply                      | :multiply                         | :multiply
+  multiply_then_raw_add                       | :multiply                         | :raw_add
+  multiply_then_raw_multiply                  | :multiply                         | :raw_multiply
+  multiply_then_raw_and                       | :multiply                         | :raw_and
+  multiply_then_raw_xor                       | :multiply                         | :raw_xor
+  multiply_then_raw_shift_right               | :multiply                         | :raw_shift_right
+  multiply_then_chained_add                   | :multiply                         | :chained_add
+  multiply_then_chained_subtract              | :multiply                         | :chained_subtract
+  multiply_then_chained_multiply              | :multiply                         | :chained_multiply
+  multiply_then_chained_raw_add               | :multiply                         | :chained_raw_add
+  multiply_then_chained_raw_multiply          | :multiply                         | :chained_raw_multiply
+  multiply_then_chained_raw_and               | :multiply                         | :chained_raw_and
+  multiply_then_chained_raw_xor               | :multiply                         | :chained_raw_xor
+  multiply_then_chained_raw_shift_right       | :multiply                         | :chained_raw_shift_right
+  raw_add_then_add                            | :raw_add                          | :add
+  raw_add_then_subtract                       | :raw_add                          | :subtract
+  raw_add_then_multiply                       | :raw_add                          | :multiply
+  raw_add_then_raw_add                        | :raw_add                          | :raw_add
+  raw_add_then_raw_multiply                   | :raw_add                          | :raw_multiply
+  raw_add_then_raw_and                        | :raw_add                          | :raw_and
+  raw_add_then_raw_xor                        | :raw_add                          | :raw_xor
+  raw_add_then_raw_shift_right                | :raw_add                          | :raw_shift_right
+  raw_add_then_chained_add                    | :raw_add                          | :chained_add
+  raw_add_then_chained_subtract               | :raw_add                          | :chained_subtract
+  raw_add_then_chained_multiply               | :raw_add                          | :chained_multiply
+  raw_add_then_chained_raw_add                | :raw_add                          | :chained_raw_add
+  raw_add_then_chained_raw_multiply           | :raw_add                          | :chained_raw_multiply
+  raw_add_then_chained_raw_and                | :raw_add                          | :chained_raw_and
+  raw_add_then_chained_raw_xor                | :raw_add                          | :chained_raw_xor
+  raw_add_then_chained_raw_shift_right        | :raw_add                          | :chained_raw_shift_right
+  raw_multiply_then_add                       | :raw_multiply                     | :add
+  raw_multiply_then_subtract                  | :raw_multiply                     | :subtract
+  raw_multiply_then_multiply                  | :raw_multiply                     | :multiply
+  raw_multiply_then_raw_add                   | :raw_multiply                     | :raw_add
+  raw_multiply_then_raw_multiply              | :raw_multiply                     | :raw_multiply
+  raw_multiply_then_raw_and                   | :raw_multiply                     | :raw_and
+  raw_multiply_then_raw_xor                   | :raw_multiply                     | :raw_xor
+  raw_multiply_then_raw_shift_right           | :raw_multiply                     | :raw_shift_right
+  raw_multiply_then_chained_add               | :raw_multiply                     | :chained_add
+  raw_multiply_then_chained_subtract          | :raw_multiply                     | :chained_subtract
+  raw_multiply_then_chained_multiply          | :raw_multiply                     | :chained_multiply
+  raw_multiply_then_chained_raw_add           | :raw_multiply                     | :chained_raw_add
+  raw_multiply_then_chained_raw_multiply      | :raw_multiply                     | :chained_raw_multiply
+  raw_multiply_then_chained_raw_and           | :raw_multiply                     | :chained_raw_and
+  raw_multiply_then_chained_raw_xor           | :raw_multiply                     | :chained_raw_xor
+  raw_multiply_then_chained_raw_shift_right   | :raw_multiply                     | :chained_raw_shift_right
+  raw_and_then_add                            | :raw_and                          | :add
+  raw_and_then_subtract                       | :raw_and                          | :subtract
+  raw_and_then_multiply                       | :raw_and                          | :multiply
+  raw_and_then_raw_add                        | :raw_and                          | :raw_add
+  raw_and_then_raw_multiply                   | :raw_and                          | :raw_multiply
+  raw_and_then_raw_and                        | :raw_and                          | :raw_and
+  raw_and_then_raw_xor                        | :raw_and                          | :raw_xor
+  raw_and_then_raw_shift_right                | :raw_and                          | :raw_shift_right
+  raw_and_then_chained_add                    | :raw_and                          | :chained_add
+  raw_and_then_chained_subtract               | :raw_and                          | :chained_subtract
+  raw_and_then_chained_multiply               | :raw_and                          | :chained_multiply
+  raw_and_then_chained_raw_add                | :raw_and                          | :chained_raw_add
+  raw_and_then_chained_raw_multiply           | :raw_and                          | :chained_raw_multiply
+  raw_and_then_chained_raw_and                | :raw_and                          | :chained_raw_and
+  raw_and_then_chained_raw_xor                | :raw_and                          | :chained_raw_xor
+  raw_and_then_chained_raw_shift_right        | :raw_and                          | :chained_raw_shift_right
+  raw_xor_then_add                            | :raw_xor                          | :add
+  raw_xor_then_subtract                       | :raw_xor                          | :subtract
+  raw_xor_then_multiply                       | :raw_xor                          | :multiply
+  raw_xor_then_raw_add                        | :raw_xor                          | :raw_add
+  raw_xor_then_raw_multiply                   | :raw_xor                          | :raw_multiply
+  raw_xor_then_raw_and                        | :raw_xor                          | :raw_and
+  raw_xor_then_raw_xor                        | :raw_xor                          | :raw_xor
+  raw_xor_then_raw_shift_right                | :raw_xor                          | :raw_shift_right
+  raw_xor_then_chained_add                    | :raw_xor                          | :chained_add
+  raw_xor_then_chained_subtract               | :raw_xor                          | :chained_subtract
+  raw_xor_then_chained_multiply               | :raw_xor                          | :chained_multiply
+  raw_xor_then_chained_raw_add                | :raw_xor                          | :chained_raw_add
+  raw_xor_then_chained_raw_multiply           | :raw_xor                          | :chained_raw_multiply
+  raw_xor_then_chained_raw_and                | :raw_xor                          | :chained_raw_and
+  raw_xor_then_chained_raw_xor                | :raw_xor                          | :chained_raw_xor
+  raw_xor_then_chained_raw_shift_right        | :raw_xor                          | :chained_raw_shift_right
+  raw_shift_right_then_add                    | :raw_shift_right                  | :add
+  raw_shift_right_then_subtract               | :raw_shift_right                  | :subtract
+  raw_shift_right_then_multiply               | :raw_shift_right                  | :multiply
+  raw_shift_right_then_raw_add                | :raw_shift_right                  | :raw_add
+  raw_shift_right_then_raw_multiply           | :raw_shift_right                  | :raw_multiply
+  raw_shift_right_then_raw_and                | :raw_shift_right                  | :raw_and
+  raw_shift_right_then_raw_xor                | :raw_shift_right                  | :raw_xor
+  raw_shift_right_then_raw_shift_right        | :raw_shift_right                  | :raw_shift_right
+  raw_shift_right_then_chained_add            | :raw_shift_right                  | :chained_add
+  raw_shift_right_then_chained_subtract       | :raw_shift_right                  | :chained_subtract
+  raw_shift_right_then_chained_multiply       | :raw_shift_right                  | :chained_multiply
+  raw_shift_right_then_chained_raw_add        | :raw_shift_right                  | :chained_raw_add
+  raw_shift_right_then_chained_raw_multiply   | :raw_shift_right                  | :chained_raw_multiply
+  raw_shift_right_then_chained_raw_and        | :raw_shift_right                  | :chained_raw_and
+  raw_shift_right_then_chained_raw_xor        | :raw_shift_right                  | :chained_raw_xor
+  raw_shift_right_then_chained_raw_shift_right | :raw_shift_right                 | :chained_raw_shift_right
+  chained_add_then_add                        | :chained_add                      | :add
+  chained_add_then_subtract                   | :chained_add                      | :subtract
+  chained_add_then_multiply                   | :chained_add                      | :multiply
+  chained_add_then_raw_add                    | :chained_add                      | :raw_add
+  chained_add_then_raw_multiply               | :chained_add                      | :raw_multiply
+  chained_add_then_raw_and                    | :chained_add                      | :raw_and
+  chained_add_then_raw_xor                    | :chained_add                      | :raw_xor
+  chained_add_then_raw_shift_right            | :chained_add                      | :raw_shift_right
+  chained_add_then_chained_add                | :chained_add                      | :chained_add
+  chained_add_then_chained_subtract           | :chained_add                      | :chained_subtract
+  chained_add_then_chained_multiply           | :chained_add                      | :chained_multiply
+  chained_add_then_chained_raw_add            | :chained_add                      | :chained_raw_add
+  chained_add_then_chained_raw_multiply       | :chained_add                      | :chained_raw_multiply
+  chained_add_then_chained_raw_and            | :chained_add                      | :chained_raw_and
+  chained_add_then_chained_raw_xor            | :chained_add                      | :chained_raw_xor
+  chained_add_then_chained_raw_shift_right    | :chained_add                      | :chained_raw_shift_right
+  chained_subtract_then_add                   | :chained_subtract                 | :add
+  chained_subtract_then_subtract              | :chained_subtract                 | :subtract
+  chained_subtract_then_multiply              | :chained_subtract                 | :multiply
+  chained_subtract_then_raw_add               | :chained_subtract                 | :raw_add
+  chained_subtract_then_raw_multiply          | :chained_subtract                 | :raw_multiply
+  chained_subtract_then_raw_and               | :chained_subtract                 | :raw_and
+  chained_subtract_then_raw_xor               | :chained_subtract                 | :raw_xor
+  chained_subtract_then_raw_shift_right       | :chained_subtract                 | :raw_shift_right
+  chained_subtract_then_chained_add           | :chained_subtract                 | :chained_add
+  chained_subtract_then_chained_subtract      | :chained_subtract                 | :chained_subtract
+  chained_subtract_then_chained_multiply      | :chained_subtract                 | :chained_multiply
+  chained_subtract_then_chained_raw_add       | :chained_subtract                 | :chained_raw_add
+  chained_subtract_then_chained_raw_multiply  | :chained_subtract                 | :chained_raw_multiply
+  chained_subtract_then_chained_raw_and       | :chained_subtract                 | :chained_raw_and
+  chained_subtract_then_chained_raw_xor       | :chained_subtract                 | :chained_raw_xor
+  chained_subtract_then_chained_raw_shift_right | :chained_subtract               | :chained_raw_shift_right
+  chained_multiply_then_add                   | :chained_multiply                 | :add
+  chained_multiply_then_subtract              | :chained_multiply                 | :subtract
+  chained_multiply_then_multiply              | :chained_multiply                 | :multiply
+  chained_multiply_then_raw_add               | :chained_multiply                 | :raw_add
+  chained_multiply_then_raw_multiply          | :chained_multiply                 | :raw_multiply
+  chained_multiply_then_raw_and               | :chained_multiply                 | :raw_and
+  chained_multiply_then_raw_xor               | :chained_multiply                 | :raw_xor
+  chained_multiply_then_raw_shift_right       | :chained_multiply                 | :raw_shift_right
+  chained_multiply_then_chained_add           | :chained_multiply                 | :chained_add
+  chained_multiply_then_chained_subtract      | :chained_multiply                 | :chained_subtract
+  chained_multiply_then_chained_multiply      | :chained_multiply                 | :chained_multiply
+  chained_multiply_then_chained_raw_add       | :chained_multiply                 | :chained_raw_add
+  chained_multiply_then_chained_raw_multiply  | :chained_multiply                 | :chained_raw_multiply
+  chained_multiply_then_chained_raw_and       | :chained_multiply                 | :chained_raw_and
+  chained_multiply_then_chained_raw_xor       | :chained_multiply                 | :chained_raw_xor
+  chained_multiply_then_chained_raw_shift_right | :chained_multiply               | :chained_raw_shift_right
+  chained_raw_add_then_add                    | :chained_raw_add                  | :add
+  chained_raw_add_then_subtract               | :chained_raw_add                  | :subtract
+  chained_raw_add_then_multiply               | :chained_raw_add                  | :multiply
+  chained_raw_add_then_raw_add                | :chained_raw_add                  | :raw_add
+  chained_raw_add_then_raw_multiply           | :chained_raw_add                  | :raw_multiply
+  chained_raw_add_then_raw_and                | :chained_raw_add                  | :raw_and
+  chained_raw_add_then_raw_xor                | :chained_raw_add                  | :raw_xor
+  chained_raw_add_then_raw_shift_right        | :chained_raw_add                  | :raw_shift_right
+  chained_raw_add_then_chained_add            | :chained_raw_add                  | :chained_add
+  chained_raw_add_then_chained_subtract       | :chained_raw_add                  | :chained_subtract
+  chained_raw_add_then_chained_multiply       | :chained_raw_add                  | :chained_multiply
+  chained_raw_add_then_chained_raw_add        | :chained_raw_add                  | :chained_raw_add
+  chained_raw_add_then_chained_raw_multiply   | :chained_raw_add                  | :chained_raw_multiply
+  chained_raw_add_then_chained_raw_and        | :chained_raw_add                  | :chained_raw_and
+  chained_raw_add_then_chained_raw_xor        | :chained_raw_add                  | :chained_raw_xor
+  chained_raw_add_then_chained_raw_shift_right | :chained_raw_add                 | :chained_raw_shift_right
+  chained_raw_multiply_then_add               | :chained_raw_multiply             | :add
+  chained_raw_multiply_then_subtract          | :chained_raw_multiply             | :subtract
+  chained_raw_multiply_then_multiply          | :chained_raw_multiply             | :multiply
+  chained_raw_multiply_then_raw_add           | :chained_raw_multiply             | :raw_add
+  chained_raw_multiply_then_raw_multiply      | :chained_raw_multiply             | :raw_multiply
+  chained_raw_multiply_then_raw_and           | :chained_raw_multiply             | :raw_and
+  chained_raw_multiply_then_raw_xor           | :chained_raw_multiply             | :raw_xor
+  chained_raw_multiply_then_raw_shift_right   | :chained_raw_multiply             | :raw_shift_right
+  chained_raw_multiply_then_chained_add       | :chained_raw_multiply             | :chained_add
+  chained_raw_multiply_then_chained_subtract  | :chained_raw_multiply             | :chained_subtract
+  chained_raw_multiply_then_chained_multiply  | :chained_raw_multiply             | :chained_multiply
+  chained_raw_multiply_then_chained_raw_add   | :chained_raw_multiply             | :chained_raw_add
+  chained_raw_multiply_then_chained_raw_multiply | :chained_raw_multiply          | :chained_raw_multiply
+  chained_raw_multiply_then_chained_raw_and   | :chained_raw_multiply             | :chained_raw_and
+  chained_raw_multiply_then_chained_raw_xor   | :chained_raw_multiply             | :chained_raw_xor
+  chained_raw_multiply_then_chained_raw_shift_right | :chained_raw_multiply       | :chained_raw_shift_right
+  chained_raw_and_then_add                    | :chained_raw_and                  | :add
+  chained_raw_and_then_subtract               | :chained_raw_and                  | :subtract
+  chained_raw_and_then_multiply               | :chained_raw_and                  | :multiply
+  chained_raw_and_then_raw_add                | :chained_raw_and                  | :raw_add
+  chained_raw_and_then_raw_multiply           | :chained_raw_and                  | :raw_multiply
+  chained_raw_and_then_raw_and                | :chained_raw_and                  | :raw_and
+  chained_raw_and_then_raw_xor                | :chained_raw_and                  | :raw_xor
+  chained_raw_and_then_raw_shift_right        | :chained_raw_and                  | :raw_shift_right
+  chained_raw_and_then_chained_add            | :chained_raw_and                  | :chained_add
+  chained_raw_and_then_chained_subtract       | :chained_raw_and                  | :chained_subtract
+  chained_raw_and_then_chained_multiply       | :chained_raw_and                  | :chained_multiply
+  chained_raw_and_then_chained_raw_add        | :chained_raw_and                  | :chained_raw_add
+  chained_raw_and_then_chained_raw_multiply   | :chained_raw_and                  | :chained_raw_multiply
+  chained_raw_and_then_chained_raw_and        | :chained_raw_and                  | :chained_raw_and
+  chained_raw_and_then_chained_raw_xor        | :chained_raw_and                  | :chained_raw_xor
+  chained_raw_and_then_chained_raw_shift_right | :chained_raw_and                 | :chained_raw_shift_right
+  chained_raw_xor_then_add                    | :chained_raw_xor                  | :add
+  chained_raw_xor_then_subtract               | :chained_raw_xor                  | :subtract
+  chained_raw_xor_then_multiply               | :chained_raw_xor                  | :multiply
+  chained_raw_xor_then_raw_add                | :chained_raw_xor                  | :raw_add
+  chained_raw_xor_then_raw_multiply           | :chained_raw_xor                  | :raw_multiply
+  chained_raw_xor_then_raw_and                | :chained_raw_xor                  | :raw_and
+  chained_raw_xor_then_raw_xor                | :chained_raw_xor                  | :raw_xor
+  chained_raw_xor_then_raw_shift_right        | :chained_raw_xor                  | :raw_shift_right
+  chained_raw_xor_then_chained_add            | :chained_raw_xor                  | :chained_add
+  chained_raw_xor_then_chained_subtract       | :chained_raw_xor                  | :chained_subtract
+  chained_raw_xor_then_chained_multiply       | :chained_raw_xor                  | :chained_multiply
+  chained_raw_xor_then_chained_raw_add        | :chained_raw_xor                  | :chained_raw_add
+  chained_raw_xor_then_chained_raw_multiply   | :chained_raw_xor                  | :chained_raw_multiply
+  chained_raw_xor_then_chained_raw_and        | :chained_raw_xor                  | :chained_raw_and
+  chained_raw_xor_then_chained_raw_xor        | :chained_raw_xor                  | :chained_raw_xor
+  chained_raw_xor_then_chained_raw_shift_right | :chained_raw_xor                 | :chained_raw_shift_right
+  chained_raw_shift_right_then_add            | :chained_raw_shift_right          | :add
+  chained_raw_shift_right_then_subtract       | :chained_raw_shift_right          | :subtract
+  chained_raw_shift_right_then_multiply       | :chained_raw_shift_right          | :multiply
+  chained_raw_shift_right_then_raw_add        | :chained_raw_shift_right          | :raw_add
+  chained_raw_shift_right_then_raw_multiply   | :chained_raw_shift_right          | :raw_multiply
+  chained_raw_shift_right_then_raw_and        | :chained_raw_shift_right          | :raw_and
+  chained_raw_shift_right_then_raw_xor        | :chained_raw_shift_right          | :raw_xor
+  chained_raw_shift_right_then_raw_shift_right | :chained_raw_shift_right         | :raw_shift_right
+  chained_raw_shift_right_then_chained_add    | :chained_raw_shift_right          | :chained_add
+  chained_raw_shift_right_then_chained_subtract | :chained_raw_shift_right        | :chained_subtract
+  chained_raw_shift_right_then_chained_multiply | :chained_raw_shift_right        | :chained_multiply
+  chained_raw_shift_right_then_chained_raw_add | :chained_raw_shift_right         | :chained_raw_add
+  chained_raw_shift_right_then_chained_raw_multiply | :chained_raw_shift_right    | :chained_raw_multiply
+  chained_raw_shift_right_then_chained_raw_and | :chained_raw_shift_right         | :chained_raw_and
+  chained_raw_shift_right_then_chained_raw_xor | :chained_raw_shift_right         | :chained_raw_xor
+  chained_raw_shift_right_then_chained_raw_shift_right | :chained_raw_shift_right | :chained_raw_shift_right
+  add_then_jump                               | :add                              | :jump
+  add_then_jump_if                            | :add                              | :jump_if
+  add_then_jump_unless                        | :add                              | :jump_unless
+  add_then_chained_jump_if                    | :add                              | :chained_jump_if
+  add_then_chained_jump_unless                | :add                              | :chained_jump_unless
+  subtract_then_jump                          | :subtract                         | :jump
+  subtract_then_jump_if                       | :subtract                         | :jump_if
+  subtract_then_jump_unless                   | :subtract                         | :jump_unless
+  subtract_then_chained_jump_if               | :subtract                         | :chained_jump_if
+  subtract_then_chained_jump_unless           | :subtract                         | :chained_jump_unless
+  multiply_then_jump                          | :multiply                         | :jump
+  multiply_then_jump_if                       | :multiply                         | :jump_if
+  multiply_then_jump_unless                   | :multiply                         | :jump_unless
+  multiply_then_chained_jump_if               | :multiply                         | :chained_jump_if
+  multiply_then_chained_jump_unless           | :multiply                         | :chained_jump_unless
+  raw_add_then_jump                           | :raw_add                          | :jump
+  raw_add_then_jump_if                        | :raw_add                          | :jump_if
+  raw_add_then_jump_unless                    | :raw_add                          | :jump_unless
+  raw_add_then_chained_jump_if                | :raw_add                          | :chained_jump_if
+  raw_add_then_chained_jump_unless            | :raw_add                          | :chained_jump_unless
+  raw_multiply_then_jump                      | :raw_multiply                     | :jump
+  raw_multiply_then_jump_if                   | :raw_multiply                     | :jump_if
+  raw_multiply_then_jump_unless               | :raw_multiply                     | :jump_unless
+  raw_multiply_then_chained_jump_if           | :raw_multiply                     | :chained_jump_if
+  raw_multiply_then_chained_jump_unless       | :raw_multiply                     | :chained_jump_unless
+  raw_and_then_jump                           | :raw_and                          | :jump
+  raw_and_then_jump_if                        | :raw_and                          | :jump_if
+  raw_and_then_jump_unless                    | :raw_and                          | :jump_unless
+  raw_and_then_chained_jump_if                | :raw_and                          | :chained_jump_if
+  raw_and_then_chained_jump_unless            | :raw_and                          | :chained_jump_unless
+  raw_xor_then_jump                           | :raw_xor                          | :jump
+  raw_xor_then_jump_if                        | :raw_xor                          | :jump_if
+  raw_xor_then_jump_unless                    | :raw_xor                          | :jump_unless
+  raw_xor_then_chained_jump_if                | :raw_xor                          | :chained_jump_if
+  raw_xor_then_chained_jump_unless            | :raw_xor                          | :chained_jump_unless
+  raw_shift_right_then_jump                   | :raw_shift_right                  | :jump
+  raw_shift_right_then_jump_if                | :raw_shift_right                  | :jump_if
+  raw_shift_right_then_jump_unless            | :raw_shift_right                  | :jump_unless
+  raw_shift_right_then_chained_jump_if        | :raw_shift_right                  | :chained_jump_if
+  raw_shift_right_then_chained_jump_unless    | :raw_shift_right                  | :chained_jump_unless
+  chained_add_then_jump                       | :chained_add                      | :jump
+  chained_add_then_jump_if                    | :chained_add                      | :jump_if
+  chained_add_then_jump_unless                | :chained_add                      | :jump_unless
+  chained_add_then_chained_jump_if            | :chained_add                      | :chained_jump_if
+  chained_add_then_chained_jump_unless        | :chained_add                      | :chained_jump_unless
+  chained_subtract_then_jump                  | :chained_subtract                 | :jump
+  chained_subtract_then_jump_if               | :chained_subtract                 | :jump_if
+  chained_subtract_then_jump_unless           | :chained_subtract                 | :jump_unless
+  chained_subtract_then_chained_jump_if       | :chained_subtract                 | :chained_jump_if
+  chained_subtract_then_chained_jump_unless   | :chained_subtract                 | :chained_jump_unless
+  chained_multiply_then_jump                  | :chained_multiply                 | :jump
+  chained_multiply_then_jump_if               | :chained_multiply                 | :jump_if
+  chained_multiply_then_jump_unless           | :chained_multiply                 | :jump_unless
+  chained_multiply_then_chained_jump_if       | :chained_multiply                 | :chained_jump_if
+  chained_multiply_then_chained_jump_unless   | :chained_multiply                 | :chained_jump_unless
+  chained_raw_add_then_jump                   | :chained_raw_add                  | :jump
+  chained_raw_add_then_jump_if                | :chained_raw_add                  | :jump_if
+  chained_raw_add_then_jump_unless            | :chained_raw_add                  | :jump_unless
+  chained_raw_add_then_chained_jump_if        | :chained_raw_add                  | :chained_jump_if
+  chained_raw_add_then_chained_jump_unless    | :chained_raw_add                  | :chained_jump_unless
+  chained_raw_multiply_then_jump              | :chained_raw_multiply             | :jump
+  chained_raw_multiply_then_jump_if           | :chained_raw_multiply             | :jump_if
+  chained_raw_multiply_then_jump_unless       | :chained_raw_multiply             | :jump_unless
+  chained_raw_multiply_then_chained_jump_if   | :chained_raw_multiply             | :chained_jump_if
+  chained_raw_multiply_then_chained_jump_unless | :chained_raw_multiply           | :chained_jump_unless
+  chained_raw_and_then_jump                   | :chained_raw_and                  | :jump
+  chained_raw_and_then_jump_if                | :chained_raw_and                  | :jump_if
+  chained_raw_and_then_jump_unless            | :chained_raw_and                  | :jump_unless
+  chained_raw_and_then_chained_jump_if        | :chained_raw_and                  | :chained_jump_if
+  chained_raw_and_then_chained_jump_unless    | :chained_raw_and                  | :chained_jump_unless
+  chained_raw_xor_then_jump                   | :chained_raw_xor                  | :jump
+  chained_raw_xor_then_jump_if                | :chained_raw_xor                  | :jump_if
+  chained_raw_xor_then_jump_unless            | :chained_raw_xor                  | :jump_unless
+  chained_raw_xor_then_chained_jump_if        | :chained_raw_xor                  | :chained_jump_if
+  chained_raw_xor_then_chained_jump_unless    | :chained_raw_xor                  | :chained_jump_unless
+  chained_raw_shift_right_then_jump           | :chained_raw_shift_right          | :jump
+  chained_raw_shift_right_then_jump_if        | :chained_raw_shift_right          | :jump_if
+  chained_raw_shift_right_then_jump_unless    | :chained_raw_shift_right          | :jump_unless
+  chained_raw_shift_right_then_chained_jump_if | :chained_raw_shift_right         | :chained_jump_if
+  chained_raw_shift_right_then_chained_jump_unless | :chained_raw_shift_right     | :chained_jump_unless
+  get_field_then_jump                         | :get_field                        | :jump
+  get_field_then_jump_if                      | :get_field                        | :jump_if
+  get_field_then_jump_unless                  | :get_field                        | :jump_unless
+  get_field_then_chained_jump_if              | :get_field                        | :chained_jump_if
+  get_field_then_chained_jump_unless          | :get_field                        | :chained_jump_unless
+  set_field_then_jump                         | :set_field                        | :jump
+  set_field_then_jump_if                      | :set_field                        | :jump_if
+  set_field_then_jump_unless                  | :set_field                        | :jump_unless
+  set_field_then_chained_jump_if              | :set_field                        | :chained_jump_if
+  set_field_then_chained_jump_unless          | :set_field                        | :chained_jump_unless
+  add_then_jump_if_less                       | :add                              | :jump_if_less
+  add_then_jump_unless_less                   | :add                              | :jump_unless_less
+  add_then_jump_if_equal                      | :add                              | :jump_if_equal
+  add_then_jump_unless_equal                  | :add                              | :jump_unless_equal
+  add_then_chained_jump_if_less               | :add                              | :chained_jump_if_less
+  add_then_chained_jump_unless_less           | :add                              | :chained_jump_unless_less
+  add_then_chained_jump_if_equal              | :add                              | :chained_jump_if_equal
+  add_then_chained_jump_unless_equal          | :add                              | :chained_jump_unless_equal
+  subtract_then_jump_if_less                  | :subtract                         | :jump_if_less
+  subtract_then_jump_unless_less              | :subtract                         | :jump_unless_less
+  subtract_then_jump_if_equal                 | :subtract                         | :jump_if_equal
+  subtract_then_jump_unless_equal             | :subtract                         | :jump_unless_equal
+  subtract_then_chained_jump_if_less          | :subtract                         | :chained_jump_if_less
+  subtract_then_chained_jump_unless_less      | :subtract                         | :chained_jump_unless_less
+  subtract_then_chained_jump_if_equal         | :subtract                         | :chained_jump_if_equal
+  subtract_then_chained_jump_unless_equal     | :subtract                         | :chained_jump_unless_equal
+  get_field_then_jump_if_less                 | :get_field                        | :jump_if_less
+  get_field_then_jump_unless_less             | :get_field                        | :jump_unless_less
+  get_field_then_jump_if_equal                | :get_field                        | :jump_if_equal
+  get_field_then_jump_unless_equal            | :get_field                        | :jump_unless_equal
+  get_field_then_chained_jump_if_less         | :get_field                        | :chained_jump_if_less
+  get_field_then_chained_jump_unless_less     | :get_field                        | :chained_jump_unless_less
+  get_field_then_chained_jump_if_equal        | :get_field                        | :chained_jump_if_equal
+  get_field_then_chained_jump_unless_equal    | :get_field                        | :chained_jump_unless_equal
+  get_field_then_chained_add                  | :get_field                        | :chained_add
+  get_field_then_chained_subtract             | :get_field                        | :chained_subtract
+  get_field_then_chained_multiply             | :get_field                        | :chained_multiply
+  get_field_then_chained_raw_add              | :get_field                        | :chained_raw_add
+  get_field_then_chained_raw_multiply         | :get_field                        | :chained_raw_multiply
+  get_field_then_chained_raw_and              | :get_field                        | :chained_raw_and
+  get_field_then_chained_raw_xor              | :get_field                        | :chained_raw_xor
+  get_field_then_chained_raw_shift_right      | :get_field                        | :chained_raw_shift_right
+  get_field_then_get_field                    | :get_field                        | :get_field
+  get_field_then_set_field                    | :get_field                        | :set_field
+  get_field_then_add                          | :get_field                        | :add
+  set_field_then_get_field                    | :set_field                        | :get_field
+  set_field_then_set_field                    | :set_field                        | :set_field
+  set_field_then_add                          | :set_field                        | :add
+  add_then_get_field                          | :add                              | :get_field
+  add_then_set_field                          | :add                              | :set_field
+  subtract_then_get_field                     | :subtract                         | :get_field
+  subtract_then_set_field                     | :subtract                         | :set_field
+  raw_and_then_get_field                      | :raw_and                          | :get_field
+  raw_and_then_set_field                      | :raw_and                          | :set_field
+  retag_then_chained_get_field                | :retag                            | :chained_get_field
+  retag_then_chained_get_field_twice          | :retag                            | :chained_get_field_twice
+  retag_then_chained_resume                   | :retag                            | :chained_resume
+  chained_retag_then_chained_get_field        | :chained_retag                    | :chained_get_field
+  chained_retag_then_chained_get_field_twice  | :chained_retag                    | :chained_get_field_twice
+  chained_retag_then_chained_resume           | :chained_retag                    | :chained_resume
+  new_record_then_chained_set_field           | :new_record                       | :chained_set_field
+  new_record_then_chained_set_field_twice     | :new_record                       | :chained_set_field_twice
+  raw_less_then_chained_jump_if               | :raw_less                         | :chained_jump_if
+  raw_less_then_chained_jump_unless           | :raw_less                         | :chained_jump_unless
+  raw_below_then_chained_jump_if              | :raw_below                        | :chained_jump_if
+  raw_below_then_chained_jump_unless          | :raw_below                        | :chained_jump_unless
+  raw_equal_then_chained_jump_if              | :raw_equal                        | :chained_jump_if
+  raw_equal_then_chained_jump_unless          | :raw_equal                        | :chained_jump_unless
+  chained_raw_less_then_chained_jump_if       | :chained_raw_less                 | :chained_jump_if
+  chained_raw_less_then_chained_jump_unless   | :chained_raw_less                 | :chained_jump_unless
+  chained_raw_below_then_chained_jump_if      | :chained_raw_below                | :chained_jump_if
+  chained_raw_below_then_chained_jump_unless  | :chained_raw_below                | :chained_jump_unless
+  chained_raw_equal_then_chained_jump_if      | :chained_raw_equal                | :chained_jump_if
+  chained_raw_equal_then_chained_jump_unless  | :chained_raw_equal                | :chained_jump_unless
+  move_then_move                              | :move                             | :move
+  move_then_add                               | :move                             | :add
+  move_then_subtract                          | :move                             | :subtract
+  move_then_jump                              | :move                             | :jump
+  raw_multiply_then_raw_multiply_high         | :raw_multiply                     | :raw_multiply_high
+  chained_raw_multiply_then_raw_multiply_high | :chained_raw_multiply             | :raw_multiply_high
+  raw_add_then_chained_raw_below              | :raw_add                          | :chained_raw_below
+  chained_raw_add_then_chained_raw_below      | :chained_raw_add                  | :chained_raw_below
+}
 
 // Runs all the ops that the next one's kind covers, as far as the first step that returns false.
 pub inline fn Cursor.perform_kind(
@@ -545,18 +625,18 @@ pub inline fn Cursor.perform_kind(
     :raw_less => @raw_less(@left(state), edit state)
     :raw_below => @raw_below(@left(state), edit state)
     :raw_equal => @raw_equal(@left(state), edit state)
+    :constant => @constant(edit state)
     :move => @move(@left(state), edit state)
     :tag_of => @tag_of(@left(state), edit state)
     :retag => @retag(@left(state), edit state)
     :new_record => @new_record(@left(state), edit state)
     :output => @output(@left(state), edit state)
+    :jump => @jump_if(true, state)
     :jump_if => @jump_if(@left(state) != 0, state)
     :jump_unless => @jump_if(@left(state) == 0, state)
-    :resume => @resume(@left(state), counts, edit state)
-    :constant => @constant(edit state)
-    :jump => @jump_if(true, state)
     :halt => false
     :abort => false
+    :resume => @resume(@left(state), counts, edit state)
     :chained_add => @add(@last, edit counts, edit state)
     :chained_subtract => @subtract(@last, edit counts, edit state)
     :chained_multiply => @multiply(@last, edit counts, edit state)
@@ -1483,17 +1563,17 @@ pub fn Cursor.perform_one(edit self, edit counts: Counts, edit state: State) -> 
     :raw_less => @raw_less(@left(state), edit state)
     :raw_below => @raw_below(@left(state), edit state)
     :raw_equal => @raw_equal(@left(state), edit state)
+    :constant => @constant(edit state)
     :move => @move(@left(state), edit state)
     :tag_of => @tag_of(@left(state), edit state)
     :retag => @retag(@left(state), edit state)
     :new_record => @new_record(@left(state), edit state)
     :output => @output(@left(state), edit state)
+    :jump => @jump_if(true, state)
     :jump_if => @jump_if(@left(state) != 0, state)
     :jump_unless => @jump_if(@left(state) == 0, state)
-    :resume => @resume(@left(state), counts, edit state)
-    :constant => @constant(edit state)
-    :jump => @jump_if(true, state)
     :halt => false
     :abort => false
+    :resume => @resume(@left(state), counts, edit state)
   }
 }

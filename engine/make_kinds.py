@@ -1,9 +1,8 @@
 #!/usr/bin/env python3
 """Prints kinds.stet. After a change here, run `python3 engine/make_kinds.py > engine/kinds.stet`.
 
-A kind is a series of steps, and its name joins theirs with `_then_`. A step that's `chained_` takes
-its first operand from the latest result. fusion.stet finds kinds by those names, and needs each
-kind's first steps to be a kind too.
+A kind is one step or two, and its name joins theirs with `_then_`. A step that's `chained_` takes its
+first operand from the latest result. The first kinds are the opcodes, in their order.
 """
 from itertools import product
 
@@ -11,7 +10,8 @@ CHECKED = "add subtract multiply divide less equal get_field set_field".split()
 UNCHECKED = """raw_add raw_subtract raw_multiply raw_multiply_high raw_divide raw_and raw_or raw_xor
     raw_shift_left raw_shift_right raw_less raw_below raw_equal move tag_of retag new_record output
     jump_if jump_unless resume""".split()
-OPCODES = CHECKED + UNCHECKED + ["constant", "jump", "halt", "abort"]
+OPCODES = CHECKED + UNCHECKED[:13] + """constant move tag_of retag new_record output jump jump_if
+    jump_unless halt abort resume""".split()
 COMPARING_JUMPS = "jump_if_less jump_unless_less jump_if_equal jump_unless_equal".split()
 
 # Each kind adds to the time that a caller's build takes, and those with fields add the most. So
@@ -31,8 +31,9 @@ def either(steps):
     return steps + chained(steps)
 
 
+STEPS = OPCODES + chained(CHECKED + UNCHECKED) + either(COMPARING_JUMPS + TWICE + ["end_leaf"])
 KINDS = [
-    *product(OPCODES + chained(CHECKED + UNCHECKED) + either(COMPARING_JUMPS + TWICE + ["end_leaf"])),
+    *product(STEPS),
     *product(either(LEAF_ENDINGS), ["chained_end_leaf"]),
     *product(either(ARITHMETIC), either(ARITHMETIC)),
     *product(either(ARITHMETIC) + FIELDS, ["jump"] + either(["jump_if", "jump_unless"])),
@@ -79,6 +80,33 @@ def arm(steps):
     return fitting[0] if fitting else f"{head}\n      " + "\n        and ".join(calls)
 
 
+def step_row(step):
+    name = opcode = step.removeprefix("chained_")
+    form = "single"
+    if name in COMPARING_JUMPS:
+        jump, opcode = name.rsplit("_", 1)
+        form = f"before_{jump}"
+    elif name in TWICE:
+        opcode, form = name.removesuffix("_twice"), "twice"
+    elif name == "end_leaf":
+        opcode, form = "resume", "leaf_end"
+    return [step, f":{opcode}", f":{form}", "false" if name == step else "true"]
+
+
+def kind_row(steps):
+    return ["_then_".join(steps), f":{steps[0]}", f":{steps[1]}" if steps[1:] else "none"]
+
+
+def table(head, rows):
+    """Lines up the columns as `stet fmt` does, which lets a much longer cell stick out."""
+    names, *columns = zip(head, *([f"  {name}", *cells] for name, *cells in rows))
+    texts = list(names)
+    for column in columns:
+        width = max(len(text) for text in texts if len(text) <= min(map(len, texts)) + 40)
+        texts = [f"{text:{width}} | {cell}" for text, cell in zip(texts, column)]
+    return lines([f"{texts[0]} {{", *texts[1:], "}"])
+
+
 def lines(items):
     return "\n".join(items)
 
@@ -88,8 +116,9 @@ print(f"""\
 
 part of cursor
 
-pub type Kind =
-{lines(f"  | {'_then_'.join(steps)}" for steps in KINDS)}
+{table(["pub table Step", "opcode: Opcode", "form: Form", "is_chained: Bool"], map(step_row, STEPS))}
+
+{table(["pub table Kind", "first: Step", "second: Step?"], map(kind_row, KINDS))}
 
 // Runs all the ops that the next one's kind covers, as far as the first step that returns false.
 pub inline fn Cursor.perform_kind(
