@@ -3,14 +3,17 @@
 // The engine doesn't count cycles one by one. Wherever it lands, it pays for a whole stretch, up to
 // the next instruction that can't continue. A jump that's taken pays the difference between the
 // stretch that it lands in and what's left of its own.
+
+part validity
+
 import ../core/image { Image }
 import ../core/instruction { Instruction, Opcode, Operation }
 import ../core/packed { Packed, with_tag }
-import ../core/table { HandlerTable, direct_pair, pair_at, pair_count }
+import ../core/table { HandlerTable, Pair, direct_pair, index_of, pair_at, pair_count }
 import ./cursor { Kind, longest_kind }
-import ./flow { Flow, RegisterSet, analyze, handler_inputs, only }
+import ./flow { Flow, RegisterSet, analyze, first_of, handler_inputs, only, without_first }
 import ./fusion
-import ./layout
+import ./layout { Place }
 import ./slots { Slot, Slots, handler_base, leaf_base, zero_slot }
 
 // An op takes eight bytes, so that the host can scale its number in an address.
@@ -54,6 +57,8 @@ pub data Route {
   direct_as: Operation?,
 }
 
+pub spec data Source { flow: Flow, table: HandlerTable, can_chain: List<Bool> }
+
 pub data Code {
   ops: List<Op>,
   links: List<Link>,
@@ -66,16 +71,24 @@ pub data Code {
   // For each pair, the number of its route, or else one that's out of range.
   route_of: [u16; pair_count],
   routes: List<Route>,
+
+  // What it was made from, and what was found on the way.
+  source: ProofOnly<Source>,
 } where links.size == ops.size and sites.size == ops.size
 
 pub const padding = longest_kind - 1
 
 pub fn Code.new(image: Image) -> Code {
+  claim never panics
+  claim result.is_valid()
+    and result.flow().code == image.code
+    and result.source.table == image.table
+
   flow = analyze(image.code, layout.places_of(image))
   var planned = plan(flow)
   var ops = planned.sites.map(site => translate(flow, site))
   var links = planned.sites.map(site => link_from(site, flow.code[site.at], planned.entries))
-  (route_of, routes) = find_routes(image.table, flow, planned.entries, planned.first_ops)
+  (route_of, routes) = find_routes(image.table, flow, planned)
 
   // These never run. With them, one check of bounds covers all the ops of a kind.
   ops.grow_by(padding, Op { opcode: :halt })
@@ -85,7 +98,23 @@ pub fn Code.new(image: Image) -> Code {
   Plan { sites, entries, .. } = take planned
   can_chain = fusion.find_chains(edit ops, links + routes.map(route => route.link))
   fusion.choose_kinds(edit ops, sites, can_chain)
-  Code { ops, links, sites, slots: flow.constants.slots(), entries, route_of, routes }
+  source: ProofOnly<Source> = proof_only(Source { flow, table: image.table, can_chain })
+  code = Code {
+    ops,
+    links,
+    sites,
+    slots: flow.constants.slots(),
+    entries,
+    route_of,
+    routes,
+    source,
+  }
+
+  prove every at in 0..flow.code.size { is_entry(flow, code.sites, code.size(), code.entries, at) }
+  prove every op in 0..code.size() { is_site(flow, code.sites, code.size(), code.entries, op) }
+  prove every op in 0..code.size() { code.is_op(op) }
+  prove every pair: Pair { code.is_route(pair) }
+  code
 }
 
 // What's left of an op's stretch, after the op itself.
@@ -98,8 +127,46 @@ type Plan { sites: List<Site>, entries: List<Link>, first_ops: List<Size> }
 fn plan(flow: Flow) -> Plan {
   proved require flow.has_shape()
 
+  claim never panics
+  claim result.entries.size == flow.code.size and result.first_ops.size == flow.code.size
+  claim result.entries[0].to == 0
+  claim every at in 0..flow.code.size {
+    is_entry(flow, result.sites, result.sites.size, result.entries, at)
+  }
+
+  claim every op in 0..result.sites.size {
+    is_site(flow, result.sites, result.sites.size, result.entries, op)
+  }
+
+  claim every at, op in result.first_ops {
+    arrives(result.sites, result.sites.size, result.entries, op, uncleared_at(flow, at), at)
+  }
+
+  charges = stretches(flow.code)
   var sites = List<Site>(), entries = List<Link>(), first_ops = List<Size>()
-  for at, charge in stretches(flow.code) {
+  for at, charge in charges {
+    invariant entries.size == at and first_ops.size == at
+    invariant if at == 0 {
+      sites.is_empty()
+    } else {
+      entries[0].to == 0 and sites.size == entries[at - 1].to + Int(flow.runs(at - 1))
+    }
+
+    invariant every done, entry in entries {
+      to = entry.to
+      to <= sites.size
+        and entry.charge == charges[done]
+        and (not flow.runs(done) or to < sites.size and sites[to] == site_of(flow, done))
+        and (done == at - 1
+          or not flow.code[done].can_continue()
+          or entries[done + 1].to == to + Int(flow.runs(done)))
+    }
+
+    invariant every op in 0..sites.size { is_site(flow, sites, sites.size, entries, op) }
+    invariant every done, op in first_ops {
+      arrives(sites, sites.size, entries, op, uncleared_at(flow, done), done)
+    }
+
     first_ops.push(sites.size)
     add_clearing(edit sites, at, uncleared_at(flow, at))
     entries.push(Link { to: sites.size, charge })
@@ -110,19 +177,38 @@ fn plan(flow: Flow) -> Plan {
 }
 
 // A dispatch only writes r0 to r2, so a handler clears any others that need it.
-fn uncleared_at(flow: Flow, at: Size) -> RegisterSet {
+pub fn uncleared_at(flow: Flow, at: Size) -> RegisterSet {
+  proved require flow.has_shape() and at < flow.code.size
+
   if flow.places[at].starts_handler { flow.live[at] & ~(only(handler_inputs) - 1) } else { 0 }
 }
 
 fn add_clearing(edit sites: List<Site>, at: Size, registers: RegisterSet) {
+  spec first = old sites.size
+
+  claim sites.size >= first and sites[..first] == old sites
+  claim registers == if first < sites.size { sites[first].uncleared } else { 0 }
+  claim every op in first..sites.size { is_clearing(sites, op, at, 0) }
+
   var uncleared = registers
   while uncleared != 0 {
+    invariant sites.size >= first and sites[..first] == old sites
+    invariant registers == if first < sites.size { sites[first].uncleared } else { uncleared }
+    invariant every op in first..sites.size { is_clearing(sites, op, at, uncleared) }
+
     sites.push(Site { at, uncleared })
-    uncleared &= uncleared - 1
+    uncleared = without_first(uncleared)
   }
 }
 
-fn site_of(flow: Flow, at: Size) -> Site {
+spec fn is_clearing(sites: [Site], op: Int, at: Size, last: RegisterSet) -> Bool {
+  require 0 <= op < sites.size
+
+  rest = if op + 1 < sites.size { sites[op + 1].uncleared } else { last }
+  sites[op].at == at and sites[op].uncleared != 0 and without_first(sites[op].uncleared) == rest
+}
+
+pub fn site_of(flow: Flow, at: Size) -> Site {
   proved require flow.has_shape() and at < flow.code.size
 
   Site { at, kept: flow.kept(at), literal: with_tag(flow.code[at].b, flow.code[at].immediate) }
@@ -130,8 +216,15 @@ fn site_of(flow: Flow, at: Size) -> Site {
 
 // Returns what it costs to run from each instruction to the end of its stretch.
 fn stretches(code: [Instruction]) -> List<Charge> {
+  proved require code.size > 0 and not code[code.size - 1].can_continue()
+  claim never panics
+  claim result.size == code.size and every at in 0..code.size { is_stretch(result, code, at) }
+
   var charges = List.filled(code.size, Charge {})
   for at, instruction in reverse code {
+    invariant charges.size == code.size and every later in 0..at { charges[later] == Charge {} }
+    invariant every done in at..code.size { is_stretch(charges, code, done) }
+
     if instruction.can_continue() { charges[at] = charges[at + 1] }
     charges[at].cycles += 1
     charges[at].unchecked += Int(instruction.operation() is none)
@@ -140,10 +233,26 @@ fn stretches(code: [Instruction]) -> List<Charge> {
   charges
 }
 
-fn translate(flow: Flow, site: Site) -> Op {
+spec fn is_stretch(charges: [Charge], code: [Instruction], at: Int) -> Bool {
+  require 0 <= at < code.size, charges.size == code.size
+
+  rest = if code[at].can_continue() and charges.get(at + 1) is some(next) {
+    next
+  } else {
+    Charge {}
+  }
+
+  is_charge(charges[at], code, at, rest)
+}
+
+pub fn translate(flow: Flow, site: Site) -> Op {
+  proved require flow.has_shape() and site.at < flow.code.size
+  proved require site.uncleared != 0 or flow.runs(site.at)
+  claim never panics
+
   base = flow.places[site.at].base
   if site.uncleared != 0 {
-    return Op { opcode: :move, a: base + u8(site.uncleared.trailing_zeros()), b: zero_slot }
+    return Op { opcode: :move, a: base + first_of(site.uncleared), b: zero_slot }
   }
 
   origins = flow.origins[site.at] else panic("an instruction that runs can be reached")
@@ -169,24 +278,58 @@ fn link_from(site: Site, instruction: Instruction, entries: [Link]) -> Link {
   link
 }
 
-fn find_routes(
-  table: HandlerTable,
-  flow: Flow,
-  entries: [Link],
-  first_ops: [Size],
-) -> ([u16; pair_count], List<Route>) {
+// Returns the number of each pair's route, and the routes.
+fn find_routes(table: HandlerTable, flow: Flow, planned: Plan) -> ([u16; pair_count], List<Route>) {
+  proved require planned.entries.size == flow.places.size
+    and planned.first_ops.size == flow.places.size
+  proved require every pair: Pair {
+    if table.select(pair) is some(start) { start < flow.places.size }
+  }
+
+  claim never panics
+  claim every index in 0..pair_count {
+    result.1.get(result.0[index]) == route_for(pair_at(index), table, flow, planned)
+  }
+
+  claim every route in result.1 { planned.first_ops.has(route.link.to) }
+
   var route_of = [u16.max_value(); pair_count], numbers = Map<Route, u16>()
   for index in 0..pair_count {
-    pair = pair_at(index)
-    start = table.select(pair) else continue
-    route = Route {
-      link: Link { to: first_ops[start], charge: entries[start].charge },
-      is_leaf: flow.places[start].base == leaf_base,
-      direct_as: if pair == direct_pair(pair.operation) { pair.operation } else { none },
+    invariant numbers.size <= index
+      and every later in index..pair_count { route_of[later] == u16.max_value() }
+    invariant every number, entry in numbers.entry_list() {
+      entry.value == number and planned.first_ops.has(entry.key.link.to)
     }
 
+    invariant every done in 0..index {
+      if route_for(pair_at(done), table, flow, planned) is some(route) {
+        numbers.get(route) == route_of[done]
+      } else {
+        route_of[done] == u16.max_value()
+      }
+    }
+
+    route = route_for(pair_at(index), table, flow, planned) else continue
     route_of[index] = numbers.get_or_insert(route, u16(numbers.size))
   }
 
   (route_of, numbers.keys())
+}
+
+fn route_for(pair: Pair, table: HandlerTable, flow: Flow, planned: Plan) -> Route? {
+  proved require planned.entries.size == flow.places.size
+    and planned.first_ops.size == flow.places.size
+  proved require if table.select(pair) is some(start) { start < flow.places.size }
+  claim never panics
+
+  start = try table.select(pair)
+  route_to(planned.first_ops[start], planned.entries[start].charge, flow.places[start], pair)
+}
+
+pub fn route_to(to: Size, charge: Charge, place: Place, pair: Pair) -> Route {
+  Route {
+    link: Link { to, charge },
+    is_leaf: place.base == leaf_base,
+    direct_as: if pair == direct_pair(pair.operation) { pair.operation } else { none },
+  }
 }

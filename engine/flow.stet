@@ -308,3 +308,23 @@ fn register_in(slot: Slot) -> RegisterSet {
 }
 
 pub fn only(register: Register) -> RegisterSet { u16(1) << register }
+
+// The lowest register in a set, and the set without it.
+pub inline fn first_of(set: RegisterSet) -> Register {
+  require set != 0
+
+  claim has(set, result) and every register in 0..result { not has(set, register) }
+
+  u8(set.trailing_zeros())
+}
+
+pub inline fn without_first(set: RegisterSet) -> RegisterSet {
+  require set != 0
+
+  claim result < set
+  claim every register in 0..register_count {
+    has(result, u8(register)) == (has(set, u8(register)) and register != first_of(set))
+  }
+
+  set & (set - 1)
+}
