@@ -327,9 +327,9 @@ fn route_for(pair: Pair, table: HandlerTable, flow: Flow, planned: Plan) -> Rout
 }
 
 pub fn route_to(to: Size, charge: Charge, place: Place, pair: Pair) -> Route {
-  Route {
-    link: Link { to, charge },
-    is_leaf: place.base == leaf_base,
-    direct_as: if pair == direct_pair(pair.operation) { pair.operation } else { none },
-  }
+  Route { link: Link { to, charge }, is_leaf: place.base == leaf_base, direct_as: direct_as(pair) }
+}
+
+pub fn direct_as(pair: Pair) -> Operation? {
+  if pair == direct_pair(pair.operation) { pair.operation } else { none }
 }

@@ -22,9 +22,7 @@ pub data Counts {
 }
 
 pub inline fn Counts.count(edit self, operation: Operation) {
-  claim every other: Operation {
-    @of(other) == (old self).of(other) +% Int(other == operation)
-  }
+  claim @has_one_more(operation, old self)
 
   match operation {
     :add => increment(edit @add)
@@ -49,4 +47,8 @@ pub inline fn Counts.of(self, operation: Operation) -> Int {
     :get_field => @get_field[0]
     :set_field => @set_field[0]
   }
+}
+
+pub spec fn Counts.has_one_more(self, operation: Operation, before: Counts) -> Bool {
+  every other: Operation { @of(other) == before.of(other) +% Int(other == operation) }
 }

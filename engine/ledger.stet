@@ -1,9 +1,16 @@
 // The engine's account of a run's cycles. It only has a tally for each pair that goes to a handler,
 // so a short run doesn't pay for the other two thousand.
+//
+// A figure can wrap while it counts cycles that were paid ahead. Those that are reported are exact.
+
+part books
+
+import masks { clear_first_set_bit, first_set_bit }
+import ../core/account { Account, is_bounded }
 import ../core/instruction { Operation }
 import ../core/meter { Cost }
 import ../core/table { Pair, PairIndex, direct_pair, index_of, pair_at, pair_count }
-import ./code { Route }
+import ./code { Charge, Link, Route, direct_as }
 import ./counts { Counts }
 
 pub data Tally {
@@ -30,11 +37,30 @@ pub type Ledger {
   seen: [u64; pair_count / 64] = [0; pair_count / 64],
   seen_groups: u64 = 0,
 }
+  claim @tallies.size == @tally_of.count(number => number != 0)
+  claim every index, number in @tally_of {
+    number == 0
+      or number <= @tallies.size
+        and @has_seen(index)
+        and every other in 0..index { @tally_of[other] != number }
+  }
 
-pub inline fn Ledger.new() -> Ledger { Ledger {} }
+  claim every group in 0..64 {
+    has_bit(@seen_groups, group) == (group < @seen.size and @seen[group] != 0)
+  }
+
+spec fn Ledger.has_seen(self, index: PairIndex) -> Bool { has_bit(@seen[index / 64], index % 64) }
+
+pub inline fn Ledger.new() -> Ledger {
+  claim result.is_blank()
+
+  Ledger {}
+}
 
 pub inline fn Ledger.add_direct(edit self, counts: Counts) {
-  for number, operation in Operation.all { @direct[number] += counts.of(operation) }
+  claim @has_added(counts, old self)
+
+  for number, operation in Operation.all { @direct[number] +%= counts.of(operation) }
 }
 
 pub inline fn Ledger.find(self, pair: PairIndex) -> Int? {
@@ -44,19 +70,36 @@ pub inline fn Ledger.find(self, pair: PairIndex) -> Int? {
 
 // Gives a pair its tally, and returns its number.
 pub inline fn Ledger.open(edit self, index: PairIndex, route: Route) -> Int {
+  proved require @find(index) is none
+  claim never panics
+  claim @has_opened(index, route, old self) and result == old @tallies.size
+
   if @tallies.is_empty() { @tallies.reserve(16) }
+  @mark_seen(index)
   @tallies.push(Tally { route })
   @tally_of[index] = u16(@tallies.size)
-  @mark_seen(index)
   @tallies.size - 1
 }
 
 inline fn Ledger.mark_seen(edit self, pair: PairIndex) {
+  claim every other in 0..pair_count {
+    @has_seen(other) == (other == pair or (old self).has_seen(other))
+  }
+
+  claim @direct == old @direct and @tallies == old @tallies and @tally_of == old @tally_of
+
+  proof set_bit_if(@seen[pair / 64], pair % 64, true)
+  proof set_bit_if(@seen_groups, pair / 64, true)
   @seen[pair / 64] |= u64(1) << (pair % 64)
   @seen_groups |= u64(1) << (pair / 64)
 }
 
-pub inline fn Ledger.count_leaf(edit self, tally: Int) { @tallies[tally].leaf_runs += 1 }
+pub inline fn Ledger.count_leaf(edit self, tally: Int) {
+  proved require 0 <= tally < @tallies.size
+  claim @has_counted_leaf(tally, old self)
+
+  @tallies[tally].leaf_runs +%= 1
+}
 
 // Starts a handler. `fuel` falls by one with each cycle, and has paid for the instruction's own.
 pub inline fn Ledger.enter(
@@ -66,10 +109,13 @@ pub inline fn Ledger.enter(
   caller_unchecked: Int,
   counts: Counts,
 ) -> Visit {
+  proved require 0 <= number < @tallies.size
+  claim @has_entered(number, result, fuel, caller_unchecked, counts, old self)
+
   clock = @clock(number, fuel, counts)
   edit tally = @tallies[number]
-  tally.dispatched += 1
-  Visit { tally: number, caller_unchecked, inclusive_base: tally.inclusive_cycles + clock + 1 }
+  tally.dispatched +%= 1
+  Visit { tally: number, caller_unchecked, inclusive_base: tally.inclusive_cycles +% clock +% 1 }
 }
 
 // Ends a handler, and returns its caller's count of unchecked cycles.
@@ -80,60 +126,112 @@ pub inline fn Ledger.leave(
   unchecked: Int,
   counts: Counts,
 ) -> Int {
+  proved require @has_tally_for(visit)
+  claim @has_left(visit, fuel, unchecked, counts, old self, result)
+
   clock = @clock(visit.tally, fuel, counts)
   edit tally = @tallies[visit.tally]
-  tally.cycles += unchecked
+  tally.cycles +%= unchecked
 
   // This overwrites what any nested visit to the pair added, so each cycle is included once.
-  tally.inclusive_cycles = visit.inclusive_base - clock
+  tally.inclusive_cycles = visit.inclusive_base -% clock
   visit.caller_unchecked
 }
 
 // This falls with each cycle, except those of the pair's direct instructions, which `finish` adds.
 inline fn Ledger.clock(self, tally: Int, fuel: Int, counts: Counts) -> Int {
   operation = @tallies[tally].route.direct_as else return fuel
-  fuel + @direct[Int(operation)] + counts.of(operation)
+  fuel +% @direct[Int(operation)] +% counts.of(operation)
 }
 
 // Returns the cost of each pair that has one, in order.
 pub fn Ledger.finish(edit self) -> List<Cost> {
+  claim never panics
+  claim terminates
+  claim result == (old self).costs(pair_count)
+
   for number, operation in Operation.all {
+    invariant every done in 0..number {
+      @direct[done] <= 0 or @has_seen(index_of(direct_pair(Operation.all[done])))
+    }
+
+    invariant @direct == old @direct and @tallies == old @tallies and @tally_of == old @tally_of
+
     if @direct[number] > 0 { @mark_seen(index_of(direct_pair(operation))) }
   }
 
-  var costs = List<Cost>()
-  costs.reserve(@tallies.size + @direct.count(count => count > 0))
-  each_bit(@seen_groups, group => each_bit(@seen[group], bit => {
-    // A tally is empty if its first dispatch faulted.
-    cost = @cost(group * 64 + bit)
-    if cost.cycles > 0 { costs.push(cost) }
-  }))
+  prove every index in 0..pair_count { @cost(index) == (old self).cost(index) }
+  prove every count in 0..=pair_count { @costs(count) == (old self).costs(count) }
+  prove every index in 0..pair_count { @has_seen(index) or @cost(index).cycles <= 0 }
 
+  var costs = List<Cost>(), groups = @seen_groups
+  costs.reserve(@tallies.size + @direct.count(count => count > 0))
+  spec var from = 0
+  while groups != 0 {
+    invariant 0 <= from <= 32 and costs == @costs(from * 64)
+    invariant every bit in 0..64 {
+      has_bit(groups, bit) == (bit >= from and has_bit(@seen_groups, bit))
+    }
+
+    decreases groups
+
+    group = first_set_bit(groups)
+    proof skips(self, from * 64, group * 64)
+    @add_costs(group, edit costs)
+    groups = clear_first_set_bit(groups)
+    spec from = group + 1
+  }
+
+  proof skips(self, from * 64, pair_count)
   costs
 }
 
-inline fn each_bit(bits: u64, visit: fn(Int)) {
-  var rest = bits
+// Adds the costs of one group of 64 pairs.
+inline fn Ledger.add_costs(self, group: Int, edit costs: List<Cost>) {
+  proved require 0 <= group < 32 and costs == @costs(group * 64)
+  proved require every index in 0..pair_count { @has_seen(index) or @cost(index).cycles <= 0 }
+  claim never panics
+  claim terminates
+  claim costs == @costs(group * 64 + 64)
+
+  var rest = @seen[group]
+  spec var from = 0
   while rest != 0 {
-    visit(rest.trailing_zeros())
-    rest &= rest - 1
+    invariant 0 <= from <= 64 and costs == @costs(group * 64 + from)
+    invariant every bit in 0..64 {
+      has_bit(rest, bit) == (bit >= from and has_bit(@seen[group], bit))
+    }
+
+    decreases rest
+
+    index = group * 64 + first_set_bit(rest)
+    proof skips(self, group * 64 + from, index)
+    prove costs == @costs(index)
+
+    // A tally is empty if its first dispatch faulted.
+    cost = @cost(index)
+    if cost.cycles > 0 { costs.push(cost) }
+    prove costs == @costs(index + 1) by { unfold @costs(index + 1) }
+    spec from = first_set_bit(rest) + 1
+    rest = clear_first_set_bit(rest)
   }
+
+  proof skips(self, group * 64 + from, group * 64 + 64)
 }
 
-inline fn Ledger.cost(self, index: PairIndex) -> Cost {
+fn Ledger.cost(self, index: PairIndex) -> Cost {
   pair = pair_at(index)
-  var direct = @direct[Int(pair.operation)]
+  direct = if direct_as(pair) is some(operation) { @direct[Int(operation)] } else { 0 }
   number = @find(index)
     else return Cost { pair, direct, dispatched: 0, cycles: direct, inclusive_cycles: direct }
 
   tally = @tallies[number]
-  if tally.route.direct_as is none { direct = 0 }
-  flat_cycles = direct + tally.leaf_runs * (1 + tally.route.link.charge.cycles)
+  flat_cycles = direct +% tally.leaf_runs +% tally.leaf_runs *% tally.route.link.charge.cycles
   Cost {
     pair,
     direct,
-    dispatched: tally.leaf_runs + tally.dispatched,
-    cycles: flat_cycles + tally.dispatched + tally.cycles,
-    inclusive_cycles: flat_cycles + tally.inclusive_cycles,
+    dispatched: tally.leaf_runs +% tally.dispatched,
+    cycles: flat_cycles +% tally.dispatched +% tally.cycles,
+    inclusive_cycles: flat_cycles +% tally.inclusive_cycles,
   }
 }
