@@ -38,10 +38,11 @@ pub spec data Model {
 }
 
 pub spec fn Model.new(image: Image, arguments: [Word], options: Options) -> Model {
-  Model {
-    setup: Setup { code: image.code, table: image.table, options },
-    running: Routine { registers: registers_from(arguments), at: 0 },
-  }
+  Model.start(Setup { code: image.code, table: image.table, options }, arguments)
+}
+
+pub spec fn Model.start(setup: Setup, arguments: [Word]) -> Model {
+  Model { setup, running: Routine { registers: registers_from(arguments), at: 0 } }
 }
 
 pub spec fn registers_from(words: [Word]) -> Registers {

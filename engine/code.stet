@@ -8,6 +8,8 @@ part validity
 
 import ../core/image { Image }
 import ../core/instruction { Instruction, Opcode, Operation }
+import ../core/machine { Options }
+import ../core/model { Setup }
 import ../core/packed { Packed, with_tag }
 import ../core/table { HandlerTable, Pair, direct_pair, index_of, pair_at, pair_count }
 import ./cursor { Kind, longest_kind }

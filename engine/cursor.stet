@@ -4,13 +4,16 @@
 part kinds, steps
 
 import ../core/instruction { Opcode, Operation }
+import ../core/model { Model, Routine }
 import ../core/packed { Packed, are_small, is_small, pack, payload_of, tag_of, unpack, with_tag }
 import ../core/records { Extent }
 import ../core/table { Pair, index_of }
 import ./code { Code, Op }
 import ./counts { Counts }
+import ./flow { RegisterSet }
+import ./ledger { Pending }
 import ./slots { Slot, handler_base, leaf_base }
-import ./state { Frame, State }
+import ./state { Caller, Frame, State }
 
 // The most ops that one kind covers.
 pub const longest_kind = 4
@@ -32,6 +35,26 @@ pub data Cursor {
   // stretches that are under way have finished.
   fuel: Int,
   unchecked: Int,
+  shadow: ProofOnly<Shadow>,
+}
+
+// What a proof keeps beside the cursor.
+pub spec data Shadow {
+  model: Model,
+  uncleared: RegisterSet = 0,   // The registers that a new handler has yet to clear.
+  pending: List<Pending> = [],  // One for each handler that has a frame.
+  counts: Counts = Counts {},
+}
+
+// The innermost of some waiting routines.
+spec fn innermost(waiting: [Routine], pending: [Pending]) -> Caller {
+  require not waiting.is_empty(), not pending.is_empty()
+
+  Caller {
+    routine: waiting[waiting.size - 1],
+    waiting: waiting[..waiting.size - 1],
+    pending: pending[..pending.size - 1],
+  }
 }
 
 pub inline fn Cursor.op(self) -> read Op { @code.ops[@next] }
@@ -84,7 +107,16 @@ pub inline fn Cursor.depth(self, state: State) -> Int {
 
 // Starts a handler, with its registers at `base`.
 pub inline fn Cursor.enter(edit self, tally: Int, base: Slot, counts: Counts, edit state: State) {
-  if not @op().is_in_program() { state.suspend_handler(@next) }
+  spec model = @shadow.model
+  if not @op().is_in_program() {
+    state.suspend_handler(
+      @next,
+      proof_only(
+        Caller { routine: model.running, waiting: model.waiting, pending: @shadow.pending }
+      ),
+    )
+  }
+
   @pass_operands(base, edit state)
   state.frame = Frame { caller: @next, visit: state.ledger.enter(tally, @fuel, @unchecked, counts) }
 
@@ -104,5 +136,7 @@ inline fn Cursor.pass_operands(edit self, base: Slot, edit state: State) {
 pub inline fn Cursor.leave(edit self, counts: Counts, edit state: State) {
   @unchecked = state.ledger.leave(state.frame.visit, @fuel, @unchecked, counts)
   @next = state.frame.caller
-  if not @op().is_in_program() { state.restore_handler() }
+  if not @op().is_in_program() {
+    state.restore_handler(proof_only(innermost(@shadow.model.waiting, @shadow.pending)))
+  }
 }

@@ -3,13 +3,14 @@ import ../core/execute { Cause }
 import ../core/instruction { register_count }
 import ../core/machine { Options }
 import ../core/meter { Cost }
+import ../core/model { Model }
 import ../core/packed { is_small, pack, unpack }
 import ../core/records { Records }
 import ../core/table { index_of }
 import ../core/word { Word }
 import ./code { Code }
 import ./counts { Counts }
-import ./cursor { Cursor, longest_kind }
+import ./cursor { Cursor, Shadow, longest_kind }
 import ./slots { handler_base, leaf_base, program_base }
 import ./state { State }
 
@@ -38,6 +39,7 @@ pub fn run(code: Code, arguments: [Word], options: Options) -> Run {
     code,
     fuel: options.max_cycles - charge.cycles,
     unchecked: charge.unchecked,
+    shadow: proof_only(Shadow { model: Model.start(code.setup(options), arguments) }),
   }
 
   while cursor.fuel >= 0 {

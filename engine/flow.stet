@@ -328,3 +328,12 @@ pub inline fn without_first(set: RegisterSet) -> RegisterSet {
 
   set & (set - 1)
 }
+
+pub inline fn last_of(set: RegisterSet) -> Register {
+  require set != 0
+
+  claim has(set, result)
+    and every register in result + 1..register_count { not has(set, u8(register)) }
+
+  u8(set.bit_width() - 1)
+}

@@ -1,13 +1,20 @@
 // The part of a run that's kept in memory. The rest is in a Cursor.
-import ../core/execute { WordCount }
+
+part stack
+
+import ../core/execute { Registers, WordCount }
+import ../core/instruction { register_count }
 import ../core/machine { Options }
-import ../core/packed { Packed }
+import ../core/model { Routine }
+import ../core/packed { Packed, pack }
 import ../core/records { Records }
 import ../core/table { PairIndex }
 import ../core/word { Word }
 import ./code { Code }
-import ./ledger { Ledger, Visit }
-import ./slots { Slots, handler_base }
+import ./flow { Flow, RegisterSet, first_of, has, last_of, only, without_first }
+import ./ledger { Ledger, Pending, Visit }
+import ./slots { Base, Slots, handler_base, program_base }
+import ./values { base_at, has_origins, is_kept }
 
 // A handler that's in progress, and the op that's waiting for it.
 pub data Frame { caller: Size = 0, visit: Visit = Visit.new() }
@@ -38,23 +45,83 @@ pub fn State.open_tally(edit self, pair: PairIndex) -> Int? {
   @ledger.open(pair, route)
 }
 
+// A routine that's waiting for a handler, and those below it.
+pub spec data Caller { routine: Routine, waiting: List<Routine>, pending: List<Pending> }
+
 // Handlers all use the same slots, so one that's interrupted saves the registers it still needs.
-pub inline fn State.suspend_handler(edit self, op: Size) {
+pub inline fn State.suspend_handler(edit self, op: Size, caller: ProofOnly<Caller>) {
+  spec routine = caller.routine
+  spec waiting = caller.waiting
+  spec pending = caller.pending
+
+  proved require @has_frames(waiting, pending) and not waiting.is_empty()
+  proved require @is_site_of(op, routine) and is_kept(@code.flow(), routine, @slots)
+  claim never panics
+  claim terminates
+  claim @has_suspended(routine, waiting, pending)
+
+  proof unfold are_frames(@code, @outer_frames, @frame, @saved, waiting, pending)
   @outer_frames.push(@frame)
   var kept = @code.sites[op].kept
+  spec set = kept
+  spec var from = 0
   while kept != 0 {
-    @saved.push(@slots[handler_base + kept.trailing_zeros()])
-    kept &= kept - 1
+    invariant 0 <= from <= register_count
+      and @saved == old @saved + chosen(routine.registers, set, from)
+    invariant every register in 0..register_count {
+      has(kept, u8(register)) == (register >= from and has(set, u8(register)))
+    }
+
+    decreases kept
+
+    proof chooses_none(routine.registers, set, from, first_of(kept))
+    @saved.push(@slots[handler_base + first_of(kept)])
+    spec from = first_of(kept) + 1
+    kept = without_first(kept)
   }
+
+  proof chooses_none(routine.registers, set, from, register_count)
+  prove (waiting + [routine])[..waiting.size] == waiting
+  prove @outer_frames[..@outer_frames.size - 1] == old @outer_frames
 }
 
-pub inline fn State.restore_handler(edit self) {
+pub inline fn State.restore_handler(edit self, caller: ProofOnly<Caller>) {
+  spec routine = caller.routine
+  spec waiting = caller.waiting
+  spec pending = caller.pending
+
+  proved require @has_suspended(routine, waiting, pending) and @is_site_of(@frame.caller, routine)
+  claim never panics
+  claim terminates
+  claim @has_frames(waiting, pending) and is_kept(@code.flow(), routine, @slots)
+  claim @differs_only_at(handler_base, old @slots)
+
+  prove (waiting + [routine])[..waiting.size] == waiting
   var kept = @code.sites[@frame.caller].kept
+  spec set = kept
+  spec var to = register_count
   while kept != 0 {
-    register = kept.bit_width() - 1
+    invariant 0 <= to <= register_count
+      and @saved == spilled(@code.flow(), waiting) + chosen(routine.registers, set, to)
+    invariant every register in 0..register_count {
+      has(kept, u8(register)) == (register < to and has(set, u8(register)))
+    }
+
+    invariant every register in to..register_count {
+      not has(set, u8(register))
+        or @slots[handler_base + register] == pack(routine.registers[register])
+    }
+
+    invariant @differs_only_at(handler_base, old @slots)
+    decreases to
+
+    register = last_of(kept)
+    proof chooses_none(routine.registers, set, register + 1, to)
     @slots[handler_base + register] = @saved.pop() else panic("each kept register was saved")
-    kept ^= u16(1) << register
+    kept ^= only(register)
+    spec to = register
   }
 
+  proof chooses_none(routine.registers, set, 0, to)
   @frame = @outer_frames.pop() else panic("each outer handler has a frame")
 }

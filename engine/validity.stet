@@ -122,3 +122,11 @@ pub spec fn Code.is_route(self, pair: Pair) -> Bool {
     and route.link.to < @ops.size
     and not @source.can_chain[route.link.to]
 }
+
+pub spec fn Code.charge_at(self, at: Int) -> Charge {
+  if 0 <= at < @entries.size { @entries[at].charge } else { Charge {} }
+}
+
+pub spec fn Code.setup(self, options: Options) -> Setup {
+  Setup { code: @flow().code, table: @source.table, options }
+}

@@ -1,0 +1,209 @@
+// What it means for the frames and the saved registers to stand for the routines that are waiting.
+
+part of state
+
+// Whether a routine is at a checked instruction, which is this op.
+pub spec fn is_waiting(code: Code, routine: Routine, op: Size) -> Bool {
+  has_origins(code.flow(), routine)
+    and code.has_shape()
+    and code.flow().code[routine.at].operation() is not none
+    and op == code.entries[routine.at].to
+}
+
+// The program waits first, and then each handler.
+pub spec fn base_for(depth: Int) -> Base {
+  if depth == 0 { program_base } else { handler_base }
+}
+
+pub spec fn State.has_frames(self, waiting: [Routine], pending: [Pending]) -> Bool {
+  are_frames(@code, @outer_frames, @frame, @saved, waiting, pending)
+}
+
+spec fn are_frames(
+  code: Code,
+  outer: [Frame],
+  innermost: Frame,
+  saved: [Packed],
+  waiting: [Routine],
+  pending: [Pending],
+) -> Bool {
+  opaque
+
+  claim not result or pending.size == waiting.size and outer.size == max(0, waiting.size - 1)
+
+  code.has_shape()
+    and pending.size == waiting.size
+    and outer.size == max(0, waiting.size - 1)
+    and saved == spilled(code.flow(), waiting)
+    and every depth, routine in waiting {
+      is_frame(
+        code,
+        if depth < outer.size { outer[depth] } else { innermost },
+        routine,
+        pending[depth],
+        depth,
+      )
+    }
+}
+
+pub spec fn is_frame(
+  code: Code,
+  frame: Frame,
+  routine: Routine,
+  call: Pending,
+  depth: Int,
+) -> Bool {
+  is_waiting(code, routine, frame.caller)
+    and base_at(code.flow(), routine.at) == base_for(depth)
+    and call.visit == frame.visit
+    and call.ahead == code.charge_at(routine.at + 1)
+}
+
+// The registers that the waiting handlers have saved. The program's stay in their slots.
+spec fn spilled(flow: Flow, waiting: [Routine]) -> [Packed] {
+  require flow.has_shape()
+
+  if waiting.size <= 1 { return [] }
+  last = waiting[waiting.size - 1]
+  kept = if 0 <= last.at < flow.code.size { flow.kept(last.at) } else { 0 }
+  spilled(flow, waiting[..waiting.size - 1]) + chosen(last.registers, kept, register_count)
+}
+
+// The values of those of the first `count` registers that are in the set.
+spec fn chosen(registers: Registers, set: RegisterSet, count: Int) -> [Packed] {
+  require 0 <= count <= register_count
+
+  if count == 0 { return [] }
+  chosen(registers, set, count - 1)
+    + if has(set, u8(count - 1)) { [pack(registers[count - 1])] } else { [] }
+}
+
+proof fn chooses_none(registers: Registers, set: RegisterSet, from: Int, to: Int) {
+  require 0 <= from <= to <= register_count
+    and every register in from..to { not has(set, u8(register)) }
+  claim chosen(registers, set, to) == chosen(registers, set, from)
+}
+
+pub proof fn has_no_frames(state: State) {
+  require state.code.has_shape() and state.outer_frames.is_empty() and state.saved.is_empty()
+  claim state.has_frames([], [])
+
+  unfold are_frames(state.code, state.outer_frames, state.frame, state.saved, [], [])
+}
+
+pub proof fn has_each_frame(state: State, waiting: [Routine], pending: [Pending]) {
+  require state.has_frames(waiting, pending)
+  claim every depth, routine in waiting {
+    is_frame(
+      state.code,
+      state.outer_frames.get(depth) else state.frame,
+      routine,
+      pending[depth],
+      depth,
+    )
+  }
+
+  unfold are_frames(state.code, state.outer_frames, state.frame, state.saved, waiting, pending)
+}
+
+// Whether a handler's frame and registers have been put away, or have yet to be brought back.
+pub spec fn State.has_suspended(
+  self,
+  routine: Routine,
+  waiting: [Routine],
+  pending: [Pending],
+) -> Bool {
+  outer = @outer_frames.size - 1
+  @code.has_shape()
+    and outer >= 0
+    and waiting.size > 0
+    and @saved == spilled(@code.flow(), waiting + [routine])
+    and are_frames(
+      @code,
+      @outer_frames[..outer],
+      @outer_frames[outer],
+      spilled(@code.flow(), waiting),
+      waiting,
+      pending,
+    )
+}
+
+pub proof fn pushes_a_frame(
+  state: State,
+  routine: Routine,
+  call: Pending,
+  waiting: [Routine],
+  pending: [Pending],
+) {
+  require is_frame(state.code, state.frame, routine, call, waiting.size)
+  require if waiting.is_empty() {
+    pending.is_empty() and state.outer_frames.is_empty() and state.saved.is_empty()
+  } else {
+    state.has_suspended(routine, waiting, pending)
+  }
+
+  claim state.has_frames(waiting + [routine], pending + [call])
+
+  (outer, code) = (state.outer_frames, state.code)
+  unfold are_frames(code, outer, state.frame, state.saved, waiting + [routine], pending + [call])
+  if not waiting.is_empty() {
+    unfold are_frames(
+      code,
+      outer[..outer.size - 1],
+      outer[outer.size - 1],
+      spilled(code.flow(), waiting),
+      waiting,
+      pending,
+    )
+  }
+}
+
+pub proof fn pops_a_frame(state: State, waiting: [Routine], pending: [Pending]) {
+  require state.has_frames(waiting, pending) and not waiting.is_empty()
+
+  spec depth = waiting.size - 1
+
+  claim is_frame(state.code, state.frame, waiting[depth], pending[depth], depth)
+  claim if depth == 0 {
+    state.saved.is_empty()
+  } else {
+    state.has_suspended(waiting[depth], waiting[..depth], pending[..depth])
+  }
+
+  (outer, code) = (state.outer_frames, state.code)
+  unfold are_frames(code, outer, state.frame, state.saved, waiting, pending)
+  if depth > 0 {
+    prove waiting[..depth] + [waiting[depth]] == waiting
+    unfold are_frames(
+      code,
+      outer[..depth - 1],
+      outer[depth - 1],
+      spilled(code.flow(), waiting[..depth]),
+      waiting[..depth],
+      pending[..depth],
+    )
+  }
+}
+
+pub proof fn has_saved_nothing(state: State, pending: [Pending]) {
+  require state.has_frames([], pending)
+  claim state.saved.is_empty()
+
+  unfold are_frames(state.code, state.outer_frames, state.frame, state.saved, [], pending)
+}
+
+// Whether this op has the site of the instruction that a handler is at.
+pub spec fn State.is_site_of(self, op: Size, routine: Routine) -> Bool {
+  flow = @code.flow()
+  flow.has_shape()
+    and 0 <= routine.at < flow.code.size
+    and base_at(flow, routine.at) == handler_base
+    and op < @code.sites.size
+    and @code.sites[op].kept == flow.kept(routine.at)
+}
+
+pub spec fn State.differs_only_at(self, base: Base, before: Slots) -> Bool {
+  every slot, value in @slots {
+    base <= slot < base + register_count or value == before[slot]
+  }
+}
