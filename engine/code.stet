@@ -13,9 +13,11 @@ import ../core/model { Setup }
 import ../core/packed { Packed, with_tag }
 import ../core/table { HandlerTable, Pair, direct_pair, index_of, pair_at, pair_count }
 import ./cursor { Kind, longest_kind }
-import ./flow { Flow, RegisterSet, analyze, first_of, handler_inputs, only, without_first }
+import ./flow {
+  Flow, RegisterSet, analyze, first_of, handler_inputs, leads_to, only, passes_on, without_first,
+}
 import ./fusion
-import ./layout { Place }
+import ./layout { Place, is_placed }
 import ./slots { Slot, Slots, handler_base, leaf_base, zero_slot }
 
 // An op takes eight bytes, so that the host can scale its number in an address.

@@ -1,19 +1,22 @@
 // The part of a run that changes with every op. Its methods are inlined, so that it stays in the
 // host's registers.
 
-part kinds, steps
+part kinds, shadow, steps
 
-import ../core/instruction { Opcode, Operation }
-import ../core/model { Model, Routine }
+import ../core/account
+import ../core/instruction { Opcode, Operation, register_count }
+import ../core/model { Model, Routine, unchecked_answer }
 import ../core/packed { Packed, are_small, is_small, pack, payload_of, tag_of, unpack, with_tag }
 import ../core/records { Extent }
-import ../core/table { Pair, index_of }
-import ./code { Code, Op }
+import ../core/table { Pair, direct_pair, index_of }
+import ./code as translation { Charge, Code, Op, Route, arrives }
 import ./counts { Counts }
-import ./flow { RegisterSet }
-import ./ledger { Pending }
-import ./slots { Slot, handler_base, leaf_base }
-import ./state { Caller, Frame, State }
+import ./flow { Flow, RegisterSet, first_of, has, has_effect, may_write, without_first }
+import ./fusion
+import ./ledger { Books, Ledger, Pending, is_like }
+import ./slots { Base, Slot, Slots, handler_base, leaf_base, program_base }
+import ./state as stack { Caller, Frame, State, base_for, is_waiting }
+import ./values { base_at, is_kept, is_loaded }
 
 // The most ops that one kind covers.
 pub const longest_kind = 4
@@ -36,25 +39,6 @@ pub data Cursor {
   fuel: Int,
   unchecked: Int,
   shadow: ProofOnly<Shadow>,
-}
-
-// What a proof keeps beside the cursor.
-pub spec data Shadow {
-  model: Model,
-  uncleared: RegisterSet = 0,   // The registers that a new handler has yet to clear.
-  pending: List<Pending> = [],  // One for each handler that has a frame.
-  counts: Counts = Counts {},
-}
-
-// The innermost of some waiting routines.
-spec fn innermost(waiting: [Routine], pending: [Pending]) -> Caller {
-  require not waiting.is_empty(), not pending.is_empty()
-
-  Caller {
-    routine: waiting[waiting.size - 1],
-    waiting: waiting[..waiting.size - 1],
-    pending: pending[..pending.size - 1],
-  }
 }
 
 pub inline fn Cursor.op(self) -> read Op { @code.ops[@next] }
