@@ -3,6 +3,7 @@
 
 pub module
 
+import ./core/account { adds_up }
 import ./core/assembler
 import ./core/execute
 import ./core/image { Image }
@@ -39,8 +40,11 @@ pub fn assemble(source: Str) -> Assembly fails SyntaxError { assembler.assemble(
 
 // A program and its handlers, checked and ready to run any number of times.
 pub type Processor { image: Image, code: Code }
+  claim @code.is_valid() and @code.flow().code == @image.code and @code.source.table == @image.table
 
 pub fn Processor.load(program: [u8], handlers: [u8]) -> Processor fails LoadError {
+  claim never panics
+
   loaded = Image.new(program, handlers)
   Processor { code: Code.new(loaded), image: loaded }
 }
@@ -51,11 +55,22 @@ pub fn Processor.run(self, arguments: [Word] = [], options: Options = Options {}
     fails Fault {
   require arguments.size <= register_count
 
-  tested claim same as Processor.plain_run
-  tested claim if succeeds { result.cycles <= options.max_cycles }
+  spec ending = Model.new(@image, arguments, options).ending()
+
+  claim never panics
+  claim terminates
+  claim same as Processor.plain_run
+
+  // It reports just how the model ends, so proved.stet's laws hold of it.
+  claim if succeeds { ending.cause is none and result.describes(ending.last) }
+  claim if fails fault { fault.describes(ending, @image) }
+
+  claim if succeeds { result.cycles <= options.max_cycles }
+  claim if fails fault { fault.report.cycles <= options.max_cycles }
 
   Run { cause, backtrace, cycles, unchecked_cycles, costs, results, records } =
     engine.run(@code, arguments, options)
+  proof adds_up(ending.last.account)
   report = Report { results, cycles, unchecked_cycles, costs, records }
   fail Fault {
     cause: cause else return report,
@@ -115,7 +130,7 @@ pub type Report {
   pub readonly costs: List<Cost>,
   records: Records,
 }
-  tested claim @cycles == @unchecked_cycles + @costs.sum(cost => cost.cycles)
+  claim @cycles == @unchecked_cycles + @costs.sum(cost => cost.cycles)
 
 spec fn Report.describes(self, last: Model) -> Bool {
   @results == last.results

@@ -66,7 +66,12 @@ pub data Instruction {
 }
 
 // Returns none if the instruction checks no tags.
-pub fn Instruction.operation(self) -> Operation? { Operation.all.get(Int(@opcode)) }
+pub fn Instruction.operation(self) -> Operation? {
+  claim never panics
+  claim terminates
+
+  Operation.all.get(Int(@opcode))
+}
 
 pub fn Instruction.is_jump(self) -> Bool { @opcode is :jump | :jump_if | :jump_unless }
 

@@ -31,7 +31,7 @@ pub type Records {
 } where bounds.size == listed + 1
   claim @batch_first == with_tag(record_tag, i32(@listed))
   claim @bounds[@listed] == @batch_start
-  claim @batch_count <= @batch_room
+  claim @batch_count <= @batch_room and @field_count() < 1 << 31
   claim @batch_start + @batch_room * @batch_size <= @payloads.size
   claim every position in @field_count()..@payloads.size { @payloads[position] == 0 }
   claim every position in @field_count()..@tags.size { @tags[position] == 0 }
@@ -68,6 +68,8 @@ pub fn Records.allocate(edit self, size: Size) -> Word {
 
 pub inline fn Records.add_record(edit self, size: Count) -> Packed {
   require @has_room(size) or @words_used() + size < i32.max_value()
+
+  proved require @words_used() + size < i32.max_value()
 
   if not @has_room(size) { @make_room(size) }
 

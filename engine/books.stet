@@ -112,6 +112,8 @@ proof fn skips(ledger: Ledger, from: Int, to: Int) {
 
 pub spec fn Ledger.is_blank(self) -> Bool { @direct == [0; 8] and @tallies.is_empty() }
 
+pub spec fn Visit.number(self) -> Int { @tally }
+
 pub spec fn Ledger.has_tally_for(self, visit: Visit) -> Bool { 0 <= visit.tally < @tallies.size }
 
 pub spec fn Ledger.has_added(self, counts: Counts, before: Ledger) -> Bool {

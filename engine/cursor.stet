@@ -1,7 +1,7 @@
 // The part of a run that changes with every op. Its methods are inlined, so that it stays in the
 // host's registers.
 
-part kinds, moves, shadow, steps
+part calls, kinds, moves, shadow, steps
 
 import ../core/account
 import ../core/instruction { Opcode, Operation, register_count }
@@ -9,13 +9,15 @@ import ../core/model { Model, Routine, unchecked_answer }
 import ../core/packed { Packed, are_small, is_small, pack, payload_of, tag_of, unpack, with_tag }
 import ../core/records { Extent }
 import ../core/table { Pair, direct_pair, index_of }
+import ../core/word { Word }
 import ./code as translation { Charge, Code, Op, Route, arrives }
 import ./counts { Counts }
 import ./flow { Flow, RegisterSet, first_of, has, has_effect, may_write, without_first }
 import ./fusion
-import ./ledger { Books, Ledger, Pending, is_like }
+import ./layout
+import ./ledger { Books, Ledger, Pending, is_like, prepaid }
 import ./slots { Base, Slot, Slots, handler_base, leaf_base, program_base }
-import ./state as stack { Caller, Frame, State, base_for, is_waiting }
+import ./state as stack { Caller, Frame, State, base_for, is_charged, is_waiting }
 import ./values { base_at, is_kept, is_loaded }
 
 // The most ops that one kind covers.
@@ -50,6 +52,12 @@ inline fn Cursor.operands(self, state: State) -> (Packed, Packed) {
 
 // Returns none if the next op checks no tags.
 pub inline fn Cursor.pair(self, state: State) -> Pair? {
+  proved require @is_ready(state) and @shadow.is_blocked()
+  claim never panics
+  claim result == @exact_pair()
+
+  proof is_stopped(self, state)
+  proof reads_operands(self, state)
   operation = try Operation.all.get(Int(@op().opcode))
   (left, right) = @operands(state)
   Pair { operation, left: tag_of(left), right: tag_of(right) }
@@ -58,11 +66,26 @@ pub inline fn Cursor.pair(self, state: State) -> Pair? {
 // Starts the handler for an op that couldn't finish, or gets ready for the op to try again. Returns
 // false if there's none, if handlers are at their deepest, or if the fuel doesn't cover a stretch.
 pub inline fn Cursor.dispatch(edit self, counts: Counts, edit state: State) -> Bool {
-  pair = index_of(@pair(state) else return false)
-  tally = state.ledger.find(pair) else {
-    is_open = state.options.max_depth > 0 and state.open_tally(pair) is not none
+  proved require @is_ready(state) and @shadow.is_blocked() and counts == @shadow.counts
+  proved require not @shadow.is_walking and @slack() >= 0
+  claim never panics
+  claim terminates
+  claim @is_ready(state) and @continues(old self) and counts == @shadow.counts and @slack() >= 0
+  claim if result {
+    @work_left() < old @work_left() or state.ledger.tallies.size > old state.ledger.tallies.size
+  } else {
+    @base() != leaf_base
+  }
+
+  proof is_stopped(self, state)
+  proof knows_the_fuel(self, state)
+  pair = @pair(state) else return false
+  tally = state.ledger.find(index_of(pair)) else {
+    if state.options.max_depth == 0 { return false }
+    opened = state.open_tally(index_of(pair))
     @last = @left(state)
-    return is_open
+    proof after_opening(old self, old state, self, state, pair, opened)
+    return opened is not none
   }
 
   is_nested = not @op().is_in_program()
@@ -70,17 +93,22 @@ pub inline fn Cursor.dispatch(edit self, counts: Counts, edit state: State) -> B
 
   route = state.ledger.tallies[tally].route
   if @fuel < route.link.charge.cycles { return false }
+  proof knows_the_route(self, state, pair, tally)
+  prove @may_dispatch(tally, state)
   if not route.is_leaf {
     @enter(tally, handler_base, counts, edit state)
     return @fuel >= state.pause_below
   }
 
   // Nothing can interrupt a leaf that's been paid for, so it needs no frame.
+  proof reads_operands(self, state)
   @pass_operands(leaf_base, edit state)
   state.leaf_caller = @next
   @next = route.link.to
   @fuel -= route.link.charge.cycles
   state.ledger.count_leaf(tally)
+  @shadow = proof_only(@entered(@shadow.pending).settled(@code.flow()))
+  proof after_entering_a_leaf(old self, old state, self, state, pair, tally)
   true
 }
 
@@ -91,21 +119,43 @@ pub inline fn Cursor.depth(self, state: State) -> Int {
 
 // Starts a handler, with its registers at `base`.
 pub inline fn Cursor.enter(edit self, tally: Int, base: Slot, counts: Counts, edit state: State) {
-  spec model = @shadow.model
+  spec route = (old state).ledger.tallies[tally].route
+  spec model = (old self).model()
+
+  proved require @may_dispatch(tally, state) and counts == @shadow.counts
+  proved require base == base_of(route) and (@shadow.is_walking or not route.is_leaf)
+  claim never panics
+  claim terminates
+  claim @is_beyond(old self, state) and counts == @shadow.counts and @base() == base
+  claim @slack() == old @slack() - route.link.charge.cycles
+  claim prepaid(@shadow.pending)
+    == prepaid(old @shadow.pending) + @code.charge_at(model.running.at + 1).cycles
+
+  proof is_stopped(self, state)
+  proof reads_operands(self, state)
+  proof waits_at(@code, model.running, @next)
   if not @op().is_in_program() {
-    state.suspend_handler(
-      @next,
-      proof_only(
-        Caller { routine: model.running, waiting: model.waiting, pending: @shadow.pending }
-      ),
+    caller: ProofOnly<Caller> = proof_only(
+      Caller { routine: model.running, waiting: model.waiting, pending: @shadow.pending }
     )
+    state.suspend_handler(@next, caller)
   }
 
   @pass_operands(base, edit state)
   state.frame = Frame { caller: @next, visit: state.ledger.enter(tally, @fuel, @unchecked, counts) }
 
   link = state.ledger.tallies[tally].route.link
-  (@next, @fuel, @unchecked) = (link.to, @fuel - link.charge.cycles, link.charge.unchecked)
+  (@next, @fuel, @unchecked) = (link.to, @fuel -% link.charge.cycles, link.charge.unchecked)
+
+  spec pair = @exact_pair() else Pair { operation: :add, left: 0, right: 0 }
+  spec call = Pending {
+    pair,
+    visit: state.frame.visit,
+    ahead: @code.charge_at(model.running.at + 1),
+  }
+
+  @shadow = proof_only(@entered(@shadow.pending + [call]).settled(@code.flow()))
+  proof after_entering(old self, old state, self, state, pair, tally, call)
 }
 
 inline fn Cursor.pass_operands(edit self, base: Slot, edit state: State) {
@@ -117,10 +167,71 @@ inline fn Cursor.pass_operands(edit self, base: Slot, edit state: State) {
 }
 
 // Ends the running handler, and goes back to the op that it interrupted.
-pub inline fn Cursor.leave(edit self, counts: Counts, edit state: State) {
+pub inline fn Cursor.leave(
+  edit self,
+  counts: Counts,
+  edit state: State,
+  waiting: ProofOnly<List<Routine>>,
+  books: ProofOnly<Books>,
+) {
+  spec depth = waiting.size - 1
+  spec caller = waiting[depth]
+
+  proved require @has_books(state, counts, waiting, books) and depth >= 0
+  proved require books.ahead_cycles == 0 and books.ahead_unchecked == 0
+  claim never panics
+  claim terminates
+  claim @has_books(state, counts, waiting[..depth], books.leave())
+    and is_waiting(@code, caller, @next)
+  claim books.pending[depth].ahead == @code.charge_at(caller.at + 1)
+    and base_at(@code.flow(), caller.at) == base_for(depth)
+  claim state.differs_only_at(handler_base, old state.slots)
+    and (depth == 0 or is_kept(@code.flow(), caller, state.slots))
+  claim state.ledger.tallies.size == old state.ledger.tallies.size
+  claim if has_routes(old state.ledger, @code, state.options.dispatch_cycles) {
+    has_routes(state.ledger, @code, state.options.dispatch_cycles)
+  }
+
+  proof stack.pops_a_frame(state, waiting, books.pending)
+  proof waits_at(@code, caller, state.frame.caller)
+  proof ledger.knows_the_books(state.ledger, counts, @fuel, @unchecked, books)
   @unchecked = state.ledger.leave(state.frame.visit, @fuel, @unchecked, counts)
+  proof ledger.after_leaving(
+    old state.ledger,
+    counts,
+    @fuel,
+    old @unchecked,
+    books,
+    state.ledger,
+    @unchecked,
+  )
+  proof keeps_routes(
+    old state.ledger,
+    state.ledger,
+    state.frame.visit.number(),
+    @code,
+    state.options.dispatch_cycles,
+  )
   @next = state.frame.caller
   if not @op().is_in_program() {
-    state.restore_handler(proof_only(innermost(@shadow.model.waiting, @shadow.pending)))
+    state.restore_handler(proof_only(innermost(waiting, books.pending)))
   }
+
+  proof if depth == 0 { stack.has_no_frames(state) }
+}
+
+// Gives the ledger the counts of direct instructions, after which they have to start again.
+pub inline fn Cursor.hand_over(edit self, counts: Counts, edit state: State) {
+  proved require @is_ready(state) and counts == @shadow.counts
+  claim never panics
+  claim terminates
+  claim @stands_as(old self, state) and @shadow.counts == Counts {}
+
+  proof has_its_books(self, state)
+  state.ledger.add_direct(counts)
+  proof ledger.after_adding(old state.ledger, counts, @fuel, @unchecked, @books(), state.ledger)
+  proof unfold has_routes(old state.ledger, @code, state.options.dispatch_cycles)
+  proof unfold has_routes(state.ledger, @code, state.options.dispatch_cycles)
+  @shadow = proof_only(Shadow { ..@shadow, counts: Counts {} })
+  proof after_bookkeeping(old self, old state, self, state)
 }

@@ -10,6 +10,46 @@ pub spec fn Cursor.is_at(self, opcode: Opcode, left: Packed, state: State) -> Bo
     and left == state.slots[@code.ops[@next].b]
 }
 
+// Whether the next op only works out a result, which is this one.
+spec fn Cursor.is_due(self, answer: Packed) -> Bool {
+  if @shadow.uncleared != 0 { return answer == 0 }
+  instruction = @model().instruction()
+  instruction.operation() is none
+    and instruction.opcode is not :new_record
+    and gives(@model(), answer)
+}
+
+// Whether the next op's check passes, with this result.
+spec fn Cursor.is_direct(self, operation: Operation, answer: Packed) -> Bool {
+  @shadow.uncleared == 0
+    and @model().instruction().operation() == operation
+    and gives(@model(), answer)
+}
+
+// These two say what the op after the next has to be, for a step that runs both.
+spec fn Cursor.runs_twice(self) -> Bool {
+  if @next + 1 >= @code.ops.size { return false }
+  (first, second) = (@code.ops[@next], @code.ops[@next + 1])
+  second.opcode == first.opcode and second.b == first.b and first.a != first.b and @slack() >= 0
+}
+
+spec fn Cursor.jumps_if(self, wanted: Bool) -> Bool {
+  @next + 1 < @code.ops.size
+    and @code.ops[@next + 1].opcode == (if wanted { :jump_if } else { :jump_unless })
+    and fusion.alone_reads(@code.ops[@next + 1], @code.sites[@next + 1], @code.ops[@next])
+    and @slack() >= 0
+}
+
+// Returns none if the opcode isn't a jump's.
+spec fn is_jump_taken(opcode: Opcode, operand: Packed) -> Bool? {
+  match opcode {
+    :jump => true
+    :jump_if => operand != 0
+    :jump_unless => operand == 0
+    else => none
+  }
+}
+
 // Whether it has run some more of the same run.
 pub spec fn Cursor.is_beyond(self, before: Cursor, state: State) -> Bool {
   @is_ready(state) and @continues(before) and @work_left() < before.work_left()
@@ -40,6 +80,41 @@ spec fn Cursor.has_jumped(self, before: Cursor, goes_on: Bool, state: State) -> 
     and @base() != leaf_base
     and (before.slack() < 0
       or if goes_on { @slack() >= 0 } else { @slack() == @fuel and @fuel < state.pause_below })
+}
+
+// What a turn of the hot loop's steps leaves: more to run, a pause, or an op that's blocked.
+pub spec fn Cursor.has_sprinted(self, before: Cursor, goes_on: Bool, state: State) -> Bool {
+  @is_ready(state)
+    and @continues(before)
+    and if goes_on {
+      @slack() >= 0 and @work_left() < before.work_left()
+    } else {
+      @slack() >= 0 and @shadow.is_blocked()
+        or @slack() == @fuel and @fuel < state.pause_below and @base() != leaf_base
+    }
+}
+
+// What one op leaves, once the hot loop has finished.
+pub spec fn Cursor.has_walked(self, before: Cursor, is_done: Bool, state: State) -> Bool {
+  opcode = before.op().opcode
+  if opcode is :resume { return is_done and @has_resumed(before, state) }
+  @is_ready(state)
+    and @continues(before)
+    and @shadow.pending == before.shadow.pending
+    and if is_done or opcode is :jump | :jump_if | :jump_unless {
+      @work_left() < before.work_left()
+    } else {
+      @shadow == before.shadow and @next == before.next and @shadow.is_blocked()
+    }
+}
+
+proof fn is_at_an_ending(cursor: Cursor, state: State) {
+  require cursor.is_ready(state) and cursor.has_cycles() and cursor.op().opcode is :halt | :abort
+  claim cursor.shadow.is_blocked()
+
+  reads_operands(cursor, state)
+  unfold cursor.shadow.is_blocked()
+  unfold cursor.model().step()
 }
 
 spec fn Shadow.advanced(self, flow: Flow, counts: Counts) -> Shadow {
@@ -241,7 +316,6 @@ proof fn after_moving(before: Cursor, was: State, after: Cursor, now: State, is_
   to = at + if is_taken { model.instruction().immediate } else { 1 }
   later = Cursor { ..after, shadow: before.shadow.stepped(before.shadow.counts) }
   reads_operands(before, was)
-  unfold has_operands(before.op(), was.slots, model)
   unfold before.follows(was)
   unfold is_settled(flow, before.shadow)
   unfold model.ending()

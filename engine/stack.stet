@@ -207,3 +207,23 @@ pub spec fn State.differs_only_at(self, base: Base, before: Slots) -> Bool {
     base <= slot < base + register_count or value == before[slot]
   }
 }
+
+pub spec fn is_charged(charged: Route, route: Route, dispatch_cycles: u16) -> Bool {
+  charged.link.to == route.link.to
+    and charged.is_leaf == route.is_leaf
+    and charged.direct_as == route.direct_as
+    and charged.link.charge.cycles == route.link.charge.cycles + dispatch_cycles
+    and charged.link.charge.unchecked == route.link.charge.unchecked + dispatch_cycles
+}
+
+// Whether a pair has been given this tally, or has no route and so has none.
+pub spec fn State.has_opened(self, pair: PairIndex, tally: Int?, before: State) -> Bool {
+  route =
+    @code.routes.get(@code.route_of[pair]) else return tally is none and identical(self, before)
+  number = before.ledger.tallies.size
+  identical(self, State { ..before, ledger: @ledger })
+    and tally == number
+    and number < @ledger.tallies.size
+    and @ledger.has_opened(pair, @ledger.tallies[number].route, before.ledger)
+    and is_charged(@ledger.tallies[number].route, route, @options.dispatch_cycles)
+}

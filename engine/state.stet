@@ -8,9 +8,9 @@ import ../core/machine { Options }
 import ../core/model { Routine }
 import ../core/packed { Packed, pack }
 import ../core/records { Records }
-import ../core/table { PairIndex }
+import ../core/table { PairIndex, pair_at }
 import ../core/word { Word }
-import ./code { Code }
+import ./code { Code, Route, has_a_route, has_an_entry }
 import ./flow { Flow, RegisterSet, first_of, has, last_of, only, without_first }
 import ./ledger { Ledger, Pending, Visit }
 import ./slots { Base, Slots, handler_base, program_base }
@@ -39,6 +39,13 @@ pub data State {
 
 // Opens the tally for a pair's first dispatch, or returns none if it has no handler.
 pub fn State.open_tally(edit self, pair: PairIndex) -> Int? {
+  proved require @code.is_valid() and @code.has_shape() and @ledger.find(pair) is none
+  claim never panics
+  claim terminates
+  claim @has_opened(pair, result, old self)
+
+  proof has_a_route(@code, pair_at(pair))
+  proof if @code.source.table.select(pair_at(pair)) is some(start) { has_an_entry(@code, start) }
   var route = copy (try @code.routes.get(@code.route_of[pair]))
   route.link.charge.cycles += @options.dispatch_cycles
   route.link.charge.unchecked += @options.dispatch_cycles
