@@ -59,7 +59,6 @@ pub fn Processor.run(self, arguments: [Word] = [], options: Options = Options {}
 
   claim never panics
   claim terminates
-  claim same as Processor.plain_run
 
   // It reports just how the model ends, so proved.stet's laws hold of it.
   claim if succeeds { ending.cause is none and result.describes(ending.last) }
@@ -79,7 +78,16 @@ pub fn Processor.run(self, arguments: [Word] = [], options: Options = Options {}
   }
 }
 
-// The same, on the plain machine. It's what `run` is checked against, and no program includes it.
+// This claim isn't on `run` itself, where each caller would have to prove its `require`.
+fn Processor.run_as_plain(self, arguments: [Word], options: Options) -> Report fails Fault {
+  require arguments.size <= register_count
+
+  claim same as Processor.plain_run
+
+  @run(arguments, options)
+}
+
+// The same, on the plain machine, which no program includes.
 fn Processor.plain_run(self, arguments: [Word], options: Options) -> Report fails Fault {
   require arguments.size <= register_count
 
@@ -88,10 +96,6 @@ fn Processor.plain_run(self, arguments: [Word], options: Options) -> Report fail
   claim terminates
   claim if succeeds { ending.cause is none and result.describes(ending.last) }
   claim if fails fault { fault.describes(ending, @image) }
-  claim if succeeds {
-    result.cycles == result.unchecked_cycles + result.costs.sum(it => it.cycles)
-  }
-
   claim if succeeds { result.cycles <= options.max_cycles }
 
   var registers = [Word.small(0); register_count]

@@ -118,6 +118,27 @@ pub spec fn Account.costs(self, count: Int) -> [Cost] {
   @costs(count - 1) + if cost.cycles > 0 { [cost] } else { [] }
 }
 
+// What a dispatch adds, and then what a whole handler of unchecked instructions does.
+pub proof fn has_dispatched(account: Account, pair: Pair, dispatch_cycles: Size, cycles: Size) {
+  spec entered = account.enter(pair, dispatch_cycles)
+
+  claim entered.adds_a_dispatch(account, pair, 1 + dispatch_cycles)
+  claim entered.spend(cycles).leave().adds_a_dispatch(account, pair, 1 + dispatch_cycles + cycles)
+}
+
+pub spec fn Account.adds_a_dispatch(self, before: Account, pair: Pair, cycles: Int) -> Bool {
+  @cycles() == before.cycles() + cycles
+    and @charged(none) == before.charged(none)
+    and every other: Pair {
+      @direct(other) == before.direct(other)
+        and @dispatched(other) == before.dispatched(other) + Int(other == pair)
+        and @charged(other) == before.charged(other) + (if other == pair { cycles } else { 0 })
+        and @included(other)
+          == before.included(other)
+            + if other == pair or before.pairs().has(other) { cycles } else { 0 }
+    }
+}
+
 pub proof fn is_bounded(account: Account, pair: Pair) {
   claim 0 <= account.charged(pair) <= account.included(pair) <= account.cycles()
   claim 0 <= account.charged(none) <= account.cycles()

@@ -41,6 +41,20 @@ pub spec fn Ledger.agrees(self, counts: Counts, fuel: Int, unchecked: Int, books
 }
 
 spec fn Ledger.agrees_on(self, pair: Pair, counts: Counts, spent: Int, books: Books) -> Bool {
+  @errors(pair, counts, spent, books).vanish()
+    and (@tally_for(pair) is none or @tally_or_zeros(pair).route.direct_as == direct_as(pair))
+}
+
+// How far each of a pair's figures is from the account's.
+spec data Errors { direct: Int, dispatched: Int, charged: Int, included: Int }
+
+spec fn Errors.vanish(self) -> Bool {
+  is_like(@direct, 0) and is_like(@dispatched, 0) and is_like(@charged, 0) and is_like(@included, 0)
+}
+
+spec fn Ledger.errors(self, pair: Pair, counts: Counts, spent: Int, books: Books) -> Errors {
+  opaque
+
   (account, tally) = (books.account, @tally_or_zeros(pair))
   direct = account.direct(pair)
   counted = @direct[Int(pair.operation)] + counts.of(pair.operation)
@@ -52,14 +66,21 @@ spec fn Ledger.agrees_on(self, pair: Pair, counts: Counts, spent: Int, books: Bo
     tally.inclusive_cycles
   }
 
-  is_like(if pair == direct_pair(pair.operation) { counted } else { 0 }, direct)
-    and is_like(tally.leaf_runs + tally.dispatched, account.dispatched(pair))
-    and is_like(
-      flat + tally.dispatched + tally.cycles + unposted(books.pending, spent, pair),
-      account.charged(pair),
-    )
-    and is_like(flat + framed, account.included(pair))
-    and (@tally_for(pair) is none or tally.route.direct_as == direct_as(pair))
+  posted = flat + tally.dispatched + tally.cycles
+  Errors {
+    direct: (if pair == direct_pair(pair.operation) { counted } else { 0 }) - direct,
+    dispatched: tally.leaf_runs + tally.dispatched - account.dispatched(pair),
+    charged: posted + unposted(books.pending, spent, pair) - account.charged(pair),
+    included: flat + framed - account.included(pair),
+  }
+}
+
+proof fn still_vanish(before: Errors, after: Errors) {
+  require before.vanish()
+    and after.direct == before.direct
+    and is_like(after.dispatched, before.dispatched)
+  require is_like(after.charged, before.charged) and is_like(after.included, before.included)
+  claim after.vanish()
 }
 
 pub spec fn Ledger.tally_for(self, pair: Pair) -> Tally? {
@@ -346,27 +367,35 @@ pub proof fn after_a_leaf(
   (later, spent) =
     (books.run_leaf(pair, dispatch_cycles, cycles), unchecked - books.ahead_unchecked)
   (account, cost) = (books.account, 1 + dispatch_cycles + cycles)
-  prove later.account.pairs() == account.pairs()
-    and later.account.cycles() == account.cycles() + cost
+  has_dispatched(account, pair, dispatch_cycles, cycles)
+  prove later.account.pairs() == account.pairs() and is_like(new_fuel, later.fuel())
   prove first_base(books.pending, pair) is none
-  prove later.account.charged(pair) == account.charged(pair) + cost
-    and later.account.included(pair) == account.included(pair) + cost
-  runs = before.tally_or_zeros(pair).leaf_runs
-  prove is_like((runs +% 1) * (cost - 1), runs * (cost - 1) + cost - 1) by {
-    cases runs == Int.max_value()
+
+  prove every other: Pair {
+    other == pair or after.tally_for(other) == before.tally_for(other)
   }
 
-  prove before.agrees_on(pair, counts, spent, books)
-  prove after.agrees_on(pair, counts, spent, later)
   prove every other: Pair {
-    if other != pair { after.agrees_on(other, counts, spent, later) }
+    if other != pair {
+      after.errors(other, counts, spent, later) == before.errors(other, counts, spent, books)
+    }
   } by {
-    prove after.tally_for(other) == before.tally_for(other)
-    prove later.account.charged(other) == account.charged(other)
-    prove later.account.included(other)
-      == account.included(other) + if account.pairs().has(other) { cost } else { 0 }
-    prove before.agrees_on(other, counts, spent, books)
+    unfold before.errors(other, counts, spent, books)
+    unfold after.errors(other, counts, spent, later)
   }
+
+  (was, now) = (before.errors(pair, counts, spent, books), after.errors(pair, counts, spent, later))
+  (tally, runs) = (before.tally_or_zeros(pair), after.tally_or_zeros(pair).leaf_runs)
+  slip = runs - tally.leaf_runs - 1
+  prove after.tally_or_zeros(pair) == Tally { ..tally, leaf_runs: runs }
+  prove tally.route.link.charge.cycles == cost - 1 and (slip == 0 or slip == -(1 << 64))
+  prove runs * (cost - 1) == tally.leaf_runs * (cost - 1) + cost - 1 + slip * (cost - 1)
+  unfold before.errors(pair, counts, spent, books)
+  unfold after.errors(pair, counts, spent, later)
+  prove now.direct == was.direct and now.dispatched == was.dispatched + slip
+  prove now.charged == was.charged + slip * cost and now.included == was.included + slip * cost
+  prove is_like(slip * cost, 0) by { cases slip == 0 }
+  still_vanish(was, now)
 }
 
 pub proof fn after_entering(
@@ -408,34 +437,44 @@ pub proof fn after_entering(
     unposted_by_callers(later.pending, payer) == unposted(books.pending, spent, payer)
   }
 
-  (account, pair, cost) = (books.account, call.pair, 1 + dispatch_cycles)
-  tally = before.tally_or_zeros(pair)
-  prove before.agrees_on(pair, counts, spent, books)
-  prove is_like(before.direct_of(tally, counts), account.direct(pair))
-  prove is_like(fuel + prepaid(later.pending) + 1, books.max_cycles - account.cycles())
-  prove is_like(
-    call.visit.inclusive_base + prepaid(later.pending),
-    tally.inclusive_cycles + books.max_cycles - account.cycles() + account.direct(pair),
-  )
-  prove later.account.cycles() == account.cycles() + cost
-  prove later.account.charged(pair) == account.charged(pair) + cost
-    and later.account.included(pair) == account.included(pair) + cost
-  prove first_base(later.pending, pair)
-    == (first_base(books.pending, pair) else (call.visit.inclusive_base + prepaid(later.pending)))
-  prove after.agrees_on(pair, counts, dispatch_cycles, later) by {
-    cases first_base(books.pending, pair) is none
+  (account, pair) = (books.account, call.pair)
+  has_dispatched(account, pair, dispatch_cycles, 0)
+  prove is_like(new_fuel, later.fuel())
+
+  prove every other: Pair {
+    other == pair or after.tally_for(other) == before.tally_for(other)
   }
 
   prove every other: Pair {
-    if other != pair { after.agrees_on(other, counts, dispatch_cycles, later) }
+    if other != pair {
+      after.errors(other, counts, dispatch_cycles, later)
+        == before.errors(other, counts, spent, books)
+    }
   } by {
-    prove after.tally_for(other) == before.tally_for(other)
     prove first_base(later.pending, other) == first_base(books.pending, other)
-    prove later.account.charged(other) == account.charged(other)
-    prove later.account.included(other)
-      == account.included(other) + if account.pairs().has(other) { cost } else { 0 }
-    prove before.agrees_on(other, counts, spent, books)
+    unfold before.errors(other, counts, spent, books)
+    unfold after.errors(other, counts, dispatch_cycles, later)
   }
+
+  (was, now) =
+    (before.errors(pair, counts, spent, books), after.errors(pair, counts, dispatch_cycles, later))
+  (tally, base) = (before.tally_or_zeros(pair), call.visit.inclusive_base + prepaid(later.pending))
+  slip =
+    base - (tally.inclusive_cycles + books.max_cycles - account.cycles() + account.direct(pair))
+  reads_the_clock(before, counts, spent, books, pair)
+  prove is_like(slip, 0)
+  prove first_base(later.pending, pair) == (first_base(books.pending, pair) else base)
+  dispatched = after.tally_or_zeros(pair).dispatched
+  wrapped = dispatched - tally.dispatched - 1
+  prove after.tally_or_zeros(pair) == Tally { ..tally, dispatched }
+    and (wrapped == 0 or wrapped == -(1 << 64))
+  unfold before.errors(pair, counts, spent, books)
+  unfold after.errors(pair, counts, dispatch_cycles, later)
+  prove now.direct == was.direct and now.dispatched == was.dispatched + wrapped
+  prove now.charged == was.charged + wrapped
+  prove now.included
+    == was.included + if first_base(books.pending, pair) is none { slip } else { 0 }
+  still_vanish(was, now)
 }
 
 pub proof fn after_leaving(
@@ -455,6 +494,56 @@ pub proof fn after_leaving(
 
   unfold before.agrees(counts, fuel, unchecked, books)
   unfold after.agrees(counts, fuel, new_unchecked, books.leave())
+  (later, call) = (books.leave(), books.pending[books.pending.size - 1])
+  (account, pair, spent) = (books.account, call.pair, new_unchecked - later.ahead_unchecked)
+  prove prepaid(books.pending) == prepaid(later.pending) + call.ahead.cycles
+  prove later.account.has_figures_of(account) and later.fuel() == books.fuel()
+  prove every payer: Pair? {
+    unposted(later.pending, spent, payer) == unposted_by_callers(books.pending, payer)
+  }
+
+  prove every other: Pair {
+    other == pair or after.tally_for(other) == before.tally_for(other)
+  }
+
+  prove every other: Pair {
+    if other != pair {
+      after.errors(other, counts, spent, later) == before.errors(other, counts, unchecked, books)
+    }
+  } by {
+    prove first_base(later.pending, other) == first_base(books.pending, other)
+    unfold before.errors(other, counts, unchecked, books)
+    unfold after.errors(other, counts, spent, later)
+  }
+
+  (was, now) =
+    (before.errors(pair, counts, unchecked, books), after.errors(pair, counts, spent, later))
+  base = call.visit.inclusive_base + prepaid(books.pending)
+  slip = after.tally_or_zeros(pair).inclusive_cycles
+    - base
+    + books.max_cycles
+    - account.cycles()
+    + account.direct(pair)
+  reads_the_clock(before, counts, unchecked, books, pair)
+  prove is_like(slip, 0)
+  prove first_base(books.pending, pair) == (first_base(later.pending, pair) else base)
+  prove now.direct == was.direct
+      and now.dispatched == was.dispatched
+      and is_like(now.charged, was.charged)
+      and now.included
+        == was.included + if first_base(later.pending, pair) is none { slip } else { 0 } by {
+    unfold before.errors(pair, counts, unchecked, books)
+    unfold after.errors(pair, counts, spent, later)
+  }
+
+  still_vanish(was, now)
+}
+
+proof fn reads_the_clock(ledger: Ledger, counts: Counts, spent: Int, books: Books, pair: Pair) {
+  require ledger.agrees_on(pair, counts, spent, books) and ledger.tally_for(pair) is not none
+  claim is_like(ledger.direct_of(ledger.tally_or_zeros(pair), counts), books.account.direct(pair))
+
+  unfold ledger.errors(pair, counts, spent, books)
 }
 
 pub proof fn knows_the_books(

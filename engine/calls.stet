@@ -185,9 +185,37 @@ proof fn starts_a_handler(
   unfold before.shadow.is_blocked()
   knows_the_route(before, was, pair, tally)
   translation.has_a_sound_flow(before.code)
-  unfold model.step()
+  start = model.setup.table.select(pair) else 0
+  prove model.step() == :next(model.enter(pair.operation, start)) by { unfold model.step() }
   unfold model.ending()
-  values.starts_with_origins(flow, later.model().running)
+  prove later.model() == model.enter(pair.operation, start)
+  base = base_of(was.ledger.tallies[tally].route)
+  prove base_at(flow, start) == base and flow.constants.are_in(held)
+  prove model.instruction().operation() == pair.operation
+  prove (model.instruction().opcode is :set_field) == (pair.operation is :set_field)
+  prove held[base] == pack(later.model().running.registers[0])
+  prove held[base + 1] == pack(later.model().running.registers[1])
+  prove held[base + 2] == pack(later.model().running.registers[2])
+  loads_a_handler(flow, later.model().running, held)
+}
+
+// A handler starts with its inputs in their slots, and its other live registers yet to be cleared.
+proof fn loads_a_handler(flow: Flow, routine: Routine, held: Slots) {
+  require flow.is_sound()
+    and 0 <= routine.at < flow.code.size
+    and flow.places[routine.at].starts_handler
+  require every register in 0..3 {
+    held[base_at(flow, routine.at) + register] == pack(routine.registers[register])
+  }
+
+  require every register in 3..register_count { routine.registers[register] == Word.small(0) }
+  claim is_loaded(flow, routine, translation.uncleared_at(flow, routine.at), held)
+
+  values.starts_with_origins(flow, routine)
+  (live, uncleared) = (flow.live[routine.at], translation.uncleared_at(flow, routine.at))
+  prove every register in 0..register_count {
+    has(uncleared, u8(register)) == (register >= 3 and has(live, u8(register)))
+  }
 }
 
 // A dispatch has started a handler with a frame. Any that it interrupted has been put away.

@@ -1,7 +1,7 @@
 // The part of a run that changes with every op. Its methods are inlined, so that it stays in the
 // host's registers.
 
-part calls, kinds, moves, shadow, steps
+part calls, kinds, moves, shadow, steps, turns
 
 import ../core/account
 import ../core/instruction { Opcode, Operation, register_count }

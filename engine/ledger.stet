@@ -6,7 +6,7 @@
 part books
 
 import masks { clear_first_set_bit, first_set_bit }
-import ../core/account { Account, is_bounded }
+import ../core/account { Account, has_dispatched, is_bounded }
 import ../core/instruction { Operation }
 import ../core/meter { Cost }
 import ../core/table { Pair, PairIndex, direct_pair, index_of, pair_at, pair_count }

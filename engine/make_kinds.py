@@ -72,12 +72,43 @@ def call(step):
     return f"@{name}({operand}, edit state)"
 
 
-def arm(steps):
-    head, calls = f"    :{'_then_'.join(steps)} =>", [call(step) for step in steps]
-    body = " and ".join(calls)
-    layouts = [f"{head} {body}", f"{head}\n      {body}", f"{head} " + "\n      and ".join(calls)]
-    fitting = [text for text in layouts if max(map(len, text.splitlines())) <= 100]
-    return fitting[0] if fitting else f"{head}\n      " + "\n        and ".join(calls)
+def first_to_fit(*layouts):
+    return next(text for text in layouts if max(map(len, text.splitlines())) <= 100)
+
+
+def arm(name, calls):
+    head, body = f"    :{name} =>", " and ".join(calls)
+    return first_to_fit(
+        f"{head} {body}",
+        f"{head}\n      {body}",
+        f"{head} " + "\n      and ".join(calls),
+        f"{head} {{\n      " + "\n        and ".join(calls) + "\n    }",
+    )
+
+
+def kind_arm(steps):
+    calls = [f"@take_{step}(turn, edit counts, edit state)" for step in steps]
+    return arm("_then_".join(steps), calls)
+
+
+def method(step):
+    """One step, with a claim that's brief enough to use in hundreds of kinds."""
+    leads = any(steps[1:] and steps[0] == step for steps in KINDS)
+    return f"""
+inline fn Cursor.take_{step}(
+  edit self,
+  turn: ProofOnly<Turn>,
+  edit counts: Counts,
+  edit state: State,
+) -> Bool {{
+  proved require @may_take(:{step}, turn, counts, state)
+  claim never panics
+  claim terminates
+  claim {"@has_led(old @next, " if leads else "@has_ended("}turn, result, counts, state)
+
+  proof is_taking(self, :{step}, turn, counts, state)
+  {call(step)}
+}}"""
 
 
 def step_row(step):
@@ -135,12 +166,16 @@ pub inline fn Cursor.perform_kind(
   claim terminates
   claim @has_sprinted(old self, result, state) and counts == @shadow.counts
 
-  proof knows_the_op(self, state)
-  proof if @op().opcode is :halt | :abort {{ is_at_an_ending(self, state) }}
-  match kind {{
-{lines(arm(steps) for steps in KINDS)}
+  turn: ProofOnly<Turn> = proof_only(Turn {{ start: @shadow, op: @next, second: kind.second }})
+  proof starts_a_turn(self, turn, counts, state)
+  goes_on = match kind {{
+{lines(map(kind_arm, KINDS))}
   }}
+
+  proof ends_a_turn(old self, self, turn, goes_on, counts, state)
+  goes_on
 }}
+{lines(map(method, STEPS))}
 
 // Runs the next op alone.
 pub fn Cursor.perform_one(edit self, edit counts: Counts, edit state: State) -> Bool {{
@@ -152,6 +187,6 @@ pub fn Cursor.perform_one(edit self, edit counts: Counts, edit state: State) -> 
 
   proof if @op().opcode is :halt | :abort {{ is_at_an_ending(self, state) }}
   match @op().opcode {{
-{lines(arm([opcode]) for opcode in OPCODES)}
+{lines(arm(opcode, [call(opcode)]) for opcode in OPCODES)}
   }}
 }}""")
