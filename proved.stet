@@ -1,6 +1,6 @@
-// The rules of SPEC.md, as laws of the model in core/model.stet. This file is only here
+// The rules of SPEC.md, as laws of the model that `run` is proved to follow. This file is only here
 // for its proofs, and users can't import it.
-import ./core/instruction { Opcode, register_count }
+import ./core/instruction { Opcode, Operation, register_count }
 import ./core/model { Model }
 import ./core/table { Pair }
 import ./core/word { Word }
@@ -25,6 +25,20 @@ pub proof fn only_a_sum_that_fits_is_direct(before: Model) {
 }
 
 spec fn fits(number: Int) -> Bool { -2_147_483_648 <= number <= 2_147_483_647 }
+
+// No direct result is ever a wrapped or a rounded one.
+pub proof fn a_direct_result_is_true(model: Model, operation: Operation) {
+  spec (x, y) = (Int(model.left().payload), Int(model.right().payload))
+
+  claim if model.direct_answer(operation) is some(word) {
+    match operation {
+      :subtract => word.payload + y == x
+      :multiply => word.payload == x * y
+      :divide => y != 0 and word.payload * y == x
+      else => true
+    }
+  }
+}
 
 spec fn overflows(opcode: Opcode, x: Int, y: Int) -> Bool {
   match opcode {
@@ -118,5 +132,48 @@ pub proof fn a_cycle_is_charged_to_the_innermost_pair(before: Model, payer: Pair
   claim if before.step() is :next(after) {
     after.account.charged(payer) - before.account.charged(payer)
       == if payer == innermost { after.account.cycles() - before.account.cycles() } else { 0 }
+  }
+}
+
+// A step takes one cycle, and more only for a dispatch. Those cycles are included in the time of
+// each pair that's in progress, just once, and each check is counted as passed or failed.
+pub proof fn a_step_is_counted_once(before: Model, pair: Pair) {
+  spec is_checked =
+    before.instruction().operation() is some(operation) and before.pair(operation) == pair
+  spec was = before.account
+
+  claim if before.step() is :next(after) {
+    (now, is_dispatch) = (after.account, after.waiting.size > before.waiting.size)
+    cycles = now.cycles() - was.cycles()
+    cycles == 1 + (if is_dispatch { before.setup.options.dispatch_cycles } else { 0 })
+      and now.included(pair) - was.included(pair)
+        == (if is_checked or was.pairs().has(pair) { cycles } else { 0 })
+      and now.direct(pair) - was.direct(pair) == Int(is_checked and not is_dispatch)
+      and now.dispatched(pair) - was.dispatched(pair) == Int(is_checked and is_dispatch)
+  }
+}
+
+// The pairs in progress are those of the instructions that are waiting for their handlers.
+spec fn knows_its_pairs(model: Model) -> Bool {
+  model.account.pairs().size == model.waiting.size and every depth, running in model.waiting {
+    caller = Model { ..model, running }
+    caller.instruction().operation() is some(operation)
+      and model.account.pairs()[depth] == caller.pair(operation)
+  }
+}
+
+pub proof fn the_pairs_in_progress_are_those_that_wait(before: Model) {
+  claim knows_its_pairs(Model.start(before.setup, []))
+  claim if knows_its_pairs(before) and before.step() is :next(after) { knows_its_pairs(after) }
+}
+
+// A field that exists only changes by a store that names it, and then to the value that's stored.
+pub proof fn only_a_store_changes_its_field(before: Model, record: Word, index: Word) {
+  spec is_stored = before.instruction().opcode is :set_field
+    and before.left() == record
+    and before.right() == index
+
+  claim if before.step() is :next(after) and before.records.get(record, index) is some(value) {
+    after.records.get(record, index) == if is_stored { before.target() } else { value }
   }
 }

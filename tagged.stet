@@ -45,6 +45,11 @@ pub type Processor { image: Image, code: Code }
 pub fn Processor.load(program: [u8], handlers: [u8]) -> Processor fails LoadError {
   claim never panics
 
+  // Image.new says what the bytes mean.
+  claim if succeeds {
+    Image.new(program, handlers) returns image and identical(result.image, image)
+  }
+
   loaded = Image.new(program, handlers)
   Processor { code: Code.new(loaded), image: loaded }
 }

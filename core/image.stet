@@ -186,6 +186,19 @@ pub fn Image.new(program: [u8], handlers: [u8]) -> Image fails LoadError {
 }
 
 pub fn Image.location(self, at: Size) -> Location {
+  // It's the routine that has the instruction, and the count from that routine's start.
+  claim every number in 0..=@handler_starts.size {
+    (start, end) = extent(@handler_starts, @code.size, number)
+    if start <= at < end {
+      result.instruction == at - start
+        and result.handler == if number == 0 { none } else { number - 1 }
+    }
+  }
+
+  prove every later in 0..@handler_starts.size {
+    every earlier in 0..later { @handler_starts[earlier] < @handler_starts[later] }
+  }
+
   started = @handler_starts.partition_point(start => start <= at)
   if started == 0 { return Location { handler: none, instruction: at } }
   Location { handler: started - 1, instruction: at - @handler_starts[started - 1] }

@@ -1,5 +1,5 @@
-// The processor as README.md describes it, one instruction at a time. This is only for proofs, and
-// proved.stet has its laws.
+// The processor as README.md describes it, one instruction at a time. This is only for proofs. Both
+// machines are proved to report how it ends, and proved.stet has its laws.
 import ./account { Account }
 import ./arithmetic { direct_answer }
 import ./execute { Cause, Registers }

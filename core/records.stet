@@ -39,7 +39,14 @@ pub type Records {
     every i in 0..j { @bounds[i] <= @bounds[j] }
   }
 
-pub fn Records.new() -> Records { Records {} }
+pub fn Records.new() -> Records {
+  claim result.words_used() == 0
+  claim every record: Word {
+    every index: Word { result.get(record, index) is none }
+  }
+
+  Records {}
+}
 
 // A record takes a word for each field, and one for itself.
 pub fn Records.words_used(self) -> Int { @field_count() + @listed + @batch_count }
@@ -62,6 +69,8 @@ pub fn Records.allocate(edit self, size: Size) -> Word {
       other == result or @get(other, index) == (old self).get(other, index)
     }
   }
+
+  claim @words_used() == old @words_used() + size + 1
 
   unpack(@add_record(size))
 }
@@ -116,6 +125,8 @@ pub fn Records.set(edit self, record: Word, index: Word, value: Word) -> Bool {
     }
   }
 
+  claim @words_used() == old @words_used()
+
   position = @locate(pack(record), pack(index)) else return false
   @write(position, pack(value))
   true
@@ -144,6 +155,11 @@ pub fn Records.with_record(self, size: Size) -> (Records, Word) {
 
 // Returns a copy of the fields of the record with this number.
 pub fn Records.record(self, number: i32) -> List<Word>? {
+  claim every index: i32 {
+    @get(Word { tag: 1, payload: number }, Word.small(index))
+      == if result is some(fields) { fields.get(index) } else { none }
+  }
+
   extent = try @extent(with_tag(record_tag, number))
   List.filled_by(extent.size, index => unpack(@read(extent.start + index)))
 }
