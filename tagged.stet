@@ -44,6 +44,7 @@ pub type Processor { image: Image, code: Code }
 
 pub fn Processor.load(program: [u8], handlers: [u8]) -> Processor fails LoadError {
   claim never panics
+  claim terminates
 
   // Image.new says what the bytes mean.
   claim if succeeds {

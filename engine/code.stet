@@ -84,6 +84,7 @@ pub const padding = longest_kind - 1
 
 pub fn Code.new(image: Image) -> Code {
   claim never panics
+  claim terminates
   claim result.is_valid()
     and result.flow().code == image.code
     and result.source.table == image.table
@@ -199,6 +200,7 @@ fn add_clearing(edit sites: List<Site>, at: Size, registers: RegisterSet) {
     invariant sites.size >= first and sites[..first] == old sites
     invariant registers == if first < sites.size { sites[first].uncleared } else { uncleared }
     invariant every op in first..sites.size { is_clearing(sites, op, at, uncleared) }
+    decreases uncleared
 
     sites.push(Site { at, uncleared })
     uncleared = without_first(uncleared)

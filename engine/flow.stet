@@ -41,6 +41,7 @@ pub spec fn Flow.is_sound(self) -> Bool {
 pub fn analyze(code: [Instruction], places: [Place]) -> Flow {
   proved require is_layout(code, places)
   claim never panics
+  claim terminates
   claim result.is_sound() and result.code == code and result.places == places
 
   var constants = Constants.new()
@@ -51,7 +52,8 @@ pub fn analyze(code: [Instruction], places: [Place]) -> Flow {
 }
 
 fn Flow.find_live(edit self) {
-  proved require @has_shape()
+  proved require @has_shape() and every set in @live { set == 0 }
+  claim terminates
   claim identical(self, Flow { ..old self, live: @live }) and @has_shape()
   claim every at in 0..@code.size { @live[at] == @needs(at) }
 
@@ -60,10 +62,49 @@ fn Flow.find_live(edit self) {
   while pending.pop() is some(at) {
     invariant @has_shape() and every other in pending { other < @code.size }
     invariant every at in 0..@code.size { pending.has(at) or @live[at] == @needs(at) }
+    invariant every at in 0..@code.size { is_within(@live[at], @needs(at)) }
+    decreases (@live.sum(set => Int(u16.max_value() - set)), pending.size)
 
+    spec before = self
     needed = @needs(at)
+    prove is_within(@live[at], needed) and @live[at] <= needed
     if replace(edit @live[at], needed) != needed { pending.extend(predecessors[at]) }
+    prove every other in 0..@code.size { is_within(@live[other], @needs(other)) } by {
+      needs_no_less(before, self, other)
+    }
   }
+}
+
+spec fn is_within(part: RegisterSet, whole: RegisterSet) -> Bool { part & ~whole == 0 }
+
+// The live sets only grow, which is why the search for them ends.
+proof fn needs_no_less(before: Flow, after: Flow, at: Size) {
+  require before.has_shape()
+    and at < before.code.size
+    and identical(after, Flow { ..before, live: after.live })
+  require after.has_shape()
+    and every other, set in before.live { is_within(set, after.live[other]) }
+  claim is_within(before.needs(at), after.needs(at))
+
+  prove is_placed(before.code, before.places, at)
+  prove is_within(before.live_after(at), after.live_after(at))
+  prove not before.runs(at) or after.runs(at)
+
+  if before.origins[at] is some(known) {
+    reading = registers_read(before.code[at], known)
+    prove is_within(before.kept(at), after.kept(at))
+    joins_within(
+      before.kept(at),
+      after.kept(at),
+      if before.runs(at) { reading } else { 0 },
+      if after.runs(at) { reading } else { 0 },
+    )
+  }
+}
+
+proof fn joins_within(a: RegisterSet, more_a: RegisterSet, b: RegisterSet, more_b: RegisterSet) {
+  require is_within(a, more_a) and (b == 0 or b == more_b)
+  claim is_within(a | b, more_a | more_b) by bits
 }
 
 fn find_predecessors(code: [Instruction]) -> List<List<Size>> {
@@ -132,6 +173,7 @@ pub fn Flow.needs(self, at: Size) -> RegisterSet {
 // Returns the origins before each instruction, or none if it can't be reached.
 fn find_origins(code: [Instruction], places: [Place], edit constants: Constants) -> List<Origins?> {
   proved require is_layout(code, places)
+  claim terminates
   claim result.size == code.size
   claim every at in 0..code.size {
     starts_rightly(places, result, at) and passes_on(code, places, constants, result, at)
@@ -155,15 +197,43 @@ fn find_origins(code: [Instruction], places: [Place], edit constants: Constants)
       pending.has(at) or passes_on(code, places, constants, origins, at)
     }
 
+    decreases (left_to_forget(origins, places), pending.size)
+
     base = places[at].base
     var leaving = copy origins[at] else continue
     follow(code[at], base, edit leaving, edit constants)
     each_successor(code[at], at, next => {
+      spec before = origins
       if merge(edit origins[next], leaving, base) { pending.push(next) }
+      proof forgets_at(before, origins, places, next)
     })
   }
 
   origins
+}
+
+// Each change of an instruction's origins forgets one, which is why the search for them ends.
+spec fn knowledge(known: Origins?, base: Base) -> Int {
+  claim result >= 0
+
+  origins = known else return register_count + 1
+  range_list(0, register_count).count(register => origins[register] != base + register)
+}
+
+spec fn left_to_forget(origins: [Origins?], places: [Place]) -> Int {
+  require origins.size == places.size
+  claim result >= 0
+
+  range_list(0, origins.size).sum(at => knowledge(origins[at], places[at].base))
+}
+
+proof fn forgets_at(before: [Origins?], after: [Origins?], places: [Place], at: Int) {
+  require before.size == places.size
+    and 0 <= at < places.size
+    and after.size == places.size
+    and after == before.with_item_at(at, after[at])
+  claim left_to_forget(after, places) - left_to_forget(before, places)
+    == knowledge(after[at], places[at].base) - knowledge(before[at], places[at].base)
 }
 
 pub fn origins_at_start(base: Base) -> Origins {
@@ -183,7 +253,11 @@ fn merge(edit known: Origins?, arriving: Origins, base: Base) -> Bool {
   claim known is some(merged)
     and follows_from(merged, arriving, base)
     and (old known is none or follows_from(merged, old known else merged, base))
-  claim result or known == old known
+  claim if result {
+    knowledge(known, base) < knowledge(old known, base)
+  } else {
+    known == old known
+  }
 
   var merged = known else arriving
   for register, edit origin in merged {
