@@ -1,0 +1,15 @@
+#!/bin/sh
+# Runs long programs and the default limits through an optimized build. The other tests aren't
+# optimized, so only this one runs the hot loop as a caller gets it, with its counts in vectors.
+set -e
+cd "$(dirname "$0")/.."
+folder=$(mktemp -d)
+trap 'rm -r "$folder"' EXIT
+
+stet build bench/suite/main.stet --quiet -o "$folder/suite"
+stet build bench/main.stet --quiet -o "$folder/limits"
+"$folder/suite" > "$folder/printed" 2> "$folder/times"
+"$folder/limits" >> "$folder/printed"
+
+# This leaves out the times.
+sed -E 's/loads in [^,]*, and //; s/ (in|at) [0-9.]+ ns//' "$folder/printed" | diff test/built.txt -
