@@ -4,7 +4,7 @@
 // the next instruction that can't continue. A jump that's taken pays the difference between the
 // stretch that it lands in and what's left of its own.
 
-part validity
+part proofs/validity
 
 import ../core/image { Image }
 import ../core/instruction { Instruction, Opcode, Operation }

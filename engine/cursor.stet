@@ -1,7 +1,7 @@
 // The part of a run that changes with every op. Its methods are inlined, so that it stays in the
 // host's registers.
 
-part calls, kinds, moves, shadow, steps, turns
+part kinds, steps, proofs/calls, proofs/moves, proofs/shadow, proofs/turns
 
 import ../core/account
 import ../core/instruction { Opcode, Operation, register_count }
@@ -18,7 +18,7 @@ import ./layout
 import ./ledger { Books, Ledger, Pending, is_like, prepaid }
 import ./slots { Base, Slot, Slots, handler_base, leaf_base, program_base }
 import ./state as stack { Caller, Frame, State, base_for, is_charged, is_waiting }
-import ./values { base_at, is_kept, is_loaded }
+import ./proofs/values { base_at, is_kept, is_loaded }
 
 // The most ops that one kind covers.
 pub const longest_kind = 4

@@ -1,6 +1,6 @@
 // Runs translated code. It's proved to report how core/model.stet ends.
 
-part ends
+part proofs/ends
 
 import ../core/account { Account }
 import ../core/execute { Cause }
@@ -14,11 +14,11 @@ import ../core/table { index_of, pair_count }
 import ../core/word { Word }
 import ./code as translation { Charge, Code }
 import ./counts { Counts }
-import ./cursor as proofs { Cursor, Shadow, longest_kind }
+import ./cursor as cursors { Cursor, Shadow, longest_kind }
 import ./ledger { Books, is_like, prepaid }
 import ./slots { handler_base, leaf_base, program_base }
 import ./state as stack { State }
-import ./values
+import ./proofs/values
 
 // About how many cycles the hot loop runs before it pauses, to hand its counts to the ledger.
 const sprint_cycles = 1 << 20
@@ -67,8 +67,8 @@ pub fn run(code: Code, arguments: [Word], options: Options) -> Run {
 
     spec was = state
     state.pause_below = max(0, cursor.fuel - sprint_cycles)
-    proof proofs.has_its_books(cursor, was)
-    proof proofs.after_bookkeeping(cursor, was, cursor, state)
+    proof cursors.has_its_books(cursor, was)
+    proof cursors.after_bookkeeping(cursor, was, cursor, state)
     cursor = sprint(cursor, edit state)
     if cursor.fuel >= state.pause_below { break }
   }
@@ -105,12 +105,12 @@ simd fn sprint(take start: Cursor, edit state: State) -> Cursor {
     decreases (cursor.work_left(), pair_count - state.ledger.tallies.size)
 
     if cursor.perform_kind(unpadded[cursor.next].kind, edit counts, edit state) { continue }
-    proof proofs.knows_the_fuel(cursor, state)
-    proof if cursor.shadow.is_blocked() { proofs.is_stopped(cursor, state) }
+    proof cursors.knows_the_fuel(cursor, state)
+    proof if cursor.shadow.is_blocked() { cursors.is_stopped(cursor, state) }
     if cursor.fuel < state.pause_below or not cursor.dispatch(counts, edit state) { break }
   }
 
-  proof proofs.knows_the_fuel(cursor, state)
+  proof cursors.knows_the_fuel(cursor, state)
   cursor.hand_over(counts, edit state)
   cursor
 }
@@ -136,7 +136,7 @@ fn walk(edit cursor: Cursor, edit counts: Counts, edit state: State) -> Cause? {
     left = cycles_left(cursor, state, paid)
     if left <= 0 { return :out_of_cycles }
 
-    proof proofs.reads_operands(cursor, state)
+    proof cursors.reads_operands(cursor, state)
     opcode = cursor.op().opcode
     if opcode is :halt { return none }
     if opcode is :resume {
@@ -152,7 +152,7 @@ fn walk(edit cursor: Cursor, edit counts: Counts, edit state: State) -> Cause? {
     spec was = state
     found = state.ledger.find(index_of(pair)) else state.open_tally(index_of(pair))
     proof if was.ledger.find(index_of(pair)) is none {
-      proofs.after_opening(cursor, was, cursor, state, pair, found)
+      cursors.after_opening(cursor, was, cursor, state, pair, found)
     }
 
     proof may_fault(cursor, state, pair, found)
@@ -180,7 +180,7 @@ inline fn cycles_left(cursor: Cursor, state: State, paid: Int) -> Int {
   claim cursor.code.sites[cursor.next].at + min(0, result) == model.running.at
 
   proof knows_the_site(cursor, state)
-  proof proofs.knows_the_fuel(cursor, state)
+  proof cursors.knows_the_fuel(cursor, state)
   proof unfold model.step()
   at = state.code.sites[cursor.next].at
   cursor.fuel +% paid +% state.code.entries[at].charge.cycles
@@ -195,7 +195,7 @@ fn cause_of_failure(cursor: Cursor, state: State) -> Cause {
 
   proof unfold cursor.shadow.is_blocked()
   proof unfold cursor.model().step()
-  proof proofs.reads_operands(cursor, state)
+  proof cursors.reads_operands(cursor, state)
   operand = state.slots[cursor.op().b]
   match cursor.op().opcode {
     :abort => :aborted(unpack(operand))
@@ -217,8 +217,8 @@ fn unwind(edit cursor: Cursor, edit state: State) -> List<Size> {
   claim terminates
   claim is_backtrace(result, model) and has_totals(cursor, state, model)
 
-  proof proofs.has_its_books(cursor, state)
-  proof proofs.knows_the_op(cursor, state)
+  proof cursors.has_its_books(cursor, state)
+  proof cursors.knows_the_op(cursor, state)
   proof knows_the_site(cursor, state)
   left = cycles_left(cursor, state, paid_by_callers(cursor, state))
   at = state.code.sites[cursor.next].at + min(0, left)
@@ -258,7 +258,7 @@ fn unwind(edit cursor: Cursor, edit state: State) -> List<Size> {
     prove model.waiting[..depth][..depth - 1] == model.waiting[..depth - 1]
     spec books = books.leave()
     spec depth -= 1
-    proof proofs.waits_at(cursor.code, model.waiting[depth], cursor.next)
+    proof cursors.waits_at(cursor.code, model.waiting[depth], cursor.next)
     backtrace.push(state.code.sites[cursor.next].at)
     unspent = state.code.charge_after(cursor.next)
   }

@@ -3,7 +3,7 @@
 //
 // A figure can wrap while it counts cycles that were paid ahead. Those that are reported are exact.
 
-part books
+part proofs/books
 
 import masks { clear_first_set_bit, first_set_bit }
 import ../core/account { Account, has_dispatched, is_bounded }

@@ -1,6 +1,6 @@
 // The part of a run that's kept in memory. The rest is in a Cursor.
 
-part stack
+part proofs/stack
 
 import ../core/execute { Registers, WordCount }
 import ../core/instruction { register_count }
@@ -14,7 +14,7 @@ import ./code { Code, Route, has_a_route, has_an_entry }
 import ./flow { Flow, RegisterSet, first_of, has, last_of, only, without_first }
 import ./ledger { Ledger, Pending, Visit }
 import ./slots { Base, Slots, handler_base, program_base }
-import ./values { base_at, has_origins, is_kept }
+import ./proofs/values { base_at, has_origins, is_kept }
 
 // A handler that's in progress, and the op that's waiting for it.
 pub data Frame { caller: Size = 0, visit: Visit = Visit.new() }

@@ -1,7 +1,7 @@
 // What each op does. A step is given its first operand. It returns false if it can't finish, and
 // then nothing has changed, or if it has jumped and the hot loop has to pause.
 //
-// Each step claims to do what the model does. moves.stet has the words for that, and the reasons.
+// Each step claims to do what the model does. proofs/moves.stet has the words for that, and why.
 
 part of cursor
 

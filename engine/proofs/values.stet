@@ -1,13 +1,13 @@
 // Where a routine's registers are in the engine's slots, and why the analysis keeps that true. This
 // is only for proofs.
-import ../core/execute { Registers }
-import ../core/instruction { Instruction, Register, register_count }
-import ../core/model { Routine, unchecked_answer }
-import ../core/packed { pack }
-import ../core/word { Word }
-import ./flow { Flow, RegisterSet, has, leads_to, may_write, passes_on, starts_rightly }
-import ./layout { is_placed }
-import ./slots { Base, Slot, Slots, program_base, zero_slot }
+import ../../core/execute { Registers }
+import ../../core/instruction { Instruction, Register, register_count }
+import ../../core/model { Routine, unchecked_answer }
+import ../../core/packed { pack }
+import ../../core/word { Word }
+import ../flow { Flow, RegisterSet, has, leads_to, may_write, passes_on, starts_rightly }
+import ../layout { is_placed }
+import ../slots { Base, Slot, Slots, program_base, zero_slot }
 
 pub spec fn base_at(flow: Flow, at: Int) -> Base {
   if 0 <= at < flow.places.size { flow.places[at].base } else { program_base }
