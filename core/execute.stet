@@ -1,6 +1,6 @@
 // What each instruction does to the registers and memory.
 import ./arithmetic
-import ./instruction { Instruction, Operation, Register, register_count }
+import ./instruction { Instruction, Operation, register_count }
 import ./records { Records }
 import ./table { Pair, direct_pair }
 import ./word { Word, small_tag }

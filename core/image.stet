@@ -195,10 +195,6 @@ pub fn Image.location(self, at: Size) -> Location {
     }
   }
 
-  prove every later in 0..@handler_starts.size {
-    every earlier in 0..later { @handler_starts[earlier] < @handler_starts[later] }
-  }
-
   started = @handler_starts.partition_point(start => start <= at)
   if started == 0 { return Location { handler: none, instruction: at } }
   Location { handler: started - 1, instruction: at - @handler_starts[started - 1] }

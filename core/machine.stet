@@ -1,6 +1,6 @@
 // The plain machine, which engine/ has to agree with. It runs a loaded image, and dispatches to its
 // handlers.
-import ./execute { Cause, Memory, Outcome, Registers, WordCount, execute }
+import ./execute { Cause, Memory, Registers, WordCount, execute }
 import ./frames { Frame, Frames }
 import ./image { Image }
 import ./instruction { Instruction, Operation }
@@ -98,7 +98,6 @@ pub fn Machine.run(edit self, image: Image) -> Cause? {
     match stop {
       :trap(operation) => {
         if @dispatch(image, operation, instruction) is some(cause) { return cause }
-        prove stopped.step() == :next(@model(image))
       }
       :resume => {
         @meter.count_unchecked()
@@ -106,7 +105,6 @@ pub fn Machine.run(edit self, image: Image) -> Cause? {
         @frames.resume(@frames.running().registers[instruction.a])
         prove @model(image).running == stopped.resume().running
         prove @model(image).waiting == stopped.resume().waiting
-        prove stopped.step() == :next(@model(image))
       }
       :halt => {
         @meter.count_unchecked()
@@ -211,14 +209,10 @@ inline fn run_frame(
   claim result is :fault(_) or meter.cycles < max_cycles
 
   while meter.cycles < max_cycles {
-    invariant memory.max_words == old memory.max_words
-    invariant old meter.cycles <= meter.cycles <= max(old meter.cycles, max_cycles)
     invariant model_of(start.setup, start.waiting, frame, memory, meter).ending() == start.ending()
     decreases max_cycles - meter.cycles
 
     spec before = model_of(start.setup, start.waiting, frame, memory, meter)
-    proof unfold before.ending()
-    proof unfold before.step()
     instruction = code[frame.at]
     match execute(instruction, edit frame.registers, edit memory) {
       :next => {

@@ -13,9 +13,7 @@ import ../core/model { Setup }
 import ../core/packed { Packed, with_tag }
 import ../core/table { HandlerTable, Pair, direct_pair, index_of, pair_at, pair_count }
 import ./cursor { Kind, longest_kind }
-import ./flow {
-  Flow, RegisterSet, analyze, first_of, handler_inputs, leads_to, only, passes_on, without_first,
-}
+import ./flow { Flow, RegisterSet, analyze, first_of, handler_inputs, only, without_first }
 import ./fusion
 import ./layout { Place, is_placed }
 import ./slots { Slot, Slots, handler_base, leaf_base, zero_slot }
@@ -167,11 +165,6 @@ fn plan(flow: Flow) -> Plan {
           or entries[done + 1].to == to + Int(flow.runs(done)))
     }
 
-    invariant every op in 0..sites.size { is_site(flow, sites, sites.size, entries, op) }
-    invariant every done, op in first_ops {
-      arrives(sites, sites.size, entries, op, uncleared_at(flow, done), done)
-    }
-
     first_ops.push(sites.size)
     add_clearing(edit sites, at, uncleared_at(flow, at))
     entries.push(Link { to: sites.size, charge })
@@ -197,7 +190,6 @@ fn add_clearing(edit sites: List<Site>, at: Size, registers: RegisterSet) {
 
   var uncleared = registers
   while uncleared != 0 {
-    invariant sites.size >= first and sites[..first] == old sites
     invariant registers == if first < sites.size { sites[first].uncleared } else { uncleared }
     invariant every op in first..sites.size { is_clearing(sites, op, at, uncleared) }
     decreases uncleared
@@ -229,7 +221,6 @@ fn stretches(code: [Instruction]) -> List<Charge> {
   var charges = List.filled(code.size, Charge {})
   for at, instruction in reverse code {
     invariant charges.size == code.size and every later in 0..at { charges[later] == Charge {} }
-    invariant every done in at..code.size { is_stretch(charges, code, done) }
 
     if instruction.can_continue() { charges[at] = charges[at + 1] }
     charges[at].cycles += 1

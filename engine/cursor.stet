@@ -12,7 +12,7 @@ import ../core/table { Pair, direct_pair, index_of }
 import ../core/word { Word }
 import ./code as translation { Charge, Code, Op, Route, arrives }
 import ./counts { Counts }
-import ./flow { Flow, RegisterSet, first_of, has, has_effect, may_write, without_first }
+import ./flow { Flow, RegisterSet, first_of, has, may_write, without_first }
 import ./fusion
 import ./layout
 import ./ledger { Books, Ledger, Pending, is_like, prepaid }
@@ -56,7 +56,6 @@ pub inline fn Cursor.pair(self, state: State) -> Pair? {
   claim never panics
   claim result == @exact_pair()
 
-  proof is_stopped(self, state)
   proof reads_operands(self, state)
   operation = try Operation.all.get(Int(@op().opcode))
   (left, right) = @operands(state)
@@ -94,7 +93,6 @@ pub inline fn Cursor.dispatch(edit self, counts: Counts, edit state: State) -> B
   route = state.ledger.tallies[tally].route
   if @fuel < route.link.charge.cycles { return false }
   proof knows_the_route(self, state, pair, tally)
-  prove @may_dispatch(tally, state)
   if not route.is_leaf {
     @enter(tally, handler_base, counts, edit state)
     return @fuel >= state.pause_below
@@ -194,7 +192,6 @@ pub inline fn Cursor.leave(
 
   proof stack.pops_a_frame(state, waiting, books.pending)
   proof waits_at(@code, caller, state.frame.caller)
-  proof ledger.knows_the_books(state.ledger, counts, @fuel, @unchecked, books)
   @unchecked = state.ledger.leave(state.frame.visit, @fuel, @unchecked, counts)
   proof ledger.after_leaving(
     old state.ledger,
@@ -204,13 +201,6 @@ pub inline fn Cursor.leave(
     books,
     state.ledger,
     @unchecked,
-  )
-  proof keeps_routes(
-    old state.ledger,
-    state.ledger,
-    state.frame.visit.number(),
-    @code,
-    state.options.dispatch_cycles,
   )
   @next = state.frame.caller
   if not @op().is_in_program() {
@@ -227,11 +217,8 @@ pub inline fn Cursor.hand_over(edit self, counts: Counts, edit state: State) {
   claim terminates
   claim @stands_as(old self, state) and @shadow.counts == Counts {}
 
-  proof has_its_books(self, state)
   state.ledger.add_direct(counts)
   proof ledger.after_adding(old state.ledger, counts, @fuel, @unchecked, @books(), state.ledger)
-  proof unfold has_routes(old state.ledger, @code, state.options.dispatch_cycles)
-  proof unfold has_routes(state.ledger, @code, state.options.dispatch_cycles)
   @shadow = proof_only(Shadow { ..@shadow, counts: Counts {} })
   proof after_bookkeeping(old self, old state, self, state)
 }

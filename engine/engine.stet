@@ -2,12 +2,12 @@
 
 part proofs/ends
 
-import ../core/account { Account }
+import ../core/account
 import ../core/execute { Cause }
 import ../core/instruction { register_count }
 import ../core/machine { Options }
 import ../core/meter { Cost }
-import ../core/model { Ending, Model, Routine }
+import ../core/model { Ending, Model }
 import ../core/packed { is_small, pack, unpack }
 import ../core/records { Records }
 import ../core/table { index_of, pair_count }
@@ -15,7 +15,7 @@ import ../core/word { Word }
 import ./code as translation { Charge, Code }
 import ./counts { Counts }
 import ./cursor as cursors { Cursor, Shadow, longest_kind }
-import ./ledger { Books, is_like, prepaid }
+import ./ledger { is_like, prepaid }
 import ./slots { handler_base, leaf_base, program_base }
 import ./state as stack { State }
 import ./proofs/values
@@ -43,14 +43,8 @@ pub fn run(code: Code, arguments: [Word], options: Options) -> Run {
   claim terminates
   claim result.describes(first.ending()) and result.cycles <= options.max_cycles
 
-  proof translation.has_a_sound_flow(code)
-  proof translation.has_an_entry(code, 0)
   var state = State { code, options, slots: code.slots, free_words: options.max_words }
-  for register, argument in arguments {
-    invariant has_arguments(state.slots, code, arguments[..register])
-
-    state.slots[program_base + register] = pack(argument)
-  }
+  for register, argument in arguments { state.slots[program_base + register] = pack(argument) }
 
   charge = code.entries[0].charge
   var cursor = Cursor {
@@ -67,7 +61,6 @@ pub fn run(code: Code, arguments: [Word], options: Options) -> Run {
 
     spec was = state
     state.pause_below = max(0, cursor.fuel - sprint_cycles)
-    proof cursors.has_its_books(cursor, was)
     proof cursors.after_bookkeeping(cursor, was, cursor, state)
     cursor = sprint(cursor, edit state)
     if cursor.fuel >= state.pause_below { break }
@@ -101,6 +94,8 @@ simd fn sprint(take start: Cursor, edit state: State) -> Cursor {
   unpadded = cursor.code.ops[..cursor.code.ops.size - (longest_kind - 1)]
   loop {
     invariant cursor.is_ready(state) and cursor.continues(start)
+
+    // All that's been paid for is within max_cycles, so no step here has to test that.
     invariant cursor.slack() >= 0 and counts == cursor.shadow.counts
     decreases (cursor.work_left(), pair_count - state.ledger.tallies.size)
 
@@ -127,10 +122,10 @@ fn walk(edit cursor: Cursor, edit counts: Counts, edit state: State) -> Cause? {
 
   var paid = paid_by_callers(cursor, state)
   loop {
+    // The engine keeps with the model, and `paid` is what the waiting routines have paid ahead.
     invariant cursor.is_ready(state)
       and cursor.continues(old cursor)
-      and counts == cursor.shadow.counts
-    invariant is_like(paid, prepaid(cursor.shadow.pending))
+      and is_like(paid, prepaid(cursor.shadow.pending))
     decreases cursor.work_left()
 
     left = cycles_left(cursor, state, paid)
@@ -193,7 +188,6 @@ fn cause_of_failure(cursor: Cursor, state: State) -> Cause {
   claim never panics
   claim stops_for(cursor.model(), result)
 
-  proof unfold cursor.shadow.is_blocked()
   proof unfold cursor.model().step()
   proof cursors.reads_operands(cursor, state)
   operand = state.slots[cursor.op().b]

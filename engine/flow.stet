@@ -3,7 +3,7 @@
 // caller can tell, since a report doesn't show registers.
 import ../core/instruction { Instruction, Opcode, Register, register_count }
 import ../core/packed { with_tag }
-import ./layout { Place, is_layout, is_placed }
+import ./layout { Place, is_layout }
 import ./slots { Base, Constants, Slot, program_base, zero_slot }
 
 // One bit for each register.
@@ -86,9 +86,7 @@ proof fn needs_no_less(before: Flow, after: Flow, at: Size) {
     and every other, set in before.live { is_within(set, after.live[other]) }
   claim is_within(before.needs(at), after.needs(at))
 
-  prove is_placed(before.code, before.places, at)
   prove is_within(before.live_after(at), after.live_after(at))
-  prove not before.runs(at) or after.runs(at)
 
   if before.origins[at] is some(known) {
     reading = registers_read(before.code[at], known)
@@ -113,8 +111,6 @@ fn find_predecessors(code: [Instruction]) -> List<List<Size>> {
 
   var predecessors = List.filled(code.size, List<Size>())
   for at, instruction in code {
-    invariant predecessors.size == code.size and lists_predecessors(predecessors, code, at)
-
     each_successor(instruction, at, next => predecessors[next].push(at))
   }
 

@@ -37,8 +37,6 @@ pub fn choose_kinds(edit ops: [Op], sites: [Site], can_chain: [Bool]) {
 
   var cost_from = List.filled(ops.size + 1, 0)
   for at in reverse 0..ops.size {
-    invariant cost_from.size == ops.size + 1
-    invariant every other, cost in cost_from { 0 <= cost <= 32 * (ops.size - other) }
     invariant every other, op in ops { op == Op { ..(old ops)[other], kind: op.kind } }
     invariant every done in at..ops.size { fits(ops[done].kind, old ops, sites, can_chain, done) }
 
@@ -71,8 +69,6 @@ fn cheapest_kind(
     }
 
     for second in reverse steps_for((ops.get(middle) else continue).opcode) {
-      invariant fits(best, ops, sites, can_chain, at) and 0 <= least <= 32 * (ops.size - at)
-
       if not can_run(second, ops, sites, can_chain, middle) { continue }
       total = cost + cost_of(second) + cost_from[middle + size_of(second)]
       if total < least and kind_of(first, second) is some(kind) { (best, least) = (kind, total) }
@@ -150,16 +146,6 @@ pub fn find_chains(edit ops: [Op], links: [Link]) -> List<Bool> {
   var is_target = List.filled(ops.size, false), can_chain = List.filled(ops.size, false)
   for link in links { is_target[link.to] = true }
   for at in 1..ops.size {
-    invariant can_chain.size == ops.size
-      and every later in at..ops.size { ops[later] == (old ops)[later] }
-    invariant every other, op in ops {
-      op == (old ops)[other] or commutes(op.opcode) and op == exchanged((old ops)[other])
-    }
-
-    invariant every other, is_chained in can_chain {
-      not is_chained or other < at and not is_target[other] and reads_latest(ops, other)
-    }
-
     if is_target[at] or not may_write(ops[at - 1].opcode) { continue }
     latest = ops[at - 1].a
     edit op = ops[at]

@@ -1,5 +1,5 @@
 // Gives the program and each handler a set of slots for its registers.
-import ../core/image { Image, extent, is_routine }
+import ../core/image { Image, extent }
 import ../core/instruction { Instruction }
 import ./flow { has_effect }
 import ./slots { Base, handler_base, leaf_base, program_base }
@@ -16,15 +16,9 @@ pub fn places_of(image: Image) -> List<Place> {
   for number in 0..image.handler_starts.size + 1 {
     invariant places.size
       == if number == 0 { 0 } else { extent(image.handler_starts, image.code.size, number - 1).1 }
-    invariant places.size <= image.code.size
-      and (number == 0 or places.size > 0 and places[0].base == program_base)
     invariant every at in 0..places.size { is_placed(image.code, places, at) }
-    invariant every done in 0..number - 1 {
-      image.handler_starts[done] < places.size and places[image.handler_starts[done]].starts_handler
-    }
 
     (start, end) = (places.size, image.handler_starts.get(number) else image.code.size)
-    prove is_routine(image.code, start, end, number == 0)
     base = if number == 0 {
       program_base
     } else if is_leaf(image.code[start..end]) {

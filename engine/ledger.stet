@@ -88,8 +88,6 @@ inline fn Ledger.mark_seen(edit self, pair: PairIndex) {
 
   claim @direct == old @direct and @tallies == old @tallies and @tally_of == old @tally_of
 
-  proof set_bit_if(@seen[pair / 64], pair % 64, true)
-  proof set_bit_if(@seen_groups, pair / 64, true)
   @seen[pair / 64] |= u64(1) << (pair % 64)
   @seen_groups |= u64(1) << (pair / 64)
 }
@@ -155,13 +153,9 @@ pub fn Ledger.finish(edit self) -> List<Cost> {
       @direct[done] <= 0 or @has_seen(index_of(direct_pair(Operation.all[done])))
     }
 
-    invariant @direct == old @direct and @tallies == old @tallies and @tally_of == old @tally_of
-
     if @direct[number] > 0 { @mark_seen(index_of(direct_pair(operation))) }
   }
 
-  prove every index in 0..pair_count { @cost(index) == (old self).cost(index) }
-  prove every count in 0..=pair_count { @costs(count) == (old self).costs(count) }
   prove every index in 0..pair_count { @has_seen(index) or @cost(index).cycles <= 0 }
 
   var costs = List<Cost>(), groups = @seen_groups
@@ -206,12 +200,10 @@ inline fn Ledger.add_costs(self, group: Int, edit costs: List<Cost>) {
 
     index = group * 64 + first_set_bit(rest)
     proof skips(self, group * 64 + from, index)
-    prove costs == @costs(index)
 
     // A tally is empty if its first dispatch faulted.
     cost = @cost(index)
     if cost.cycles > 0 { costs.push(cost) }
-    prove costs == @costs(index + 1) by { unfold @costs(index + 1) }
     spec from = first_set_bit(rest) + 1
     rest = clear_first_set_bit(rest)
   }

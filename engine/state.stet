@@ -10,7 +10,7 @@ import ../core/packed { Packed, pack }
 import ../core/records { Records }
 import ../core/table { PairIndex, pair_at }
 import ../core/word { Word }
-import ./code { Code, Route, has_a_route, has_an_entry }
+import ./code { Code, Route, has_a_route }
 import ./flow { Flow, RegisterSet, first_of, has, last_of, only, without_first }
 import ./ledger { Ledger, Pending, Visit }
 import ./slots { Base, Slots, handler_base, program_base }
@@ -45,7 +45,6 @@ pub fn State.open_tally(edit self, pair: PairIndex) -> Int? {
   claim @has_opened(pair, result, old self)
 
   proof has_a_route(@code, pair_at(pair))
-  proof if @code.source.table.select(pair_at(pair)) is some(start) { has_an_entry(@code, start) }
   var route = copy (try @code.routes.get(@code.route_of[pair]))
   route.link.charge.cycles += @options.dispatch_cycles
   route.link.charge.unchecked += @options.dispatch_cycles
@@ -67,7 +66,6 @@ pub inline fn State.suspend_handler(edit self, op: Size, caller: ProofOnly<Calle
   claim terminates
   claim @has_suspended(routine, waiting, pending)
 
-  proof unfold are_frames(@code, @outer_frames, @frame, @saved, waiting, pending)
   @outer_frames.push(@frame)
   var kept = @code.sites[op].kept
   spec set = kept
@@ -88,8 +86,6 @@ pub inline fn State.suspend_handler(edit self, op: Size, caller: ProofOnly<Calle
   }
 
   proof chooses_none(routine.registers, set, from, register_count)
-  prove (waiting + [routine])[..waiting.size] == waiting
-  prove @outer_frames[..@outer_frames.size - 1] == old @outer_frames
 }
 
 pub inline fn State.restore_handler(edit self, caller: ProofOnly<Caller>) {

@@ -21,7 +21,6 @@ inline fn Cursor.give(edit self, answer: Packed, edit state: State) -> Bool {
   claim never panics
   claim result and @has_run(old self, true, state)
 
-  proof reads_operands(self, state)
   @finish(answer, edit state)
   @shadow = proof_only(
     if @shadow.uncleared != 0 {
@@ -54,7 +53,6 @@ inline fn Cursor.pass(
   claim result and @has_tried(1, old self, true, state) and counts == @shadow.counts
   claim state.slots == with_slot(old state.slots, (old self).op().a, answer)
 
-  proof reads_operands(self, state)
   counts.count(operation)
   @finish(answer, edit state)
   @shadow = proof_only(@shadow.advanced(@code.flow(), counts))
@@ -439,7 +437,6 @@ inline fn Cursor.resume(edit self, answer: Packed, counts: Counts, edit state: S
   claim result and @has_resumed(old self, state)
 
   proof is_resuming(self, state)
-  proof has_its_books(self, state)
   @leave(counts, edit state, proof_only(@model().waiting), proof_only(@books().spend()))
   spec held = state.slots
   proof waits_at(@code, @model().waiting[@model().waiting.size - 1], @next)
@@ -455,8 +452,6 @@ inline fn Cursor.end_leaf(edit self, answer: Packed, edit state: State) -> Bool 
   claim result and @has_resumed(old self, state)
 
   proof is_resuming(self, state)
-  proof has_its_books(self, state)
-  proof unfold @follows(state)
   @next = state.leaf_caller
   proof waits_at(@code, @model().waiting[@model().waiting.size - 1], @next)
   @finish(answer, edit state)

@@ -113,8 +113,6 @@ proof fn is_at_an_ending(cursor: Cursor, state: State) {
   claim cursor.shadow.is_blocked()
 
   reads_operands(cursor, state)
-  unfold cursor.shadow.is_blocked()
-  unfold cursor.model().step()
 }
 
 spec fn Shadow.advanced(self, flow: Flow, counts: Counts) -> Shadow {
@@ -184,8 +182,6 @@ proof fn steps_to_a_result(model: Model, answer: Packed) {
     } else {
       model.account.spend(1)
     }
-
-  unfold model.step()
 }
 
 // An op has written its result, which is now `last`.
@@ -259,7 +255,6 @@ proof fn after_clearing(before: Cursor, was: State, after: Cursor, now: State) {
 
   (code, later) = (before.code, Cursor { ..after, shadow: before.shadow.cleared() })
   reads_operands(before, was)
-  unfold before.follows(was)
   translation.has_an_op(code, before.next)
   if after.next < code.size() { translation.has_an_op(code, after.next) }
   prove later.books() == before.books()

@@ -5,7 +5,7 @@ import ../../core/instruction { Instruction, Register, register_count }
 import ../../core/model { Routine, unchecked_answer }
 import ../../core/packed { pack }
 import ../../core/word { Word }
-import ../flow { Flow, RegisterSet, has, leads_to, may_write, passes_on, starts_rightly }
+import ../flow { Flow, RegisterSet, has, leads_to, may_write, passes_on }
 import ../layout { is_placed }
 import ../slots { Base, Slot, Slots, program_base, zero_slot }
 
@@ -69,8 +69,6 @@ pub spec fn is_kept(flow: Flow, routine: Routine, slots: Slots) -> Bool {
 pub proof fn keeps_what_is_loaded(flow: Flow, routine: Routine, slots: Slots) {
   require flow.is_sound() and is_loaded(flow, routine, 0, slots)
   claim is_kept(flow, routine, slots)
-
-  prove flow.live[routine.at] == flow.needs(routine.at)
 }
 
 // An operand's origin has its value.
@@ -80,8 +78,8 @@ pub proof fn reads_its_origin(flow: Flow, routine: Routine, slots: Slots, regist
   claim flow.origins[routine.at] is some(origins)
     and slots[origins[register]] == pack(routine.registers[register])
 
-  unfold has_origins(flow, routine)
   prove flow.live[routine.at] == flow.needs(routine.at)
+
   if flow.origins[routine.at] is some(origins) and origins[register] < zero_slot {
     prove has(flow.live[routine.at], origins[register] % register_count)
   }
@@ -117,8 +115,6 @@ pub proof fn loads_a_result(flow: Flow, routine: Routine, answer: Word, slots: S
   prove is_placed(flow.code, flow.places, routine.at)
     and leads_to(instruction, routine.at, routine.at + 1)
   prove passes_on(flow.code, flow.places, flow.constants, flow.origins, routine.at)
-  unfold has_origins(flow, routine)
-  unfold has_origins(flow, routine.finish(instruction.a, answer))
   prove has_origins(flow, routine.finish(instruction.a, answer))
 }
 
@@ -132,10 +128,6 @@ pub proof fn loads_a_successor(flow: Flow, routine: Routine, next: Int, slots: S
 
   prove is_placed(flow.code, flow.places, routine.at)
   prove passes_on(flow.code, flow.places, flow.constants, flow.origins, routine.at)
-
-  unfold has_origins(flow, routine)
-  unfold has_origins(flow, Routine { ..routine, at: next })
-  prove has_origins(flow, Routine { ..routine, at: next })
 }
 
 // The program and each handler start with their origins.
@@ -145,9 +137,4 @@ pub proof fn starts_with_origins(flow: Flow, routine: Routine) {
     or flow.places[routine.at].starts_handler
       and every register in 3..register_count { routine.registers[register] == Word.small(0) }
   claim has_origins(flow, routine)
-
-  prove starts_rightly(flow.places, flow.origins, routine.at)
-  prove flow.constants.holds(zero_slot, 0)
-
-  unfold has_origins(flow, routine)
 }
