@@ -18,7 +18,7 @@ SPEC.md is a short brief, so these were decided here. The owner may want them ot
 4. A handler's result goes to the interrupted instruction's destination, even when handlers nest. The interrupted code resumes after that instruction, with its other registers as they were.
 5. A field access never touches anything but the field that it names.
 6. Every cycle is counted once, so the costs add up to the total.
-7. No bytes crash the host. They're refused, or they run, or they fault.
+7. No bytes crash the host, or make loading hang. They're refused, or they run, or they fault. A run never takes more than `max_cycles`.
 8. The engine reports just what the plain machine would, down to the cycle and the place of a fault.
 
 ## Other rules

@@ -77,32 +77,41 @@ In assembly text, a `label:` has a line to itself, and `;` starts a comment. The
 **Bytes.** An instruction is eight bytes: the opcode, a, b, c, and a little-endian signed immediate of 32 bits. `constant` has its tag in b and its payload in the immediate, and `retag` has its tag in c. A jump's immediate counts instructions from the jump itself. A program is just its instructions. Each handler starts with eight bytes: the opcode, the left and right tags (255 for any), a zero, and a little-endian count of its instructions. The handler bytes are any number of those, joined.
 
 ## How it runs
-core/ has the loader and a plain machine, which runs one instruction at a time. `run` uses a faster one, in engine/, which has to report just what the plain machine would.
+core/ has the loader and a plain machine, which runs one instruction at a time. `run` uses a faster one, in engine/, which reports just what the plain machine would.
 
 | File in engine/ | Its job |
 |-|-|
-| flow, slots | Find the constants, copies and unread results, which needn't run. |
+| layout, flow, slots | Find the constants, copies and unread results, which needn't run. |
 | code | Translate the rest into ops, whose cycles are paid a stretch at a time. |
 | fusion, kinds | Join neighboring ops. make_kinds.py writes kinds.stet. |
 | engine | Run the hot loop, and then step to the exact halt or fault. |
 | cursor, steps, state | Do each op, and enter and leave handlers. |
 | ledger, counts | Charge the cycles to tag pairs. |
+| proofs/ | Show that all of that follows the model. Start with shadow.stet. None of it runs. |
 
 ## What's proved
-Of the code that `run` uses:
-- The handler table gives the most specific entry that matches, and none exactly when no entry does.
-- Reading a field gives what was last stored there, or 0. A store or a new record changes no other field, and an index outside a record reaches nothing.
-- The one comparison that checks an addition passes exactly when both operands and their sum are small integers.
-- No bytes can cause a panic as they're checked and decoded, and no text as it's assembled.
+**`run` reports just what the machine above does,** for any bytes that load, and any arguments and options. That covers the results, the records, each figure of each cost, and a fault's cause and backtrace. core/model.stet states that machine one instruction at a time, and core/account.stet says what its costs mean. The engine's own loops are proved to follow it. So are the plain machine's, and so wherever that gives a report or a fault, `run` gives the same.
 
-Of the plain machine:
-- An addition finishes directly exactly when both operands and their sum are small integers, and it gives the true sum. Otherwise it asks for a handler. The rules for the other arithmetic and the comparisons are proved too, but that each of those opcodes uses its rule is only tested.
-- An instruction that asks for a handler has changed nothing. Its dispatch starts the table's handler with both original operands, unless there's none or a limit is reached. It faults for a missing handler exactly when the table gives none.
-- However handlers nest, a handler's result goes to the interrupted instruction's destination, and that code resumes after it with its other registers as they were (proved.stet).
-- A run that halts has kept to `max_cycles`, and its costs and unchecked cycles add up to its total.
+These laws are proved of the model (proved.stet), and so hold in every run:
+- An addition finishes directly, in one cycle, exactly when both operands and their sum are small integers. A direct sum, difference, product or quotient is the true one.
+- An overflow of `add`, `subtract`, `multiply` or `divide` is never direct. A check that fails starts the table's handler, with the original operands in r0 and r1 and a field store's value in r2, unless there's none or a limit is reached. It faults for a missing handler exactly when the table gives none and there's a cycle left.
+- However handlers nest, a handler's result goes to the interrupted instruction's destination, and that code resumes after it with its other registers as they were.
+- A field only changes by a store that names it. Reading one gives what was last stored there, or 0, and an index outside a record reaches nothing (core/records.stet).
+- Each cycle is charged to the pair of the innermost checked instruction, or else to the program. It's included once for each pair that's in progress, and each check is counted as direct or dispatched.
+
+Of the calls themselves:
+- `load` ends and doesn't panic, whatever the bytes. If it accepts them, the code is just what they spell. A pair then has the handler whose header suits it best, and has none exactly when no header matches.
+- `run` ends and doesn't panic, given at most 16 arguments. It keeps to `max_cycles`, whether it halts or faults.
+- In every `Report`, the costs and the unchecked cycles add up to the total.
+- No text can make `assemble` panic.
+
+The proofs say nothing about time, or about the host running out of memory. A run with no `max_cycles` is only known to end within 2^63 cycles.
 
 ## What's only tested
-**That `run` agrees with the plain machine,** and so that it keeps the rules in the second list. So are the plain machine's loop, the unchecked instructions, which registers a field access uses, what bytes decode to, and how many cycles each pair is charged. Generated and damaged programs, and one for each kind of op, are run on the engine, the plain machine and a separate model (tests/), which have to agree on all that they report. That no bytes can make the translation in `load` panic, or make `run` panic, is only tested too.
+- **That the model is the machine that this page describes,** beyond those laws. That includes the opcodes' numbers, the unchecked instructions, the limits on memory and depth, and which fault comes first. Generated and damaged programs, and one for each kind of op, are run on the engine and on a separate version that was written from this page (tests/), and have to agree on all that they report.
+- That `load` accepts all valid bytes, and what it says when it refuses some.
+- What `assemble` makes of a text, `cycles_saved`, and the wording of messages.
+- That an optimized build gives the same reports. test/built.sh runs both benchmarks, which go up to the default limits.
 
 ## Speed
 bench/suite is a scripting engine's benchmark suite, with 40 handlers. These are its median times on one core of a shared machine. It peaks at 80 MB, which is the fields of its ten million boxes.
@@ -119,4 +128,4 @@ bench/suite is a scripting engine's benchmark suite, with 40 handlers. These are
 
 bench/main.stet times other cases. The shortest run takes 0.14 µs, and a dispatch takes as long among 1,921 handlers as with one. Filling the default memory with boxes takes under 2 seconds and 360 MB.
 
-The engine has its costs. Loading takes 40 µs, and 0.3 to 0.5 µs more for each instruction. Once `max_cycles` falls within the straight code ahead, a run steps at about 8 ns an instruction. A caller's first `stet build` takes about 40 seconds.
+The engine has its costs. Loading takes 40 µs, and 0.1 to 0.2 µs more for each instruction. Once `max_cycles` falls within the straight code ahead, a run steps at about 4 ns an instruction. A caller's first `stet build` takes about 40 seconds.
