@@ -74,7 +74,7 @@ In assembly text, a `label:` has a line to itself, and `;` starts a comment. The
 
 **Costs.** Each instruction takes one cycle, and a dispatch adds `dispatch_cycles`. A `Cost` counts the pair's `direct` and `dispatched` instructions. Its `cycles` are theirs, with those of their dispatches and their handlers' unchecked instructions, so all the costs and `report.unchecked_cycles` add up to the total. Its `inclusive_cycles` also cover the checked instructions that were nested inside.
 
-**Bytes.** An instruction is eight bytes: the opcode, a, b, c, and a little-endian signed immediate of 32 bits. `constant` has its tag in b and its payload in the immediate, and `retag` has its tag in c. A jump's immediate counts instructions from the jump itself. A program is just its instructions. Each handler starts with eight bytes: the opcode, the left and right tags (255 for any), a zero, and a little-endian count of its instructions. The handler bytes are any number of those, joined.
+**Bytes.** An instruction is eight bytes: the opcode, a, b, c, and a little-endian signed immediate of 32 bits. `constant` has its tag in b and its payload in the immediate, and `retag` has its tag in c. A jump's immediate counts instructions from the jump itself. A program is just its instructions. Each handler starts with eight bytes: the opcode, the left and right tags (255 for any), a byte that's ignored, and a little-endian count of its instructions. The handler bytes are any number of those, joined.
 
 ## How it runs
 core/ has the loader and a plain machine, which runs one instruction at a time. `run` uses a faster one, in engine/, which reports just what the plain machine would.
@@ -100,7 +100,7 @@ These laws are proved of the model (proved.stet), and so hold in every run:
 - Each cycle is charged to the pair of the innermost checked instruction, or else to the program. It's included once for each pair that's in progress, and each check is counted as direct or dispatched.
 
 Of the calls themselves:
-- `load` ends and doesn't panic, whatever the bytes. If it accepts them, the code is just what they spell. A pair then has the handler whose header suits it best, and has none exactly when no header matches.
+- `load` ends and doesn't panic, whatever the bytes. It accepts exactly those that are valid (core/format.stet), and the code is then just what they spell. A pair then has the handler whose header suits it best, and has none exactly when no header matches.
 - `run` ends and doesn't panic, given at most 16 arguments. It keeps to `max_cycles`, whether it halts or faults.
 - In every `Report`, the costs and the unchecked cycles add up to the total.
 - No text can make `assemble` panic.
@@ -109,7 +109,7 @@ The proofs say nothing about time, or about the host running out of memory. A ru
 
 ## What's only tested
 - **That the model is the machine that this page describes,** beyond those laws. That includes the opcodes' numbers, the unchecked instructions, the limits on memory and depth, and which fault comes first. Generated and damaged programs, and one for each kind of op, are run on the engine and on a separate version that was written from this page (tests/), and have to agree on all that they report.
-- That `load` accepts all valid bytes, and what it says when it refuses some.
+- Which problem and offset `load` reports, when it refuses some bytes.
 - What `assemble` makes of a text, `cycles_saved`, and the wording of messages.
 - That an optimized build gives the same reports. test/built.sh runs both benchmarks, which go up to the default limits.
 

@@ -6,6 +6,7 @@ pub module
 import ./core/account { adds_up }
 import ./core/assembler
 import ./core/execute
+import ./core/format
 import ./core/image { Image }
 import ./core/instruction { register_count }
 import ./core/machine { Machine }
@@ -45,6 +46,8 @@ pub type Processor { image: Image, code: Code }
 pub fn Processor.load(program: [u8], handlers: [u8]) -> Processor fails LoadError {
   claim never panics
   claim terminates
+
+  claim succeeds == format.is_valid(program, handlers)
 
   // Image.new says what the bytes mean.
   claim if succeeds {

@@ -7,6 +7,7 @@
 //   bytes 1-2    the tags of the left and right operands, or 255 for any tag
 //   byte 3       ignored
 //   bytes 4-7    the number of instructions, lowest byte first
+import ./format { are_handlers, is_code, is_entry, is_instruction }
 import ./instruction { Instruction, Operation, decode, instruction_size, spells }
 import ./table { HandlerTable, Pair, Pattern }
 import ./word { Tag }
@@ -114,6 +115,8 @@ spec fn suits_best(bytes: [u8], starts: [Size], number: Int, pair: Pair) -> Bool
 }
 
 pub fn Image.new(program: [u8], handlers: [u8]) -> Image fails LoadError {
+  claim succeeds == format.is_valid(program, handlers)
+
   // The code is just what the bytes spell, with nothing left over.
   claim if succeeds {
     (starts, size) = (result.handler_starts, extent(result.handler_starts, result.code.size, 0).1)
@@ -149,6 +152,7 @@ pub fn Image.new(program: [u8], handlers: [u8]) -> Image fails LoadError {
 
   var code = decode_routine(program, :program, 0), entries = Map<Pattern, Size>()
   var offset: Size = 0
+  spec var headers = List<Int>()
   while offset < handlers.size {
     spec starts = entries.entry_list().map(entry => entry.value)
     spec size = extent(starts, code.size, 0).1
@@ -169,6 +173,10 @@ pub fn Image.new(program: [u8], handlers: [u8]) -> Image fails LoadError {
       names(handlers, header_offset(starts, number), entry.key)
     }
 
+    invariant headers.size == starts.size
+      and every number in 0..starts.size { headers[number] == header_offset(starts, number) }
+    invariant are_handlers(handlers, offset, headers) == are_handlers(handlers, 0, [])
+
     header = handlers.slice(offset, offset + header_size) else refuse(:handlers, offset, :truncated)
     pattern = decode_pattern(header) else refuse(:handlers, offset, :bad_header)
     if entries.has(pattern) { refuse(:handlers, offset, :duplicate_handler) }
@@ -179,10 +187,16 @@ pub fn Image.new(program: [u8], handlers: [u8]) -> Image fails LoadError {
 
     entries[pattern] = code.size
     code.append(decode_routine(handlers[..end], :handlers, start))
+    spec headers = headers + [offset]
     offset = end
   }
 
-  Image { code, table: HandlerTable.new(entries), handler_starts: entries.values() }
+  table = HandlerTable.new(entries)
+  prove every pair: Pair {
+    if table.select(pair) is some(start) { entries.values().has(start) }
+  }
+
+  Image { code, table, handler_starts: entries.values() }
 }
 
 pub fn Image.location(self, at: Size) -> Location {
@@ -204,6 +218,7 @@ pub fn Image.location(self, at: Size) -> Location {
 fn decode_routine(bytes: [u8], section: Section, start: Size) -> List<Instruction> {
   require start <= bytes.size
 
+  claim succeeds == is_code(bytes, start, bytes.size, section is :program)
   claim if succeeds {
     is_routine(result, 0, result.size, section is :program)
       and start + 8 * result.size == bytes.size
@@ -222,6 +237,8 @@ fn decode_routine(bytes: [u8], section: Section, start: Size) -> List<Instructio
         and (not routine[at].is_jump() or 0 <= at + routine[at].immediate < count)
         and routine[at].opcode != if section is :program { :resume } else { :halt }
     }
+
+    invariant every at in 0..index { is_instruction(bytes, start, at, count, section is :program) }
 
     offset = start + index * instruction_size
     instruction = decode(bytes[offset..offset + instruction_size])
@@ -258,6 +275,7 @@ spec fn names(bytes: [u8], offset: Int, pattern: Pattern) -> Bool {
 fn decode_pattern(header: [u8]) -> Pattern? {
   require header.size == header_size
 
+  claim (result is not none) == is_entry(header)
   claim if result is some(pattern) { names(header, 0, pattern) }
 
   Pattern {

@@ -41,6 +41,12 @@ test "unknown numbers are refused" {
   expect refusal(halt, bad_header + resume) == (:handlers, 0, :bad_header)
 }
 
+test "a header's fourth byte may be anything" (byte: u8) {
+  var handlers = header(0, 2, 255, 1) + resume
+  handlers[3] = byte
+  expect Image.new(halt, handlers).table.select(Pair { operation: :add, left: 2, right: 9 }) == 1
+}
+
 test "two handlers for one entry are refused" {
   handler = header(0, 2, 255, 1) + resume
   expect refusal(halt, handler + handler) == (:handlers, 16, :duplicate_handler)
