@@ -155,7 +155,12 @@ spec fn Report.describes(self, last: Model) -> Bool {
 
 // Returns the fields of the record that a word's payload names, as they were when the run ended.
 // The tag is ignored, so that this also opens a record that a handler has retagged.
-pub fn Report.fields(self, record: Word) -> List<Word>? { @records.record(record.payload) }
+pub fn Report.fields(self, record: Word) -> List<Word>? {
+  claim never panics
+  claim @records.is_record(record.payload, result)
+
+  @records.record(record.payload)
+}
 
 // Estimates how many more cycles the run would take if software made each check, at this cost.
 // It supposes that calling a slow path would cost the same as a dispatch.

@@ -36,6 +36,13 @@ test "a loop fills a record that the caller can read" {
   expect report.fields(report.results[0]) == [Word.small(0), Word.small(1), Word.small(4)]
 }
 
+test "a record is opened by its number, whatever the word's tag" (tag: Tag) {
+  report = load("new_record r2, r0\nnew_record r2, r1\nhalt").run([Word.small(1), Word.small(0)])
+  expect report.fields(Word { tag, payload: 0 }) == [Word.small(0)]
+  expect report.fields(Word { tag, payload: 1 }) == []
+  expect report.fields(Word { tag, payload: each(-1, 2, 65_536) }) is none
+}
+
 test "a missing handler faults, and the work before it is reported" {
   fault = fault_of("output r0\nadd r0, r0, r0\nhalt", [largest])
   expect fault.cause == :missing_handler(Pair { operation: :add, left: 0, right: 0 })

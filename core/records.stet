@@ -40,13 +40,15 @@ pub type Records {
   }
 
 pub fn Records.new() -> Records {
-  claim result.words_used() == 0
+  claim result.words_used() == 0 and result.count() == 0
   claim every record: Word {
     every index: Word { result.get(record, index) is none }
   }
 
   Records {}
 }
+
+pub spec fn Records.count(self) -> Int { @listed + @batch_count }
 
 // A record takes a word for each field, and one for itself.
 pub fn Records.words_used(self) -> Int { @field_count() + @listed + @batch_count }
@@ -56,6 +58,9 @@ pub fn Records.field_count(self) -> Int { @batch_start + @batch_count * @batch_s
 // Makes a record whose fields are all the small integer 0.
 pub fn Records.allocate(edit self, size: Size) -> Word {
   require @words_used() + size < i32.max_value()
+
+  // Records are numbered from 0, so even an empty one has a word of its own.
+  claim result.tag == 1 and result.payload == old @count() and @count() == old @count() + 1
 
   // The record is a new one, with just the fields that were asked for.
   claim every index: Word {
@@ -110,7 +115,9 @@ fn Records.make_room(edit self, size: Count) {
 
 // Returns none if the access has to go to a handler.
 pub fn Records.get(self, record: Word, index: Word) -> Word? {
-  claim if result is not none { record.tag == 1 and index.tag == 0 }
+  claim if result is not none {
+    record.tag == 1 and 0 <= record.payload < @count() and index.tag == 0
+  }
 
   unpack(@read(try @locate(pack(record), pack(index))))
 }
@@ -125,7 +132,7 @@ pub fn Records.set(edit self, record: Word, index: Word, value: Word) -> Bool {
     }
   }
 
-  claim @words_used() == old @words_used()
+  claim @words_used() == old @words_used() and @count() == old @count()
 
   position = @locate(pack(record), pack(index)) else return false
   @write(position, pack(value))
@@ -155,13 +162,19 @@ pub fn Records.with_record(self, size: Size) -> (Records, Word) {
 
 // Returns a copy of the fields of the record with this number.
 pub fn Records.record(self, number: i32) -> List<Word>? {
-  claim every index: i32 {
-    @get(Word { tag: 1, payload: number }, Word.small(index))
-      == if result is some(fields) { fields.get(index) } else { none }
-  }
+  claim never panics
+  claim @is_record(number, result)
 
   extent = try @extent(with_tag(record_tag, number))
   List.filled_by(extent.size, index => unpack(@read(extent.start + index)))
+}
+
+// Whether these are just the fields that the program could read, or none if it made no such record.
+pub spec fn Records.is_record(self, number: i32, fields: List<Word>?) -> Bool {
+  words = fields else return not (0 <= number < @count())
+  0 <= number < @count() and words.size < 1 << 31 and every index: i32 {
+    @get(Word { tag: 1, payload: number }, Word.small(index)) == words.get(index)
+  }
 }
 
 // The positions of one record's fields.
