@@ -93,10 +93,10 @@ core/ has the loader and a plain machine, which runs one instruction at a time. 
 **`run` reports just what the machine above does,** for any bytes that load, and any arguments and options. That covers the results, the records, each figure of each cost, and a fault's cause and backtrace. core/model.stet states that machine one instruction at a time, and core/account.stet says what its costs mean. The engine's own loops are proved to follow it. So are the plain machine's, and so wherever that gives a report or a fault, `run` gives the same.
 
 These laws are proved of the model (proved.stet), and so hold in every run:
-- An addition finishes directly, in one cycle, exactly when both operands and their sum are small integers. A direct sum, difference, product or quotient is the true one.
+- Given a cycle to run in, arithmetic or a comparison finishes directly exactly when both operands and the exact result are small integers, and a field access exactly when the field exists. It then takes one cycle, and puts the true result in its destination.
 - An overflow of `add`, `subtract`, `multiply` or `divide` is never direct. A check that fails starts the table's handler, with the original operands in r0 and r1 and a field store's value in r2, unless there's none or a limit is reached. It faults for a missing handler exactly when the table gives none and there's a cycle left.
 - However handlers nest, a handler's result goes to the interrupted instruction's destination, and that code resumes after it with its other registers as they were.
-- A field only changes by a store that names it. Reading one gives what was last stored there, or 0, and an index outside a record reaches nothing (core/records.stet).
+- A field is made by `new_record`, and only changes by a store that names it. Reading one gives what was last stored there, or 0, and an index outside a record reaches nothing (core/records.stet).
 - Each cycle is charged to the pair of the innermost checked instruction, or else to the program. It's included once for each pair that's in progress, and each check is counted as direct or dispatched.
 
 Of the calls themselves:

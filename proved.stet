@@ -50,6 +50,80 @@ spec fn overflows(opcode: Opcode, x: Int, y: Int) -> Bool {
   }
 }
 
+// Whether the instruction finishes in one cycle, and changes no register but its destination.
+spec fn finishes_with(before: Model, answer: Word) -> Bool {
+  before.step() is :next(after)
+    and after.account.cycles() == before.account.cycles() + 1
+    and after.waiting == before.waiting
+    and after.running.at == before.running.at + 1
+    and every register in 0..register_count {
+      after.running.registers[register]
+        == if register == before.instruction().a {
+          answer
+        } else {
+          before.running.registers[register]
+        }
+    }
+}
+
+spec fn goes_to_a_handler_or_faults(before: Model) -> Bool {
+  match before.step() {
+    :next(after) => after.waiting == before.waiting + [before.running]
+    :halt => false
+    :fault(_) => true
+  }
+}
+
+// Arithmetic and comparison finish in one cycle if their operands and their exact result are small
+// integers, and otherwise never.
+pub proof fn just_the_common_cases_are_direct(before: Model, answer: i32) {
+  require before.cycles_left() > 0
+  require before.instruction().opcode is :add | :subtract | :multiply | :divide | :less | :equal
+
+  spec (x, y) = (Int(before.left().payload), Int(before.right().payload))
+  spec are_small = before.left().tag == 0 and before.right().tag == 0
+  spec opcode = before.instruction().opcode
+
+  claim if are_small and is_exact(opcode, x, y, answer) {
+    finishes_with(before, Word { tag: 0, payload: answer })
+  }
+
+  claim if not goes_to_a_handler_or_faults(before) {
+    are_small and any exact: i32 { is_exact(opcode, x, y, exact) }
+  }
+
+  prove if before.instruction().operation() is some(operation)
+      and before.direct_answer(operation) is some(word) {
+    is_exact(opcode, x, y, word.payload)
+  }
+}
+
+spec fn is_exact(opcode: Opcode, x: Int, y: Int, answer: Int) -> Bool {
+  match opcode {
+    :add => answer == x + y
+    :subtract => answer + y == x
+    :multiply => answer == x * y
+    :divide => y != 0 and answer * y == x
+    :less => answer == Int(x < y)
+    :equal => answer == Int(x == y)
+    else => false
+  }
+}
+
+// A field access finishes in one cycle if its field exists, and otherwise never.
+pub proof fn just_a_field_that_exists_is_direct(before: Model) {
+  require before.cycles_left() > 0 and before.instruction().opcode is :get_field | :set_field
+
+  claim if before.records.get(before.left(), before.right()) is some(value) {
+    finishes_with(
+      before,
+      if before.instruction().opcode is :get_field { value } else { before.target() },
+    )
+  } else {
+    goes_to_a_handler_or_faults(before)
+  }
+}
+
 // An overflow never gives a result of its own.
 pub proof fn an_overflow_is_dispatched(before: Model) {
   require overflows(before.instruction().opcode, before.left().payload, before.right().payload)
@@ -120,6 +194,14 @@ pub proof fn an_answer_reaches_its_destination(model: Model, depth: Int) {
   }
 }
 
+// Only a lack of cycles keeps a handler's answer from being delivered.
+pub proof fn a_resume_goes_on(before: Model) {
+  require before.instruction().opcode is :resume and not before.waiting.is_empty()
+
+  claim before.cycles_left() <= 0
+    or before.step() is :next(after) and after.waiting.size == before.waiting.size - 1
+}
+
 // Each step's cycles go to one place: to its own pair if it's a checked instruction, or else to the
 // pair whose handler it's in, or else to the program.
 pub proof fn a_cycle_is_charged_to_the_innermost_pair(before: Model, payer: Pair?) {
@@ -176,4 +258,19 @@ pub proof fn only_a_store_changes_its_field(before: Model, record: Word, index: 
   claim if before.step() is :next(after) and before.records.get(record, index) is some(value) {
     after.records.get(record, index) == if is_stored { before.target() } else { value }
   }
+}
+
+// Only `new_record` adds fields, and those are zeros in a record that has the next number.
+pub proof fn a_new_field_is_zero(before: Model, record: Word, index: Word) {
+  spec is_new = before.instruction().opcode is :new_record
+    and record.tag == 1
+    and record.payload == before.records.count()
+    and index.tag == 0
+    and 0 <= index.payload < before.left().payload
+
+  claim if before.step() is :next(after) and before.records.get(record, index) is none {
+    after.records.get(record, index) == if is_new { Word { tag: 0, payload: 0 } } else { none }
+  }
+
+  claim if is_new and before.step() is :next(_) { finishes_with(before, record) }
 }
