@@ -97,6 +97,8 @@ These laws are proved of the model (proved.stet), and so hold in every run:
 - An overflow of `add`, `subtract`, `multiply` or `divide` is never direct. A check that fails starts the table's handler, with the original operands in r0 and r1 and a field store's value in r2, unless there's none or a limit is reached. It faults for a missing handler exactly when the table gives none and there's a cycle left.
 - However handlers nest, a handler's result goes to the interrupted instruction's destination, and that code resumes after it with its other registers as they were.
 - A field is made by `new_record`, and only changes by a store that names it. Reading one gives what was last stored there, or 0, and an index outside a record reaches nothing (core/records.stet).
+- The results are the words that were output, in order.
+- No run exceeds `max_words` or `max_depth`, and a limit only stops an instruction that would exceed it. With no cycle left, the fault is always for cycles.
 - Each cycle is charged to the pair of the innermost checked instruction, or else to the program. It's included once for each pair that's in progress, and each check is counted as direct or dispatched.
 
 Of the calls themselves:
@@ -109,7 +111,7 @@ Of the calls themselves:
 The proofs say nothing about time, or about the host running out of memory. A run with no `max_cycles` is only known to end within 2^63 cycles.
 
 ## What's only tested
-- **That the model is the machine that this page describes,** beyond those laws. That includes the opcodes' numbers, the unchecked instructions, the limits on memory and depth, and which fault comes first. Generated and damaged programs, and one for each kind of op, are run on the engine and on a separate version that was written from this page (tests/), and have to agree on all that they report.
+- **That the model is the machine that this page describes,** beyond those laws. That includes the opcodes' numbers, what the raw instructions, `constant`, `move`, `tag_of`, `retag` and the jumps do, and when an instruction faults for its operands. Generated and damaged programs, and one for each kind of op, are run on the engine and on a separate version that was written from this page (tests/), and have to agree on all that they report.
 - Which problem and offset `load` reports, when it refuses some bytes.
 - What `assemble` makes of a text, `cycles_saved`, and the wording of messages.
 - That an optimized build gives the same reports. test/built.sh runs both benchmarks, which go up to the default limits.

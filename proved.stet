@@ -1,7 +1,7 @@
 // The rules of SPEC.md, as laws of the model that `run` is proved to follow. This file is only here
 // for its proofs, and users can't import it.
 import ./core/instruction { Opcode, Operation, register_count }
-import ./core/model { Model }
+import ./core/model { Model, Setup }
 import ./core/table { Pair }
 import ./core/word { Word }
 
@@ -273,4 +273,76 @@ pub proof fn a_new_field_is_zero(before: Model, record: Word, index: Word) {
   }
 
   claim if is_new and before.step() is :next(_) { finishes_with(before, record) }
+}
+
+// The results are the words that were output, in order.
+pub proof fn only_an_output_adds_a_result(before: Model) {
+  spec added = if before.instruction().opcode is :output { [before.target()] } else { [] }
+
+  claim if before.step() is :next(after) { after.results == before.results + added }
+}
+
+spec fn words_taken(model: Model) -> Int { model.records.words_used() + model.results.size }
+
+// A record takes a word for each field and one for itself, and a result takes one.
+spec fn words_wanted(model: Model) -> Int {
+  match model.instruction().opcode {
+    :new_record if model.left().tag == 0 and model.left().payload >= 0 => model.left().payload + 1
+    :output => 1
+    else => 0
+  }
+}
+
+spec fn is_within_limits(model: Model) -> Bool {
+  words_taken(model) <= model.setup.options.max_words
+    and model.waiting.size <= model.setup.options.max_depth
+}
+
+// No run takes more memory or nests deeper than its options allow, however it ends.
+pub proof fn a_run_keeps_to_its_limits(setup: Setup, arguments: [Word]) {
+  spec last = Model.start(setup, arguments).ending().last
+
+  claim last.setup == setup and is_within_limits(last)
+
+  stays_within_limits(Model.start(setup, arguments))
+}
+
+proof fn stays_within_limits(model: Model) {
+  require is_within_limits(model)
+  decreases max(0, model.cycles_left())
+
+  claim model.ending().last.setup == model.setup and is_within_limits(model.ending().last)
+
+  unfold model.ending()
+  if model.step() is :next(next) {
+    prove is_within_limits(next) by { unfold model.step() }
+    stays_within_limits(next)
+  }
+}
+
+// Nor does a limit stop an instruction that would keep to it. With no cycle left, that's the fault.
+pub proof fn a_limit_only_stops_what_would_pass_it(before: Model) {
+  require is_within_limits(before)
+
+  spec is_dispatch = before.instruction().operation() is some(operation)
+    and before.direct_answer(operation) is none
+    and before.setup.table.select(before.pair(operation)) is not none
+  spec options = before.setup.options
+
+  claim if before.step() is :next(after) {
+    words_taken(after) == words_taken(before) + words_wanted(before)
+  }
+
+  claim if before.cycles_left() <= 0 {
+    before.step() == :fault(:out_of_cycles)
+  } else {
+    (before.step() == :fault(:out_of_memory))
+        == (words_taken(before) + words_wanted(before) > options.max_words)
+      and (before.step() == :fault(:too_deep))
+        == (is_dispatch and before.waiting.size == options.max_depth)
+      and (before.step() == :fault(:out_of_cycles))
+        == (is_dispatch
+          and before.waiting.size < options.max_depth
+          and before.cycles_left() < 1 + options.dispatch_cycles)
+  }
 }
