@@ -106,7 +106,7 @@ Of the calls themselves:
 - `run` ends and doesn't panic, given at most 16 arguments. It keeps to `max_cycles`, whether it halts or faults.
 - In every `Report`, the costs and the unchecked cycles add up to the total.
 - `report.fields` gives just the fields that the program could last have read, and none exactly when it made no record with that number.
-- No text can make `assemble` panic.
+- `assemble` ends and doesn't panic, whatever the text.
 
 The proofs say nothing about time, or about the host running out of memory. A run with no `max_cycles` is only known to end within 2^63 cycles.
 

@@ -37,7 +37,12 @@ pub const small_tag: Tag = word.small_tag
 pub const record_tag: Tag = word.record_tag
 
 // Turns assembly text into the bytes that Processor.load takes.
-pub fn assemble(source: Str) -> Assembly fails SyntaxError { assembler.assemble(source) }
+pub fn assemble(source: Str) -> Assembly fails SyntaxError {
+  claim never panics
+  claim terminates
+
+  assembler.assemble(source)
+}
 
 // A program and its handlers, checked and ready to run any number of times.
 pub type Processor { image: Image, code: Code }

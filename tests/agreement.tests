@@ -10,7 +10,7 @@ const payloads: List<i32> = [0, 0, 0, 1, 1, 2, 3, -1, 33, 65_536, 2_147_483_647,
 
 pub fn pick<T: Copy>(edit rng: Rng, choices: [T]) -> T { choices[rng.below(choices.size)] }
 
-fn eight_bytes(first: [u8; 4], number: i32) -> List<u8> {
+pub fn eight_bytes(first: [u8; 4], number: i32) -> List<u8> {
   concat([first, u32.wrap(number).le_bytes()])
 }
 

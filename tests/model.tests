@@ -9,7 +9,7 @@ const opcode_names = """
   abort resume
   """
 
-const opcodes: List<Text> = opcode_names.words().map(name => "{name}")
+pub const opcodes: List<Text> = opcode_names.words().map(name => "{name}")
 
 // All that a caller can learn from a run.
 pub data Observed {
