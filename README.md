@@ -115,7 +115,7 @@ The proofs say nothing else about time, or about the host running out of memory.
 - **That the model is the machine that this page describes,** beyond those laws. That includes the opcodes' numbers, what the raw instructions, `constant`, `move`, `tag_of`, `retag` and the jumps do, and when an instruction faults for its operands. Generated and damaged programs, and one for each kind of op, are run on the engine and on a separate version that was written from this page (tests/), and have to agree on all that they report.
 - Which problem and offset `load` reports, when it refuses some bytes.
 - What `assemble` makes of a text, `cycles_saved`, and the wording of messages.
-- That an optimized build gives the same reports. test/built.sh runs both benchmarks, which go up to the default limits.
+- That an optimized build gives the same reports. test/optimized.sh repeats the comparisons above on one, and test/built.sh runs both benchmarks, which go up to the default limits.
 
 ## Speed
 bench/suite is a scripting engine's benchmark suite, with 40 handlers. These are its median times on one core of a shared machine. It peaks at 80 MB, which is the fields of its ten million boxes.

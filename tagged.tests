@@ -192,10 +192,11 @@ test "no run sees the records of the one before" {
   expect processor.run().results == processor.run().results
 }
 
-test "the saving counts each check, whether it passed or failed" {
+test "the saving counts each check, whether it passed or failed" (check_cycles: u8) {
   // There are three dispatched additions, and two direct subtractions.
   report = load(triangle).run([Word { tag: 2, payload: 2 }])
   expect report.cycles_saved(3) == 15
+  expect report.cycles_saved(check_cycles) == 5 * Int(check_cycles)
 }
 
 test "a run's costs are exact across the engine's pauses, even inside a handler for a direct pair" {

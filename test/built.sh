@@ -1,6 +1,6 @@
 #!/bin/sh
-# Runs long programs and the default limits through an optimized build. The other tests aren't
-# optimized, so only this one runs the hot loop as a caller gets it, with its counts in vectors.
+# Runs long programs and the default limits through an optimized build. That has the hot loop as a
+# caller gets it, with its counts in vectors.
 set -e
 cd "$(dirname "$0")/.."
 folder=$(mktemp -d)
