@@ -11,7 +11,8 @@ SPEC.md is a short brief, so these were decided here. The owner may want them ot
 - **What does a dispatch cost?** Three cycles beyond the instruction's own, unless the caller says otherwise. That is a guess at refilling a short pipeline.
 - **Should `report.fields` open a small integer?** It ignores the tag, so that it opens a record that a handler has retagged. But then a result of 0 gives record 0's fields, which misleads a caller who doesn't check the tag. It could return none for tag 0 alone.
 - **Should a handler header's fourth byte have to be 0?** It's ignored, and `assemble` writes 0. Refusing other values would keep the byte free for later use, but would refuse bytes that load today.
-- **How large is the machine?** The brief gives no limits, but a runaway program mustn't fill the host's memory. So nesting and memory have generous limits that the caller can change. Cycles are unlimited unless the caller sets a limit.
+- **How large is the machine?** The brief gives no limits, but a runaway program mustn't fill the host's memory. So nesting and memory have generous limits that the caller can change. Cycles are unlimited unless the caller sets a limit, so by default an endless loop never returns. Loading has no limit, and takes some 25 times the bytes' size in memory.
+- **Should more than 16 arguments be a fault?** It's taken as the caller's mistake, and panics. A fault would suit a caller who passes on a list from outside.
 
 ## Rules that always hold
 1. An addition finishes directly, in one cycle, only for two small integers whose sum fits, and then it's the true sum.
@@ -20,7 +21,7 @@ SPEC.md is a short brief, so these were decided here. The owner may want them ot
 4. A handler's result goes to the interrupted instruction's destination, even when handlers nest. The interrupted code resumes after that instruction, with its other registers as they were.
 5. A field access never touches anything but the field that it names.
 6. Every cycle is counted once, so the costs add up to the total.
-7. No bytes crash the host, or make loading hang. They're refused, or they run, or they fault. A run never takes more than `max_cycles`.
+7. No bytes crash a host that has the memory to load them, or make loading hang. They're refused, or they run, or they fault. A run never exceeds `max_cycles`, `max_words` or `max_depth`.
 8. The engine reports just what the plain machine would, down to the cycle and the place of a fault.
 
 ## Other rules
@@ -30,4 +31,3 @@ SPEC.md is a short brief, so these were decided here. The owner may want them ot
 - The fields a, b and c have to be below 16 even where an opcode doesn't use them. An unused immediate may be anything.
 - Records are numbered from 0 in each run. A word with the record tag whose payload names no record goes to a handler, like an index that's out of range.
 - A pair's inclusive cycles count each cycle once, even where the pair is nested in itself.
-- Passing more than 16 arguments is the caller's mistake, and panics.

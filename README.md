@@ -13,7 +13,7 @@ const source = """
     halt
   handler add 0 0          ; Two small integers only get here by overflowing.
     raw_add r0, r0, r1
-    retag r0, r0, 2        ; Say that tag 2 is an unsigned number.
+    retag r0, r0, 2        ; Say that tag 2 marks a sum that has wrapped.
     resume r0
   """
 
@@ -42,7 +42,7 @@ demo/ is a fuller example, whose handlers promote an overflowing sum to 64 bits.
 | `dispatch_cycles` | 3 | What it costs to reach a handler, beyond the instruction's own cycle. |
 | `max_cycles` | No limit | Set it for code that might never halt. |
 | `max_depth` | 2^20 | How deeply handlers may nest. |
-| `max_words` | 2^27 | Memory. A result takes a word, and a record one more than it has fields. Nothing is freed during a run. |
+| `max_words` | 2^27 | Memory, at up to 5 bytes a word. A result takes a word, and a record one more than it has fields. Nothing is freed during a run. |
 
 ## The machine
 A word has a tag from 0 to 15, and a signed 32-bit payload. Tag 0 is a small integer, tag 1 is a record whose payload is its number, and the rest are yours. There are 16 registers, which start as the small integer 0.
@@ -132,4 +132,4 @@ bench/suite is a scripting engine's benchmark suite, with 40 handlers. These are
 
 bench/main.stet times other cases. The shortest run takes 0.14 µs, and a dispatch takes as long among 1,921 handlers as with one. Filling the default memory with boxes takes under 2 seconds and 360 MB.
 
-The engine has its costs. Loading takes 40 µs, and 0.1 to 0.2 µs more for each instruction. Once `max_cycles` falls within the straight code ahead, a run steps at about 4 ns an instruction. A caller's first `stet build` takes about 40 seconds.
+The engine has its costs. Loading takes 40 µs, and 0.1 to 0.2 µs more for each instruction, or some 0.6 µs in code that's dense with jumps and copies. It needs about 200 bytes an instruction, and has no limit of its own, so limit the size of bytes that you don't trust. Once `max_cycles` falls within the straight code ahead, a run steps at about 4 ns an instruction. A caller's first `stet build` takes about 40 seconds.

@@ -1,4 +1,5 @@
-; Outputs 1 + 2 + ... + r0. The total is a small integer until it overflows, and then a wide one.
+; Outputs 1 + 2 + ... + r0, where r0 has to be at least 1. The total is a small integer until it
+; overflows, and then a wide one.
   constant r1, 1
 next:
   add r2, r2, r0
