@@ -313,11 +313,7 @@ proof fn stays_within_limits(model: Model) {
 
   claim model.ending().last.setup == model.setup and is_within_limits(model.ending().last)
 
-  unfold model.ending()
-  if model.step() is :next(next) {
-    prove is_within_limits(next) by { unfold model.step() }
-    stays_within_limits(next)
-  }
+  if model.step() is :next(next) { stays_within_limits(next) }
 }
 
 // Nor does a limit stop an instruction that would keep to it. With no cycle left, that's the fault.

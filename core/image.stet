@@ -238,8 +238,6 @@ fn decode_routine(bytes: [u8], section: Section, start: Size) -> List<Instructio
         and routine[at].opcode != if section is :program { :resume } else { :halt }
     }
 
-    invariant every at in 0..index { is_instruction(bytes, start, at, count, section is :program) }
-
     offset = start + index * instruction_size
     instruction = decode(bytes[offset..offset + instruction_size])
       else refuse(section, offset, :bad_instruction)
