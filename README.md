@@ -90,7 +90,7 @@ core/ has the loader and a plain machine, which runs one instruction at a time. 
 | proofs/ | Show that all of that follows the model. Start with shadow.stet. None of it runs. |
 
 ## What's proved
-**`run` reports just what the machine above does,** for any bytes that load, and any arguments and options. That covers the results, the records, each figure of each cost, and a fault's cause and backtrace. core/model.stet states that machine one instruction at a time, and core/account.stet says what its costs mean. The engine's own loops are proved to follow it. So are the plain machine's, and so wherever that gives a report or a fault, `run` gives the same.
+**`run` reports just what a model of the machine above does,** for any bytes that load, and any arguments and options. That covers the results, the records, each figure of each cost, and a fault's cause and backtrace. core/model.stet states that machine one instruction at a time, and core/account.stet says what its costs mean. The engine's own loops are proved to follow it. So are the plain machine's, and so wherever that gives a report or a fault, `run` gives the same.
 
 These laws are proved of the model (proved.stet), and so hold in every run:
 - Given a cycle to run in, arithmetic or a comparison finishes directly exactly when both operands and the exact result are small integers, and a field access exactly when the field exists. It then takes one cycle, and puts the true result in its destination.
@@ -99,7 +99,7 @@ These laws are proved of the model (proved.stet), and so hold in every run:
 - A field is made by `new_record`, and only changes by a store that names it. Reading one gives what was last stored there, or 0, and an index outside a record reaches nothing (core/records.stet).
 - The results are the words that were output, in order.
 - No run exceeds `max_words` or `max_depth`, and a limit only stops an instruction that would exceed it. With no cycle left, the fault is always for cycles.
-- Each cycle is charged to the pair of the innermost checked instruction, or else to the program. It's included once for each pair that's in progress, and each check is counted as direct or dispatched.
+- Each cycle is charged to the pair of the innermost checked instruction, or else to the program. It's included once for each pair that's in progress, and each check is counted as direct or dispatched. An instruction that faults changes nothing and takes no cycle.
 
 Of the calls themselves:
 - `load` ends and doesn't panic, whatever the bytes. It accepts exactly those that are valid (core/format.stet), and the code is then just what they spell. A pair then has the handler whose header suits it best, and has none exactly when no header matches.

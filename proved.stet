@@ -235,6 +235,21 @@ pub proof fn a_step_is_counted_once(before: Model, pair: Pair) {
   }
 }
 
+// Those two laws are about the steps that go on. A halt takes one cycle like any other unchecked
+// instruction, and a fault takes none and changes nothing.
+pub proof fn the_last_step_is_counted_too(before: Model) {
+  spec last = before.ending().last
+
+  claim if before.step() is :halt {
+    before.ending().cause is none
+      and last.account == before.account.spend(1)
+      and last.results == before.results
+      and last.records == before.records
+  }
+
+  claim if before.step() is :fault(cause) { before.ending().cause == cause and last == before }
+}
+
 // The pairs in progress are those of the instructions that are waiting for their handlers.
 spec fn knows_its_pairs(model: Model) -> Bool {
   model.account.pairs().size == model.waiting.size and every depth, running in model.waiting {
