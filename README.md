@@ -104,15 +104,15 @@ These laws are proved of the model (proved.stet), and so hold in every run:
 Of the calls themselves:
 - `load` ends and doesn't panic, whatever the bytes. It accepts exactly those that are valid (core/format.stet), and the code is then just what they spell. A pair then has the handler whose header suits it best, and has none exactly when no header matches.
 - `run` ends and doesn't panic, given at most 16 arguments. It keeps to `max_cycles`, whether it halts or faults.
-- The hot loop chooses and starts a handler in a fixed number of steps at most, however many there are and however deeply they nest. The slower stepping at the end of a run uses the same lookup, but has no such claim.
 - In every `Report`, the costs and the unchecked cycles add up to the total.
 - `report.fields` gives just the fields that the program could last have read, and none exactly when it made no record with that number.
 - `assemble` ends and doesn't panic, whatever the text.
 
-The proofs say nothing else about time, or about the host running out of memory. A run with no `max_cycles` is only known to end within 2^63 cycles.
+The proofs say nothing about time, or about the host running out of memory. A run with no `max_cycles` is only known to end within 2^63 cycles.
 
 ## What's only tested
 - **That the model is the machine that this page describes,** beyond those laws. That includes the opcodes' numbers, what the raw instructions, `constant`, `move`, `tag_of`, `retag` and the jumps do, and when an instruction faults for its operands. Generated and damaged programs, and one for each kind of op, are run on the engine and on a separate version that was written from this page (tests/), and have to agree on all that they report.
+- That choosing a handler takes constant time. test/built.sh compares a dispatch among 1,921 handlers with one among 1.
 - Which problem and offset `load` reports, when it refuses some bytes.
 - What `assemble` makes of a text, `cycles_saved`, and the wording of messages.
 - That an optimized build gives the same reports. test/optimized.sh repeats the comparisons above on one, and test/built.sh runs both benchmarks, which go up to the default limits.

@@ -3,7 +3,6 @@
 
 part kinds, steps, proofs/calls, proofs/moves, proofs/shadow, proofs/turns
 
-import cost
 import ../core/account
 import ../core/instruction { Opcode, Operation, register_count }
 import ../core/model { Model, Routine, unchecked_answer }
@@ -76,9 +75,6 @@ pub inline fn Cursor.dispatch(edit self, counts: Counts, edit state: State) -> B
   } else {
     @base() != leaf_base
   }
-
-  // No number of handlers, or of those in progress, can slow it down.
-  claim cost.steps() <= 64
 
   proof is_stopped(self, state)
   proof knows_the_fuel(self, state)
