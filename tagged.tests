@@ -43,6 +43,63 @@ test "a record is opened by its number, whatever the word's tag" (tag: Tag) {
   expect report.fields(Word { tag, payload: each(-1, 2, 65_536) }) is none
 }
 
+// Builds a list of r0 records, each a value and a link. The last link is the small integer 0.
+const linked_list = """
+    constant r1, 1
+    constant r2, 2
+  next:
+    jump_unless r0, done
+    new_record r4, r2
+    set_field r0, r4, r15
+    set_field r3, r4, r1
+    move r3, r4
+    subtract r0, r0, r1
+    jump next
+  done:
+    output r3
+    halt
+  """
+
+fn record(number: i32) -> Word { Word { tag: record_tag, payload: number } }
+
+test "a walk of a list ends at its last link" {
+  report = load(linked_list).run([Word.small(3)])
+  expect report.cycles == 26 and report.results == [record(2)]
+  expect report.fields(record(2)) == [Word.small(1), record(1)]
+  expect report.fields(record(1)) == [Word.small(2), record(0)]
+  expect report.fields(record(0)) == [Word.small(3), Word.small(0)]
+  expect report.fields(Word.small(each(0, 1, 2, -1, 3))) is none
+}
+
+test "a retagged word opens its record, if there is one" {
+  report = load(linked_list).run([Word.small(3)])
+  expect report.fields(Word { tag: 2, payload: 1 }) == [Word.small(2), record(0)]
+  expect report.fields(Word { tag: 15, payload: 2 }) == [Word.small(1), record(1)]
+  expect report.fields(Word { tag: 2, payload: 3 }) is none
+  expect report.fields(record(-1)) is none
+}
+
+test "a fault's report opens its records as they were left, but no small integer" {
+  fault = fault_of(linked_list, [Word.small(3)], Options { max_cycles: 12 })
+  expect fault.cause == :out_of_cycles
+  expect fault.backtrace == [Location { handler: none, instruction: 5 }]
+  expect fault.report.fields(record(0)) == [Word.small(3), Word.small(0)]
+  expect fault.report.fields(record(1)) == [Word.small(2), Word.small(0)]
+  expect fault.report.fields(Word.small(each(0, 1))) is none
+}
+
+test "an empty record gives an empty list, and a small integer gives none" {
+  report = load("new_record r1, r0\noutput r1\nhalt").run()
+  expect report.results == [record(0)] and report.fields(record(0)) == []
+  expect report.fields(Word.small(0)) is none
+}
+
+test "a word that's retagged as a small integer no longer opens its record" {
+  report = load("constant r0, 1\nnew_record r1, r0\nretag r2, r1, 0\noutput r2\nhalt").run()
+  expect report.results == [Word.small(0)] and report.fields(report.results[0]) is none
+  expect report.fields(record(0)) == [Word.small(0)]
+}
+
 test "a missing handler faults, and the work before it is reported" {
   fault = fault_of("output r0\nadd r0, r0, r0\nhalt", [largest])
   expect fault.cause == :missing_handler(Pair { operation: :add, left: 0, right: 0 })
