@@ -162,7 +162,8 @@ spec fn Report.describes(self, last: Model) -> Bool {
 // The tag is ignored, so that this also opens a record that a handler has retagged.
 pub fn Report.fields(self, record: Word) -> List<Word>? {
   claim never panics
-  claim @records.is_record(record.payload, result)
+  claim if record.tag == 0 { result is none }
+  claim if 1 <= record.tag <= 15 { @records.is_record(record.payload, result) }
 
   @records.record(record.payload)
 }

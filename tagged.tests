@@ -36,7 +36,8 @@ test "a loop fills a record that the caller can read" {
   expect report.fields(report.results[0]) == [Word.small(0), Word.small(1), Word.small(4)]
 }
 
-test "a record is opened by its number, whatever the word's tag" (tag: Tag) {
+test "a record is opened by its number, with any tag but a small integer's" {
+  tag = u8(each(1..=15))
   report = load("new_record r2, r0\nnew_record r2, r1\nhalt").run([Word.small(1), Word.small(0)])
   expect report.fields(Word { tag, payload: 0 }) == [Word.small(0)]
   expect report.fields(Word { tag, payload: 1 }) == []

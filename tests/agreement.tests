@@ -1,6 +1,6 @@
 // Runs generated programs on the package and on the plain model, and compares all that they report.
 import random { Rng }
-import tagged { Fault, LoadError, Options, Processor, Report, Word }
+import tagged { Fault, LoadError, Options, Processor, Report, Word, record_tag }
 import ./model { Observed }
 
 // With few tags and registers, instructions often meet each other's values.
@@ -67,7 +67,10 @@ fn any_handlers(edit rng: Rng) -> List<u8> {
 
 fn observe(report: Report) -> Observed {
   var records = List<List<Word>>()
-  while report.fields(Word.small(i32(records.size))) is some(fields) { records.push(fields) }
+  while report.fields(Word { tag: record_tag, payload: i32(records.size) }) is some(fields) {
+    records.push(fields)
+  }
+
   Observed {
     results: report.results,
     records,
@@ -116,6 +119,25 @@ pub fn compare(trial: Trial) -> Observed fails LoadError {
 test "the package agrees with the model" (seed: u64) {
   var rng = random.new(seed)
   _ = compare(any_trial(edit rng))
+}
+
+test "each word opens what it does in the model, after a halt or a fault" (seed: u64, far: i32) {
+  var rng = random.new(seed)
+  Trial { program, handlers, arguments, options } = any_trial(edit rng)
+  report = Processor.load(program, handlers).run(arguments, options) catch Fault(fault) {
+    fault.report
+  }
+
+  expected = model.run(program, handlers, arguments, options)
+  for tag in 0..16 {
+    for number in -1..=expected.records.size {
+      word = Word { tag: u8(tag), payload: i32(number) }
+      expect report.fields(word) == expected.fields(word)
+    }
+
+    word = Word { tag: u8(tag), payload: far }
+    expect report.fields(word) == expected.fields(word)
+  }
 }
 
 test "damaged bytes are refused, or else run as the model does" (seed: u64, byte: u8) {

@@ -22,6 +22,11 @@ pub data Observed {
   backtrace: List<Location> = [],
 }
 
+// A small integer is just a number. Any other word opens the record that its payload names.
+pub fn Observed.fields(self, word: Word) -> List<Word>? {
+  if word.tag == 0 { none } else { @records.get(word.payload) }
+}
+
 // The bytes have to be ones that load.
 pub fn run(program: [u8], handlers: [u8], arguments: [Word], options: Options) -> Observed {
   var model = Model { handlers: split_handlers(handlers), options, seen: Observed {} }
