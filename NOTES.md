@@ -9,7 +9,6 @@ SPEC.md is a short brief, so these were decided here. The owner may want them ot
 - **What else finishes directly?** The brief only names addition and field access. Subtraction, multiplication, exact division and comparison of small integers are direct too. There's no floating point, and no call instruction.
 - **How wide is a word?** It has a 4-bit tag and a 32-bit payload, so small integers are signed 32-bit numbers.
 - **What does a dispatch cost?** Three cycles beyond the instruction's own, unless the caller says otherwise. That is a guess at refilling a short pipeline.
-- **Should `report.fields` open a small integer?** It ignores the tag, so that it opens a record that a handler has retagged. But then a result of 0 gives record 0's fields, which misleads a caller who doesn't check the tag. It could return none for tag 0 alone.
 - **Should a handler header's fourth byte have to be 0?** It's ignored, and `assemble` writes 0. Refusing other values would keep the byte free for later use, but would refuse bytes that load today.
 - **How large is the machine?** The brief gives no limits, but a runaway program mustn't fill the host's memory. So nesting and memory have generous limits that the caller can change. Cycles are unlimited unless the caller sets a limit, so by default an endless loop never returns. Loading has no limit, and takes some 25 times the bytes' size in memory.
 - **Should more than 16 arguments be a fault?** It's taken as the caller's mistake, and panics. A fault would suit a caller who passes on a list from outside.
@@ -23,6 +22,7 @@ SPEC.md is a short brief, so these were decided here. The owner may want them ot
 6. Every cycle is counted once, so the costs add up to the total.
 7. No bytes crash a host that has the memory to load them, or make loading hang. They're refused, or they run, or they fault. A run never exceeds `max_cycles`, `max_words` or `max_depth`.
 8. The engine reports just what the plain machine would, down to the cycle and the place of a fault.
+9. A small integer never opens a record. Any other word opens just the record that its payload names, with the fields that it had when the run ended, whether it halted or faulted.
 
 ## Other rules
 - An instruction that faults changes nothing and takes no cycle. Handlers that it cuts short are still charged for what they did.

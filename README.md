@@ -33,7 +33,7 @@ demo/ is a fuller example, whose handlers promote an overflowing sum to 64 bits.
 | `assemble(source)` | Turns text into program and handler bytes, or fails with a `SyntaxError`. |
 | `Processor.load(program, handlers)` | Checks the bytes, or fails with a `LoadError`. |
 | `processor.run(arguments, options)` | Runs with up to 16 arguments in r0, r1 and so on. It returns a `Report`, or fails with a `Fault`, which has the cause, a backtrace and the report so far. |
-| `report.results`, `report.fields(word)` | The words that were output, and the fields of the record that a word's payload names. The tag is ignored, so check it first: the small integer 0 opens record 0. |
+| `report.results`, `report.fields(word)` | The words that were output, and the fields of the record that a word's payload names. A small integer gives none, and so does a word that names no record. Any tag from 1 to 15 will do, so a record that a handler has retagged still opens. |
 | `report.cycles`, `report.costs` | The total, and a `Cost` for each operation and tag pair that ran. |
 | `report.cycles_saved(n)` | How many more cycles the run would take if each check cost n in software. |
 
@@ -105,7 +105,7 @@ Of the calls themselves:
 - `load` ends and doesn't panic, whatever the bytes. It accepts exactly those that are valid (core/format.stet), and the code is then just what they spell. A pair then has the handler whose header suits it best, and has none exactly when no header matches.
 - `run` ends and doesn't panic, given at most 16 arguments. It keeps to `max_cycles`, whether it halts or faults.
 - In every `Report`, the costs and the unchecked cycles add up to the total.
-- `report.fields` gives just the fields that the program could last have read, and none exactly when it made no record with that number.
+- `report.fields` gives none for every small integer. For any other word, it gives just the fields that the program could last have read from the record with that number, and none exactly when it made no such record. That holds of a fault's report too.
 - `assemble` ends and doesn't panic, whatever the text.
 
 The proofs say nothing about time, or about the host running out of memory. A run with no `max_cycles` is only known to end within 2^63 cycles.

@@ -159,12 +159,13 @@ spec fn Report.describes(self, last: Model) -> Bool {
 }
 
 // Returns the fields of the record that a word's payload names, as they were when the run ended.
-// The tag is ignored, so that this also opens a record that a handler has retagged.
+// A small integer gives none. Any other tag will do, since a handler may have retagged the record.
 pub fn Report.fields(self, record: Word) -> List<Word>? {
   claim never panics
   claim if record.tag == 0 { result is none }
   claim if 1 <= record.tag <= 15 { @records.is_record(record.payload, result) }
 
+  if record.tag == small_tag { return none }
   @records.record(record.payload)
 }
 
