@@ -1,17 +1,7 @@
 # Notes
 
 ## Open questions
-SPEC.md is a short brief, so these were decided here. The owner may want them otherwise.
-
-- **Which wildcard wins when several match?** One that names the left tag, then one that names the right tag, then one that names neither. Two handlers for the same entry are refused, so order never matters.
-- **Who pays for a nested handler?** Each cycle is charged to one tag pair: that of the innermost checked instruction. A second figure includes the nested work.
-- **What is a field store's destination?** The register that holds the value. If the store goes to a handler, the handler's result replaces it, like the value of an assignment expression.
-- **What else finishes directly?** The brief only names addition and field access. Subtraction, multiplication, exact division and comparison of small integers are direct too. There's no floating point, and no call instruction.
-- **How wide is a word?** It has a 4-bit tag and a 32-bit payload, so small integers are signed 32-bit numbers.
-- **What does a dispatch cost?** Three cycles beyond the instruction's own, unless the caller says otherwise. That is a guess at refilling a short pipeline.
-- **Should a handler header's fourth byte have to be 0?** It's ignored, and `assemble` writes 0. Refusing other values would keep the byte free for later use, but would refuse bytes that load today.
-- **How large is the machine?** The brief gives no limits, but a runaway program mustn't fill the host's memory. So nesting and memory have generous limits that the caller can change. Cycles are unlimited unless the caller sets a limit, so by default an endless loop never returns. Loading has no limit, and takes some 25 times the bytes' size in memory.
-- **Should more than 16 arguments be a fault?** It's taken as the caller's mistake, and panics. A fault would suit a caller who passes on a list from outside.
+None.
 
 ## Rules that always hold
 1. An addition finishes directly, in one cycle, only for two small integers whose sum fits, and then it's the true sum.
@@ -28,6 +18,8 @@ SPEC.md is a short brief, so these were decided here. The owner may want them ot
 - An instruction that faults changes nothing and takes no cycle. Handlers that it cuts short are still charged for what they did.
 - If a dispatch could fault in several ways, a missing handler is reported before the depth limit, and that before a lack of cycles for the dispatch. With no cycle left at all, the fault is always for cycles.
 - Code is refused as it loads if a jump leaves its own program or handler, or its last instruction could run on. So is a `halt` in a handler, or a `resume` in the program.
+- Two handlers for the same entry are refused as they load, so the order of the handlers never decides which one runs.
 - The fields a, b and c have to be below 16 even where an opcode doesn't use them. An unused immediate may be anything.
+- `assemble` writes 0 in the byte of a handler's header that's ignored.
 - Records are numbered from 0 in each run. A word with the record tag whose payload names no record goes to a handler, like an index that's out of range.
 - A pair's inclusive cycles count each cycle once, even where the pair is nested in itself.

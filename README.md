@@ -32,7 +32,7 @@ demo/ is a fuller example, whose handlers promote an overflowing sum to 64 bits.
 |-|-|
 | `assemble(source)` | Turns text into program and handler bytes, or fails with a `SyntaxError`. |
 | `Processor.load(program, handlers)` | Checks the bytes, or fails with a `LoadError`. |
-| `processor.run(arguments, options)` | Runs with up to 16 arguments in r0, r1 and so on. It returns a `Report`, or fails with a `Fault`, which has the cause, a backtrace and the report so far. |
+| `processor.run(arguments, options)` | Runs with up to 16 arguments in r0, r1 and so on. It returns a `Report`, or fails with a `Fault`, which has the cause, a backtrace and the report so far. A 17th argument panics. |
 | `report.results`, `report.fields(word)` | The words that were output, and the fields of the record that a word's payload names. A small integer gives none, and so does a word that names no record. Any tag from 1 to 15 will do, so a record that a handler has retagged still opens. |
 | `report.cycles`, `report.costs` | The total, and a `Cost` for each operation and tag pair that ran. |
 | `report.cycles_saved(n)` | How many more cycles the run would take if each check cost n in software. |
@@ -70,7 +70,7 @@ Below, a, b and c are registers. The first eight instructions check the tags of 
 
 In assembly text, a `label:` has a line to itself, and `;` starts a comment. The program comes first. A line such as `handler add 2 *` starts a handler, where `*` matches any tag.
 
-**Handlers.** When a check fails, one table lookup finds the handler for the operation and the tags of b and c. It prefers an exact entry, then `left *`, then `* right`, then `* *`, and faults if there's none. The handler gets fresh registers, with b in r0, c in r1 and, for `set_field`, a in r2. Its result goes to a, even for `set_field`, and the interrupted code goes on from its next instruction. A handler may use checked instructions itself, so handlers nest.
+**Handlers.** When a check fails, one table lookup finds the handler for the operation and the tags of b and c. It prefers an exact entry, then `left *`, then `* right`, then `* *`, and faults if there's none. The handler gets fresh registers, with b in r0, c in r1 and, for `set_field`, a in r2. Its result goes to a, even for `set_field`, and the interrupted code goes on from its next instruction. So a field store's handler keeps the stored value in its register by ending with `resume r2`. A handler may use checked instructions itself, so handlers nest.
 
 **Costs.** Each instruction takes one cycle, and a dispatch adds `dispatch_cycles`. A `Cost` counts the pair's `direct` and `dispatched` instructions. Its `cycles` are theirs, with those of their dispatches and their handlers' unchecked instructions, so all the costs and `report.unchecked_cycles` add up to the total. Its `inclusive_cycles` also cover the checked instructions that were nested inside.
 
@@ -113,6 +113,7 @@ The proofs say nothing about time, or about the host running out of memory. A ru
 ## What's only tested
 - **That the model is the machine that this page describes,** beyond those laws. That includes the opcodes' numbers, what the raw instructions, `constant`, `move`, `tag_of`, `retag` and the jumps do, and when an instruction faults for its operands. Generated and damaged programs, and one for each kind of op, are run on the engine and on a separate version that was written from this page (tests/), and have to agree on all that they report.
 - That choosing a handler takes constant time. test/built.sh compares a dispatch among 1,921 handlers with one among 1.
+- That a 17th argument panics.
 - Which problem and offset `load` reports, when it refuses some bytes.
 - What `assemble` makes of a text, `cycles_saved`, and the wording of messages.
 - That an optimized build gives the same reports. test/optimized.sh repeats the comparisons above on one, and test/built.sh runs both benchmarks, which go up to the default limits.

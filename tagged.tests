@@ -1,3 +1,6 @@
+import sim
+import tasks
+
 const largest = Word.small(i32.max_value())
 
 fn load(source: Str) -> Processor {
@@ -237,6 +240,26 @@ test "a field access that fails its check goes to a handler" {
 
   expect report.results
     == [Word { tag: 15, payload: 0 }, Word { tag: 5, payload: 55 }, Word.small(1)]
+}
+
+test "a field store's handler keeps the stored value in its register with resume r2" {
+  stored = Word { tag: 5, payload: 55 }
+  report = load("set_field r1, r0, r0\noutput r1\nhalt\nhandler set_field * *\nresume r2")
+    .run([Word.small(7), stored])
+
+  expect report.results == [stored]
+}
+
+test "a run takes 16 arguments, and a 17th panics" {
+  sim.allow_panics(1)
+
+  processor = load("output r15\nhalt")
+  arguments = List.filled_by(17, number => Word.small(i32(number)))
+  expect processor.run(arguments[..16]).results == [Word.small(15)]
+  expect tasks.isolated(() => processor.run(arguments).cycles) fails tasks.StopReport {
+    reason: :panic,
+    ..,
+  }
 }
 
 test "a handler can abort the run" {
