@@ -2,7 +2,7 @@
 
 An emulator for an invented processor that checks type tags in hardware, for measuring how much that could save a scripting engine. Arithmetic on small integers and access to a record's fields finish in one cycle. Any other case goes through a table to a handler, which supplies the result. You give it program and handler bytes, and get back tagged results and the cost of each tag pair.
 
-Add it with `stet add DIR local/tagged`, where DIR is this folder.
+Add it with `stet add DIR local/tagged`, where DIR is this folder. With nothing cached, that step takes about two minutes on four cores, and over six minutes of processor time. The first build then takes a few seconds, and later ones under a second.
 
 ```stet
 import local/tagged { Processor, Word }
@@ -133,4 +133,14 @@ bench/suite is a scripting engine's benchmark suite, with 40 handlers. These are
 
 bench/main.stet times other cases. The shortest run takes 0.14 µs, and a dispatch takes as long among 1,921 handlers as with one. Filling the default memory with boxes takes under 2 seconds and 360 MB.
 
-The engine has its costs. Loading takes 40 µs, and 0.1 to 0.2 µs more for each instruction, or some 0.6 µs in code that's dense with jumps and copies. It needs about 200 bytes an instruction, and has no limit of its own, so limit the size of bytes that you don't trust. Once `max_cycles` falls within the straight code ahead, a run steps at about 4 ns an instruction. A caller's first `stet build` takes about 40 seconds.
+The engine has its costs. Loading takes 40 µs, and 0.1 to 0.2 µs more for each instruction, or some 0.6 µs in code that's dense with jumps and copies. It needs about 200 bytes an instruction, and has no limit of its own, so limit the size of bytes that you don't trust. Once `max_cycles` falls within the straight code ahead, a run steps at about 4 ns an instruction.
+
+A caller's first wait falls on `stet add`. These times are for a new project with the sample at the top of this page, on four cores, starting with nothing cached.
+
+| Step | Wait | Processor time |
+|-|-|-|
+| `stet add` | 125 s | 380 s |
+| The first `stet build` after that | 3 s | 7 s |
+| A later build, after an edit | 0.1 s | 0.1 s |
+
+If the project already has the package in deps/ but nothing is cached, as on another machine, its first build takes about 25 seconds.
