@@ -139,7 +139,7 @@ A caller's first wait falls on `stet add`. These times are for a new project wit
 
 | Step | Wait | Processor time |
 |-|-|-|
-| `stet add` | 125 s | 380 s |
+| `stet add` | 125 to 140 s | 375 to 400 s |
 | The first `stet build` after that | 3 s | 7 s |
 | A later build, after an edit | 0.1 s | 0.1 s |
 
