@@ -13,6 +13,8 @@ None.
 7. No bytes crash a host that has the memory to load them, or make loading hang. They're refused, or they run, or they fault. A run never exceeds `max_cycles`, `max_words` or `max_depth`.
 8. The engine reports just what the plain machine would, down to the cycle and the place of a fault.
 9. A small integer never opens a record. Any other word opens just the record that its payload names, with the fields that it had when the run ended, whether it halted or faulted.
+10. Profiling never changes a run. Its results, records, cycles, costs and fault are those of the ordinary run.
+11. Nothing in a profile is lost or counted twice. A pair's rows add up to its cost's direct count, dispatched count and cycles, and the savings by row and by pair each add up to the total.
 
 ## Other rules
 - An instruction that faults changes nothing and takes no cycle. Handlers that it cuts short are still charged for what they did.
@@ -23,3 +25,8 @@ None.
 - `assemble` writes 0 in the byte of a handler's header that's ignored.
 - Records are numbered from 0 in each run. A word with the record tag whose payload names no record goes to a handler, like an index that's out of range.
 - A pair's inclusive cycles count each cycle once, even where the pair is nested in itself.
+- A profile has one row for each site and tag pair that ran there, in order of site, left tag and right tag. A row's inclusive cycles count each cycle once, even where the row is nested in itself.
+- A row saves (direct + dispatched) × its check's price + dispatched × (the slow path's price − the dispatch cost), which may be negative. A check's price depends on its operation, and on whether it's in the program or a handler. At a known site it's 0.
+- Pricing is refused if a known site dispatched, and names the first such site in row order. A known place with no row changes nothing.
+- An instruction's source line counts from 1, and a place that names no instruction has none.
+- On the long benchmarks, a profiled run takes at most about five times as long as an ordinary one. A profile's memory doesn't grow with the number of times that a row runs.
