@@ -115,7 +115,7 @@ fn Processor.plain_run(self, arguments: [Word], options: Options) -> Report fail
   var registers = [Word.small(0); register_count]
   registers[..arguments.size].copy_from(arguments)
 
-  var run = Machine.new(registers, options)
+  var run = Machine.new(@image, registers, options)
   prove run.model(@image) == Model.new(@image, arguments, options)
   cause = run.run(@image)
   costs = run.meter.finish()

@@ -59,12 +59,12 @@ spec fn Machine.is_consistent(self, image: Image) -> Bool {
   }
 }
 
-pub fn Machine.new(registers: Registers, options: Options) -> Machine {
+pub fn Machine.new(image: Image, registers: Registers, options: Options) -> Machine {
   Machine {
     options,
     frames: Frames.new(registers),
     memory: Memory { max_words: options.max_words },
-    meter: Meter.new(),
+    meter: Meter.new(image.code.size),
   }
 }
 
@@ -164,7 +164,7 @@ fn Machine.dispatch(
   cycles = 1 + Int(@options.dispatch_cycles)
   if @meter.cycles > @options.max_cycles - cycles { return :out_of_cycles }
 
-  @meter.enter(pair, cycles)
+  @meter.enter(@frames.running().at, pair, cycles)
   @frames.enter(instruction, start)
   prove @model(image).waiting == before.waiting + [before.running]
   prove if is_stop(before, :trap(operation)) and instruction == before.instruction() {
@@ -224,7 +224,7 @@ inline fn run_frame(
         frame.at += instruction.immediate
       }
       :direct(operation) => {
-        meter.count_direct(operation)
+        meter.count_direct(frame.at, operation)
         frame.at += 1
       }
       :trap(operation) => return :trap(operation)

@@ -1,6 +1,8 @@
-// Counts cycles, and charges each one to a tag pair or to the program itself.
+// Counts cycles, and charges each one to a tag pair or to the program itself. A pair's cycles are
+// also charged to the instruction that ran with it.
 import ./account { Account, is_bounded }
 import ./instruction { Operation }
+import ./sites { Check, Entry, Sites }
 import ./table { Pair, direct_pair, index_of, pair_at, pair_count }
 
 // What the checked instructions with one operation and pair of tags cost.
@@ -26,7 +28,7 @@ type Tally {
 }
 
 // A handler that's in progress.
-type Visit { pair: Pair, started_at: Int, caller_unchecked: Int }
+type Visit { pair: Pair, started_at: Int, caller_unchecked: Int, entry: Entry }
 
 pub type Meter {
   pub readonly cycles: Int = 0,
@@ -38,6 +40,7 @@ pub type Meter {
   direct: [Int; 8] = [0; 8],
   tallies: List<Tally> = List.filled(pair_count, Tally {}),
   visits: List<Visit> = [],
+  pub readonly sites: Sites,
   pub readonly account: ProofOnly<Account> = proof_only(Account.new()),
 } where tallies.size == pair_count
   // No cycle is lost, or charged twice.
@@ -87,10 +90,10 @@ spec fn first_start(visits: [Visit], pair: Pair) -> Int? {
   if visit.pair == pair { visit.started_at } else { none }
 }
 
-pub fn Meter.new() -> Meter {
+pub fn Meter.new(code_size: Size) -> Meter {
   claim result.account == Account.new()
 
-  Meter {}
+  Meter { sites: Sites.new(code_size) }
 }
 
 pub fn Meter.count_unchecked(edit self) {
@@ -101,20 +104,23 @@ pub fn Meter.count_unchecked(edit self) {
   @unchecked += 1
 }
 
-pub fn Meter.count_direct(edit self, operation: Operation) {
+pub fn Meter.count_direct(edit self, at: Size, operation: Operation) {
   claim @account == (old @account).pass(direct_pair(operation))
 
   @account = proof_only(@account.pass(direct_pair(operation)))
   @cycles += 1
   @direct[Int(operation)] += 1
+  @sites.count_direct(Check { at, pair: direct_pair(operation) })
 }
 
 // Starts a handler. The cycles are those of the instruction and of its dispatch.
-pub fn Meter.enter(edit self, pair: Pair, cycles: Int) {
+pub fn Meter.enter(edit self, at: Size, pair: Pair, cycles: Int) {
   proved require cycles >= 1
   claim @account == (old @account).enter(pair, cycles - 1)
 
-  @visits.push(Visit { pair, started_at: @clock(pair), caller_unchecked: @unchecked })
+  started_at = @clock(pair)
+  entry = @sites.enter(Check { at, pair }, @cycles, cycles)
+  @visits.push(Visit { pair, started_at, caller_unchecked: @unchecked, entry })
   @account = proof_only(@account.enter(pair, cycles - 1))
   edit tally = @tallies[index_of(pair)]
   tally.dispatched += 1
@@ -132,6 +138,7 @@ pub fn Meter.leave(edit self) {
   elapsed = @clock(visit.pair) - visit.started_at
   @account = proof_only(@account.leave())
   _ = @visits.pop()
+  @sites.leave(visit.entry, @cycles, @unchecked)
 
   edit tally = @tallies[index_of(visit.pair)]
   tally.cycles += replace(edit @unchecked, visit.caller_unchecked)
