@@ -12,6 +12,7 @@ import ./core/instruction { register_count }
 import ./core/machine { Machine }
 import ./core/meter
 import ./core/model { Ending, Model }
+import ./core/profile as profiles
 import ./core/records { Records }
 import ./core/table { pair_count }
 import ./core/word
@@ -23,6 +24,8 @@ pub type Word = word.Word
 pub type Operation = instruction.Operation
 pub type Pair = table.Pair
 pub type Cost = meter.Cost
+pub type Profile = profiles.Profile
+pub type Row = profiles.Row
 pub type Options = machine.Options
 pub type WordCount = execute.WordCount
 pub type Cause = execute.Cause
@@ -92,25 +95,24 @@ pub fn Processor.run(self, arguments: [Word] = [], options: Options = Options {}
   }
 }
 
-// This claim isn't on `run` itself, where each caller would have to prove its `require`.
-fn Processor.run_as_plain(self, arguments: [Word], options: Options) -> Report fails Fault {
-  require arguments.size <= register_count
-
-  claim same as Processor.plain_run
-
-  @run(arguments, options)
-}
-
-// The same, on the plain machine, which no program includes.
-fn Processor.plain_run(self, arguments: [Word], options: Options) -> Report fails Fault {
+// The same run, which also gives a profile, whether it halts or faults. It takes a few times as
+// long, because it's on the plain machine.
+pub fn Processor.run_profiled(
+  self,
+  arguments: [Word] = [],
+  options: Options = Options {},
+) -> ProfiledRun fails ProfiledFault {
   require arguments.size <= register_count
 
   spec ending = Model.new(@image, arguments, options).ending()
 
   claim terminates
-  claim if succeeds { ending.cause is none and result.describes(ending.last) }
-  claim if fails fault { fault.describes(ending, @image) }
-  claim if succeeds { result.cycles <= options.max_cycles }
+  claim if succeeds {
+    ending.cause is none and result.report.describes(ending.last)
+  }
+
+  claim if fails stopped { stopped.fault.describes(ending, @image) }
+  claim if succeeds { result.report.cycles <= options.max_cycles }
 
   var registers = [Word.small(0); register_count]
   registers[..arguments.size].copy_from(arguments)
@@ -119,6 +121,7 @@ fn Processor.plain_run(self, arguments: [Word], options: Options) -> Report fail
   prove run.model(@image) == Model.new(@image, arguments, options)
   cause = run.run(@image)
   costs = run.meter.finish()
+  profile = profiles.from_meter(run.meter, @image, options.dispatch_cycles)
   report = Report {
     results: take run.memory.results,
     cycles: run.meter.cycles,
@@ -127,11 +130,30 @@ fn Processor.plain_run(self, arguments: [Word], options: Options) -> Report fail
     records: take run.memory.records,
   }
 
-  fail Fault {
-    cause: cause else return report,
+  fault = Fault {
+    cause: cause else return ProfiledRun { report, profile },
     backtrace: run.frames.stack.map(frame => @image.location(frame.at)),
     report,
   }
+
+  fail ProfiledFault { fault, profile }
+}
+
+// Profiling never changes a run. This claim isn't on `run` itself, where each caller would have to
+// prove its `require`.
+fn Processor.run_as_plain(self, arguments: [Word], options: Options) -> Report fails Fault {
+  require arguments.size <= register_count
+
+  claim same as Processor.plain_run
+
+  @run(arguments, options)
+}
+
+// A profiled run, without its profile.
+fn Processor.plain_run(self, arguments: [Word], options: Options) -> Report fails Fault {
+  require arguments.size <= register_count
+
+  @run_profiled(arguments, options).report catch ProfiledFault(stopped) { fail stopped.fault }
 }
 
 pub type Report {
@@ -198,4 +220,13 @@ spec fn Fault.describes(self, ending: Ending, image: Image) -> Bool {
 
 Fault is Shown {
   fn text(self) -> Text { "{@backtrace[@backtrace.size - 1]}: {@cause}" }
+}
+
+pub data ProfiledRun { report: Report, profile: Profile }
+
+// The profile covers all that happened before the fault.
+pub data ProfiledFault { fault: Fault, profile: Profile }
+
+ProfiledFault is Shown {
+  fn text(self) -> Text { "{@fault}" }
 }

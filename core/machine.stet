@@ -1,5 +1,5 @@
 // The plain machine, which engine/ has to agree with. It runs a loaded image, and dispatches to its
-// handlers.
+// handlers. Profiled runs use it, since it stops at each instruction.
 import ./execute { Cause, Memory, Registers, WordCount, execute }
 import ./frames { Frame, Frames }
 import ./image { Image }
@@ -16,7 +16,7 @@ pub data Options {
   max_cycles: Int = Int.max_value(),
 
   // These two keep runaway code from filling the host's memory. A handler in progress takes 32 to
-  // 152 bytes, and a word up to 5.
+  // 152 bytes, or some 200 in a profiled run, and a word up to 5.
   max_depth: Size = 1 << 20,
   max_words: WordCount = 1 << 27,
 } where max_cycles >= 0

@@ -1,6 +1,6 @@
 // Runs generated programs on the package and on the plain model, and compares all that they report.
 import random { Rng }
-import tagged { Fault, LoadError, Options, Processor, Report, Word, record_tag }
+import tagged { Fault, LoadError, Options, Processor, ProfiledFault, Report, Word, record_tag }
 import ./model { Observed }
 
 // With few tags and registers, instructions often meet each other's values.
@@ -104,16 +104,27 @@ pub fn any_word(edit rng: Rng) -> Word {
   Word { tag: pick(edit rng, tags), payload: pick(edit rng, payloads) }
 }
 
-// Runs a program both ways, and returns what they agreed on.
+fn observe_fault(fault: Fault) -> Observed {
+  Observed { ..observe(fault.report), fault: fault.cause, backtrace: fault.backtrace }
+}
+
+// Runs a program with and without a profile, and on the model, and returns what they agreed on.
 pub fn compare(trial: Trial) -> Observed fails LoadError {
   Trial { program, handlers, arguments, options } = trial
-  actual = observe(Processor.load(program, handlers).run(arguments, options)) catch Fault(fault) {
-    Observed { ..observe(fault.report), fault: fault.cause, backtrace: fault.backtrace }
+  processor = Processor.load(program, handlers)
+  actual = observe(processor.run(arguments, options)) catch Fault(fault) { observe_fault(fault) }
+  profiled = {
+    run = processor.run_profiled(arguments, options)
+    Observed { ..observe(run.report), rows: run.profile.rows }
+  } catch ProfiledFault(stopped) {
+    Observed { ..observe_fault(stopped.fault), rows: stopped.profile.rows }
   }
 
-  expect actual == model.run(program, handlers, arguments, options)
+  expected = model.run(program, handlers, arguments, options)
+  expect actual == Observed { ..expected, rows: [] }
+  expect profiled == expected
   expect actual.cycles == actual.unchecked_cycles + actual.costs.sum(cost => cost.cycles)
-  actual
+  profiled
 }
 
 test "the package agrees with the model" (seed: u64) {
@@ -162,6 +173,10 @@ test "the generated programs reach every ending, and both paths of every operati
   for cause in [tagged.Cause.division_by_zero, :out_of_memory, :out_of_cycles, :too_deep] {
     expect runs.any(run => run.fault == cause)
   }
+
+  // Some rows are nested in themselves, and some sites have several rows.
+  expect runs.any(run => Set.of(run.backtrace).size < run.backtrace.size - 1)
+  expect runs.any(run => Set.of(run.rows.map(row => row.site)).size < run.rows.size)
 
   costs = runs.flat_map(run => run.costs)
   for operation in tagged.Operation.all {

@@ -1,6 +1,6 @@
 // A plain version of the processor, written from README.md. It shares only types with the package.
 // It reads the bytes as it goes, searches the handlers one by one, and runs a handler by recursion.
-import tagged { Cause, Cost, Location, Operation, Options, Pair, Word }
+import tagged { Cause, Cost, Location, Operation, Options, Pair, Row, Word }
 
 const opcode_names = """
   add subtract multiply divide less equal get_field set_field raw_add raw_subtract raw_multiply
@@ -11,7 +11,7 @@ const opcode_names = """
 
 pub const opcodes: List<Text> = opcode_names.words().map(name => "{name}")
 
-// All that a caller can learn from a run.
+// All that a caller can learn from a run. Only a profiled one has rows.
 pub data Observed {
   results: List<Word> = [],
   records: List<List<Word>> = [],
@@ -20,6 +20,7 @@ pub data Observed {
   costs: List<Cost> = [],
   fault: Cause? = none,
   backtrace: List<Location> = [],
+  rows: List<Row> = [],
 }
 
 // A small integer is just a number. Any other word opens the record that its payload names.
@@ -36,6 +37,10 @@ pub fn run(program: [u8], handlers: [u8], arguments: [Word], options: Options) -
   }
 
   model.seen.costs.sort_by(cost => (Int(cost.pair.operation), cost.pair.left, cost.pair.right))
+  model.seen.rows.sort_by(
+    row => (row.site.handler else -1, row.site.instruction, row.pair.left, row.pair.right)
+  )
+
   model.seen
 }
 
@@ -53,8 +58,10 @@ fn split_handlers(bytes: [u8]) -> List<Handler> {
   handlers
 }
 
-// Pending has the pair of each checked instruction that has started and not finished.
-type Model { handlers: List<Handler>, options: Options, seen: Observed, pending: List<Pair> = [] }
+type Check { site: Location, pair: Pair }
+
+// Pending has each checked instruction that has started and not finished.
+type Model { handlers: List<Handler>, options: Options, seen: Observed, pending: List<Check> = [] }
 
 fn Model.call(edit self, code: [u8], handler: Int?, arguments: [Word]) -> Word fails Cause {
   var registers = List.filled_by(16, n => arguments.get(n) else small(0)), at = 0
@@ -87,9 +94,11 @@ fn Model.call(edit self, code: [u8], handler: Int?, arguments: [Word]) -> Word f
 fn Model.checked(edit self, opcode: u8, left: Word, right: Word, target: Word) -> Word fails Cause {
   operation = Operation.from_name(opcodes[opcode]) else panic("that opcode checks tags")
   pair = Pair { operation, left: left.tag, right: right.tag }
+  check = Check { site: @seen.backtrace.last() else panic("an instruction is running"), pair }
   if @direct(operation, left, right, target) is some(answer) {
-    @pending.push(pair)
+    @pending.push(check)
     @cost(pair).direct += 1
+    @row(check).direct += 1
     @tick()
     _ = @pending.pop()
     return answer
@@ -105,8 +114,9 @@ fn Model.checked(edit self, opcode: u8, left: Word, right: Word, target: Word) -
   if @pending.size == @options.max_depth { fail Cause.too_deep }
   if @seen.cycles + 1 + @options.dispatch_cycles > @options.max_cycles { fail Cause.out_of_cycles }
 
-  @pending.push(pair)
+  @pending.push(check)
   @cost(pair).dispatched += 1
+  @row(check).dispatched += 1
   for _ in 0..=Int(@options.dispatch_cycles) { @tick() }
   third = if operation is :set_field { target } else { small(0) }
   answer = @call(@handlers[number].code, number, [left, right, third])
@@ -178,11 +188,19 @@ fn Model.need_words(self, count: Int) {
   if used + count > @options.max_words { fail Cause.out_of_memory }
 }
 
-// Charges one cycle to the innermost pending instruction, and includes it for each pending pair.
+// Charges one cycle to the innermost pending instruction, and includes it for each pending pair
+// and row.
 fn Model.tick(edit self) {
   @seen.cycles += 1
-  if @pending.last() is some(pair) { @cost(pair).cycles += 1 } else { @seen.unchecked_cycles += 1 }
-  for pair in Set.of(@pending) { @cost(pair).inclusive_cycles += 1 }
+  if @pending.last() is some(check) {
+    @cost(check.pair).cycles += 1
+    @row(check).cycles += 1
+  } else {
+    @seen.unchecked_cycles += 1
+  }
+
+  for pair in Set.of(@pending.map(check => check.pair)) { @cost(pair).inclusive_cycles += 1 }
+  for check in Set.of(@pending) { @row(check).inclusive_cycles += 1 }
 }
 
 fn Model.cost(edit self, pair: Pair) -> edit Cost {
@@ -191,6 +209,16 @@ fn Model.cost(edit self, pair: Pair) -> edit Cost {
   }
 
   @seen.costs[@seen.costs.find_where(cost => cost.pair == pair) else panic("it was just added")]
+}
+
+fn Model.row(edit self, check: Check) -> edit Row {
+  Check { site, pair } = check
+  number = @seen.rows.find_where(row => row.site == site and row.pair == pair) else @seen.rows.size
+  if number == @seen.rows.size {
+    @seen.rows.push(Row { site, pair, direct: 0, dispatched: 0, cycles: 0, inclusive_cycles: 0 })
+  }
+
+  @seen.rows[number]
 }
 
 fn small(number: Int) -> Word { Word { tag: 0, payload: i32.wrap(number) } }

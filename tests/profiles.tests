@@ -1,0 +1,137 @@
+// Worked examples of profiled runs.
+import tagged { Fault, Location, Options, Processor, Profile, ProfiledFault, Word }
+
+pub const wrapping = """
+  add r2, r0, r1
+  add r3, r2, r1
+  less r4, r1, r1
+  output r3
+  halt
+  handler add 0 0
+  retag r0, r0, 2
+  add r0, r0, r1
+  resume r0
+  handler add 2 *
+  raw_add r0, r0, r1
+  retag r0, r0, 2
+  resume r0
+  """
+
+pub const countdown = """
+  ; Counts down by nesting.
+  constant r0, 2:2
+  multiply r1, r0, r2
+  halt
+
+  handler multiply 2 0
+  retag r2, r0, 0
+  jump_unless r2, done
+  constant r3, 1
+  raw_subtract r2, r2, r3
+  retag r2, r2, 2
+  multiply r2, r2, r1
+  done:
+  resume r2
+  """
+
+pub const overflowing: List<Word> = [Word.small(2_147_483_647), Word.small(1)]
+pub const ones: List<Word> = [Word.small(1), Word.small(1)]
+
+pub fn load(source: Str) -> Processor {
+  assembly = tagged.assemble(source)
+  Processor.load(assembly.program, assembly.handlers)
+}
+
+pub fn in_program(instruction: Int) -> Location { Location { handler: none, instruction } }
+pub fn in_handler(handler: Int, instruction: Int) -> Location { Location { handler, instruction } }
+
+// The overflowing run, with too few cycles to finish.
+pub fn cut_short(max_cycles: Size) -> ProfiledFault {
+  options = Options { max_cycles }
+  _ = load(wrapping).run_profiled(overflowing, options) catch ProfiledFault(stopped) {
+    return stopped
+  }
+
+  panic("the program halted")
+}
+
+fn shown(profile: Profile) -> List<Text> {
+  profile.rows.map(row => {
+    "{row.site}, {row.pair}: {row.direct} {row.dispatched} {row.cycles} {row.inclusive_cycles}"
+  })
+}
+
+test "a profile has a row for each site, in the program and then in the handlers" {
+  run = load(wrapping).run_profiled(overflowing)
+  expect run.report == load(wrapping).run(overflowing)
+  expect run.report.cycles == 23
+    and run.report.results == [Word { tag: 2, payload: -2_147_483_647 }]
+  expect shown(run.profile) == [
+    "instruction 0 of the program, add 0 0: 0 1 6 13",
+    "instruction 1 of the program, add 2 0: 0 1 7 7",
+    "instruction 2 of the program, less 0 0: 1 0 1 1",
+    "instruction 1 of handler 0, add 2 0: 0 1 7 7",
+  ]
+}
+
+test "a site that never ran has no row, and no run sees the rows of the one before" {
+  processor = load(wrapping)
+  _ = processor.run_profiled(overflowing)
+  run = processor.run_profiled(ones)
+  expect run.report.cycles == 5 and run.report.results == [Word.small(3)]
+  expect shown(run.profile) == [
+    "instruction 0 of the program, add 0 0: 1 0 1 1",
+    "instruction 1 of the program, add 0 0: 1 0 1 1",
+    "instruction 2 of the program, less 0 0: 1 0 1 1",
+  ]
+}
+
+test "a fault's profile has what its handlers did before they were cut short" {
+  stopped = cut_short(10)
+  expect stopped.fault.cause == :out_of_cycles
+  expect "{stopped}" == "instruction 1 of handler 1: the run would take more than max_cycles"
+  expect shown(stopped.profile) == [
+    "instruction 0 of the program, add 0 0: 0 1 5 10",
+    "instruction 1 of handler 0, add 2 0: 0 1 5 5",
+  ]
+
+  _ = load(wrapping).run(overflowing, Options { max_cycles: 10 }) catch Fault(fault) {
+    expect fault == stopped.fault
+    return
+  }
+
+  panic("the ordinary run halted")
+}
+
+test "an instruction that faults has no row" {
+  stopped = cut_short(3)
+  expect stopped.fault.cause == :out_of_cycles and stopped.fault.report.cycles == 0
+  expect stopped.profile.rows.is_empty()
+}
+
+test "a row that's nested in itself includes each cycle once" {
+  run = load(countdown).run_profiled()
+  expect run.report.cycles == 29
+  expect shown(run.profile) == [
+    "instruction 1 of the program, multiply 2 0: 0 1 10 27",
+    "instruction 5 of handler 0, multiply 2 0: 0 2 17 17",
+  ]
+}
+
+test "so does one that finishes directly inside its own handler" {
+  source = """
+      add r0, r0, r1
+      halt
+    handler add 0 0
+      constant r2, 1
+      raw_subtract r0, r0, r2
+      add r0, r0, r1
+      resume r0
+    """
+
+  run = load(source).run_profiled([Word.small(2_147_483_647), Word.small(2)])
+  expect shown(run.profile) == [
+    "instruction 0 of the program, add 0 0: 0 1 7 15",
+    "instruction 2 of handler 0, add 0 0: 1 1 8 8",
+  ]
+}
