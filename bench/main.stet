@@ -1,5 +1,6 @@
-// Times the emulator on each kind of work, and runs it up to its default limits.
-import tagged { Fault, Options, Processor, Word }
+// Times the emulator on each kind of work, and runs it up to its default limits. With --profiled,
+// it does just the long runs, and profiles them.
+import tagged { Fault, Options, Processor, ProfiledFault, Word }
 
 const wide_sum: Str = embed "../demo/sum.asm"
 
@@ -70,6 +71,15 @@ fn other_handlers() -> Text {
   source
 }
 
+fn wants_profiles() -> Bool { Env.args().any(argument => argument == "--profiled") }
+
+fn cycles_of(processor: Processor, arguments: [Word], options: Options) -> Int fails Fault {
+  if not wants_profiles() { return processor.run(arguments, options).cycles }
+  processor.run_profiled(arguments, options).report.cycles catch ProfiledFault(stopped) {
+    fail stopped.fault
+  }
+}
+
 fn time(name: Str, source: Str, count: i32) {
   assembly = tagged.assemble(source)
   processor = Processor.load(assembly.program, assembly.handlers)
@@ -77,7 +87,7 @@ fn time(name: Str, source: Str, count: i32) {
 
   start = Clock.monotonic()
   (cycles, ending) = (
-    processor.run([Word.small(count)], options).cycles,
+    cycles_of(processor, [Word.small(count)], options),
     "halted",
   ) catch Fault(fault) {
     (fault.report.cycles, "{fault.cause}")
@@ -111,9 +121,12 @@ fn time_briefly(name: Str, source: Str, max_cycles: Int, loads: Int) {
 }
 
 fn main() {
-  time_briefly("one instruction", "halt", 100, 1000)
-  time_briefly("2,000 instructions", "add r0, r0, r1\n".repeat(2000) + "halt", 200, 100)
-  time_briefly("a million instructions", "add r0, r0, r1\n".repeat(1_000_000) + "halt", 2000, 1)
+  if not wants_profiles() {
+    time_briefly("one instruction", "halt", 100, 1000)
+    time_briefly("2,000 instructions", "add r0, r0, r1\n".repeat(2000) + "halt", 200, 100)
+    time_briefly("a million instructions", "add r0, r0, r1\n".repeat(1_000_000) + "halt", 2000, 1)
+  }
+
   time("arithmetic", arithmetic, 200_000_000)
   time("fields", fields, 100_000_000)
   time("dispatch among 1 handler", dispatches, 50_000_000)

@@ -1,6 +1,7 @@
-// Times a scripting engine's benchmark suite. Name some of its parts to run only those.
+// Times a scripting engine's benchmark suite. Name some of its parts to run only those. With
+// --profiled, each run is a profiled one, and has to print the same.
 import random { Rng }
-import tagged { Options, Processor, Report, Word }
+import tagged { Options, Processor, ProfiledRun, Report, Word }
 
 const handlers: Str = embed "handlers.asm"
 const branches: Str = embed "branches.asm"
@@ -75,25 +76,41 @@ fn Totals.add(edit self, report: Report) {
 
 fn Totals.mix(edit self, number: Int) { @digest = @digest *% 31 +% number }
 
+fn run(processor: Processor, arguments: [Word], options: Options, is_profiled: Bool) -> Report {
+  if not is_profiled { return processor.run(arguments, options) }
+
+  ProfiledRun { report, profile } = processor.run_profiled(arguments, options)
+  if profile.rows.sum(row => row.cycles) + report.unchecked_cycles != report.cycles {
+    panic("the rows don't add up")
+  }
+
+  report
+}
+
+fn wants_profiles() -> Bool { Env.args().any(argument => argument == "--profiled") }
+
 fn long_run(program: Str, arguments: [i32]) -> Totals {
   var totals = Totals {}
-  totals.add(load(program).run(arguments.map(number => Word.small(number))))
+  words = arguments.map(number => Word.small(number))
+  totals.add(run(load(program), words, Options {}, wants_profiles()))
   totals
 }
 
 fn short_runs() -> Totals {
   processor = load(mixed(18))
+  is_profiled = wants_profiles()
   var totals = Totals {}
-  for run in 0..1_000_000 {
-    arguments = [Word.small(2), Word.small(i32(run % 1000)), Word.small(i32(run / 1000))]
-    totals.add(processor.run(arguments, Options { dispatch_cycles: u16(run % 16) }))
+  for turn in 0..1_000_000 {
+    arguments = [Word.small(2), Word.small(i32(turn % 1000)), Word.small(i32(turn / 1000))]
+    totals.add(run(processor, arguments, Options { dispatch_cycles: u16(turn % 16) }, is_profiled))
   }
 
   totals
 }
 
 fn time<E>(name: Str, work: fn() -> Totals fails E) {
-  if not Env.args().is_empty() and not Env.args().any(wanted => wanted == name) { return }
+  names = Env.args().filter(argument => argument != "--profiled")
+  if not names.is_empty() and not names.any(wanted => wanted == name) { return }
   start = Clock.monotonic()
   Totals { cycles, direct, dispatched, digest } = work()
   Log.line("{name}: {(Clock.monotonic() - start).ms()} ms")
