@@ -26,6 +26,11 @@ pub type Pair = table.Pair
 pub type Cost = meter.Cost
 pub type Profile = profiles.Profile
 pub type Row = profiles.Row
+pub type Prices = profiles.Prices
+pub type CheckPrices = profiles.CheckPrices
+pub type Pricing = profiles.Pricing
+pub type RowSaving = profiles.RowSaving
+pub type PairSaving = profiles.PairSaving
 pub type Options = machine.Options
 pub type WordCount = execute.WordCount
 pub type Cause = execute.Cause

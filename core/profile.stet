@@ -1,8 +1,12 @@
 // Where a run's checks were made, and what each of them cost.
+
+part pricing
+
 import ./image { Image, Location }
+import ./instruction { Operation }
 import ./meter { Meter }
 import ./sites { Figures }
-import ./table { Pair }
+import ./table { Pair, index_of }
 
 // What one checked instruction cost with one pair of tags. The figures mean what a Cost's do.
 pub data Row {

@@ -82,7 +82,7 @@ fn observe(report: Report) -> Observed {
 
 pub data Trial { program: List<u8>, handlers: List<u8>, arguments: List<Word>, options: Options }
 
-fn any_trial(edit rng: Rng) -> Trial {
+pub fn any_trial(edit rng: Rng) -> Trial {
   // It begins with `new_record r3, r2` and `new_record r15, r2`, so that there are fields to use.
   program = eight_bytes([25, 3, 2, 0], 0)
     + eight_bytes([25, 15, 2, 0], 0)

@@ -1,0 +1,96 @@
+// Prices worked examples and generated runs.
+import arrays
+import random { Rng }
+import tagged { CheckPrices, Prices, Pricing, Profile, ProfiledFault, ProfiledRun }
+import ./agreement { any_trial }
+import ./profiles { cut_short, load, overflowing, wrapping }
+
+fn overflow_profile() -> Profile { load(wrapping).run_profiled(overflowing).profile }
+
+fn row_savings(pricing: Pricing) -> List<Int> { pricing.by_row.map(priced => priced.saving) }
+
+fn check_prices(prices: [u8; 8]) -> CheckPrices {
+  [add, subtract, multiply, divide, less, equal, get_field, set_field] = prices
+  CheckPrices { add, subtract, multiply, divide, less, equal, get_field, set_field }
+}
+
+test "with no prices given, each check costs 3" {
+  pricing = overflow_profile().price()
+  expect row_savings(pricing) == [3, 3, 3, 3]
+  expect pricing.total_saving == 12 and pricing.software_cycles == 35
+}
+
+test "one profile is priced again, and a cheap slow path makes the saving negative" {
+  profile = overflow_profile()
+  program = CheckPrices { add: 4, less: 2 }
+  dear = profile.price(Prices { program, handlers: CheckPrices { add: 1 }, slow_path: 10 })
+  expect row_savings(dear) == [11, 11, 2, 8]
+  expect dear.by_pair.map(priced => "{priced.pair}: {priced.saving}")
+    == ["add 0 0: 11", "add 2 0: 19", "less 0 0: 2"]
+  expect dear.total_saving == 32 and dear.software_cycles == 55
+
+  free = check_prices([0; 8])
+  cheap = profile.price(Prices { program: free, handlers: free, slow_path: 0 })
+  expect row_savings(cheap) == [-3, -3, 0, -3]
+  expect cheap.total_saving == -9 and cheap.software_cycles == 14
+}
+
+test "a fault's profile is priced like any other, even if it has no rows" {
+  pricing = cut_short(10).profile.price()
+  expect pricing.total_saving == 6 and pricing.software_cycles == 16
+  expect cut_short(3).profile.price()
+    == Pricing { by_row: [], by_pair: [], total_saving: 0, software_cycles: 0 }
+}
+
+test "the dearest prices are exact" {
+  dearest = check_prices([255; 8])
+  pricing =
+    overflow_profile().price(Prices { program: dearest, handlers: dearest, slow_path: 65_535 })
+  expect row_savings(pricing) == [65_787, 65_787, 255, 65_787]
+}
+
+// A generated run, whether it halts or faults, and its dispatch cost.
+fn any_run(edit rng: Rng) -> (ProfiledRun, Int) {
+  trial = any_trial(edit rng)
+  processor = tagged.Processor.load(trial.program, trial.handlers)
+  run = processor.run_profiled(trial.arguments, trial.options) catch ProfiledFault(stopped) {
+    ProfiledRun { report: stopped.fault.report, profile: stopped.profile }
+  }
+
+  (run, trial.options.dispatch_cycles)
+}
+
+test "with no prices given, the total is the flat estimate" (seed: u64) {
+  var rng = random.new(seed)
+  (run, _) = any_run(edit rng)
+  expect run.profile.price().total_saving == run.report.cycles_saved(3)
+}
+
+test "any prices give what charging each check in turn would" (seed: u64, slow_path: u16?) {
+  var rng = random.new(seed)
+  (run, dispatch_cycles) = any_run(edit rng)
+  program = arrays.map([0; 8], _ => u8(rng.below(256)))
+  handlers = arrays.map([0; 8], _ => u8(rng.below(256)))
+  prices = Prices { program: check_prices(program), handlers: check_prices(handlers), slow_path }
+
+  expected = run.profile.rows.map(row => {
+    listed = if row.site.handler is none { program } else { handlers }
+    var saving = 0
+    for _ in 0..row.direct + row.dispatched { saving += listed[Int(row.pair.operation)] }
+    if slow_path is some(cycles) {
+      for _ in 0..row.dispatched { saving += cycles - dispatch_cycles }
+    }
+
+    tagged.RowSaving { row, saving }
+  })
+
+  pricing = run.profile.price(prices)
+  expect pricing.by_row == expected
+  expect pricing.by_pair == run.report.costs.map(cost => {
+    saving = expected.filter(priced => priced.row.pair == cost.pair).sum(priced => priced.saving)
+    tagged.PairSaving { pair: cost.pair, saving }
+  })
+
+  expect pricing.total_saving == expected.sum(priced => priced.saving)
+  expect pricing.software_cycles == run.report.cycles + pricing.total_saving
+}
