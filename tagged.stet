@@ -31,6 +31,7 @@ pub type CheckPrices = profiles.CheckPrices
 pub type Pricing = profiles.Pricing
 pub type RowSaving = profiles.RowSaving
 pub type PairSaving = profiles.PairSaving
+pub type NeededCheck = profiles.NeededCheck
 pub type Options = machine.Options
 pub type WordCount = execute.WordCount
 pub type Cause = execute.Cause

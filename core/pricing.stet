@@ -34,6 +34,17 @@ pub data Prices {
 
   // What software pays to reach its slow path. If it's none, that's the run's dispatch cost.
   slow_path: u16? = none,
+
+  // Sites where a compiler would have dropped the check, which then costs 0. A place with no row
+  // changes nothing, so one list serves many runs.
+  known_sites: List<Location> = [],
+}
+
+// A known site dispatched, so its check couldn't have been dropped.
+pub data NeededCheck { site: Location }
+
+NeededCheck is Shown {
+  fn text(self) -> Text { "{@site} dispatched, so it can't be a known site" }
 }
 
 // A saving is in cycles, and is negative where software would be faster.
@@ -47,11 +58,17 @@ pub data Pricing {
   software_cycles: Int,  // The run's cycles, plus the total saving.
 }
 
-pub fn Profile.price(self, prices: Prices = Prices {}) -> Pricing {
+// If any known site dispatched, this fails with the first of them in the order of the rows.
+pub fn Profile.price(self, prices: Prices = Prices {}) -> Pricing fails NeededCheck {
+  known = Set.of(prices.known_sites)
+  if @rows.first_where(row => row.dispatched > 0 and known.has(row.site)) is some(row) {
+    fail NeededCheck { site: row.site }
+  }
+
   slow_path_extra = Int(prices.slow_path else @dispatch_cycles) - @dispatch_cycles
   by_row = @rows.map(row => {
     checks = if row.site.handler is none { prices.program } else { prices.handlers }
-    check = checks.of(row.pair.operation)
+    check = if known.has(row.site) { 0 } else { checks.of(row.pair.operation) }
     saving = (row.direct + row.dispatched) * check + row.dispatched * slow_path_extra
     RowSaving { row, saving }
   })

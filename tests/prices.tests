@@ -1,9 +1,9 @@
 // Prices worked examples and generated runs.
 import arrays
 import random { Rng }
-import tagged { CheckPrices, Prices, Pricing, Profile, ProfiledFault, ProfiledRun }
+import tagged { CheckPrices, NeededCheck, Prices, Pricing, Profile, ProfiledFault, ProfiledRun }
 import ./agreement { any_trial }
-import ./profiles { cut_short, load, overflowing, wrapping }
+import ./profiles { cut_short, in_handler, in_program, load, ones, overflowing, wrapping }
 
 fn overflow_profile() -> Profile { load(wrapping).run_profiled(overflowing).profile }
 
@@ -49,6 +49,44 @@ test "the dearest prices are exact" {
   expect row_savings(pricing) == [65_787, 65_787, 255, 65_787]
 }
 
+test "a known site's check is free, and repeats and places with no row change nothing" {
+  known_sites = [in_program(2), in_program(2), in_program(3), in_handler(7, 0)]
+  pricing = overflow_profile().price(Prices { known_sites })
+  expect row_savings(pricing) == [3, 3, 0, 3] and pricing.total_saving == 9
+
+  nowhere = each(in_program(-1), in_handler(-1, 0), in_handler(Int.max_value(), Int.min_value()))
+  expect overflow_profile().price(Prices { known_sites: [nowhere] }) == overflow_profile().price()
+}
+
+test "known sites are refused only for a run in which one dispatched, and the first is named" {
+  prices = Prices { known_sites: [in_handler(0, 1), in_program(1)] }
+  expect overflow_profile().price(prices) fails NeededCheck { site: in_program(1) }
+  expect "{NeededCheck { site: in_program(1) }}"
+    == "instruction 1 of the program dispatched, so it can't be a known site"
+
+  pricing = load(wrapping).run_profiled(ones).profile.price(prices)
+  expect row_savings(pricing) == [3, 0, 3] and pricing.software_cycles == 11
+}
+
+test "a known site is refused even if its first row never dispatched" {
+  source = """
+    next:
+      add r2, r0, r1
+      tag_of r3, r0
+      retag r0, r0, 2
+      jump_unless r3, next
+      halt
+    handler add 2 0
+      resume r0
+    """
+
+  profile = load(source).run_profiled().profile
+  expect profile.rows.map(row => row.dispatched) == [0, 1]
+  expect profile.price(Prices { known_sites: [in_program(0)] }) fails NeededCheck {
+    site: in_program(0),
+  }
+}
+
 // A generated run, whether it halts or faults, and its dispatch cost.
 fn any_run(edit rng: Rng) -> (ProfiledRun, Int) {
   trial = any_trial(edit rng)
@@ -71,12 +109,29 @@ test "any prices give what charging each check in turn would" (seed: u64, slow_p
   (run, dispatch_cycles) = any_run(edit rng)
   program = arrays.map([0; 8], _ => u8(rng.below(256)))
   handlers = arrays.map([0; 8], _ => u8(rng.below(256)))
-  prices = Prices { program: check_prices(program), handlers: check_prices(handlers), slow_path }
+  var known_sites = run.profile.rows.map(row => row.site).filter(_ => rng.below(5) == 0)
+  rng.shuffle(edit known_sites)
+  prices = Prices {
+    program: check_prices(program),
+    handlers: check_prices(handlers),
+    slow_path,
+    known_sites,
+  }
+
+  for row in run.profile.rows {
+    if row.dispatched > 0 and known_sites.has(row.site) {
+      expect run.profile.price(prices) fails NeededCheck { site: row.site }
+      return
+    }
+  }
 
   expected = run.profile.rows.map(row => {
     listed = if row.site.handler is none { program } else { handlers }
     var saving = 0
-    for _ in 0..row.direct + row.dispatched { saving += listed[Int(row.pair.operation)] }
+    if not known_sites.has(row.site) {
+      for _ in 0..row.direct + row.dispatched { saving += listed[Int(row.pair.operation)] }
+    }
+
     if slow_path is some(cycles) {
       for _ in 0..row.dispatched { saving += cycles - dispatch_cycles }
     }
