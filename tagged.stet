@@ -40,6 +40,7 @@ pub type LoadError = image.LoadError
 pub type Section = image.Section
 pub type Problem = image.Problem
 pub type Assembly = assembler.Assembly
+pub type SourceLines = assembler.SourceLines
 pub type SyntaxError = assembler.SyntaxError
 
 pub const small_tag: Tag = word.small_tag
@@ -51,6 +52,14 @@ pub fn assemble(source: Str) -> Assembly fails SyntaxError {
   claim terminates
 
   assembler.assemble(source)
+}
+
+// Finds the line of each instruction that `assemble` makes of the text, and fails as it does.
+pub fn source_lines(source: Str) -> SourceLines fails SyntaxError {
+  claim never panics
+  claim terminates
+
+  assembler.source_lines(source)
 }
 
 // A program and its handlers, checked and ready to run any number of times.

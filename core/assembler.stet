@@ -1,5 +1,5 @@
 // Turns assembly text into program and handler bytes. README.md describes the syntax.
-import ./image { write_header }
+import ./image { Location, write_header }
 import ./instruction { Instruction, Opcode, Operation, Register }
 import ./table { Pattern }
 import ./word { Tag, Word }
@@ -15,19 +15,36 @@ SyntaxError is Shown {
   fn text(self) -> Text { "line {@line}: expected {@expected}" }
 }
 
+// The line of each instruction in a text. It's apart from Assembly, which callers build and take
+// apart as just its bytes.
+pub type SourceLines { program: List<Int> = [], handlers: List<List<Int>> = [] }
+
+// Returns none if the place names no instruction.
+pub fn SourceLines.line_of(self, place: Location) -> Int? {
+  claim never panics
+
+  routine = if place.handler is some(number) { try @handlers.get(number) } else { @program }
+  routine.get(place.instruction)
+}
+
 type Line { number: Int, words: List<Str> }
 
 // The program or one handler. Each label has the index of the instruction that follows it.
 type Routine { heading: Line?, lines: List<Line> = [], labels: Map<Text, Size> = Map() }
 
-pub fn assemble(source: Str) -> Assembly fails SyntaxError {
-  var assembly = Assembly { program: [], handlers: [] }, routine = Routine { heading: none }
+pub fn assemble(source: Str) -> Assembly fails SyntaxError { translate(source).0 }
+
+pub fn source_lines(source: Str) -> SourceLines fails SyntaxError { translate(source).1 }
+
+fn translate(source: Str) -> (Assembly, SourceLines) fails SyntaxError {
+  var assembly = Assembly { program: [], handlers: [] }, lines = SourceLines {}
+  var routine = Routine { heading: none }
   for index, text in source.lines() {
     line = Line { number: index + 1, words: split_words(text) }
     match line.words {
       [] => {}
       ["handler", ..] => {
-        routine.write(edit assembly)
+        routine.write(edit assembly, edit lines)
         routine = Routine { heading: line }
       }
       [word] if word.strip_suffix(":") is some(label) => {
@@ -38,8 +55,8 @@ pub fn assemble(source: Str) -> Assembly fails SyntaxError {
     }
   }
 
-  routine.write(edit assembly)
-  assembly
+  routine.write(edit assembly, edit lines)
+  (assembly, lines)
 }
 
 fn split_words(text: Str) -> List<Str> {
@@ -47,7 +64,7 @@ fn split_words(text: Str) -> List<Str> {
   code.split(',').list().flat_map(part => part.words().list())
 }
 
-fn Routine.write(self, edit assembly: Assembly) {
+fn Routine.write(self, edit assembly: Assembly, edit lines: SourceLines) {
   if @heading is some(heading) {
     count = u32.of(@lines.size) else heading.refuse("a shorter handler")
     write_header(heading.pattern(), count, edit assembly.handlers)
@@ -55,6 +72,9 @@ fn Routine.write(self, edit assembly: Assembly) {
 
   edit bytes = if @heading is none { assembly.program } else { assembly.handlers }
   for index, line in @lines { line.instruction(index, @labels).write(edit bytes) }
+
+  numbers = @lines.map(line => line.number)
+  if @heading is none { lines.program = numbers } else { lines.handlers.push(numbers) }
 }
 
 fn Line.pattern(self) -> Pattern {

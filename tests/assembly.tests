@@ -1,6 +1,6 @@
 // Writes generated programs both as text and as the bytes that README.md gives for them.
 import random { Rng }
-import tagged { Assembly }
+import tagged { Assembly, Location }
 import ./agreement { eight_bytes, pick }
 import ./model { opcodes }
 
@@ -32,13 +32,18 @@ fn add_line(edit rng: Rng, line: Str, edit source: Text) {
   source.add(pick(edit rng, ["\n", "\r\n", "\n\n", " ; halt, at_0:\n", ";\n; handler add 0 0\n"]))
 }
 
-fn add_routine(edit rng: Rng, count: Int, edit source: Text, edit bytes: List<u8>) {
+// Returns the number of each instruction's line.
+fn add_routine(edit rng: Rng, count: Int, edit source: Text, edit bytes: List<u8>) -> List<Int> {
+  var numbers = List<Int>()
   for index in 0..count {
     (line, encoded) = any_instruction(edit rng, index, count)
     add_line(edit rng, "at_{index}:", edit source)
+    numbers.push(source.count("\n") + 1)
     add_line(edit rng, line, edit source)
     bytes.extend(encoded)
   }
+
+  numbers
 }
 
 fn any_tag(edit rng: Rng) -> (Text, u8) {
@@ -46,17 +51,27 @@ fn any_tag(edit rng: Rng) -> (Text, u8) {
   if tag < 16 { ("{tag}", tag) } else { ("*", 255) }
 }
 
-test "any program's text assembles to its bytes" (seed: u64) {
+test "any program's text assembles to its bytes, and each instruction has its line" (seed: u64) {
   var rng = random.new(seed), source = "", expected = Assembly { program: [], handlers: [] }
-  add_routine(edit rng, rng.below(300), edit source, edit expected.program)
+  program_lines = add_routine(edit rng, rng.below(300), edit source, edit expected.program)
+  var handler_lines = List<List<Int>>()
   for _ in 0..rng.below(4) {
     (opcode, count) = (u8(rng.below(8)), rng.below(300))
     (left_text, left) = any_tag(edit rng)
     (right_text, right) = any_tag(edit rng)
     add_line(edit rng, "handler {opcodes[opcode]} {left_text} {right_text}", edit source)
     expected.handlers.extend(eight_bytes([opcode, left, right, 0], i32(count)))
-    add_routine(edit rng, count, edit source, edit expected.handlers)
+    handler_lines.push(add_routine(edit rng, count, edit source, edit expected.handlers))
   }
 
   expect tagged.assemble(source) == expected
+
+  lines = tagged.source_lines(source)
+  for instruction in -1..=300 {
+    expect lines.line_of(Location { handler: none, instruction }) == program_lines.get(instruction)
+    for handler in -1..=4 {
+      expect lines.line_of(Location { handler, instruction })
+        == handler_lines.get(handler)?.get(instruction)
+    }
+  }
 }

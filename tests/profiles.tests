@@ -135,3 +135,25 @@ test "so does one that finishes directly inside its own handler" {
     "instruction 2 of handler 0, add 0 0: 1 1 8 8",
   ]
 }
+
+fn lines_of(source: Str, places: [Location]) -> List<Int?> {
+  lines = tagged.source_lines(source)
+  places.map(place => lines.line_of(place))
+}
+
+test "a row's site and a backtrace's places have their lines" {
+  rows = load(wrapping).run_profiled(overflowing).profile.rows
+  expect lines_of(wrapping, rows.map(row => row.site)) == [1, 2, 3, 8]
+  expect lines_of(wrapping, cut_short(10).fault.backtrace) == [1, 8, 12]
+}
+
+test "comments, blank lines and labels are counted, and a place with no instruction has no line" {
+  expect lines_of(countdown, [in_program(1), in_handler(0, 5), in_handler(0, 6)]) == [3, 12, 14]
+
+  nowhere = each(in_program(3), in_program(-1), in_handler(1, 0), in_handler(-1, 0))
+  expect tagged.source_lines(countdown).line_of(nowhere) is none
+}
+
+test "a text that doesn't assemble has no lines" {
+  expect tagged.source_lines("halt\n\nfly r0") fails tagged.SyntaxError { line: 3, .. }
+}
