@@ -1,6 +1,7 @@
 import system { FakeLog, FakeStdout }
+import tagged { Location, NeededCheck }
 
-test "the demo prints the true sum, and its costs" {
+test "the demo prints the true sum, its costs, and what each row saves" {
   var stdout = FakeStdout.new()
   code = with Console = edit stdout, Log = FakeLog.new() { main() }
   expect code == 0
@@ -16,7 +17,19 @@ test "the demo prints the true sum, and its costs" {
     unchecked                                   70,003
     total                                      652,798
 
-    Hardware checks save 715,197 cycles, or 52%.
+                          line      direct  dispatched      cycles   inclusive      saving
+    add 0 0                  5      45,401           1      45,412      45,433     136,206
+    add 2 0                  5           0      24,598     368,970     467,362      73,794
+    subtract 0 0             6      70,000           0      70,000      70,000     210,000
+    set_field 1 0           20           1           0           1           1           0
+    set_field 1 0           21           1           0           1           1           0
+    add 2 0                 23           0           1          15          19           3
+    get_field 1 0           29      24,599           0      24,599      24,599           0
+    get_field 1 0           30      24,599           0      24,599      24,599           0
+    set_field 1 0           38      24,599           0      24,599      24,599           0
+    set_field 1 0           39      24,599           0      24,599      24,599           0
+
+    Hardware checks save 420,003 cycles, or 39%.
 
     """
 }
@@ -26,4 +39,25 @@ test "the wide total carries past 32 bits" {
   count = each(65_535, 65_536, 140_000)
   report = Processor.load(assembly.program, assembly.handlers).run([Word.small(i32(count))])
   expect number_of(report.results[0], report) == count * (count + 1) / 2
+}
+
+test "the sum's saving depends on its prices" {
+  assembly = tagged.assemble(source)
+  run = Processor.load(assembly.program, assembly.handlers).run_profiled([Word.small(70_000)])
+  addition = Location { handler: none, instruction: 1 }
+  expect run.profile.rows[..2].all(row => row.site == addition)
+  expect run.profile.price().total_saving == 715_197 and run.report.cycles_saved(3) == 715_197
+
+  var prices = Prices { handlers: CheckPrices { get_field: 0, set_field: 0 } }
+  expect run.profile.price(prices).total_saving == 420_003
+  expect run.profile.price(prices).software_cycles == 1_072_801
+
+  prices.slow_path = 10
+  expect run.profile.price(prices).total_saving == 592_203
+
+  prices.known_sites.push(Location { handler: none, instruction: 2 })
+  expect run.profile.price(prices).total_saving == 382_203
+
+  prices.known_sites.push(addition)
+  expect run.profile.price(prices) fails NeededCheck { site: addition }
 }
