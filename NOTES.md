@@ -25,8 +25,4 @@ None.
 - `assemble` writes 0 in the byte of a handler's header that's ignored.
 - Records are numbered from 0 in each run. A word with the record tag whose payload names no record goes to a handler, like an index that's out of range.
 - A pair's inclusive cycles count each cycle once, even where the pair is nested in itself.
-- A profile has one row for each site and tag pair that ran there, in order of site, left tag and right tag. A row's inclusive cycles count each cycle once, even where the row is nested in itself.
-- A row saves (direct + dispatched) × its check's price + dispatched × (the slow path's price − the dispatch cost), which may be negative. A check's price depends on its operation, and on whether it's in the program or a handler. At a known site it's 0.
-- Pricing is refused if a known site dispatched, and names the first such site in row order. A known place with no row changes nothing.
-- An instruction's source line counts from 1, and a place that names no instruction has none.
 - On the long benchmarks, a profiled run takes at most about five times as long as an ordinary one. A profile's memory doesn't grow with the number of times that a row runs.

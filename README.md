@@ -1,6 +1,6 @@
 # tagged
 
-An emulator for an invented processor that checks type tags in hardware, for measuring how much that could save a scripting engine. Arithmetic on small integers and access to a record's fields finish in one cycle. Any other case goes through a table to a handler, which supplies the result. You give it program and handler bytes, and get back tagged results and the cost of each tag pair.
+An emulator for an invented processor that checks type tags in hardware, for measuring how much that could save a scripting engine. Arithmetic on small integers and access to a record's fields finish in one cycle. Any other case goes through a table to a handler, which supplies the result. You give it program and handler bytes, and get back tagged results and the cost of each tag pair. A profiled run also says which instructions the saving comes from, at prices that you choose.
 
 Add it with `stet add DIR local/tagged`, where DIR is this folder. With nothing cached, that step takes about two minutes on four cores, and over six minutes of processor time. The first build then takes a few seconds, and later ones under a second.
 
@@ -26,7 +26,7 @@ fn main() {
 }
 ```
 
-demo/ is a fuller example, whose handlers promote an overflowing sum to 64 bits. Build it with `stet build demo/main.stet -o tmp/demo`, and run `tmp/demo`.
+demo/ is a fuller example, whose handlers promote an overflowing sum to 64 bits, and which prints what each line saves. Build it with `stet build demo/main.stet -o tmp/demo`, and run `tmp/demo`.
 
 | Call | What it does |
 |-|-|
@@ -35,7 +35,10 @@ demo/ is a fuller example, whose handlers promote an overflowing sum to 64 bits.
 | `processor.run(arguments, options)` | Runs with up to 16 arguments in r0, r1 and so on. It returns a `Report`, or fails with a `Fault`, which has the cause, a backtrace and the report so far. A 17th argument panics. |
 | `report.results`, `report.fields(word)` | The words that were output, and the fields of the record that a word's payload names. A small integer gives none, and so does a word that names no record. Any tag from 1 to 15 will do, so a record that a handler has retagged still opens. |
 | `report.cycles`, `report.costs` | The total, and a `Cost` for each operation and tag pair that ran. |
-| `report.cycles_saved(n)` | How many more cycles the run would take if each check cost n in software. |
+| `report.cycles_saved(n)` | The flat estimate: how many more cycles the run would take if each check cost n in software. |
+| `processor.run_profiled(arguments, options)` | The same run, with a profile. It returns a `ProfiledRun` of the `report` and the `profile`, or fails with a `ProfiledFault` of the `fault` and the `profile` so far. |
+| `profile.price(prices)` | Returns a `Pricing`, or fails with a `NeededCheck`. |
+| `source_lines(source).line_of(place)` | The line, from 1, of a row's site or of a place in a backtrace. A place that names no instruction gives none. `source_lines` fails as `assemble` does, so keep its result for many places. |
 
 | Option | Default | |
 |-|-|-|
@@ -43,6 +46,63 @@ demo/ is a fuller example, whose handlers promote an overflowing sum to 64 bits.
 | `max_cycles` | No limit | Set it for code that might never halt. |
 | `max_depth` | 2^20 | How deeply handlers may nest. |
 | `max_words` | 2^27 | Memory, at up to 5 bytes a word. A result takes a word, and a record one more than it has fields. Nothing is freed during a run. |
+
+## Profiles and prices
+Run once with a profile, and then price it as often as you like.
+
+```stet
+import local/tagged { CheckPrices, Prices, Processor, Word }
+
+const source = """
+    add r2, r0, r1
+    less r3, r1, r1
+    halt
+  handler add 0 0
+    subtract r0, r0, r1
+    resume r0
+  """
+
+fn main() {
+  assembly = tagged.assemble(source)
+  processor = Processor.load(assembly.program, assembly.handlers)
+  profile = processor.run_profiled([Word.small(2_147_483_647), Word.small(1)]).profile
+
+  pricing = profile.price(Prices {
+    program: CheckPrices { add: 4 },
+    handlers: CheckPrices { subtract: 1 },
+    slow_path: 10,
+    known_sites: [tagged.Location { handler: none, instruction: 1 }],
+  })
+
+  lines = tagged.source_lines(source)
+  for priced in pricing.by_row {
+    line = lines.line_of(priced.row.site) else panic("a row's site is an instruction")
+    Console.print("line {line}, {priced.row.pair}: {priced.saving}")
+  }
+
+  Console.print("{pricing.total_saving} of {pricing.software_cycles} cycles")
+}
+```
+
+```text
+line 1, add 0 0: 11
+line 2, less 0 0: 0
+line 5, subtract 0 0: 1
+12 of 20 cycles
+```
+
+A site is a checked instruction, named by a `Location` as in a backtrace. `profile.rows` has one `Row` for each `site` and `pair` that ran, and an instruction that faults isn't counted. A row has a `Cost`'s four figures, with the same meanings, and its inclusive cycles count each cycle once even where it's nested in itself. Rows are in order of site, left tag and right tag, with the program's sites first and then each handler's in turn.
+
+| Price | Default | |
+|-|-|-|
+| `program` | 3 each | What a software check costs in the program, from 0 to 255 cycles for each of the eight operations. |
+| `handlers` | 3 each | The same, inside handlers at any depth. |
+| `slow_path` | The run's `dispatch_cycles` | What software pays to reach its slow path, from 0 to 65,535 cycles. |
+| `known_sites` | None | Where a compiler would have dropped the check, which then costs 0. Order and repeats don't matter, and a place with no row changes nothing. |
+
+A row saves (direct + dispatched) × its check's price + dispatched × (`slow_path` − `dispatch_cycles`), which may be negative. A `Pricing` has the savings `by_row` and `by_pair`, in the orders of the rows and the costs. It also has the `total_saving`, and `software_cycles`, which are the run's cycles plus that total. With no prices given, the total is `cycles_saved(3)`.
+
+A site that dispatched needed its check. If any known site did, for any pair, `price` fails with the first such `site` in the order of the rows.
 
 ## The machine
 A word has a tag from 0 to 15, and a signed 32-bit payload. Tag 0 is a small integer, tag 1 is a record whose payload is its number, and the rest are yours. There are 16 registers, which start as the small integer 0.
@@ -77,7 +137,7 @@ In assembly text, a `label:` has a line to itself, and `;` starts a comment. The
 **Bytes.** An instruction is eight bytes: the opcode, a, b, c, and a little-endian signed immediate of 32 bits. `constant` has its tag in b and its payload in the immediate, and `retag` has its tag in c. A jump's immediate counts instructions from the jump itself. A program is just its instructions. Each handler starts with eight bytes: the opcode, the left and right tags (255 for any), a byte that's ignored, and a little-endian count of its instructions. The handler bytes are any number of those, joined.
 
 ## How it runs
-core/ has the loader and a plain machine, which runs one instruction at a time. `run` uses a faster one, in engine/, which reports just what the plain machine would.
+core/ has the loader and a plain machine, which runs one instruction at a time. `run` uses a faster one, in engine/, which reports just what the plain machine would. `run_profiled` uses the plain one, whose meter also keeps each site's figures (core/sites.stet).
 
 | File in engine/ | Its job |
 |-|-|
