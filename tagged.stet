@@ -128,6 +128,8 @@ pub fn Processor.run_profiled(
 
   claim if fails stopped { stopped.fault.describes(ending, @image) }
   claim if succeeds { result.report.cycles <= options.max_cycles }
+  claim if succeeds { accounts_for(result.profile, result.report, options) }
+  claim if fails stopped { accounts_for(stopped.profile, stopped.fault.report, options) }
 
   var registers = [Word.small(0); register_count]
   registers[..arguments.size].copy_from(arguments)
@@ -152,6 +154,17 @@ pub fn Processor.run_profiled(
   }
 
   fail ProfiledFault { fault, profile }
+}
+
+// Nothing in the profile is lost, or counted twice.
+spec fn accounts_for(profile: Profile, report: Report, options: Options) -> Bool {
+  profile.cycles == report.cycles
+    and profile.dispatch_cycles == options.dispatch_cycles
+    and every cost in report.costs {
+      profile.direct(cost.pair) == cost.direct
+        and profile.dispatched(cost.pair) == cost.dispatched
+        and profile.charged(cost.pair) == cost.cycles
+    }
 }
 
 // Profiling never changes a run. This claim isn't on `run` itself, where each caller would have to

@@ -49,6 +49,12 @@ Location is Shown {
   }
 }
 
+// The program's places come first, and then each handler's in turn.
+pub spec fn Location.is_before(self, other: Location) -> Bool {
+  (routine, other_routine) = (@handler else -1, other.handler else -1)
+  routine < other_routine or routine == other_routine and @instruction < other.instruction
+}
+
 // The code has the program, and then each handler.
 pub type Image {
   pub readonly code: List<Instruction>,
@@ -212,6 +218,10 @@ pub fn Image.location(self, at: Size) -> Location {
   started = @handler_starts.partition_point(start => start <= at)
   if started == 0 { return Location { handler: none, instruction: at } }
   Location { handler: started - 1, instruction: at - @handler_starts[started - 1] }
+}
+
+pub proof fn keeps_order(image: Image, first: Size, second: Size) {
+  claim if first < second { image.location(first).is_before(image.location(second)) }
 }
 
 // Decodes the program or one handler, which is all of the bytes from start on.

@@ -70,6 +70,14 @@ pub type Meter {
       and (@account.charged(pair) > 0 or @account.included(pair) == 0)
   }
 
+  // A pair's instructions add up to it, but for what its handlers in progress have yet to post.
+  claim every visit in @visits { @sites.pair_of(visit.entry) == visit.pair }
+  claim every pair: Pair {
+    @sites.direct(pair) == @account.direct(pair)
+      and @sites.dispatched(pair) == @account.dispatched(pair)
+      and @sites.charged(pair) + unposted(@visits, @unchecked, pair) == @account.charged(pair)
+  }
+
 pub spec fn direct_count(counts: [Int; 8], pair: Pair) -> Int {
   if pair == direct_pair(pair.operation) { counts[Int(pair.operation)] } else { 0 }
 }
@@ -158,6 +166,11 @@ pub fn Meter.finish(edit self) -> List<Cost> {
   claim @cycles == old @cycles
   claim @cycles == @unchecked + result.sum(cost => cost.cycles)
   claim result == (old @account).costs(pair_count) and @unchecked == (old @account).charged(none)
+  claim every cost in result {
+    @sites.direct(cost.pair) == cost.direct
+      and @sites.dispatched(cost.pair) == cost.dispatched
+      and @sites.charged(cost.pair) == cost.cycles
+  }
 
   while not @visits.is_empty() {
     invariant @account.has_figures_of(old @account)

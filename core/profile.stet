@@ -2,7 +2,7 @@
 
 part pricing
 
-import ./image { Image, Location }
+import ./image { Image, Location, keeps_order }
 import ./instruction { Operation }
 import ./meter { Meter }
 import ./sites { Figures }
@@ -27,16 +27,54 @@ pub type Profile {
   pub readonly cycles: Int,
   pub readonly dispatch_cycles: u16,
 }
+  claim every row in @rows { row.direct >= 0 and row.dispatched >= 0 }
+
+  // So no site and pair has two rows.
+  claim every j in 0..@rows.size {
+    every i in 0..j { @rows[i].is_before(@rows[j]) }
+  }
 
 pub Profile is Equal
 
+// A site only has one operation, so its pairs are in order of left tag and right tag.
+spec fn Row.is_before(self, other: Row) -> Bool {
+  @site.is_before(other.site) or @site == other.site and index_of(@pair) < index_of(other.pair)
+}
+
+// The figures of one pair, added up over its rows.
+pub spec fn Profile.direct(self, pair: Pair) -> Int {
+  @rows.sum(row => if row.pair == pair { row.direct } else { 0 })
+}
+
+pub spec fn Profile.dispatched(self, pair: Pair) -> Int {
+  @rows.sum(row => if row.pair == pair { row.dispatched } else { 0 })
+}
+
+pub spec fn Profile.charged(self, pair: Pair) -> Int {
+  @rows.sum(row => if row.pair == pair { row.cycles } else { 0 })
+}
+
 // The meter has to have finished.
 pub fn from_meter(meter: Meter, image: Image, dispatch_cycles: u16) -> Profile {
-  rows = meter.sites.in_order().map(tally => {
+  claim result.cycles == meter.cycles and result.dispatch_cycles == dispatch_cycles
+  claim every pair: Pair {
+    result.direct(pair) == meter.sites.direct(pair)
+      and result.dispatched(pair) == meter.sites.dispatched(pair)
+      and result.charged(pair) == meter.sites.charged(pair)
+  }
+
+  tallies = meter.sites.in_order()
+  rows = tallies.map(tally => {
     Figures { direct, dispatched, cycles, inclusive_cycles } = tally.value
     site = image.location(tally.key.at)
     Row { site, pair: tally.key.pair, direct, dispatched, cycles, inclusive_cycles }
   })
+
+  prove every j in 0..rows.size {
+    every i in 0..j { rows[i].is_before(rows[j]) }
+  } by {
+    keeps_order(image, tallies[i].key.at, tallies[j].key.at)
+  }
 
   Profile { rows, cycles: meter.cycles, dispatch_cycles }
 }

@@ -1,8 +1,12 @@
 // Keeps a cost's four figures for each checked instruction, and each pair of tags that ran there.
-import ./table { Pair, index_of, pair_count }
+import ./table { Pair, index_of }
 
 // A checked instruction's index in the image, and the pair that it ran with.
 pub data Check { at: Size, pair: Pair }
+
+pub spec fn Check.is_before(self, other: Check) -> Bool {
+  @at < other.at or @at == other.at and index_of(@pair) < index_of(other.pair)
+}
 
 pub data Figures {
   direct: Int = 0,
@@ -21,8 +25,56 @@ pub type Sites {
   // this saves hashing. It's only a guess, which `position` tests.
   latest: List<Size>,
 }
+  claim every _, figures in @tallies { figures.direct >= 0 and figures.dispatched >= 0 }
 
-pub fn Sites.new(code_size: Size) -> Sites { Sites { latest: List.filled(code_size, 0) } }
+// The figures of one pair, added up over its instructions.
+pub spec fn Sites.direct(self, pair: Pair) -> Int {
+  @tallies.entry_list().sum(tally => if tally.key.pair == pair { tally.value.direct } else { 0 })
+}
+
+pub spec fn Sites.dispatched(self, pair: Pair) -> Int {
+  @tallies.entry_list()
+    .sum(tally => if tally.key.pair == pair { tally.value.dispatched } else { 0 })
+}
+
+pub spec fn Sites.charged(self, pair: Pair) -> Int {
+  @tallies.entry_list().sum(tally => if tally.key.pair == pair { tally.value.cycles } else { 0 })
+}
+
+// Whether this pair's totals have grown by so much, and no other's have changed.
+pub spec fn Sites.adds(
+  self,
+  before: Sites,
+  pair: Pair,
+  direct: Int,
+  dispatched: Int,
+  cycles: Int,
+) -> Bool {
+  every other: Pair {
+    @direct(other) == before.direct(other) + (if other == pair { direct } else { 0 })
+      and @dispatched(other)
+        == before.dispatched(other) + (if other == pair { dispatched } else { 0 })
+      and @charged(other) == before.charged(other) + (if other == pair { cycles } else { 0 })
+  }
+}
+
+pub spec fn Sites.pair_of(self, entry: Entry) -> Pair? {
+  if entry.position < @tallies.size { @tallies.entry_list()[entry.position].key.pair } else { none }
+}
+
+pub spec fn Sites.keeps_entries(self, before: Sites) -> Bool {
+  every entry: Entry {
+    before.pair_of(entry) is none or @pair_of(entry) == before.pair_of(entry)
+  }
+}
+
+pub fn Sites.new(code_size: Size) -> Sites {
+  claim every pair: Pair {
+    result.direct(pair) == 0 and result.dispatched(pair) == 0 and result.charged(pair) == 0
+  }
+
+  Sites { latest: List.filled(code_size, 0) }
+}
 
 inline fn Sites.position(edit self, check: Check) -> Size {
   guess = @latest[check.at]
@@ -34,6 +86,8 @@ inline fn Sites.position(edit self, check: Check) -> Size {
 }
 
 pub inline fn Sites.count_direct(edit self, check: Check) {
+  claim @adds(old self, check.pair, 1, 0, 1) and @keeps_entries(old self)
+
   position = @position(check)
   edit figures = @tallies.value_at(position)
   figures.direct += 1
@@ -43,6 +97,9 @@ pub inline fn Sites.count_direct(edit self, check: Check) {
 
 // Counts a dispatch that starts after `now` cycles of the run, and that takes `cycles` itself.
 pub fn Sites.enter(edit self, check: Check, now: Int, cycles: Int) -> Entry {
+  claim @adds(old self, check.pair, 0, 1, cycles) and @keeps_entries(old self)
+  claim @pair_of(result) == check.pair
+
   position = @position(check)
   edit figures = @tallies.value_at(position)
   figures.dispatched += 1
@@ -52,6 +109,9 @@ pub fn Sites.enter(edit self, check: Check, now: Int, cycles: Int) -> Entry {
 
 // Ends a dispatch, whose handler spent `unchecked` cycles on instructions that check no tags.
 pub fn Sites.leave(edit self, entry: Entry, now: Int, unchecked: Int) {
+  claim (old self).pair_of(entry) is some(pair) and @adds(old self, pair, 0, 0, unchecked)
+  claim @keeps_entries(old self)
+
   edit figures = @tallies.value_at(entry.position)
   figures.cycles += unchecked
 
@@ -61,7 +121,25 @@ pub fn Sites.leave(edit self, entry: Entry, now: Int, unchecked: Int) {
 
 // Returns each check that ran, in order of instruction, left tag and right tag.
 pub fn Sites.in_order(self) -> List<MapEntry<Check, Figures>> {
+  claim every tally in result { tally.value.direct >= 0 and tally.value.dispatched >= 0 }
+  claim every j in 0..result.size {
+    every i in 0..j { result[i].key.is_before(result[j].key) }
+  }
+
+  claim every pair: Pair {
+    @direct(pair)
+        == result.sum(tally => if tally.key.pair == pair { tally.value.direct } else { 0 })
+      and @dispatched(pair)
+        == result.sum(tally => if tally.key.pair == pair { tally.value.dispatched } else { 0 })
+      and @charged(pair)
+        == result.sum(tally => if tally.key.pair == pair { tally.value.cycles } else { 0 })
+  }
+
   var tallies = @tallies.entry_list()
-  tallies.sort_by_int(tally => tally.key.at * pair_count + index_of(tally.key.pair))
+  tallies.sort_by(tally => (tally.key.at, index_of(tally.key.pair)))
+  prove every j in 0..tallies.size {
+    every i in 0..j { tallies[i].key != tallies[j].key }
+  }
+
   tallies
 }
