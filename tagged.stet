@@ -7,7 +7,7 @@ import ./core/account { adds_up }
 import ./core/assembler
 import ./core/execute
 import ./core/format
-import ./core/image { Image }
+import ./core/image { Image, starts_inside }
 import ./core/instruction { register_count }
 import ./core/machine { Machine }
 import ./core/meter
@@ -121,6 +121,7 @@ pub fn Processor.run_profiled(
 
   spec ending = Model.new(@image, arguments, options).ending()
 
+  claim never panics
   claim terminates
   claim if succeeds {
     ending.cause is none and result.report.describes(ending.last)
@@ -134,11 +135,13 @@ pub fn Processor.run_profiled(
   var registers = [Word.small(0); register_count]
   registers[..arguments.size].copy_from(arguments)
 
+  proof starts_inside(@image)
   var run = Machine.new(@image, registers, options)
   prove run.model(@image) == Model.new(@image, arguments, options)
   cause = run.run(@image)
   costs = run.meter.finish()
   profile = profiles.from_meter(run.meter, @image, options.dispatch_cycles)
+  proof profiles.is_charged(profile)
   report = Report {
     results: take run.memory.results,
     cycles: run.meter.cycles,
@@ -160,6 +163,7 @@ pub fn Processor.run_profiled(
 spec fn accounts_for(profile: Profile, report: Report, options: Options) -> Bool {
   profile.cycles == report.cycles
     and profile.dispatch_cycles == options.dispatch_cycles
+    and (every row in profile.rows { report.costs.any(cost => cost.pair == row.pair) })
     and every cost in report.costs {
       profile.direct(cost.pair) == cost.direct
         and profile.dispatched(cost.pair) == cost.dispatched

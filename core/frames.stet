@@ -59,6 +59,8 @@ pub fn Frames.resume(edit self, answer: Word) {
   spec depth = old @depth() - 1
   spec caller = (old @stack)[depth]
 
+  proved require @stack[@depth() - 1].at < 1 << 56
+  claim never panics
   claim @depth() == depth and @running().at == caller.at + 1
   claim every register in 0..register_count {
     @running().registers[register]

@@ -86,6 +86,51 @@ pub spec fn is_routine(code: [Instruction], start: Int, end: Int, is_program: Bo
   }
 }
 
+pub spec fn Image.program_size(self) -> Int { extent(@handler_starts, @code.size, 0).1 }
+
+// Whether the instruction is in the program, or else in one of the handlers.
+pub spec fn Image.has(self, at: Int, is_program: Bool) -> Bool {
+  0 <= at < @code.size and (at < @program_size()) == is_program
+}
+
+// So an instruction only leads to another of the program, or another of the handlers.
+pub proof fn stays_inside(image: Image, at: Int, is_program: Bool) {
+  require image.has(at, is_program)
+
+  spec instruction = image.code[at]
+
+  claim not instruction.can_continue() or image.has(at + 1, is_program)
+  claim not instruction.is_jump() or image.has(at + instruction.immediate, is_program)
+  claim instruction.opcode is not :resume or not is_program
+
+  spec number = routine_with(image, at, image.handler_starts.size)
+  prove number == 0
+    or image.program_size() <= extent(image.handler_starts, image.code.size, number).0
+}
+
+// The last routine, up to this number, that starts at or before the instruction.
+spec fn routine_with(image: Image, at: Int, last: Int) -> Int {
+  require 0 <= last <= image.handler_starts.size
+    and 0 <= at < extent(image.handler_starts, image.code.size, last).1
+  decreases last
+
+  claim 0 <= result <= last
+    and extent(image.handler_starts, image.code.size, result).0
+      <= at
+      < extent(image.handler_starts, image.code.size, result).1
+
+  if last == 0 or image.handler_starts[last - 1] <= at {
+    last
+  } else {
+    routine_with(image, at, last - 1)
+  }
+}
+
+pub proof fn starts_inside(image: Image) {
+  claim image.has(0, true)
+  claim every start in image.handler_starts { image.has(start, false) }
+}
+
 // Where a handler's header is in the bytes. It follows the earlier handlers and their headers.
 spec fn header_offset(starts: [Size], number: Int) -> Int {
   require 0 <= number < starts.size

@@ -2,7 +2,7 @@
 // handlers. Profiled runs use it, since it stops at each instruction.
 import ./execute { Cause, Memory, Registers, WordCount, execute }
 import ./frames { Frame, Frames }
-import ./image { Image }
+import ./image { Image, starts_inside, stays_inside }
 import ./instruction { Instruction, Operation }
 import ./meter { Meter }
 import ./model { Ending, Model, Routine, Setup }
@@ -59,6 +59,14 @@ spec fn Machine.is_consistent(self, image: Image) -> Bool {
   }
 }
 
+// Whether each frame is at an instruction that it can run, or go on from.
+spec fn Machine.is_inside(self, image: Image) -> Bool {
+  @meter.sites.code_size() == image.code.size
+    and @meter.account.pairs().size == @frames.depth()
+    and image.has(@frames.running().at, @frames.depth() == 0)
+    and every outer in 0..@frames.depth() { image.has(@frames.stack[outer].at + 1, outer == 0) }
+}
+
 pub fn Machine.new(image: Image, registers: Registers, options: Options) -> Machine {
   Machine {
     options,
@@ -72,7 +80,8 @@ pub fn Machine.new(image: Image, registers: Registers, options: Options) -> Mach
 pub fn Machine.run(edit self, image: Image) -> Cause? {
   require @meter.cycles <= @options.max_cycles
 
-  proved require @is_consistent(image)
+  proved require @is_consistent(image) and @is_inside(image)
+  claim never panics
   claim terminates
   claim (old self).model(image).ending() == Ending { last: @model(image), cause: result }
   claim @meter.cycles <= old @options.max_cycles
@@ -80,11 +89,12 @@ pub fn Machine.run(edit self, image: Image) -> Cause? {
   loop {
     invariant @options == old @options and @meter.cycles <= @options.max_cycles
     invariant @is_consistent(image) and @model(image).ending() == (old self).model(image).ending()
+    invariant @is_inside(image)
     decreases @options.max_cycles - @meter.cycles
 
     spec before = @model(image)
     stop = run_frame(
-      image.code,
+      image,
       edit @frames.running(),
       edit @memory,
       edit @meter,
@@ -95,6 +105,7 @@ pub fn Machine.run(edit self, image: Image) -> Cause? {
     spec stopped = @model(image)
     prove stopped == model_of(before.setup, before.waiting, @frames.running(), @memory, @meter)
     proof unfold stopped.ending()
+    proof stays_inside(image, @frames.running().at, @frames.depth() == 0)
     match stop {
       :trap(operation) => {
         if @dispatch(image, operation, instruction) is some(cause) { return cause }
@@ -126,6 +137,10 @@ fn Machine.dispatch(
   spec y = (old @frames).running().registers[instruction.c]
   spec entry = image.table.select(Pair { operation, left: x.tag, right: y.tag })
   spec before = (old self).model(image)
+
+  proved require @is_inside(image) and image.has(@frames.running().at + 1, @frames.depth() == 0)
+  claim never panics
+  claim @is_inside(image)
 
   // Only a missing handler or a limit keeps the chosen handler from starting, with both operands.
   claim (result is some(:missing_handler(_))) == (entry is none)
@@ -159,6 +174,7 @@ fn Machine.dispatch(
   registers = @frames.running().registers
   pair = Pair { operation, left: registers[instruction.b].tag, right: registers[instruction.c].tag }
   start = image.table.select(pair) else return :missing_handler(pair)
+  proof starts_inside(image)
   if @frames.depth() >= @options.max_depth { return :too_deep }
 
   cycles = 1 + Int(@options.dispatch_cycles)
@@ -191,7 +207,7 @@ spec fn is_stop(model: Model, stop: Stop) -> Bool {
 
 // The hot loop. It leaves the frame at the instruction that stopped it, which it doesn't count.
 inline fn run_frame(
-  code: [Instruction],
+  image: Image,
   edit frame: Frame,
   edit memory: Memory,
   edit meter: Meter,
@@ -199,9 +215,13 @@ inline fn run_frame(
   start: ProofOnly<Model>,
 ) -> Stop {
   proved require start == model_of(start.setup, start.waiting, frame, memory, meter)
-  proved require start.setup.code == code and start.setup.options.max_cycles == max_cycles
+  proved require start.setup.code == image.code and start.setup.options.max_cycles == max_cycles
   proved require start.setup.options.max_words == memory.max_words
+  proved require image.has(frame.at, start.waiting.is_empty())
+    and meter.sites.code_size() == image.code.size
 
+  claim image.has(frame.at, start.waiting.is_empty()) and meter.sites.code_size() == image.code.size
+  claim meter.account.pairs() == old meter.account.pairs()
   claim model_of(start.setup, start.waiting, frame, memory, meter).ending() == start.ending()
   claim is_stop(model_of(start.setup, start.waiting, frame, memory, meter), result)
   claim memory.max_words == old memory.max_words
@@ -209,11 +229,15 @@ inline fn run_frame(
   claim result is :fault(_) or meter.cycles < max_cycles
 
   while meter.cycles < max_cycles {
+    invariant image.has(frame.at, start.waiting.is_empty())
+      and meter.sites.code_size() == image.code.size
+    invariant meter.account.pairs() == old meter.account.pairs()
     invariant model_of(start.setup, start.waiting, frame, memory, meter).ending() == start.ending()
     decreases max_cycles - meter.cycles
 
     spec before = model_of(start.setup, start.waiting, frame, memory, meter)
-    instruction = code[frame.at]
+    proof stays_inside(image, frame.at, start.waiting.is_empty())
+    instruction = image.code[frame.at]
     match execute(instruction, edit frame.registers, edit memory) {
       :next => {
         meter.count_unchecked()

@@ -78,12 +78,25 @@ pub type Meter {
       and @sites.charged(pair) + unposted(@visits, @unchecked, pair) == @account.charged(pair)
   }
 
+  // No figure is below 0, or ahead of the clock. So none can overflow.
+  claim @unchecked >= 0 and @sites.is_within(@cycles) and every count in @direct { count >= 0 }
+  claim every tally in @tallies {
+    tally.direct >= 0 and tally.cycles >= 0 and tally.inclusive_cycles >= 0
+  }
+  claim every visit in @visits {
+    visit.caller_unchecked >= 0
+      and visit.entry.started_by(@cycles)
+      and 0 <= visit.started_at <= @cycles - direct_count(@direct, visit.pair)
+  }
+
 pub spec fn direct_count(counts: [Int; 8], pair: Pair) -> Int {
   if pair == direct_pair(pair.operation) { counts[Int(pair.operation)] } else { 0 }
 }
 
 // The unchecked cycles that a pair's handlers in progress have spent, or else the program.
 spec fn unposted(visits: [Visit], running: Int, pair: Pair?) -> Int {
+  claim if running >= 0 and every visit in visits { visit.caller_unchecked >= 0 } { result >= 0 }
+
   visit = visits.last() else return if pair is none { running } else { 0 }
   own = if pair == visit.pair { running } else { 0 }
   own + unposted(visits[..visits.size - 1], visit.caller_unchecked, pair)
@@ -99,12 +112,14 @@ spec fn first_start(visits: [Visit], pair: Pair) -> Int? {
 }
 
 pub fn Meter.new(code_size: Size) -> Meter {
-  claim result.account == Account.new()
+  claim result.account == Account.new() and result.sites.code_size() == code_size
 
   Meter { sites: Sites.new(code_size) }
 }
 
 pub fn Meter.count_unchecked(edit self) {
+  proved require @cycles < Int.max_value()
+  claim never panics
   claim @account == (old @account).spend(1)
 
   @account = proof_only(@account.spend(1))
@@ -113,19 +128,26 @@ pub fn Meter.count_unchecked(edit self) {
 }
 
 pub fn Meter.count_direct(edit self, at: Size, operation: Operation) {
+  proved require at < @sites.code_size() and @cycles < Int.max_value()
+  claim never panics
   claim @account == (old @account).pass(direct_pair(operation))
+  claim @sites.code_size() == old @sites.code_size()
 
+  proof is_bounded(@account, direct_pair(operation))
+  @sites.count_direct(Check { at, pair: direct_pair(operation) }, proof_only(@cycles))
   @account = proof_only(@account.pass(direct_pair(operation)))
   @cycles += 1
   @direct[Int(operation)] += 1
-  @sites.count_direct(Check { at, pair: direct_pair(operation) })
 }
 
 // Starts a handler. The cycles are those of the instruction and of its dispatch.
 pub fn Meter.enter(edit self, at: Size, pair: Pair, cycles: Int) {
-  proved require cycles >= 1
+  proved require at < @sites.code_size() and 1 <= cycles <= Int.max_value() - @cycles
+  claim never panics
   claim @account == (old @account).enter(pair, cycles - 1)
+  claim @sites.code_size() == old @sites.code_size()
 
+  proof is_bounded(@account, pair)
   started_at = @clock(pair)
   entry = @sites.enter(Check { at, pair }, @cycles, cycles)
   @visits.push(Visit { pair, started_at, caller_unchecked: @unchecked, entry })
@@ -140,9 +162,17 @@ pub fn Meter.enter(edit self, at: Size, pair: Pair, cycles: Int) {
 
 // Ends the innermost handler.
 pub fn Meter.leave(edit self) {
-  claim @account == (old @account).leave()
+  proved require not @account.pairs().is_empty()
+  claim never panics
+  claim @account == (old @account).leave() and @sites.code_size() == old @sites.code_size()
 
   visit = @visits.last() else panic("no handler is in progress")
+  proof is_bounded(@account, visit.pair)
+  proof unfold first_start(@visits, visit.pair)
+  prove if @tallies[index_of(visit.pair)].in_progress == 1 {
+    first_start(@visits, visit.pair) == visit.started_at
+  }
+
   elapsed = @clock(visit.pair) - visit.started_at
   @account = proof_only(@account.leave())
   _ = @visits.pop()
@@ -163,9 +193,14 @@ fn Meter.clock(self, pair: Pair) -> Int {
 
 // Ends any handlers that a fault cut short, and returns the cost of each pair that has one.
 pub fn Meter.finish(edit self) -> List<Cost> {
+  claim never panics
   claim @cycles == old @cycles
   claim @cycles == @unchecked + result.sum(cost => cost.cycles)
   claim result == (old @account).costs(pair_count) and @unchecked == (old @account).charged(none)
+  claim every pair: Pair {
+    @sites.charged(pair) <= 0 or result.any(cost => cost.pair == pair)
+  }
+
   claim every cost in result {
     @sites.direct(cost.pair) == cost.direct
       and @sites.dispatched(cost.pair) == cost.dispatched
@@ -189,6 +224,9 @@ pub fn Meter.finish(edit self) -> List<Cost> {
   for index, tally in @tallies {
     invariant costs.sum(cost => cost.cycles) == @tallies[..index].sum(each => each.cycles)
     invariant costs == (old @account).costs(index)
+    invariant every pair: Pair {
+      index_of(pair) >= index or @sites.charged(pair) <= 0 or costs.any(cost => cost.pair == pair)
+    }
 
     proof is_bounded(@account, pair_at(index))
     if tally == Tally {} { continue }
@@ -203,6 +241,7 @@ pub fn Meter.finish(edit self) -> List<Cost> {
 fn Meter.tally_direct(edit self, operation: Operation) {
   proved require @visits.is_empty()
 
+  proof is_bounded(@account, direct_pair(operation))
   count = replace(edit @direct[Int(operation)], 0)
   edit tally = @tallies[index_of(direct_pair(operation))]
   tally.direct += count

@@ -27,7 +27,9 @@ pub type Profile {
   pub readonly cycles: Int,
   pub readonly dispatch_cycles: u16,
 }
-  claim every row in @rows { row.direct >= 0 and row.dispatched >= 0 }
+  claim every row in @rows {
+    row.direct >= 0 and row.dispatched >= 0 and 0 < row.direct + row.dispatched <= row.cycles
+  }
 
   // So no site and pair has two rows.
   claim every j in 0..@rows.size {
@@ -52,6 +54,10 @@ pub spec fn Profile.dispatched(self, pair: Pair) -> Int {
 
 pub spec fn Profile.charged(self, pair: Pair) -> Int {
   @rows.sum(row => if row.pair == pair { row.cycles } else { 0 })
+}
+
+pub proof fn is_charged(profile: Profile) {
+  claim every row in profile.rows { profile.charged(row.pair) > 0 }
 }
 
 // The meter has to have finished.

@@ -15,17 +15,23 @@ pub data Figures {
   inclusive_cycles: Int = 0,
 }
 
+pub spec fn Figures.has_run(self) -> Bool {
+  0 <= @direct and 0 <= @dispatched and 0 < @direct + @dispatched <= @cycles
+}
+
 // A dispatch that's in progress.
 pub type Entry { position: Size, inclusive_base: Int }
+
+pub spec fn Entry.started_by(self, now: Int) -> Bool { -now <= @inclusive_base <= 0 }
 
 pub type Sites {
   tallies: Map<Check, Figures> = Map(),
 
   // For each instruction, where its latest check is in the tallies. Most only ever see one pair, so
-  // this saves hashing. It's only a guess, which `position` tests.
+  // this saves hashing. It's only a guess, which `position_of` tests.
   latest: List<Size>,
 }
-  claim every _, figures in @tallies { figures.direct >= 0 and figures.dispatched >= 0 }
+  claim every _, figures in @tallies { figures.has_run() }
 
 // The figures of one pair, added up over its instructions.
 pub spec fn Sites.direct(self, pair: Pair) -> Int {
@@ -63,12 +69,24 @@ pub spec fn Sites.pair_of(self, entry: Entry) -> Pair? {
 }
 
 pub spec fn Sites.keeps_entries(self, before: Sites) -> Bool {
-  every entry: Entry {
+  @code_size() == before.code_size() and every entry: Entry {
     before.pair_of(entry) is none or @pair_of(entry) == before.pair_of(entry)
   }
 }
 
+pub spec fn Sites.code_size(self) -> Int { @latest.size }
+
+// Whether no check has been in progress for longer than the run has.
+pub spec fn Sites.is_within(self, now: Int) -> Bool {
+  every _, figures in @tallies { 0 <= figures.inclusive_cycles <= now }
+}
+
+proof fn is_part_of_its_pair(sites: Sites) {
+  claim every check, figures in sites.tallies { figures.cycles <= sites.charged(check.pair) }
+}
+
 pub fn Sites.new(code_size: Size) -> Sites {
+  claim result.code_size() == code_size and result.is_within(0)
   claim every pair: Pair {
     result.direct(pair) == 0 and result.dispatched(pair) == 0 and result.charged(pair) == 0
   }
@@ -76,19 +94,23 @@ pub fn Sites.new(code_size: Size) -> Sites {
   Sites { latest: List.filled(code_size, 0) }
 }
 
-inline fn Sites.position(edit self, check: Check) -> Size {
-  guess = @latest[check.at]
-  if guess < @tallies.size and @tallies.key_at(guess) == check { return guess }
+// Returns where a check is in the tallies, and adds it if it's new. The guess is kept up to date.
+inline fn position_of(check: Check, edit tallies: Map<Check, Figures>, edit guess: Size) -> Size {
+  if guess >= tallies.size or tallies.key_at(guess) != check {
+    guess = tallies.position_or_insert(check, Figures {})
+  }
 
-  position = @tallies.position_or_insert(check, Figures {})
-  @latest[check.at] = position
-  position
+  guess
 }
 
-pub inline fn Sites.count_direct(edit self, check: Check) {
-  claim @adds(old self, check.pair, 1, 0, 1) and @keeps_entries(old self)
+pub inline fn Sites.count_direct(edit self, check: Check, now: ProofOnly<Int>) {
+  proved require check.at < @code_size() and @is_within(now)
+  proved require 0 <= now < Int.max_value() and @charged(check.pair) <= now
+  claim never panics
+  claim @adds(old self, check.pair, 1, 0, 1) and @keeps_entries(old self) and @is_within(now + 1)
 
-  position = @position(check)
+  proof is_part_of_its_pair(self)
+  position = position_of(check, edit @tallies, edit @latest[check.at])
   edit figures = @tallies.value_at(position)
   figures.direct += 1
   figures.cycles += 1
@@ -97,10 +119,14 @@ pub inline fn Sites.count_direct(edit self, check: Check) {
 
 // Counts a dispatch that starts after `now` cycles of the run, and that takes `cycles` itself.
 pub fn Sites.enter(edit self, check: Check, now: Int, cycles: Int) -> Entry {
-  claim @adds(old self, check.pair, 0, 1, cycles) and @keeps_entries(old self)
-  claim @pair_of(result) == check.pair
+  proved require check.at < @code_size() and @is_within(now) and cycles >= 1
+  proved require 0 <= now <= Int.max_value() - cycles and @charged(check.pair) <= now
+  claim never panics
+  claim @adds(old self, check.pair, 0, 1, cycles) and @keeps_entries(old self) and @is_within(now)
+  claim @pair_of(result) == check.pair and result.started_by(now)
 
-  position = @position(check)
+  proof is_part_of_its_pair(self)
+  position = position_of(check, edit @tallies, edit @latest[check.at])
   edit figures = @tallies.value_at(position)
   figures.dispatched += 1
   figures.cycles += cycles
@@ -109,9 +135,13 @@ pub fn Sites.enter(edit self, check: Check, now: Int, cycles: Int) -> Entry {
 
 // Ends a dispatch, whose handler spent `unchecked` cycles on instructions that check no tags.
 pub fn Sites.leave(edit self, entry: Entry, now: Int, unchecked: Int) {
+  proved require @is_within(now) and entry.started_by(now) and unchecked >= 0
+  proved require @pair_of(entry) is some(pair) and @charged(pair) + unchecked <= now
+  claim never panics
   claim (old self).pair_of(entry) is some(pair) and @adds(old self, pair, 0, 0, unchecked)
-  claim @keeps_entries(old self)
+  claim @keeps_entries(old self) and @is_within(now)
 
+  proof is_part_of_its_pair(self)
   edit figures = @tallies.value_at(entry.position)
   figures.cycles += unchecked
 
@@ -121,7 +151,7 @@ pub fn Sites.leave(edit self, entry: Entry, now: Int, unchecked: Int) {
 
 // Returns each check that ran, in order of instruction, left tag and right tag.
 pub fn Sites.in_order(self) -> List<MapEntry<Check, Figures>> {
-  claim every tally in result { tally.value.direct >= 0 and tally.value.dispatched >= 0 }
+  claim every tally in result { tally.value.has_run() }
   claim every j in 0..result.size {
     every i in 0..j { result[i].key.is_before(result[j].key) }
   }

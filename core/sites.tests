@@ -13,7 +13,7 @@ test "an instruction that changes its pair back and forth has one tally for each
   for turn in 0..100 {
     entry = sites.enter(Check { at: 7, pair: mixed_add }, 7 * turn, 4)
     sites.leave(entry, 7 * turn + 6, 2)
-    sites.count_direct(Check { at: 7, pair: small_add })
+    sites.count_direct(Check { at: 7, pair: small_add }, proof_only(7 * turn + 6))
   }
 
   expect sites.figures() == [[100, 0, 100, 100], [0, 100, 600, 600]]
@@ -32,9 +32,9 @@ test "tallies are in order of instruction, left tag and right tag" {
 test "a check that's nested in itself has each cycle included once" {
   check = Check { at: 0, pair: small_add }
   var sites = Sites.new(1)
-  sites.count_direct(check)
+  sites.count_direct(check, proof_only(0))
   outer = sites.enter(check, 1, 4)
-  sites.count_direct(check)
+  sites.count_direct(check, proof_only(5))
   inner = sites.enter(check, 6, 4)
   sites.leave(inner, 11, 1)
   sites.leave(outer, 13, 2)
