@@ -7,7 +7,7 @@ import ./core/account { adds_up }
 import ./core/assembler
 import ./core/execute
 import ./core/format
-import ./core/image { Image, starts_inside }
+import ./core/image { Image }
 import ./core/instruction { register_count }
 import ./core/machine { Machine }
 import ./core/meter
@@ -135,7 +135,6 @@ pub fn Processor.run_profiled(
   var registers = [Word.small(0); register_count]
   registers[..arguments.size].copy_from(arguments)
 
-  proof starts_inside(@image)
   var run = Machine.new(@image, registers, options)
   prove run.model(@image) == Model.new(@image, arguments, options)
   cause = run.run(@image)

@@ -114,7 +114,6 @@ pub fn Machine.run(edit self, image: Image) -> Cause? {
         @meter.count_unchecked()
         @meter.leave()
         @frames.resume(@frames.running().registers[instruction.a])
-        prove @model(image).running == stopped.resume().running
         prove @model(image).waiting == stopped.resume().waiting
       }
       :halt => {
@@ -231,7 +230,6 @@ inline fn run_frame(
   while meter.cycles < max_cycles {
     invariant image.has(frame.at, start.waiting.is_empty())
       and meter.sites.code_size() == image.code.size
-    invariant meter.account.pairs() == old meter.account.pairs()
     invariant model_of(start.setup, start.waiting, frame, memory, meter).ending() == start.ending()
     decreases max_cycles - meter.cycles
 

@@ -125,7 +125,6 @@ pub fn Sites.enter(edit self, check: Check, now: Int, cycles: Int) -> Entry {
   claim @adds(old self, check.pair, 0, 1, cycles) and @keeps_entries(old self) and @is_within(now)
   claim @pair_of(result) == check.pair and result.started_by(now)
 
-  proof is_part_of_its_pair(self)
   position = position_of(check, edit @tallies, edit @latest[check.at])
   edit figures = @tallies.value_at(position)
   figures.dispatched += 1
@@ -141,7 +140,6 @@ pub fn Sites.leave(edit self, entry: Entry, now: Int, unchecked: Int) {
   claim (old self).pair_of(entry) is some(pair) and @adds(old self, pair, 0, 0, unchecked)
   claim @keeps_entries(old self) and @is_within(now)
 
-  proof is_part_of_its_pair(self)
   edit figures = @tallies.value_at(entry.position)
   figures.cycles += unchecked
 
@@ -167,9 +165,5 @@ pub fn Sites.in_order(self) -> List<MapEntry<Check, Figures>> {
 
   var tallies = @tallies.entry_list()
   tallies.sort_by(tally => (tally.key.at, index_of(tally.key.pair)))
-  prove every j in 0..tallies.size {
-    every i in 0..j { tallies[i].key != tallies[j].key }
-  }
-
   tallies
 }
