@@ -1,5 +1,5 @@
 // Times the emulator on each kind of work, and runs it up to its default limits. With --profiled,
-// it does just the long runs, and profiles them.
+// it does just the long runs, and profiles them, and then prices a very large profile.
 import tagged { Fault, Options, Processor, ProfiledFault, Word }
 
 const wide_sum: Str = embed "../demo/sum.asm"
@@ -120,6 +120,34 @@ fn time_briefly(name: Str, source: Str, max_cycles: Int, loads: Int) {
   Console.print("{name}: loads in {loading}, and runs {cycles / 100_000} cycles in {each} ns")
 }
 
+// Profiles a million sites, which have all the pairs there are. Then prices that, with a million
+// known places that have no row.
+fn time_many_rows() {
+  var source = "", handlers = ""
+  for operation in tagged.Operation.all {
+    handlers.add("handler {operation.name} * *\nresume r0\n")
+    for tags in 0..256 {
+      source.add("constant r0, {tags / 16}:1\nconstant r1, {tags % 16}:1\n")
+      source.add("{operation.name} r2, r0, r1\n".repeat(500))
+    }
+  }
+
+  source.add("halt\n{handlers}")
+  assembly = tagged.assemble(source)
+  processor = Processor.load(assembly.program, assembly.handlers)
+  known_sites =
+    List.filled_by(1_000_000, instruction => tagged.Location { handler: 8, instruction })
+
+  start = Clock.monotonic()
+  pricing = processor.run_profiled().profile.price(tagged.Prices { known_sites })
+  each = (Clock.monotonic() - start).micros() * 1000 / pricing.by_row.size
+  last = pricing.by_row[pricing.by_row.size - 1].row.site
+  line = tagged.source_lines(source).line_of(last) else panic("a row's site is an instruction")
+  Console.print(
+    "{pricing.by_row.size} rows at {each} ns, {pricing.by_pair.size} pairs, up to line {line}"
+  )
+}
+
 fn main() {
   if not wants_profiles() {
     time_briefly("one instruction", "halt", 100, 1000)
@@ -135,4 +163,5 @@ fn main() {
   time("uneven records", uneven_records, 10_000_000)
   time("deepest nesting", endless_nesting, 1)
   time("most memory", wide_sum, i32.max_value())
+  if wants_profiles() { time_many_rows() }
 }

@@ -25,7 +25,7 @@ test "tallies are in order of instruction, left tag and right tag" {
   })
 
   var sites = Sites.new(3)
-  for check in reverse checks { sites.leave(sites.enter(check, 0, 1), 1, 0) }
+  for now, check in checks.reversed() { sites.leave(sites.enter(check, now, 1), now + 1, 0) }
   expect sites.in_order().map(tally => tally.key) == checks
 }
 
