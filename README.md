@@ -2,7 +2,7 @@
 
 An emulator for an invented processor that checks type tags in hardware, for measuring how much that could save a scripting engine. Arithmetic on small integers and access to a record's fields finish in one cycle. Any other case goes through a table to a handler, which supplies the result. You give it program and handler bytes, and get back tagged results and the cost of each tag pair. A profiled run also says which instructions the saving comes from, at prices that you choose.
 
-Add it with `stet add DIR local/tagged`, where DIR is this folder. With nothing cached, that step takes about two minutes on four cores, and over six minutes of processor time. The first build then takes a few seconds, and later ones under a second.
+Add it with `stet add DIR local/tagged`, where DIR is this folder. With nothing cached, that step takes about three minutes on four cores, and over nine minutes of processor time. The first build then takes a few seconds, and later ones under a second.
 
 ```stet
 import local/tagged { Processor, Word }
@@ -150,7 +150,7 @@ core/ has the loader and a plain machine, which runs one instruction at a time. 
 | proofs/ | Show that all of that follows the model. Start with shadow.stet. None of it runs. |
 
 ## What's proved
-**`run` reports just what a model of the machine above does,** for any bytes that load, and any arguments and options. That covers the results, the records, each figure of each cost, and a fault's cause and backtrace. core/model.stet states that machine one instruction at a time, and core/account.stet says what its costs mean. The engine's own loops are proved to follow it. So are the plain machine's, and so wherever that gives a report or a fault, `run` gives the same.
+**`run` reports just what a model of the machine above does,** for any bytes that load, and any arguments and options. That covers the results, the records, each figure of each cost, and a fault's cause and backtrace. core/model.stet states that machine one instruction at a time, and core/account.stet says what its costs mean. The engine's own loops are proved to follow it. So are the plain machine's, and so **profiling never changes a run:** `run_profiled` gives the same report or fault as `run`.
 
 These laws are proved of the model (proved.stet), and so hold in every run:
 - Given a cycle to run in, arithmetic or a comparison finishes directly exactly when both operands and the exact result are small integers, and a field access exactly when the field exists. It then takes one cycle, and puts the true result in its destination.
@@ -163,20 +163,24 @@ These laws are proved of the model (proved.stet), and so hold in every run:
 
 Of the calls themselves:
 - `load` ends and doesn't panic, whatever the bytes. It accepts exactly those that are valid (core/format.stet), and the code is then just what they spell. A pair then has the handler whose header suits it best, and has none exactly when no header matches.
-- `run` ends and doesn't panic, given at most 16 arguments. It keeps to `max_cycles`, whether it halts or faults.
+- `run` and `run_profiled` end and don't panic, given at most 16 arguments. They keep to `max_cycles`, whether they halt or fault.
 - In every `Report`, the costs and the unchecked cycles add up to the total.
 - `report.fields` gives none for every small integer. For any other word, it gives just the fields that the program could last have read from the record with that number, and none exactly when it made no such record. That holds of a fault's report too.
-- `assemble` ends and doesn't panic, whatever the text.
+- In every profile, a pair's rows add up to its cost's direct count, dispatched count and cycles, and every row's pair has a cost. The rows are in order of site and then pair, with none repeated and none empty.
+- `price` is refused exactly when a known site dispatched, and names the first in the order of the rows. Otherwise each row's saving follows the formula, and each pair's is the sum of its rows'. The savings by row and by pair each add up to the total, and software's cycles are the run's plus that. A known site saves nothing, and only a cheaper slow path makes a saving negative.
+- `assemble` and `source_lines` end and don't panic, whatever the text, and `line_of` doesn't panic, whatever the place.
 
-The proofs say nothing about time, or about the host running out of memory. A run with no `max_cycles` is only known to end within 2^63 cycles.
+The proofs say nothing about time, or about the host running out of memory. A run with no `max_cycles` is only known to end within 2^63 cycles. `price` would panic if a saving didn't fit in an Int, which takes a run of over 10^14 checks.
 
 ## What's only tested
 - **That the model is the machine that this page describes,** beyond those laws. That includes the opcodes' numbers, what the raw instructions, `constant`, `move`, `tag_of`, `retag` and the jumps do, and when an instruction faults for its operands. Generated and damaged programs, and one for each kind of op, are run on the engine and on a separate version that was written from this page (tests/), and have to agree on all that they report.
+- **Which site a check is counted at,** how a pair's figures are split among its rows, and a row's inclusive cycles. Each of those comparisons also has a profiled run, whose rows have to be the separate version's.
 - That choosing a handler takes constant time. test/built.sh compares a dispatch among 1,921 handlers with one among 1.
 - That a 17th argument panics.
 - Which problem and offset `load` reports, when it refuses some bytes.
-- What `assemble` makes of a text, `cycles_saved`, and the wording of messages.
-- That an optimized build gives the same reports. test/optimized.sh repeats the comparisons above on one, and test/built.sh runs both benchmarks, which go up to the default limits.
+- What `assemble` makes of a text, which line an instruction has, `cycles_saved`, the default prices, and the wording of messages.
+- That an optimized build gives the same reports. test/optimized.sh repeats the comparisons above on one, and test/built.sh runs both benchmarks, which go up to the default limits. test/profiled.sh profiles their long runs, and prices a million rows.
+- That this page's example of a priced profile prints what it says (test/readme.sh).
 
 ## Speed
 bench/suite is a scripting engine's benchmark suite, with 40 handlers. These are its median times on one core of a shared machine. It peaks at 80 MB, which is the fields of its ten million boxes.
@@ -195,11 +199,13 @@ bench/main.stet times other cases. The shortest run takes 0.14 µs, and a dispat
 
 The engine has its costs. Loading takes 40 µs, and 0.1 to 0.2 µs more for each instruction, or some 0.6 µs in code that's dense with jumps and copies. It needs about 200 bytes an instruction, and has no limit of its own, so limit the size of bytes that you don't trust. Once `max_cycles` falls within the straight code ahead, a run steps at about 4 ns an instruction.
 
+A profiled run takes three to four times as long as an ordinary one on the suite's six long parts, and up to about four times on bench/main.stet's. Give either program `--profiled` to time that. It isn't made for very short runs, since each takes some 15 µs. While it runs, it keeps 8 bytes for each instruction and a tally for each row, however often the row runs. Profiling and pricing a million rows takes half a second.
+
 A caller's first wait falls on `stet add`. These times are for a new project with the sample at the top of this page, on four cores, starting with nothing cached.
 
 | Step | Wait | Processor time |
 |-|-|-|
-| `stet add` | 125 to 140 s | 375 to 400 s |
+| `stet add` | 170 s | 570 s |
 | The first `stet build` after that | 3 s | 7 s |
 | A later build, after an edit | 0.1 s | 0.1 s |
 

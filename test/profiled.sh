@@ -21,7 +21,7 @@ grep -vE '^short:|: runs ' test/built.txt > "$folder/expected"
 echo "1024000 rows, 2048 pairs, up to line 1028096" >> "$folder/expected"
 cat "$folder/printed" "$folder/limits_printed" | sed -E 's/ at [0-9.]+ ns//' | diff "$folder/expected" -
 
-# They take about three times as long, and may take five. A busy machine needs slack.
+# They take three or four times as long, and may take five. A busy machine needs slack.
 awk '
   NR == FNR { ordinary += $2; next }
   { profiled += $2 }
