@@ -1,5 +1,4 @@
 // Prices worked examples and generated runs.
-import arrays
 import random { Rng }
 import tagged { CheckPrices, NeededCheck, Prices, Pricing, Profile, ProfiledFault, ProfiledRun }
 import ./agreement { any_trial }
@@ -87,6 +86,12 @@ test "a known site is refused even if its first row never dispatched" {
   }
 }
 
+fn any_checks(edit rng: Rng) -> [u8; 8] {
+  var prices = [u8(0); 8]
+  for edit price in prices { price = u8(rng.below(256)) }
+  prices
+}
+
 // A generated run, whether it halts or faults, and its dispatch cost.
 fn any_run(edit rng: Rng) -> (ProfiledRun, Int) {
   trial = any_trial(edit rng)
@@ -107,8 +112,7 @@ test "with no prices given, the total is the flat estimate" (seed: u64) {
 test "any prices give what charging each check in turn would" (seed: u64, slow_path: u16?) {
   var rng = random.new(seed)
   (run, dispatch_cycles) = any_run(edit rng)
-  program = arrays.map([0; 8], _ => u8(rng.below(256)))
-  handlers = arrays.map([0; 8], _ => u8(rng.below(256)))
+  (program, handlers) = (any_checks(edit rng), any_checks(edit rng))
   var known_sites = run.profile.rows.map(row => row.site).filter(_ => rng.below(5) == 0)
   rng.shuffle(edit known_sites)
   prices = Prices {
