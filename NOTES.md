@@ -1,12 +1,12 @@
 # Notes
 
 ## Open questions
-None.
+- Should a trial wildcard also take over from a more specific shared handler? As built it doesn't: a trial handler overrides just the shared one for the same entry, as if it were edited into a copy of the set. Rule 3 requires that a shared `add 0 0` beats a trial `add * *`. That a shared `add 2 *` beats it too is a choice, which follows the usual order of entries.
 
 ## Rules that always hold
 1. An addition finishes directly, in one cycle, only for two small integers whose sum fits, and then it's the true sum.
 2. A small-integer overflow always reaches its handler with both original operands intact.
-3. An exact tag-pair entry wins over a wildcard entry, and a missing handler faults.
+3. An exact tag-pair entry wins over a wildcard entry, whichever set each is in, and a missing handler faults.
 4. A handler's result goes to the interrupted instruction's destination, even when handlers nest. The interrupted code resumes after that instruction, with its other registers as they were.
 5. A field access never touches anything but the field that it names.
 6. Every cycle is counted once, so the costs add up to the total.
@@ -15,12 +15,15 @@ None.
 9. A small integer never opens a record. Any other word opens just the record that its payload names, with the fields that it had when the run ended, whether it halted or faulted.
 10. Profiling never changes a run. Its results, records, cycles, costs and fault are those of the ordinary run.
 11. Nothing in a profile is lost or counted twice. A pair's rows add up to its cost's direct count, dispatched count and cycles, and the savings by row and by pair each add up to the total.
+12. With an empty trial set, everything is just as it is without one.
+13. Reaching a trial handler takes the same cycles as reaching a shared one, and choosing a handler takes constant time.
 
 ## Other rules
 - An instruction that faults changes nothing and takes no cycle. Handlers that it cuts short are still charged for what they did.
 - If a dispatch could fault in several ways, a missing handler is reported before the depth limit, and that before a lack of cycles for the dispatch. With no cycle left at all, the fault is always for cycles.
 - Code is refused as it loads if a jump leaves its own program or handler, or its last instruction could run on. So is a `halt` in a handler, or a `resume` in the program.
-- Two handlers for the same entry are refused as they load, so the order of the handlers never decides which one runs.
+- Two handlers for the same entry within one set are refused as they load, so the order of a set's handlers never decides which one runs.
+- Each set has to be whole by itself. A handler that's cut short at the end of the shared set doesn't go on into the trial set.
 - The fields a, b and c have to be below 16 even where an opcode doesn't use them. An unused immediate may be anything.
 - `assemble` writes 0 in the byte of a handler's header that's ignored.
 - Records are numbered from 0 in each run. A word with the record tag whose payload names no record goes to a handler, like an index that's out of range.
