@@ -201,46 +201,8 @@ pub fn Image.new(program: [u8], handlers: [u8]) -> Image fails LoadError {
     }
   }
 
-  var code = decode_routine(program, :program, 0), entries = Map<Pattern, Size>()
-  var offset: Size = 0
-  spec var headers = List<Int>()
-  while offset < handlers.size {
-    spec starts = entries.entry_list().map(entry => entry.value)
-    spec size = extent(starts, code.size, 0).1
-
-    invariant every number in 0..=starts.size {
-      (start, end) = extent(starts, code.size, number)
-      is_routine(code, start, end, number == 0)
-    }
-
-    invariant program.size == 8 * size and every at in 0..size { spells(program, 8 * at, code[at]) }
-    invariant offset == 8 * (code.size - size + starts.size) and offset <= handlers.size
-    invariant every number in 0..starts.size {
-      (start, end) = extent(starts, code.size, number + 1)
-      is_handler_at(handlers, header_offset(starts, number), code, start, end)
-    }
-
-    invariant every number, entry in entries.entry_list() {
-      names(handlers, header_offset(starts, number), entry.key)
-    }
-
-    invariant headers.size == starts.size
-      and every number in 0..starts.size { headers[number] == header_offset(starts, number) }
-    invariant are_handlers(handlers, offset, headers) == are_handlers(handlers, 0, [])
-
-    header = handlers.slice(offset, offset + header_size) else refuse(:handlers, offset, :truncated)
-    pattern = decode_pattern(header) else refuse(:handlers, offset, :bad_header)
-    if entries.has(pattern) { refuse(:handlers, offset, :duplicate_handler) }
-
-    start = offset + header_size
-    end = start + Int(header.load_le32(4)) * instruction_size
-    if end > handlers.size { refuse(:handlers, offset, :truncated) }
-
-    entries[pattern] = code.size
-    code.append(decode_routine(handlers[..end], :handlers, start))
-    spec headers = headers + [offset]
-    offset = end
-  }
+  var code = decode_routine(program, :program, 0)
+  entries = decode_handlers(handlers, :handlers, edit code)
 
   table = HandlerTable.new(entries)
   prove every pair: Pair {
@@ -267,6 +229,82 @@ pub fn Image.location(self, at: Size) -> Location {
 
 pub proof fn keeps_order(image: Image, first: Size, second: Size) {
   claim if first < second { image.location(first).is_before(image.location(second)) }
+}
+
+// Decodes a set of handlers onto the end of the code. Returns where each one starts, in the order
+// of their bytes.
+fn decode_handlers(
+  bytes: [u8],
+  section: Section,
+  edit code: List<Instruction>,
+) -> Map<Pattern, Size> {
+  require section is not :program
+
+  spec first = old code.size
+
+  claim succeeds == are_handlers(bytes, 0, [])
+  claim if succeeds {
+    code.size >= first
+      and code[..first] == old code
+      and is_set(bytes, code, result, first, code.size)
+  }
+
+  var entries = Map<Pattern, Size>(), offset: Size = 0
+  spec var headers = List<Int>()
+  while offset < bytes.size {
+    spec starts = entries.entry_list().map(entry => entry.value)
+
+    invariant code.size >= first and code[..first] == old code
+    invariant extent(starts, code.size, 0).1 == first
+    invariant offset == 8 * (code.size - first + starts.size) and offset <= bytes.size
+    invariant every number in 0..starts.size {
+      (start, end) = extent(starts, code.size, number + 1)
+      is_routine(code, start, end, false)
+        and is_handler_at(bytes, header_offset(starts, number), code, start, end)
+    }
+
+    invariant every number, entry in entries.entry_list() {
+      names(bytes, header_offset(starts, number), entry.key)
+    }
+
+    invariant headers.size == starts.size
+      and every number in 0..starts.size { headers[number] == header_offset(starts, number) }
+    invariant are_handlers(bytes, offset, headers) == are_handlers(bytes, 0, [])
+
+    header = bytes.slice(offset, offset + header_size) else refuse(section, offset, :truncated)
+    pattern = decode_pattern(header) else refuse(section, offset, :bad_header)
+    if entries.has(pattern) { refuse(section, offset, :duplicate_handler) }
+
+    start = offset + header_size
+    end = start + Int(header.load_le32(4)) * instruction_size
+    if end > bytes.size { refuse(section, offset, :truncated) }
+
+    entries[pattern] = code.size
+    code.append(decode_routine(bytes[..end], section, start))
+    spec headers = headers + [offset]
+    offset = end
+  }
+
+  entries
+}
+
+// Whether the bytes are just these entries' handlers, which fill the code from first to last.
+spec fn is_set(
+  bytes: [u8],
+  code: [Instruction],
+  entries: Map<Pattern, Size>,
+  first: Int,
+  last: Int,
+) -> Bool {
+  starts = entries.entry_list().map(entry => entry.value)
+  extent(starts, last, 0).1 == first
+    and bytes.size == 8 * (last - first + starts.size)
+    and every number, entry in entries.entry_list() {
+      (start, end) = extent(starts, last, number + 1)
+      is_routine(code, start, end, false)
+        and is_handler_at(bytes, header_offset(starts, number), code, start, end)
+        and names(bytes, header_offset(starts, number), entry.key)
+    }
 }
 
 // Decodes the program or one handler, which is all of the bytes from start on.
