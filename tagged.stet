@@ -66,18 +66,21 @@ pub fn source_lines(source: Str) -> SourceLines fails SyntaxError {
 pub type Processor { image: Image, code: Code }
   claim @code.is_valid() and @code.flow().code == @image.code and @code.source.table == @image.table
 
-pub fn Processor.load(program: [u8], handlers: [u8]) -> Processor fails LoadError {
+// The trial set is a second lot of handler bytes. Each of its handlers overrides any shared one for
+// the same entry, and they're numbered on from the last shared one.
+pub fn Processor.load(program: [u8], handlers: [u8], trial: [u8] = []) -> Processor
+    fails LoadError {
   claim never panics
   claim terminates
 
-  claim succeeds == format.is_valid(program, handlers)
+  claim succeeds == format.is_valid(program, handlers, trial)
 
   // Image.new says what the bytes mean.
   claim if succeeds {
-    Image.new(program, handlers) returns image and identical(result.image, image)
+    Image.new(program, handlers, trial) returns image and identical(result.image, image)
   }
 
-  loaded = Image.new(program, handlers)
+  loaded = Image.new(program, handlers, trial)
   Processor { code: Code.new(loaded), image: loaded }
 }
 

@@ -1,8 +1,10 @@
 // Which bytes are valid, in README.md's own numbers. This is only for proofs, and it shares nothing
 // with the loader.
 
-pub spec fn is_valid(program: [u8], handlers: [u8]) -> Bool {
-  is_code(program, 0, program.size, true) and are_handlers(handlers, 0, [])
+pub spec fn is_valid(program: [u8], handlers: [u8], trial: [u8]) -> Bool {
+  is_code(program, 0, program.size, true)
+    and are_handlers(handlers, 0, [])
+    and are_handlers(trial, 0, [])
 }
 
 // Whether the bytes from start to end are the program, or else one handler's instructions.

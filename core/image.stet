@@ -7,9 +7,11 @@
 //   bytes 1-2    the tags of the left and right operands, or 255 for any tag
 //   byte 3       ignored
 //   bytes 4-7    the number of instructions, lowest byte first
+//
+// The handlers come in two sets of that form, the shared set and the trial set.
 import ./format { are_handlers, is_code, is_entry, is_instruction }
 import ./instruction { Instruction, Operation, decode, instruction_size, spells }
-import ./table { HandlerTable, Pair, Pattern }
+import ./table { HandlerTable, Pair, Pattern, with_overrides }
 import ./word { Tag }
 
 must not panic
@@ -17,7 +19,11 @@ must not panic
 const header_size = 8
 const wildcard: u8 = 255
 
-pub type Section = program | handlers
+pub table Section | description: Str {
+  program         | "the program"
+  handlers        | "the handlers"  // The shared set.
+  trial           | "the trial set"
+}
 
 pub table Problem   | description: Str {
   truncated         | "the bytes end too soon"
@@ -34,12 +40,12 @@ pub data LoadError { section: Section, offset: Size, problem: Problem }
 
 LoadError is Shown {
   fn text(self) -> Text {
-    "byte {@offset} of the {@section.name}: {@problem.description}"
+    "byte {@offset} of {@section.description}: {@problem.description}"
   }
 }
 
-// An instruction's place. Handlers are counted from 0 in the order of their bytes, and the
-// instructions of each from 0. The handler is none for the program itself.
+// An instruction's place. Handlers are counted from 0 in the order of their bytes, with the trial
+// set's last, and the instructions of each from 0. The handler is none for the program itself.
 pub data Location { handler: Int?, instruction: Int }
 
 Location is Shown {
@@ -55,7 +61,7 @@ pub spec fn Location.is_before(self, other: Location) -> Bool {
   routine < other_routine or routine == other_routine and @instruction < other.instruction
 }
 
-// The code has the program, and then each handler.
+// The code has the program, and then each handler, even one that's overridden.
 pub type Image {
   pub readonly code: List<Instruction>,
   pub readonly table: HandlerTable,
@@ -157,26 +163,39 @@ spec fn rank(bytes: [u8], offset: Int, pair: Pair) -> Int {
   if left == 255 and right == 255 { 0 } else { -1 }
 }
 
-spec fn suits_best(bytes: [u8], starts: [Size], number: Int, pair: Pair) -> Bool {
+// Whether no other header suits the pair better, and no trial one suits it as well. The bytes are
+// both sets, joined.
+spec fn suits_best(
+  bytes: [u8],
+  trial_offset: Int,
+  starts: [Size],
+  number: Int,
+  pair: Pair,
+) -> Bool {
   require 0 <= number < starts.size
 
-  best = rank(bytes, header_offset(starts, number), pair)
-  best >= 0
-    and every other in 0..starts.size { rank(bytes, header_offset(starts, other), pair) <= best }
+  offset = header_offset(starts, number)
+  best = rank(bytes, offset, pair)
+  best >= 0 and every other in 0..starts.size {
+    rival = header_offset(starts, other)
+    rank(bytes, rival, pair) <= if offset < trial_offset <= rival { best - 1 } else { best }
+  }
 }
 
-pub fn Image.new(program: [u8], handlers: [u8]) -> Image fails LoadError {
-  claim succeeds == format.is_valid(program, handlers)
+pub fn Image.new(program: [u8], handlers: [u8], trial: [u8] = []) -> Image fails LoadError {
+  spec joined = handlers + trial
+
+  claim succeeds == format.is_valid(program, handlers, trial)
 
   // The code is just what the bytes spell, with nothing left over.
   claim if succeeds {
     (starts, size) = (result.handler_starts, extent(result.handler_starts, result.code.size, 0).1)
     program.size == 8 * size
       and (every at in 0..size { spells(program, 8 * at, result.code[at]) })
-      and handlers.size == 8 * (result.code.size - size + starts.size)
+      and joined.size == 8 * (result.code.size - size + starts.size)
       and every number in 0..starts.size {
         (start, end) = extent(starts, result.code.size, number + 1)
-        is_handler_at(handlers, header_offset(starts, number), result.code, start, end)
+        is_handler_at(joined, header_offset(starts, number), result.code, start, end)
       }
   }
 
@@ -184,7 +203,7 @@ pub fn Image.new(program: [u8], handlers: [u8]) -> Image fails LoadError {
   claim if succeeds {
     every pair: Pair {
       (result.table.select(pair) is none) == every number in 0..result.handler_starts.size {
-        rank(handlers, header_offset(result.handler_starts, number), pair) < 0
+        rank(joined, header_offset(result.handler_starts, number), pair) < 0
       }
     }
   }
@@ -194,7 +213,7 @@ pub fn Image.new(program: [u8], handlers: [u8]) -> Image fails LoadError {
     starts = result.handler_starts
     every pair: Pair {
       every number in 0..starts.size {
-        if suits_best(handlers, starts, number, pair) {
+        if suits_best(joined, handlers.size, starts, number, pair) {
           result.table.select(pair) == starts[number]
         }
       }
@@ -202,14 +221,15 @@ pub fn Image.new(program: [u8], handlers: [u8]) -> Image fails LoadError {
   }
 
   var code = decode_routine(program, :program, 0)
-  entries = decode_handlers(handlers, :handlers, edit code)
-
-  table = HandlerTable.new(entries)
+  shared_entries = decode_handlers(handlers, :handlers, edit code)
+  trial_entries = decode_handlers(trial, :trial, edit code)
+  handler_starts = shared_entries.values() + trial_entries.values()
+  table = HandlerTable.new(with_overrides(shared_entries, trial_entries))
   prove every pair: Pair {
-    if table.select(pair) is some(start) { entries.values().has(start) }
+    if table.select(pair) is some(start) { handler_starts.has(start) }
   }
 
-  Image { code, table, handler_starts: entries.values() }
+  Image { code, table, handler_starts }
 }
 
 pub fn Image.location(self, at: Size) -> Location {
@@ -339,7 +359,7 @@ fn decode_routine(bytes: [u8], section: Section, start: Size) -> List<Instructio
       refuse(section, offset, :bad_jump)
     }
 
-    if (section, instruction.opcode) is (:program, :resume) | (:handlers, :halt) {
+    if (section, instruction.opcode) is (:program, :resume) | (:handlers | :trial, :halt) {
       refuse(section, offset, :misplaced_ending)
     }
 

@@ -11,8 +11,8 @@ fn header(opcode: u8, left: u8, right: u8, count: u32) -> List<u8> {
 }
 
 // Says why the bytes are refused, and where.
-fn refusal(program: [u8], handlers: [u8]) -> (Section, Int, Problem)? {
-  _ = Image.new(program, handlers) catch e { return (e.section, e.offset, e.problem) }
+fn refusal(program: [u8], handlers: [u8], trial: [u8] = []) -> (Section, Int, Problem)? {
+  _ = Image.new(program, handlers, trial) catch e { return (e.section, e.offset, e.problem) }
   none
 }
 
@@ -67,4 +67,31 @@ test "code has to end in a way that suits it" {
   expect refusal(halt, header(0, 0, 0, 0)) == (:handlers, 8, :no_ending)
   expect refusal(resume, []) == (:program, 0, :misplaced_ending)
   expect refusal(halt, header(0, 0, 0, 1) + halt) == (:handlers, 8, :misplaced_ending)
+}
+
+test "a trial set is checked like a shared one, and its offsets count from its own start" {
+  good = header(0, 0, 0, 1) + resume
+  (bad, offset, problem) = each(
+    (header(1, 0, 0, 2) + resume, 16, Problem.truncated),
+    (header(1, 0, 0, 1) + [99, 0, 0, 0, 0, 0, 0, 0], 24, Problem.bad_instruction),
+    (header(8, 0, 0, 1) + resume, 16, Problem.bad_header),
+    (good, 16, Problem.duplicate_handler),
+    (header(1, 0, 0, 1) + jump(-1), 24, Problem.bad_jump),
+    (header(1, 0, 0, 1) + output, 32, Problem.no_ending),
+    (header(1, 0, 0, 1) + halt, 24, Problem.misplaced_ending),
+  )
+
+  expect refusal(halt, good, good + bad) == (:trial, offset, problem)
+  expect refusal(halt, good + bad, good) == (:handlers, offset, problem)
+}
+
+test "the program's error comes first, and then the shared set's" {
+  expect refusal(halt + output, [0], [0]) == (:program, 16, :no_ending)
+  expect refusal(halt, header(0, 0, 0, 1) + output, [0]) == (:handlers, 16, :no_ending)
+}
+
+test "a shared handler can't go on into the trial set" {
+  handler = header(0, 0, 0, 2) + output + resume
+  cut = each(1..handler.size)
+  expect refusal(halt, handler[..cut], handler[cut..]) == (:handlers, 0, :truncated)
 }

@@ -51,6 +51,20 @@ pub fn HandlerTable.new(entries: Map<Pattern, Size>) -> HandlerTable {
 // Returns where the pair's handler starts, if it has one.
 pub fn HandlerTable.select(self, pair: Pair) -> Size? { @starts[index_of(pair)] }
 
+// A trial entry takes the place of the shared one with the same pattern, and of no other. So a
+// trial wildcard never wins over a more specific shared entry.
+pub fn with_overrides(
+  take shared: Map<Pattern, Size>,
+  trial: Map<Pattern, Size>,
+) -> Map<Pattern, Size> {
+  claim every pattern: Pattern {
+    result.get(pattern) == (trial.get(pattern) else (old shared).get(pattern))
+  }
+
+  for pattern, start in trial { shared[pattern] = start }
+  shared
+}
+
 fn best_entry(entries: Map<Pattern, Size>, pair: Pair) -> Size? {
   // A handler is missing exactly when no entry matches.
   claim (result is none) == every pattern, _ in entries { not matches(pattern, pair) }

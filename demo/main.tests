@@ -61,3 +61,38 @@ test "the sum's saving depends on its prices" {
   prices.known_sites.push(addition)
   expect run.profile.price(prices) fails NeededCheck { site: addition }
 }
+
+const add_in_place = """
+  handler add 2 0
+  constant r3, 1
+  retag r2, r0, 1
+  get_field r4, r2, r15
+  get_field r5, r2, r3
+  raw_add r4, r4, r1
+  raw_below r6, r4, r1
+  raw_less r7, r1, r15
+  raw_add r5, r5, r6
+  raw_subtract r5, r5, r7
+  set_field r4, r2, r15
+  set_field r5, r2, r3
+  resume r0
+  """
+
+test "a trial handler that adds into the old box gives the same sum in fewer cycles" {
+  assembly = tagged.assemble(source)
+  trial = tagged.assemble(add_in_place).handlers
+  processor = Processor.load(assembly.program, assembly.handlers, trial)
+  ProfiledRun { report, profile } = processor.run_profiled([Word.small(70_000)])
+  expect report == processor.run([Word.small(70_000)])
+  expect report.cycles == 579_001 and report.results == [Word { tag: 2, payload: 0 }]
+  expect report.fields(report.results[0]) == [Word.small(-1_844_932_296), Word.small(0)]
+
+  expect not profile.rows.any(row => row.site.handler == 1)
+  expect profile.rows
+      .filter(row => row.site.handler == 3)
+      .map(row => (row.site.instruction, row.direct))
+    == [(2, 24_599), (3, 24_599), (9, 24_599), (10, 24_599)]
+
+  pricing = profile.price(Prices { handlers: handler_prices })
+  expect pricing.total_saving == 420_003 and pricing.software_cycles == 999_004
+}

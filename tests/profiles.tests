@@ -55,7 +55,7 @@ pub fn cut_short(max_cycles: Size) -> ProfiledFault {
   panic("the program halted")
 }
 
-fn shown(profile: Profile) -> List<Text> {
+pub fn shown(profile: Profile) -> List<Text> {
   profile.rows.map(row => {
     "{row.site}, {row.pair}: {row.direct} {row.dispatched} {row.cycles} {row.inclusive_cycles}"
   })
