@@ -80,9 +80,9 @@ fn observe(report: Report) -> Observed {
   }
 }
 
-pub data Trial { program: List<u8>, handlers: List<u8>, arguments: List<Word>, options: Options }
+pub data Sample { program: List<u8>, handlers: List<u8>, arguments: List<Word>, options: Options }
 
-pub fn any_trial(edit rng: Rng) -> Trial {
+pub fn any_sample(edit rng: Rng) -> Sample {
   // It begins with `new_record r3, r2` and `new_record r15, r2`, so that there are fields to use.
   program = eight_bytes([25, 3, 2, 0], 0)
     + eight_bytes([25, 15, 2, 0], 0)
@@ -97,7 +97,7 @@ pub fn any_trial(edit rng: Rng) -> Trial {
     max_words: 6 + rng.below(40),
   }
 
-  Trial { program, handlers, arguments, options }
+  Sample { program, handlers, arguments, options }
 }
 
 pub fn any_word(edit rng: Rng) -> Word {
@@ -109,8 +109,8 @@ fn observe_fault(fault: Fault) -> Observed {
 }
 
 // Runs a program with and without a profile, and on the model, and returns what they agreed on.
-pub fn compare(trial: Trial) -> Observed fails LoadError {
-  Trial { program, handlers, arguments, options } = trial
+pub fn compare(sample: Sample) -> Observed fails LoadError {
+  Sample { program, handlers, arguments, options } = sample
   processor = Processor.load(program, handlers)
   actual = observe(processor.run(arguments, options)) catch Fault(fault) { observe_fault(fault) }
   profiled = {
@@ -129,12 +129,12 @@ pub fn compare(trial: Trial) -> Observed fails LoadError {
 
 test "the package agrees with the model" (seed: u64) {
   var rng = random.new(seed)
-  _ = compare(any_trial(edit rng))
+  _ = compare(any_sample(edit rng))
 }
 
 test "each word opens what it does in the model, after a halt or a fault" (seed: u64, far: i32) {
   var rng = random.new(seed)
-  Trial { program, handlers, arguments, options } = any_trial(edit rng)
+  Sample { program, handlers, arguments, options } = any_sample(edit rng)
   report = Processor.load(program, handlers).run(arguments, options) catch Fault(fault) {
     fault.report
   }
@@ -152,20 +152,20 @@ test "each word opens what it does in the model, after a halt or a fault" (seed:
 }
 
 test "damaged bytes are refused, or else run as the model does" (seed: u64, byte: u8) {
-  var rng = random.new(seed), trial = any_trial(edit rng)
+  var rng = random.new(seed), sample = any_sample(edit rng)
   for _ in 0..=rng.below(3) {
-    edit bytes = if rng.below(2) == 0 { trial.program } else { trial.handlers }
+    edit bytes = if rng.below(2) == 0 { sample.program } else { sample.handlers }
     if not bytes.is_empty() { bytes[rng.below(bytes.size)] = byte }
   }
 
-  _ = compare(trial) catch _ { return }
+  _ = compare(sample) catch _ { return }
 }
 
 test "the generated programs reach every ending, and both paths of every operation" {
   set_time_limit(120s)
 
   var rng = random.new(1)
-  runs = List.filled_by(500, _ => compare(any_trial(edit rng)))
+  runs = List.filled_by(500, _ => compare(any_sample(edit rng)))
   expect runs.count(run => run.fault is none) >= 100
   expect runs.any(run => run.fault is some(:missing_handler(_)) and run.backtrace.size > 2)
   expect runs.any(run => run.fault is some(:aborted(_)))

@@ -5,7 +5,7 @@ import ../core/image { Image }
 import ../core/instruction { Opcode }
 import ../engine/code { Code }
 import ../engine/cursor { Kind }
-import ./agreement { Trial, any_word, compare, pick }
+import ./agreement { Sample, any_word, compare, pick }
 
 fn program_for(kind: Kind) -> Text {
   // The handlers show their operands, and don't answer as the instruction itself could.
@@ -94,7 +94,7 @@ test "each kind is chosen for its steps, and runs them as the model does" {
     for _ in 0..10 {
       arguments =
         List.filled_by(16, n => if n == 12 { Word.small(0) } else { any_operand(edit rng) })
-      _ = compare(Trial { program, handlers, arguments, options: Options {} })
+      _ = compare(Sample { program, handlers, arguments, options: Options {} })
     }
   }
 }

@@ -2,7 +2,7 @@
 // what the engine rewrites: constants, copies, chains of results, and comparisons before jumps.
 import random { Rng }
 import tagged { Options }
-import ./agreement { Trial, any_word, compare, pick }
+import ./agreement { Sample, any_word, compare, pick }
 
 const raw: List<Text> = """
     raw_add raw_subtract raw_multiply raw_multiply_high raw_and raw_or raw_xor raw_shift_left
@@ -42,7 +42,7 @@ fn any_statements(edit rng: Rng, count: Int, sorts: Int) -> Text {
   source + "at_{count}:\n"
 }
 
-fn any_loop(edit rng: Rng, preamble: Str) -> Trial {
+fn any_loop(edit rng: Rng, preamble: Str) -> Sample {
   var source = "{preamble}{any_statements(edit rng, 1 + rng.below(40), 13)}jump at_0\n"
   for operation in checked {
     for tags in ["0 0", "2 *", "* *"] {
@@ -55,7 +55,7 @@ fn any_loop(edit rng: Rng, preamble: Str) -> Trial {
   tagged.Assembly { program, handlers } = tagged.assemble(source)
   arguments = List.filled_by(rng.below(17), _ => any_word(edit rng))
   options = Options { dispatch_cycles: u16(rng.below(4)), max_cycles: rng.below(1500) }
-  Trial { program, handlers, arguments, options }
+  Sample { program, handlers, arguments, options }
 }
 
 test "loops run as the model does, up to any cycle" (seed: u64) {

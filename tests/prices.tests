@@ -1,7 +1,7 @@
 // Prices worked examples and generated runs.
 import random { Rng }
 import tagged { CheckPrices, NeededCheck, Prices, Pricing, Profile, ProfiledFault, ProfiledRun }
-import ./agreement { any_trial }
+import ./agreement { any_sample }
 import ./profiles { cut_short, in_handler, in_program, load, ones, overflowing, wrapping }
 
 fn overflow_profile() -> Profile { load(wrapping).run_profiled(overflowing).profile }
@@ -94,13 +94,13 @@ fn any_checks(edit rng: Rng) -> [u8; 8] {
 
 // A generated run, whether it halts or faults, and its dispatch cost.
 fn any_run(edit rng: Rng) -> (ProfiledRun, Int) {
-  trial = any_trial(edit rng)
-  processor = tagged.Processor.load(trial.program, trial.handlers)
-  run = processor.run_profiled(trial.arguments, trial.options) catch ProfiledFault(stopped) {
+  sample = any_sample(edit rng)
+  processor = tagged.Processor.load(sample.program, sample.handlers)
+  run = processor.run_profiled(sample.arguments, sample.options) catch ProfiledFault(stopped) {
     ProfiledRun { report: stopped.fault.report, profile: stopped.profile }
   }
 
-  (run, trial.options.dispatch_cycles)
+  (run, sample.options.dispatch_cycles)
 }
 
 test "with no prices given, the total is the flat estimate" (seed: u64) {
