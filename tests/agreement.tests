@@ -80,7 +80,13 @@ fn observe(report: Report) -> Observed {
   }
 }
 
-pub data Sample { program: List<u8>, handlers: List<u8>, arguments: List<Word>, options: Options }
+pub data Sample {
+  program: List<u8>,
+  handlers: List<u8>,
+  trial: List<u8> = [],
+  arguments: List<Word>,
+  options: Options,
+}
 
 pub fn any_sample(edit rng: Rng) -> Sample {
   // It begins with `new_record r3, r2` and `new_record r15, r2`, so that there are fields to use.
@@ -110,8 +116,8 @@ fn observe_fault(fault: Fault) -> Observed {
 
 // Runs a program with and without a profile, and on the model, and returns what they agreed on.
 pub fn compare(sample: Sample) -> Observed fails LoadError {
-  Sample { program, handlers, arguments, options } = sample
-  processor = Processor.load(program, handlers)
+  Sample { program, handlers, trial, arguments, options } = sample
+  processor = Processor.load(program, handlers, trial)
   actual = observe(processor.run(arguments, options)) catch Fault(fault) { observe_fault(fault) }
   profiled = {
     run = processor.run_profiled(arguments, options)
@@ -120,7 +126,7 @@ pub fn compare(sample: Sample) -> Observed fails LoadError {
     Observed { ..observe_fault(stopped.fault), rows: stopped.profile.rows }
   }
 
-  expected = model.run(program, handlers, arguments, options)
+  expected = model.run(program, handlers, trial, arguments, options)
   expect actual == Observed { ..expected, rows: [] }
   expect profiled == expected
   expect actual.cycles == actual.unchecked_cycles + actual.costs.sum(cost => cost.cycles)
@@ -132,14 +138,29 @@ test "the package agrees with the model" (seed: u64) {
   _ = compare(any_sample(edit rng))
 }
 
+test "so it does with a trial set, whether or not there's a shared one" (seed: u64) {
+  var rng = random.new(seed), sample = any_sample(edit rng)
+  sample.trial = any_handlers(edit rng)
+  _ = compare(sample)
+  _ = compare(Sample { ..sample, handlers: [] })
+}
+
+test "handlers take the same cycles in the trial set as in the shared one" (seed: u64) {
+  var rng = random.new(seed)
+  sample = any_sample(edit rng)
+  as_shared = compare(sample)
+  expect compare(Sample { ..sample, handlers: [], trial: sample.handlers }) == as_shared
+  expect compare(Sample { ..sample, trial: sample.handlers }).costs == as_shared.costs
+}
+
 test "each word opens what it does in the model, after a halt or a fault" (seed: u64, far: i32) {
   var rng = random.new(seed)
-  Sample { program, handlers, arguments, options } = any_sample(edit rng)
-  report = Processor.load(program, handlers).run(arguments, options) catch Fault(fault) {
+  Sample { program, handlers, trial, arguments, options } = any_sample(edit rng)
+  report = Processor.load(program, handlers, trial).run(arguments, options) catch Fault(fault) {
     fault.report
   }
 
-  expected = model.run(program, handlers, arguments, options)
+  expected = model.run(program, handlers, trial, arguments, options)
   for tag in 0..16 {
     for number in -1..=expected.records.size {
       word = Word { tag: u8(tag), payload: i32(number) }
@@ -159,6 +180,26 @@ test "damaged bytes are refused, or else run as the model does" (seed: u64, byte
   }
 
   _ = compare(sample) catch _ { return }
+}
+
+test "a damaged trial set is refused just as a shared one is, or else runs" (seed: u64, byte: u8) {
+  var rng = random.new(seed), sample = any_sample(edit rng)
+  sample.trial = any_handlers(edit rng)
+  for _ in 0..=rng.below(3) {
+    if not sample.trial.is_empty() { sample.trial[rng.below(sample.trial.size)] = byte }
+  }
+
+  _ = Processor.load(sample.program, sample.trial) catch error {
+    expect compare(sample) fails LoadError {
+      section: :trial,
+      offset: error.offset,
+      problem: error.problem,
+    }
+
+    return
+  }
+
+  _ = compare(sample)
 }
 
 test "the generated programs reach every ending, and both paths of every operation" {

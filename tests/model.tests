@@ -29,8 +29,19 @@ pub fn Observed.fields(self, word: Word) -> List<Word>? {
 }
 
 // The bytes have to be ones that load.
-pub fn run(program: [u8], handlers: [u8], arguments: [Word], options: Options) -> Observed {
-  var model = Model { handlers: split_handlers(handlers), options, seen: Observed {} }
+pub fn run(
+  program: [u8],
+  handlers: [u8],
+  trial: [u8],
+  arguments: [Word],
+  options: Options,
+) -> Observed {
+  var model = Model {
+    handlers: split_handlers(handlers) + split_handlers(trial),
+    options,
+    seen: Observed {},
+  }
+
   _ = model.call(program, none, arguments) catch cause {
     model.seen.fault = cause
     small(0)
@@ -104,9 +115,10 @@ fn Model.checked(edit self, opcode: u8, left: Word, right: Word, target: Word) -
     return answer
   }
 
+  // The trial handlers come last, and override shared ones for the same entry.
   number = [(left.tag, right.tag), (left.tag, 255), (255, right.tag), (255, 255)]
       .filter_map(
-        tags => @handlers.find_where(it => it.opcode == opcode and (it.left, it.right) == tags)
+        tags => @handlers.find_last_where(it => it.opcode == opcode and (it.left, it.right) == tags)
       )
       .first()
     else fail Cause.missing_handler(pair)
