@@ -80,9 +80,9 @@ fn cycles_of(processor: Processor, arguments: [Word], options: Options) -> Int f
   }
 }
 
-fn time(name: Str, source: Str, count: i32) {
+fn time(name: Str, source: Str, count: i32, trial: Str = "") {
   assembly = tagged.assemble(source)
-  processor = Processor.load(assembly.program, assembly.handlers)
+  processor = Processor.load(assembly.program, assembly.handlers, tagged.assemble(trial).handlers)
   options = Options { dispatch_cycles: 0 }  // So that each cycle is one instruction.
 
   start = Clock.monotonic()
@@ -159,6 +159,12 @@ fn main() {
   time("fields", fields, 100_000_000)
   time("dispatch among 1 handler", dispatches, 50_000_000)
   time("dispatch among 1,921 handlers", dispatches + other_handlers(), 50_000_000)
+  time(
+    "dispatch among 1,921 in each set",
+    dispatches + other_handlers(),
+    50_000_000,
+    trial: other_handlers() + "\nhandler add * *\nresume r1",
+  )
   time("wide sum", wide_sum, 10_000_000)
   time("uneven records", uneven_records, 10_000_000)
   time("deepest nesting", endless_nesting, 1)

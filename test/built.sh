@@ -17,4 +17,5 @@ sed -E 's/loads in [^,]*, and //; s/ (in|at) [0-9.]+ ns//' "$folder/printed" | d
 # A search through 1,921 handlers would take some hundred times as long. A busy machine needs slack.
 sed -nE 's/^dispatch among .* at ([0-9.]+) ns.*/\1/p' "$folder/printed" | awk '
   { ns[NR] = $1 }
-  END { if (NR != 2 || ns[2] > 10 * ns[1]) { print "dispatch took", ns[1], "and", ns[2]; exit 1 } }'
+  $1 > 10 * ns[1] { is_slow = 1 }
+  END { if (NR != 3 || is_slow) { print "dispatch took", ns[1], ns[2], "and", ns[3]; exit 1 } }'

@@ -12,6 +12,7 @@ arithmetic: 1,000,000,002 instructions, halted
 fields: 500,000,004 instructions, halted
 dispatch among 1 handler: 200,000,003 instructions, halted
 dispatch among 1,921 handlers: 200,000,003 instructions, halted
+dispatch among 1,921 in each set: 200,000,003 instructions, halted
 wide sum: 179,996,803 instructions, halted
 uneven records: 50,000,003 instructions, halted
 deepest nesting: 1,048,576 instructions, handlers would nest deeper than max_depth
