@@ -9,9 +9,12 @@
 //   bytes 4-7    the number of instructions, lowest byte first
 //
 // The handlers come in two sets of that form, the shared set and the trial set.
+
+part sets
+
 import ./format { are_handlers, is_code, is_entry, is_instruction }
 import ./instruction { Instruction, Operation, decode, instruction_size, spells }
-import ./table { HandlerTable, Pair, Pattern, with_overrides }
+import ./table { HandlerTable, Pair, Pattern, best_entry, with_overrides }
 import ./word { Tag }
 
 must not panic
@@ -220,13 +223,57 @@ pub fn Image.new(program: [u8], handlers: [u8], trial: [u8] = []) -> Image fails
     }
   }
 
+  // And a pair never has any other handler.
+  claim if succeeds {
+    starts = result.handler_starts
+    every pair: Pair {
+      if result.table.select(pair) is some(start) {
+        any number in 0..starts.size {
+          starts[number] == start and suits_best(joined, handlers.size, starts, number, pair)
+        }
+      }
+    }
+  }
+
+  // So an exact entry never loses to a wildcard, whichever set each is in.
+  claim if succeeds {
+    starts = result.handler_starts
+    every pair: Pair {
+      every exact in 0..starts.size {
+        if rank(joined, header_offset(starts, exact), pair) == 3 {
+          any number in 0..starts.size {
+            result.table.select(pair) == starts[number]
+              and rank(joined, header_offset(starts, number), pair) == 3
+          }
+        }
+      }
+    }
+  }
+
   var code = decode_routine(program, :program, 0)
+  spec first = code.size
   shared_entries = decode_handlers(handlers, :handlers, edit code)
+  spec middle = code
   trial_entries = decode_handlers(trial, :trial, edit code)
   handler_starts = shared_entries.values() + trial_entries.values()
-  table = HandlerTable.new(with_overrides(shared_entries, trial_entries))
+  proof sets_join(
+    handlers,
+    trial,
+    shared_entries.entry_list(),
+    trial_entries.entry_list(),
+    first,
+    middle,
+    code,
+  )
+  prove handler_starts == starts_of(shared_entries.entry_list() + trial_entries.entry_list())
+
+  spec all_shared = shared_entries
+  entries = with_overrides(shared_entries, trial_entries)
+  table = HandlerTable.new(entries)
   prove every pair: Pair {
-    if table.select(pair) is some(start) { handler_starts.has(start) }
+    is_choice(joined, handlers.size, handler_starts, pair, table.select(pair))
+  } by {
+    follows_the_headers(joined, handlers.size, all_shared, trial_entries, entries, pair)
   }
 
   Image { code, table, handler_starts }
@@ -266,7 +313,7 @@ fn decode_handlers(
   claim if succeeds {
     code.size >= first
       and code[..first] == old code
-      and is_set(bytes, code, result, first, code.size)
+      and is_set(bytes, code, result.entry_list(), first, code.size)
   }
 
   var entries = Map<Pattern, Size>(), offset: Size = 0
@@ -308,23 +355,28 @@ fn decode_handlers(
   entries
 }
 
+type Entry = MapEntry<Pattern, Size>
+
+spec fn starts_of(entries: [Entry]) -> [Size] { entries.map(entry => entry.value) }
+
 // Whether the bytes are just these entries' handlers, which fill the code from first to last.
-spec fn is_set(
-  bytes: [u8],
-  code: [Instruction],
-  entries: Map<Pattern, Size>,
-  first: Int,
-  last: Int,
-) -> Bool {
-  starts = entries.entry_list().map(entry => entry.value)
+spec fn is_set(bytes: [u8], code: [Instruction], entries: [Entry], first: Int, last: Int) -> Bool {
+  starts = starts_of(entries)
   extent(starts, last, 0).1 == first
+    and first <= last
     and bytes.size == 8 * (last - first + starts.size)
-    and every number, entry in entries.entry_list() {
+    and are_named(bytes, entries)
+    and every number in 0..starts.size {
       (start, end) = extent(starts, last, number + 1)
       is_routine(code, start, end, false)
         and is_handler_at(bytes, header_offset(starts, number), code, start, end)
-        and names(bytes, header_offset(starts, number), entry.key)
     }
+}
+
+spec fn are_named(bytes: [u8], entries: [Entry]) -> Bool {
+  every number, entry in entries {
+    names(bytes, header_offset(starts_of(entries), number), entry.key)
+  }
 }
 
 // Decodes the program or one handler, which is all of the bytes from start on.

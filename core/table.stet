@@ -65,7 +65,7 @@ pub fn with_overrides(
   shared
 }
 
-fn best_entry(entries: Map<Pattern, Size>, pair: Pair) -> Size? {
+pub fn best_entry(entries: Map<Pattern, Size>, pair: Pair) -> Size? {
   // A handler is missing exactly when no entry matches.
   claim (result is none) == every pattern, _ in entries { not matches(pattern, pair) }
 

@@ -1,0 +1,201 @@
+// Shows that the shared set and the trial set, which are decoded apart, make the code and the table
+// that their joined bytes call for. None of this runs.
+
+part of image
+
+// A handler is still there when its bytes are put among others, and the code grows.
+proof fn is_still_there(
+  bytes: [u8],
+  offset: Int,
+  code: [Instruction],
+  start: Int,
+  end: Int,
+  joined: [u8],
+  shift: Int,
+  longer: [Instruction],
+) {
+  require is_handler_at(bytes, offset, code, start, end) and is_routine(code, start, end, false)
+  require 0 <= shift <= joined.size - bytes.size and joined[shift..shift + bytes.size] == bytes
+  require code.size <= longer.size and longer[..code.size] == code
+
+  claim is_handler_at(joined, shift + offset, longer, start, end)
+    and is_routine(longer, start, end, false)
+
+  prove joined[shift + offset + 4..shift + offset + 8] == bytes[offset + 4..offset + 8]
+  prove every at in start..end {
+    spells(joined, shift + offset + 8 * (1 + at - start), longer[at])
+  } by {
+    spec here = offset + 8 * (1 + at - start)
+    prove joined[shift + here + 4..shift + here + 8] == bytes[here + 4..here + 8]
+  }
+}
+
+// Two sets that were decoded in turn give the code that their joined bytes spell.
+proof fn sets_join(
+  handlers: [u8],
+  trial: [u8],
+  shared_entries: [Entry],
+  trial_entries: [Entry],
+  first: Int,
+  middle: [Instruction],
+  code: [Instruction],
+) {
+  require is_set(handlers, middle, shared_entries, first, middle.size)
+  require is_set(trial, code, trial_entries, middle.size, code.size)
+  require code[..middle.size] == middle
+
+  spec (joined, entries, count) =
+    (handlers + trial, shared_entries + trial_entries, shared_entries.size)
+  spec starts = starts_of(entries)
+
+  claim is_set(joined, code, entries, first, code.size)
+  claim every number in 0..starts.size {
+    (header_offset(starts, number) < handlers.size) == (number < count)
+  }
+
+  (shared_starts, trial_starts) = (starts_of(shared_entries), starts_of(trial_entries))
+  prove starts == shared_starts + trial_starts
+  prove every number in 0..count {
+    (start, end) = extent(starts, code.size, number + 1)
+    header_offset(starts, number) == header_offset(shared_starts, number)
+      and is_routine(code, start, end, false)
+      and is_handler_at(joined, header_offset(starts, number), code, start, end)
+  } by {
+    spec (from, to) = extent(shared_starts, middle.size, number + 1)
+    is_still_there(
+      handlers,
+      header_offset(shared_starts, number),
+      middle,
+      from,
+      to,
+      joined,
+      0,
+      code,
+    )
+  }
+
+  prove every number in count..starts.size {
+    (start, end) = extent(starts, code.size, number + 1)
+    header_offset(starts, number) == handlers.size + header_offset(trial_starts, number - count)
+      and is_routine(code, start, end, false)
+      and is_handler_at(joined, header_offset(starts, number), code, start, end)
+  } by {
+    spec (from, to) = extent(trial_starts, code.size, number - count + 1)
+    is_still_there(
+      trial,
+      header_offset(trial_starts, number - count),
+      code,
+      from,
+      to,
+      joined,
+      handlers.size,
+      code,
+    )
+  }
+}
+
+// The entries that are left after overriding give a pair the handler that the headers call for.
+proof fn follows_the_headers(
+  joined: [u8],
+  trial_offset: Int,
+  shared_entries: Map<Pattern, Size>,
+  trial_entries: Map<Pattern, Size>,
+  left_over: Map<Pattern, Size>,
+  pair: Pair,
+) {
+  spec entries = shared_entries.entry_list() + trial_entries.entry_list()
+  spec starts = starts_of(entries)
+
+  require are_named(joined, entries)
+  require every number in 0..starts.size {
+    (header_offset(starts, number) < trial_offset) == (number < shared_entries.size)
+  }
+
+  require every pattern: Pattern {
+    left_over.get(pattern) == (trial_entries.get(pattern) else shared_entries.get(pattern))
+  }
+
+  claim is_choice(joined, trial_offset, starts, pair, best_entry(left_over, pair))
+
+  // Each of the four entries that could serve the pair is the last header that names it.
+  Pair { operation, left, right } = pair
+  is_the_last(shared_entries, trial_entries, Pattern { operation, left, right })
+  is_the_last(shared_entries, trial_entries, Pattern { operation, left, right: none })
+  is_the_last(shared_entries, trial_entries, Pattern { operation, left: none, right })
+  is_the_last(shared_entries, trial_entries, Pattern { operation, left: none, right: none })
+}
+
+// The entry that is left for a pattern is the trial one if there is one, and else the shared one.
+proof fn is_the_last(
+  shared_entries: Map<Pattern, Size>,
+  trial_entries: Map<Pattern, Size>,
+  pattern: Pattern,
+) {
+  spec entries = shared_entries.entry_list() + trial_entries.entry_list()
+  spec count = shared_entries.size
+  spec found = if trial_entries.position(pattern) is some(at) {
+    count + at
+  } else {
+    shared_entries.position(pattern) else -1
+  }
+
+  claim if (trial_entries.get(pattern) else shared_entries.get(pattern)) is some(start) {
+    0 <= found < entries.size
+      and entries[found].key == pattern
+      and starts_of(entries)[found] == start
+  } else {
+    found == -1
+  }
+
+  claim every number, entry in entries {
+    if entry.key == pattern { number == found or number < count <= found }
+  }
+}
+
+// What Image.new claims of one pair's handler.
+spec fn is_choice(
+  joined: [u8],
+  trial_offset: Int,
+  starts: [Size],
+  pair: Pair,
+  chosen: Size?,
+) -> Bool {
+  (if chosen is some(start) {
+    any number in 0..starts.size {
+      starts[number] == start and suits_best(joined, trial_offset, starts, number, pair)
+    }
+  })
+    and (chosen is none)
+      == (every number in 0..starts.size { rank(joined, header_offset(starts, number), pair) < 0 })
+    and every number in 0..starts.size {
+      if suits_best(joined, trial_offset, starts, number, pair) { chosen == starts[number] }
+    }
+}
+
+// A trial set moves no shared handler, and a pair either keeps what it had or gets a trial handler.
+pub proof fn a_trial_leaves_the_rest_alone(program: [u8], handlers: [u8], trial: [u8], pair: Pair) {
+  claim if Image.new(program, handlers, trial) returns after
+      and Image.new(program, handlers, []) returns before {
+    after.code.starts_with(before.code)
+      and after.handler_starts.starts_with(before.handler_starts)
+      and (after.table.select(pair) == before.table.select(pair)
+        or after.table.select(pair) is some(start) and start >= before.code.size)
+  }
+
+  if Image.new(program, handlers, trial) returns after
+      and Image.new(program, handlers, []) returns before {
+    (starts, count) = (after.handler_starts, before.handler_starts.size)
+    prove starts.starts_with(before.handler_starts)
+    prove every number in count..starts.size { starts[number] >= before.code.size }
+    prove every number in 0..count {
+      rank(handlers + trial, header_offset(starts, number), pair)
+        == rank(handlers + [], header_offset(before.handler_starts, number), pair)
+    }
+
+    prove every number in 0..count {
+      if suits_best(handlers + trial, handlers.size, starts, number, pair) {
+        suits_best(handlers + [], handlers.size, before.handler_starts, number, pair)
+      }
+    }
+  }
+}
