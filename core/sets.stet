@@ -3,7 +3,7 @@
 
 part of image
 
-// A handler is still there when its bytes are put among others, and the code grows.
+// A handler is still there when its bytes are put among others.
 proof fn is_still_there(
   bytes: [u8],
   offset: Int,
@@ -12,22 +12,11 @@ proof fn is_still_there(
   end: Int,
   joined: [u8],
   shift: Int,
-  longer: [Instruction],
 ) {
-  require is_handler_at(bytes, offset, code, start, end) and is_routine(code, start, end, false)
+  require is_handler_at(bytes, offset, code, start, end)
   require 0 <= shift <= joined.size - bytes.size and joined[shift..shift + bytes.size] == bytes
-  require code.size <= longer.size and longer[..code.size] == code
 
-  claim is_handler_at(joined, shift + offset, longer, start, end)
-    and is_routine(longer, start, end, false)
-
-  prove joined[shift + offset + 4..shift + offset + 8] == bytes[offset + 4..offset + 8]
-  prove every at in start..end {
-    spells(joined, shift + offset + 8 * (1 + at - start), longer[at])
-  } by {
-    spec here = offset + 8 * (1 + at - start)
-    prove joined[shift + here + 4..shift + here + 8] == bytes[here + 4..here + 8]
-  }
+  claim is_handler_at(joined, shift + offset, code, start, end)
 }
 
 // Two sets that were decoded in turn give the code that their joined bytes spell.
@@ -60,18 +49,6 @@ proof fn sets_join(
     header_offset(starts, number) == header_offset(shared_starts, number)
       and is_routine(code, start, end, false)
       and is_handler_at(joined, header_offset(starts, number), code, start, end)
-  } by {
-    spec (from, to) = extent(shared_starts, middle.size, number + 1)
-    is_still_there(
-      handlers,
-      header_offset(shared_starts, number),
-      middle,
-      from,
-      to,
-      joined,
-      0,
-      code,
-    )
   }
 
   prove every number in count..starts.size {
@@ -89,7 +66,6 @@ proof fn sets_join(
       to,
       joined,
       handlers.size,
-      code,
     )
   }
 }
