@@ -31,7 +31,7 @@ demo/ is a fuller example, whose handlers promote an overflowing sum to 64 bits,
 | Call | What it does |
 |-|-|
 | `assemble(source)` | Turns text into program and handler bytes, or fails with a `SyntaxError`. |
-| `Processor.load(program, handlers)` | Checks the bytes, or fails with a `LoadError`. |
+| `Processor.load(program, handlers, trial)` | Checks the bytes, or fails with a `LoadError`. Leaving out the trial set is the same as giving an empty one. |
 | `processor.run(arguments, options)` | Runs with up to 16 arguments in r0, r1 and so on. It returns a `Report`, or fails with a `Fault`, which has the cause, a backtrace and the report so far. A 17th argument panics. |
 | `report.results`, `report.fields(word)` | The words that were output, and the fields of the record that a word's payload names. A small integer gives none, and so does a word that names no record. Any tag from 1 to 15 will do, so a record that a handler has retagged still opens. |
 | `report.cycles`, `report.costs` | The total, and a `Cost` for each operation and tag pair that ran. |
@@ -104,6 +104,61 @@ A row saves (direct + dispatched) × its check's price + dispatched × (`slow_pa
 
 A site that dispatched needed its check. If any known site did, for any pair, `price` fails with the first such `site` in the order of the rows.
 
+## Trying a handler
+To see what another handler would do, leave the shared set as it is, and load a trial set with it. That has the same form, so assemble it from a text that has only handlers.
+
+```stet
+import local/tagged { Processor, Word }
+
+const source = """
+    add r2, r0, r1
+    output r2
+    halt
+  handler add 0 0
+    retag r0, r0, 2
+    add r0, r0, r1
+    resume r0
+  handler add 2 *
+    raw_add r0, r0, r1
+    retag r0, r0, 2
+    resume r0
+  """
+
+const trial_source = """
+  handler add 2 *
+    add r0, r1, r1
+    resume r0
+  """
+
+fn main() {
+  assembly = tagged.assemble(source)
+  trial = tagged.assemble(trial_source).handlers
+  arguments = [Word.small(2_147_483_647), Word.small(1)]
+  before = Processor.load(assembly.program, assembly.handlers).run(arguments)
+  after = Processor.load(assembly.program, assembly.handlers, trial).run_profiled(arguments)
+  Console.print("{before.cycles} cycles, and {after.report.cycles} with the trial")
+
+  lines = tagged.source_lines("{source}\n{trial_source}")
+  for row in after.profile.rows {
+    line = lines.line_of(row.site) else panic("a row's site is an instruction")
+    Console.print("line {line}, {row.site}: {row.pair}")
+  }
+}
+```
+
+```text
+15 cycles, and 14 with the trial
+line 1, instruction 0 of the program: add 0 0
+line 6, instruction 1 of handler 0: add 2 0
+line 13, instruction 0 of handler 2: add 0 0
+```
+
+A trial handler overrides the shared one for the same entry, wherever the check is made, and takes the same cycles to reach. It may also be for an entry that the shared set lacks. The table then prefers entries in its usual order, whichever set they're from. So a trial `add 2 3` takes that pair from a shared `add 2 *`, but a trial `add * *` doesn't. To replace a shared handler, give yours the same tags and wildcards.
+
+Shared handlers keep their numbers, even if they're overridden, and trial handlers are numbered on from the last shared one. Backtraces, rows and known sites all use those numbers, so the lines of the two texts, joined with the trial text last, fit every place.
+
+Both sets are checked in full, and two handlers for the same entry within one set are refused. A `LoadError`'s `section` is `:program`, `:handlers` for the shared set, or `:trial`, and its `offset` counts from the start of that one. If several are wrong, it's for the first in that order.
+
 ## The machine
 A word has a tag from 0 to 15, and a signed 32-bit payload. Tag 0 is a small integer, tag 1 is a record whose payload is its number, and the rest are yours. There are 16 registers, which start as the small integer 0.
 
@@ -162,7 +217,9 @@ These laws are proved of the model (proved.stet), and so hold in every run:
 - Each cycle is charged to the pair of the innermost checked instruction, or else to the program. It's included once for each pair that's in progress, and each check is counted as direct or dispatched. An instruction that faults changes nothing and takes no cycle.
 
 Of the calls themselves:
-- `load` ends and doesn't panic, whatever the bytes. It accepts exactly those that are valid (core/format.stet), and the code is then just what they spell. A pair then has the handler whose header suits it best, and has none exactly when no header matches.
+- `load` ends and doesn't panic, whatever the bytes. It accepts exactly those that are valid (core/format.stet), with each set judged by itself. The code is then just what they spell, with the trial handlers after all the shared ones.
+- A pair has the handler whose header suits it best, which is the trial one if both sets have that entry. It has none exactly when no header matches, and an exact entry never loses to a wildcard in either set.
+- A trial set changes no shared handler's code or number, and each pair either keeps what it had or gets a trial handler. A dispatch takes the same cycles, whichever set its handler is in.
 - `run` and `run_profiled` end and don't panic, given at most 16 arguments. They keep to `max_cycles`, whether they halt or fault.
 - In every `Report`, the costs and the unchecked cycles add up to the total.
 - `report.fields` gives none for every small integer. For any other word, it gives just the fields that the program could last have read from the record with that number, and none exactly when it made no such record. That holds of a fault's report too.
@@ -173,14 +230,14 @@ Of the calls themselves:
 The proofs say nothing about time, or about the host running out of memory. A run with no `max_cycles` is only known to end within 2^63 cycles. `price` would panic if a saving didn't fit in an Int, which takes a run of over 10^14 checks.
 
 ## What's only tested
-- **That the model is the machine that this page describes,** beyond those laws. That includes the opcodes' numbers, what the raw instructions, `constant`, `move`, `tag_of`, `retag` and the jumps do, and when an instruction faults for its operands. Generated and damaged programs, and one for each kind of op, are run on the engine and on a separate version that was written from this page (tests/), and have to agree on all that they report.
+- **That the model is the machine that this page describes,** beyond those laws. That includes the opcodes' numbers, what the raw instructions, `constant`, `move`, `tag_of`, `retag` and the jumps do, and when an instruction faults for its operands. Generated and damaged programs, with and without trial sets, and one for each kind of op, are run on the engine and on a separate version that was written from this page (tests/), and have to agree on all that they report.
 - **Which site a check is counted at,** how a pair's figures are split among its rows, and a row's inclusive cycles. Each of those comparisons also has a profiled run, whose rows have to be the separate version's.
-- That choosing a handler takes constant time. test/built.sh compares a dispatch among 1,921 handlers with one among 1.
+- That choosing a handler takes constant time. test/built.sh compares a dispatch among 1,921 handlers, and among that many in each set, with one among 1.
 - That a 17th argument panics.
-- Which problem and offset `load` reports, when it refuses some bytes.
+- Which section, problem and offset `load` reports, when it refuses some bytes.
 - What `assemble` makes of a text, which line an instruction has, `cycles_saved`, the default prices, and the wording of messages.
 - That an optimized build gives the same reports. test/optimized.sh repeats the comparisons above on one, and test/built.sh runs both benchmarks, which go up to the default limits. test/profiled.sh profiles their long runs, and prices a million rows.
-- That this page's example of a priced profile prints what it says (test/readme.sh).
+- That this page's examples of a priced profile and a trial handler print what they say (test/readme.sh).
 
 ## Speed
 bench/suite is a scripting engine's benchmark suite, with 40 handlers. These are its median times on one core of a shared machine. It peaks at 80 MB, which is the fields of its ten million boxes.
@@ -195,7 +252,7 @@ bench/suite is a scripting engine's benchmark suite, with 40 handlers. These are
 | A mixed loop | 309 | 1.65 s | 0.69 s |
 | A million short runs | 282 | 7.91 s | 0.81 s |
 
-bench/main.stet times other cases. The shortest run takes 0.14 µs, and a dispatch takes as long among 1,921 handlers as with one. Filling the default memory with boxes takes under 2 seconds and 360 MB.
+bench/main.stet times other cases. The shortest run takes 0.14 µs, and a dispatch takes as long among 1,921 handlers as with one, even with as many again in a trial set. Filling the default memory with boxes takes under 2 seconds and 360 MB.
 
 The engine has its costs. Loading takes 40 µs, and 0.1 to 0.2 µs more for each instruction, or some 0.6 µs in code that's dense with jumps and copies. It needs about 200 bytes an instruction, and has no limit of its own, so limit the size of bytes that you don't trust. Once `max_cycles` falls within the straight code ahead, a run steps at about 4 ns an instruction.
 

@@ -1,18 +1,20 @@
 #!/bin/sh
-# Runs README.md's example of a profile being priced, which has to print the text below it.
+# Runs README.md's examples of a priced profile and a trial handler, which have to print the text
+# below them.
 set -e
 cd "$(dirname "$0")/.."
 mkdir -p tmp
 folder=$(mktemp -d tmp/readme_XXXXXX)
 trap 'rm -r "$folder"' EXIT
 
-# Prints the section's block of this kind.
+# Prints a section's block of this kind.
 block() {
-  sed -n '/^## Profiles and prices/,/^## The machine/p' README.md |
-    sed -n "/^\`\`\`$1\$/,/^\`\`\`\$/p" | sed '1d;$d'
+  sed -n "/^## $1/,/^## /p" README.md | sed -n "/^\`\`\`$2\$/,/^\`\`\`\$/p" | sed '1d;$d'
 }
 
-# Inside its own folder, the package has no scope.
-block stet | sed 's|^import local/tagged|import tagged|' > "$folder/main.stet"
-stet run "$folder/main.stet" > "$folder/printed"
-block text | diff - "$folder/printed"
+for section in "Profiles and prices" "Trying a handler"; do
+  # Inside its own folder, the package has no scope.
+  block "$section" stet | sed 's|^import local/tagged|import tagged|' > "$folder/main.stet"
+  stet run "$folder/main.stet" > "$folder/printed"
+  block "$section" text | diff - "$folder/printed"
+done
