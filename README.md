@@ -205,27 +205,31 @@ core/ has the loader and a plain machine, which runs one instruction at a time. 
 | proofs/ | Show that all of that follows the model. Start with shadow.stet. None of it runs. |
 
 ## What's proved
-**`run` reports just what a model of the machine above does,** for any bytes that load, and any arguments and options. That covers the results, the records, each figure of each cost, and a fault's cause and backtrace. core/model.stet states that machine one instruction at a time, and core/account.stet says what its costs mean. The engine's own loops are proved to follow it. So are the plain machine's, and so **profiling never changes a run:** `run_profiled` gives the same report or fault as `run`.
+**`run` reports just what a model of the machine above does,** for any bytes that load, and any arguments and options. That covers the results, the records, each figure of each cost, and a fault's cause and backtrace. The model (core/model.stet) takes one instruction at a time, and core/account.stet says what its costs mean.
+
+**Profiling never changes a run.** `run_profiled` gives the same report or fault as `run`.
 
 These laws are proved of the model (proved.stet), and so hold in every run:
-- Given a cycle to run in, arithmetic or a comparison finishes directly exactly when both operands and the exact result are small integers, and a field access exactly when the field exists. It then takes one cycle, and puts the true result in its destination.
+- While a cycle is left, checked arithmetic or a checked comparison is direct exactly when both operands and the exact result are small integers. A field access is direct exactly when the field exists. A direct instruction takes one cycle, and puts the true result in its destination.
 - An overflow of `add`, `subtract`, `multiply` or `divide` is never direct. A check that fails starts the table's handler, with the original operands in r0 and r1 and a field store's value in r2, unless there's none or a limit is reached. It faults for a missing handler exactly when the table gives none and there's a cycle left.
 - However handlers nest, a handler's result goes to the interrupted instruction's destination, and that code resumes after it with its other registers as they were.
 - A field is made by `new_record`, and only changes by a store that names it. Reading one gives what was last stored there, or 0, and an index outside a record reaches nothing (core/records.stet).
 - The results are the words that were output, in order.
 - No run exceeds `max_words` or `max_depth`, and a limit only stops an instruction that would exceed it. With no cycle left, the fault is always for cycles.
-- Each cycle is charged to the pair of the innermost checked instruction, or else to the program. It's included once for each pair that's in progress, and each check is counted as direct or dispatched. An instruction that faults changes nothing and takes no cycle.
+- Each cycle is charged to the pair of the innermost checked instruction, or else to the program. It counts once in the inclusive cycles of each pair that's in progress, and each check is counted as direct or dispatched. An instruction that faults changes nothing and takes no cycle.
 
 Of the calls themselves:
-- `load` ends and doesn't panic, whatever the bytes. It accepts exactly those that are valid (core/format.stet), with each set judged by itself. The code is then just what they spell, with the trial handlers after all the shared ones.
-- A pair has the handler whose header suits it best, which is the trial one if both sets have that entry. It has none exactly when no header matches, and an exact entry never loses to a wildcard in either set.
+- `load` ends and doesn't panic, whatever the bytes. It accepts exactly those that are valid (core/format.stet), with each set judged by itself. It loads each instruction as it's written, and numbers the trial handlers on from the shared ones.
+- A pair gets the handler for its exact entry, or else `left *`, then `* right`, then `* *`, whichever set that's in. If both sets have that entry, it gets the trial one. It has no handler exactly when no entry matches.
 - A trial set changes no shared handler's code or number, and each pair either keeps what it had or gets a trial handler. A dispatch takes the same cycles, whichever set its handler is in.
 - `run` and `run_profiled` end and don't panic, given at most 16 arguments. They keep to `max_cycles`, whether they halt or fault.
 - In every `Report`, the costs and the unchecked cycles add up to the total.
 - `report.fields` gives none for every small integer. For any other word, it gives just the fields that the program could last have read from the record with that number, and none exactly when it made no such record. That holds of a fault's report too.
 - In every profile, a pair's rows add up to its cost's direct count, dispatched count and cycles, and every row's pair has a cost. The rows are in order of site and then pair, with none repeated and none empty.
-- `price` is refused exactly when a known site dispatched, and names the first in the order of the rows. Otherwise each row's saving follows the formula, and each pair's is the sum of its rows'. The savings by row and by pair each add up to the total, and software's cycles are the run's plus that. A known site saves nothing, and only a cheaper slow path makes a saving negative.
+- `price` is refused exactly when a known site has a row that dispatched, and names the first such row's site. Otherwise each row's saving follows the formula above, and each pair's is the sum of its rows'. The savings by row and by pair each add up to the total, and software's cycles are the run's plus that. A known site saves nothing, and only a cheaper slow path makes a saving negative.
 - `assemble` and `source_lines` end and don't panic, whatever the text, and `line_of` doesn't panic, whatever the place.
+
+It's only tested that a check is counted at the right site. Each row's saving rests on that, and so does any total that uses known sites, or different prices in handlers.
 
 The proofs say nothing about time, or about the host running out of memory. A run with no `max_cycles` is only known to end within 2^63 cycles. `price` would panic if a saving didn't fit in an Int, which takes a run of over 10^14 checks.
 
