@@ -1,7 +1,7 @@
 # Notes
 
 ## Open questions
-- Should a trial wildcard also take over from a more specific shared handler? As built it doesn't: a trial handler overrides just the shared one for the same entry, as if it were edited into a copy of the set. Rule 3 requires that a shared `add 0 0` beats a trial `add * *`. That a shared `add 2 *` beats it too is a choice, which follows the usual order of entries.
+None.
 
 ## Rules that always hold
 1. An addition finishes directly, in one cycle, only for two small integers whose sum fits, and then it's the true sum.
