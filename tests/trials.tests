@@ -22,9 +22,9 @@ const duplicates = "handler add 0 0\nresume r0\nhandler add 0 0\nresume r1"
 const new_tags = "handler add 2 3\nresume r0\nhandler add 4 *\nadd r1, r1, r1\nresume r1"
 const wrapped = Word { tag: 2, payload: -2_147_483_647 }
 
-fn bytes_of(trial: Str) -> List<u8> { tagged.assemble(trial).handlers }
+pub fn bytes_of(trial: Str) -> List<u8> { tagged.assemble(trial).handlers }
 
-fn load(trial: Str, source: Str = shared) -> Processor {
+pub fn load(trial: Str, source: Str = shared) -> Processor {
   assembly = tagged.assemble(source)
   Processor.load(assembly.program, assembly.handlers, bytes_of(trial))
 }

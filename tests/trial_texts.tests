@@ -1,0 +1,73 @@
+// What a trial text may hold, and the lines that it has when it's joined to a shared one.
+import tagged { SyntaxError, Word }
+import ./trials { bytes_of, load }
+
+const shared = """
+  add r2, r0, r1
+  output r2
+  halt
+  handler add 2 *
+  done:
+  constant r0, 11
+  resume r0
+  """
+
+const doubling = "handler add 2 *\nadd r0, r1, r1\nresume r0"
+const a_handler_line = "a `handler` line"
+
+data Outcome { answer: Word, cycles: Int, lines: List<Int?> }
+
+// Tries a handler as README.md says to, and finds the line of each row.
+fn outcome(trial: Str, source: Str = shared, left_tag: u8 = 2) -> Outcome {
+  run = load(trial, source).run_profiled([Word { tag: left_tag, payload: 5 }, Word.small(1)])
+  lines = tagged.source_lines("{source}\n{trial}")
+  Outcome {
+    answer: run.report.results[0],
+    cycles: run.report.cycles,
+    lines: run.profile.rows.map(row => lines.line_of(row.site)),
+  }
+}
+
+test "a trial handler runs, and its lines follow the shared ones" {
+  expect outcome(doubling) == Outcome { answer: Word.small(2), cycles: 8, lines: [1, 9] }
+  expect outcome("handler add 2 *\ndone:\nadd r0, r1, r1\nresume r0")
+    == Outcome { answer: Word.small(2), cycles: 8, lines: [1, 10] }
+}
+
+test "a text of blank lines and comments is an empty trial set" {
+  trial = each("", "; note", " \t\n\n; {doubling.replace("\n", "\n; ")}\n")
+  expect bytes_of(trial).is_empty()
+  expect outcome(trial) == Outcome { answer: Word.small(11), cycles: 8, lines: [1] }
+}
+
+test "a trial wildcard only gets the pairs that no shared handler is closer to" {
+  trial = "handler add * *\nconstant r0, 22\nresume r0"
+  expect outcome(trial).answer == Word.small(11)
+  expect outcome(trial, left_tag: 3).answer == Word.small(22)
+}
+
+test "an instruction above a trial text's first handler is refused" {
+  (trial, line) = each(
+    ("; {doubling}", 2),
+    ("constant r5, 7\nhandler add 2 *\nadd r0, r5, r1\nresume r0", 1),
+    ("halt\nhandler add 2 *\nbogus", 1),
+  )
+
+  expect bytes_of(trial) fails SyntaxError { line, expected: a_handler_line }
+}
+
+test "a label above a trial text's first handler is refused" {
+  (above, line) = each(("done:", 1), ("other:", 1), ("; note\n\ndone:", 3))
+  expect bytes_of("{above}\n{doubling}") fails SyntaxError { line, expected: a_handler_line }
+}
+
+test "a mistake inside a trial handler is reported as in any text" {
+  expect bytes_of("handler add 2 *\nbogus") fails SyntaxError {
+    line: 2,
+    expected: "an instruction",
+  }
+
+  expect bytes_of(
+    "handler add 2 *\ndone:\nresume r0\ndone:\nhandler add 3 *\nresume r0"
+  ) fails SyntaxError { line: 4, expected: "a label that isn't in use" }
+}
