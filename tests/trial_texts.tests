@@ -71,3 +71,61 @@ test "a mistake inside a trial handler is reported as in any text" {
     "handler add 2 *\ndone:\nresume r0\ndone:\nhandler add 3 *\nresume r0"
   ) fails SyntaxError { line: 4, expected: "a label that isn't in use" }
 }
+
+type Role = blank | heading | instruction | other
+
+// Each kind of line that a text can have, good or bad.
+table Line             | text: Str                 | role: Role {
+  empty                | " \t"                     | :blank
+  comment              | "; handler add 2 *"       | :blank
+  heading              | " handler add 2 * ; note" | :heading
+  bad_heading          | "handler add"             | :heading
+  label                | "done:"                   | :other
+  label_like_a_heading | "handler:"                | :other
+  instruction          | "resume r0"               | :instruction
+  jump                 | "jump done"               | :instruction
+  nonsense             | "bogus"                   | :other
+  comma                | ","                       | :other
+}
+
+// Every sequence of up to so many lines.
+fn all_texts(max_lines: Int) -> List<List<Line>> {
+  var texts: List<List<Line>> = [[]], longest = copy texts
+  for _ in 0..max_lines {
+    longest = longest.flat_map(lines => Line.all.map(line => lines + [line]))
+    texts.extend(longest)
+  }
+
+  texts
+}
+
+fn written(lines: [Line], line_break: Str) -> Text { lines.map(line => line.text).join(line_break) }
+
+type Assembled = bytes(List<u8>) | refused(SyntaxError)
+
+fn as_trial(text: Str) -> Assembled {
+  :bytes(bytes_of(text)) catch error { :refused(error) }
+}
+
+fn as_any_text(text: Str) -> Assembled {
+  :bytes(tagged.assemble(text).handlers) catch error { :refused(error) }
+}
+
+test "every line of a trial text is blank or part of a handler, or else the text is refused" {
+  line_break = each("\n", "\r\n")
+  for lines in all_texts(4) {
+    text = written(lines, line_break)
+    expected: Assembled = match lines.find_where(line => line.role != :blank) {
+      some(first) if lines[first].role != :heading => {
+        :refused(SyntaxError { line: first + 1, expected: a_handler_line })
+      }
+      else => as_any_text(text)
+    }
+
+    assembled = as_trial(text)
+    expect (text, assembled) == (text, expected)
+    if assembled is :bytes(bytes) {
+      expect bytes.size == 8 * lines.count(line => line.role is :heading | :instruction)
+    }
+  }
+}
