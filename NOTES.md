@@ -17,6 +17,7 @@ None.
 11. Nothing in a profile is lost or counted twice. A pair's rows add up to its cost's direct count, dispatched count and cycles, and the savings by row and by pair each add up to the total.
 12. With an empty trial set, everything is just as it is without one.
 13. Reaching a trial handler takes the same cycles as reaching a shared one, and choosing a handler takes constant time.
+14. No instruction or label in a trial text is ever silently dropped. Either it's part of a trial handler, or the text is refused.
 
 ## Other rules
 - An instruction that faults changes nothing and takes no cycle. Handlers that it cuts short are still charged for what they did.
@@ -26,6 +27,7 @@ None.
 - Each set has to be whole by itself. A handler that's cut short at the end of the shared set doesn't go on into the trial set.
 - The fields a, b and c have to be below 16 even where an opcode doesn't use them. An unused immediate may be anything.
 - `assemble` writes 0 in the byte of a handler's header that's ignored.
+- Above a trial text's first handler, a line of just commas isn't blank, so it's refused. Anywhere else it's ignored.
 - Records are numbered from 0 in each run. A word with the record tag whose payload names no record goes to a handler, like an index that's out of range.
 - A pair's inclusive cycles count each cycle once, even where the pair is nested in itself.
 - On the long benchmarks, a profiled run takes at most about five times as long as an ordinary one. A profile's memory doesn't grow with the number of times that a row runs.

@@ -31,6 +31,7 @@ demo/ is a fuller example, whose handlers promote an overflowing sum to 64 bits,
 | Call | What it does |
 |-|-|
 | `assemble(source)` | Turns text into program and handler bytes, or fails with a `SyntaxError`. |
+| `assemble_trial(source)` | Turns a text of just handlers into a trial set's bytes, or fails with a `SyntaxError`. |
 | `Processor.load(program, handlers, trial)` | Checks the bytes, or fails with a `LoadError`. Leaving out the trial set is the same as giving an empty one. |
 | `processor.run(arguments, options)` | Runs with up to 16 arguments in r0, r1 and so on. It returns a `Report`, or fails with a `Fault`, which has the cause, a backtrace and the report so far. A 17th argument panics. |
 | `report.results`, `report.fields(word)` | The words that were output, and the fields of the record that a word's payload names. A small integer gives none, and so does a word that names no record. Any tag from 1 to 15 will do, so a record that a handler has retagged still opens. |
@@ -105,7 +106,7 @@ A row saves (direct + dispatched) × its check's price + dispatched × (`slow_pa
 A site that dispatched needed its check. If any known site did, for any pair, `price` fails with the first such `site` in the order of the rows.
 
 ## Trying a handler
-To see what another handler would do, leave the shared set as it is, and load a trial set with it. That has the same form, so assemble it from a text that has only handlers.
+To see what another handler would do, leave the shared set as it is, and load a trial set with it. Make that with `assemble_trial`, from a text that has only handlers.
 
 ```stet
 import local/tagged { Processor, Word }
@@ -132,7 +133,7 @@ const trial_source = """
 
 fn main() {
   assembly = tagged.assemble(source)
-  trial = tagged.assemble(trial_source).handlers
+  trial = tagged.assemble_trial(trial_source)
   arguments = [Word.small(2_147_483_647), Word.small(1)]
   before = Processor.load(assembly.program, assembly.handlers).run(arguments)
   after = Processor.load(assembly.program, assembly.handlers, trial).run_profiled(arguments)
@@ -152,6 +153,8 @@ line 1, instruction 0 of the program: add 0 0
 line 6, instruction 1 of handler 0: add 2 0
 line 13, instruction 0 of handler 2: add 0 0
 ```
+
+Only blank lines and comments may come before a trial text's first `handler` line. A text that has nothing else is an empty set. Anything else there, even a label, is refused at the first such line, with "expected a `handler` line". Otherwise the handler bytes and the errors are those of `assemble`.
 
 A trial handler overrides the shared one for the same entry, wherever the check is made, and takes the same cycles to reach. It may also be for an entry that the shared set lacks. The table then prefers entries in its usual order, whichever set they're from. So a trial `add 2 3` takes that pair from a shared `add 2 *`, but a trial `add * *` doesn't. To replace a shared handler, give yours the same tags and wildcards.
 
@@ -227,7 +230,7 @@ Of the calls themselves:
 - `report.fields` gives none for every small integer. For any other word, it gives just the fields that the program could last have read from the record with that number, and none exactly when it made no such record. That holds of a fault's report too.
 - In every profile, a pair's rows add up to its cost's direct count, dispatched count and cycles, and every row's pair has a cost. The rows are in order of site and then pair, with none repeated and none empty.
 - `price` is refused exactly when a known site has a row that dispatched, and names the first such row's site. Otherwise each row's saving follows the formula above, and each pair's is the sum of its rows'. The savings by row and by pair each add up to the total, and software's cycles are the run's plus that. A known site saves nothing, and only a cheaper slow path makes a saving negative.
-- `assemble` and `source_lines` end and don't panic, whatever the text, and `line_of` doesn't panic, whatever the place.
+- `assemble`, `assemble_trial` and `source_lines` end and don't panic, whatever the text, and `line_of` doesn't panic, whatever the place.
 
 It's only tested that a check is counted at the right site. Each row's saving rests on that, and so does any total that uses known sites, or different prices in handlers.
 
@@ -240,6 +243,7 @@ The proofs say nothing about time, or about the host running out of memory. A ru
 - That a 17th argument panics.
 - Which section, problem and offset `load` reports, when it refuses some bytes.
 - What `assemble` makes of a text, which line an instruction has, `cycles_saved`, the default prices, and the wording of messages.
+- That `assemble_trial` drops no instruction or label. It's given every text of up to four lines, from ten kinds of line (tests/trial_texts.tests).
 - That an optimized build gives the same reports. test/optimized.sh repeats the comparisons above on one, and test/built.sh runs both benchmarks, which go up to the default limits. test/profiled.sh profiles their long runs, and prices a million rows.
 - That this page's examples of a priced profile and a trial handler print what they say (test/readme.sh).
 

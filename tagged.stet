@@ -54,6 +54,15 @@ pub fn assemble(source: Str) -> Assembly fails SyntaxError {
   assembler.assemble(source)
 }
 
+// Turns a text of just handlers into the trial set that Processor.load takes. Only blank lines and
+// comments may come before the first `handler` line, so no code or label is left out of the set.
+pub fn assemble_trial(source: Str) -> List<u8> fails SyntaxError {
+  claim never panics
+  claim terminates
+
+  assembler.assemble_trial(source)
+}
+
 // Finds the line of each instruction that `assemble` makes of the text, and fails as it does.
 pub fn source_lines(source: Str) -> SourceLines fails SyntaxError {
   claim never panics

@@ -82,7 +82,7 @@ fn cycles_of(processor: Processor, arguments: [Word], options: Options) -> Int f
 
 fn time(name: Str, source: Str, count: i32, trial: Str = "") {
   assembly = tagged.assemble(source)
-  processor = Processor.load(assembly.program, assembly.handlers, tagged.assemble(trial).handlers)
+  processor = Processor.load(assembly.program, assembly.handlers, tagged.assemble_trial(trial))
   options = Options { dispatch_cycles: 0 }  // So that each cycle is one instruction.
 
   start = Clock.monotonic()

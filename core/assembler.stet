@@ -32,14 +32,28 @@ type Line { number: Int, words: List<Str> }
 // The program or one handler. Each label has the index of the instruction that follows it.
 type Routine { heading: Line?, lines: List<Line> = [], labels: Map<Text, Size> = Map() }
 
-pub fn assemble(source: Str) -> Assembly fails SyntaxError { translate(source).0 }
+pub fn assemble(source: Str) -> Assembly fails SyntaxError { translate(source.lines()).0 }
 
-pub fn source_lines(source: Str) -> SourceLines fails SyntaxError { translate(source).1 }
+pub fn assemble_trial(source: Str) -> List<u8> fails SyntaxError {
+  texts = source.lines()
 
-fn translate(source: Str) -> (Assembly, SourceLines) fails SyntaxError {
+  // Anything above the first handler would belong to a program, which a trial set doesn't have.
+  for index, text in texts {
+    if without_comment(text).trim().is_empty() { continue }
+    line = Line { number: index + 1, words: split_words(text) }
+    if line.words is ["handler", ..] { break }
+    line.refuse("a `handler` line")
+  }
+
+  translate(texts).0.handlers
+}
+
+pub fn source_lines(source: Str) -> SourceLines fails SyntaxError { translate(source.lines()).1 }
+
+fn translate(texts: [Str]) -> (Assembly, SourceLines) fails SyntaxError {
   var assembly = Assembly { program: [], handlers: [] }, lines = SourceLines {}
   var routine = Routine { heading: none }
-  for index, text in source.lines() {
+  for index, text in texts {
     line = Line { number: index + 1, words: split_words(text) }
     match line.words {
       [] => {}
@@ -59,9 +73,10 @@ fn translate(source: Str) -> (Assembly, SourceLines) fails SyntaxError {
   (assembly, lines)
 }
 
+fn without_comment(text: Str) -> Str { text.cut(';').0 }
+
 fn split_words(text: Str) -> List<Str> {
-  (code, _) = text.cut(';')
-  code.split(',').list().flat_map(part => part.words().list())
+  without_comment(text).split(',').list().flat_map(part => part.words().list())
 }
 
 fn Routine.write(self, edit assembly: Assembly, edit lines: SourceLines) {

@@ -80,7 +80,7 @@ const add_in_place = """
 
 test "a trial handler that adds into the old box gives the same sum in fewer cycles" {
   assembly = tagged.assemble(source)
-  trial = tagged.assemble(add_in_place).handlers
+  trial = tagged.assemble_trial(add_in_place)
   processor = Processor.load(assembly.program, assembly.handlers, trial)
   ProfiledRun { report, profile } = processor.run_profiled([Word.small(70_000)])
   expect report == processor.run([Word.small(70_000)])

@@ -1,6 +1,6 @@
 // What a trial text may hold, and the lines that it has when it's joined to a shared one.
-import tagged { SyntaxError, Word }
-import ./trials { bytes_of, load }
+import tagged { SyntaxError, Word, assemble_trial }
+import ./trials { load }
 
 const shared = """
   add r2, r0, r1
@@ -36,7 +36,7 @@ test "a trial handler runs, and its lines follow the shared ones" {
 
 test "a text of blank lines and comments is an empty trial set" {
   trial = each("", "; note", " \t\n\n; {doubling.replace("\n", "\n; ")}\n")
-  expect bytes_of(trial).is_empty()
+  expect assemble_trial(trial).is_empty()
   expect outcome(trial) == Outcome { answer: Word.small(11), cycles: 8, lines: [1] }
 }
 
@@ -53,21 +53,21 @@ test "an instruction above a trial text's first handler is refused" {
     ("halt\nhandler add 2 *\nbogus", 1),
   )
 
-  expect bytes_of(trial) fails SyntaxError { line, expected: a_handler_line }
+  expect assemble_trial(trial) fails SyntaxError { line, expected: a_handler_line }
 }
 
 test "a label above a trial text's first handler is refused" {
   (above, line) = each(("done:", 1), ("other:", 1), ("; note\n\ndone:", 3))
-  expect bytes_of("{above}\n{doubling}") fails SyntaxError { line, expected: a_handler_line }
+  expect assemble_trial("{above}\n{doubling}") fails SyntaxError { line, expected: a_handler_line }
 }
 
 test "a mistake inside a trial handler is reported as in any text" {
-  expect bytes_of("handler add 2 *\nbogus") fails SyntaxError {
+  expect assemble_trial("handler add 2 *\nbogus") fails SyntaxError {
     line: 2,
     expected: "an instruction",
   }
 
-  expect bytes_of(
+  expect assemble_trial(
     "handler add 2 *\ndone:\nresume r0\ndone:\nhandler add 3 *\nresume r0"
   ) fails SyntaxError { line: 4, expected: "a label that isn't in use" }
 }
@@ -104,7 +104,7 @@ fn written(lines: [Line], line_break: Str) -> Text { lines.map(line => line.text
 type Assembled = bytes(List<u8>) | refused(SyntaxError)
 
 fn as_trial(text: Str) -> Assembled {
-  :bytes(bytes_of(text)) catch error { :refused(error) }
+  :bytes(assemble_trial(text)) catch error { :refused(error) }
 }
 
 fn as_any_text(text: Str) -> Assembled {

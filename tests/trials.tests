@@ -1,5 +1,5 @@
 // Worked examples of loading a trial set.
-import tagged { Assembly, Fault, LoadError, Prices, Processor, ProfiledFault, Word }
+import tagged { Assembly, Fault, LoadError, Prices, Processor, ProfiledFault, Word, assemble_trial }
 import ./profiles { in_handler, in_program, overflowing, shown }
 
 const shared = """
@@ -22,11 +22,9 @@ const duplicates = "handler add 0 0\nresume r0\nhandler add 0 0\nresume r1"
 const new_tags = "handler add 2 3\nresume r0\nhandler add 4 *\nadd r1, r1, r1\nresume r1"
 const wrapped = Word { tag: 2, payload: -2_147_483_647 }
 
-pub fn bytes_of(trial: Str) -> List<u8> { tagged.assemble(trial).handlers }
-
 pub fn load(trial: Str, source: Str = shared) -> Processor {
   assembly = tagged.assemble(source)
-  Processor.load(assembly.program, assembly.handlers, bytes_of(trial))
+  Processor.load(assembly.program, assembly.handlers, assemble_trial(trial))
 }
 
 // The fault, which has to be the same with and without a profile.
@@ -124,15 +122,18 @@ test "the more specific entry wins, whichever set it's in, and the trial one win
 test "two handlers for one entry are refused within either set" {
   Assembly { program, handlers } = tagged.assemble(shared)
   reason = "an earlier handler is for the same operation and tags"
-  expect "{refusal(program, handlers, bytes_of(duplicates))}"
+  expect "{refusal(program, handlers, assemble_trial(duplicates))}"
     == "byte 16 of the trial set: {reason}"
-  expect "{refusal(program, handlers + bytes_of(wrap_at_once), [])}"
+  expect "{refusal(program, handlers + assemble_trial(wrap_at_once), [])}"
     == "byte 64 of the handlers: {reason}"
 }
 
 test "an overridden handler is still checked, and before the trial set is" {
   var assembly = tagged.assemble(shared)
   assembly.handlers[8] = 99
-  expect refusal(assembly.program, assembly.handlers, bytes_of(each(wrap_at_once, duplicates)))
-    == LoadError { section: :handlers, offset: 8, problem: :bad_instruction }
+  expect refusal(
+    assembly.program,
+    assembly.handlers,
+    assemble_trial(each(wrap_at_once, duplicates)),
+  ) == LoadError { section: :handlers, offset: 8, problem: :bad_instruction }
 }
