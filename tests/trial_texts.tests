@@ -13,6 +13,7 @@ const shared = """
   """
 
 const doubling = "handler add 2 *\nadd r0, r1, r1\nresume r0"
+const mark = "\u{feff}"  // The byte order mark.
 const a_handler_line = "a `handler` line"
 
 data Outcome { answer: Word, cycles: Int, lines: List<Int?> }
@@ -34,8 +35,16 @@ test "a trial handler runs, and its lines follow the shared ones" {
     == Outcome { answer: Word.small(2), cycles: 8, lines: [1, 10] }
 }
 
+test "a byte order mark at the start of either text moves no line" {
+  line_break = each("\n", "\r\n")
+  source = each("", mark) + shared.replace("\n", line_break)
+  (above, line) = each(("", 9), ("; note\n", 10))
+  trial = "{mark}{above}{doubling}".replace("\n", line_break)
+  expect outcome(trial, source) == Outcome { answer: Word.small(2), cycles: 8, lines: [1, line] }
+}
+
 test "a text of blank lines and comments is an empty trial set" {
-  trial = each("", "; note", " \t\n\n; {doubling.replace("\n", "\n; ")}\n")
+  trial = each("", "; note", mark, " \t\n\n; {doubling.replace("\n", "\n; ")}\n")
   expect assemble_trial(trial).is_empty()
   expect outcome(trial) == Outcome { answer: Word.small(11), cycles: 8, lines: [1] }
 }
