@@ -1,5 +1,5 @@
 // What a trial text may hold, and the lines that it has when it's joined to a shared one.
-import tagged { SyntaxError, Word, assemble_trial }
+import tagged { Location, SyntaxError, Word, assemble_trial }
 import ./trials { load }
 
 const shared = """
@@ -90,6 +90,7 @@ table Line             | text: Str                 | role: Role {
   heading              | " handler add 2 * ; note" | :heading
   bad_heading          | "handler add"             | :heading
   label                | "done:"                   | :other
+  marked_label         | "\u{feff}done:"           | :other
   label_like_a_heading | "handler:"                | :other
   instruction          | "resume r0"               | :instruction
   jump                 | "jump done"               | :instruction
@@ -135,6 +136,47 @@ test "every line of a trial text is blank or part of a handler, or else the text
     expect (text, assembled) == (text, expected)
     if assembled is :bytes(bytes) {
       expect bytes.size == 8 * lines.count(line => line.role is :heading | :instruction)
+    }
+  }
+}
+
+data Sample { lines: List<Line>, text: Text }
+
+// Each short text, as an editor might save it, or a careless tool that adds a second mark.
+fn samples(max_lines: Int, line_break: Str) -> List<Sample> {
+  all_texts(max_lines).flat_map(lines => {
+    [0, 1, 2].map(marks => Sample { lines, text: mark.repeat(marks) + written(lines, line_break) })
+  })
+}
+
+// Counts off the lines of the program's instructions, and then of each handler's.
+fn add_lines(lines: [Line], first_number: Int, edit routines: List<List<Int>>) {
+  for index, line in lines {
+    if line.role == :heading { routines.push([]) }
+    if line.role == :instruction { routines[routines.size - 1].push(first_number + index) }
+  }
+}
+
+test "any two texts that are accepted give each place its line when they're joined" {
+  (line_break, ending) = each(("\n", ""), ("\n", "\n"), ("\r\n", ""), ("\r\n", "\r"))
+  sources = samples(2, line_break).filter(sample => as_any_text(sample.text + ending) is :bytes(_))
+  trials = samples(3, line_break).filter(sample => as_trial(sample.text) is :bytes(_))
+  expect sources.size > 100 and trials.size > 100
+
+  for source in sources {
+    above = source.text + ending + "\n"
+    for trial in trials {
+      var routines: List<List<Int>> = [[]]
+      add_lines(source.lines, 1, edit routines)
+      add_lines(trial.lines, above.count("\n") + 1, edit routines)
+
+      lines = tagged.source_lines(above + trial.text)
+      for number, numbers in routines {
+        handler = if number == 0 { none } else { some(number - 1) }
+        for instruction in 0..=numbers.size {
+          expect lines.line_of(Location { handler, instruction }) == numbers.get(instruction)
+        }
+      }
     }
   }
 }
