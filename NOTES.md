@@ -18,6 +18,7 @@ None.
 12. With an empty trial set, everything is just as it is without one.
 13. Reaching a trial handler takes the same cycles as reaching a shared one, and choosing a handler takes constant time.
 14. No instruction or label in a trial text is ever silently dropped. Either it's part of a trial handler, or the text is refused.
+15. Whenever a shared text and a trial text are each accepted, the lines of the two, joined with a line break and with the trial text last, give every place its right line.
 
 ## Other rules
 - An instruction that faults changes nothing and takes no cycle. Handlers that it cuts short are still charged for what they did.
@@ -28,6 +29,7 @@ None.
 - The fields a, b and c have to be below 16 even where an opcode doesn't use them. An unused immediate may be anything.
 - `assemble` writes 0 in the byte of a handler's header that's ignored.
 - Above a trial text's first handler, a line of just commas isn't blank, so it's refused. Anywhere else it's ignored.
+- `assemble` and `assemble_trial` only drop a byte order mark at the very start of a text. `source_lines` also drops one that starts a blank line, a comment or a `handler` line.
 - Records are numbered from 0 in each run. A word with the record tag whose payload names no record goes to a handler, like an index that's out of range.
 - A pair's inclusive cycles count each cycle once, even where the pair is nested in itself.
 - On the long benchmarks, a profiled run takes at most about five times as long as an ordinary one. A profile's memory doesn't grow with the number of times that a row runs.

@@ -39,7 +39,7 @@ demo/ is a fuller example, whose handlers promote an overflowing sum to 64 bits,
 | `report.cycles_saved(n)` | The flat estimate: how many more cycles the run would take if each check cost n in software. |
 | `processor.run_profiled(arguments, options)` | The same run, with a profile. It returns a `ProfiledRun` of the `report` and the `profile`, or fails with a `ProfiledFault` of the `fault` and the `profile` so far. |
 | `profile.price(prices)` | Returns a `Pricing`, or fails with a `NeededCheck`. |
-| `source_lines(source).line_of(place)` | The line, from 1, of a row's site or of a place in a backtrace. A place that names no instruction gives none. `source_lines` fails as `assemble` does, so keep its result for many places. |
+| `source_lines(source).line_of(place)` | The line, from 1, of a row's site or of a place in a backtrace. A place that names no instruction gives none. `source_lines` does all of `assemble`'s work, so keep its result for many places. It fails as `assemble` does, except on a joined trial text's byte order mark. |
 
 | Option | Default | |
 |-|-|-|
@@ -158,7 +158,7 @@ Only blank lines and comments may come before a trial text's first `handler` lin
 
 A trial handler overrides the shared one for the same entry, wherever the check is made, and takes the same cycles to reach. It may also be for an entry that the shared set lacks. The table then prefers entries in its usual order, whichever set they're from. So a trial `add 2 3` takes that pair from a shared `add 2 *`, but a trial `add * *` doesn't. To replace a shared handler, give yours the same tags and wildcards.
 
-Shared handlers keep their numbers, even if they're overridden, and trial handlers are numbered on from the last shared one. Backtraces, rows and known sites all use those numbers, so the lines of the two texts, joined with the trial text last, fit every place.
+Shared handlers keep their numbers, even if they're overridden, and trial handlers are numbered on from the last shared one. Backtraces, rows and known sites all use those numbers, so the lines of the two texts, joined by a line break with the trial text last, fit every place. Either text may start with a byte order mark.
 
 Both sets are checked in full, and two handlers for the same entry within one set are refused. A `LoadError`'s `section` is `:program`, `:handlers` for the shared set, or `:trial`, and its `offset` counts from the start of that one. If several are wrong, it's for the first in that order.
 
@@ -243,7 +243,7 @@ The proofs say nothing about time, or about the host running out of memory. A ru
 - That a 17th argument panics.
 - Which section, problem and offset `load` reports, when it refuses some bytes.
 - What `assemble` makes of a text, which line an instruction has, `cycles_saved`, the default prices, and the wording of messages.
-- That `assemble_trial` drops no instruction or label. It's given every text of up to four lines, from ten kinds of line (tests/trial_texts.tests).
+- That `assemble_trial` drops no instruction or label, and that a shared and a trial text give each place its line when they're joined. Both are tried on every short text that eleven kinds of line can make (tests/trial_texts.tests).
 - That an optimized build gives the same reports. test/optimized.sh repeats the comparisons above on one, and test/built.sh runs both benchmarks, which go up to the default limits. test/profiled.sh profiles their long runs, and prices a million rows.
 - That this page's examples of a priced profile and a trial handler print what they say (test/readme.sh).
 

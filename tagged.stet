@@ -63,7 +63,8 @@ pub fn assemble_trial(source: Str) -> List<u8> fails SyntaxError {
   assembler.assemble_trial(source)
 }
 
-// Finds the line of each instruction that `assemble` makes of the text, and fails as it does.
+// Finds the line of each instruction that `assemble` makes of the text, and fails as it does. But
+// it allows for the byte order mark of a trial text that has been joined to a shared one.
 pub fn source_lines(source: Str) -> SourceLines fails SyntaxError {
   claim never panics
   claim terminates

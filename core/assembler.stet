@@ -48,7 +48,17 @@ pub fn assemble_trial(source: Str) -> List<u8> fails SyntaxError {
   translate(texts).0.handlers
 }
 
-pub fn source_lines(source: Str) -> SourceLines fails SyntaxError { translate(source.lines()).1 }
+pub fn source_lines(source: Str) -> SourceLines fails SyntaxError {
+  translate(source.lines().map(without_trial_mark)).1
+}
+
+// `lines` drops a byte order mark from the start of a text, but a trial text that's joined to
+// another still has its own. It can only be on a line that a trial text may start with. On any
+// other it has to stay, since it may be part of a label's name.
+fn without_trial_mark(text: Str) -> Str {
+  rest = text.strip_prefix("\u{feff}") else return text
+  if split_words(rest) is [] | ["handler", ..] { rest } else { text }
+}
 
 fn translate(texts: [Str]) -> (Assembly, SourceLines) fails SyntaxError {
   var assembly = Assembly { program: [], handlers: [] }, lines = SourceLines {}

@@ -43,6 +43,20 @@ test "a byte order mark at the start of either text moves no line" {
   expect outcome(trial, source) == Outcome { answer: Word.small(2), cycles: 8, lines: [1, line] }
 }
 
+test "a mark that doesn't start a text isn't dropped from its code" {
+  labels = "handler add 2 *\ndone:\njump {mark}done\n{mark}done:\nadd r0, r1, r1\nresume r0"
+  expect outcome(labels) == Outcome { answer: Word.small(2), cycles: 9, lines: [1, 12] }
+
+  expect assemble_trial("{mark}{mark}{doubling}") fails SyntaxError {
+    line: 1,
+    expected: a_handler_line,
+  }
+
+  twice = "{doubling}\n{mark}{doubling}"
+  expect assemble_trial(twice) fails SyntaxError { line: 4, expected: "an instruction" }
+  expect tagged.assemble(twice) fails SyntaxError { line: 4, expected: "an instruction" }
+}
+
 test "a text of blank lines and comments is an empty trial set" {
   trial = each("", "; note", mark, " \t\n\n; {doubling.replace("\n", "\n; ")}\n")
   expect assemble_trial(trial).is_empty()
