@@ -32,4 +32,4 @@ None.
 - `assemble` and `assemble_trial` only drop a byte order mark at the very start of a text. `source_lines` also drops one that starts a blank line, a comment or a `handler` line.
 - Records are numbered from 0 in each run. A word with the record tag whose payload names no record goes to a handler, like an index that's out of range.
 - A pair's inclusive cycles count each cycle once, even where the pair is nested in itself.
-- On the long benchmarks, a profiled run takes at most about five times as long as an ordinary one. A profile's memory doesn't grow with the number of times that a row runs.
+- On the long runs of bench/suite and bench/main.stet, a profiled run takes at most about five times as long as an ordinary one. A profile's memory doesn't grow with the number of times that a row runs.

@@ -266,6 +266,16 @@ The engine has its costs. Loading takes 40 µs, and 0.1 to 0.2 µs more for each
 
 A profiled run takes three to four times as long as an ordinary one on the suite's six long parts, and up to about four times on bench/main.stet's. Give either program `--profiled` to time that. It isn't made for very short runs, since each takes some 15 µs. While it runs, it keeps 8 bytes for each instruction and a tally for each row, however often the row runs. Profiling and pricing a million rows takes half a second.
 
+**A profile can cost much more than that.** It's slower where a site's pair differs from the last one that it saw, since its row then has to be looked up. It's slower again with hundreds of thousands of rows, which outgrow the host's caches and have to be sorted at the end. bench/pairs times a loop of additions that all dispatch to a one-instruction handler, where each site sees its pairs in turn. Here is how many times as long as an ordinary run its profiled runs take, as medians of five. Each makes 40 million additions, which ordinarily take about 0.3 s.
+
+| Additions in the loop | 1 pair each | 4 pairs each | 256 pairs each |
+|-|-|-|-|
+| 100 | 4 | 6 | 6 |
+| 1,000 | 4.5 | 6 | 8 |
+| 10,000 | 5 | 6 | 16 |
+
+The last has 2.56 million rows, and peaks at about 430 MB. None of these is an upper limit, and a loop like that one has also been timed at 26 times.
+
 A caller's first wait falls on `stet add`. These times are for a new project with the sample at the top of this page, on four cores, starting with nothing cached.
 
 | Step | Wait | Processor time |

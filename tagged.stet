@@ -124,7 +124,7 @@ pub fn Processor.run(self, arguments: [Word] = [], options: Options = Options {}
 }
 
 // The same run, which also gives a profile, whether it halts or faults. It takes a few times as
-// long, because it's on the plain machine.
+// long, because it's on the plain machine, and far longer if many sites each see many pairs.
 pub fn Processor.run_profiled(
   self,
   arguments: [Word] = [],
