@@ -234,6 +234,8 @@ Of the calls themselves:
 
 It's only tested that a check is counted at the right site. Each row's saving rests on that, and so does any total that uses known sites, or different prices in handlers.
 
+**A caller marked `must not panic` can't use `load`, `run` or `run_profiled`.** Its release is refused with "`load` may panic" and the like, although they're proved not to. Mark your program `must only panic explicitly` instead, and put `claim never panics` at the top of the function that calls them. The release then proves that claim from the package's own. Call `price` outside that function, since it could overflow, as the next paragraph says.
+
 The proofs say nothing about time, or about the host running out of memory. A run with no `max_cycles` is only known to end within 2^63 cycles. `price` would panic if a saving didn't fit in an Int, which takes a run of over 10^14 checks.
 
 ## What's only tested
