@@ -49,7 +49,7 @@ pub fn assemble_trial(source: Str) -> List<u8> fails SyntaxError {
 }
 
 pub fn source_lines(source: Str) -> SourceLines fails SyntaxError {
-  translate(source.lines().map(without_trial_mark)).1
+  translate(source.lines(), may_be_joined: true).1
 }
 
 // `lines` drops a byte order mark from the start of a text, but a trial text that's joined to
@@ -60,11 +60,13 @@ fn without_trial_mark(text: Str) -> Str {
   if split_words(rest) is [] | ["handler", ..] { rest } else { text }
 }
 
-fn translate(texts: [Str]) -> (Assembly, SourceLines) fails SyntaxError {
+fn translate(texts: [Str], may_be_joined: Bool = false) -> (Assembly, SourceLines)
+    fails SyntaxError {
   var assembly = Assembly { program: [], handlers: [] }, lines = SourceLines {}
   var routine = Routine { heading: none }
   for index, text in texts {
-    line = Line { number: index + 1, words: split_words(text) }
+    words = split_words(if may_be_joined { without_trial_mark(text) } else { text })
+    line = Line { number: index + 1, words }
     match line.words {
       [] => {}
       ["handler", ..] => {
