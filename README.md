@@ -154,7 +154,7 @@ line 6, instruction 1 of handler 0: add 2 0
 line 13, instruction 0 of handler 2: add 0 0
 ```
 
-Only blank lines and comments may come before a trial text's first `handler` line. A text that has nothing else is an empty set. Anything else there, even a label, is refused at the first such line, with "expected a `handler` line". Otherwise the handler bytes and the errors are those of `assemble`.
+Only blank lines and comments may come before a trial text's first `handler` line. Anything else there, even a label, is refused at the first such line, with "expected a `handler` line". That goes for a text with no `handler` line too, which is an empty set if it's all blank lines and comments. Otherwise the handler bytes and the errors are those of `assemble`.
 
 A trial handler overrides the shared one for the same entry, wherever the check is made, and takes the same cycles to reach. It may also be for an entry that the shared set lacks. The table then prefers entries in its usual order, whichever set they're from. So a trial `add 2 3` takes that pair from a shared `add 2 *`, but a trial `add * *` doesn't. To replace a shared handler, give yours the same tags and wildcards.
 
@@ -246,7 +246,7 @@ The proofs say nothing about time, or about the host running out of memory. A ru
 - Which section, problem and offset `load` reports, when it refuses some bytes.
 - What `assemble` makes of a text, which line an instruction has, `cycles_saved`, the default prices, and the wording of messages.
 - That `assemble_trial` drops no instruction or label, and that a shared and a trial text give each place its line when they're joined. Both are tried on every short text that eleven kinds of line can make (tests/trial_texts.tests).
-- That an optimized build gives the same reports. test/optimized.sh repeats the comparisons above on one, and test/built.sh runs both benchmarks, which go up to the default limits. test/profiled.sh profiles their long runs, and prices a million rows.
+- That an optimized build gives the same reports. test/optimized.sh repeats the comparisons above on one, and test/built.sh runs bench/suite and bench/main.stet, which go up to the default limits. test/profiled.sh profiles their long runs, and prices a million rows.
 - That this page's examples of a priced profile and a trial handler print what they say (test/readme.sh).
 
 ## Speed
@@ -276,7 +276,7 @@ A profiled run takes three to four times as long as an ordinary one on the suite
 | 1,000 | 4.5 | 6 | 8 |
 | 10,000 | 5 | 6 | 16 |
 
-The last has 2.56 million rows, and peaks at about 430 MB. None of these is an upper limit, and a loop like that one has also been timed at 26 times.
+The last has 2.56 million rows, and peaks at about 430 MB. None of these is an upper limit: a similar loop has been timed at 26 times.
 
 A caller's first wait falls on `stet add`. These times are for a new project with the sample at the top of this page, on four cores, starting with nothing cached.
 
