@@ -9,27 +9,22 @@ None.
 3. An exact tag-pair entry wins over a wildcard entry, whichever set each is in, and a missing handler faults.
 4. A handler's result goes to the interrupted instruction's destination, even when handlers nest. The interrupted code resumes after that instruction, with its other registers as they were.
 5. A field access never touches anything but the field that it names.
-6. Every cycle is counted once, so the costs add up to the total.
+6. Nothing is lost or counted twice. The costs and the unchecked cycles add up to the total, and a pair's rows add up to its cost's direct count, dispatched count and cycles. The savings by row and by pair each add up to the total saving.
 7. No bytes crash a host that has the memory to load them, or make loading hang. They're refused, or they run, or they fault. A run never exceeds `max_cycles`, `max_words` or `max_depth`.
-8. The engine reports just what the plain machine would, down to the cycle and the place of a fault.
+8. An ordinary run, on the engine, and a profiled run, on the plain machine, report the same results, records, cycles, costs and fault, down to the fault's place.
 9. A small integer never opens a record. Any other word opens just the record that its payload names, with the fields that it had when the run ended, whether it halted or faulted.
-10. Profiling never changes a run. Its results, records, cycles, costs and fault are those of the ordinary run.
-11. Nothing in a profile is lost or counted twice. A pair's rows add up to its cost's direct count, dispatched count and cycles, and the savings by row and by pair each add up to the total.
-12. With an empty trial set, everything is just as it is without one.
-13. Reaching a trial handler takes the same cycles as reaching a shared one, and choosing a handler takes constant time.
-14. No instruction or label in a trial text is ever silently dropped. Either it's part of a trial handler, or the text is refused.
-15. Whenever a shared text and a trial text are each accepted, the lines of the two, joined with a line break and with the trial text last, give every place its right line.
+10. Reaching a trial handler takes the same cycles as reaching a shared one, and choosing a handler takes constant time.
+11. No instruction or label in a trial text is ever silently dropped. Either it's part of a trial handler, or the text is refused.
+12. Whenever a shared text and a trial text are each accepted, the lines of the two, joined with a line break and with the trial text last, give every place its right line.
 
 ## Other rules
-- An instruction that faults changes nothing and takes no cycle. Handlers that it cuts short are still charged for what they did.
-- If a dispatch could fault in several ways, a missing handler is reported before the depth limit, and that before a lack of cycles for the dispatch. With no cycle left at all, the fault is always for cycles.
+- Handlers that a fault cuts short are still charged for what they did.
+- If a dispatch could fault in several ways, a missing handler is reported before the depth limit, and that before a lack of cycles for the dispatch.
 - Code is refused as it loads if a jump leaves its own program or handler, or its last instruction could run on. So is a `halt` in a handler, or a `resume` in the program.
-- Two handlers for the same entry within one set are refused as they load, so the order of a set's handlers never decides which one runs.
-- Each set has to be whole by itself. A handler that's cut short at the end of the shared set doesn't go on into the trial set.
+- A handler that's cut short at the end of the shared set is refused, and doesn't go on into the trial set.
 - The fields a, b and c have to be below 16 even where an opcode doesn't use them. An unused immediate may be anything.
 - `assemble` writes 0 in the byte of a handler's header that's ignored.
 - Above a trial text's first handler, a line of just commas isn't blank, so it's refused. Anywhere else it's ignored.
-- `assemble` and `assemble_trial` only drop a byte order mark at the very start of a text. `source_lines` also drops one that starts a blank line, a comment or a `handler` line.
+- `assemble` and `assemble_trial` only drop a byte order mark at the very start of a text. `source_lines` also drops one that starts a blank line, a line of just commas, a comment or a `handler` line.
 - Records are numbered from 0 in each run. A word with the record tag whose payload names no record goes to a handler, like an index that's out of range.
-- A pair's inclusive cycles count each cycle once, even where the pair is nested in itself.
-- On the long runs of bench/suite and bench/main.stet, a profiled run takes at most about five times as long as an ordinary one. A profile's memory doesn't grow with the number of times that a row runs.
+- On the long runs of bench/suite and bench/main.stet, a profiled run takes at most about five times as long as an ordinary one.
