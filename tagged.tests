@@ -1,17 +1,8 @@
 import sim
 import tasks
+import ./tests/helpers { fault_of, load }
 
 const largest = Word.small(i32.max_value())
-
-fn load(source: Str) -> Processor {
-  assembly = assemble(source)
-  Processor.load(assembly.program, assembly.handlers)
-}
-
-fn fault_of(source: Str, arguments: [Word] = [], options: Options = Options {}) -> Fault {
-  _ = load(source).run(arguments, options) catch Fault(fault) { return fault }
-  panic("the program halted")
-}
 
 test "a sum that fits takes one cycle" {
   report = load("add r2, r0, r1\noutput r2\nhalt").run([Word.small(40), Word.small(2)])
@@ -84,7 +75,7 @@ test "a retagged word opens its record, if there is one" {
 }
 
 test "a fault's report opens its records as they were left, but no small integer" {
-  fault = fault_of(linked_list, [Word.small(3)], Options { max_cycles: 12 })
+  fault = fault_of(load(linked_list), [Word.small(3)], Options { max_cycles: 12 }).fault
   expect fault.cause == :out_of_cycles
   expect fault.backtrace == [Location { handler: none, instruction: 5 }]
   expect fault.report.fields(record(0)) == [Word.small(3), Word.small(0)]
@@ -105,7 +96,7 @@ test "a word that's retagged as a small integer no longer opens its record" {
 }
 
 test "a missing handler faults, and the work before it is reported" {
-  fault = fault_of("output r0\nadd r0, r0, r0\nhalt", [largest])
+  fault = fault_of(load("output r0\nadd r0, r0, r0\nhalt"), [largest]).fault
   expect fault.cause == :missing_handler(Pair { operation: :add, left: 0, right: 0 })
   expect fault.report.results == [largest] and fault.report.cycles == 1
   expect "{fault}" == "instruction 1 of the program: there's no handler for add 0 0"
@@ -203,7 +194,7 @@ test "handlers nest up to max_depth, and a fault lists those in progress" {
   count = Word { tag: 2, payload: 2 }
   expect load(triangle).run([count], Options { max_depth: 3 }).results[0] == Word.small(3)
 
-  fault = fault_of(triangle, [count], Options { max_depth: 2 })
+  fault = fault_of(load(triangle), [count], Options { max_depth: 2 }).fault
   inner = Location { handler: 0, instruction: 4 }
   expect fault.cause == :too_deep
   expect fault.backtrace == [Location { handler: none, instruction: 1 }, inner, inner]
@@ -215,7 +206,7 @@ test "a run may take just max_cycles, and never takes more" {
   expect load(triangle).run([count], Options { max_cycles: needed }).cycles == needed
 
   max_cycles = each(0..needed)
-  fault = fault_of(triangle, [count], Options { max_cycles })
+  fault = fault_of(load(triangle), [count], Options { max_cycles }).fault
   expect fault.cause == :out_of_cycles and max_cycles - 4 < fault.report.cycles <= max_cycles
 }
 
@@ -264,7 +255,7 @@ test "a run takes 16 arguments, and a 17th panics" {
 
 test "a handler can abort the run" {
   source = "less r0, r0, r1\nhalt\nhandler add * *\nresume r0\nhandler less * *\nabort r0"
-  fault = fault_of(source, [Word { tag: 4, payload: -9 }])
+  fault = fault_of(load(source), [Word { tag: 4, payload: -9 }]).fault
   expect "{fault}" == "instruction 0 of handler 1: the code aborted with 4:-9"
 }
 

@@ -1,10 +1,8 @@
-import ../core/assembler { assemble }
-import ../core/image { Image }
+import ./helpers { image_of }
 import ./layout
 
 fn flow_of(source: Str) -> Flow {
-  assembly = assemble(source)
-  image = Image.new(assembly.program, assembly.handlers)
+  image = image_of(source)
   analyze(image.code, layout.places_of(image))
 }
 

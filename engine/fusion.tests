@@ -1,11 +1,7 @@
-import ../core/assembler { assemble }
-import ../core/image { Image }
 import ./code { Code }
+import ./helpers { image_of }
 
-fn kinds_of(source: Str) -> List<Kind> {
-  assembly = assemble(source)
-  Code.new(Image.new(assembly.program, assembly.handlers)).ops.map(op => op.kind)
-}
+fn kinds_of(source: Str) -> List<Kind> { Code.new(image_of(source)).ops.map(op => op.kind) }
 
 test "every opcode has a kind, and so do the first steps of every kind" {
   expect Opcode.all.all(opcode => plain_kind(Op { opcode }).name == opcode.name)

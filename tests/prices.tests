@@ -1,8 +1,10 @@
 // Prices worked examples and generated runs.
 import random { Rng }
-import tagged { CheckPrices, NeededCheck, Prices, Pricing, Profile, ProfiledFault, ProfiledRun }
+import tagged {
+  CheckPrices, NeededCheck, Options, Prices, Pricing, Profile, ProfiledFault, ProfiledRun,
+}
 import ./agreement { any_sample }
-import ./profiles { cut_short, in_handler, in_program, load, ones, overflowing, wrapping }
+import ./helpers { fault_of, in_handler, in_program, load, ones, overflowing, wrapping }
 
 fn overflow_profile() -> Profile { load(wrapping).run_profiled(overflowing).profile }
 
@@ -35,9 +37,10 @@ test "one profile is priced again, and a cheap slow path makes the saving negati
 }
 
 test "a fault's profile is priced like any other, even if it has no rows" {
-  pricing = cut_short(10).profile.price()
+  processor = load(wrapping)
+  pricing = fault_of(processor, overflowing, Options { max_cycles: 10 }).profile.price()
   expect pricing.total_saving == 6 and pricing.software_cycles == 16
-  expect cut_short(3).profile.price()
+  expect fault_of(processor, overflowing, Options { max_cycles: 3 }).profile.price()
     == Pricing { by_row: [], by_pair: [], total_saving: 0, software_cycles: 0 }
 }
 

@@ -1,23 +1,8 @@
 // Worked examples of profiled runs.
-import tagged { Fault, Location, Options, Processor, Profile, ProfiledFault, Word }
+import tagged { Location, Options, Word }
+import ./helpers { fault_of, in_handler, in_program, load, ones, overflowing, shown, wrapping }
 
-pub const wrapping = """
-  add r2, r0, r1
-  add r3, r2, r1
-  less r4, r1, r1
-  output r3
-  halt
-  handler add 0 0
-  retag r0, r0, 2
-  add r0, r0, r1
-  resume r0
-  handler add 2 *
-  raw_add r0, r0, r1
-  retag r0, r0, 2
-  resume r0
-  """
-
-pub const countdown = """
+const countdown = """
   ; Counts down by nesting.
   constant r0, 2:2
   multiply r1, r0, r2
@@ -33,33 +18,6 @@ pub const countdown = """
   done:
   resume r2
   """
-
-pub const overflowing: List<Word> = [Word.small(2_147_483_647), Word.small(1)]
-pub const ones: List<Word> = [Word.small(1), Word.small(1)]
-
-pub fn load(source: Str) -> Processor {
-  assembly = tagged.assemble(source)
-  Processor.load(assembly.program, assembly.handlers)
-}
-
-pub fn in_program(instruction: Int) -> Location { Location { handler: none, instruction } }
-pub fn in_handler(handler: Int, instruction: Int) -> Location { Location { handler, instruction } }
-
-// The overflowing run, with too few cycles to finish.
-pub fn cut_short(max_cycles: Size) -> ProfiledFault {
-  options = Options { max_cycles }
-  _ = load(wrapping).run_profiled(overflowing, options) catch ProfiledFault(stopped) {
-    return stopped
-  }
-
-  panic("the program halted")
-}
-
-pub fn shown(profile: Profile) -> List<Text> {
-  profile.rows.map(row => {
-    "{row.site}, {row.pair}: {row.direct} {row.dispatched} {row.cycles} {row.inclusive_cycles}"
-  })
-}
 
 test "a profile has a row for each site, in the program and then in the handlers" {
   run = load(wrapping).run_profiled(overflowing)
@@ -87,24 +45,17 @@ test "a site that never ran has no row, and no run sees the rows of the one befo
 }
 
 test "a fault's profile has what its handlers did before they were cut short" {
-  stopped = cut_short(10)
+  stopped = fault_of(load(wrapping), overflowing, Options { max_cycles: 10 })
   expect stopped.fault.cause == :out_of_cycles
   expect "{stopped}" == "instruction 1 of handler 1: the run would take more than max_cycles"
   expect shown(stopped.profile) == [
     "instruction 0 of the program, add 0 0: 0 1 5 10",
     "instruction 1 of handler 0, add 2 0: 0 1 5 5",
   ]
-
-  _ = load(wrapping).run(overflowing, Options { max_cycles: 10 }) catch Fault(fault) {
-    expect fault == stopped.fault
-    return
-  }
-
-  panic("the ordinary run halted")
 }
 
 test "an instruction that faults has no row" {
-  stopped = cut_short(3)
+  stopped = fault_of(load(wrapping), overflowing, Options { max_cycles: 3 })
   expect stopped.fault.cause == :out_of_cycles and stopped.fault.report.cycles == 0
   expect stopped.profile.rows.is_empty()
 }
@@ -144,7 +95,9 @@ fn lines_of(source: Str, places: [Location]) -> List<Int?> {
 test "a row's site and a backtrace's places have their lines" {
   rows = load(wrapping).run_profiled(overflowing).profile.rows
   expect lines_of(wrapping, rows.map(row => row.site)) == [1, 2, 3, 8]
-  expect lines_of(wrapping, cut_short(10).fault.backtrace) == [1, 8, 12]
+
+  stopped = fault_of(load(wrapping), overflowing, Options { max_cycles: 10 })
+  expect lines_of(wrapping, stopped.fault.backtrace) == [1, 8, 12]
 }
 
 test "comments, blank lines and labels are counted, and a place with no instruction has no line" {

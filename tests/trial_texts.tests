@@ -1,6 +1,6 @@
 // What a trial text may hold, and the lines that it has when it's joined to a shared one.
 import tagged { Location, SyntaxError, Word, assemble_trial }
-import ./trials { load }
+import ./helpers { load }
 
 const shared = """
   add r2, r0, r1
@@ -20,7 +20,7 @@ data Outcome { answer: Word, cycles: Int, lines: List<Int?> }
 
 // Tries a handler as README.md says to, and finds the line of each row.
 fn outcome(trial: Str, source: Str = shared, left_tag: u8 = 2) -> Outcome {
-  run = load(trial, source).run_profiled([Word { tag: left_tag, payload: 5 }, Word.small(1)])
+  run = load(source, trial).run_profiled([Word { tag: left_tag, payload: 5 }, Word.small(1)])
   lines = tagged.source_lines("{source}\n{trial}")
   Outcome {
     answer: run.report.results[0],

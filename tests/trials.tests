@@ -1,6 +1,6 @@
 // Worked examples of loading a trial set.
-import tagged { Assembly, Fault, LoadError, Prices, Processor, ProfiledFault, Word, assemble_trial }
-import ./profiles { in_handler, in_program, overflowing, shown }
+import tagged { Assembly, LoadError, Prices, Processor, Word, assemble_trial }
+import ./helpers { fault_of, in_handler, in_program, load, overflowing, shown, word }
 
 const shared = """
   add r2, r0, r1
@@ -22,41 +22,24 @@ const duplicates = "handler add 0 0\nresume r0\nhandler add 0 0\nresume r1"
 const new_tags = "handler add 2 3\nresume r0\nhandler add 4 *\nadd r1, r1, r1\nresume r1"
 const wrapped = Word { tag: 2, payload: -2_147_483_647 }
 
-pub fn load(trial: Str, source: Str = shared) -> Processor {
-  assembly = tagged.assemble(source)
-  Processor.load(assembly.program, assembly.handlers, assemble_trial(trial))
-}
-
-// The fault, which has to be the same with and without a profile.
-fn fault_of(processor: Processor, arguments: [Word]) -> Fault {
-  _ = processor.run_profiled(arguments) catch ProfiledFault(stopped) {
-    _ = processor.run(arguments) catch Fault(fault) {
-      expect fault == stopped.fault
-      return fault
-    }
-
-    panic("only the profiled run faulted")
-  }
-
-  panic("the program halted")
-}
-
 fn refusal(program: [u8], handlers: [u8], trial: [u8]) -> LoadError {
   _ = Processor.load(program, handlers, trial) catch error { return error }
   panic("the bytes loaded")
 }
 
-fn word(tag: u8, payload: i32) -> Word { Word { tag, payload } }
-
 test "an empty trial set changes nothing" {
-  report = load("").run(overflowing)
+  with_empty_set = load(shared, trial: "")
+  report = with_empty_set.run(overflowing)
   expect report.cycles == 22 and report.results == [wrapped]
-  expect load("").run_profiled(overflowing) == profiles.load(shared).run_profiled(overflowing)
+
+  Assembly { program, handlers } = tagged.assemble(shared)
+  expect with_empty_set.run_profiled(overflowing)
+    == Processor.load(program, handlers).run_profiled(overflowing)
 }
 
 test "a trial handler overrides the shared one for its entry, and the rest work as before" {
-  run = load(wrap_at_once).run_profiled(overflowing)
-  expect run.report == load(wrap_at_once).run(overflowing)
+  run = load(shared, wrap_at_once).run_profiled(overflowing)
+  expect run.report == load(shared, wrap_at_once).run(overflowing)
   expect run.report.cycles == 16 and run.report.results == [wrapped]
   expect shown(run.profile) == [
     "instruction 0 of the program, add 0 0: 0 1 7 7",
@@ -66,7 +49,7 @@ test "a trial handler overrides the shared one for its entry, and the rest work 
 
 test "a shared handler's check reaches a trial handler, whose lines follow the shared ones" {
   trial = "handler add 2 *\nabort r1"
-  fault = fault_of(load(trial), overflowing)
+  fault = fault_of(load(shared, trial), overflowing).fault
   expect fault.cause == :aborted(Word.small(1)) and fault.report.cycles == 9
   expect fault.backtrace == [in_program(0), in_handler(0, 1), in_handler(2, 0)]
 
@@ -76,9 +59,9 @@ test "a shared handler's check reaches a trial handler, whose lines follow the s
 
 test "a trial handler's check reaches a trial handler, or else a shared one" {
   outer = "handler add 0 0\nretag r0, r0, 2\nadd r0, r0, r1\nresume r0"
-  expect load(outer).run(overflowing) == load("").run(overflowing)
+  expect load(shared, outer).run(overflowing) == load(shared).run(overflowing)
 
-  fault = fault_of(load("handler add 2 *\nabort r1\n{outer}"), overflowing)
+  fault = fault_of(load(shared, "handler add 2 *\nabort r1\n{outer}"), overflowing).fault
   expect fault.backtrace == [in_program(0), in_handler(3, 1), in_handler(2, 0)]
 }
 
@@ -89,19 +72,19 @@ test "a trial set may serve tags that have no shared entry" {
     ([word(4, 5), Word.small(1)], 9, Word.small(3)),
   )
 
-  report = load(new_tags).run(arguments)
+  report = load(shared, new_tags).run(arguments)
   expect report.cycles == cycles and report.results == [answer]
-  expect load(new_tags).run_profiled(arguments).report == report
+  expect load(shared, new_tags).run_profiled(arguments).report == report
 }
 
 test "a pair that neither set serves still faults" {
-  fault = fault_of(load(new_tags), [word(5, 5), Word.small(1)])
+  fault = fault_of(load(shared, new_tags), [word(5, 5), Word.small(1)]).fault
   expect "{fault}" == "instruction 0 of the program: there's no handler for add 5 0"
   expect fault.report.cycles == 0
 }
 
 test "rows and known sites number the trial handlers on from the shared ones" {
-  profile = load(new_tags).run_profiled([word(4, 5), Word.small(1)]).profile
+  profile = load(shared, new_tags).run_profiled([word(4, 5), Word.small(1)]).profile
   expect shown(profile).last() == "instruction 0 of handler 3, add 0 0: 1 0 1 1"
   expect profile.price(Prices { known_sites: [in_handler(3, 0)] }).total_saving == 6
   expect profile.price(Prices { known_sites: [in_handler(1, 0)] }).total_saving == 9
@@ -111,12 +94,12 @@ test "the more specific entry wins, whichever set it's in, and the trial one win
   entries = ["2 3", "2 *", "* 3", "* *"]
   (in_shared, in_trial) = (each(0..4), each(0..4))
   processor = load(
-    "handler add {entries[in_trial]}\nabort r0",
     "add r0, r0, r1\nhalt\nhandler add {entries[in_shared]}\nabort r0",
+    "handler add {entries[in_trial]}\nabort r0",
   )
 
   winner = if in_shared < in_trial { 0 } else { 1 }
-  expect fault_of(processor, [word(2, 0), word(3, 0)]).backtrace[1] == in_handler(winner, 0)
+  expect fault_of(processor, [word(2, 0), word(3, 0)]).fault.backtrace[1] == in_handler(winner, 0)
 }
 
 test "two handlers for one entry are refused within either set" {
