@@ -30,14 +30,6 @@ test "a loop fills a record that the caller can read" {
   expect report.fields(report.results[0]) == [Word.small(0), Word.small(1), Word.small(4)]
 }
 
-test "a record is opened by its number, with any tag but a small integer's" {
-  tag = u8(each(1..=15))
-  report = load("new_record r2, r0\nnew_record r2, r1\nhalt").run([Word.small(1), Word.small(0)])
-  expect report.fields(Word { tag, payload: 0 }) == [Word.small(0)]
-  expect report.fields(Word { tag, payload: 1 }) == []
-  expect report.fields(Word { tag, payload: each(-1, 2, 65_536) }) is none
-}
-
 // Builds a list of r0 records, each a value and a link. The last link is the small integer 0.
 const linked_list = """
     constant r1, 1
@@ -66,12 +58,23 @@ test "a walk of a list ends at its last link" {
   expect report.fields(Word.small(each(0, 1, 2, -1, 3))) is none
 }
 
-test "a retagged word opens its record, if there is one" {
-  report = load(linked_list).run([Word.small(3)])
-  expect report.fields(Word { tag: 2, payload: 1 }) == [Word.small(2), record(0)]
-  expect report.fields(Word { tag: 15, payload: 2 }) == [Word.small(1), record(1)]
-  expect report.fields(Word { tag: 2, payload: 3 }) is none
-  expect report.fields(record(-1)) is none
+test "a record is opened by its number, with any tag but a small integer's" {
+  tag = u8(each(1..=15))
+  (source, count, records): (Str, i32, List<List<Word>>) = each(
+    ("new_record r2, r0\nnew_record r2, r1\nhalt", 1, [[Word.small(0)], []]),
+    (
+      linked_list,
+      3,
+      [[Word.small(3), Word.small(0)], [Word.small(2), record(0)], [Word.small(1), record(1)]],
+    ),
+  )
+
+  report = load(source).run([Word.small(count)])
+  for number, fields in records {
+    expect report.fields(Word { tag, payload: i32(number) }) == fields
+  }
+
+  expect report.fields(Word { tag, payload: each(-1, i32(records.size), 65_536) }) is none
 }
 
 test "a fault's report opens its records as they were left, but no small integer" {

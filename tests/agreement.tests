@@ -138,7 +138,7 @@ test "the package agrees with the model" (seed: u64) {
   _ = compare(any_sample(edit rng))
 }
 
-test "so it does with a trial set, whether or not there's a shared one" (seed: u64) {
+test "a run with a trial set agrees with the model, with or without a shared set" (seed: u64) {
   var rng = random.new(seed), sample = any_sample(edit rng)
   sample.trial = any_handlers(edit rng)
   _ = compare(sample)

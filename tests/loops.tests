@@ -63,7 +63,7 @@ test "loops run as the model does, up to any cycle" (seed: u64) {
   _ = compare(any_loop(edit rng, ""))
 }
 
-test "so do those with more constants than the engine has slots" (seed: u64) {
+test "loops with more constants than the engine has slots run as the model does" (seed: u64) {
   var rng = random.new(seed)
   _ = compare(any_loop(edit rng, List.filled_by(250, n => "constant r1, 3:{n}\n").join("")))
 }

@@ -69,7 +69,7 @@ test "a row that's nested in itself includes each cycle once" {
   ]
 }
 
-test "so does one that finishes directly inside its own handler" {
+test "a row that finishes directly inside its own handler includes each cycle once" {
   source = """
       add r0, r0, r1
       halt
