@@ -1,6 +1,6 @@
 import sim
 import tasks
-import ./tests/helpers { fault_of, load }
+import ./tests/helpers { fault_of, in_program, load }
 
 const largest = Word.small(i32.max_value())
 
@@ -211,6 +211,43 @@ test "a run may take just max_cycles, and never takes more" {
   max_cycles = each(0..needed)
   fault = fault_of(load(triangle), [count], Options { max_cycles }).fault
   expect fault.cause == :out_of_cycles and max_cycles - 4 < fault.report.cycles <= max_cycles
+}
+
+test "an empty record takes a word of memory, and so does a result" {
+  processor = load("new_record r1, r0\noutput r1\nhalt")
+  for max_words in 0..2 {
+    fault = fault_of(processor, [], Options { max_words }).fault
+    expect fault.cause == :out_of_memory
+    expect fault.backtrace == [in_program(max_words)] and fault.report.cycles == max_words
+  }
+
+  report = processor.run([], Options { max_words: 2 })
+  expect report.results == [record(0)] and report.cycles == 3
+}
+
+test "a dispatch faults for a missing handler before depth, and for depth before its cycles" {
+  processor = load("add r2, r0, r1\nhalt\nhandler add 2 *\nresume r0")
+  (tag, max_cycles, max_depth, cause): (Tag, Size, Size, Cause) = each(
+    (3, 2, 0, :missing_handler(Pair { operation: :add, left: 3, right: 0 })),
+    (2, 2, 0, :too_deep),
+    (2, 2, 1, :out_of_cycles),
+    (3, 0, 0, :out_of_cycles),  // With no cycle left at all, the check isn't made.
+  )
+
+  arguments = [Word { tag, payload: 5 }, Word.small(1)]
+  ProfiledFault { fault, profile } =
+    fault_of(processor, arguments, Options { max_cycles, max_depth })
+  expect fault.cause == cause and fault.backtrace == [in_program(0)]
+  expect fault.report.cycles == 0 and profile.rows.is_empty()
+}
+
+test "an unused field has to be below 16, and an unused immediate may be anything" {
+  expect Processor.load([30, 15, 15, 15, 255, 255, 255, 255], []).run().cycles == 1
+  expect Processor.load([30, 0, 0, 16, 0, 0, 0, 0], []) fails LoadError {
+    section: :program,
+    offset: 0,
+    problem: :bad_instruction,
+  }
 }
 
 test "a field access that fails its check goes to a handler" {

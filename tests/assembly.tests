@@ -1,8 +1,28 @@
-// Writes generated programs both as text and as the bytes that README.md gives for them.
+// Assembles odd texts, and generated programs whose bytes are written as README.md gives them.
 import random { Rng }
-import tagged { Assembly, Location }
+import tagged { Assembly, Location, SyntaxError, Word }
 import ./agreement { eight_bytes, pick }
+import ./helpers { in_program, load }
 import ./model { opcodes }
+
+test "commas only separate words, so a line of them is ignored" {
+  source = "add r2 r0,,r1\n,\noutput,r2\nhalt"
+  report = load(source).run([Word.small(2), Word.small(3)])
+  expect report.results == [Word.small(5)] and report.cycles == 3
+
+  lines = tagged.source_lines(source)
+  expect [0, 1, 2].map(instruction => lines.line_of(in_program(instruction))) == [1, 3, 4]
+}
+
+test "a repeated label is reported before its own routine's other mistakes, but not an earlier one's" {
+  (source, line, expected) = each(
+    ("bogus\ntop:\ntop:", 3, "a label that isn't in use"),
+    ("bogus\nhandler add 0 0\ntop:\ntop:", 1, "an instruction"),
+  )
+
+  expect tagged.assemble(source) fails SyntaxError { line, expected }
+  expect tagged.source_lines(source) fails SyntaxError { line, expected }
+}
 
 // One instruction's line and its bytes. Each instruction has a label, named for its index.
 fn any_instruction(edit rng: Rng, index: Int, count: Int) -> (Text, List<u8>) {

@@ -1,6 +1,6 @@
 // What a trial text may hold, and the lines that it has when it's joined to a shared one.
 import tagged { Location, SyntaxError, Word, assemble_trial }
-import ./helpers { load }
+import ./helpers { in_handler, load }
 
 const shared = """
   add r2, r0, r1
@@ -55,6 +55,12 @@ test "a mark that doesn't start a text isn't dropped from its code" {
   twice = "{doubling}\n{mark}{doubling}"
   expect assemble_trial(twice) fails SyntaxError { line: 4, expected: "an instruction" }
   expect tagged.assemble(twice) fails SyntaxError { line: 4, expected: "an instruction" }
+}
+
+test "only source_lines passes over a mark on a later handler line" {
+  joined = "halt\n{mark}handler add 0 0\nresume r0"
+  expect tagged.assemble(joined) fails SyntaxError { line: 2, expected: "an instruction" }
+  expect tagged.source_lines(joined).line_of(in_handler(0, 0)) == 3
 }
 
 test "a text of blank lines and comments is an empty trial set" {

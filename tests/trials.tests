@@ -1,5 +1,7 @@
 // Worked examples of loading a trial set.
-import tagged { Assembly, LoadError, Prices, Processor, Word, assemble_trial }
+import tagged {
+  Assembly, CheckPrices, LoadError, Options, Prices, Processor, Report, Word, assemble_trial,
+}
 import ./helpers { fault_of, in_handler, in_program, load, overflowing, shown, word }
 
 const shared = """
@@ -88,6 +90,61 @@ test "rows and known sites number the trial handlers on from the shared ones" {
   expect shown(profile).last() == "instruction 0 of handler 3, add 0 0: 1 0 1 1"
   expect profile.price(Prices { known_sites: [in_handler(3, 0)] }).total_saving == 6
   expect profile.price(Prices { known_sites: [in_handler(1, 0)] }).total_saving == 9
+}
+
+// With `overflowing`, the shared handler for `add 0 0` dispatches to the trial one.
+fn nested_trial() -> Processor {
+  source = """
+    add r2, r0, r1
+    output r2
+    halt
+    handler add 0 0
+    retag r0, r0, 2
+    add r0, r0, r1
+    resume r0
+    handler add 2 *
+    abort r0
+    """
+
+  load(source, trial: "handler add 2 *\nadd r0, r1, r1\nresume r0")
+}
+
+const dear_slow_path = Prices { handlers: CheckPrices { add: 1 }, slow_path: 10 }
+
+fn costs_of(report: Report) -> List<Text> {
+  report.costs.map(cost => {
+    "{cost.pair}: {cost.direct} {cost.dispatched} {cost.cycles} {cost.inclusive_cycles}"
+  })
+}
+
+test "a trial handler that's nested in a shared one has its own costs, rows and savings" {
+  run = nested_trial().run_profiled(overflowing)
+  expect run.report == nested_trial().run(overflowing)
+  expect run.report.results == [Word.small(2)] and run.report.cycles == 14
+  expect costs_of(run.report) == ["add 0 0: 1 1 7 12", "add 2 0: 0 1 5 6"]
+  expect shown(run.profile) == [
+    "instruction 0 of the program, add 0 0: 0 1 6 12",
+    "instruction 1 of handler 0, add 2 0: 0 1 5 6",
+    "instruction 0 of handler 2, add 0 0: 1 0 1 1",
+  ]
+
+  pricing = run.profile.price(dear_slow_path)
+  expect pricing.by_row.map(priced => priced.saving) == [10, 8, 1] and pricing.software_cycles == 33
+}
+
+test "a fault in a nested trial handler keeps the costs, rows and savings so far" {
+  stopped = fault_of(nested_trial(), overflowing, Options { max_cycles: 10 })
+  expect stopped.fault.cause == :out_of_cycles and stopped.fault.report.cycles == 10
+  expect stopped.fault.backtrace == [in_program(0), in_handler(0, 1), in_handler(2, 1)]
+  expect costs_of(stopped.fault.report) == ["add 0 0: 1 1 6 10", "add 2 0: 0 1 4 5"]
+  expect shown(stopped.profile) == [
+    "instruction 0 of the program, add 0 0: 0 1 5 10",
+    "instruction 1 of handler 0, add 2 0: 0 1 4 5",
+    "instruction 0 of handler 2, add 0 0: 1 0 1 1",
+  ]
+
+  pricing = stopped.profile.price(dear_slow_path)
+  expect pricing.total_saving == 19 and pricing.software_cycles == 29
 }
 
 test "the more specific entry wins, whichever set it's in, and the trial one wins a tie" {
