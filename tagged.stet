@@ -9,6 +9,8 @@ import ./core/execute
 import ./core/format
 import ./core/image { Image }
 import ./core/instruction { register_count }
+import ./core/load_error
+import ./core/location
 import ./core/machine { Machine }
 import ./core/meter
 import ./core/model { Ending, Model }
@@ -35,10 +37,10 @@ pub type NeededCheck = profiles.NeededCheck
 pub type Options = machine.Options
 pub type WordCount = execute.WordCount
 pub type Cause = execute.Cause
-pub type Location = image.Location
-pub type LoadError = image.LoadError
-pub type Section = image.Section
-pub type Problem = image.Problem
+pub type Location = location.Location
+pub type LoadError = load_error.LoadError
+pub type Section = load_error.Section
+pub type Problem = load_error.Problem
 pub type Assembly = assembler.Assembly
 pub type SourceLines = assembler.SourceLines
 pub type SyntaxError = assembler.SyntaxError

@@ -1,6 +1,7 @@
 // Turns assembly text into program and handler bytes. README.md describes the syntax.
-import ./image { Location, write_header }
+import ./header { write_header }
 import ./instruction { Instruction, Opcode, Operation, Register }
+import ./location { Location }
 import ./table { Pattern }
 import ./word { Tag, Word }
 

@@ -1,68 +1,18 @@
 // Checks program and handler bytes, and decodes them for the machine.
 //
-// A program is a series of instructions. The handler bytes are any number of handlers, one after
-// another, each of which is a header and then its instructions:
-//
-//   byte 0       the opcode that it handles, from 0 to 7
-//   bytes 1-2    the tags of the left and right operands, or 255 for any tag
-//   byte 3       ignored
-//   bytes 4-7    the number of instructions, lowest byte first
-//
-// The handlers come in two sets of that form, the shared set and the trial set.
+// A program is a series of instructions. The handlers come in two sets, the shared set and the
+// trial set. A set is any number of handlers, each of which is a header and then its instructions.
 
 part sets
 
-import ./format { are_handlers, is_code, is_entry, is_instruction }
-import ./instruction { Instruction, Operation, decode, instruction_size, spells }
+import ./format { are_handlers, is_code, is_instruction }
+import ./header { decode_pattern, header_size, names }
+import ./instruction { Instruction, decode, instruction_size, spells }
+import ./load_error { LoadError, Problem, Section }
+import ./location { Location }
 import ./table { HandlerTable, Pair, Pattern, best_entry, with_overrides }
-import ./word { Tag }
 
 must not panic
-
-const header_size = 8
-const wildcard: u8 = 255
-
-pub table Section | description: Str {
-  program         | "the program"
-  handlers        | "the handlers"  // The shared set.
-  trial           | "the trial set"
-}
-
-pub table Problem   | description: Str {
-  truncated         | "the bytes end too soon"
-  bad_instruction   | "unknown opcode, register or tag"
-  bad_header        | "unknown operation or tag"
-  duplicate_handler | "an earlier handler is for the same operation and tags"
-  bad_jump          | "the jump leaves its program or handler"
-  no_ending         | "the code could run past its end"
-  misplaced_ending  | "only a program may halt, and only a handler may resume"
-}
-
-// The offset counts bytes from the start of the section.
-pub data LoadError { section: Section, offset: Size, problem: Problem }
-
-LoadError is Shown {
-  fn text(self) -> Text {
-    "byte {@offset} of {@section.description}: {@problem.description}"
-  }
-}
-
-// An instruction's place. Handlers are counted from 0 in the order of their bytes, with the trial
-// set's last, and the instructions of each from 0. The handler is none for the program itself.
-pub data Location { handler: Int?, instruction: Int }
-
-Location is Shown {
-  fn text(self) -> Text {
-    routine = if @handler is some(number) { "handler {number}" } else { "the program" }
-    "instruction {@instruction} of {routine}"
-  }
-}
-
-// The program's places come first, and then each handler's in turn.
-pub spec fn Location.is_before(self, other: Location) -> Bool {
-  (routine, other_routine) = (@handler else -1, other.handler else -1)
-  routine < other_routine or routine == other_routine and @instruction < other.instruction
-}
 
 // The code has the program, and then each handler, even one that's overridden.
 pub type Image {
@@ -420,32 +370,6 @@ fn decode_routine(bytes: [u8], section: Section, start: Size) -> List<Instructio
 
   if routine.is_empty() or routine[count - 1].can_continue() { refuse(section, end, :no_ending) }
   routine
-}
-
-pub fn write_header(pattern: Pattern, count: u32, edit bytes: List<u8>) {
-  Pattern { operation, left, right } = pattern
-  bytes.extend([u8(Int(operation)), left else wildcard, right else wildcard, 0])
-  bytes.put_le32(count)
-}
-
-spec fn names(bytes: [u8], offset: Int, pattern: Pattern) -> Bool {
-  0 <= offset <= bytes.size - 8
-    and bytes[offset] == Int(pattern.operation)
-    and bytes[offset + 1] == (if pattern.left is some(tag) { Int(tag) } else { 255 })
-    and bytes[offset + 2] == (if pattern.right is some(tag) { Int(tag) } else { 255 })
-}
-
-fn decode_pattern(header: [u8]) -> Pattern? {
-  require header.size == header_size
-
-  claim (result is not none) == is_entry(header)
-  claim if result is some(pattern) { names(header, 0, pattern) }
-
-  Pattern {
-    operation: try Operation.all.get(header[0]),
-    left: if header[1] == wildcard { none } else { try Tag.of(header[1]) },
-    right: if header[2] == wildcard { none } else { try Tag.of(header[2]) },
-  }
 }
 
 fn refuse(section: Section, offset: Size, problem: Problem) -> never {

@@ -2,8 +2,9 @@
 
 part pricing
 
-import ./image { Image, Location, keeps_order }
+import ./image { Image, keeps_order }
 import ./instruction { Operation }
+import ./location { Location }
 import ./meter { Meter }
 import ./sites { Figures }
 import ./table { Pair, index_of }
