@@ -1,5 +1,7 @@
-// Shows that the shared set and the trial set, which are decoded apart, make the code and the table
-// that their joined bytes call for. None of this runs.
+// Proofs about loading. None of this runs.
+//
+// The first few show that the shared set and the trial set, which are decoded apart, make the code
+// and the table that their joined bytes call for. The rest are about a loaded image.
 
 part of image
 
@@ -128,26 +130,6 @@ proof fn is_the_last(
   }
 }
 
-// What Image.new claims of one pair's handler.
-spec fn is_choice(
-  joined: [u8],
-  trial_offset: Int,
-  starts: [Size],
-  pair: Pair,
-  chosen: Size?,
-) -> Bool {
-  (if chosen is some(start) {
-    any number in 0..starts.size {
-      starts[number] == start and suits_best(joined, trial_offset, starts, number, pair)
-    }
-  })
-    and (chosen is none)
-      == (every number in 0..starts.size { rank(joined, header_offset(starts, number), pair) < 0 })
-    and every number in 0..starts.size {
-      if suits_best(joined, trial_offset, starts, number, pair) { chosen == starts[number] }
-    }
-}
-
 // A trial set moves no shared handler, and a pair either keeps what it had or gets a trial handler.
 pub proof fn a_trial_leaves_the_rest_alone(program: [u8], handlers: [u8], trial: [u8], pair: Pair) {
   claim if Image.new(program, handlers, trial) returns after
@@ -174,4 +156,46 @@ pub proof fn a_trial_leaves_the_rest_alone(program: [u8], handlers: [u8], trial:
       }
     }
   }
+}
+
+// An instruction only leads to another of the program, or another of the handlers.
+pub proof fn stays_inside(image: Image, at: Int, is_program: Bool) {
+  require image.has(at, is_program)
+
+  spec instruction = image.code[at]
+
+  claim not instruction.can_continue() or image.has(at + 1, is_program)
+  claim not instruction.is_jump() or image.has(at + instruction.immediate, is_program)
+  claim instruction.opcode is not :resume or not is_program
+
+  spec number = routine_with(image, at, image.handler_starts.size)
+  prove number == 0
+    or image.program_size() <= extent(image.handler_starts, image.code.size, number).0
+}
+
+// The last routine, up to this number, that starts at or before the instruction.
+spec fn routine_with(image: Image, at: Int, last: Int) -> Int {
+  require 0 <= last <= image.handler_starts.size
+    and 0 <= at < extent(image.handler_starts, image.code.size, last).1
+  decreases last
+
+  claim 0 <= result <= last
+    and extent(image.handler_starts, image.code.size, result).0
+      <= at
+      < extent(image.handler_starts, image.code.size, result).1
+
+  if last == 0 or image.handler_starts[last - 1] <= at {
+    last
+  } else {
+    routine_with(image, at, last - 1)
+  }
+}
+
+pub proof fn starts_inside(image: Image) {
+  claim image.has(0, true)
+  claim every start in image.handler_starts { image.has(start, false) }
+}
+
+pub proof fn keeps_order(image: Image, first: Size, second: Size) {
+  claim if first < second { image.location(first).is_before(image.location(second)) }
 }
