@@ -23,23 +23,10 @@ fn decode_handlers(
   var entries = Map<Pattern, Size>(), offset: Size = 0
   spec var headers = List<Int>()
   while offset < bytes.size {
-    spec starts = entries.entry_list().map(entry => entry.value)
-
-    invariant code.size >= first and code[..first] == old code
-    invariant extent(starts, code.size, 0).1 == first
-    invariant offset == 8 * (code.size - first + starts.size) and offset <= bytes.size
-    invariant every number in 0..starts.size {
-      (start, end) = extent(starts, code.size, number + 1)
-      is_routine(code, start, end, false)
-        and is_handler_at(bytes, header_offset(starts, number), code, start, end)
-    }
-
-    invariant every number, entry in entries.entry_list() {
-      names(bytes, header_offset(starts, number), entry.key)
-    }
-
-    invariant headers.size == starts.size
-      and every number in 0..starts.size { headers[number] == header_offset(starts, number) }
+    // The bytes so far are a whole set, and all of them are valid if the rest are.
+    invariant code.size >= first and code[..first] == old code and offset <= bytes.size
+    invariant is_set(bytes[..offset], code, entries.entry_list(), first, code.size)
+    invariant are_headers_of(entries.entry_list(), headers)
     invariant are_handlers(bytes, offset, headers) == are_handlers(bytes, 0, [])
 
     header = bytes.slice(offset, offset + header_size) else refuse(section, offset, :truncated)

@@ -1,4 +1,6 @@
 // The terms in which the loader's claims are written. None of this runs.
+//
+// `joined` is the shared set's bytes and then the trial set's, which start at `trial_offset`.
 
 part of image
 
@@ -70,7 +72,7 @@ spec fn suits_best(
   }
 }
 
-// What Image.new claims of one pair's handler.
+// Whether this is the right handler for a pair.
 spec fn is_choice(
   joined: [u8],
   trial_offset: Int,
@@ -78,16 +80,59 @@ spec fn is_choice(
   pair: Pair,
   chosen: Size?,
 ) -> Bool {
-  (if chosen is some(start) {
+  // A pair has no handler exactly when no header is for it.
+  is_unserved = every number in 0..starts.size {
+    rank(joined, header_offset(starts, number), pair) < 0
+  }
+
+  // Otherwise it has the handler whose header suits it best.
+  has_the_best = every number in 0..starts.size {
+    if suits_best(joined, trial_offset, starts, number, pair) { chosen == starts[number] }
+  }
+
+  // And it never has any other handler.
+  has_no_other = if chosen is some(start) {
     any number in 0..starts.size {
       starts[number] == start and suits_best(joined, trial_offset, starts, number, pair)
     }
-  })
-    and (chosen is none)
-      == (every number in 0..starts.size { rank(joined, header_offset(starts, number), pair) < 0 })
+  } else {
+    true
+  }
+
+  (chosen is none) == is_unserved and has_the_best and has_no_other
+}
+
+// Whether the code is just what the bytes spell, with nothing left over.
+spec fn Image.is_spelled_by(self, program: [u8], joined: [u8]) -> Bool {
+  (starts, size) = (@handler_starts, @program_size())
+  program.size == 8 * size
+    and (every at in 0..size { spells(program, 8 * at, @code[at]) })
+    and joined.size == 8 * (@code.size - size + starts.size)
     and every number in 0..starts.size {
-      if suits_best(joined, trial_offset, starts, number, pair) { chosen == starts[number] }
+      (start, end) = extent(starts, @code.size, number + 1)
+      is_handler_at(joined, header_offset(starts, number), @code, start, end)
     }
+}
+
+spec fn Image.gives_best_handlers(self, joined: [u8], trial_offset: Int) -> Bool {
+  every pair: Pair {
+    is_choice(joined, trial_offset, @handler_starts, pair, @table.select(pair))
+  }
+}
+
+// Whether an exact entry never loses to a wildcard, whichever set each is in.
+spec fn Image.prefers_exact_entries(self, joined: [u8]) -> Bool {
+  starts = @handler_starts
+  every pair: Pair {
+    every exact in 0..starts.size {
+      if rank(joined, header_offset(starts, exact), pair) == 3 {
+        any number in 0..starts.size {
+          @table.select(pair) == starts[number]
+            and rank(joined, header_offset(starts, number), pair) == 3
+        }
+      }
+    }
+  }
 }
 
 type Entry = MapEntry<Pattern, Size>
@@ -108,8 +153,16 @@ spec fn is_set(bytes: [u8], code: [Instruction], entries: [Entry], first: Int, l
     }
 }
 
+// Whether each entry's pattern is the one in its header.
 spec fn are_named(bytes: [u8], entries: [Entry]) -> Bool {
   every number, entry in entries {
     names(bytes, header_offset(starts_of(entries), number), entry.key)
+  }
+}
+
+// Whether these are the offsets of the entries' headers.
+spec fn are_headers_of(entries: [Entry], offsets: [Int]) -> Bool {
+  offsets.size == entries.size and every number in 0..entries.size {
+    offsets[number] == header_offset(starts_of(entries), number)
   }
 }

@@ -5,6 +5,48 @@
 
 part of image
 
+// All that Image.new needs to know of the two sets. Their code starts at `first`.
+proof fn sets_load(
+  handlers: [u8],
+  trial: [u8],
+  shared_entries: Map<Pattern, Size>,
+  trial_entries: Map<Pattern, Size>,
+  first: Int,
+  code: [Instruction],
+) {
+  spec joined = handlers + trial
+  spec entries = shared_entries.entry_list() + trial_entries.entry_list()
+  spec trial_start = extent(starts_of(trial_entries.entry_list()), code.size, 0).1
+
+  require is_set(trial, code, trial_entries.entry_list(), trial_start, code.size)
+  require is_set(handlers, code[..trial_start], shared_entries.entry_list(), first, trial_start)
+
+  claim is_set(joined, code, entries, first, code.size)
+  claim starts_of(entries) == shared_entries.values() + trial_entries.values()
+  claim if with_overrides(shared_entries, trial_entries) returns left_over {
+    every pair: Pair {
+      is_choice(joined, handlers.size, starts_of(entries), pair, best_entry(left_over, pair))
+    }
+  }
+
+  sets_join(
+    handlers,
+    trial,
+    shared_entries.entry_list(),
+    trial_entries.entry_list(),
+    first,
+    code[..trial_start],
+    code,
+  )
+  if with_overrides(shared_entries, trial_entries) returns left_over {
+    prove every pair: Pair {
+      is_choice(joined, handlers.size, starts_of(entries), pair, best_entry(left_over, pair))
+    } by {
+      follows_the_headers(joined, handlers.size, shared_entries, trial_entries, left_over, pair)
+    }
+  }
+}
+
 // A handler is still there when its bytes are put among others.
 proof fn is_still_there(
   bytes: [u8],
@@ -28,12 +70,12 @@ proof fn sets_join(
   shared_entries: [Entry],
   trial_entries: [Entry],
   first: Int,
-  middle: [Instruction],
+  shared_code: [Instruction],
   code: [Instruction],
 ) {
-  require is_set(handlers, middle, shared_entries, first, middle.size)
-  require is_set(trial, code, trial_entries, middle.size, code.size)
-  require code[..middle.size] == middle
+  require is_set(handlers, shared_code, shared_entries, first, shared_code.size)
+  require is_set(trial, code, trial_entries, shared_code.size, code.size)
+  require code[..shared_code.size] == shared_code
 
   spec (joined, entries, count) =
     (handlers + trial, shared_entries + trial_entries, shared_entries.size)
