@@ -28,81 +28,113 @@ pub fn SourceLines.line_of(self, place: Location) -> Int? {
   routine.get(place.instruction)
 }
 
+// What a line holds, apart from any comment. Commas only separate words, so a line of just commas
+// assembles to nothing, but it isn't blank.
+type Content = blank | commas | heading(List<Str>) | label(Str) | instruction(List<Str>)
+
+// A `handler` line or an instruction.
 type Line { number: Int, words: List<Str> }
 
 // The program or one handler. Each label has the index of the instruction that follows it.
 type Routine { heading: Line?, lines: List<Line> = [], labels: Map<Text, Size> = Map() }
 
-pub fn assemble(source: Str) -> Assembly fails SyntaxError { translate(source.lines()).0 }
+pub fn assemble(source: Str) -> Assembly fails SyntaxError { assemble_lines(source.lines()) }
 
 pub fn assemble_trial(source: Str) -> List<u8> fails SyntaxError {
   texts = source.lines()
 
-  // Anything above the first handler would belong to a program, which a trial set doesn't have.
-  for index, text in texts {
-    if without_comment(text).trim().is_empty() { continue }
-    line = Line { number: index + 1, words: split_words(text) }
-    if line.words is ["handler", ..] { break }
-    line.refuse("a `handler` line")
+  // Code or a label above the first handler would belong to a program, which a trial set doesn't
+  // have. Commas would lose nothing, but the rule is that only blank lines and comments go there.
+  if texts.find_where(text => content_of(text) is not :blank) is some(index)
+      and content_of(texts[index]) is not :heading(_) {
+    fail SyntaxError { line: index + 1, expected: "a `handler` line" }
   }
 
-  translate(texts).0.handlers
+  assemble_lines(texts).handlers
 }
 
 pub fn source_lines(source: Str) -> SourceLines fails SyntaxError {
-  translate(source.lines(), may_be_joined: true).1
+  var texts = source.lines(), lines = SourceLines {}
+  for edit text in texts { text = without_trial_mark(text) }
+
+  // The bytes are only written to find the mistakes that `assemble` would.
+  var bytes = List<u8>()
+  read_routines(texts, routine => {
+    routine.write(edit bytes)
+    numbers = routine.lines.map(line => line.number)
+    if routine.heading is none { lines.program = numbers } else { lines.handlers.push(numbers) }
+  })
+
+  lines
 }
 
 // `lines` drops a byte order mark from the start of a text, but a trial text that's joined to
-// another still has its own. It can only be on a line that a trial text may start with. On any
-// other it has to stay, since it may be part of a label's name.
+// another still has its own. That can't be before a label or an instruction, where a mark has to
+// stay, since it may be part of a label's name.
 fn without_trial_mark(text: Str) -> Str {
   rest = text.strip_prefix("\u{feff}") else return text
-  if split_words(rest) is [] | ["handler", ..] { rest } else { text }
+  if content_of(rest) is :label(_) | :instruction(_) { text } else { rest }
 }
 
-fn translate(texts: [Str], may_be_joined: Bool = false) -> (Assembly, SourceLines)
-    fails SyntaxError {
-  var assembly = Assembly { program: [], handlers: [] }, lines = SourceLines {}
+fn assemble_lines(texts: [Str]) -> Assembly fails SyntaxError {
+  var program = List<u8>(), handlers = List<u8>()
+  read_routines(texts, routine => {
+    if routine.heading is none { routine.write(edit program) } else { routine.write(edit handlers) }
+  })
+
+  Assembly { program, handlers }
+}
+
+// Hands over the program and then each handler, as soon as it ends. So a mistake in one routine is
+// reported before any in the next.
+fn read_routines(texts: [Str], use: fn(Routine) fails SyntaxError) fails SyntaxError {
   var routine = Routine { heading: none }
   for index, text in texts {
-    words = split_words(if may_be_joined { without_trial_mark(text) } else { text })
-    line = Line { number: index + 1, words }
-    match line.words {
-      [] => {}
-      ["handler", ..] => {
-        routine.write(edit assembly, edit lines)
-        routine = Routine { heading: line }
+    number = index + 1
+    match take content_of(text) {
+      :blank | :commas => {}
+      :heading(words) => {
+        use(routine)
+        routine = Routine { heading: Line { number, words } }
       }
-      [word] if word.strip_suffix(":") is some(label) => {
-        if routine.labels.has(label) { line.refuse("a label that isn't in use") }
-        routine.labels[label] = routine.lines.size
+      :label(name) => {
+        if routine.labels.has(name) {
+          fail SyntaxError { line: number, expected: "a label that isn't in use" }
+        }
+
+        routine.labels[name] = routine.lines.size
       }
-      else => routine.lines.push(line)
+      :instruction(words) => routine.lines.push(Line { number, words })
     }
   }
 
-  routine.write(edit assembly, edit lines)
-  (assembly, lines)
+  use(routine)
 }
 
-fn without_comment(text: Str) -> Str { text.cut(';').0 }
+fn content_of(text: Str) -> Content {
+  code = text.cut(';').0.trim()
+  if code.is_empty() { return :blank }
 
-fn split_words(text: Str) -> List<Str> {
-  without_comment(text).split(',').list().flat_map(part => part.words().list())
-}
-
-fn Routine.write(self, edit assembly: Assembly, edit lines: SourceLines) {
-  if @heading is some(heading) {
-    count = u32.of(@lines.size) else heading.refuse("a shorter handler")
-    write_header(heading.pattern(), count, edit assembly.handlers)
+  var words = List<Str>()
+  for part in code.split(',') {
+    for word in part.words() { words.push(word) }
   }
 
-  edit bytes = if @heading is none { assembly.program } else { assembly.handlers }
-  for index, line in @lines { line.instruction(index, @labels).write(edit bytes) }
+  match words {
+    [] => :commas
+    ["handler", ..] => :heading(words)
+    [word] if word.strip_suffix(":") is some(name) => :label(name)
+    else => :instruction(words)
+  }
+}
 
-  numbers = @lines.map(line => line.number)
-  if @heading is none { lines.program = numbers } else { lines.handlers.push(numbers) }
+fn Routine.write(self, edit bytes: List<u8>) {
+  if @heading is some(heading) {
+    count = u32.of(@lines.size) else heading.refuse("a shorter handler")
+    write_header(heading.pattern(), count, edit bytes)
+  }
+
+  for index, line in @lines { line.instruction(index, @labels).write(edit bytes) }
 }
 
 fn Line.pattern(self) -> Pattern {
