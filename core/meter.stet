@@ -1,6 +1,7 @@
 // Counts cycles, and charges each one to a tag pair or to the program itself. A pair's cycles are
 // also charged to the instruction that ran with it.
 import ./account { Account, is_bounded }
+import ./figures { Figures }
 import ./instruction { Operation }
 import ./sites { Check, Entry, Sites }
 import ./table { Pair, direct_pair, index_of, pair_at, pair_count }
@@ -19,16 +20,8 @@ pub data Cost {
   inclusive_cycles: Int,
 }
 
-type Tally {
-  direct: Int = 0,
-  dispatched: Int = 0,
-  cycles: Int = 0,
-  inclusive_cycles: Int = 0,
-  in_progress: Int = 0,
-}
-
 // A handler that's in progress.
-type Visit { pair: Pair, started_at: Int, caller_unchecked: Int, entry: Entry }
+type Visit { pair: Pair, inclusive_base: Int, caller_unchecked: Int, entry: Entry }
 
 pub type Meter {
   pub readonly cycles: Int = 0,
@@ -36,9 +29,7 @@ pub type Meter {
   // The cycles of the running frame's unchecked instructions. A handler's are charged as it ends.
   pub readonly unchecked: Int = 0,
 
-  // An operation only ever finishes directly with one pair of tags, so it needs just one count.
-  direct: [Int; 8] = [0; 8],
-  tallies: List<Tally> = List.filled(pair_count, Tally {}),
+  tallies: List<Figures> = List.filled(pair_count, Figures {}),
   visits: List<Visit> = [],
   pub readonly sites: Sites,
   pub readonly account: ProofOnly<Account> = proof_only(Account.new()),
@@ -47,20 +38,24 @@ pub type Meter {
   claim @cycles
     == @unchecked
       + @visits.sum(visit => visit.caller_unchecked)
-      + @direct.sum()
-      + @tallies.sum(tally => tally.cycles)
+      + @tallies.sum(tally => tally.direct + tally.indirect_cycles)
 
   // Each figure is the one that the run's history gives.
   claim @cycles == @account.cycles() and @visits.map(visit => visit.pair) == @account.pairs()
   claim @account.charged(none) == unposted(@visits, @unchecked, none)
   claim every pair: Pair {
-    (tally, direct) = (@tallies[index_of(pair)], direct_count(@direct, pair))
-    elapsed = if first_start(@visits, pair) is some(start) { @cycles - direct - start } else { 0 }
-    @account.direct(pair) == tally.direct + direct
+    tally = @tallies[index_of(pair)]
+    included = if outermost_base(@visits, pair) is some(base) {
+      base + @cycles
+    } else {
+      tally.direct + tally.indirect_inclusive
+    }
+
+    @account.direct(pair) == tally.direct
       and @account.dispatched(pair) == tally.dispatched
-      and @account.charged(pair) == tally.cycles + direct + unposted(@visits, @unchecked, pair)
-      and @account.included(pair) == tally.inclusive_cycles + direct + elapsed
-      and @account.pairs().count_of(pair) == tally.in_progress
+      and @account.charged(pair)
+        == tally.direct + tally.indirect_cycles + unposted(@visits, @unchecked, pair)
+      and @account.included(pair) == included
   }
 
   // A pair that has no cycles has no other figure either.
@@ -79,19 +74,13 @@ pub type Meter {
   }
 
   // No figure is below 0, or ahead of the clock. So none can overflow.
-  claim @unchecked >= 0 and @sites.is_within(@cycles) and every count in @direct { count >= 0 }
-  claim every tally in @tallies {
-    tally.direct >= 0 and tally.cycles >= 0 and tally.inclusive_cycles >= 0
-  }
+  claim @unchecked >= 0 and @sites.is_within(@cycles)
+  claim every tally in @tallies { tally.is_within(@cycles) }
   claim every visit in @visits {
     visit.caller_unchecked >= 0
       and visit.entry.started_by(@cycles)
-      and 0 <= visit.started_at <= @cycles - direct_count(@direct, visit.pair)
+      and -@cycles <= visit.inclusive_base <= 0
   }
-
-pub spec fn direct_count(counts: [Int; 8], pair: Pair) -> Int {
-  if pair == direct_pair(pair.operation) { counts[Int(pair.operation)] } else { 0 }
-}
 
 // The unchecked cycles that a pair's handlers in progress have spent, or else the program.
 spec fn unposted(visits: [Visit], running: Int, pair: Pair?) -> Int {
@@ -102,13 +91,13 @@ spec fn unposted(visits: [Visit], running: Int, pair: Pair?) -> Int {
   own + unposted(visits[..visits.size - 1], visit.caller_unchecked, pair)
 }
 
-// When the outermost of a pair's handlers in progress started.
-spec fn first_start(visits: [Visit], pair: Pair) -> Int? {
+// The base of the outermost of a pair's handlers in progress, which is the one that counts.
+spec fn outermost_base(visits: [Visit], pair: Pair) -> Int? {
   claim (result is none) == (visits.map(visit => visit.pair).count_of(pair) == 0)
 
   visit = visits.last() else return none
-  if first_start(visits[..visits.size - 1], pair) is some(start) { return start }
-  if visit.pair == pair { visit.started_at } else { none }
+  if outermost_base(visits[..visits.size - 1], pair) is some(base) { return base }
+  if visit.pair == pair { visit.inclusive_base } else { none }
 }
 
 pub fn Meter.new(code_size: Size) -> Meter {
@@ -133,11 +122,12 @@ pub fn Meter.count_direct(edit self, at: Size, operation: Operation) {
   claim @account == (old @account).pass(direct_pair(operation))
   claim @sites.code_size() == old @sites.code_size()
 
-  proof is_bounded(@account, direct_pair(operation))
-  @sites.count_direct(Check { at, pair: direct_pair(operation) }, proof_only(@cycles))
-  @account = proof_only(@account.pass(direct_pair(operation)))
+  pair = direct_pair(operation)
+  proof is_bounded(@account, pair)
+  @sites.count_direct(Check { at, pair }, proof_only(@cycles))
+  @tallies[index_of(pair)].direct += 1
+  @account = proof_only(@account.pass(pair))
   @cycles += 1
-  @direct[Int(operation)] += 1
 }
 
 // Starts a handler. The cycles are those of the instruction and of its dispatch.
@@ -148,14 +138,10 @@ pub fn Meter.enter(edit self, at: Size, pair: Pair, cycles: Int) {
   claim @sites.code_size() == old @sites.code_size()
 
   proof is_bounded(@account, pair)
-  started_at = @clock(pair)
   entry = @sites.enter(Check { at, pair }, @cycles, cycles)
-  @visits.push(Visit { pair, started_at, caller_unchecked: @unchecked, entry })
+  inclusive_base = @tallies[index_of(pair)].enter(@cycles, cycles)
+  @visits.push(Visit { pair, inclusive_base, caller_unchecked: @unchecked, entry })
   @account = proof_only(@account.enter(pair, cycles - 1))
-  edit tally = @tallies[index_of(pair)]
-  tally.dispatched += 1
-  tally.in_progress += 1
-  tally.cycles += cycles
   @cycles += cycles
   @unchecked = 0
 }
@@ -168,27 +154,12 @@ pub fn Meter.leave(edit self) {
 
   visit = @visits.last() else panic("no handler is in progress")
   proof is_bounded(@account, visit.pair)
-  proof unfold first_start(@visits, visit.pair)
-  prove if @tallies[index_of(visit.pair)].in_progress == 1 {
-    first_start(@visits, visit.pair) == visit.started_at
-  }
-
-  elapsed = @clock(visit.pair) - visit.started_at
+  proof unfold outermost_base(@visits, visit.pair)
   @account = proof_only(@account.leave())
   _ = @visits.pop()
   @sites.leave(visit.entry, @cycles, @unchecked)
-
-  edit tally = @tallies[index_of(visit.pair)]
-  tally.cycles += replace(edit @unchecked, visit.caller_unchecked)
-  tally.in_progress -= 1
-
-  // An outer handler for the same pair will include this one's time in its own.
-  if tally.in_progress == 0 { tally.inclusive_cycles += elapsed }
-}
-
-// The cycles so far, without those of the pair's own direct instructions, which are added later.
-fn Meter.clock(self, pair: Pair) -> Int {
-  if pair == direct_pair(pair.operation) { @cycles - @direct[Int(pair.operation)] } else { @cycles }
+  @tallies[index_of(visit.pair)].leave(visit.inclusive_base, @cycles, @unchecked)
+  @unchecked = visit.caller_unchecked
 }
 
 // Ends any handlers that a fault cut short, and returns the cost of each pair that has one.
@@ -213,38 +184,25 @@ pub fn Meter.finish(edit self) -> List<Cost> {
     @leave()
   }
 
-  for number, operation in Operation.all {
-    invariant @account.has_figures_of(old @account)
-    invariant @visits.is_empty() and every done in 0..number { @direct[done] == 0 }
-
-    @tally_direct(operation)
-  }
-
   var costs = List<Cost>()
   for index, tally in @tallies {
-    invariant costs.sum(cost => cost.cycles) == @tallies[..index].sum(each => each.cycles)
+    invariant costs.sum(cost => cost.cycles)
+      == @tallies[..index].sum(each => each.direct + each.indirect_cycles)
     invariant costs == (old @account).costs(index)
     invariant every pair: Pair {
       index_of(pair) >= index or @sites.charged(pair) <= 0 or costs.any(cost => cost.pair == pair)
     }
 
     proof is_bounded(@account, pair_at(index))
-    if tally == Tally {} { continue }
-    Tally { direct, dispatched, cycles, inclusive_cycles, .. } = tally
-    costs.push(Cost { pair: pair_at(index), direct, dispatched, cycles, inclusive_cycles })
+    if tally == Figures {} { continue }
+    costs.push(Cost {
+      pair: pair_at(index),
+      direct: tally.direct,
+      dispatched: tally.dispatched,
+      cycles: tally.cycles(),
+      inclusive_cycles: tally.inclusive_cycles(),
+    })
   }
 
   costs
-}
-
-// Moves an operation's direct count to its pair's tally.
-fn Meter.tally_direct(edit self, operation: Operation) {
-  proved require @visits.is_empty()
-
-  proof is_bounded(@account, direct_pair(operation))
-  count = replace(edit @direct[Int(operation)], 0)
-  edit tally = @tallies[index_of(direct_pair(operation))]
-  tally.direct += count
-  tally.cycles += count
-  tally.inclusive_cycles += count
 }

@@ -30,7 +30,7 @@ test "nested work is charged to its own pair, and included in the outer one's ti
   ]
 
   expect meter.cycles == 12 and meter.unchecked == 1
-  expect meter.sites.in_order().map(tally => (tally.value.cycles, tally.value.inclusive_cycles))
+  expect meter.sites.in_order().map(tally => (tally.value.cycles(), tally.value.inclusive_cycles()))
     == [(5, 5), (5, 11), (1, 1)]
 }
 

@@ -6,7 +6,6 @@ import ./image { Image, keeps_order }
 import ./instruction { Operation }
 import ./location { Location }
 import ./meter { Meter }
-import ./sites { Figures }
 import ./table { Pair, index_of }
 
 // What one checked instruction cost with one pair of tags. The figures mean what a Cost's do.
@@ -71,10 +70,13 @@ pub fn from_meter(meter: Meter, image: Image, dispatch_cycles: u16) -> Profile {
   }
 
   tallies = meter.sites.in_order()
-  rows = tallies.map(tally => {
-    Figures { direct, dispatched, cycles, inclusive_cycles } = tally.value
-    site = image.location(tally.key.at)
-    Row { site, pair: tally.key.pair, direct, dispatched, cycles, inclusive_cycles }
+  rows = tallies.map(tally => Row {
+    site: image.location(tally.key.at),
+    pair: tally.key.pair,
+    direct: tally.value.direct,
+    dispatched: tally.value.dispatched,
+    cycles: tally.value.cycles(),
+    inclusive_cycles: tally.value.inclusive_cycles(),
   })
 
   prove every j in 0..rows.size {

@@ -1,4 +1,5 @@
 // Keeps a cost's four figures for each checked instruction, and each pair of tags that ran there.
+import ./figures { Figures }
 import ./table { Pair, index_of }
 
 // A checked instruction's index in the image, and the pair that it ran with.
@@ -6,17 +7,6 @@ pub data Check { at: Size, pair: Pair }
 
 pub spec fn Check.is_before(self, other: Check) -> Bool {
   @at < other.at or @at == other.at and index_of(@pair) < index_of(other.pair)
-}
-
-pub data Figures {
-  direct: Int = 0,
-  dispatched: Int = 0,
-  cycles: Int = 0,
-  inclusive_cycles: Int = 0,
-}
-
-pub spec fn Figures.has_run(self) -> Bool {
-  0 <= @direct and 0 <= @dispatched and 0 < @direct + @dispatched <= @cycles
 }
 
 // A dispatch that's in progress.
@@ -44,7 +34,11 @@ pub spec fn Sites.dispatched(self, pair: Pair) -> Int {
 }
 
 pub spec fn Sites.charged(self, pair: Pair) -> Int {
-  @tallies.entry_list().sum(tally => if tally.key.pair == pair { tally.value.cycles } else { 0 })
+  @tallies.entry_list().sum(tally => if tally.key.pair == pair {
+    tally.value.direct + tally.value.indirect_cycles
+  } else {
+    0
+  })
 }
 
 // Whether this pair's totals have grown by so much, and no other's have changed.
@@ -76,13 +70,14 @@ pub spec fn Sites.keeps_entries(self, before: Sites) -> Bool {
 
 pub spec fn Sites.code_size(self) -> Int { @latest.size }
 
-// Whether no check has been in progress for longer than the run has.
 pub spec fn Sites.is_within(self, now: Int) -> Bool {
-  every _, figures in @tallies { 0 <= figures.inclusive_cycles <= now }
+  every _, figures in @tallies { figures.is_within(now) }
 }
 
 proof fn is_part_of_its_pair(sites: Sites) {
-  claim every check, figures in sites.tallies { figures.cycles <= sites.charged(check.pair) }
+  claim every check, figures in sites.tallies {
+    figures.direct + figures.indirect_cycles <= sites.charged(check.pair)
+  }
 }
 
 pub fn Sites.new(code_size: Size) -> Sites {
@@ -111,10 +106,7 @@ pub inline fn Sites.count_direct(edit self, check: Check, now: ProofOnly<Int>) {
 
   proof is_part_of_its_pair(self)
   position = position_of(check, edit @tallies, edit @latest[check.at])
-  edit figures = @tallies.value_at(position)
-  figures.direct += 1
-  figures.cycles += 1
-  figures.inclusive_cycles += 1
+  @tallies.value_at(position).direct += 1
 }
 
 // Counts a dispatch that starts after `now` cycles of the run, and that takes `cycles` itself.
@@ -122,14 +114,12 @@ pub fn Sites.enter(edit self, check: Check, now: Int, cycles: Int) -> Entry {
   proved require check.at < @code_size() and @is_within(now) and cycles >= 1
   proved require 0 <= now <= Int.max_value() - cycles and @charged(check.pair) <= now
   claim never panics
-  claim @adds(old self, check.pair, 0, 1, cycles) and @keeps_entries(old self) and @is_within(now)
+  claim @adds(old self, check.pair, 0, 1, cycles) and @keeps_entries(old self)
+  claim @is_within(now + cycles)
   claim @pair_of(result) == check.pair and result.started_by(now)
 
   position = position_of(check, edit @tallies, edit @latest[check.at])
-  edit figures = @tallies.value_at(position)
-  figures.dispatched += 1
-  figures.cycles += cycles
-  Entry { position, inclusive_base: figures.inclusive_cycles - now }
+  Entry { position, inclusive_base: @tallies.value_at(position).enter(now, cycles) }
 }
 
 // Ends a dispatch, whose handler spent `unchecked` cycles on instructions that check no tags.
@@ -140,11 +130,7 @@ pub fn Sites.leave(edit self, entry: Entry, now: Int, unchecked: Int) {
   claim (old self).pair_of(entry) is some(pair) and @adds(old self, pair, 0, 0, unchecked)
   claim @keeps_entries(old self) and @is_within(now)
 
-  edit figures = @tallies.value_at(entry.position)
-  figures.cycles += unchecked
-
-  // This overwrites what the same check added while nested inside, so each cycle is included once.
-  figures.inclusive_cycles = entry.inclusive_base + now
+  @tallies.value_at(entry.position).leave(entry.inclusive_base, now, unchecked)
 }
 
 // Returns each check that ran, in order of instruction, left tag and right tag.
@@ -159,8 +145,11 @@ pub fn Sites.in_order(self) -> List<MapEntry<Check, Figures>> {
         == result.sum(tally => if tally.key.pair == pair { tally.value.direct } else { 0 })
       and @dispatched(pair)
         == result.sum(tally => if tally.key.pair == pair { tally.value.dispatched } else { 0 })
-      and @charged(pair)
-        == result.sum(tally => if tally.key.pair == pair { tally.value.cycles } else { 0 })
+      and @charged(pair) == result.sum(tally => if tally.key.pair == pair {
+        tally.value.direct + tally.value.indirect_cycles
+      } else {
+        0
+      })
   }
 
   var tallies = @tallies.entry_list()

@@ -3,8 +3,8 @@ const mixed_add = Pair { operation: :add, left: 2, right: 0 }
 
 fn Sites.figures(self) -> List<[Int; 4]> {
   @in_order().map(tally => {
-    Figures { direct, dispatched, cycles, inclusive_cycles } = tally.value
-    [direct, dispatched, cycles, inclusive_cycles]
+    figures = tally.value
+    [figures.direct, figures.dispatched, figures.cycles(), figures.inclusive_cycles()]
   })
 }
 
