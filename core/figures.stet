@@ -29,6 +29,18 @@ pub inline fn Figures.leave(edit self, inclusive_base: Int, now: Int, unchecked:
   @indirect_inclusive = inclusive_base + now - @direct
 }
 
+// The figures that add up from a pair's rows to its cost. Inclusive cycles don't, since one row may
+// be nested in another.
+pub spec type Figure = direct | dispatched | cycles
+
+pub spec fn Figures.get(self, figure: Figure) -> Int {
+  match figure {
+    :direct => @direct
+    :dispatched => @dispatched
+    :cycles => @direct + @indirect_cycles
+  }
+}
+
 pub spec fn Figures.has_run(self) -> Bool {
   0 <= @direct and 0 <= @dispatched <= @indirect_cycles and 0 < @direct + @dispatched
 }

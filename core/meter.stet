@@ -38,7 +38,7 @@ pub type Meter {
   claim @cycles
     == @unchecked
       + @visits.sum(visit => visit.caller_unchecked)
-      + @tallies.sum(tally => tally.direct + tally.indirect_cycles)
+      + @tallies.sum(tally => tally.get(:cycles))
 
   // Each figure is the one that the run's history gives.
   claim @cycles == @account.cycles() and @visits.map(visit => visit.pair) == @account.pairs()
@@ -53,8 +53,7 @@ pub type Meter {
 
     @account.direct(pair) == tally.direct
       and @account.dispatched(pair) == tally.dispatched
-      and @account.charged(pair)
-        == tally.direct + tally.indirect_cycles + unposted(@visits, @unchecked, pair)
+      and @account.charged(pair) == tally.get(:cycles) + unposted(@visits, @unchecked, pair)
       and @account.included(pair) == included
   }
 
@@ -68,9 +67,10 @@ pub type Meter {
   // A pair's instructions add up to it, but for what its handlers in progress have yet to post.
   claim every visit in @visits { @sites.pair_of(visit.entry) == visit.pair }
   claim every pair: Pair {
-    @sites.direct(pair) == @account.direct(pair)
-      and @sites.dispatched(pair) == @account.dispatched(pair)
-      and @sites.charged(pair) + unposted(@visits, @unchecked, pair) == @account.charged(pair)
+    @sites.total(pair, :direct) == @account.direct(pair)
+      and @sites.total(pair, :dispatched) == @account.dispatched(pair)
+      and @sites.total(pair, :cycles) + unposted(@visits, @unchecked, pair)
+        == @account.charged(pair)
   }
 
   // No figure is below 0, or ahead of the clock. So none can overflow.
@@ -169,13 +169,13 @@ pub fn Meter.finish(edit self) -> List<Cost> {
   claim @cycles == @unchecked + result.sum(cost => cost.cycles)
   claim result == (old @account).costs(pair_count) and @unchecked == (old @account).charged(none)
   claim every pair: Pair {
-    @sites.charged(pair) <= 0 or result.any(cost => cost.pair == pair)
+    @sites.total(pair, :cycles) <= 0 or result.any(cost => cost.pair == pair)
   }
 
   claim every cost in result {
-    @sites.direct(cost.pair) == cost.direct
-      and @sites.dispatched(cost.pair) == cost.dispatched
-      and @sites.charged(cost.pair) == cost.cycles
+    @sites.total(cost.pair, :direct) == cost.direct
+      and @sites.total(cost.pair, :dispatched) == cost.dispatched
+      and @sites.total(cost.pair, :cycles) == cost.cycles
   }
 
   while not @visits.is_empty() {
@@ -186,11 +186,12 @@ pub fn Meter.finish(edit self) -> List<Cost> {
 
   var costs = List<Cost>()
   for index, tally in @tallies {
-    invariant costs.sum(cost => cost.cycles)
-      == @tallies[..index].sum(each => each.direct + each.indirect_cycles)
+    invariant costs.sum(cost => cost.cycles) == @tallies[..index].sum(each => each.get(:cycles))
     invariant costs == (old @account).costs(index)
     invariant every pair: Pair {
-      index_of(pair) >= index or @sites.charged(pair) <= 0 or costs.any(cost => cost.pair == pair)
+      index_of(pair) >= index
+        or @sites.total(pair, :cycles) <= 0
+        or costs.any(cost => cost.pair == pair)
     }
 
     proof is_bounded(@account, pair_at(index))

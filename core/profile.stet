@@ -2,6 +2,7 @@
 
 part pricing
 
+import ./figures { Figure }
 import ./image { Image, keeps_order }
 import ./instruction { Operation }
 import ./location { Location }
@@ -43,18 +44,22 @@ spec fn Row.is_before(self, other: Row) -> Bool {
   @site.is_before(other.site) or @site == other.site and index_of(@pair) < index_of(other.pair)
 }
 
-// The figures of one pair, added up over its rows.
-pub spec fn Profile.direct(self, pair: Pair) -> Int {
-  @rows.sum(row => if row.pair == pair { row.direct } else { 0 })
+spec fn Row.get(self, figure: Figure) -> Int {
+  match figure {
+    :direct => @direct
+    :dispatched => @dispatched
+    :cycles => @cycles
+  }
 }
 
-pub spec fn Profile.dispatched(self, pair: Pair) -> Int {
-  @rows.sum(row => if row.pair == pair { row.dispatched } else { 0 })
+// One figure of one pair, added up over its rows.
+spec fn Profile.total(self, pair: Pair, figure: Figure) -> Int {
+  @rows.sum(row => if row.pair == pair { row.get(figure) } else { 0 })
 }
 
-pub spec fn Profile.charged(self, pair: Pair) -> Int {
-  @rows.sum(row => if row.pair == pair { row.cycles } else { 0 })
-}
+pub spec fn Profile.direct(self, pair: Pair) -> Int { @total(pair, :direct) }
+pub spec fn Profile.dispatched(self, pair: Pair) -> Int { @total(pair, :dispatched) }
+pub spec fn Profile.charged(self, pair: Pair) -> Int { @total(pair, :cycles) }
 
 pub proof fn is_charged(profile: Profile) {
   claim every row in profile.rows { profile.charged(row.pair) > 0 }
@@ -64,9 +69,9 @@ pub proof fn is_charged(profile: Profile) {
 pub fn from_meter(meter: Meter, image: Image, dispatch_cycles: u16) -> Profile {
   claim result.cycles == meter.cycles and result.dispatch_cycles == dispatch_cycles
   claim every pair: Pair {
-    result.direct(pair) == meter.sites.direct(pair)
-      and result.dispatched(pair) == meter.sites.dispatched(pair)
-      and result.charged(pair) == meter.sites.charged(pair)
+    every figure: Figure {
+      result.total(pair, figure) == meter.sites.total(pair, figure)
+    }
   }
 
   tallies = meter.sites.in_order()

@@ -1,5 +1,5 @@
 // Keeps a cost's four figures for each checked instruction, and each pair of tags that ran there.
-import ./figures { Figures }
+import ./figures { Figure, Figures }
 import ./table { Pair, index_of }
 
 // A checked instruction's index in the image, and the pair that it ran with.
@@ -23,38 +23,22 @@ pub type Sites {
 }
   claim every _, figures in @tallies { figures.has_run() }
 
-// The figures of one pair, added up over its instructions.
-pub spec fn Sites.direct(self, pair: Pair) -> Int {
-  @tallies.entry_list().sum(tally => if tally.key.pair == pair { tally.value.direct } else { 0 })
+// One figure of one pair, added up over its instructions.
+spec fn total_of(tallies: [MapEntry<Check, Figures>], pair: Pair, figure: Figure) -> Int {
+  tallies.sum(tally => if tally.key.pair == pair { tally.value.get(figure) } else { 0 })
 }
 
-pub spec fn Sites.dispatched(self, pair: Pair) -> Int {
-  @tallies.entry_list()
-    .sum(tally => if tally.key.pair == pair { tally.value.dispatched } else { 0 })
-}
-
-pub spec fn Sites.charged(self, pair: Pair) -> Int {
-  @tallies.entry_list().sum(tally => if tally.key.pair == pair {
-    tally.value.direct + tally.value.indirect_cycles
-  } else {
-    0
-  })
+pub spec fn Sites.total(self, pair: Pair, figure: Figure) -> Int {
+  total_of(@tallies.entry_list(), pair, figure)
 }
 
 // Whether this pair's totals have grown by so much, and no other's have changed.
-pub spec fn Sites.adds(
-  self,
-  before: Sites,
-  pair: Pair,
-  direct: Int,
-  dispatched: Int,
-  cycles: Int,
-) -> Bool {
+pub spec fn Sites.adds(self, before: Sites, pair: Pair, added: Figures) -> Bool {
   every other: Pair {
-    @direct(other) == before.direct(other) + (if other == pair { direct } else { 0 })
-      and @dispatched(other)
-        == before.dispatched(other) + (if other == pair { dispatched } else { 0 })
-      and @charged(other) == before.charged(other) + (if other == pair { cycles } else { 0 })
+    every figure: Figure {
+      @total(other, figure)
+        == before.total(other, figure) + if other == pair { added.get(figure) } else { 0 }
+    }
   }
 }
 
@@ -76,14 +60,14 @@ pub spec fn Sites.is_within(self, now: Int) -> Bool {
 
 proof fn is_part_of_its_pair(sites: Sites) {
   claim every check, figures in sites.tallies {
-    figures.direct + figures.indirect_cycles <= sites.charged(check.pair)
+    figures.get(:cycles) <= sites.total(check.pair, :cycles)
   }
 }
 
 pub fn Sites.new(code_size: Size) -> Sites {
   claim result.code_size() == code_size and result.is_within(0)
   claim every pair: Pair {
-    result.direct(pair) == 0 and result.dispatched(pair) == 0 and result.charged(pair) == 0
+    every figure: Figure { result.total(pair, figure) == 0 }
   }
 
   Sites { latest: List.filled(code_size, 0) }
@@ -100,9 +84,10 @@ inline fn position_of(check: Check, edit tallies: Map<Check, Figures>, edit gues
 
 pub inline fn Sites.count_direct(edit self, check: Check, now: ProofOnly<Int>) {
   proved require check.at < @code_size() and @is_within(now)
-  proved require 0 <= now < Int.max_value() and @charged(check.pair) <= now
+  proved require 0 <= now < Int.max_value() and @total(check.pair, :cycles) <= now
   claim never panics
-  claim @adds(old self, check.pair, 1, 0, 1) and @keeps_entries(old self) and @is_within(now + 1)
+  claim @adds(old self, check.pair, Figures { direct: 1 })
+  claim @keeps_entries(old self) and @is_within(now + 1)
 
   proof is_part_of_its_pair(self)
   position = position_of(check, edit @tallies, edit @latest[check.at])
@@ -112,10 +97,10 @@ pub inline fn Sites.count_direct(edit self, check: Check, now: ProofOnly<Int>) {
 // Counts a dispatch that starts after `now` cycles of the run, and that takes `cycles` itself.
 pub fn Sites.enter(edit self, check: Check, now: Int, cycles: Int) -> Entry {
   proved require check.at < @code_size() and @is_within(now) and cycles >= 1
-  proved require 0 <= now <= Int.max_value() - cycles and @charged(check.pair) <= now
+  proved require 0 <= now <= Int.max_value() - cycles and @total(check.pair, :cycles) <= now
   claim never panics
-  claim @adds(old self, check.pair, 0, 1, cycles) and @keeps_entries(old self)
-  claim @is_within(now + cycles)
+  claim @adds(old self, check.pair, Figures { dispatched: 1, indirect_cycles: cycles })
+  claim @keeps_entries(old self) and @is_within(now + cycles)
   claim @pair_of(result) == check.pair and result.started_by(now)
 
   position = position_of(check, edit @tallies, edit @latest[check.at])
@@ -125,9 +110,10 @@ pub fn Sites.enter(edit self, check: Check, now: Int, cycles: Int) -> Entry {
 // Ends a dispatch, whose handler spent `unchecked` cycles on instructions that check no tags.
 pub fn Sites.leave(edit self, entry: Entry, now: Int, unchecked: Int) {
   proved require @is_within(now) and entry.started_by(now) and unchecked >= 0
-  proved require @pair_of(entry) is some(pair) and @charged(pair) + unchecked <= now
+  proved require @pair_of(entry) is some(pair) and @total(pair, :cycles) + unchecked <= now
   claim never panics
-  claim (old self).pair_of(entry) is some(pair) and @adds(old self, pair, 0, 0, unchecked)
+  claim (old self).pair_of(entry) is some(pair)
+    and @adds(old self, pair, Figures { indirect_cycles: unchecked })
   claim @keeps_entries(old self) and @is_within(now)
 
   @tallies.value_at(entry.position).leave(entry.inclusive_base, now, unchecked)
@@ -141,15 +127,7 @@ pub fn Sites.in_order(self) -> List<MapEntry<Check, Figures>> {
   }
 
   claim every pair: Pair {
-    @direct(pair)
-        == result.sum(tally => if tally.key.pair == pair { tally.value.direct } else { 0 })
-      and @dispatched(pair)
-        == result.sum(tally => if tally.key.pair == pair { tally.value.dispatched } else { 0 })
-      and @charged(pair) == result.sum(tally => if tally.key.pair == pair {
-        tally.value.direct + tally.value.indirect_cycles
-      } else {
-        0
-      })
+    every figure: Figure { total_of(result, pair, figure) == @total(pair, figure) }
   }
 
   var tallies = @tallies.entry_list()
