@@ -1,9 +1,30 @@
-// The rules of SPEC.md, as laws of the model that `run` is proved to follow. This file is only here
-// for its proofs, and users can't import it.
+// The rules of SPEC.md, as laws of the model that `run` is proved to follow, and one law that
+// compares the two kinds of run. This file is only here for its proofs, and users can't import it.
 import ./core/instruction { Opcode, Operation, register_count }
 import ./core/model { Model, Setup }
 import ./core/table { Pair }
 import ./core/word { Word }
+import ./tagged { Fault, Options, Processor, ProfiledFault, Report }
+
+// Profiling never changes a run. This claim isn't on `run` itself, where each caller would have to
+// prove its `require`.
+pub fn ordinary_report(processor: Processor, arguments: [Word], options: Options) -> Report
+    fails Fault {
+  require arguments.size <= register_count
+
+  claim same as profiled_report
+
+  processor.run(arguments, options)
+}
+
+fn profiled_report(processor: Processor, arguments: [Word], options: Options) -> Report
+    fails Fault {
+  require arguments.size <= register_count
+
+  processor.run_profiled(arguments, options).report catch ProfiledFault(stopped) {
+    fail stopped.fault
+  }
+}
 
 // An addition takes one cycle just when its operands and their sum are small integers.
 pub proof fn only_a_sum_that_fits_is_direct(before: Model) {

@@ -11,15 +11,16 @@ import ./core/image { Image }
 import ./core/instruction { register_count }
 import ./core/load_error
 import ./core/location
-import ./core/machine { Machine }
+import ./core/machine
 import ./core/meter
 import ./core/model { Ending, Model }
 import ./core/profile as profiles
 import ./core/records { Records }
+import ./core/run { Run }
 import ./core/table { pair_count }
 import ./core/word
 import ./engine/code { Code }
-import ./engine/engine { Run }
+import ./engine/engine
 
 pub type Tag = word.Tag
 pub type Word = word.Word
@@ -114,15 +115,9 @@ pub fn Processor.run(self, arguments: [Word] = [], options: Options = Options {}
   claim if succeeds { result.cycles <= options.max_cycles }
   claim if fails fault { fault.report.cycles <= options.max_cycles }
 
-  Run { cause, backtrace, cycles, unchecked_cycles, costs, results, records } =
-    engine.run(@code, arguments, options)
+  run = engine.run(@code, arguments, options)
   proof adds_up(ending.last.account)
-  report = Report { results, cycles, unchecked_cycles, costs, records }
-  fail Fault {
-    cause: cause else return report,
-    backtrace: backtrace.map(at => @image.location(at)),
-    report,
-  }
+  @report(run)
 }
 
 // The same run, which also gives a profile, whether it halts or faults. It takes a few times as
@@ -144,62 +139,29 @@ pub fn Processor.run_profiled(
 
   claim if fails stopped { stopped.fault.describes(ending, @image) }
   claim if succeeds { result.report.cycles <= options.max_cycles }
+
+  // Nothing in the profile is lost, or counted twice.
   claim if succeeds { accounts_for(result.profile, result.report, options) }
   claim if fails stopped { accounts_for(stopped.profile, stopped.fault.report, options) }
 
-  var registers = [Word.small(0); register_count]
-  registers[..arguments.size].copy_from(arguments)
+  (run, profile) = machine.run_profiled(@image, arguments, options)
+  proof adds_up(ending.last.account)
+  report = @report(run) catch Fault(fault) { fail ProfiledFault { fault, profile } }
+  ProfiledRun { report, profile }
+}
 
-  var run = Machine.new(@image, registers, options)
-  prove run.model(@image) == Model.new(@image, arguments, options)
-  cause = run.run(@image)
-  costs = run.meter.finish()
-  profile = profiles.from_meter(run.meter, @image, options.dispatch_cycles)
-  proof profiles.is_charged(profile)
-  report = Report {
-    results: take run.memory.results,
-    cycles: run.meter.cycles,
-    unchecked_cycles: run.meter.unchecked,
-    costs,
-    records: take run.memory.records,
-  }
+// Returns the report of a run that halted, or fails with its fault.
+fn Processor.report(self, take run: Run) -> Report fails Fault {
+  proved require run.cycles == run.unchecked_cycles + run.costs.sum(cost => cost.cycles)
+  proved require run.cause is none or not run.backtrace.is_empty()
 
-  fault = Fault {
-    cause: cause else return ProfiledRun { report, profile },
-    backtrace: run.frames.stack.map(frame => @image.location(frame.at)),
+  Run { cause, backtrace, cycles, unchecked_cycles, costs, results, records } = take run
+  report = Report { results, cycles, unchecked_cycles, costs, records }
+  fail Fault {
+    cause: cause else return report,
+    backtrace: backtrace.map(at => @image.location(at)),
     report,
   }
-
-  fail ProfiledFault { fault, profile }
-}
-
-// Nothing in the profile is lost, or counted twice.
-spec fn accounts_for(profile: Profile, report: Report, options: Options) -> Bool {
-  profile.cycles == report.cycles
-    and profile.dispatch_cycles == options.dispatch_cycles
-    and (every row in profile.rows { report.costs.any(cost => cost.pair == row.pair) })
-    and every cost in report.costs {
-      profile.direct(cost.pair) == cost.direct
-        and profile.dispatched(cost.pair) == cost.dispatched
-        and profile.charged(cost.pair) == cost.cycles
-    }
-}
-
-// Profiling never changes a run. This claim isn't on `run` itself, where each caller would have to
-// prove its `require`.
-fn Processor.run_as_plain(self, arguments: [Word], options: Options) -> Report fails Fault {
-  require arguments.size <= register_count
-
-  claim same as Processor.plain_run
-
-  @run(arguments, options)
-}
-
-// A profiled run, without its profile.
-fn Processor.plain_run(self, arguments: [Word], options: Options) -> Report fails Fault {
-  require arguments.size <= register_count
-
-  @run_profiled(arguments, options).report catch ProfiledFault(stopped) { fail stopped.fault }
 }
 
 pub type Report {
@@ -224,6 +186,10 @@ spec fn Report.describes(self, last: Model) -> Bool {
     and @cycles == last.account.cycles()
     and @unchecked_cycles == last.account.charged(none)
     and @costs == last.account.costs(pair_count)
+}
+
+spec fn accounts_for(profile: Profile, report: Report, options: Options) -> Bool {
+  profiles.accounts_for(profile, report.costs, report.cycles, options.dispatch_cycles)
 }
 
 // Returns the fields of the record that a word's payload names, as they were when the run ended.

@@ -335,5 +335,5 @@ test "a run's costs are exact across the engine's pauses, even inside a handler 
   options = Options { dispatch_cycles: u16.max_value() }
   report = processor.run([largest, Word.small(100)], options)
   expect report.cycles > 13_000_000 and report.costs[0].direct == 200
-  expect report == processor.plain_run([largest, Word.small(100)], options)
+  expect report == processor.run_profiled([largest, Word.small(100)], options).report
 }

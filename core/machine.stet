@@ -3,10 +3,13 @@
 import ./execute { Cause, Memory, Registers, WordCount, execute }
 import ./frames { Frame, Frames }
 import ./image { Image, starts_inside, stays_inside }
-import ./instruction { Instruction, Operation }
+import ./instruction { Instruction, Operation, register_count }
 import ./meter { Meter }
 import ./model { Ending, Model, Routine, Setup }
+import ./profile as profiles { Profile }
+import ./run { Run }
 import ./table { Pair }
+import ./word { Word }
 
 pub data Options {
   // What it costs to reach a handler, beyond the instruction's own cycle.
@@ -21,7 +24,39 @@ pub data Options {
   max_words: WordCount = 1 << 27,
 } where max_cycles >= 0
 
-pub data Machine { options: Options, frames: Frames, memory: Memory, meter: Meter }
+pub fn run_profiled(image: Image, arguments: [Word], options: Options) -> (Run, Profile) {
+  require arguments.size <= register_count
+
+  spec first = Model.new(image, arguments, options)
+
+  claim never panics
+  claim terminates
+  claim result.0.describes(first.ending()) and result.0.cycles <= options.max_cycles
+  claim profiles.accounts_for(result.1, result.0.costs, result.0.cycles, options.dispatch_cycles)
+
+  var registers = [Word.small(0); register_count]
+  registers[..arguments.size].copy_from(arguments)
+
+  var machine = Machine.new(image, registers, options)
+  prove machine.model(image) == first
+  cause = machine.run(image)
+  costs = machine.meter.finish()
+  profile = profiles.from_meter(machine.meter, image, options.dispatch_cycles)
+  proof profiles.is_charged(profile)
+  run = Run {
+    cause,
+    backtrace: if cause is none { [] } else { machine.frames.stack.map(frame => frame.at) },
+    cycles: machine.meter.cycles,
+    unchecked_cycles: machine.meter.unchecked,
+    costs,
+    results: take machine.memory.results,
+    records: take machine.memory.records,
+  }
+
+  (run, profile)
+}
+
+type Machine { options: Options, frames: Frames, memory: Memory, meter: Meter }
 
 // The model of a machine whose parts are these.
 spec fn model_of(
@@ -45,7 +80,7 @@ pub spec fn routine_of(frame: Frame) -> Routine {
   Routine { registers: frame.registers, at: frame.at }
 }
 
-pub spec fn Machine.model(self, image: Image) -> Model {
+spec fn Machine.model(self, image: Image) -> Model {
   setup = Setup { code: image.code, table: image.table, options: @options }
   waiting = @frames.stack[..@frames.depth()].map(frame => routine_of(frame))
   model_of(setup, waiting, @frames.running(), @memory, @meter)
@@ -67,7 +102,7 @@ spec fn Machine.is_inside(self, image: Image) -> Bool {
     and every outer in 0..@frames.depth() { image.has(@frames.stack[outer].at + 1, outer == 0) }
 }
 
-pub fn Machine.new(image: Image, registers: Registers, options: Options) -> Machine {
+fn Machine.new(image: Image, registers: Registers, options: Options) -> Machine {
   Machine {
     options,
     frames: Frames.new(registers),
@@ -77,7 +112,7 @@ pub fn Machine.new(image: Image, registers: Registers, options: Options) -> Mach
 }
 
 // Returns none if the program halts. An instruction that faults changes nothing and takes no cycle.
-pub fn Machine.run(edit self, image: Image) -> Cause? {
+fn Machine.run(edit self, image: Image) -> Cause? {
   require @meter.cycles <= @options.max_cycles
 
   proved require @is_consistent(image) and @is_inside(image)

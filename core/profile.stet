@@ -6,7 +6,7 @@ import ./figures { Figure }
 import ./image { Image, keeps_order }
 import ./instruction { Operation }
 import ./location { Location }
-import ./meter { Meter }
+import ./meter { Cost, Meter }
 import ./table { Pair, index_of }
 
 // What one checked instruction cost with one pair of tags. The figures mean what a Cost's do.
@@ -60,6 +60,23 @@ spec fn Profile.total(self, pair: Pair, figure: Figure) -> Int {
 pub spec fn Profile.direct(self, pair: Pair) -> Int { @total(pair, :direct) }
 pub spec fn Profile.dispatched(self, pair: Pair) -> Int { @total(pair, :dispatched) }
 pub spec fn Profile.charged(self, pair: Pair) -> Int { @total(pair, :cycles) }
+
+// Whether this is the profile of a run with these figures, with nothing lost or counted twice.
+pub spec fn accounts_for(
+  profile: Profile,
+  costs: [Cost],
+  cycles: Int,
+  dispatch_cycles: Int,
+) -> Bool {
+  profile.cycles == cycles
+    and profile.dispatch_cycles == dispatch_cycles
+    and (every row in profile.rows { costs.any(cost => cost.pair == row.pair) })
+    and every cost in costs {
+      profile.direct(cost.pair) == cost.direct
+        and profile.dispatched(cost.pair) == cost.dispatched
+        and profile.charged(cost.pair) == cost.cycles
+    }
+}
 
 pub proof fn is_charged(profile: Profile) {
   claim every row in profile.rows { profile.charged(row.pair) > 0 }

@@ -6,10 +6,9 @@ import ../core/account
 import ../core/execute { Cause }
 import ../core/instruction { register_count }
 import ../core/machine { Options }
-import ../core/meter { Cost }
 import ../core/model { Ending, Model }
 import ../core/packed { is_small, pack, unpack }
-import ../core/records { Records }
+import ../core/run { Run, is_backtrace }
 import ../core/table { index_of, pair_count }
 import ../core/word { Word }
 import ./code as translation { Charge, Code }
@@ -22,16 +21,6 @@ import ./proofs/values
 
 // About how many cycles the hot loop runs before it pauses, to hand its counts to the ledger.
 const sprint_cycles = 1 << 20
-
-pub data Run {
-  cause: Cause?,          // This is none if the program halted.
-  backtrace: List<Size>,  // After a fault, the instructions in progress, outermost first.
-  cycles: Int,
-  unchecked_cycles: Int,
-  costs: List<Cost>,
-  results: List<Word>,
-  records: Records,
-}
 
 pub fn run(code: Code, arguments: [Word], options: Options) -> Run {
   require arguments.size <= register_count
