@@ -26,28 +26,9 @@ fn profiled_report(processor: Processor, arguments: [Word], options: Options) ->
   }
 }
 
-// An addition takes one cycle just when its operands and their sum are small integers.
-pub proof fn only_a_sum_that_fits_is_direct(before: Model) {
-  require before.instruction().opcode is :add
-
-  spec (x, y) = (before.left(), before.right())
-
-  claim if before.step() is :next(after) and after.waiting.size == before.waiting.size {
-    x.tag == 0
-      and y.tag == 0
-      and after.running.registers[before.instruction().a].tag == 0
-      and after.running.registers[before.instruction().a].payload == x.payload + y.payload
-      and after.account.cycles() == before.account.cycles() + 1
-  }
-
-  claim if before.cycles_left() > 0 and x.tag == 0 and y.tag == 0 and fits(x.payload + y.payload) {
-    before.step() is :next(after) and after.waiting == before.waiting
-  }
-}
-
-spec fn fits(number: Int) -> Bool { -2_147_483_648 <= number <= 2_147_483_647 }
-
-// No direct result is ever a wrapped or a rounded one.
+// No direct result is ever a wrapped or a rounded one. `just_the_common_cases_are_direct` says that
+// of a step, but this is about `direct_answer` itself, whatever the instruction and the cycles
+// left.
 pub proof fn a_direct_result_is_true(model: Model, operation: Operation) {
   spec (x, y) = (Int(model.left().payload), Int(model.right().payload))
 
@@ -60,6 +41,8 @@ pub proof fn a_direct_result_is_true(model: Model, operation: Operation) {
     }
   }
 }
+
+spec fn fits(number: Int) -> Bool { -2_147_483_648 <= number <= 2_147_483_647 }
 
 spec fn overflows(opcode: Opcode, x: Int, y: Int) -> Bool {
   match opcode {
