@@ -3,7 +3,7 @@
 import ./account { Account, is_bounded }
 import ./figures { Figures }
 import ./instruction { Operation }
-import ./sites { Check, Entry, Sites }
+import ./sites { Check, Dispatch, Sites }
 import ./table { Pair, direct_pair, index_of, pair_at, pair_count }
 
 // What the checked instructions with one operation and pair of tags cost.
@@ -21,7 +21,7 @@ pub data Cost {
 }
 
 // A handler that's in progress.
-type Visit { pair: Pair, inclusive_base: Int, caller_unchecked: Int, entry: Entry }
+type Visit { pair: Pair, inclusive_base: Int, caller_unchecked: Int, dispatch: Dispatch }
 
 pub type Meter {
   pub readonly cycles: Int = 0,
@@ -65,7 +65,7 @@ pub type Meter {
   }
 
   // A pair's instructions add up to it, but for what its handlers in progress have yet to post.
-  claim every visit in @visits { @sites.pair_of(visit.entry) == visit.pair }
+  claim every visit in @visits { @sites.pair_of(visit.dispatch) == visit.pair }
   claim every pair: Pair {
     @sites.total(pair, :direct) == @account.direct(pair)
       and @sites.total(pair, :dispatched) == @account.dispatched(pair)
@@ -78,7 +78,7 @@ pub type Meter {
   claim every tally in @tallies { tally.is_within(@cycles) }
   claim every visit in @visits {
     visit.caller_unchecked >= 0
-      and visit.entry.started_by(@cycles)
+      and visit.dispatch.started_by(@cycles)
       and -@cycles <= visit.inclusive_base <= 0
   }
 
@@ -138,9 +138,9 @@ pub fn Meter.enter(edit self, at: Size, pair: Pair, cycles: Int) {
   claim @sites.code_size() == old @sites.code_size()
 
   proof is_bounded(@account, pair)
-  entry = @sites.enter(Check { at, pair }, @cycles, cycles)
+  dispatch = @sites.enter(Check { at, pair }, @cycles, cycles)
   inclusive_base = @tallies[index_of(pair)].enter(@cycles, cycles)
-  @visits.push(Visit { pair, inclusive_base, caller_unchecked: @unchecked, entry })
+  @visits.push(Visit { pair, inclusive_base, caller_unchecked: @unchecked, dispatch })
   @account = proof_only(@account.enter(pair, cycles - 1))
   @cycles += cycles
   @unchecked = 0
@@ -157,7 +157,7 @@ pub fn Meter.leave(edit self) {
   proof unfold outermost_base(@visits, visit.pair)
   @account = proof_only(@account.leave())
   _ = @visits.pop()
-  @sites.leave(visit.entry, @cycles, @unchecked)
+  @sites.leave(visit.dispatch, @cycles, @unchecked)
   @tallies[index_of(visit.pair)].leave(visit.inclusive_base, @cycles, @unchecked)
   @unchecked = visit.caller_unchecked
 }

@@ -2,7 +2,7 @@ const small_add = Pair { operation: :add, left: 0, right: 0 }
 const mixed_add = Pair { operation: :add, left: 2, right: 0 }
 const field_read = Pair { operation: :get_field, left: 1, right: 0 }
 
-test "direct and dispatched instructions with the same tags share a row" {
+test "direct and dispatched instructions with the same tags share a cost" {
   var meter = Meter.new(3)
   meter.count_direct(0, :add)
   meter.enter(0, small_add, 4)

@@ -10,9 +10,9 @@ pub spec fn Check.is_before(self, other: Check) -> Bool {
 }
 
 // A dispatch that's in progress.
-pub type Entry { position: Size, inclusive_base: Int }
+pub type Dispatch { position: Size, inclusive_base: Int }
 
-pub spec fn Entry.started_by(self, now: Int) -> Bool { -now <= @inclusive_base <= 0 }
+pub spec fn Dispatch.started_by(self, now: Int) -> Bool { -now <= @inclusive_base <= 0 }
 
 pub type Sites {
   tallies: Map<Check, Figures> = Map(),
@@ -42,13 +42,17 @@ pub spec fn Sites.adds(self, before: Sites, pair: Pair, added: Figures) -> Bool 
   }
 }
 
-pub spec fn Sites.pair_of(self, entry: Entry) -> Pair? {
-  if entry.position < @tallies.size { @tallies.entry_list()[entry.position].key.pair } else { none }
+pub spec fn Sites.pair_of(self, dispatch: Dispatch) -> Pair? {
+  if dispatch.position < @tallies.size {
+    @tallies.entry_list()[dispatch.position].key.pair
+  } else {
+    none
+  }
 }
 
-pub spec fn Sites.keeps_entries(self, before: Sites) -> Bool {
-  @code_size() == before.code_size() and every entry: Entry {
-    before.pair_of(entry) is none or @pair_of(entry) == before.pair_of(entry)
+pub spec fn Sites.keeps_dispatches(self, before: Sites) -> Bool {
+  @code_size() == before.code_size() and every dispatch: Dispatch {
+    before.pair_of(dispatch) is none or @pair_of(dispatch) == before.pair_of(dispatch)
   }
 }
 
@@ -87,7 +91,7 @@ pub inline fn Sites.count_direct(edit self, check: Check, now: ProofOnly<Int>) {
   proved require 0 <= now < Int.max_value() and @total(check.pair, :cycles) <= now
   claim never panics
   claim @adds(old self, check.pair, Figures { direct: 1 })
-  claim @keeps_entries(old self) and @is_within(now + 1)
+  claim @keeps_dispatches(old self) and @is_within(now + 1)
 
   proof is_part_of_its_pair(self)
   position = position_of(check, edit @tallies, edit @latest[check.at])
@@ -95,28 +99,28 @@ pub inline fn Sites.count_direct(edit self, check: Check, now: ProofOnly<Int>) {
 }
 
 // Counts a dispatch that starts after `now` cycles of the run, and that takes `cycles` itself.
-pub fn Sites.enter(edit self, check: Check, now: Int, cycles: Int) -> Entry {
+pub fn Sites.enter(edit self, check: Check, now: Int, cycles: Int) -> Dispatch {
   proved require check.at < @code_size() and @is_within(now) and cycles >= 1
   proved require 0 <= now <= Int.max_value() - cycles and @total(check.pair, :cycles) <= now
   claim never panics
   claim @adds(old self, check.pair, Figures { dispatched: 1, indirect_cycles: cycles })
-  claim @keeps_entries(old self) and @is_within(now + cycles)
+  claim @keeps_dispatches(old self) and @is_within(now + cycles)
   claim @pair_of(result) == check.pair and result.started_by(now)
 
   position = position_of(check, edit @tallies, edit @latest[check.at])
-  Entry { position, inclusive_base: @tallies.value_at(position).enter(now, cycles) }
+  Dispatch { position, inclusive_base: @tallies.value_at(position).enter(now, cycles) }
 }
 
 // Ends a dispatch, whose handler spent `unchecked` cycles on instructions that check no tags.
-pub fn Sites.leave(edit self, entry: Entry, now: Int, unchecked: Int) {
-  proved require @is_within(now) and entry.started_by(now) and unchecked >= 0
-  proved require @pair_of(entry) is some(pair) and @total(pair, :cycles) + unchecked <= now
+pub fn Sites.leave(edit self, dispatch: Dispatch, now: Int, unchecked: Int) {
+  proved require @is_within(now) and dispatch.started_by(now) and unchecked >= 0
+  proved require @pair_of(dispatch) is some(pair) and @total(pair, :cycles) + unchecked <= now
   claim never panics
-  claim (old self).pair_of(entry) is some(pair)
+  claim (old self).pair_of(dispatch) is some(pair)
     and @adds(old self, pair, Figures { indirect_cycles: unchecked })
-  claim @keeps_entries(old self) and @is_within(now)
+  claim @keeps_dispatches(old self) and @is_within(now)
 
-  @tallies.value_at(entry.position).leave(entry.inclusive_base, now, unchecked)
+  @tallies.value_at(dispatch.position).leave(dispatch.inclusive_base, now, unchecked)
 }
 
 // Returns each check that ran, in order of instruction, left tag and right tag.

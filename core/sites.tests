@@ -11,8 +11,8 @@ fn Sites.figures(self) -> List<[Int; 4]> {
 test "an instruction that changes its pair back and forth has one tally for each" {
   var sites = Sites.new(8)
   for turn in 0..100 {
-    entry = sites.enter(Check { at: 7, pair: mixed_add }, 7 * turn, 4)
-    sites.leave(entry, 7 * turn + 6, 2)
+    dispatch = sites.enter(Check { at: 7, pair: mixed_add }, 7 * turn, 4)
+    sites.leave(dispatch, 7 * turn + 6, 2)
     sites.count_direct(Check { at: 7, pair: small_add }, proof_only(7 * turn + 6))
   }
 

@@ -39,7 +39,7 @@ pub data Charge { cycles: Int = 0, unchecked: Int = 0 }
 pub data Link { to: Size = 0, charge: Charge = Charge {} }
 
 // What's seldom needed of an op.
-pub data Site {
+pub data OpDetail {
   at: Size,               // Its instruction in the image.
   kept: RegisterSet = 0,  // The registers that it leaves alone, and that are read later.
   literal: Packed = 0,    // A constant's value.
@@ -64,11 +64,11 @@ pub spec data Source { flow: Flow, table: HandlerTable, can_chain: List<Bool> }
 pub data Code {
   ops: List<Op>,
   links: List<Link>,
-  sites: List<Site>,
+  details: List<OpDetail>,
   slots: Slots,
 
   // For each of the image's instructions, the link that starts running there.
-  entries: List<Link>,
+  landings: List<Link>,
 
   // For each pair, the number of its route, or else one that's out of range.
   route_of: [u16; pair_count],
@@ -76,7 +76,7 @@ pub data Code {
 
   // What it was made from, and what was found on the way.
   source: ProofOnly<Source>,
-} where links.size == ops.size and sites.size == ops.size
+} where links.size == ops.size and details.size == ops.size
 
 pub const padding = longest_kind - 1
 
@@ -89,89 +89,96 @@ pub fn Code.new(image: Image) -> Code {
 
   flow = analyze(image.code, layout.places_of(image))
   var planned = plan(flow)
-  var ops = planned.sites.map(site => translate(flow, site))
-  var links = planned.sites.map(site => link_from(site, flow.code[site.at], planned.entries))
+  var ops = planned.details.map(detail => translate(flow, detail))
+  var links =
+    planned.details.map(detail => link_from(detail, flow.code[detail.at], planned.landings))
   (route_of, routes) = find_routes(image.table, flow, planned)
 
   // These never run. With them, one check of bounds covers all the ops of a kind.
   ops.grow_by(padding, Op { opcode: :halt })
   links.grow_by(padding, Link {})
-  planned.sites.grow_by(padding, Site { at: 0 })
+  planned.details.grow_by(padding, OpDetail { at: 0 })
 
-  Plan { sites, entries, .. } = take planned
+  Plan { details, landings, .. } = take planned
   can_chain = fusion.find_chains(edit ops, links + routes.map(route => route.link))
-  fusion.choose_kinds(edit ops, sites, can_chain)
+  fusion.choose_kinds(edit ops, details, can_chain)
   source: ProofOnly<Source> = proof_only(Source { flow, table: image.table, can_chain })
   code = Code {
     ops,
     links,
-    sites,
+    details,
     slots: flow.constants.slots(),
-    entries,
+    landings,
     route_of,
     routes,
     source,
   }
 
-  prove every at in 0..flow.code.size { is_entry(flow, code.sites, code.size(), code.entries, at) }
-  prove every op in 0..code.size() { is_site(flow, code.sites, code.size(), code.entries, op) }
+  prove every at in 0..flow.code.size {
+    is_landing(flow, code.details, code.size(), code.landings, at)
+  }
+
+  prove every op in 0..code.size() {
+    is_detail(flow, code.details, code.size(), code.landings, op)
+  }
+
   prove every op in 0..code.size() { code.is_op(op) }
   prove every pair: Pair { code.is_route(pair) }
   code
 }
 
 // What's left of an op's stretch, after the op itself.
-pub fn Code.charge_after(self, op: Size) -> Charge { @entries[@sites[op].at + 1].charge }
+pub fn Code.charge_after(self, op: Size) -> Charge { @landings[@details[op].at + 1].charge }
 
 // Which ops there are. A dispatch starts at a first op, and so with the clearing, which a jump to
 // the same instruction has to skip.
-type Plan { sites: List<Site>, entries: List<Link>, first_ops: List<Size> }
+type Plan { details: List<OpDetail>, landings: List<Link>, first_ops: List<Size> }
 
 fn plan(flow: Flow) -> Plan {
   proved require flow.has_shape()
 
   claim never panics
-  claim result.entries.size == flow.code.size and result.first_ops.size == flow.code.size
-  claim result.entries[0].to == 0
+  claim result.landings.size == flow.code.size and result.first_ops.size == flow.code.size
+  claim result.landings[0].to == 0
   claim every at in 0..flow.code.size {
-    is_entry(flow, result.sites, result.sites.size, result.entries, at)
+    is_landing(flow, result.details, result.details.size, result.landings, at)
   }
 
-  claim every op in 0..result.sites.size {
-    is_site(flow, result.sites, result.sites.size, result.entries, op)
+  claim every op in 0..result.details.size {
+    is_detail(flow, result.details, result.details.size, result.landings, op)
   }
 
   claim every at, op in result.first_ops {
-    arrives(result.sites, result.sites.size, result.entries, op, uncleared_at(flow, at), at)
+    arrives(result.details, result.details.size, result.landings, op, uncleared_at(flow, at), at)
   }
 
   charges = stretches(flow.code)
-  var sites = List<Site>(), entries = List<Link>(), first_ops = List<Size>()
+  var details = List<OpDetail>(), landings = List<Link>(), first_ops = List<Size>()
   for at, charge in charges {
-    invariant entries.size == at and first_ops.size == at
+    invariant landings.size == at and first_ops.size == at
     invariant if at == 0 {
-      sites.is_empty()
+      details.is_empty()
     } else {
-      entries[0].to == 0 and sites.size == entries[at - 1].to + Int(flow.runs(at - 1))
+      landings[0].to == 0 and details.size == landings[at - 1].to + Int(flow.runs(at - 1))
     }
 
-    invariant every done, entry in entries {
-      to = entry.to
-      to <= sites.size
-        and entry.charge == charges[done]
-        and (not flow.runs(done) or to < sites.size and sites[to] == site_of(flow, done))
+    invariant every done, landing in landings {
+      to = landing.to
+      to <= details.size
+        and landing.charge == charges[done]
+        and (not flow.runs(done) or to < details.size and details[to] == detail_of(flow, done))
         and (done == at - 1
           or not flow.code[done].can_continue()
-          or entries[done + 1].to == to + Int(flow.runs(done)))
+          or landings[done + 1].to == to + Int(flow.runs(done)))
     }
 
-    first_ops.push(sites.size)
-    add_clearing(edit sites, at, uncleared_at(flow, at))
-    entries.push(Link { to: sites.size, charge })
-    if flow.runs(at) { sites.push(site_of(flow, at)) }
+    first_ops.push(details.size)
+    add_clearing(edit details, at, uncleared_at(flow, at))
+    landings.push(Link { to: details.size, charge })
+    if flow.runs(at) { details.push(detail_of(flow, at)) }
   }
 
-  Plan { sites, entries, first_ops }
+  Plan { details, landings, first_ops }
 }
 
 // A dispatch only writes r0 to r2, so a handler clears any others that need it.
@@ -181,35 +188,37 @@ pub fn uncleared_at(flow: Flow, at: Size) -> RegisterSet {
   if flow.places[at].starts_handler { flow.live[at] & ~(only(handler_inputs) - 1) } else { 0 }
 }
 
-fn add_clearing(edit sites: List<Site>, at: Size, registers: RegisterSet) {
-  spec first = old sites.size
+fn add_clearing(edit details: List<OpDetail>, at: Size, registers: RegisterSet) {
+  spec first = old details.size
 
-  claim sites.size >= first and sites[..first] == old sites
-  claim registers == if first < sites.size { sites[first].uncleared } else { 0 }
-  claim every op in first..sites.size { is_clearing(sites, op, at, 0) }
+  claim details.size >= first and details[..first] == old details
+  claim registers == if first < details.size { details[first].uncleared } else { 0 }
+  claim every op in first..details.size { is_clearing(details, op, at, 0) }
 
   var uncleared = registers
   while uncleared != 0 {
-    invariant registers == if first < sites.size { sites[first].uncleared } else { uncleared }
-    invariant every op in first..sites.size { is_clearing(sites, op, at, uncleared) }
+    invariant registers == if first < details.size { details[first].uncleared } else { uncleared }
+    invariant every op in first..details.size { is_clearing(details, op, at, uncleared) }
     decreases uncleared
 
-    sites.push(Site { at, uncleared })
+    details.push(OpDetail { at, uncleared })
     uncleared = without_first(uncleared)
   }
 }
 
-spec fn is_clearing(sites: [Site], op: Int, at: Size, last: RegisterSet) -> Bool {
-  require 0 <= op < sites.size
+spec fn is_clearing(details: [OpDetail], op: Int, at: Size, last: RegisterSet) -> Bool {
+  require 0 <= op < details.size
 
-  rest = if op + 1 < sites.size { sites[op + 1].uncleared } else { last }
-  sites[op].at == at and sites[op].uncleared != 0 and without_first(sites[op].uncleared) == rest
+  rest = if op + 1 < details.size { details[op + 1].uncleared } else { last }
+  details[op].at == at
+    and details[op].uncleared != 0
+    and without_first(details[op].uncleared) == rest
 }
 
-pub fn site_of(flow: Flow, at: Size) -> Site {
+pub fn detail_of(flow: Flow, at: Size) -> OpDetail {
   proved require flow.has_shape() and at < flow.code.size
 
-  Site { at, kept: flow.kept(at), literal: with_tag(flow.code[at].b, flow.code[at].immediate) }
+  OpDetail { at, kept: flow.kept(at), literal: with_tag(flow.code[at].b, flow.code[at].immediate) }
 }
 
 // Returns what it costs to run from each instruction to the end of its stretch.
@@ -242,18 +251,18 @@ spec fn is_stretch(charges: [Charge], code: [Instruction], at: Int) -> Bool {
   is_charge(charges[at], code, at, rest)
 }
 
-pub fn translate(flow: Flow, site: Site) -> Op {
-  proved require flow.has_shape() and site.at < flow.code.size
-  proved require site.uncleared != 0 or flow.runs(site.at)
+pub fn translate(flow: Flow, detail: OpDetail) -> Op {
+  proved require flow.has_shape() and detail.at < flow.code.size
+  proved require detail.uncleared != 0 or flow.runs(detail.at)
   claim never panics
 
-  base = flow.places[site.at].base
-  if site.uncleared != 0 {
-    return Op { opcode: :move, a: base + first_of(site.uncleared), b: zero_slot }
+  base = flow.places[detail.at].base
+  if detail.uncleared != 0 {
+    return Op { opcode: :move, a: base + first_of(detail.uncleared), b: zero_slot }
   }
 
-  origins = flow.origins[site.at] else panic("an instruction that runs can be reached")
-  Instruction { opcode, a, b, c, .. } = flow.code[site.at]
+  origins = flow.origins[detail.at] else panic("an instruction that runs can be reached")
+  Instruction { opcode, a, b, c, .. } = flow.code[detail.at]
   Op {
     opcode,
     a: base + a,
@@ -263,13 +272,13 @@ pub fn translate(flow: Flow, site: Site) -> Op {
   }
 }
 
-fn link_from(site: Site, instruction: Instruction, entries: [Link]) -> Link {
-  if site.uncleared != 0 or not instruction.is_jump() { return Link {} }
+fn link_from(detail: OpDetail, instruction: Instruction, landings: [Link]) -> Link {
+  if detail.uncleared != 0 or not instruction.is_jump() { return Link {} }
 
-  var link = entries[site.at + instruction.immediate]
+  var link = landings[detail.at + instruction.immediate]
   if instruction.can_continue() {
-    link.charge.cycles -= entries[site.at + 1].charge.cycles
-    link.charge.unchecked -= entries[site.at + 1].charge.unchecked
+    link.charge.cycles -= landings[detail.at + 1].charge.cycles
+    link.charge.unchecked -= landings[detail.at + 1].charge.unchecked
   }
 
   link
@@ -277,7 +286,7 @@ fn link_from(site: Site, instruction: Instruction, entries: [Link]) -> Link {
 
 // Returns the number of each pair's route, and the routes.
 fn find_routes(table: HandlerTable, flow: Flow, planned: Plan) -> ([u16; pair_count], List<Route>) {
-  proved require planned.entries.size == flow.places.size
+  proved require planned.landings.size == flow.places.size
     and planned.first_ops.size == flow.places.size
   proved require every pair: Pair {
     if table.select(pair) is some(start) { start < flow.places.size }
@@ -314,13 +323,13 @@ fn find_routes(table: HandlerTable, flow: Flow, planned: Plan) -> ([u16; pair_co
 }
 
 fn route_for(pair: Pair, table: HandlerTable, flow: Flow, planned: Plan) -> Route? {
-  proved require planned.entries.size == flow.places.size
+  proved require planned.landings.size == flow.places.size
     and planned.first_ops.size == flow.places.size
   proved require if table.select(pair) is some(start) { start < flow.places.size }
   claim never panics
 
   start = try table.select(pair)
-  route_to(planned.first_ops[start], planned.entries[start].charge, flow.places[start], pair)
+  route_to(planned.first_ops[start], planned.landings[start].charge, flow.places[start], pair)
 }
 
 pub fn route_to(to: Size, charge: Charge, place: Place, pair: Pair) -> Route {

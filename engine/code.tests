@@ -12,8 +12,8 @@ const countdown = """
 
 test "an instruction that needn't run is still paid for" {
   code = Code.new(image_of(countdown))
-  expect code.sites[..4].map(site => site.at) == [0, 2, 3, 4]
-  expect code.entries[0] == Link { to: 0, charge: Charge { cycles: 5, unchecked: 4 } }
+  expect code.details[..4].map(detail => detail.at) == [0, 2, 3, 4]
+  expect code.landings[0] == Link { to: 0, charge: Charge { cycles: 5, unchecked: 4 } }
 }
 
 test "a jump pays for what it repeats, and gets back what it skips" {

@@ -35,7 +35,7 @@ pub fn run(code: Code, arguments: [Word], options: Options) -> Run {
   var state = State { code, options, slots: code.slots, free_words: options.max_words }
   for register, argument in arguments { state.slots[program_base + register] = pack(argument) }
 
-  charge = code.entries[0].charge
+  charge = code.landings[0].charge
   var cursor = Cursor {
     code,
     fuel: options.max_cycles - charge.cycles,
@@ -161,13 +161,13 @@ inline fn cycles_left(cursor: Cursor, state: State, paid: Int) -> Int {
     and is_like(paid, prepaid(cursor.shadow.pending))
   claim never panics
   claim if result > 0 { result == model.cycles_left() } else { stops_for(model, :out_of_cycles) }
-  claim cursor.code.sites[cursor.next].at + min(0, result) == model.running.at
+  claim cursor.code.details[cursor.next].at + min(0, result) == model.running.at
 
-  proof knows_the_site(cursor, state)
+  proof knows_the_detail(cursor, state)
   proof cursors.knows_the_fuel(cursor, state)
   proof unfold model.step()
-  at = state.code.sites[cursor.next].at
-  cursor.fuel +% paid +% state.code.entries[at].charge.cycles
+  at = state.code.details[cursor.next].at
+  cursor.fuel +% paid +% state.code.landings[at].charge.cycles
 }
 
 // Why an unchecked op couldn't finish.
@@ -202,11 +202,11 @@ fn unwind(edit cursor: Cursor, edit state: State) -> List<Size> {
 
   proof cursors.has_its_books(cursor, state)
   proof cursors.knows_the_op(cursor, state)
-  proof knows_the_site(cursor, state)
+  proof knows_the_detail(cursor, state)
   left = cycles_left(cursor, state, paid_by_callers(cursor, state))
-  at = state.code.sites[cursor.next].at + min(0, left)
+  at = state.code.details[cursor.next].at + min(0, left)
 
-  var backtrace: List<Size> = [at], unspent = state.code.entries[at].charge
+  var backtrace: List<Size> = [at], unspent = state.code.landings[at].charge
   spec var books = cursor.books()
   spec var depth = model.waiting.size
   loop {
@@ -242,7 +242,7 @@ fn unwind(edit cursor: Cursor, edit state: State) -> List<Size> {
     spec books = books.leave()
     spec depth -= 1
     proof cursors.waits_at(cursor.code, model.waiting[depth], cursor.next)
-    backtrace.push(state.code.sites[cursor.next].at)
+    backtrace.push(state.code.details[cursor.next].at)
     unspent = state.code.charge_after(cursor.next)
   }
 

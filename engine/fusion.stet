@@ -2,7 +2,7 @@
 // operand straight from the latest result. The ops that it covers stay in place with kinds of their
 // own, so a jump or a handler's return can land among them.
 import ../core/instruction { Opcode, register_count }
-import ./code { Link, Op, Site }
+import ./code { Link, Op, OpDetail }
 import ./cursor { Kind, Step }
 import ./flow { may_write, only }
 
@@ -29,47 +29,47 @@ pub fn size_of(step: Step) -> Size {
 }
 
 // Working backward, this gives each op the kind that makes the rest of the code cheapest.
-pub fn choose_kinds(edit ops: [Op], sites: [Site], can_chain: [Bool]) {
-  proved require sites.size == ops.size and can_chain.size == ops.size
+pub fn choose_kinds(edit ops: [Op], details: [OpDetail], can_chain: [Bool]) {
+  proved require details.size == ops.size and can_chain.size == ops.size
   claim never panics
   claim every at, op in ops { op == Op { ..(old ops)[at], kind: op.kind } }
-  claim every at, op in ops { fits(op.kind, ops, sites, can_chain, at) }
+  claim every at, op in ops { fits(op.kind, ops, details, can_chain, at) }
 
   var cost_from = List.filled(ops.size + 1, 0)
   for at in reverse 0..ops.size {
     invariant every other, op in ops { op == Op { ..(old ops)[other], kind: op.kind } }
-    invariant every done in at..ops.size { fits(ops[done].kind, old ops, sites, can_chain, done) }
+    invariant every done in at..ops.size { fits(ops[done].kind, old ops, details, can_chain, done) }
 
-    (ops[at].kind, cost_from[at]) = cheapest_kind(ops, sites, can_chain, at, cost_from)
+    (ops[at].kind, cost_from[at]) = cheapest_kind(ops, details, can_chain, at, cost_from)
   }
 }
 
 // Returns the best kind for one op, and what the code then costs from there on.
 fn cheapest_kind(
   ops: [Op],
-  sites: [Site],
+  details: [OpDetail],
   can_chain: [Bool],
   at: Size,
   cost_from: [Int],
 ) -> (Kind, Int) {
-  proved require at < ops.size and sites.size == ops.size and can_chain.size == ops.size
+  proved require at < ops.size and details.size == ops.size and can_chain.size == ops.size
   proved require cost_from.size == ops.size + 1
   proved require every other, cost in cost_from { 0 <= cost <= 32 * (ops.size - other) }
   claim never panics
-  claim fits(result.0, ops, sites, can_chain, at) and 0 <= result.1 <= 32 * (ops.size - at)
+  claim fits(result.0, ops, details, can_chain, at) and 0 <= result.1 <= 32 * (ops.size - at)
 
   var best = plain_kind(ops[at]), least = 32 * (ops.size - at)
   for first in reverse steps_for(ops[at].opcode) {
-    invariant fits(best, ops, sites, can_chain, at) and 0 <= least <= 32 * (ops.size - at)
+    invariant fits(best, ops, details, can_chain, at) and 0 <= least <= 32 * (ops.size - at)
 
-    if not can_run(first, ops, sites, can_chain, at) { continue }
+    if not can_run(first, ops, details, can_chain, at) { continue }
     (middle, cost) = (at + size_of(first), turn_cost + Int(cost_of(first)))
     if cost + cost_from[middle] < least and kind_of(first, none) is some(kind) {
       (best, least) = (kind, cost + cost_from[middle])
     }
 
     for second in reverse steps_for((ops.get(middle) else continue).opcode) {
-      if not can_run(second, ops, sites, can_chain, middle) { continue }
+      if not can_run(second, ops, details, can_chain, middle) { continue }
       total = cost + cost_of(second) + cost_from[middle + size_of(second)]
       if total < least and kind_of(first, second) is some(kind) { (best, least) = (kind, total) }
     }
@@ -97,20 +97,20 @@ fn plain_kind(op: Op) -> Kind {
   if op.opcode is :resume and op.is_in_leaf() { :end_leaf } else { Kind.all[Int(op.opcode)] }
 }
 
-pub spec fn fits(kind: Kind, ops: [Op], sites: [Site], can_chain: [Bool], at: Size) -> Bool {
-  require at < ops.size <= 1 << 48, sites.size == ops.size, can_chain.size == ops.size
+pub spec fn fits(kind: Kind, ops: [Op], details: [OpDetail], can_chain: [Bool], at: Size) -> Bool {
+  require at < ops.size <= 1 << 48, details.size == ops.size, can_chain.size == ops.size
 
-  can_run(kind.first, ops, sites, can_chain, at)
+  can_run(kind.first, ops, details, can_chain, at)
     and if kind.second is some(second) {
-      can_run(second, ops, sites, can_chain, at + size_of(kind.first))
+      can_run(second, ops, details, can_chain, at + size_of(kind.first))
     } else {
       true
     }
 }
 
 // Whether a step does what the ops from here on would do.
-pub fn can_run(step: Step, ops: [Op], sites: [Site], can_chain: [Bool], at: Size) -> Bool {
-  require sites.size == ops.size, can_chain.size == ops.size
+pub fn can_run(step: Step, ops: [Op], details: [OpDetail], can_chain: [Bool], at: Size) -> Bool {
+  require details.size == ops.size, can_chain.size == ops.size
 
   if size_of(step) > ops.size - at { return false }
   op = ops[at]
@@ -120,15 +120,15 @@ pub fn can_run(step: Step, ops: [Op], sites: [Site], can_chain: [Bool], at: Size
     :leaf_end => op.is_in_leaf()
     :twice => ops[at + 1].opcode == op.opcode and ops[at + 1].b == op.b and op.a != op.b
     :before_jump_if =>
-      ops[at + 1].opcode is :jump_if and alone_reads(ops[at + 1], sites[at + 1], op)
+      ops[at + 1].opcode is :jump_if and alone_reads(ops[at + 1], details[at + 1], op)
     :before_jump_unless =>
-      ops[at + 1].opcode is :jump_unless and alone_reads(ops[at + 1], sites[at + 1], op)
+      ops[at + 1].opcode is :jump_unless and alone_reads(ops[at + 1], details[at + 1], op)
   }
 }
 
 // Whether a jump tests a comparison's result, which nothing reads afterward.
-pub fn alone_reads(jump: Op, site: Site, comparison: Op) -> Bool {
-  jump.b == comparison.a and site.kept & only(comparison.a % register_count) == 0
+pub fn alone_reads(jump: Op, detail: OpDetail, comparison: Op) -> Bool {
+  jump.b == comparison.a and detail.kept & only(comparison.a % register_count) == 0
 }
 
 // Returns whether each op's first operand is always the latest result. Operands are exchanged where

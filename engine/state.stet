@@ -61,13 +61,13 @@ pub inline fn State.suspend_handler(edit self, op: Size, caller: ProofOnly<Calle
   spec pending = caller.pending
 
   proved require @has_frames(waiting, pending) and not waiting.is_empty()
-  proved require @is_site_of(op, routine) and is_kept(@code.flow(), routine, @slots)
+  proved require @has_detail_of(op, routine) and is_kept(@code.flow(), routine, @slots)
   claim never panics
   claim terminates
   claim @has_suspended(routine, waiting, pending)
 
   @outer_frames.push(@frame)
-  var kept = @code.sites[op].kept
+  var kept = @code.details[op].kept
   spec set = kept
   spec var from = 0
   while kept != 0 {
@@ -93,14 +93,15 @@ pub inline fn State.restore_handler(edit self, caller: ProofOnly<Caller>) {
   spec waiting = caller.waiting
   spec pending = caller.pending
 
-  proved require @has_suspended(routine, waiting, pending) and @is_site_of(@frame.caller, routine)
+  proved require @has_suspended(routine, waiting, pending)
+    and @has_detail_of(@frame.caller, routine)
   claim never panics
   claim terminates
   claim @has_frames(waiting, pending) and is_kept(@code.flow(), routine, @slots)
   claim @differs_only_at(handler_base, old @slots)
 
   prove (waiting + [routine])[..waiting.size] == waiting
-  var kept = @code.sites[@frame.caller].kept
+  var kept = @code.details[@frame.caller].kept
   spec set = kept
   spec var to = register_count
   while kept != 0 {

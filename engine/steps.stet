@@ -369,7 +369,7 @@ inline fn Cursor.constant(edit self, edit state: State) -> Bool {
   claim result and @has_run(old self, true, state)
 
   proof reads_operands(self, state)
-  @give(state.code.sites[@next].literal, edit state)
+  @give(state.code.details[@next].literal, edit state)
 }
 
 inline fn Cursor.move(edit self, left: Packed, edit state: State) -> Bool {

@@ -9,7 +9,7 @@ spec data Turn { start: Shadow, op: Size, second: Step? }
 spec fn Cursor.started(self, turn: Turn) -> Cursor { Cursor { ..self, shadow: turn.start } }
 
 spec fn Cursor.can_run(self, step: Step, op: Size) -> Bool {
-  @code.has_shape() and fusion.can_run(step, @code.ops, @code.sites, @code.source.can_chain, op)
+  @code.has_shape() and fusion.can_run(step, @code.ops, @code.details, @code.source.can_chain, op)
 }
 
 spec fn Cursor.may_take(self, step: Step, turn: Turn, counts: Counts, state: State) -> Bool {
