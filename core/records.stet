@@ -12,6 +12,18 @@ const record_zero = with_tag(record_tag, 0)
 
 type RecordWord = Int where record_zero <= it < record_zero + (1 << 31)
 
+// The next three let the lists grow less often, for a little unused memory. No answer depends on
+// their values.
+
+// Even a new batch has room to spare, so that its first few records don't each have to make room.
+const first_spare_records = 3
+
+// Records of mixed sizes each start a batch. With these extra fields, the next few small ones fit.
+const spare_payloads = 32
+
+// Fields tend to be filled in order, so this makes room for the tags of the next stores too.
+const spare_tags = 64
+
 pub type Records {
   payloads: List<i32> = [],  // This ends with some zeros, for the next few records.
 
@@ -107,10 +119,10 @@ fn Records.make_room(edit self, size: Count) {
   }
 
   // The spare room doubles with the batch, up to some 16 KB.
-  spare = min(@batch_count + 3, 4096 >> size.bit_width())
+  spare = min(@batch_count + first_spare_records, 4096 >> size.bit_width())
   @batch_room = Count.of(@batch_count + 1 + spare) else (@batch_count + 1)
   needed = @batch_start + @batch_room * size
-  if needed > @payloads.size { @payloads.grow_to(needed + 32, 0) }
+  if needed > @payloads.size { @payloads.grow_to(needed + spare_payloads, 0) }
 }
 
 // Returns none if the access has to go to a handler.
@@ -220,7 +232,7 @@ pub inline fn Records.write(edit self, position: Int, value: Packed) {
   payload = payload_of(value)
   if position >= @tags.size {
     if is_small(value) { return }
-    @tags.grow_to(position + 64, 0)
+    @tags.grow_to(position + spare_tags, 0)
   }
 
   @tags[position] = tag_of(value)

@@ -19,6 +19,10 @@ const turn_cost = 8
 const step_cost = 5
 const load_cost = 3
 
+// More than any op costs, even with a turn to itself. So the search for the cheapest kind can start
+// from this much an op, which any real kind beats, and no total can overflow.
+const op_cost_ceiling = 2 * (turn_cost + step_cost + load_cost)
+
 fn cost_of(step: Step) -> u8 {
   step_cost + if step.is_chained { 0 } else { load_cost }
 }
@@ -54,13 +58,18 @@ fn cheapest_kind(
 ) -> (Kind, Int) {
   proved require at < ops.size and details.size == ops.size and can_chain.size == ops.size
   proved require cost_from.size == ops.size + 1
-  proved require every other, cost in cost_from { 0 <= cost <= 32 * (ops.size - other) }
-  claim never panics
-  claim fits(result.0, ops, details, can_chain, at) and 0 <= result.1 <= 32 * (ops.size - at)
+  proved require every other, cost in cost_from {
+    0 <= cost <= op_cost_ceiling * (ops.size - other)
+  }
 
-  var best = plain_kind(ops[at]), least = 32 * (ops.size - at)
+  claim never panics
+  claim fits(result.0, ops, details, can_chain, at)
+    and 0 <= result.1 <= op_cost_ceiling * (ops.size - at)
+
+  var best = plain_kind(ops[at]), least = op_cost_ceiling * (ops.size - at)
   for first in reverse steps_for(ops[at].opcode) {
-    invariant fits(best, ops, details, can_chain, at) and 0 <= least <= 32 * (ops.size - at)
+    invariant fits(best, ops, details, can_chain, at)
+      and 0 <= least <= op_cost_ceiling * (ops.size - at)
 
     if not can_run(first, ops, details, can_chain, at) { continue }
     (middle, cost) = (at + size_of(first), turn_cost + Int(cost_of(first)))
