@@ -151,7 +151,7 @@ pub fn Processor.run_profiled(
 }
 
 // Returns the report of a run that halted, or fails with its fault.
-fn Processor.report(self, take run: Run) -> Report fails Fault {
+inline fn Processor.report(self, take run: Run) -> Report fails Fault {
   proved require run.cycles == run.unchecked_cycles + run.costs.sum(cost => cost.cycles)
   proved require run.cause is none or not run.backtrace.is_empty()
 
