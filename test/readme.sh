@@ -1,20 +1,22 @@
 #!/bin/sh
-# Runs README.md's examples of a priced profile and a trial handler, which have to print the text
-# below them.
+# Runs each of README.md's examples, which has to print the text below it.
 set -e
 cd "$(dirname "$0")/.."
 mkdir -p tmp
 folder=$(mktemp -d tmp/readme_XXXXXX)
 trap 'rm -r "$folder"' EXIT
 
-# Prints a section's block of this kind.
+# Prints the block of this kind that has this number, counting from 1.
 block() {
-  sed -n "/^## $1/,/^## /p" README.md | sed -n "/^\`\`\`$2\$/,/^\`\`\`\$/p" | sed '1d;$d'
+  awk -v fence="\`\`\`$1" -v number="$2" '
+    /^```/ { is_wanted = $0 == fence && ++seen == number; next }
+    is_wanted' README.md
 }
 
-for section in "Profiles and prices" "Trying a handler"; do
+examples=$(grep -c '^```stet$' README.md)
+for number in $(seq "$examples"); do
   # Inside its own folder, the package has no scope.
-  block "$section" stet | sed 's|^import local/tagged|import tagged|' > "$folder/main.stet"
+  block stet "$number" | sed 's|^import local/tagged|import tagged|' > "$folder/main.stet"
   stet run "$folder/main.stet" > "$folder/printed"
-  block "$section" text | diff - "$folder/printed"
+  block text "$number" | diff - "$folder/printed"
 done
